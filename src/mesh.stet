@@ -1,0 +1,104 @@
+// Closed triangle meshes, in whole millimeters on the mine's grid: x is east, y north and z up.
+
+// A million kilometers, which leaves room for any map projection's false origin.
+pub const max_coordinate = 1_000_000_000_000
+
+pub type Coordinate = Int where -max_coordinate <= it <= max_coordinate
+pub data Point { x: Coordinate, y: Coordinate, z: Coordinate }
+pub data Triangle { a: Point, b: Point, c: Point }
+pub data Edge { from: Point, to: Point }
+
+// Rounds to the nearest millimeter. Returns none if the number is out of range, or isn't finite.
+pub fn from_meters(meters: F64) -> Coordinate? {
+  (meters * 1000.0).round().to_int(-max_coordinate, max_coordinate)
+}
+
+pub fn Triangle.corners(self) -> [Point; 3] { [@a, @b, @c] }
+
+fn Edge.reversed(self) -> Edge { Edge { from: @to, to: @from } }
+
+// How many of a triangle's sides run straight from one point to another.
+spec fn sides_along(triangle: Triangle, from: Point, to: Point) -> Int {
+  (if triangle.a == from and triangle.b == to { 1 } else { 0 })
+    + (if triangle.b == from and triangle.c == to { 1 } else { 0 })
+    + (if triangle.c == from and triangle.a == to { 1 } else { 0 })
+}
+
+// How many more sides run along an edge than run back along it.
+spec fn surplus(triangles: [Triangle], edge: Edge) -> Int {
+  triangles.sum(triangle => {
+    sides_along(triangle, edge.from, edge.to) - sides_along(triangle, edge.to, edge.from)
+  })
+}
+
+// A surface has no hole if every side of a triangle meets another that runs the other way.
+spec fn is_closed(triangles: [Triangle]) -> Bool {
+  every edge: Edge { surplus(triangles, edge) == 0 }
+}
+
+pub type Mesh { pub readonly triangles: List<Triangle> }
+  claim not @triangles.is_empty()
+  claim is_closed(@triangles)
+
+pub type Defect = empty | hole(Edge)
+
+pub fn Mesh.new(take triangles: List<Triangle>) -> Mesh {
+  claim succeeds == old (not triangles.is_empty() and is_closed(triangles))
+  claim if succeeds { result.triangles == old triangles }
+
+  if triangles.is_empty() { fail Defect.empty }
+  for edge, _ in unmatched_sides(triangles) { fail Defect.hole(edge) }
+  Mesh { triangles }
+}
+
+type Unmatched = Map<Edge, Int>
+
+spec fn balance(unmatched: Unmatched, edge: Edge) -> Int {
+  (unmatched.get(edge) else 0) - (unmatched.get(edge.reversed()) else 0)
+}
+
+spec fn is_tidy(unmatched: Unmatched) -> Bool {
+  every edge, count in unmatched { count > 0 and not unmatched.has(edge.reversed()) }
+}
+
+// Returns the sides that have no partner running the other way, and how many there are of each.
+// A pair is forgotten as soon as it's made, which keeps the map small for a scanner's output.
+fn unmatched_sides(triangles: [Triangle]) -> Unmatched {
+  claim is_tidy(result)
+  claim every edge: Edge { balance(result, edge) == surplus(triangles, edge) }
+
+  var unmatched = Map<Edge, Int>()
+  for at, triangle in triangles {
+    invariant is_tidy(unmatched)
+    invariant every edge: Edge { balance(unmatched, edge) == surplus(triangles[..at], edge) }
+
+    match_side(edit unmatched, Edge { from: triangle.a, to: triangle.b })
+    match_side(edit unmatched, Edge { from: triangle.b, to: triangle.c })
+    match_side(edit unmatched, Edge { from: triangle.c, to: triangle.a })
+    prove every edge: Edge {
+      surplus(triangles[..at + 1], edge)
+        == surplus(triangles[..at], edge)
+          + sides_along(triangle, edge.from, edge.to)
+          - sides_along(triangle, edge.to, edge.from)
+    }
+  }
+
+  unmatched
+}
+
+fn match_side(edit unmatched: Unmatched, side: Edge) {
+  proved require is_tidy(unmatched)
+  claim is_tidy(unmatched)
+  claim every edge: Edge {
+    balance(unmatched, edge) - balance(old unmatched, edge)
+      == (if edge == side { 1 } else { 0 }) - (if edge.reversed() == side { 1 } else { 0 })
+  }
+
+  // Rounding to millimeters can merge two corners, and the side between them is its own partner.
+  if side.from == side.to { return }
+  match unmatched.get(side.reversed()) {
+    none => unmatched.get_or_insert(side, 0) += 1
+    some(1) => unmatched.swap_remove(side.reversed())
+    some(count) => unmatched[side.reversed()] = count - 1
+  }
+}

@@ -1,0 +1,52 @@
+// Solids for the other tests to use. Lengths are in millimeters.
+import ./mesh { Mesh, Point, Triangle }
+
+pub fn point(x: Int, y: Int, z: Int) -> Point { Point { x, y, z } }
+
+pub fn closed(take triangles: List<Triangle>) -> Mesh {
+  Mesh.new(triangles) catch _ { panic("the test's mesh isn't closed") }
+}
+
+// The solid between two quadrilaterals, each given counterclockwise as seen from above.
+pub fn prism(bottom: [Point; 4], top: [Point; 4]) -> List<Triangle> {
+  var triangles =
+    quad(bottom[3], bottom[2], bottom[1], bottom[0]) + quad(top[0], top[1], top[2], top[3])
+  for i in 0..4 {
+    triangles += quad(bottom[i], bottom[(i + 1) % 4], top[(i + 1) % 4], top[i])
+  }
+
+  triangles
+}
+
+fn quad(a: Point, b: Point, c: Point, d: Point) -> List<Triangle> {
+  [Triangle { a, b, c }, Triangle { a, b: c, c: d }]
+}
+
+pub fn box(low: Point, high: Point) -> List<Triangle> {
+  prism(rectangle(low, high, low.z), rectangle(low, high, high.z))
+}
+
+fn rectangle(low: Point, high: Point, z: Int) -> [Point; 4] {
+  [
+    point(low.x, low.y, z),
+    point(high.x, low.y, z),
+    point(high.x, high.y, z),
+    point(low.x, high.y, z),
+  ]
+}
+
+pub fn cube(side: Int) -> List<Triangle> { box(point(0, 0, 0), point(side, side, side)) }
+
+pub fn tetrahedron(corners: [Point; 4]) -> List<Triangle> {
+  [a, b, c, d] = corners
+  [
+    Triangle { a, b: c, c: b },
+    Triangle { a, b, c: d },
+    Triangle { a: b, b: c, c: d },
+    Triangle { a: c, b: a, c: d },
+  ]
+}
+
+pub fn flipped(triangle: Triangle) -> Triangle {
+  Triangle { a: triangle.a, b: triangle.c, c: triangle.b }
+}
