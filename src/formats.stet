@@ -1,22 +1,39 @@
 // Reads the triangles of a mesh file, whose coordinates are in meters.
 import ./mesh { Point, Triangle }
 
+pub type Format = obj | stl
+
+// Goes by the file's extension, in either case.
+pub fn Format.of_file(name: Str) -> Format? {
+  Format.from_name((try name.cut_last('.').1).lower_ascii())
+}
+
+pub fn Format.read(self, bytes: [u8]) -> List<Triangle> {
+  match self {
+    :obj => read_obj(bytes)
+    :stl => read_stl(bytes)
+  }
+}
+
 pub table Problem | message: Str {
   bad_vertex      | "a vertex needs three numbers, each within a billion meters of zero"
   not_triangle    | "a face must be a triangle"
   no_such_vertex  | "a face names a vertex that hasn't been given"
+  not_stl         | "this isn't a line of an STL file"
 }
 
-pub type Malformed = at_line(Int, Problem)
+pub type Malformed = at_line(Int, Problem) | at_triangle(Int) | incomplete_stl
 
 pub fn Malformed.message(self) -> Text {
   match self {
     :at_line(number, problem) => "line {number}: {problem.message}"
+    :at_triangle(number) => "triangle {number}: {Problem.bad_vertex.message}"
+    :incomplete_stl => "this isn't a whole STL file"
   }
 }
 
 // Reads Wavefront OBJ. Only vertices and faces shape a solid, so other lines are passed over.
-pub fn read_obj(bytes: [u8]) -> List<Triangle> {
+fn read_obj(bytes: [u8]) -> List<Triangle> {
   var vertices = List<Point>(), triangles = List<Triangle>()
   each_statement(bytes, (keyword, values) => {
     if keyword == "v".bytes {
@@ -39,6 +56,64 @@ fn find_vertex(vertices: [Point], reference: [u8]) -> Point {
   number = reference.cut('/').0.to_int() else fail Problem.no_such_vertex
   index = if number < 0 { vertices.size + number } else { number - 1 }
   vertices.get(index) else fail Problem.no_such_vertex
+}
+
+// Binary STL has an 80-byte title and a count. Each record is a normal, three corners and a tag.
+const stl_header_size = 84
+const stl_record_size = 50
+
+// A binary file's title may begin with "solid" too, so its size is what tells it from text.
+fn read_stl(bytes: [u8]) -> List<Triangle> {
+  if bytes.le32(80) is some(count)
+      and bytes.size == stl_header_size + stl_record_size * Int(count) {
+    return read_stl_records(bytes[stl_header_size..])
+  }
+
+  if bytes.has(0) { fail Malformed.incomplete_stl }
+  read_stl_text(bytes)
+}
+
+fn read_stl_records(records: [u8]) -> List<Triangle> {
+  var triangles = List<Triangle>()
+  for record in records.chunks(stl_record_size) {
+    (some(a), some(b), some(c)) = (
+      corner_at(record, 12),
+      corner_at(record, 24),
+      corner_at(record, 36),
+    ) else fail Malformed.at_triangle(triangles.size + 1)
+    triangles.push(Triangle { a, b, c })
+  }
+
+  triangles
+}
+
+fn corner_at(record: [u8], at: Int) -> Point? {
+  point_at(float_at(record, at), float_at(record, at + 4), float_at(record, at + 8))
+}
+
+fn float_at(record: [u8], at: Int) -> F64 {
+  F64(F32.from_bits(record.le32(at) else panic("the file's size shows that each record is whole")))
+}
+
+fn read_stl_text(bytes: [u8]) -> List<Triangle> {
+  var corners = List<Point>(), triangles = List<Triangle>(), has_ended = false
+  each_statement(bytes, (word, values) => {
+    keyword = word.utf8_lossy().lower_ascii()
+    has_ended = keyword == "endsolid" and corners.is_empty()
+    match keyword {
+      "vertex" => corners.push(parse_point(values))
+      "endfacet" => {
+        [a, b, c] = corners else fail Problem.not_triangle
+        triangles.push(Triangle { a, b, c })
+        corners.clear()
+      }
+      "solid" | "facet" | "outer" | "endloop" | "endsolid" => {}
+      else => fail Problem.not_stl
+    }
+  })
+
+  if not has_ended { fail Malformed.incomplete_stl }
+  triangles
 }
 
 // Passes on each line's first word and its other words, without any comment.

@@ -1,4 +1,4 @@
-import ./shapes { as_obj, point }
+import ./shapes { as_binary_stl, as_obj, as_text_stl, cube, point }
 
 const one_triangle = Triangle { a: point(0, 0, 0), b: point(1500, 0, -250), c: point(0, 2000, 1) }
 const three_vertices = "v 0 0 0\nv 1.5 0 -0.25\nv 0 2 0.001\n"
@@ -31,4 +31,45 @@ test "a bad OBJ face is refused" {
 
 test "OBJ keeps every millimeter, however far from the origin" (triangles: List<Triangle>) {
   expect read_obj(as_obj(triangles)) == triangles
+}
+
+expect Format.of_file("scan.2.STL") == :stl and Format.of_file("design.obj") == :obj
+expect Format.of_file(each("scan.mtl", "obj", "scan.obj.bak")) is none
+
+test "text STL keeps every millimeter, in either case" (triangles: List<Triangle>) {
+  expect read_stl(as_text_stl(triangles)) == triangles
+  expect read_stl(as_text_stl(triangles).upper_ascii()) == triangles
+}
+
+test "binary STL is told from text by its size" {
+  triangles = cube(12_345) + [one_triangle]
+  expect read_stl(as_binary_stl(triangles)) == triangles
+}
+
+test "an STL file that's cut short is refused" {
+  whole = each(as_binary_stl([one_triangle]), as_text_stl([one_triangle]).into_bytes())
+  for size in 0..whole.size - " stope\n".size { expect read_stl(whole[..size]) fails Malformed(_) }
+}
+
+test "a bad STL triangle is refused" {
+  text = as_text_stl([one_triangle])
+  expect read_stl(text.replace("endloop", "vertex 1 1 1")) fails Malformed.at_line(8, :not_triangle)
+  expect read_stl(text.replace("outer", "inner")) fails Malformed.at_line(3, :not_stl)
+
+  var bytes = as_binary_stl([one_triangle, one_triangle])
+  for at in 0..4 { bytes[84 + 50 + 12 + at] = 0xff }  // This makes a NaN.
+  expect read_stl(bytes) fails Malformed.at_triangle(2)
+}
+
+test "a damaged file is read or refused, with no panic" (position: u16, new_byte: u8) {
+  for (format, whole) in [
+    (Format.obj, as_obj(cube(1500)).into_bytes()),
+    (Format.stl, as_text_stl(cube(1500)).into_bytes()),
+    (Format.stl, as_binary_stl(cube(1500))),
+  ] {
+    var bytes = copy whole
+    bytes[Int(position) % bytes.size] = new_byte
+    triangles = format.read(bytes) catch _ { continue }
+    expect triangles.size <= 12
+  }
 }

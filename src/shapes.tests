@@ -64,3 +64,29 @@ pub fn as_obj(triangles: [Triangle]) -> Text {
 
   text
 }
+
+pub fn as_text_stl(triangles: [Triangle]) -> Text {
+  var text = "solid stope\n"
+  for triangle in triangles {
+    text.add("facet normal 0 0 0\n outer loop\n")
+    for corner in triangle.corners() { text.add("  vertex {in_meters(corner)}\n") }
+    text.add(" endloop\nendfacet\n")
+  }
+
+  text + "endsolid stope\n"
+}
+
+pub fn as_binary_stl(triangles: [Triangle]) -> List<u8> {
+  var bytes = "solid, but binary".pad_end(80).into_bytes()
+  bytes.put_le32(u32(triangles.size))
+  for triangle in triangles {
+    bytes.grow_by(12, 0)
+    for corner in triangle.corners() {
+      for mm in [corner.x, corner.y, corner.z] { bytes.put_le32(F32(F64(mm) / 1000.0).bits()) }
+    }
+
+    bytes.put_le16(0)
+  }
+
+  bytes
+}
