@@ -1,0 +1,212 @@
+// A mesh is filled by following the line through each row's centers. The places where those lines
+// cross triangles are listed and sorted, and the runs between them are set a word at a time.
+//
+// A center is halfway through its voxel, so its position is a whole number of half millimeters.
+#include "voxel_grid.h"
+
+#include <assert.h>
+#include <stdlib.h>
+
+VoxelGrid *grid_open(int64_t columns, int64_t rows, int64_t layers, int64_t voxel_size) {
+  assert(columns > 0 && rows > 0 && layers > 0 && voxel_size > 0);
+  int64_t most = GRID_MAX_SPAN / voxel_size;
+  assert(columns <= most && rows <= most && layers <= most);
+
+  int64_t words_per_row = (columns + 63) / 64;
+  uint64_t words = (uint64_t)(words_per_row * rows * layers);
+  if (words > SIZE_MAX) return NULL;
+
+  // One allocation for both solids lets the system refuse a grid that it couldn't hold in full.
+  uint64_t *bits = calloc((size_t)words, 2 * sizeof *bits);
+  VoxelGrid *grid = malloc(sizeof *grid);
+  if (!bits || !grid) {
+    free(bits);
+    free(grid);
+    return NULL;
+  }
+
+  *grid = (VoxelGrid){columns, rows, layers, voxel_size, words_per_row, {bits, bits + words}};
+  return grid;
+}
+
+void grid_close(VoxelGrid *grid) {
+  free(grid->bits[0]);
+  free(grid);
+}
+
+typedef struct {
+  int64_t x, y, z;
+} Corner;
+
+// A place where a row's line passes through the surface.
+typedef struct {
+  int64_t row;        // Counted through all of the layers.
+  int32_t column;     // The first whose center is past the surface.
+  int32_t direction;  // 1 or -1, by which way the triangle faces.
+} Crossing;
+
+typedef struct {
+  Crossing *items;
+  size_t size, capacity;
+} Crossings;
+
+static bool push_crossing(Crossings *list, Crossing crossing) {
+  if (list->size == list->capacity) {
+    if (list->capacity > SIZE_MAX / 2 / sizeof crossing) return false;
+    size_t capacity = list->capacity ? 2 * list->capacity : 1024;
+    Crossing *items = realloc(list->items, capacity * sizeof crossing);
+    if (!items) return false;
+    list->items = items;
+    list->capacity = capacity;
+  }
+  list->items[list->size++] = crossing;
+  return true;
+}
+
+static int compare_crossings(const void *left, const void *right) {
+  const Crossing *a = left, *b = right;
+  if (a->row != b->row) return a->row < b->row ? -1 : 1;
+  return a->column - b->column;
+}
+
+static int64_t smaller(int64_t a, int64_t b) { return a < b ? a : b; }
+static int64_t larger(int64_t a, int64_t b) { return a > b ? a : b; }
+static int64_t floor_div(int64_t a, int64_t positive) { return a / positive - (a % positive < 0); }
+
+static int64_t center_of(const VoxelGrid *grid, int64_t index) {
+  return (2 * index + 1) * grid->voxel_size;
+}
+
+static int64_t first_center_from(const VoxelGrid *grid, int64_t half_millimeters) {
+  return (half_millimeters + grid->voxel_size - 1) / (2 * grid->voxel_size);
+}
+
+// Looking along x, how far the point (y, z), in half millimeters, is to the left of the line from p
+// to q, times that line's length.
+static int64_t leftness(Corner p, Corner q, int64_t y, int64_t z) {
+  return (q.y - p.y) * (z - 2 * p.z) - (q.z - p.z) * (y - 2 * p.y);
+}
+
+// Narrows the rows `first` to `last`, at height z, to those that pass to the left of an edge.
+static void keep_left_of(const VoxelGrid *grid, Corner p, Corner q, int64_t z, int64_t *first,
+                         int64_t *last) {
+  bool nudge_goes_left = q.z < p.z || (q.z == p.z && q.y > p.y);
+  int64_t margin = leftness(p, q, center_of(grid, 0), z) - (nudge_goes_left ? 0 : 1);
+  int64_t loss_per_row = 2 * grid->voxel_size * (q.z - p.z);
+  if (loss_per_row > 0) {
+    *last = smaller(*last, floor_div(margin, loss_per_row));
+  } else if (loss_per_row < 0) {
+    *first = larger(*first, -floor_div(margin, -loss_per_row));
+  } else if (margin < 0) {
+    *last = -1;
+  }
+}
+
+// The line at (y, z) meets the triangle at a weighted mean of its corners. The weights add up to at
+// most 2 * GRID_MAX_SPAN^2, so `sum` is at most 1.6e19, which only fits because it's unsigned.
+static int64_t column_past(const VoxelGrid *grid, Corner a, Corner b, Corner c, int64_t y,
+                           int64_t z) {
+  uint64_t weight_a = (uint64_t)leftness(b, c, y, z);
+  uint64_t weight_b = (uint64_t)leftness(c, a, y, z);
+  uint64_t weight_c = (uint64_t)leftness(a, b, y, z);
+  uint64_t total = weight_a + weight_b + weight_c;
+  uint64_t sum = weight_a * (uint64_t)a.x + weight_b * (uint64_t)b.x + weight_c * (uint64_t)c.x;
+  uint64_t rounded_up = 2 * (sum / total) + (2 * (sum % total) + total - 1) / total;
+  return first_center_from(grid, (int64_t)rounded_up);
+}
+
+static bool add_crossings(const VoxelGrid *grid, Corner a, Corner b, Corner c, Crossings *list) {
+  int64_t turn = leftness(a, b, 2 * c.y, 2 * c.z);
+  if (turn == 0) return true;  // The rows see this triangle edge on.
+  if (turn < 0) {
+    Corner swapped = b;
+    b = c;
+    c = swapped;
+  }
+
+  int64_t first_layer = first_center_from(grid, 2 * smaller(a.z, smaller(b.z, c.z)));
+  int64_t end_layer = first_center_from(grid, 2 * larger(a.z, larger(b.z, c.z)));
+  for (int64_t layer = first_layer; layer < end_layer; layer++) {
+    int64_t z = center_of(grid, layer), first = 0, last = grid->rows - 1;
+    keep_left_of(grid, a, b, z, &first, &last);
+    keep_left_of(grid, b, c, z, &first, &last);
+    keep_left_of(grid, c, a, z, &first, &last);
+    for (int64_t row = first; row <= last; row++) {
+      int64_t column = column_past(grid, a, b, c, center_of(grid, row), z);
+      Crossing crossing = {layer * grid->rows + row, (int32_t)column, turn > 0 ? 1 : -1};
+      if (!push_crossing(list, crossing)) return false;
+    }
+  }
+  return true;
+}
+
+// The bits of a row's word that stand for the columns before `end`.
+static uint64_t columns_before(int64_t end, int64_t word) {
+  int64_t count = end - 64 * word;
+  return count <= 0 ? 0 : count >= 64 ? UINT64_MAX : (UINT64_C(1) << count) - 1;
+}
+
+static void set_columns(uint64_t *row, int64_t first, int64_t end) {
+  for (int64_t word = first / 64; 64 * word < end; word++) {
+    row[word] |= columns_before(end, word) & ~columns_before(first, word);
+  }
+}
+
+static Corner read_corner(const VoxelGrid *grid, const int32_t *numbers) {
+  Corner corner = {numbers[0], numbers[1], numbers[2]};
+  assert(0 <= corner.x && corner.x <= grid->columns * grid->voxel_size);
+  assert(0 <= corner.y && corner.y <= grid->rows * grid->voxel_size);
+  assert(0 <= corner.z && corner.z <= grid->layers * grid->voxel_size);
+  return corner;
+}
+
+bool grid_fill(VoxelGrid *grid, GridSolid solid, const int32_t *corners, size_t triangle_count) {
+  Crossings list = {0};
+  for (size_t i = 0; i < triangle_count; i++) {
+    const int32_t *numbers = corners + 9 * i;
+    if (!add_crossings(grid, read_corner(grid, numbers), read_corner(grid, numbers + 3),
+                       read_corner(grid, numbers + 6), &list)) {
+      free(list.items);
+      return false;
+    }
+  }
+  if (list.size > 0) qsort(list.items, list.size, sizeof *list.items, compare_crossings);
+
+  int64_t winding = 0;
+  for (size_t i = 0; i < list.size; i++) {
+    const Crossing *here = &list.items[i];
+    winding += here->direction;
+    if (winding == 0) continue;
+
+    // A line that enters a closed mesh also leaves it.
+    assert(i + 1 < list.size && here[1].row == here->row);
+    set_columns(grid->bits[solid] + here->row * grid->words_per_row, here->column, here[1].column);
+  }
+  free(list.items);
+  return true;
+}
+
+static int64_t count_bits(uint64_t word) {
+  word -= (word >> 1) & UINT64_C(0x5555555555555555);
+  word = (word & UINT64_C(0x3333333333333333)) + ((word >> 2) & UINT64_C(0x3333333333333333));
+  word = (word + (word >> 4)) & UINT64_C(0x0f0f0f0f0f0f0f0f);
+  return (int64_t)((word * UINT64_C(0x0101010101010101)) >> 56);
+}
+
+// Each class is counted from the bits, and none is found by subtraction, so that a caller learns
+// something by checking their sum.
+GridCounts grid_count(const VoxelGrid *grid, int64_t first_layer, int64_t end_layer) {
+  assert(0 <= first_layer && first_layer <= end_layer && end_layer <= grid->layers);
+  GridCounts counts = {0};
+  for (int64_t row = first_layer * grid->rows; row < end_layer * grid->rows; row++) {
+    for (int64_t word = 0; word < grid->words_per_row; word++) {
+      uint64_t design = grid->bits[GRID_DESIGN][row * grid->words_per_row + word];
+      uint64_t scan = grid->bits[GRID_SCAN][row * grid->words_per_row + word];
+      counts.inside_both += count_bits(design & scan);
+      counts.overbreak += count_bits(scan & ~design);
+      counts.underbreak += count_bits(design & ~scan);
+      counts.outside_both += count_bits(columns_before(grid->columns, word) & ~(design | scan));
+    }
+  }
+  return counts;
+}

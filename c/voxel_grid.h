@@ -1,0 +1,44 @@
+// A stope's voxel grid, which records for each voxel whether it's in the design and whether it's in
+// a scan. Lengths are in millimeters from the grid's lowest corner. Columns run along x, rows along
+// y and layers along z.
+//
+// A voxel is in a solid if its center is. A center that's exactly on the surface is treated as if it
+// were a hair further along x, far less than that along y, and less again along z. So of two solids
+// that share a face, exactly one gets each voxel on it. This is all decided in exact integers.
+#ifndef VOXEL_GRID_H
+#define VOXEL_GRID_H
+
+#include <stdbool.h>
+#include <stddef.h>
+#include <stdint.h>
+
+// The longest side that a grid may have. The arithmetic fits in 64 bits because of it.
+#define GRID_MAX_SPAN 2000000
+
+typedef enum { GRID_DESIGN, GRID_SCAN } GridSolid;
+
+typedef struct {
+  int64_t columns, rows, layers, voxel_size;
+  int64_t words_per_row;
+  uint64_t *bits[2];  // For each GridSolid, a bit for each voxel. Each row starts a new word.
+} VoxelGrid;
+
+typedef struct {
+  int64_t inside_both, overbreak, underbreak, outside_both;
+} GridCounts;
+
+// Returns a grid with nothing in it, or NULL if there isn't enough memory.
+VoxelGrid *grid_open(int64_t columns, int64_t rows, int64_t layers, int64_t voxel_size);
+
+void grid_close(VoxelGrid *grid);
+
+// Adds the inside of a closed mesh to the design or to the scan. `corners` has the x, y and z of each
+// triangle's three corners, which must be within the grid. A point is inside if the surface winds
+// around it at all, so shells may overlap or be inside out. Returns false, and changes nothing, if
+// there isn't enough memory.
+bool grid_fill(VoxelGrid *grid, GridSolid solid, const int32_t *corners, size_t triangle_count);
+
+// Counts each class of voxel, from `first_layer` up to but not including `end_layer`.
+GridCounts grid_count(const VoxelGrid *grid, int64_t first_layer, int64_t end_layer);
+
+#endif

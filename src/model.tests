@@ -1,0 +1,81 @@
+// A slow, plain way to classify voxels, for tests to compare with C's. It looks at one voxel at a
+// time, and casts its ray upward, where C fills whole rows from west to east.
+import arrays
+import ./layout { Layout }
+import ./mesh { Point, Triangle }
+import ./shapes { point, tetrahedron }
+
+// A voxel's center is in half millimeters.
+pub data Voxel { center: Point, is_designed: Bool, is_scanned: Bool }
+
+pub fn classify(layout: Layout, design: [Triangle], scans: [List<Triangle>]) -> List<Voxel> {
+  var voxels = List<Voxel>()
+  for layer in 0..layout.z.count {
+    for row in 0..layout.y.count {
+      for column in 0..layout.x.count {
+        center = point(
+          2 * layout.x.start + (2 * column + 1) * layout.voxel,
+          2 * layout.y.start + (2 * row + 1) * layout.voxel,
+          2 * layout.z.start + (2 * layer + 1) * layout.voxel,
+        )
+        voxels.push(Voxel {
+          center,
+          is_designed: is_inside(design, center),
+          is_scanned: scans.any(scan => is_inside(scan, center)),
+        })
+      }
+    }
+  }
+
+  voxels
+}
+
+fn is_inside(solid: [Triangle], center: Point) -> Bool {
+  solid.sum(triangle => {
+    turn = side_in_plan(triangle.a, triangle.b, center)
+    is_in_line = side_in_plan(triangle.b, triangle.c, center) == turn
+      and side_in_plan(triangle.c, triangle.a, center) == turn
+    if is_in_line and side_of_plane(triangle, center) == -turn { turn } else { 0 }
+  }) != 0
+}
+
+fn side_in_plan(from: Point, to: Point, center: Point) -> Int {
+  side_of(from.y - to.y, to.x - from.x, 0, from, center)
+}
+
+pub fn side_of_plane(triangle: Triangle, center: Point) -> Int {
+  [a, b, c] = triangle.corners()
+  side_of(
+    (b.y - a.y) * (c.z - a.z) - (b.z - a.z) * (c.y - a.y),
+    (b.z - a.z) * (c.x - a.x) - (b.x - a.x) * (c.z - a.z),
+    (b.x - a.x) * (c.y - a.y) - (b.y - a.y) * (c.x - a.x),
+    a,
+    center,
+  )
+}
+
+// Which side of a plane, with the normal (x, y, z), a center is on. One that's in the plane moves a
+// little east, or if that doesn't take it out, north, or else up.
+fn side_of(x: Int, y: Int, z: Int, on_plane: Point, center: Point) -> Int {
+  height = i128(x) * (center.x - 2 * on_plane.x)
+    + i128(y) * (center.y - 2 * on_plane.y)
+    + i128(z) * (center.z - 2 * on_plane.z)
+  for term in [height, i128(x), i128(y), i128(z)] {
+    if term != 0 {
+      return if term > 0 { 1 } else { -1 }
+    }
+  }
+
+  0
+}
+
+// Generated solids have their corners on a small lattice, so that voxels' centers often fall
+// exactly on their faces, edges and corners. Two tetrahedra may overlap, be inside out or be flat.
+pub type Step = Int where -4 <= it <= 4
+pub data Lumps { first: [[Step; 3]; 4], second: [[Step; 3]; 4] }
+
+pub fn Lumps.triangles(self, scale: Int) -> List<Triangle> {
+  [@first, @second].flat_map(corners => {
+    tetrahedron(arrays.map(corners, at => point(at[0] * scale, at[1] * scale, at[2] * scale)))
+  })
+}

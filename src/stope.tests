@@ -1,0 +1,91 @@
+// These tests call the real C module.
+import random
+import ./model { Lumps }
+import ./shapes { box, closed, cube, flipped, point, tetrahedron }
+
+fn count(design: [Triangle], scans: [List<Triangle>], voxel: VoxelSize) -> Counts {
+  Stope.open(closed(design), scans.map(scan => closed(scan)), voxel).count()
+}
+
+fn expect_model_agrees(design: [Triangle], scans: [List<Triangle>], voxel: VoxelSize) {
+  stope = Stope.open(closed(design), scans.map(scan => closed(scan)), voxel)
+  cells = model.classify(stope.layout, design, scans)
+  expect stope.count() == Counts {
+    inside_both: cells.count(cell => cell.is_designed and cell.is_scanned),
+    overbreak: cells.count(cell => not cell.is_designed and cell.is_scanned),
+    underbreak: cells.count(cell => cell.is_designed and not cell.is_scanned),
+    outside_both: cells.count(cell => not cell.is_designed and not cell.is_scanned),
+  }
+}
+
+test "a shifted cube has all four classes" {
+  expect count(cube(1000), [box(point(200, 100, 0), point(1200, 1100, 1000))], 100)
+    == Counts { inside_both: 720, overbreak: 280, underbreak: 280, outside_both: 40 }
+}
+
+test "rows of any length are counted, across the ends of C's words" {
+  (start, end) = (each(0, 1, 63, 64, 65), each(66, 127, 128, 129, 200))
+  expect count(
+    box(point(0, 0, 0), point(end, 1, 2)),
+    [box(point(start, 0, 0), point(end, 1, 1))],
+    1,
+  ) == Counts { inside_both: end - start, overbreak: 0, underbreak: end + start, outside_both: 0 }
+}
+
+test "a pillar's voxels aren't broken, and those of overlapping shells are counted once" {
+  inner = box(point(2, 2, 2), point(4, 4, 4))
+  expect count(cube(10), [cube(10) + inner.map(flipped)], 1).underbreak == 8
+  expect count(cube(10), [cube(10) + inner], 1).inside_both == 1000
+  expect count(cube(10), [cube(10) + cube(10)], 1).inside_both == 1000
+}
+
+test "two solids that meet on a plane of centers share no voxel and miss none" {
+  (low_end, high_start) = each(
+    (point(5, 10, 10), point(5, 0, 0)),
+    (point(10, 5, 10), point(0, 5, 0)),
+    (point(10, 10, 5), point(0, 0, 5)),
+  )
+  expect count(box(point(0, 0, 0), low_end), [box(high_start, point(10, 10, 10))], 2)
+    == Counts { inside_both: 0, overbreak: 75, underbreak: 50, outside_both: 0 }
+}
+
+type SmallVoxel = Int where 1 <= it <= 3
+
+test "C classifies voxels as the model does" (
+  design: Lumps,
+  first: Lumps,
+  second: Lumps,
+  voxel: SmallVoxel,
+) {
+  expect_model_agrees(design.triangles(1), [first.triangles(1), second.triangles(1)], voxel)
+}
+
+test "C is still exact on the widest grid" (design: Lumps, scan: Lumps) {
+  // Random corners seldom come near the largest products, so one solid always does.
+  far = 1_000_000
+  widest = tetrahedron([
+    point(far, -far, -far),
+    point(far, far, -far),
+    point(far - 1, -far, far),
+    point(-far, far, far),
+  ])
+  expect_model_agrees(design.triangles(250_000), [scan.triangles(249_999), widest], 250_000)
+}
+
+test "feeding a scan again, reordered or inside out, changes nothing" (
+  design: Lumps,
+  scan: Lumps,
+  seed: u64,
+) {
+  (planned, scanned) = (design.triangles(10), scan.triangles(10))
+  var shuffled = scanned.map(flipped), rng = random.new(seed)
+  rng.shuffle(edit shuffled)
+  once = count(planned, [scanned], 4)
+  expect count(planned, [scanned, scanned], 4) == once
+  expect count(planned, [shuffled, scanned], 4) == once
+}
+
+test "a grid that's too large is refused" {
+  expect count(cube(2_000_000), [cube(1)], 1) fails voxels.OutOfMemory {}
+  expect count(cube(1), [cube(2_000_001)], 1000) fails TooWide {}
+}

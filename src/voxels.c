@@ -1,0 +1,38 @@
+// The glue between voxels.stet and the C module. A Grid handle is a VoxelGrid.
+// files: c
+// cc: -Ic c/voxel_grid.c
+#include "stet.h"
+#include "voxel_grid.h"
+
+static StetOutcome voxels_Grid_open(int64_t columns, int64_t rows, int64_t layers,
+                                    int64_t voxel_size, StetOutcome ok(Grid *result)) {
+  VoxelGrid *grid = grid_open(columns, rows, layers, voxel_size);
+  return grid ? ok((Grid *)grid) : fail_with_OutOfMemory((OutOfMemory){0});
+}
+
+static void voxels_free_Grid(Grid *self) { grid_close((VoxelGrid *)self); }
+
+static StetOutcome fill(Grid *self, GridSolid which, I32Slice solid, StetOutcome ok(void)) {
+  bool is_filled = grid_fill((VoxelGrid *)self, which, solid.data, solid.size / 9);
+  return is_filled ? ok() : fail_with_OutOfMemory((OutOfMemory){0});
+}
+
+static StetOutcome voxels_Grid_add_design(Grid *self, I32Slice solid, StetOutcome ok(void)) {
+  return fill(self, GRID_DESIGN, solid, ok);
+}
+
+static StetOutcome voxels_Grid_add_scan(Grid *self, I32Slice solid, StetOutcome ok(void)) {
+  return fill(self, GRID_SCAN, solid, ok);
+}
+
+static Counts voxels_Grid_count(Grid *self, int64_t size) {
+  (void)size;
+  const VoxelGrid *grid = (VoxelGrid *)self;
+  GridCounts counts = grid_count(grid, 0, grid->layers);
+  return (Counts){
+      .inside_both = counts.inside_both,
+      .overbreak = counts.overbreak,
+      .underbreak = counts.underbreak,
+      .outside_both = counts.outside_both,
+  };
+}
