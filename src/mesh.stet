@@ -3,6 +3,7 @@
 // A million kilometers, which leaves room for any map projection's false origin.
 pub const max_coordinate = 1_000_000_000_000
 
+pub type Meters = Decimal(3)
 pub type Coordinate = Int where -max_coordinate <= it <= max_coordinate
 pub data Point { x: Coordinate, y: Coordinate, z: Coordinate }
 pub data Triangle { a: Point, b: Point, c: Point }

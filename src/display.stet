@@ -1,0 +1,54 @@
+// Writes a report for people to read. Lengths and volumes get as many places as make them exact.
+import unicode
+import ./layout { Layout }
+import ./mesh { Meters }
+import ./report { Report }
+
+pub fn report_text(report: Report) -> Text {
+  layout = report.layout
+  grid = "{layout.x.count} x {layout.y.count} x {layout.z.count} voxels of {layout.voxel} mm"
+  origin = position(layout.x.start, layout.y.start, layout.z.start)
+  ["Grid: {grid}, from {origin}\n", class_table(report)].join("\n")
+}
+
+fn class_table(report: Report) -> Text {
+  (layout, counts) = (report.layout, report.counts)
+  designed = counts.inside_both + counts.underbreak
+  format_table([
+    ["Class", "Voxels", "Volume mm3", "Volume m3", "Of design"],
+    class_row(layout, "inside both", counts.inside_both) + [percent(counts.inside_both, designed)],
+    class_row(layout, "overbreak", counts.overbreak) + [percent(counts.overbreak, designed)],
+    class_row(layout, "underbreak", counts.underbreak) + [percent(counts.underbreak, designed)],
+    class_row(layout, "outside both", counts.outside_both),
+    class_row(layout, "whole grid", layout.size()),
+  ])
+}
+
+fn class_row(layout: Layout, name: Str, voxels: Int) -> List<Text> {
+  [name, voxels.with_commas(), layout.volume(voxels).with_commas(), cubic_meters(layout, voxels)]
+}
+
+// The first column names the row, and the others hold numbers.
+fn format_table(rows: [List<Text>]) -> Text {
+  unicode.format_table(rows, List.filled_by(rows[0].size, at => if at == 0 {
+    :left
+  } else {
+    :right
+  }))
+}
+
+// Every volume on a grid is a multiple of one voxel's, so they all need the same number of places.
+fn cubic_meters(layout: Layout, voxels: Int) -> Text {
+  var places = 9
+  while places > 0 and layout.volume(1) % 10.pow(10 - places) == 0 { places -= 1 }
+  volume = layout.volume(voxels)
+  whole = (volume / 1_000_000_000).with_commas()
+  if places == 0 { return whole }
+  "{whole}.{(volume % 1_000_000_000).zero_pad(9).first_bytes(places)}"
+}
+
+fn percent(part: Int, whole: Int) -> Text { "{(100.0 * F64(part) / F64(whole)).to_fixed(1)}%" }
+
+fn meters(millimeters: Int) -> Text { Meters.units(millimeters).text() }
+
+pub fn position(x: Int, y: Int, z: Int) -> Text { "({meters(x)}, {meters(y)}, {meters(z)})" }
