@@ -8,7 +8,7 @@ pub fn report_text(report: Report) -> Text {
   layout = report.layout
   grid = "{layout.x.count} x {layout.y.count} x {layout.z.count} voxels of {layout.voxel} mm"
   origin = position(layout.x.start, layout.y.start, layout.z.start)
-  ["Grid: {grid}, from {origin}\n", class_table(report)].join("\n")
+  ["Grid: {grid}, from {origin}\n", class_table(report), level_table(report)].join("\n")
 }
 
 fn class_table(report: Report) -> Text {
@@ -26,6 +26,25 @@ fn class_table(report: Report) -> Text {
 
 fn class_row(layout: Layout, name: Str, voxels: Int) -> List<Text> {
   [name, voxels.with_commas(), layout.volume(voxels).with_commas(), cubic_meters(layout, voxels)]
+}
+
+// The top level comes first, as on a section drawing.
+fn level_table(report: Report) -> Text {
+  var rows: List<List<Text>> = [["Level", "Overbreak m3", "Underbreak m3"]]
+  for entry in report.levels.entry_list().sorted_by(entry => -entry.key) {
+    name = "{meters(entry.key)} to {meters(entry.key + report.banding.height)}"
+    rows.push(breakage_row(report.layout, name, entry.value.overbreak, entry.value.underbreak))
+  }
+
+  format_table(rows + [total_row(report)])
+}
+
+fn total_row(report: Report) -> List<Text> {
+  breakage_row(report.layout, "total", report.counts.overbreak, report.counts.underbreak)
+}
+
+fn breakage_row(layout: Layout, name: Str, overbreak: Int, underbreak: Int) -> List<Text> {
+  [name, cubic_meters(layout, overbreak), cubic_meters(layout, underbreak)]
 }
 
 // The first column names the row, and the others hold numbers.

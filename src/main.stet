@@ -9,7 +9,8 @@ import system
 import ./display
 import ./formats { Format }
 import ./layout { VoxelSize }
-import ./mesh { Mesh }
+import ./levels { Banding }
+import ./mesh { Mesh, Meters }
 import ./report { Report }
 import ./stope { Stope }
 import ./voxels
@@ -18,12 +19,18 @@ import ./voxels
 // design*.stl, and one or more scan*.obj or scan*.stl. Coordinates are in meters, with z up.
 data Options {
   stopes: Folders,
-  voxel: VoxelSize = 100,  // the side of a voxel, in millimeters
+  voxel: VoxelSize = 100,    // the side of a voxel, in millimeters
+  level_height: Height = 5,  // the height of a level, in meters
+  datum: Elevation = 0,      // the elevation of any one level's floor, in meters
 }
 
+type Height = Meters where 0 < it <= 1_000_000_000
+type Elevation = Meters where -1_000_000_000 <= it <= 1_000_000_000
 type Folders = List<cli.File> where it.size > 0
 
-Options is cli.Cli { stopes as "STOPE", voxel as "--voxel MM" }
+Options is cli.Cli {
+  stopes as "STOPE", voxel as "--voxel MM", level_height as "--level-height M", datum as "--datum M"
+}
 
 data Refusal { reason: Text }
 data MeshFile { name: Text, format: Format }
@@ -58,7 +65,8 @@ fn edge_text(edge: mesh.Edge) -> Text {
 }
 
 fn measure(design: Mesh, scans: [Mesh], options: Options) -> Report {
-  Report.of(Stope.open(design, scans, options.voxel)) catch e {
+  banding = Banding { height: options.level_height.units, datum: options.datum.units }
+  Report.of(Stope.open(design, scans, options.voxel), banding) catch e {
     reason = match e {
       stope.TooWide(_) =>
         "its grid would be over 2 km across. Are the meshes in meters, on one mine grid?"

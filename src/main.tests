@@ -27,11 +27,28 @@ const report_on_a = """
   outside both      24    3,000,000,000      3.000
   whole grid     2,160  270,000,000,000    270.000
 
+  Level            Overbreak m3  Underbreak m3
+  5.000 to 10.000        12.000         24.000
+  0.000 to 5.000         15.000          0.000
+  total                  27.000         24.000
+
   """
 
 test "a stope's report" with scenarios {
   with_tool(() => {
     expect run_command("--voxel 500 a") == CommandResult { stdout: report_on_a }
+  })
+}
+
+test "levels can be set to the mine's own" with scenarios {
+  expected = """
+    Level            Overbreak m3  Underbreak m3
+    6.500 to 14.000         7.500         24.000
+    -1.000 to 6.500        19.500          0.000
+    total                  27.000         24.000
+    """
+  with_tool(() => {
+    expect run_command("--level-height 7.5 --datum -1 a").stdout.contains(expected)
   })
 }
 
@@ -95,6 +112,6 @@ test "a grid that's too coarse, too fine or too wide is refused" with scenarios 
 }
 
 test "a wrong command line exits with 2" with scenarios {
-  arguments = each("", "--voxel 0 a", "--voxel 0.1 a")
+  arguments = each("", "--voxel 0 a", "--voxel 0.1 a", "--level-height 0 a", "--datum 0.0001 a")
   with_tool(() => { expect run_command(arguments).exit_code == 2 })
 }

@@ -1,7 +1,7 @@
 // One stope's grid, filled from its design and its scans, in the mine's coordinates.
 import ./layout { Layout, VoxelSize }
 import ./mesh { Mesh, Triangle }
-import ./voxels { Counts, Grid }
+import ./voxels { Breakage, Counts, Grid }
 
 pub type Stope { pub readonly layout: Layout, grid: Grid }
 
@@ -29,3 +29,5 @@ fn grid_coordinates(layout: Layout, triangles: [Triangle]) -> List<i32> {
 }
 
 pub fn Stope.count(self) -> Counts { @grid.count(@layout.size()) }
+
+pub fn Stope.count_layers(self, totals: Counts) -> List<Breakage> { @grid.count_layers(totals) }

@@ -16,6 +16,13 @@ fn expect_model_agrees(design: [Triangle], scans: [List<Triangle>], voxel: Voxel
     underbreak: cells.count(cell => cell.is_designed and not cell.is_scanned),
     outside_both: cells.count(cell => not cell.is_designed and not cell.is_scanned),
   }
+
+  layers = cells.chunks(stope.layout.x.count * stope.layout.y.count).map(layer => Breakage {
+    overbreak: layer.count(cell => not cell.is_designed and cell.is_scanned),
+    underbreak: layer.count(cell => cell.is_designed and not cell.is_scanned),
+  })
+
+  expect stope.count_layers(stope.count()) == layers
 }
 
 test "a shifted cube has all four classes" {

@@ -36,3 +36,15 @@ static Counts voxels_Grid_count(Grid *self, int64_t size) {
       .outside_both = counts.outside_both,
   };
 }
+
+static BreakageList voxels_Grid_count_layers(Grid *self, Counts totals) {
+  (void)totals;
+  const VoxelGrid *grid = (VoxelGrid *)self;
+  BreakageList layers = {0};
+  for (int64_t layer = 0; layer < grid->layers; layer++) {
+    GridCounts counts = grid_count(grid, layer, layer + 1);
+    Breakage breakage = {.overbreak = counts.overbreak, .underbreak = counts.underbreak};
+    stet_push(&layers, breakage);
+  }
+  return layers;
+}

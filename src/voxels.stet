@@ -9,6 +9,8 @@ pub data OutOfMemory {}
 // The number of voxels in each of the four classes.
 pub data Counts { inside_both: Int, overbreak: Int, underbreak: Int, outside_both: Int }
 
+pub data Breakage { overbreak: Int, underbreak: Int }
+
 // A solid is nine numbers for each triangle of a closed mesh: the x, y and z of its three corners,
 // in millimeters, all within the grid. Adding one marks each voxel whose center is inside it.
 pub port Voxels {
@@ -22,4 +24,10 @@ pub port Voxels {
     guarded claim result.underbreak >= 0, result.outside_both >= 0
     guarded claim result.inside_both + result.overbreak + result.underbreak + result.outside_both
       == size
+
+  // Lists the layers from the bottom up. C doesn't read `totals`, which is what `count` returned.
+  Grid.count_layers(self, totals: Counts) readonly -> List<Breakage>
+    guarded claim result.all(layer => layer.overbreak >= 0 and layer.underbreak >= 0)
+    guarded claim result.sum(layer => layer.overbreak) == totals.overbreak
+    guarded claim result.sum(layer => layer.underbreak) == totals.underbreak
 }
