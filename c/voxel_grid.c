@@ -210,3 +210,30 @@ GridCounts grid_count(const VoxelGrid *grid, int64_t first_layer, int64_t end_la
   }
   return counts;
 }
+
+static void add_to_wall(const VoxelGrid *grid, FaceTree *design, GridWall *walls, int64_t column,
+                        int64_t row, int64_t layer, bool is_overbreak) {
+  NearestFace nearest =
+      face_tree_nearest(design, (double)center_of(grid, column) / 2,
+                        (double)center_of(grid, row) / 2, (double)center_of(grid, layer) / 2);
+  GridWall *wall = &walls[nearest.wall];
+  GridPatch *patch = is_overbreak ? &wall->overbreak : &wall->underbreak;
+  if (patch->voxels == 0 || nearest.micrometers > patch->depth_micrometers) {
+    *patch = (GridPatch){patch->voxels, nearest.micrometers, column, row, layer};
+  }
+  patch->voxels++;
+}
+
+void grid_count_walls(const VoxelGrid *grid, FaceTree *design, GridWall *walls) {
+  for (int64_t row = 0; row < grid->layers * grid->rows; row++) {
+    for (int64_t word = 0; word < grid->words_per_row; word++) {
+      uint64_t scan = grid->bits[GRID_SCAN][row * grid->words_per_row + word];
+      uint64_t differing = scan ^ grid->bits[GRID_DESIGN][row * grid->words_per_row + word];
+      for (int bit = 0; bit < 64 && differing >> bit; bit++) {
+        if (!(differing >> bit & 1)) continue;
+        add_to_wall(grid, design, walls, 64 * word + bit, row % grid->rows, row / grid->rows,
+                    scan >> bit & 1);
+      }
+    }
+  }
+}

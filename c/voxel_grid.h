@@ -12,6 +12,8 @@
 #include <stddef.h>
 #include <stdint.h>
 
+#include "face_tree.h"
+
 // The longest side that a grid may have. The arithmetic fits in 64 bits because of it.
 #define GRID_MAX_SPAN 2000000
 
@@ -27,6 +29,17 @@ typedef struct {
   int64_t inside_both, overbreak, underbreak, outside_both;
 } GridCounts;
 
+// The overbreak or the underbreak on one wall.
+typedef struct {
+  int64_t voxels;
+  // The voxel whose center is furthest from the design, or the first of them if several are.
+  int64_t depth_micrometers, column, row, layer;
+} GridPatch;
+
+typedef struct {
+  GridPatch overbreak, underbreak;
+} GridWall;
+
 // Returns a grid with nothing in it, or NULL if there isn't enough memory.
 VoxelGrid *grid_open(int64_t columns, int64_t rows, int64_t layers, int64_t voxel_size);
 
@@ -40,5 +53,9 @@ bool grid_fill(VoxelGrid *grid, GridSolid solid, const int32_t *corners, size_t 
 
 // Counts each class of voxel, from `first_layer` up to but not including `end_layer`.
 GridCounts grid_count(const VoxelGrid *grid, int64_t first_layer, int64_t end_layer);
+
+// Adds each voxel of overbreak or underbreak to the wall of the design's face that's nearest to its
+// center. `walls` must start as zeros, and have an item for every wall that a face is on.
+void grid_count_walls(const VoxelGrid *grid, FaceTree *design, GridWall *walls);
 
 #endif

@@ -4,6 +4,7 @@ import arrays
 import ./layout { Layout }
 import ./mesh { Point, Triangle }
 import ./shapes { point, tetrahedron }
+import ./walls { Face, Wall }
 
 // A voxel's center is in half millimeters.
 pub data Voxel { center: Point, is_designed: Bool, is_scanned: Bool }
@@ -43,7 +44,7 @@ fn side_in_plan(from: Point, to: Point, center: Point) -> Int {
   side_of(from.y - to.y, to.x - from.x, 0, from, center)
 }
 
-pub fn side_of_plane(triangle: Triangle, center: Point) -> Int {
+fn side_of_plane(triangle: Triangle, center: Point) -> Int {
   [a, b, c] = triangle.corners()
   side_of(
     (b.y - a.y) * (c.z - a.z) - (b.z - a.z) * (c.y - a.y),
@@ -67,6 +68,46 @@ fn side_of(x: Int, y: Int, z: Int, on_plane: Point, center: Point) -> Int {
   }
 
   0
+}
+
+// Tries every face. Returns the wall that a center counts against, and how many micrometers off it
+// is.
+pub fn nearest_wall(faces: [Face], center: Point) -> (Wall, Int) {
+  at = arrays.map(to_vector(center), part => part / 2.0)
+  ranks = faces.map(face => {
+    [a, b, c] = arrays.map(face.triangle.corners(), to_vector)
+    (u, v, w) = (minus(b, a), minus(c, a), minus(at, a))
+
+    // Solves for the foot of the perpendicular, a + s * u + t * v.
+    determinant = dot(u, u) * dot(v, v) - dot(u, v) * dot(u, v)
+    s = (dot(v, v) * dot(w, u) - dot(u, v) * dot(w, v)) / determinant
+    t = (dot(u, u) * dot(w, v) - dot(u, v) * dot(w, u)) / determinant
+    height = micrometers(minus(minus(w, u, s), v, t))
+    to_edge = min(to_segment(at, a, b), min(to_segment(at, b, c), to_segment(at, c, a)))
+    (if s >= 0.0 and t >= 0.0 and s + t <= 1.0 { height } else { to_edge }, -height, Int(face.wall))
+  })
+
+  (distance, _, wall) = ranks.min() else panic("the design has a face")
+  (Wall.all[wall], distance)
+}
+
+fn to_segment(at: Vector, from: Vector, to: Vector) -> Int {
+  (offset, edge) = (minus(at, from), minus(to, from))
+  micrometers(minus(offset, edge, (dot(offset, edge) / dot(edge, edge)).clamp(0.0, 1.0)))
+}
+
+type Vector = [F64; 3]
+
+fn to_vector(corner: Point) -> Vector { [F64(corner.x), F64(corner.y), F64(corner.z)] }
+
+fn minus(a: Vector, b: Vector, times: F64 = 1.0) -> Vector {
+  [a[0] - times * b[0], a[1] - times * b[1], a[2] - times * b[2]]
+}
+
+fn dot(a: Vector, b: Vector) -> F64 { a[0] * b[0] + a[1] * b[1] + a[2] * b[2] }
+
+fn micrometers(gap: Vector) -> Int {
+  (1000.0 * dot(gap, gap).sqrt()).round().to_int() else panic("it's in range")
 }
 
 // Generated solids have their corners on a small lattice, so that voxels' centers often fall

@@ -2,6 +2,7 @@
 import random
 import ./model { Lumps }
 import ./shapes { box, closed, cube, flipped, point, tetrahedron }
+import ./voxels { Patch }
 
 fn count(design: [Triangle], scans: [List<Triangle>], voxel: VoxelSize) -> Counts {
   Stope.open(closed(design), scans.map(scan => closed(scan)), voxel).count()
@@ -77,6 +78,29 @@ test "C is still exact on the widest grid" (design: Lumps, scan: Lumps) {
     point(-far, far, far),
   ])
   expect_model_agrees(design.triangles(250_000), [scan.triangles(249_999), widest], 250_000)
+}
+
+test "C gives each voxel to the wall that the model does" (design: Lumps, scan: Lumps) {
+  // The cube keeps the design from being empty, and makes many ties.
+  (planned, scanned) = (design.triangles(1) + cube(3), scan.triangles(1))
+  stope = Stope.open(closed(planned), [closed(scanned)], 1)
+  nothing = Patch { voxels: 0, depth_micrometers: 0, column: 0, row: 0, layer: 0 }
+  var expected = List.filled(Wall.all.size, WallPatches { overbreak: nothing, underbreak: nothing })
+  (columns, rows) = (stope.layout.x.count, stope.layout.y.count)
+  for at, cell in model.classify(stope.layout, planned, [scanned]) {
+    if cell.is_designed == cell.is_scanned { continue }
+    (wall, depth) = model.nearest_wall(stope.faces, cell.center)
+    edit patches = expected[Int(wall)]
+    edit patch = if cell.is_scanned { patches.overbreak } else { patches.underbreak }
+    if patch.voxels == 0 or depth > patch.depth_micrometers {
+      (column, row, layer) = (at % columns, at / columns % rows, at / columns / rows)
+      patch = Patch { ..patch, depth_micrometers: depth, column, row, layer }
+    }
+
+    patch.voxels += 1
+  }
+
+  expect stope.count_walls(stope.count()) == expected
 }
 
 test "feeding a scan again, reordered or inside out, changes nothing" (

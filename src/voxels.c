@@ -1,6 +1,6 @@
 // The glue between voxels.stet and the C module. A Grid handle is a VoxelGrid.
 // files: c
-// cc: -Ic c/voxel_grid.c
+// cc: -Ic c/voxel_grid.c c/face_tree.c -lm
 #include "stet.h"
 #include "voxel_grid.h"
 
@@ -47,4 +47,35 @@ static BreakageList voxels_Grid_count_layers(Grid *self, Counts totals) {
     stet_push(&layers, breakage);
   }
   return layers;
+}
+
+static Patch to_patch(GridPatch patch) {
+  return (Patch){
+      .voxels = patch.voxels,
+      .depth_micrometers = patch.depth_micrometers,
+      .column = patch.column,
+      .row = patch.row,
+      .layer = patch.layer,
+  };
+}
+
+static StetOutcome voxels_Grid_count_walls(Grid *self, I32Slice faces, Bytes walls,
+                                           uint8_t wall_count, Counts totals,
+                                           StetOutcome ok(WallPatchesList result)) {
+  (void)totals;
+  FaceTree *design = face_tree_open(faces.data, walls.data, walls.size);
+  if (!design) return fail_with_OutOfMemory((OutOfMemory){0});
+  GridWall counted[UINT8_MAX] = {0};
+  grid_count_walls((VoxelGrid *)self, design, counted);
+  face_tree_close(design);
+
+  WallPatchesList result = {0};
+  for (int wall = 0; wall < wall_count; wall++) {
+    WallPatches patches = {
+        .overbreak = to_patch(counted[wall].overbreak),
+        .underbreak = to_patch(counted[wall].underbreak),
+    };
+    stet_push(&result, patches);
+  }
+  return ok(result);
 }

@@ -11,6 +11,13 @@ pub data Counts { inside_both: Int, overbreak: Int, underbreak: Int, outside_bot
 
 pub data Breakage { overbreak: Int, underbreak: Int }
 
+pub data WallPatches { overbreak: Patch, underbreak: Patch }
+
+// If it has any voxels, the other fields are about the one whose center is furthest from the
+// design.
+pub data Patch { voxels: Int, depth_micrometers: Int, column: Int, row: Int, layer: Int }
+  where voxels >= 0
+
 // A solid is nine numbers for each triangle of a closed mesh: the x, y and z of its three corners,
 // in millimeters, all within the grid. Adding one marks each voxel whose center is inside it.
 pub port Voxels {
@@ -30,4 +37,16 @@ pub port Voxels {
     guarded claim result.all(layer => layer.overbreak >= 0 and layer.underbreak >= 0)
     guarded claim result.sum(layer => layer.overbreak) == totals.overbreak
     guarded claim result.sum(layer => layer.underbreak) == totals.underbreak
+
+  // Gives each voxel of overbreak or underbreak to the wall of the nearest face. `faces` is like a
+  // solid, `walls` numbers the wall of each, and the result is indexed by those numbers.
+  Grid.count_walls(self, faces: [i32], walls: [u8], wall_count: u8, totals: Counts) readonly
+    -> List<WallPatches> fails OutOfMemory
+    require not walls.is_empty(), faces.size == 9 * walls.size, walls.all(wall => wall < wall_count)
+    guarded claim if succeeds { result.size == wall_count and adds_up(result, totals) }
+}
+
+pub fn adds_up(walls: [WallPatches], totals: Counts) -> Bool {
+  walls.sum(wall => wall.overbreak.voxels) == totals.overbreak
+    and walls.sum(wall => wall.underbreak.voxels) == totals.underbreak
 }

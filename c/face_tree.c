@@ -1,0 +1,191 @@
+// A binary tree of bounding boxes. A search skips any box that's further off than its best face.
+#include "face_tree.h"
+
+#include <assert.h>
+#include <math.h>
+#include <stdbool.h>
+#include <stdlib.h>
+
+enum { FACES_PER_LEAF = 4 };
+
+typedef struct {
+  double at[3];
+} Vector;
+
+typedef struct {
+  Vector corners[3], normal;  // The normal's length is 1.
+  double sort_key;
+  uint8_t wall;
+} Face;
+
+typedef struct {
+  Vector low, high;
+} Box;
+
+// Node n has children 2n + 1 and 2n + 2, which each have half of its faces.
+struct FaceTree {
+  Face *faces;
+  size_t face_count;
+  Box *boxes;
+  const Face *last_found;
+};
+
+static Vector minus(Vector a, Vector b) {
+  return (Vector){{a.at[0] - b.at[0], a.at[1] - b.at[1], a.at[2] - b.at[2]}};
+}
+
+static Vector times(Vector a, double factor) {
+  return (Vector){{a.at[0] * factor, a.at[1] * factor, a.at[2] * factor}};
+}
+
+static double dot(Vector a, Vector b) {
+  return a.at[0] * b.at[0] + a.at[1] * b.at[1] + a.at[2] * b.at[2];
+}
+
+static Vector cross(Vector a, Vector b) {
+  return (Vector){{a.at[1] * b.at[2] - a.at[2] * b.at[1], a.at[2] * b.at[0] - a.at[0] * b.at[2],
+                   a.at[0] * b.at[1] - a.at[1] * b.at[0]}};
+}
+
+// fmin and fmax would be calls, since they have to allow for NaN.
+static double smaller(double a, double b) { return a < b ? a : b; }
+static double larger(double a, double b) { return a > b ? a : b; }
+
+static Face read_face(const int32_t *numbers, uint8_t wall) {
+  Face face = {.wall = wall};
+  for (int i = 0; i < 9; i++) face.corners[i / 3].at[i % 3] = numbers[i];
+  Vector normal =
+      cross(minus(face.corners[1], face.corners[0]), minus(face.corners[2], face.corners[0]));
+  assert(dot(normal, normal) > 0);
+  face.normal = times(normal, 1 / sqrt(dot(normal, normal)));
+  return face;
+}
+
+static Box box_around(const Face *faces, size_t count) {
+  Box box = {faces[0].corners[0], faces[0].corners[0]};
+  for (size_t i = 0; i < 3 * count; i++) {
+    for (int axis = 0; axis < 3; axis++) {
+      double position = faces[i / 3].corners[i % 3].at[axis];
+      box.low.at[axis] = smaller(box.low.at[axis], position);
+      box.high.at[axis] = larger(box.high.at[axis], position);
+    }
+  }
+  return box;
+}
+
+static int compare_faces(const void *left, const void *right) {
+  const Face *a = left, *b = right;
+  return (a->sort_key > b->sort_key) - (a->sort_key < b->sort_key);
+}
+
+static void build(Box *boxes, size_t node, Face *faces, size_t count) {
+  boxes[node] = box_around(faces, count);
+  if (count <= FACES_PER_LEAF) return;
+
+  Vector size = minus(boxes[node].high, boxes[node].low);
+  int longest = size.at[1] > size.at[0] ? 1 : 0;
+  if (size.at[2] > size.at[longest]) longest = 2;
+  for (size_t i = 0; i < count; i++) {
+    const Vector *corners = faces[i].corners;
+    faces[i].sort_key = corners[0].at[longest] + corners[1].at[longest] + corners[2].at[longest];
+  }
+  qsort(faces, count, sizeof *faces, compare_faces);
+  build(boxes, 2 * node + 1, faces, count / 2);
+  build(boxes, 2 * node + 2, faces + count / 2, count - count / 2);
+}
+
+FaceTree *face_tree_open(const int32_t *corners, const uint8_t *walls, size_t face_count) {
+  assert(face_count > 0);
+  size_t leaf_count = 1;
+  while (leaf_count * FACES_PER_LEAF < face_count) leaf_count *= 2;
+
+  FaceTree *tree = malloc(sizeof *tree);
+  if (!tree) return NULL;
+  Face *faces = calloc(face_count, sizeof *faces);
+  *tree = (FaceTree){faces, face_count, calloc(2 * leaf_count, sizeof(Box)), faces};
+  if (!tree->faces || !tree->boxes) {
+    face_tree_close(tree);
+    return NULL;
+  }
+
+  for (size_t i = 0; i < face_count; i++) faces[i] = read_face(corners + 9 * i, walls[i]);
+  build(tree->boxes, 0, faces, face_count);
+  return tree;
+}
+
+void face_tree_close(FaceTree *tree) {
+  free(tree->faces);
+  free(tree->boxes);
+  free(tree);
+}
+
+typedef struct {
+  Vector point;
+  const Face *face;          // The best so far.
+  int64_t distance, height;  // From that face and from its plane, in micrometers.
+  double reach_squared;      // Nothing further off than this can beat it or tie with it.
+} Search;
+
+// `height` is the point's distance from the face's plane.
+static double squared_distance_to_face(const Face *face, Vector point, double height) {
+  double to_edge = INFINITY;
+  for (int i = 0; i < 3; i++) {
+    Vector edge = minus(face->corners[(i + 1) % 3], face->corners[i]);
+    Vector offset = minus(point, face->corners[i]);
+    bool is_beyond_edge = dot(cross(edge, offset), face->normal) < 0;
+    if (!is_beyond_edge) continue;
+    double along = larger(0, smaller(1, dot(offset, edge) / dot(edge, edge)));
+    Vector gap = minus(offset, times(edge, along));
+    to_edge = smaller(to_edge, dot(gap, gap));
+  }
+  return to_edge < INFINITY ? to_edge : height * height;
+}
+
+static int64_t to_micrometers(double length) { return (int64_t)(1000 * length + 0.5); }
+
+static bool beats_best(const Search *search, const Face *face, int64_t distance, int64_t height) {
+  if (!search->face) return true;
+  if (distance != search->distance) return distance < search->distance;
+  if (height != search->height) return height > search->height;
+  return face->wall < search->face->wall;
+}
+
+static void try_face(Search *search, const Face *face) {
+  double height = fabs(dot(minus(search->point, face->corners[0]), face->normal));
+  if (height * height > search->reach_squared) return;
+  double squared = squared_distance_to_face(face, search->point, height);
+  if (squared > search->reach_squared) return;
+
+  int64_t distance = to_micrometers(sqrt(squared));
+  if (!beats_best(search, face, distance, to_micrometers(height))) return;
+  double reach = (double)(distance + 1) / 1000;
+  *search = (Search){search->point, face, distance, to_micrometers(height), reach * reach};
+}
+
+static double squared_distance_to_box(const Box *box, Vector point) {
+  double sum = 0;
+  for (int axis = 0; axis < 3; axis++) {
+    double position = point.at[axis];
+    double gap = position - larger(box->low.at[axis], smaller(box->high.at[axis], position));
+    sum += gap * gap;
+  }
+  return sum;
+}
+
+static void visit(const Box *boxes, size_t node, const Face *faces, size_t count, Search *search) {
+  if (squared_distance_to_box(&boxes[node], search->point) > search->reach_squared) return;
+  if (count <= FACES_PER_LEAF) {
+    for (size_t i = 0; i < count; i++) try_face(search, &faces[i]);
+    return;
+  }
+  visit(boxes, 2 * node + 1, faces, count / 2, search);
+  visit(boxes, 2 * node + 2, faces + count / 2, count - count / 2, search);
+}
+
+NearestFace face_tree_nearest(FaceTree *tree, double x, double y, double z) {
+  Search search = {.point = {{x, y, z}}, .reach_squared = INFINITY};
+  try_face(&search, tree->last_found);
+  visit(tree->boxes, 0, tree->faces, tree->face_count, &search);
+  tree->last_found = search.face;
+  return (NearestFace){search.face->wall, search.distance};
+}
