@@ -22,3 +22,25 @@
 4. The levels add up to the stope's totals, and so do the walls.
 5. Feeding the same scan twice changes nothing.
 6. A mesh with a hole in it is refused, and never measured.
+
+## Other rules that a user would notice
+
+- Coordinates are rounded to whole millimeters as they're read. Corners that round to the same
+  point are the same corner.
+- Voxels' faces lie on multiples of the voxel size, and the grid is the smallest that holds the design
+  and every scan.
+- A center that's exactly on a surface goes with the side that's east of it, or failing that north,
+  or else above.
+- A layer of voxels belongs to the level that its center is in. A level includes its floor.
+- A face that dips less than 30 degrees is the back or the floor.
+- Off a corner of the design, a voxel goes to the wall that it's more squarely in front of. A tie goes
+  to the back, then the floor, and then clockwise from north.
+- A wall with no overbreak or underbreak isn't listed.
+- A spot's thickness is from the design to its voxel's center, plus half a voxel. Of equally thick
+  spots, the lowest is given, then the most southerly, and then the most westerly.
+- One file may have several shells. Where they overlap, the rock counts once. A shell that's turned
+  against the one around it is a pillar.
+- Every face of the design counts as a wall, even one that's buried in another of its shells. The
+  shells are taken to be turned the same way, so a separate one that's inside out has its walls'
+  names swapped with their opposites. The totals and the levels don't depend on either.
+- A design that holds no voxel's center is refused.

@@ -3,12 +3,19 @@ import unicode
 import ./layout { Layout }
 import ./mesh { Meters }
 import ./report { Report }
+import ./walls { Wall }
 
 pub fn report_text(report: Report) -> Text {
   layout = report.layout
   grid = "{layout.x.count} x {layout.y.count} x {layout.z.count} voxels of {layout.voxel} mm"
   origin = position(layout.x.start, layout.y.start, layout.z.start)
-  ["Grid: {grid}, from {origin}\n", class_table(report), level_table(report)].join("\n")
+  [
+    "Grid: {grid}, from {origin}\n",
+    class_table(report),
+    level_table(report),
+    wall_table(report),
+    spot_table(report),
+  ].join("\n")
 }
 
 fn class_table(report: Report) -> Text {
@@ -37,6 +44,31 @@ fn level_table(report: Report) -> Text {
   }
 
   format_table(rows + [total_row(report)])
+}
+
+fn wall_table(report: Report) -> Text {
+  var rows: List<List<Text>> = [["Wall", "Overbreak m3", "Underbreak m3"]]
+  for at, patches in report.walls {
+    (overbreak, underbreak) = (patches.overbreak.voxels, patches.underbreak.voxels)
+    if overbreak == 0 and underbreak == 0 { continue }
+    rows.push(breakage_row(report.layout, Wall.all[at].name, overbreak, underbreak))
+  }
+
+  format_table(rows + [total_row(report)])
+}
+
+fn spot_table(report: Report) -> Text {
+  spots = report.thickest_spots()
+  if spots.is_empty() { return "No thickest spots: the scan matches the design.\n" }
+  var rows: List<List<Text>> = [
+    ["Thickest spot", "Thickness m", "Easting", "Northing", "Elevation"],
+  ]
+  for spot in spots {
+    lengths = [spot.thickness, spot.x, spot.y, spot.z].map(meters)
+    rows.push(["{spot.kind.name}, {spot.wall.name}"] + lengths)
+  }
+
+  format_table(rows)
 }
 
 fn total_row(report: Report) -> List<Text> {

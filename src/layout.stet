@@ -14,6 +14,9 @@ pub data Axis { start: Int, count: VoxelCount }
 pub data Layout { voxel: VoxelSize, x: Axis, y: Axis, z: Axis }
   where x.count * voxel <= max_span, y.count * voxel <= max_span, z.count * voxel <= max_span
 
+// Rounds down to a whole millimeter.
+pub fn Axis.center(self, index: Int, voxel: VoxelSize) -> Int { @start + index * voxel + voxel / 2 }
+
 pub fn Layout.size(self) -> Int { @x.count * @y.count * @z.count }
 
 // Returns the volume of that many voxels, in cubic millimeters.

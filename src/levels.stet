@@ -22,7 +22,7 @@ fn floor_under(layout: Layout, layer: Int, banding: Banding) -> Int {
     is_on_level(layout, layer, banding, floor) == (floor == result)
   }
 
-  center = layout.z.start + layer * layout.voxel + layout.voxel / 2
+  center = layout.z.center(layer, layout.voxel)
   center - (center - banding.datum).floor_mod(banding.height)
 }
 

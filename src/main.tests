@@ -32,6 +32,22 @@ const report_on_a = """
   0.000 to 5.000         15.000          0.000
   total                  27.000         24.000
 
+  Wall   Overbreak m3  Underbreak m3
+  back          0.000         19.500
+  north         0.000          1.000
+  east         27.000          1.375
+  south         0.000          0.875
+  west          0.000          1.250
+  total        27.000         24.000
+
+  Thickest spot      Thickness m  Easting  Northing  Elevation
+  overbreak, east          0.500    4.250     0.250      0.250
+  underbreak, back         1.000    0.750     0.750      9.250
+  underbreak, north        0.500    0.250     5.750      9.250
+  underbreak, east         0.500    3.750     0.250      9.250
+  underbreak, south        0.500    0.250     0.250      9.250
+  underbreak, west         0.500    0.250     0.750      9.250
+
   """
 
 test "a stope's report" with scenarios {
@@ -49,6 +65,20 @@ test "levels can be set to the mine's own" with scenarios {
     """
   with_tool(() => {
     expect run_command("--level-height 7.5 --datum -1 a").stdout.contains(expected)
+  })
+}
+
+test "a perfect stope has no walls or spots to list" with scenarios {
+  expected = """
+    Wall   Overbreak m3  Underbreak m3
+    total         0.000          0.000
+
+    No thickest spots: the scan matches the design.
+
+    """
+  with_tool(() => {
+    write_file("a/scan.stl", as_text_stl(planned()))
+    expect run_command("a").stdout.ends_with(expected)
   })
 }
 

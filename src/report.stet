@@ -2,13 +2,15 @@
 import ./layout { Layout }
 import ./levels { Banding, Levels }
 import ./stope { Stope }
-import ./voxels { Counts }
+import ./voxels { Counts, Patch, WallPatches }
+import ./walls { Wall }
 
 pub type Report {
   pub readonly layout: Layout,
   pub readonly counts: Counts,
   pub readonly banding: Banding,
   pub readonly levels: Levels,
+  pub readonly walls: List<WallPatches>,  // These are in the order of `Wall.all`.
 }
   claim @counts.inside_both >= 0, @counts.overbreak >= 0
   claim @counts.underbreak >= 0, @counts.outside_both >= 0
@@ -17,6 +19,9 @@ pub type Report {
   claim @counts.inside_both + @counts.underbreak > 0
   claim @levels.values().sum(level => level.overbreak) == @counts.overbreak
   claim @levels.values().sum(level => level.underbreak) == @counts.underbreak
+  claim @walls.size == Wall.all.size
+  claim @walls.sum(wall => wall.overbreak.voxels) == @counts.overbreak
+  claim @walls.sum(wall => wall.underbreak.voxels) == @counts.underbreak
 
 // No voxel's center is in the design, so there's nothing to compare a scan with.
 pub data EmptyDesign {}
@@ -29,5 +34,38 @@ pub fn Report.of(stope: Stope, banding: Banding) -> Report {
     counts,
     banding,
     levels: levels.group(stope.layout, stope.count_layers(counts), banding),
+    walls: stope.count_walls(counts),
+  }
+}
+
+pub type Kind = overbreak | underbreak
+
+// The thickest place in one wall's overbreak or underbreak. Lengths are in whole millimeters.
+pub data Spot { kind: Kind, wall: Wall, thickness: Int, x: Int, y: Int, z: Int }
+
+// Lists the overbreak and then the underbreak, each with its thickest wall first.
+pub fn Report.thickest_spots(self) -> List<Spot> {
+  var spots = List<Spot>()
+  for at, patches in @walls {
+    for (kind, patch) in [
+      (Kind.overbreak, patches.overbreak),
+      (Kind.underbreak, patches.underbreak),
+    ] {
+      if patch.voxels > 0 { spots.push(spot_of(@layout, kind, Wall.all[at], patch)) }
+    }
+  }
+
+  spots.sorted_by(spot => (Int(spot.kind), -spot.thickness))
+}
+
+// The depth is to the voxel's center, and the rock goes on for half a voxel past that.
+fn spot_of(layout: Layout, kind: Kind, wall: Wall, patch: Patch) -> Spot {
+  Spot {
+    kind,
+    wall,
+    thickness: (patch.depth_micrometers + 500 * layout.voxel + 500) / 1000,
+    x: layout.x.center(patch.column, layout.voxel),
+    y: layout.y.center(patch.row, layout.voxel),
+    z: layout.z.center(patch.layer, layout.voxel),
   }
 }

@@ -1,0 +1,58 @@
+// These tests call the real C module.
+import arrays
+import ./mesh { Point, Triangle }
+import ./model { Lumps }
+import ./shapes { closed, cube, point, prism, tetrahedron }
+
+fn report(design: [Triangle], scans: [List<Triangle>], voxel: Int) -> Report {
+  stope = Stope.open(closed(design), scans.map(scan => closed(scan)), voxel)
+  Report.of(stope, Banding { height: 7, datum: 0 })
+}
+
+fn on_mine_grid(x: Int, y: Int, z: Int) -> Point {
+  point(500_000_000 + x, 7_000_000_000 + y, z - 400_000)
+}
+
+// A stope that dips east at 53 degrees, so its hangingwall is on the east side. Moving that wall 5
+// units east makes the stope 4 units thicker.
+fn dipping_stope(width: Int) -> List<Triangle> {
+  plan = [(0, 0), (width, 0), (width, 10_000), (0, 10_000)]
+  prism(
+    arrays.map(plan, ((x, y)) => on_mine_grid(x, y, 0)),
+    arrays.map(plan, ((x, y)) => on_mine_grid(x - 9000, y, 12_000)),
+  )
+}
+
+test "a slab off the hangingwall is all on that wall" {
+  figures = report(dipping_stope(4000), [dipping_stope(5000)], 100)
+  expect figures.layout.volume(figures.counts.overbreak) == 1000 * 10_000 * 12_000
+  expect figures.walls[Int(Wall.east)].overbreak.voxels == figures.counts.overbreak
+  expect figures.counts.underbreak == 0
+}
+
+test "a spike is found where it is, and its thickness is square to the wall" {
+  // The tip is 2 m out from the middle of the hangingwall.
+  tip = on_mine_grid(-500 + 1600, 5000, 6000 + 1200)
+  spike = tetrahedron([
+    on_mine_grid(2500, 1000, 2000),
+    on_mine_grid(2500, 9000, 2000),
+    on_mine_grid(-3500, 5000, 10_000),
+    tip,
+  ])
+  [spot] = report(dipping_stope(4000), [dipping_stope(4000), spike], 50).thickest_spots()
+    else panic("there should be one spot")
+  expect spot.kind == :overbreak and spot.wall == :east
+  expect (spot.thickness - 2000).abs() <= 50
+  expect [spot.x - tip.x, spot.y - tip.y, spot.z - tip.z].all(miss => miss.abs() <= 100)
+}
+
+test "feeding the same scan twice changes no figure" (design: Lumps, scan: Lumps, other: Lumps) {
+  planned = design.triangles(3) + cube(6)
+  (first, second) = (scan.triangles(3), other.triangles(3))
+  expect report(planned, [first, second, first], 2) == report(planned, [first, second], 2)
+}
+
+test "a flat design is refused" {
+  flat = tetrahedron([point(0, 0, 0), point(9, 0, 9), point(0, 9, 0), point(9, 9, 9)])
+  expect report(flat, [cube(9)], 1) fails EmptyDesign {}
+}
