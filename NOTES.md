@@ -38,6 +38,7 @@
 - A wall with no overbreak or underbreak isn't listed.
 - A spot's thickness is from the design to its voxel's center, plus half a voxel. Of equally thick
   spots, the lowest is given, then the most southerly, and then the most westerly.
+- Triangles that face against most of their shell are turned to agree with it.
 - One file may have several shells. Where they overlap, the rock counts once. A shell that's turned
   against the one around it is a pillar.
 - Every face of the design counts as a wall, even one that's buried in another of its shells. The

@@ -11,6 +11,7 @@ import ./formats { Format }
 import ./layout { VoxelSize }
 import ./levels { Banding }
 import ./mesh { Mesh, Meters }
+import ./orient
 import ./report { Report }
 import ./stope { Stope }
 import ./voxels
@@ -42,7 +43,7 @@ fn files_named(prefix: Str, names: [Text]) -> List<MeshFile> {
 }
 
 fn read_mesh(folder: Path, file: MeshFile) -> Mesh {
-  Mesh.new(file.format.read(io.read("{folder}/{file.name}"))) catch e {
+  orient.closed_mesh(file.format.read(io.read("{folder}/{file.name}"))) catch e {
     reason = match e {
       io.Error(error) => "{error.reason}"
       formats.Malformed(malformed) => malformed.message()
@@ -57,6 +58,8 @@ fn defect_message(defect: mesh.Defect) -> Text {
   match defect {
     :empty => "it has no triangles"
     :hole(edge) => "it isn't closed, along the edge {edge_text(edge)}"
+    :twisted(edge) =>
+      "its triangles disagree about which side is out, along the edge {edge_text(edge)}"
   }
 }
 

@@ -91,6 +91,15 @@ test "the same scan twice changes only the list of files" with scenarios {
   })
 }
 
+test "triangles that face the wrong way don't change the report" with scenarios {
+  var design = planned()
+  design[6] = design[6].flipped()
+  with_tool(() => {
+    write_file("a/design.obj", as_obj(design))
+    expect run_command("--voxel 500 a") == CommandResult { stdout: report_on_a }
+  })
+}
+
 test "each stope gets a grid of its own, and a bad one doesn't stop the rest" with scenarios {
   with_tool(() => {
     expect run_command("--voxel 500 x a a") == CommandResult {

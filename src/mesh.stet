@@ -16,7 +16,13 @@ pub fn from_meters(meters: F64) -> Coordinate? {
 
 pub fn Triangle.corners(self) -> [Point; 3] { [@a, @b, @c] }
 
-fn Edge.reversed(self) -> Edge { Edge { from: @to, to: @from } }
+pub fn Triangle.sides(self) -> [Edge; 3] {
+  [Edge { from: @a, to: @b }, Edge { from: @b, to: @c }, Edge { from: @c, to: @a }]
+}
+
+pub fn Triangle.flipped(self) -> Triangle { Triangle { a: @a, b: @c, c: @b } }
+
+pub fn Edge.reversed(self) -> Edge { Edge { from: @to, to: @from } }
 
 // How many of a triangle's sides run straight from one point to another.
 spec fn sides_along(triangle: Triangle, from: Point, to: Point) -> Int {
@@ -41,14 +47,20 @@ pub type Mesh { pub readonly triangles: List<Triangle> }
   claim not @triangles.is_empty()
   claim is_closed(@triangles)
 
-pub type Defect = empty | hole(Edge)
+// At a twisted edge, triangles do meet, but they disagree about which side is out.
+pub type Defect = empty | hole(Edge) | twisted(Edge)
 
 pub fn Mesh.new(take triangles: List<Triangle>) -> Mesh {
   claim succeeds == old (not triangles.is_empty() and is_closed(triangles))
   claim if succeeds { result.triangles == old triangles }
 
   if triangles.is_empty() { fail Defect.empty }
-  for edge, _ in unmatched_sides(triangles) { fail Defect.hole(edge) }
+  unmatched = unmatched_sides(triangles)
+  for edge, count in unmatched {
+    if count % 2 == 1 { fail Defect.hole(edge) }
+  }
+
+  for edge, _ in unmatched { fail Defect.twisted(edge) }
   Mesh { triangles }
 }
 

@@ -47,10 +47,6 @@ pub fn tetrahedron(corners: [Point; 4]) -> List<Triangle> {
   ]
 }
 
-pub fn flipped(triangle: Triangle) -> Triangle {
-  Triangle { a: triangle.a, b: triangle.c, c: triangle.b }
-}
-
 pub fn in_meters(corner: Point) -> Text {
   [corner.x, corner.y, corner.z].map(mm => (F64(mm) / 1000.0).to_fixed(3)).join(" ")
 }

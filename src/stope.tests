@@ -1,7 +1,7 @@
 // These tests call the real C module.
 import random
 import ./model { Lumps }
-import ./shapes { box, closed, cube, flipped, point, tetrahedron }
+import ./shapes { box, closed, cube, point, tetrahedron }
 import ./voxels { Patch }
 
 fn count(design: [Triangle], scans: [List<Triangle>], voxel: VoxelSize) -> Counts {
@@ -42,7 +42,7 @@ test "rows of any length are counted, across the ends of C's words" {
 
 test "a pillar's voxels aren't broken, and those of overlapping shells are counted once" {
   inner = box(point(2, 2, 2), point(4, 4, 4))
-  expect count(cube(10), [cube(10) + inner.map(flipped)], 1).underbreak == 8
+  expect count(cube(10), [cube(10) + inner.map(triangle => triangle.flipped())], 1).underbreak == 8
   expect count(cube(10), [cube(10) + inner], 1).inside_both == 1000
   expect count(cube(10), [cube(10) + cube(10)], 1).inside_both == 1000
 }
@@ -109,7 +109,7 @@ test "feeding a scan again, reordered or inside out, changes nothing" (
   seed: u64,
 ) {
   (planned, scanned) = (design.triangles(10), scan.triangles(10))
-  var shuffled = scanned.map(flipped), rng = random.new(seed)
+  var shuffled = scanned.map(triangle => triangle.flipped()), rng = random.new(seed)
   rng.shuffle(edit shuffled)
   once = count(planned, [scanned], 4)
   expect count(planned, [scanned, scanned], 4) == once

@@ -1,5 +1,5 @@
 import arrays
-import ./shapes { box, flipped, point, prism }
+import ./shapes { box, point, prism }
 
 fn walls_of(design: [Triangle]) -> List<Wall> {
   var walls = faces(design).map(face => face.wall)
@@ -44,7 +44,7 @@ test "a box has six walls, wherever it is and even inside out" {
   corner = each(0, -1_000_000_000_000, 999_998_000_000)
   far = corner + 2_000_000
   design = box(point(corner, corner, corner), point(far, far, far))
-  expect walls_of(each(design, design.map(flipped)))
+  expect walls_of(each(design, design.map(triangle => triangle.flipped())))
     == [:floor, :back, :south, :east, :north, :west]
 }
 

@@ -1,0 +1,62 @@
+// Mends a mesh that has no hole, but some of whose triangles face the wrong way. Wireframes that
+// were edited by hand often do. `Mesh.new` still decides whether the result is closed.
+import ./mesh { Defect, Edge, Mesh, Triangle }
+
+pub fn closed_mesh(triangles: [Triangle]) -> Mesh {
+  Mesh.new(triangles) catch defect {
+    if defect is not :twisted(_) { fail defect }
+    Mesh.new(turned_to_agree(triangles))
+  }
+}
+
+// The triangle across a side. They agree if they run along that side in opposite directions.
+data Neighbor { index: Int, agrees: Bool }
+
+// Turns the fewer triangles in each connected shell, so that a pillar stays a pillar.
+fn turned_to_agree(triangles: [Triangle]) -> List<Triangle> {
+  owners = triangles_by_side(triangles)
+  var turned = copy triangles, is_seen = List.filled(triangles.size, false)
+  for first in 0..triangles.size {
+    if is_seen[first] { continue }
+    is_seen[first] = true
+
+    // Each triangle of the shell so far, and whether it faces the same way as the first.
+    var shell: List<(Int, Bool)> = [(first, true)], visited = 0
+    while shell.get(visited) is some((index, is_like_first)) {
+      visited += 1
+      for side in triangles[index].sides() {
+        neighbor = only_neighbor(owners, index, side) else continue
+        if is_seen[neighbor.index] { continue }
+        is_seen[neighbor.index] = true
+        shell.push((neighbor.index, is_like_first == neighbor.agrees))
+      }
+    }
+
+    most_are_like_first = 2 * shell.count(member => member.1) >= shell.size
+    for (index, is_like_first) in shell {
+      if is_like_first != most_are_like_first { turned[index] = triangles[index].flipped() }
+    }
+  }
+
+  turned
+}
+
+fn triangles_by_side(triangles: [Triangle]) -> Map<Edge, List<Int>> {
+  var owners = Map<Edge, List<Int>>()
+  for index, triangle in triangles {
+    // A triangle with merged corners faces nowhere, and would come between its two neighbors.
+    if triangle.sides().any(side => side.from == side.to) { continue }
+    for side in triangle.sides() { owners.get_or_insert(side, []).push(index) }
+  }
+
+  owners
+}
+
+// Where more than two triangles share a side, nothing says which of them are in one shell.
+fn only_neighbor(owners: Map<Edge, List<Int>>, index: Int, side: Edge) -> Neighbor? {
+  match (owners.get(side) else [], owners.get(side.reversed()) else []) {
+    ([own], [other]) if own == index => Neighbor { index: other, agrees: true }
+    ([one, other], []) => Neighbor { index: if one == index { other } else { one }, agrees: false }
+    else => none
+  }
+}

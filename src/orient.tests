@@ -1,0 +1,44 @@
+import ./shapes { box, cube, point }
+
+type Index = Int where 0 <= it < 12
+
+fn with_flips(take triangles: List<Triangle>, flips: [Index]) -> List<Triangle> {
+  for at in flips { triangles[at] = triangles[at].flipped() }
+  triangles
+}
+
+test "a few wrong triangles are turned back, and a pillar stays one" (
+  outer: [Index; 5],
+  inner: [Index; 5],
+) {
+  pillar = box(point(2, 2, 2), point(4, 4, 4)).map(triangle => triangle.flipped())
+  expect closed_mesh(with_flips(cube(10), outer) + with_flips(pillar, inner)).triangles
+    == cube(10) + pillar
+}
+
+test "any turning of a cube's triangles is mended" (flips: List<Index>) {
+  mended = closed_mesh(with_flips(cube(10), flips)).triangles
+  expect mended == cube(10) or mended == cube(10).map(triangle => triangle.flipped())
+}
+
+test "triangles with merged corners don't get in the way" {
+  wrong = cube(10)[0]
+  slivers = wrong.sides().map(side => Triangle { a: side.from, b: side.to, c: side.to })
+  expect closed_mesh(slivers + with_flips(cube(10), [0])).triangles[3..] == cube(10)
+}
+
+test "a hole is still refused" {
+  expect closed_mesh(with_flips(cube(10), [3])[1..]) fails Defect.hole(_)
+}
+
+test "a surface with only one side is refused" {
+  // This is the projective plane, on six corners.
+  corners = List.filled_by(6, at => point(at, at * at, at * at * at))
+  var triangles = List<Triangle>()
+  for at in 0..5 {
+    (a, b) = (corners[at], corners[(at + 1) % 5])
+    triangles += [Triangle { a, b, c: corners[5] }, Triangle { a, b, c: corners[(at + 3) % 5] }]
+  }
+
+  expect closed_mesh(triangles) fails Defect.twisted(_)
+}
