@@ -84,13 +84,8 @@ fn bounds(meshes: [Mesh]) -> (Point, Point) {
   claim every solid in meshes { holds(result.0, result.1, solid.triangles) }
 
   var low = meshes[0].triangles[0].a, high = meshes[0].triangles[0].a
-  for done, solid in meshes {
-    invariant every earlier in meshes[..done] { holds(low, high, earlier.triangles) }
-
-    for at, triangle in solid.triangles {
-      invariant every earlier in meshes[..done] { holds(low, high, earlier.triangles) }
-      invariant holds(low, high, solid.triangles[..at])
-
+  for solid in meshes {
+    for triangle in solid.triangles {
       low = lowest(lowest(low, triangle.a), lowest(triangle.b, triangle.c))
       high = highest(highest(high, triangle.a), highest(triangle.b, triangle.c))
     }

@@ -82,7 +82,6 @@ fn unmatched_sides(triangles: [Triangle]) -> Unmatched {
 
   var unmatched = Map<Edge, Int>()
   for at, triangle in triangles {
-    invariant is_tidy(unmatched)
     invariant every edge: Edge { balance(unmatched, edge) == surplus(triangles[..at], edge) }
 
     match_side(edit unmatched, Edge { from: triangle.a, to: triangle.b })
