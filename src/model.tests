@@ -1,6 +1,5 @@
 // A slow, plain way to classify voxels, for tests to compare with C's. It looks at one voxel at a
 // time, and casts its ray upward, where C fills whole rows from west to east.
-import arrays
 import ./layout { Layout }
 import ./mesh { Point, Triangle }
 import ./shapes { point, tetrahedron }
@@ -73,9 +72,9 @@ fn side_of(x: Int, y: Int, z: Int, on_plane: Point, center: Point) -> Int {
 // Tries every face. Returns the wall that a center counts against, and how many micrometers off it
 // is.
 pub fn nearest_wall(faces: [Face], center: Point) -> (Wall, Int) {
-  at = arrays.map(to_vector(center), part => part / 2.0)
+  at = [F64(center.x) / 2.0, F64(center.y) / 2.0, F64(center.z) / 2.0]
   ranks = faces.map(face => {
-    [a, b, c] = arrays.map(face.triangle.corners(), to_vector)
+    (a, b, c) = (to_vector(face.triangle.a), to_vector(face.triangle.b), to_vector(face.triangle.c))
     (u, v, w) = (minus(b, a), minus(c, a), minus(at, a))
 
     // Solves for the foot of the perpendicular, a + s * u + t * v.
@@ -117,6 +116,6 @@ pub data Lumps { first: [[Step; 3]; 4], second: [[Step; 3]; 4] }
 
 pub fn Lumps.triangles(self, scale: Int) -> List<Triangle> {
   [@first, @second].flat_map(corners => {
-    tetrahedron(arrays.map(corners, at => point(at[0] * scale, at[1] * scale, at[2] * scale)))
+    tetrahedron(corners.map(at => point(at[0] * scale, at[1] * scale, at[2] * scale)))
   })
 }

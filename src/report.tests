@@ -1,5 +1,4 @@
 // These tests call the real C module.
-import arrays
 import ./mesh { Point, Triangle }
 import ./model { Lumps }
 import ./shapes { closed, cube, point, prism, tetrahedron }
@@ -18,8 +17,8 @@ fn on_mine_grid(x: Int, y: Int, z: Int) -> Point {
 fn dipping_stope(width: Int) -> List<Triangle> {
   plan = [(0, 0), (width, 0), (width, 10_000), (0, 10_000)]
   prism(
-    arrays.map(plan, ((x, y)) => on_mine_grid(x, y, 0)),
-    arrays.map(plan, ((x, y)) => on_mine_grid(x - 9000, y, 12_000)),
+    plan.map(((x, y)) => on_mine_grid(x, y, 0)),
+    plan.map(((x, y)) => on_mine_grid(x - 9000, y, 12_000)),
   )
 }
 

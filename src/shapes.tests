@@ -8,7 +8,7 @@ pub fn closed(take triangles: List<Triangle>) -> Mesh {
 }
 
 // The solid between two quadrilaterals, each given counterclockwise as seen from above.
-pub fn prism(bottom: [Point; 4], top: [Point; 4]) -> List<Triangle> {
+pub fn prism(bottom: [Point], top: [Point]) -> List<Triangle> {
   var triangles =
     quad(bottom[3], bottom[2], bottom[1], bottom[0]) + quad(top[0], top[1], top[2], top[3])
   for i in 0..4 {
@@ -37,8 +37,8 @@ fn rectangle(low: Point, high: Point, z: Int) -> [Point; 4] {
 
 pub fn cube(side: Int) -> List<Triangle> { box(point(0, 0, 0), point(side, side, side)) }
 
-pub fn tetrahedron(corners: [Point; 4]) -> List<Triangle> {
-  [a, b, c, d] = corners
+pub fn tetrahedron(corners: [Point]) -> List<Triangle> {
+  [a, b, c, d] = corners else panic("a tetrahedron has four corners")
   [
     Triangle { a, b: c, c: b },
     Triangle { a, b, c: d },

@@ -1,4 +1,3 @@
-import arrays
 import ./shapes { box, point, prism }
 
 fn walls_of(design: [Triangle]) -> List<Wall> {
@@ -9,11 +8,10 @@ fn walls_of(design: [Triangle]) -> List<Wall> {
 
 fn wall_at(bearing: Int, dip: Int) -> Wall? {
   (turn, tilt) = (F64(bearing).to_radians(), F64(dip).to_radians())
-  [x, y, z] = arrays.map(
-    [turn.sin() * tilt.sin(), turn.cos() * tilt.sin(), tilt.cos()],
-    part => (part * 4e12).to_int() else panic("it's in range"),
+  normal = [turn.sin() * tilt.sin(), turn.cos() * tilt.sin(), tilt.cos()].map(
+    part => (part * 4e12).to_int() else panic("it's in range")
   )
-  facing(x, y, z)
+  facing(normal[0], normal[1], normal[2])
 }
 
 test "a steep face goes by the nearest compass point" {
@@ -50,10 +48,8 @@ test "a box has six walls, wherever it is and even inside out" {
 
 test "a stope that strikes northeast has its walls on the diagonals" {
   plan = [(0, -10), (30, 20), (20, 30), (-10, 0)]
-  design = prism(
-    arrays.map(plan, ((x, y)) => point(x, y, 0)),
-    arrays.map(plan, ((x, y)) => point(x - 10, y + 10, 40)),
-  )
+  design =
+    prism(plan.map(((x, y)) => point(x, y, 0)), plan.map(((x, y)) => point(x - 10, y + 10, 40)))
   expect walls_of(design) == [:floor, :back, :southeast, :northeast, :northwest, :southwest]
 }
 
