@@ -36,14 +36,35 @@ spec fn covers(layout: Layout, point: Point) -> Bool {
     and spans(layout.z, layout.voxel, point.z)
 }
 
-// Returns the smallest grid that holds all of the meshes, or none if that's wider than `max_span`.
-pub fn Layout.around(meshes: [Mesh], voxel: VoxelSize) -> Layout? {
-  require not meshes.is_empty()
-  claim if result is some(layout) {
-    layout.voxel == voxel and every solid in meshes {
+// Whether the voxels' faces are on multiples of their size, and no corner is off the grid.
+pub spec fn suits(layout: Layout, meshes: [Mesh]) -> Bool {
+  layout.x.start % layout.voxel == 0
+    and layout.y.start % layout.voxel == 0
+    and layout.z.start % layout.voxel == 0
+    and every solid in meshes {
       every triangle in solid.triangles {
         covers(layout, triangle.a) and covers(layout, triangle.b) and covers(layout, triangle.c)
       }
+    }
+}
+
+// Comparing the starts settles which side of a flat mesh its one layer is on.
+spec fn is_as_tight(axis: Axis, other: Axis) -> Bool {
+  axis.count <= other.count and axis.start >= other.start
+}
+
+// Returns the smallest grid that holds all of the meshes, or none if that's wider than `max_span`.
+pub fn Layout.around(meshes: [Mesh], voxel: VoxelSize) -> Layout? {
+  require not meshes.is_empty()
+  claim if result is some(layout) { layout.voxel == voxel and suits(layout, meshes) }
+
+  // If any grid within the limit would do, there is a result, and it's no larger in any direction.
+  claim every other: Layout {
+    if other.voxel == voxel and suits(other, meshes) {
+      result is some(layout)
+        and is_as_tight(layout.x, other.x)
+        and is_as_tight(layout.y, other.y)
+        and is_as_tight(layout.z, other.z)
     }
   }
 
@@ -56,9 +77,24 @@ pub fn Layout.around(meshes: [Mesh], voxel: VoxelSize) -> Layout? {
   }
 }
 
+// So a scan that's given twice, or in another order, doesn't move the grid.
+pub proof fn repeats_keep_the_grid(meshes: [Mesh], others: [Mesh], voxel: VoxelSize) {
+  require not meshes.is_empty(), not others.is_empty()
+  require every solid in meshes { others.has(solid) }, every solid in others { meshes.has(solid) }
+  claim Layout.around(meshes, voxel) == Layout.around(others, voxel)
+}
+
+spec fn reaches(axis: Axis, voxel: VoxelSize, low: Int, high: Int) -> Bool {
+  axis.start % voxel == 0
+    and axis.count * voxel <= max_span
+    and axis.start <= low
+    and high <= axis.start + axis.count * voxel
+}
+
 fn Axis.between(low: Coordinate, high: Coordinate, voxel: VoxelSize) -> Axis? {
-  claim if result is some(axis) {
-    axis.start <= low and high <= axis.start + axis.count * voxel
+  claim if result is some(axis) { reaches(axis, voxel, low, high) }
+  claim every other: Axis {
+    if reaches(other, voxel, low, high) { result is some(axis) and is_as_tight(axis, other) }
   }
 
   start = low.floor_div(voxel) * voxel
@@ -82,6 +118,9 @@ spec fn holds(low: Point, high: Point, triangles: [mesh.Triangle]) -> Bool {
 fn bounds(meshes: [Mesh]) -> (Point, Point) {
   require not meshes.is_empty()
   claim every solid in meshes { holds(result.0, result.1, solid.triangles) }
+  claim every layout: Layout {
+    if suits(layout, meshes) { covers(layout, result.0) and covers(layout, result.1) }
+  }
 
   var low = meshes[0].triangles[0].a, high = meshes[0].triangles[0].a
   for solid in meshes {

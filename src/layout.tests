@@ -21,3 +21,10 @@ test "the widest grid's volume fits, and a wider grid is refused" {
   expect layout.volume(layout.size()) == 8_000_000_000_000_000_000
   expect Layout.around([closed(cube(2_000_001))], voxel) is none
 }
+
+test "the limit is on the grid in each direction, which may be wider than its meshes" {
+  (x, y, z) = each((1, 0, 0), (0, 1, 0), (0, 0, 1))
+  solid = closed(box(point(x, y, z), point(2_000_000 + x, 2_000_000 + y, 2_000_000 + z)))
+  expect Layout.around([solid], 1) is not none
+  expect Layout.around([solid], 100) is none
+}
