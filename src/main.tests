@@ -91,6 +91,17 @@ test "the same scan twice changes only the list of files" with scenarios {
   })
 }
 
+test "a void that's scanned in many slices has the report of the whole" with scenarios {
+  slices = List.filled_by(9, at => box(point(0, 0, 1000 * at), point(4500, 6000, 1000 * at + 1000)))
+  names = List.filled_by(8, at => "scan{at + 1}.obj")
+  with_tool(() => {
+    write_file("a/scan.stl", as_binary_stl(slices[0]))
+    for at, name in names { write_file("a/{name}", as_obj(slices[at + 1])) }
+    expect run_command("--voxel 500 a")
+      == CommandResult { stdout: report_on_a.replace("scan.stl", "scan.stl, " + names.join(", ")) }
+  })
+}
+
 test "triangles that face the wrong way don't change the report" with scenarios {
   var design = planned()
   design[6] = design[6].flipped()

@@ -1,7 +1,7 @@
 // One stope's grid, filled from its design and its scans, in the mine's coordinates.
 import ./layout { Layout, VoxelSize }
-import ./mesh { Mesh, Triangle }
-import ./voxels { Breakage, Counts, Grid, WallPatches }
+import ./mesh { Mesh, Point, Triangle }
+import ./voxels { Breakage, Counts, Grid, Voxels, WallPatches }
 import ./walls { Face, Wall }
 
 pub type Stope { pub readonly layout: Layout, grid: Grid, faces: List<Face> }
@@ -9,24 +9,85 @@ pub type Stope { pub readonly layout: Layout, grid: Grid, faces: List<Face> }
 pub data TooWide {}
 
 pub fn Stope.open(design: Mesh, scans: [Mesh], voxel: VoxelSize) -> Stope {
+  claim (fails TooWide) == (Layout.around([design] + scans, voxel) is none)
+  claim if succeeds { Layout.around([design] + scans, voxel) == result.layout }
+
+  // C opens one grid of that shape, and is fed the design and each scan, once and whole.
+  claim if succeeds {
+    Voxels.open.calls.size == 1
+      and every Voxels.open(columns, rows, layers, size) returned _ {
+        columns == result.layout.x.count
+          and rows == result.layout.y.count
+          and layers == result.layout.z.count
+          and size == voxel
+      }
+  }
+
+  claim if succeeds {
+    was_fed_design(result.layout, design) and were_fed(result.layout, scans)
+  }
+
+  claim if succeeds {
+    Voxels.add_design never failed and Voxels.add_scan never failed
+  }
+
   layout = Layout.around([design] + scans, voxel) else fail TooWide {}
   var grid = Grid.open(layout.x.count, layout.y.count, layout.z.count, voxel)
   grid.add_design(grid_coordinates(layout, design.triangles))
-  for scan in scans { grid.add_scan(grid_coordinates(layout, scan.triangles)) }
+  for at, scan in scans {
+    invariant were_fed(layout, scans[..at])
+
+    grid.add_scan(grid_coordinates(layout, scan.triangles))
+  }
+
   Stope { layout, grid, faces: walls.faces(design.triangles) }
 }
 
+spec fn was_fed_design(layout: Layout, design: Mesh) -> Bool {
+  Voxels.add_design.calls.size == 1
+    and is_solid_of(Voxels.add_design.calls[0].args.solid, layout, design.triangles)
+}
+
+spec fn were_fed(layout: Layout, scans: [Mesh]) -> Bool {
+  Voxels.add_scan.calls.size == scans.size and every at, scan in scans {
+    is_solid_of(Voxels.add_scan.calls[at].args.solid, layout, scan.triangles)
+  }
+}
+
+// Whether the numbers are the triangles' corners, in order, measured from the grid's lowest corner.
+spec fn is_solid_of(numbers: [i32], layout: Layout, triangles: [Triangle]) -> Bool {
+  numbers.size == 9 * triangles.size and every at, triangle in triangles {
+    has_corner(numbers, 9 * at, layout, triangle.a)
+      and has_corner(numbers, 9 * at + 3, layout, triangle.b)
+      and has_corner(numbers, 9 * at + 6, layout, triangle.c)
+  }
+}
+
+spec fn has_corner(numbers: [i32], at: Int, layout: Layout, corner: Point) -> Bool {
+  layout.x.start + numbers[at] == corner.x
+    and layout.y.start + numbers[at + 1] == corner.y
+    and layout.z.start + numbers[at + 2] == corner.z
+}
+
 fn grid_coordinates(layout: Layout, triangles: [Triangle]) -> List<i32> {
+  claim is_solid_of(result, layout, triangles)
+
   var numbers = List<i32>()
-  for triangle in triangles {
-    for corner in triangle.corners() {
-      numbers.push(i32(corner.x - layout.x.start))
-      numbers.push(i32(corner.y - layout.y.start))
-      numbers.push(i32(corner.z - layout.z.start))
-    }
+  for at, triangle in triangles {
+    invariant is_solid_of(numbers, layout, triangles[..at])
+
+    push_corner(edit numbers, layout, triangle.a)
+    push_corner(edit numbers, layout, triangle.b)
+    push_corner(edit numbers, layout, triangle.c)
   }
 
   numbers
+}
+
+fn push_corner(edit numbers: List<i32>, layout: Layout, corner: Point) {
+  numbers.push(i32(corner.x - layout.x.start))
+  numbers.push(i32(corner.y - layout.y.start))
+  numbers.push(i32(corner.z - layout.z.start))
 }
 
 pub fn Stope.count(self) -> Counts { @grid.count(@layout.size()) }

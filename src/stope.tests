@@ -68,6 +68,12 @@ test "C classifies voxels as the model does" (
   expect_model_agrees(design.triangles(1), [first.triangles(1), second.triangles(1)], voxel)
 }
 
+test "each of many scans adds its own rock" {
+  scans = List.filled_by(each(1, 2, 3, 4, 300), at => box(point(at, 0, 0), point(at + 1, 1, 1)))
+  expect count(cube(1), scans, 1)
+    == Counts { inside_both: 1, overbreak: scans.size - 1, underbreak: 0, outside_both: 0 }
+}
+
 test "C is still exact on the widest grid" (design: Lumps, scan: Lumps) {
   // Random corners seldom come near the largest products, so one solid always does.
   far = 1_000_000
