@@ -26,7 +26,20 @@ fn floor_under(layout: Layout, layer: Int, banding: Banding) -> Int {
   center - (center - banding.datum).floor_mod(banding.height)
 }
 
+// Whether the levels are just those that hold the center of one of the grid's lowest layers.
+pub spec fn are_levels_of(
+  levels: Levels,
+  layout: Layout,
+  layer_count: Int,
+  banding: Banding,
+) -> Bool {
+  every floor: Int {
+    levels.has(floor) == any at in 0..layer_count { is_on_level(layout, at, banding, floor) }
+  }
+}
+
 pub fn group(layout: Layout, layers: [Breakage], banding: Banding) -> Levels {
+  claim are_levels_of(result, layout, layers.size, banding)
   claim result.values().sum(level => level.overbreak) == layers.sum(layer => layer.overbreak)
   claim result.values().sum(level => level.underbreak) == layers.sum(layer => layer.underbreak)
   claim every floor: Int {
@@ -43,6 +56,8 @@ pub fn group(layout: Layout, layers: [Breakage], banding: Banding) -> Levels {
 
   var levels = Map<Int, Breakage>()
   for at, layer in layers {
+    invariant are_levels_of(levels, layout, at, banding)
+
     edit level = levels.get_or_insert(floor_under(layout, at, banding), Breakage {
       overbreak: 0,
       underbreak: 0,

@@ -2,7 +2,7 @@
 import ./layout { Layout }
 import ./levels { Banding, Levels }
 import ./stope { Stope }
-import ./voxels { Counts, Patch, WallPatches }
+import ./voxels { Counts, Patch, Voxels, WallPatches }
 import ./walls { Wall }
 
 pub type Report {
@@ -17,6 +17,7 @@ pub type Report {
   claim @counts.inside_both + @counts.overbreak + @counts.underbreak + @counts.outside_both
     == @layout.x.count * @layout.y.count * @layout.z.count
   claim @counts.inside_both + @counts.underbreak > 0
+  claim levels.are_levels_of(@levels, @layout, @layout.z.count, @banding)
   claim @levels.values().sum(level => level.overbreak) == @counts.overbreak
   claim @levels.values().sum(level => level.underbreak) == @counts.underbreak
   claim @walls.size == Wall.all.size
@@ -27,6 +28,25 @@ pub type Report {
 pub data EmptyDesign {}
 
 pub fn Report.of(stope: Stope, banding: Banding) -> Report {
+  claim if fails EmptyDesign(_) {
+    last Voxels.count returned counts and counts.inside_both + counts.underbreak == 0
+  }
+
+  // The figures are C's own, and nothing is moved on the way.
+  claim if succeeds { result.layout == stope.layout and result.banding == banding }
+  claim if succeeds {
+    last Voxels.count returned counts and result.counts == counts
+  }
+
+  claim if succeeds {
+    last Voxels.count_walls returned patches and result.walls == patches
+  }
+
+  claim if succeeds {
+    last Voxels.count_layers returned layers
+      and result.levels == levels.group(stope.layout, layers, banding)
+  }
+
   counts = stope.count()
   if counts.inside_both + counts.underbreak == 0 { fail EmptyDesign {} }
   Report {

@@ -1,7 +1,7 @@
 // These tests call the real C module.
 import ./mesh { Point, Triangle }
 import ./model { Lumps }
-import ./shapes { closed, cube, point, prism, tetrahedron }
+import ./shapes { box, closed, cube, point, prism, tetrahedron }
 
 fn report(design: [Triangle], scans: [List<Triangle>], voxel: Int) -> Report {
   stope = Stope.open(closed(design), scans.map(scan => closed(scan)), voxel)
@@ -43,6 +43,16 @@ test "a spike is found where it is, and its thickness is square to the wall" {
   expect spot.kind == :overbreak and spot.wall == :east
   expect (spot.thickness - 2000).abs() <= 50
   expect [spot.x - tip.x, spot.y - tip.y, spot.z - tip.z].all(miss => miss.abs() <= 100)
+}
+
+test "in a tall grid, breakage is on its own level, however many empty layers are around it" {
+  height = each(7, 28, 35, 70, 259, 70_000)
+  floor = each(0, height / 14 * 7, height - 7)
+  design = box(point(0, 0, -7), point(1, 1, height + 7))
+  figures = report(design, [design, box(point(1, 0, floor), point(2, 1, floor + 7))], 1)
+  expect figures.levels.size == height / 7 + 2
+  expect figures.levels.filter((_, level) => level.overbreak + level.underbreak > 0).keys()
+    == [floor]
 }
 
 test "feeding the same scan twice changes no figure" (design: Lumps, scan: Lumps, other: Lumps) {

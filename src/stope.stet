@@ -1,7 +1,7 @@
 // One stope's grid, filled from its design and its scans, in the mine's coordinates.
 import ./layout { Layout, VoxelSize }
 import ./mesh { Mesh, Point, Triangle }
-import ./voxels { Breakage, Counts, Grid, Voxels, WallPatches }
+import ./voxels { Breakage, Counts, Grid, Shape, Voxels, WallPatches }
 import ./walls { Face, Wall }
 
 pub type Stope { pub readonly layout: Layout, grid: Grid, faces: List<Face> }
@@ -90,9 +90,15 @@ fn push_corner(edit numbers: List<i32>, layout: Layout, corner: Point) {
   numbers.push(i32(corner.z - layout.z.start))
 }
 
-pub fn Stope.count(self) -> Counts { @grid.count(@layout.size()) }
+fn Stope.shape(self) -> Shape {
+  Shape { columns: @layout.x.count, rows: @layout.y.count, layers: @layout.z.count }
+}
 
-pub fn Stope.count_layers(self, totals: Counts) -> List<Breakage> { @grid.count_layers(totals) }
+pub fn Stope.count(self) -> Counts { @grid.count(@shape()) }
+
+pub fn Stope.count_layers(self, totals: Counts) -> List<Breakage> {
+  @grid.count_layers(@shape(), totals)
+}
 
 // Lists the walls in the order of `Wall.all`. The design mustn't be empty, or it may have no faces.
 pub fn Stope.count_walls(self, totals: Counts) -> List<WallPatches> {

@@ -25,8 +25,8 @@ static StetOutcome voxels_Grid_add_scan(Grid *self, I32Slice solid, StetOutcome 
   return fill(self, GRID_SCAN, solid, ok);
 }
 
-static Counts voxels_Grid_count(Grid *self, int64_t size) {
-  (void)size;
+static Counts voxels_Grid_count(Grid *self, Shape shape) {
+  (void)shape;
   const VoxelGrid *grid = (VoxelGrid *)self;
   GridCounts counts = grid_count(grid, 0, grid->layers);
   return (Counts){
@@ -37,7 +37,8 @@ static Counts voxels_Grid_count(Grid *self, int64_t size) {
   };
 }
 
-static BreakageList voxels_Grid_count_layers(Grid *self, Counts totals) {
+static BreakageList voxels_Grid_count_layers(Grid *self, Shape shape, Counts totals) {
+  (void)shape;
   (void)totals;
   const VoxelGrid *grid = (VoxelGrid *)self;
   BreakageList layers = {0};
