@@ -23,6 +23,19 @@ pub type Report {
   claim @walls.size == Wall.all.size
   claim @walls.sum(wall => wall.overbreak.voxels) == @counts.overbreak
   claim @walls.sum(wall => wall.underbreak.voxels) == @counts.underbreak
+  claim every wall in @walls {
+    is_on_grid(wall.overbreak, @layout) and is_on_grid(wall.underbreak, @layout)
+  }
+
+spec fn is_on_grid(patch: Patch, layout: Layout) -> Bool {
+  if patch.voxels > 0 {
+    0 <= patch.column < layout.x.count
+      and 0 <= patch.row < layout.y.count
+      and 0 <= patch.layer < layout.z.count
+  } else {
+    true
+  }
+}
 
 // No voxel's center is in the design, so there's nothing to compare a scan with.
 pub data EmptyDesign {}

@@ -47,6 +47,30 @@ pub fn tetrahedron(corners: [Point]) -> List<Triangle> {
   ]
 }
 
+pub type Direction = east | north | up
+
+// Rotates about the origin, so that what pointed east points in that direction.
+pub fn turned(triangles: [Triangle], toward: Direction) -> List<Triangle> {
+  moved(triangles, corner => turned_point(corner, toward))
+}
+
+pub fn turned_point(at: Point, toward: Direction) -> Point {
+  match toward {
+    :east => at
+    :north => point(at.z, at.x, at.y)
+    :up => point(at.y, at.z, at.x)
+  }
+}
+
+// Makes a solid that many times as long from west to east, and then turns it.
+pub fn stretched(triangles: [Triangle], toward: Direction, times: Int) -> List<Triangle> {
+  turned(moved(triangles, corner => Point { ..corner, x: times * corner.x }), toward)
+}
+
+fn moved(triangles: [Triangle], to: fn(Point) -> Point) -> List<Triangle> {
+  triangles.map(triangle => Triangle { a: to(triangle.a), b: to(triangle.b), c: to(triangle.c) })
+}
+
 pub fn in_meters(corner: Point) -> Text {
   [corner.x, corner.y, corner.z].map(mm => (F64(mm) / 1000.0).to_fixed(3)).join(" ")
 }

@@ -103,5 +103,6 @@ pub fn Stope.count_layers(self, totals: Counts) -> List<Breakage> {
 // Lists the walls in the order of `Wall.all`. The design mustn't be empty, or it may have no faces.
 pub fn Stope.count_walls(self, totals: Counts) -> List<WallPatches> {
   corners = grid_coordinates(@layout, @faces.map(face => face.triangle))
-  @grid.count_walls(corners, @faces.map(face => u8(Int(face.wall))), u8(Wall.all.size), totals)
+  numbers = @faces.map(face => u8(Int(face.wall)))
+  @grid.count_walls(corners, numbers, u8(Wall.all.size), @shape(), totals)
 }

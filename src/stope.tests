@@ -1,7 +1,7 @@
 // These tests call the real C module.
 import random
 import ./model { Lumps }
-import ./shapes { box, closed, cube, point, tetrahedron }
+import ./shapes { Direction, box, closed, cube, point, stretched, tetrahedron, turned }
 import ./voxels { Patch }
 
 fn count(design: [Triangle], scans: [List<Triangle>], voxel: VoxelSize) -> Counts {
@@ -86,14 +86,12 @@ test "C is still exact on the widest grid" (design: Lumps, scan: Lumps) {
   expect_model_agrees(design.triangles(250_000), [scan.triangles(249_999), widest], 250_000)
 }
 
-test "C gives each voxel to the wall that the model does" (design: Lumps, scan: Lumps) {
-  // The cube keeps the design from being empty, and makes many ties.
-  (planned, scanned) = (design.triangles(1) + cube(3), scan.triangles(1))
-  stope = Stope.open(closed(planned), [closed(scanned)], 1)
+fn expect_walls_agree(design: [Triangle], scans: [List<Triangle>], voxel: VoxelSize) {
+  stope = Stope.open(closed(design), scans.map(scan => closed(scan)), voxel)
   nothing = Patch { voxels: 0, depth_micrometers: 0, column: 0, row: 0, layer: 0 }
   var expected = List.filled(Wall.all.size, WallPatches { overbreak: nothing, underbreak: nothing })
   (columns, rows) = (stope.layout.x.count, stope.layout.y.count)
-  for at, cell in model.classify(stope.layout, planned, [scanned]) {
+  for at, cell in model.classify(stope.layout, design, scans) {
     if cell.is_designed == cell.is_scanned { continue }
     (wall, depth) = model.nearest_wall(stope.faces, cell.center)
     edit patches = expected[Int(wall)]
@@ -107,6 +105,47 @@ test "C gives each voxel to the wall that the model does" (design: Lumps, scan: 
   }
 
   expect stope.count_walls(stope.count()) == expected
+}
+
+test "C gives each voxel to the wall that the model does" (design: Lumps, scan: Lumps) {
+  // The cube keeps the design from being empty, and makes many ties.
+  expect_walls_agree(design.triangles(1) + cube(3), [scan.triangles(1)], 1)
+}
+
+test "C agrees with the model on grids that are hundreds of voxels long" (
+  design: Lumps,
+  scans: [Lumps; 3],
+  along: Direction,
+) {
+  // The box is there to make the grid over 256 voxels long, which is five of C's words.
+  planned = stretched(design.triangles(1) + box(point(-4, 0, 0), point(4, 2, 2)), along, 100)
+  scanned = scans.map(scan => stretched(scan.triangles(1), along, 99))
+  expect_model_agrees(planned, scanned, 3)
+  expect_walls_agree(planned, scanned, 3)
+}
+
+test "C agrees with the model on walls that are a kilometer away" (design: Lumps, scan: Lumps) {
+  expect_walls_agree(design.triangles(249_999) + cube(750_000), [scan.triangles(250_000)], 250_000)
+}
+
+test "a spot is placed exactly, as far along as a grid can reach" {
+  (along, at) = (each(Direction.all), each(63, 64, 255, 256, 65_535, 65_536, 1_999_999))
+  lump = turned(box(point(at, 0, 0), point(at + 1, 1, 1)), along)
+  stope = Stope.open(closed(cube(1)), [closed(lump)], 1)
+  wall: Wall = match along {
+    :east => :east
+    :north => :north
+    :up => :back
+  }
+
+  place = shapes.turned_point(point(at, 0, 0), along)
+  expect stope.count_walls(stope.count())[Int(wall)].overbreak == Patch {
+    voxels: 1,
+    depth_micrometers: 1000 * at - 500,
+    column: place.x,
+    row: place.y,
+    layer: place.z,
+  }
 }
 
 test "feeding a scan again, reordered or inside out, changes nothing" (

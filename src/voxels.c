@@ -61,8 +61,9 @@ static Patch to_patch(GridPatch patch) {
 }
 
 static StetOutcome voxels_Grid_count_walls(Grid *self, I32Slice faces, Bytes walls,
-                                           uint8_t wall_count, Counts totals,
+                                           uint8_t wall_count, Shape shape, Counts totals,
                                            StetOutcome ok(WallPatchesList result)) {
+  (void)shape;
   (void)totals;
   FaceTree *design = face_tree_open(faces.data, walls.data, walls.size);
   if (!design) return fail_with_OutOfMemory((OutOfMemory){0});

@@ -20,7 +20,7 @@ pub data WallPatches { overbreak: Patch, underbreak: Patch }
 // If it has any voxels, the other fields are about the one whose center is furthest from the
 // design.
 pub data Patch { voxels: Int, depth_micrometers: Int, column: Int, row: Int, layer: Int }
-  where voxels >= 0
+  where voxels >= 0, depth_micrometers >= 0
 
 // A solid is nine numbers for each triangle of a closed mesh: the x, y and z of its three corners,
 // in millimeters, all within the grid. Adding one marks each voxel whose center is inside it.
@@ -47,10 +47,25 @@ pub port Voxels {
 
   // Gives each voxel of overbreak or underbreak to the wall of the nearest face. `faces` is like a
   // solid, `walls` numbers the wall of each, and the result is indexed by those numbers.
-  Grid.count_walls(self, faces: [i32], walls: [u8], wall_count: u8, totals: Counts) readonly
-    -> List<WallPatches> fails OutOfMemory
+  Grid.count_walls(
+    self,
+    faces: [i32],
+    walls: [u8],
+    wall_count: u8,
+    shape: Shape,
+    totals: Counts,
+  ) readonly -> List<WallPatches> fails OutOfMemory
     require not walls.is_empty(), faces.size == 9 * walls.size, walls.all(wall => wall < wall_count)
     guarded claim if succeeds { result.size == wall_count and adds_up(result, totals) }
+    guarded claim if succeeds {
+      result.all(wall => shape.has(wall.overbreak) and shape.has(wall.underbreak))
+    }
+}
+
+// Whether a patch's deepest voxel, if it has one, is in the grid.
+pub fn Shape.has(self, patch: Patch) -> Bool {
+  patch.voxels == 0
+    or (0 <= patch.column < @columns and 0 <= patch.row < @rows and 0 <= patch.layer < @layers)
 }
 
 pub fn adds_up(walls: [WallPatches], totals: Counts) -> Bool {
