@@ -33,6 +33,22 @@ test "OBJ keeps every millimeter, however far from the origin" (triangles: List<
   expect read_obj(as_obj(triangles)) == triangles
 }
 
+test "each format's coordinates go to the nearest millimeter" {
+  corner = "1.2346 -0.0004 -2.0006"
+  expected = [
+    Triangle { a: point(1235, 0, -2001), b: point(1235, 0, -2001), c: point(1235, 0, -2001) },
+  ]
+  expect read_obj("v {corner}\nf 1 1 1") == expected
+  expect read_stl("vertex {corner}\n".repeat(3) + "endfacet\nendsolid") == expected
+
+  var record = List.filled(12, u8(0))
+  for word in "{corner} ".repeat(3).words() {
+    record.put_le32((word.to_f32() else panic("it's a number")).bits())
+  }
+
+  expect read_stl_records(record + [0, 0]) == expected
+}
+
 expect Format.of_file("scan.2.STL") == :stl and Format.of_file("design.obj") == :obj
 expect Format.of_file(each("scan.mtl", "obj", "scan.obj.bak")) is none
 

@@ -26,7 +26,7 @@ pub fn Layout.volume(self, voxels: Int) -> Int {
   voxels * @voxel.pow(3)
 }
 
-spec fn spans(axis: Axis, voxel: Int, at: Int) -> Bool {
+pub spec fn spans(axis: Axis, voxel: Int, at: Int) -> Bool {
   axis.start <= at <= axis.start + axis.count * voxel
 }
 

@@ -11,6 +11,9 @@ pub data Edge { from: Point, to: Point }
 
 // Rounds to the nearest millimeter. Returns none if the number is out of range, or isn't finite.
 pub fn from_meters(meters: F64) -> Coordinate? {
+  claim if meters.abs() <= 1e9 { result is not none }
+  claim if result is some(millimeters) { (F64(millimeters) - 1000.0 * meters).abs() <= 0.501 }
+
   (meters * 1000.0).round().to_int(-max_coordinate, max_coordinate)
 }
 

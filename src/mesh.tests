@@ -4,6 +4,13 @@ expect from_meters(1.2344) == 1234 and from_meters(-1.2346) == -1235
 expect from_meters(7_654_321.987) == 7_654_321_987
 expect from_meters(each(1.1e9, -1.1e9, F64.infinity(), F64.infinity() * 0.0)) is none
 
+test "every micrometer goes to its nearest millimeter, on both sides of zero" {
+  (whole, sign) = (each(0, 1234, 7_654_321_987), each(1, -1))
+  for micrometers in -499..=499 {
+    expect from_meters(F64(sign * (1000 * whole + micrometers)) / 1e6) == sign * whole
+  }
+}
+
 expect Mesh.new([]) fails Defect.empty
 
 test "a cube is closed, even inside out" {

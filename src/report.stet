@@ -1,5 +1,5 @@
 // A stope's figures, in voxels.
-import ./layout { Layout }
+import ./layout { Axis, Layout }
 import ./levels { Banding, Levels }
 import ./stope { Stope }
 import ./voxels { Counts, Patch, Voxels, WallPatches }
@@ -76,16 +76,60 @@ pub type Kind = overbreak | underbreak
 // The thickest place in one wall's overbreak or underbreak. Lengths are in whole millimeters.
 pub data Spot { kind: Kind, wall: Wall, thickness: Int, x: Int, y: Int, z: Int }
 
+spec fn patch_of(report: Report, kind: Kind, wall: Wall) -> Patch {
+  match kind {
+    :overbreak => report.walls[Int(wall)].overbreak
+    :underbreak => report.walls[Int(wall)].underbreak
+  }
+}
+
+// Whether a spot is at the center of a patch's deepest voxel, and has the nearest whole millimeter
+// to its thickness. A half goes up.
+spec fn marks(spot: Spot, patch: Patch, layout: Layout) -> Bool {
+  micrometers = patch.depth_micrometers + 1000 * layout.voxel / 2
+  -500 < 1000 * spot.thickness - micrometers <= 500
+    and is_center(spot.x, layout.x, patch.column, layout.voxel)
+    and is_center(spot.y, layout.y, patch.row, layout.voxel)
+    and is_center(spot.z, layout.z, patch.layer, layout.voxel)
+}
+
+// An odd voxel's center is rounded down.
+spec fn is_center(at: Int, axis: Axis, index: Int, voxel: Int) -> Bool {
+  0 <= 2 * axis.start + (2 * index + 1) * voxel - 2 * at <= 1
+}
+
+spec fn spot_count(spots: [Spot], kind: Kind, wall: Wall) -> Int {
+  spots.count(spot => spot.kind == kind and spot.wall == wall)
+}
+
 // Lists the overbreak and then the underbreak, each with its thickest wall first.
 pub fn Report.thickest_spots(self) -> List<Spot> {
+  claim every spot in result {
+    patch_of(self, spot.kind, spot.wall).voxels > 0
+      and marks(spot, patch_of(self, spot.kind, spot.wall), @layout)
+  }
+
+  claim every kind: Kind, wall: Wall {
+    spot_count(result, kind, wall) == if patch_of(self, kind, wall).voxels > 0 { 1 } else { 0 }
+  }
+
+  // Nobody is sent to look for a spot that's off the grid.
+  claim every spot in result {
+    layout.spans(@layout.x, @layout.voxel, spot.x)
+      and layout.spans(@layout.y, @layout.voxel, spot.y)
+      and layout.spans(@layout.z, @layout.voxel, spot.z)
+  }
+
   var spots = List<Spot>()
   for at, patches in @walls {
-    for (kind, patch) in [
-      (Kind.overbreak, patches.overbreak),
-      (Kind.underbreak, patches.underbreak),
-    ] {
-      if patch.voxels > 0 { spots.push(spot_of(@layout, kind, Wall.all[at], patch)) }
+    invariant every kind: Kind, wall: Wall {
+      spot_count(spots, kind, wall)
+        == if Int(wall) < at and patch_of(self, kind, wall).voxels > 0 { 1 } else { 0 }
     }
+
+    (wall, over, under) = (Wall.all[at], patches.overbreak, patches.underbreak)
+    if over.voxels > 0 { spots.push(spot_of(@layout, :overbreak, wall, over)) }
+    if under.voxels > 0 { spots.push(spot_of(@layout, :underbreak, wall, under)) }
   }
 
   spots.sorted_by(spot => (Int(spot.kind), -spot.thickness))
@@ -93,6 +137,8 @@ pub fn Report.thickest_spots(self) -> List<Spot> {
 
 // The depth is to the voxel's center, and the rock goes on for half a voxel past that.
 fn spot_of(layout: Layout, kind: Kind, wall: Wall, patch: Patch) -> Spot {
+  claim result.kind == kind and result.wall == wall and marks(result, patch, layout)
+
   Spot {
     kind,
     wall,

@@ -55,6 +55,29 @@ test "in a tall grid, breakage is on its own level, however many empty layers ar
     == [floor]
 }
 
+test "a thickness goes to the nearest millimeter" {
+  (voxel, depth_micrometers, thickness) = each(
+    (100, 0, 50),
+    (100, 7499, 57),
+    (100, 7500, 58),
+    (100, 7999, 58),
+    (3, 6999, 8),
+    (3, 7000, 9),
+  )
+  axis = Axis { start: -10 * voxel, count: 20 }
+  patch = Patch { voxels: 1, depth_micrometers, column: 0, row: 0, layer: 0 }
+  expect spot_of(Layout { voxel, x: axis, y: axis, z: axis }, :overbreak, :east, patch).thickness
+    == thickness
+}
+
+test "a spot off a corner of the design has its own center and thickness" {
+  // The center is (7.5, 4.5, 1.5) from the corner, which is 8.87 mm, and half a voxel is 1.5 mm.
+  lump = box(point(-3, 3, 6), point(0, 6, 9))
+  design = box(point(-18, -9, 0), point(-9, 0, 6))
+  expect report(design, [design, lump], 3).thickest_spots()
+    == [Spot { kind: :overbreak, wall: :east, thickness: 10, x: -2, y: 4, z: 7 }]
+}
+
 test "feeding the same scan twice changes no figure" (design: Lumps, scan: Lumps, other: Lumps) {
   planned = design.triangles(3) + cube(6)
   (first, second) = (scan.triangles(3), other.triangles(3))
