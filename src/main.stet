@@ -43,6 +43,10 @@ fn files_named(prefix: Str, names: [Text]) -> List<MeshFile> {
 }
 
 fn read_mesh(folder: Path, file: MeshFile) -> Mesh {
+  claim if succeeds {
+    last Format.read returned triangles and orient.is_same_surface(result.triangles, triangles)
+  }
+
   orient.closed_mesh(file.format.read(io.read("{folder}/{file.name}"))) catch e {
     reason = match e {
       io.Error(error) => "{error.reason}"
@@ -52,6 +56,25 @@ fn read_mesh(folder: Path, file: MeshFile) -> Mesh {
 
     fail Refusal { reason: "{file.name}: {reason}" }
   }
+}
+
+spec fn were_read(files: [MeshFile], meshes: [Mesh]) -> Bool {
+  meshes.size == files.size and every at, file in files {
+    any read_mesh(_, named) returned solid { named == file and solid == meshes[at] }
+  }
+}
+
+fn read_meshes(folder: Path, files: [MeshFile]) -> List<Mesh> {
+  claim if succeeds { were_read(files, result) }
+
+  var meshes = List<Mesh>()
+  for at, file in files {
+    invariant were_read(files[..at], meshes)
+
+    meshes.push(read_mesh(folder, file))
+  }
+
+  meshes
 }
 
 fn defect_message(defect: mesh.Defect) -> Text {
@@ -68,6 +91,10 @@ fn edge_text(edge: mesh.Edge) -> Text {
 }
 
 fn measure(design: Mesh, scans: [Mesh], options: Options) -> Report {
+  claim before Stope.open(planned, scanned, voxel) {
+    planned == design and scanned == scans and voxel == options.voxel
+  }
+
   banding = Banding { height: options.level_height.units, datum: options.datum.units }
   Report.of(Stope.open(design, scans, options.voxel), banding) catch e {
     reason = match e {
@@ -82,6 +109,11 @@ fn measure(design: Mesh, scans: [Mesh], options: Options) -> Report {
 }
 
 fn report_on(folder: cli.File, options: Options) -> Text {
+  // No scan's file is left out.
+  claim before measure(_, scans, _) {
+    any files_named(prefix, _) returned files { prefix == "scan" and were_read(files, scans) }
+  }
+
   path = folder.path()
   names = io.list_names(path) catch e { fail Refusal { reason: "{e.reason}" } }
   (designs, scans) = (files_named("design", names), files_named("scan", names))
@@ -89,7 +121,7 @@ fn report_on(folder: cli.File, options: Options) -> Text {
     else fail Refusal { reason: "it needs one design*.obj or design*.stl, and has {designs.size}" }
 
   if scans.is_empty() { fail Refusal { reason: "it has no scan*.obj or scan*.stl" } }
-  figures = measure(read_mesh(path, design), scans.map(scan => read_mesh(path, scan)), options)
+  figures = measure(read_mesh(path, design), read_meshes(path, scans), options)
   scan_names = scans.map(scan => scan.name).join(", ")
   heading =
     printf.replace_control_chars("Stope {folder.text()}: {design.name} against {scan_names}")

@@ -28,21 +28,21 @@ pub fn Triangle.flipped(self) -> Triangle { Triangle { a: @a, b: @c, c: @b } }
 pub fn Edge.reversed(self) -> Edge { Edge { from: @to, to: @from } }
 
 // How many of a triangle's sides run straight from one point to another.
-spec fn sides_along(triangle: Triangle, from: Point, to: Point) -> Int {
+pub spec fn sides_along(triangle: Triangle, from: Point, to: Point) -> Int {
   (if triangle.a == from and triangle.b == to { 1 } else { 0 })
     + (if triangle.b == from and triangle.c == to { 1 } else { 0 })
     + (if triangle.c == from and triangle.a == to { 1 } else { 0 })
 }
 
 // How many more sides run along an edge than run back along it.
-spec fn surplus(triangles: [Triangle], edge: Edge) -> Int {
+pub spec fn surplus(triangles: [Triangle], edge: Edge) -> Int {
   triangles.sum(triangle => {
     sides_along(triangle, edge.from, edge.to) - sides_along(triangle, edge.to, edge.from)
   })
 }
 
 // A surface has no hole if every side of a triangle meets another that runs the other way.
-spec fn is_closed(triangles: [Triangle]) -> Bool {
+pub spec fn is_closed(triangles: [Triangle]) -> Bool {
   every edge: Edge { surplus(triangles, edge) == 0 }
 }
 

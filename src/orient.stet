@@ -2,10 +2,49 @@
 // were edited by hand often do. `Mesh.new` still decides whether the result is closed.
 import ./mesh { Defect, Edge, Mesh, Triangle }
 
+// Whether two lists have the same triangles in the same order, though some may face the other way.
+pub spec fn is_same_surface(mended: [Triangle], given: [Triangle]) -> Bool {
+  mended.size == given.size and every at, triangle in given {
+    mended[at] == triangle or mended[at] == Triangle { a: triangle.a, b: triangle.c, c: triangle.b }
+  }
+}
+
+// How many sides lie along an edge, in either direction.
+spec fn sides_on(triangles: [Triangle], edge: Edge) -> Int {
+  triangles.sum(triangle => {
+    mesh.sides_along(triangle, edge.from, edge.to) + mesh.sides_along(triangle, edge.to, edge.from)
+  })
+}
+
 pub fn closed_mesh(triangles: [Triangle]) -> Mesh {
-  Mesh.new(triangles) catch defect {
+  claim if succeeds { is_same_surface(result.triangles, triangles) }
+  claim if not triangles.is_empty() and mesh.is_closed(triangles) {
+    succeeds and result.triangles == triangles
+  }
+
+  // Mending never hides a hole, whose rim has a side with no other to pair with.
+  claim if succeeds {
+    every edge: Edge { sides_on(triangles, edge) % 2 == 0 }
+  }
+
+  mended = Mesh.new(triangles) catch defect {
     if defect is not :twisted(_) { fail defect }
     Mesh.new(turned_to_agree(triangles))
+  }
+
+  prove every edge: Edge { sides_on(triangles, edge) % 2 == 0 } by {
+    turning_keeps_parity(mended.triangles, triangles, edge)
+  }
+
+  mended
+}
+
+proof fn turning_keeps_parity(mended: [Triangle], given: [Triangle], edge: Edge) {
+  require is_same_surface(mended, given)
+  claim (sides_on(given, edge) - mesh.surplus(mended, edge)) % 2 == 0
+
+  if not given.is_empty() {
+    turning_keeps_parity(mended[..given.size - 1], given[..given.size - 1], edge)
   }
 }
 
@@ -14,6 +53,8 @@ data Neighbor { index: Int, agrees: Bool }
 
 // Turns the fewer triangles in each connected shell, so that a pillar stays a pillar.
 fn turned_to_agree(triangles: [Triangle]) -> List<Triangle> {
+  claim is_same_surface(result, triangles)
+
   owners = triangles_by_side(triangles)
   var turned = copy triangles, is_seen = List.filled(triangles.size, false)
   for first in 0..triangles.size {

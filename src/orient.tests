@@ -27,6 +27,12 @@ test "triangles with merged corners don't get in the way" {
   expect closed_mesh(slivers + with_flips(cube(10), [0])).triangles[3..] == cube(10)
 }
 
+test "no turning of the other triangles gets a hole through" (flips: List<Index>, missing: Index) {
+  var triangles = with_flips(cube(10), flips)
+  triangles.remove(missing)
+  expect closed_mesh(triangles) fails Defect.hole(_)
+}
+
 test "a hole is still refused" {
   expect closed_mesh(with_flips(cube(10), [3])[1..]) fails Defect.hole(_)
 }
