@@ -161,6 +161,37 @@ test "feeding a scan again, reordered or inside out, changes nothing" (
   expect count(planned, [shuffled, scanned], 4) == once
 }
 
+// C's grid is fed directly here, so that it has answered its questions before the repeat comes.
+test "feeding an open grid any of its scans again changes no answer" (
+  design: Lumps,
+  scans: [Lumps; 3],
+  along: Direction,
+  repeats: [ScanIndex; 4],
+) {
+  // The box always fills some of C's words whole, which most lumps don't.
+  slab = box(point(-3, -1, -1), point(4, 1, 1))
+  planned = closed(stretched(design.triangles(1) + cube(2), along, 50))
+  scanned = scans.map(scan => closed(stretched(scan.triangles(1) + slab, along, 50)))
+  var stope = Stope.open(planned, scanned, 1)
+  before = answers(stope)
+  for at in repeats {
+    stope.grid.add_scan(grid_coordinates(stope.layout, scanned[at].triangles))
+    expect answers(stope) == before
+  }
+}
+
+type ScanIndex = Int where 0 <= it < 3
+
+fn answers(stope: Stope) -> (Counts, List<Breakage>, List<WallPatches>) {
+  totals = stope.count()
+  (totals, stope.count_layers(totals), stope.count_walls(totals))
+}
+
+test "a scan that's fed hundreds of times counts once" {
+  (design, scan) = (cube(3), box(point(1, 1, 1), point(200, 4, 4)))
+  expect count(design, List.filled(each(2, 3, 4, 256, 257), scan), 1) == count(design, [scan], 1)
+}
+
 test "a grid that's too large is refused" {
   expect count(cube(2_000_000), [cube(1)], 1) fails voxels.OutOfMemory {}
   expect count(cube(1), [cube(2_000_001)], 1000) fails TooWide {}

@@ -1,10 +1,12 @@
 #!/usr/bin/env python3
 """Runs the built program on a large stope with a rough scan of a million triangles.
 
-The volumes are compared with the meshes' own, which are worked out here without any voxels.
+The volumes are compared with the meshes' own, which are worked out here without any voxels. Then
+the scan is given a second time, which must change nothing.
 """
 import math
 import os
+import shutil
 import subprocess
 import sys
 
@@ -49,6 +51,10 @@ def rough(angle, z):
     return 1.02 + 0.1 * math.sin(3 * angle) * math.sin(z / 5) + 0.01 * math.sin(61 * angle + 5 * z)
 
 
+def run():
+    return subprocess.run([os.environ["PROGRAM"], "stope"], check=True, stdout=subprocess.PIPE, text=True).stdout
+
+
 def rows(table):
     return [line.replace(",", "").split() for line in table.splitlines()[1:]]
 
@@ -56,9 +62,9 @@ def rows(table):
 os.mkdir("stope")
 designed = save("stope/design.obj", *tube(64, 20, lambda angle, z: 1))
 scanned = save("stope/scan.obj", *tube(1000, 500, rough))
-report = subprocess.run([os.environ["PROGRAM"], "stope"], check=True, stdout=subprocess.PIPE, text=True)
-sys.stdout.write(report.stdout)
-_, classes, levels, walls, _ = report.stdout.split("\n\n")
+report = run()
+sys.stdout.write(report)
+_, classes, levels, walls, _ = report.split("\n\n")
 
 both, over, under, outside, whole = (
     next(int(word) for word in row if word.isdigit()) for row in rows(classes)
@@ -70,3 +76,6 @@ assert abs(both + over - 1000 * scanned) < scanned / 10, scanned
 for table in (levels, walls):
     *parts, total = [[int(cell.replace(".", "")) for cell in row[-2:]] for row in rows(table)]
     assert [sum(column) for column in zip(*parts)] == total == [over, under]
+
+shutil.copy("stope/scan.obj", "stope/scan2.obj")
+assert run() == report.replace("scan.obj", "scan.obj, scan2.obj")
