@@ -1,4 +1,8 @@
 import ./layout { Axis, VoxelSize }
+import ./levels { Banding }
+import ./model { Lumps }
+import ./shapes { box, closed, cube, point, prism }
+import ./stope { Stope }
 
 fn one_voxel(voxel: VoxelSize) -> Layout {
   axis = Axis { start: 0, count: 1 }
@@ -14,6 +18,79 @@ expect position(-1, 0, 7_654_321_987) == "(-0.001, 0.000, 7654321.987)"
 type Side = Int where 1 <= it <= 2000
 
 test "cubic meters are printed without rounding" (voxel: Side, voxels: u16) {
-  (whole, fraction) = cubic_meters(one_voxel(voxel), voxels).replace(",", "").cut('.')
-  expect "{whole}{(fraction else "").pad_end(9, '0')}".to_int() == voxel * voxel * voxel * voxels
+  expect read_volume(cubic_meters(one_voxel(voxel), voxels)) == voxel * voxel * voxel * voxels
+}
+
+// Reads cubic meters back, as cubic millimeters.
+fn read_volume(cell: Str) -> Int {
+  (whole, fraction) = cell.replace(",", "").cut('.')
+  "{whole}{(fraction else "").pad_end(9, '0')}".to_int() else panic("it isn't a volume")
+}
+
+// Returns the cells under a table's heading. Columns have at least two spaces between them.
+fn read_table(text: Str) -> List<List<Text>> {
+  text.lines()[1..].map(
+    line => line.split_text("  ").filter(cell => not cell.is_blank()).map(cell => "{cell.trim()}")
+  )
+}
+
+fn expect_adds_up(text: Str, overbreak: Int, underbreak: Int) {
+  rows = read_table(text).map(row => (read_volume(row[1]), read_volume(row[2])))
+  parts = rows[..rows.size - 1]
+  expect (parts.sum(row => row.0), parts.sum(row => row.1)) == (overbreak, underbreak)
+  expect rows.last() == (overbreak, underbreak)
+}
+
+// Reads a report's text as a surveyor would, and checks it against the figures.
+fn expect_prints_exactly(figures: Report) {
+  [_, classes, levels, walls, spots] =
+    report_text(figures).split_text("\n\n").list() else panic("a report has five parts")
+  (side, counts) = (figures.layout.voxel, figures.counts)
+  one = side * side * side
+  voxels = [counts.inside_both, counts.overbreak, counts.underbreak, counts.outside_both]
+  expect read_table(classes)
+      .map(row => (row[1].replace(",", ""), row[2].replace(",", ""), read_volume(row[3])))
+    == (copy voxels[..] + [voxels.sum()]).map(count => ("{count}", "{count * one}", count * one))
+  expect_adds_up(levels, counts.overbreak * one, counts.underbreak * one)
+  expect_adds_up(walls, counts.overbreak * one, counts.underbreak * one)
+  expect read_table(spots)
+      .map(row => row[1..].map(cell => cell.replace(".", "").to_int() else panic("no length")))
+    == figures.thickest_spots().map(spot => copy [spot.thickness, spot.x, spot.y, spot.z][..])
+}
+
+fn measured(
+  design: [mesh.Triangle],
+  scan: [mesh.Triangle],
+  voxel: Int,
+  level_height: Int,
+) -> Report {
+  Report.of(Stope.open(closed(design), [closed(scan)], voxel), Banding {
+    height: level_height,
+    datum: 0,
+  })
+}
+
+test "the printed figures are exact and add up, from the smallest voxel to the largest volume" (
+  design: Lumps,
+  scan: Lumps,
+) {
+  for voxel in [1, 30, 1000, 249_999] {
+    planned = design.triangles(voxel) + cube(2 * voxel)
+    expect_prints_exactly(measured(planned, scan.triangles(voxel), voxel, 2 * voxel))
+  }
+}
+
+test "every level, wall and spot is printed, even if it has one voxel" {
+  // A square and a diamond have all ten walls between them. The scan is too wide in one band, and
+  // leaves the rest of the design but for a voxel over its back and one under its floor.
+  diamond = [(-14, 0), (0, -14), (14, 0), (0, 14)]
+  design = box(point(-10, -10, 0), point(10, 10, 30))
+    + prism(diamond.map(((x, y)) => point(x, y, 0)), diamond.map(((x, y)) => point(x, y, 30)))
+  scan = box(point(-16, -16, 10), point(16, 16, 15))
+    + box(point(0, 0, 30), point(1, 1, 31))
+    + box(point(0, 0, -1), point(1, 1, 0))
+  figures = measured(design, scan, 1, 1)
+  expect figures.levels.size == 32 and figures.thickest_spots().size == 20
+  expect_prints_exactly(figures)
+  expect_prints_exactly(measured(cube(2), cube(2) + box(point(2, 0, 0), point(3, 1, 1)), 1, 1))
 }

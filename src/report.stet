@@ -113,6 +113,15 @@ pub fn Report.thickest_spots(self) -> List<Spot> {
     spot_count(result, kind, wall) == if patch_of(self, kind, wall).voxels > 0 { 1 } else { 0 }
   }
 
+  claim every at in 1..result.size {
+    (earlier, later) = (result[at - 1], result[at])
+    if earlier.kind == later.kind {
+      earlier.thickness >= later.thickness
+    } else {
+      earlier.kind == :overbreak
+    }
+  }
+
   // Nobody is sent to look for a spot that's off the grid.
   claim every spot in result {
     layout.spans(@layout.x, @layout.voxel, spot.x)
