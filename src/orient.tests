@@ -16,6 +16,22 @@ test "a few wrong triangles are turned back, and a pillar stays one" (
     == cube(10) + pillar
 }
 
+test "in a large shell, the larger half wins, whichever one comes first" {
+  // This is a spindle of 400 triangles, around a ring of corners on a parabola.
+  ring = List.filled_by(200, at => point(at, at * at, 0))
+  spindle = List.filled_by(200, at => at).flat_map(at => {
+    (a, b) = (ring[at], ring[(at + 1) % 200])
+    [
+      Triangle { a, b, c: point(100, 15_000, 9) },
+      Triangle { a: b, b: a, c: point(100, 15_000, -9) },
+    ]
+  })
+
+  inside_out = spindle.map(triangle => triangle.flipped())
+  expect closed_mesh(inside_out[..199] + spindle[199..]).triangles == spindle
+  expect closed_mesh(inside_out[..201] + spindle[201..]).triangles == inside_out
+}
+
 test "any turning of a cube's triangles is mended" (flips: List<Index>) {
   mended = closed_mesh(with_flips(cube(10), flips)).triangles
   expect mended == cube(10) or mended == cube(10).map(triangle => triangle.flipped())

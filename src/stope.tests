@@ -47,6 +47,16 @@ test "a pillar's voxels aren't broken, and those of overlapping shells are count
   expect count(cube(10), [cube(10) + cube(10)], 1).inside_both == 1000
 }
 
+test "rock that's inside hundreds of shells is counted once" {
+  shells = List.filled(each(3, 4, 128, 256), cube(2)).flat_map(shell => shell)
+  expect count(cube(2), [shells], 1).inside_both == 8
+}
+
+test "a shell that's given facing both ways holds nothing, even with a hole in it" {
+  sheet = cube(2)[each(0, 1)..]
+  expect count(cube(2), [sheet + sheet.map(triangle => triangle.flipped())], 1).underbreak == 8
+}
+
 test "two solids that meet on a plane of centers share no voxel and miss none" {
   (low_end, high_start) = each(
     (point(5, 10, 10), point(5, 0, 0)),
@@ -146,6 +156,15 @@ test "a spot is placed exactly, as far along as a grid can reach" {
     row: place.y,
     layer: place.z,
   }
+}
+
+test "a depth is exact across the diagonal of the widest grid" {
+  far = box(point(1_900_000, 1_900_000, 1_900_000), point(2_000_000, 2_000_000, 2_000_000))
+  stope = Stope.open(closed(cube(100_000)), [closed(far)], 100_000)
+
+  // The center is 1,850 m from the design's corner each way, which makes sqrt(3) times that.
+  expect stope.count_walls(stope.count())[Int(Wall.back)].overbreak
+    == Patch { voxels: 1, depth_micrometers: 3_204_293_994, column: 19, row: 19, layer: 19 }
 }
 
 test "feeding a scan again, reordered or inside out, changes nothing" (

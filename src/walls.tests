@@ -1,4 +1,5 @@
-import ./shapes { box, point, prism }
+import ./model { Step }
+import ./shapes { box, point, prism, tetrahedron }
 
 fn walls_of(design: [Triangle]) -> List<Wall> {
   var walls = faces(design).map(face => face.wall)
@@ -6,8 +7,10 @@ fn walls_of(design: [Triangle]) -> List<Wall> {
   walls
 }
 
-fn wall_at(bearing: Int, dip: Int) -> Wall? {
-  (turn, tilt) = (F64(bearing).to_radians(), F64(dip).to_radians())
+fn wall_at(bearing: Int, dip: Int) -> Wall? { wall_at_angles(F64(bearing), F64(dip)) }
+
+fn wall_at_angles(bearing: F64, dip: F64) -> Wall? {
+  (turn, tilt) = (bearing.to_radians(), dip.to_radians())
   normal = [turn.sin() * tilt.sin(), turn.cos() * tilt.sin(), tilt.cos()].map(
     part => (part * 4e12).to_int() else panic("it's in range")
   )
@@ -35,6 +38,38 @@ test "a steep face goes by the nearest compass point" {
 test "a face that dips less than 30 degrees is the back or the floor" {
   for bearing in 0..360 {
     expect wall_at(bearing, 29) == :back and wall_at(bearing, 151) == :floor
+  }
+}
+
+test "one wall ends and the next begins within a millionth of a degree of where it should" {
+  for bearing in 0..360 by 45 {
+    (edge, here, next) = (F64(bearing) + 22.5, wall_at(bearing, 90), wall_at(bearing + 45, 90))
+    expect wall_at_angles(edge - 1e-6, 60.0) == here and wall_at_angles(edge + 1e-6, 60.0) == next
+    for (dip, wall) in [
+      (29.999999, some(Wall.back)),
+      (30.000001, here),
+      (149.999999, here),
+      (150.000001, some(Wall.floor)),
+    ] {
+      expect wall_at_angles(F64(bearing), dip) == wall
+    }
+  }
+}
+
+test "each face of a tetrahedron is named for the side away from the fourth corner" (
+  steps: [[Step; 3]; 4],
+) {
+  corners = steps.map(at => point(at[0], at[1], at[2]))
+  for face in faces(tetrahedron(corners)) {
+    normal = normal_of(face.triangle)
+    inward = corners.sum(corner => {
+      to_corner = offset(face.triangle.a, corner)
+      normal.x * to_corner.x + normal.y * to_corner.y + normal.z * to_corner.z
+    })
+
+    if inward == 0 { continue }  // A flat one has no inside.
+    sign = if inward > 0 { -1 } else { 1 }
+    expect facing(sign * normal.x, sign * normal.y, sign * normal.z) == face.wall
   }
 }
 
