@@ -37,6 +37,12 @@ data Refusal { reason: Text }
 data MeshFile { name: Text, format: Format }
 
 fn files_named(prefix: Str, names: [Text]) -> List<MeshFile> {
+  claim every name in names {
+    if name.lower_ascii().starts_with(prefix) and Format.of_file(name) is some(format) {
+      result.has(MeshFile { name, format })
+    }
+  }
+
   names
     .filter(name => name.lower_ascii().starts_with(prefix))
     .filter_map(name => MeshFile { name, format: try Format.of_file(name) })
@@ -111,7 +117,11 @@ fn measure(design: Mesh, scans: [Mesh], options: Options) -> Report {
 fn report_on(folder: cli.File, options: Options) -> Text {
   // No scan's file is left out.
   claim before measure(_, scans, _) {
-    any files_named(prefix, _) returned files { prefix == "scan" and were_read(files, scans) }
+    any files_named(prefix, names) returned files {
+      prefix == "scan"
+        and were_read(files, scans)
+        and any io.list_names(_) returned listed { names == listed }
+    }
   }
 
   path = folder.path()

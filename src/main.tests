@@ -68,6 +68,19 @@ test "levels can be set to the mine's own" with scenarios {
   })
 }
 
+test "a level's height and datum keep their millimeters" with scenarios {
+  // The floors are a millimeter above the center of one layer, and at the center of another.
+  expected = """
+    Level            Overbreak m3  Underbreak m3
+    7.750 to 15.249         4.500         24.000
+    0.251 to 7.750         21.000          0.000
+    -7.248 to 0.251         1.500          0.000
+    """
+  with_tool(() => {
+    expect run_command("--voxel 500 --level-height 7.499 --datum 0.251 a").stdout.contains(expected)
+  })
+}
+
 test "a perfect stope has no walls or spots to list" with scenarios {
   expected = """
     Wall   Overbreak m3  Underbreak m3
@@ -145,6 +158,16 @@ test "one bad scan refuses its stope" with scenarios {
     expect_refusal("a", "a: scan2.obj: it has no triangles")
     write_file("a/scan2.obj", "\nf 1 2 3 4")
     expect_refusal("a", "a: scan2.obj: line 2: a face must be a triangle")
+  })
+}
+
+test "a scan that's cut short or can't be read isn't passed over" with scenarios {
+  with_tool(() => {
+    write_file("a/scan of the north drive, 2027-01-07.stl", as_binary_stl(cube(1000))[..600])
+    expect_refusal("a", "a: scan of the north drive, 2027-01-07.stl: this isn't a whole STL file")
+    write_file("b/design.obj", as_obj(planned()))
+    write_file("b/scan.obj/notes.txt", "")
+    expect_refusal("b", "b: scan.obj: it's a folder")
   })
 }
 

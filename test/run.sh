@@ -25,4 +25,12 @@ test "$code" = 1
 expect_line err 'stope-solid: missing: no such file or folder'
 diff out again
 
+# A Mac has no such device.
+if [ -c /dev/full ]; then
+  code=0
+  "$PROGRAM" stope > /dev/full 2> err || code=$?
+  test "$code" = 3
+  grep -q '^stope-solid: the output is incomplete' err
+fi
+
 "$PROGRAM" --help | grep -q usage
