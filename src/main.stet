@@ -74,11 +74,7 @@ fn read_meshes(folder: Path, files: [MeshFile]) -> List<Mesh> {
   claim if succeeds { were_read(files, result) }
 
   var meshes = List<Mesh>()
-  for at, file in files {
-    invariant were_read(files[..at], meshes)
-
-    meshes.push(read_mesh(folder, file))
-  }
+  for file in files { meshes.push(read_mesh(folder, file)) }
 
   meshes
 }

@@ -73,9 +73,7 @@ fn grid_coordinates(layout: Layout, triangles: [Triangle]) -> List<i32> {
   claim is_solid_of(result, layout, triangles)
 
   var numbers = List<i32>()
-  for at, triangle in triangles {
-    invariant is_solid_of(numbers, layout, triangles[..at])
-
+  for triangle in triangles {
     push_corner(edit numbers, layout, triangle.a)
     push_corner(edit numbers, layout, triangle.b)
     push_corner(edit numbers, layout, triangle.c)
