@@ -111,6 +111,10 @@ fn measure(design: Mesh, scans: [Mesh], options: Options) -> Report {
 }
 
 fn report_on(folder: cli.File, options: Options) -> Text {
+  claim before measure(design, _, _) {
+    any files_named(prefix, _) returned files { prefix == "design" and were_read(files, [design]) }
+  }
+
   // No scan's file is left out.
   claim before measure(_, scans, _) {
     any files_named(prefix, names) returned files {
