@@ -11,6 +11,9 @@
 - **What is a level?** Here it's a band of elevation of a fixed height.
 - **What does a second, different scan do?** Here it adds to the first, as when a stope is scanned
   from two drives: rock is broken if any scan says so. A later scan doesn't replace an earlier one.
+- **Should a mesh that encloses nothing be refused?** A surface that's written twice, once facing
+  each way, counts as closed even if it has a hole, and holds no rock. Here such a design is refused,
+  but such a scan is measured, and adds nothing to the void.
 
 ## Rules that must always hold
 
@@ -25,8 +28,8 @@
 
 ## Other rules that a user would notice
 
-- Coordinates are rounded to whole millimeters as they're read. Corners that round to the same
-  point are the same corner.
+- Coordinates are rounded to the nearest millimeter as they're read, and a half may go either way.
+  Corners that round to the same point are the same corner.
 - Voxels' faces lie on multiples of the voxel size, and the grid is the smallest that holds the design
   and every scan.
 - A center that's exactly on a surface goes with the side that's east of it, or failing that north,
@@ -38,6 +41,8 @@
 - A wall with no overbreak or underbreak isn't listed.
 - A spot's thickness is from the design to its voxel's center, plus half a voxel. Of equally thick
   spots, the lowest is given, then the most southerly, and then the most westerly.
+- A thickness is rounded to the nearest millimeter, and a half goes up. If the voxel's size is odd, a
+  spot's position is rounded down by half a millimeter.
 - Triangles that face against most of their shell are turned to agree with it.
 - One file may have several shells. Where they overlap, the rock counts once. A shell that's turned
   against the one around it is a pillar.

@@ -64,20 +64,42 @@ The grid is kept by the C module in c/, which uses only C's standard library and
 Nothing is proved about the C.
 
 **Proved**
+- A coordinate within a billion meters of zero is accepted, and goes to the nearest millimeter, give
+  or take a micrometer. Reading the number from its file is only tested.
 - A list of triangles is accepted as a mesh just when it isn't empty and every side of a triangle
-  meets another that runs the other way. So no mesh has a hole.
-- A grid that's laid around some meshes holds every corner of each.
+  meets another that runs the other way.
+- The mesh that's measured has the triangles that were read, though some may be turned over. One
+  that was closed already is left as it is, and one with a side that has no partner is refused.
+  Which triangles get turned is only tested.
+- The grid holds every corner of the design and the scans, and its voxels' faces are on multiples of
+  their size. It's the smallest such grid, and a stope is only refused as too wide if there's none
+  within the limit. That the limit is 2 km is only tested.
+- Giving a scan again, or the scans in another order, doesn't change the grid's place or size.
+- No scan in a stope's folder is left out. C is fed the design and each scan once, with every
+  triangle in its place on the grid. Telling a mesh's file by its extension is only tested.
 - The volume of a number of voxels is that number times the cube of the voxel's side.
-- Each layer's overbreak and underbreak go to the one level that its center is in, and the levels add
-  up to the same as the layers.
+- A report's counts and walls are the ones that C gave. Each of C's layers goes to the one level that
+  its center is in, and the levels are just those that hold one of the grid's layers.
+- Each wall with overbreak has one spot for it, and likewise for underbreak. The spot is at the voxel
+  that C named, and its thickness is C's depth plus half a voxel, to the nearest millimeter. The
+  thickest of each kind come first.
 
-**Checked on every run,** which stops instead of printing a report that fails
+**Checked on every run,** which stops with exit code 101 instead of printing a report that fails
 - The four counts from C aren't negative, and add up to the grid's size.
-- C's figures for the layers add up to the stope's totals, and so do its figures for the walls.
+- C gives figures for just as many layers as the grid has, and for all ten walls. None is negative.
+- The layers add up to the stope's totals, and so do the walls.
+- Each thickest spot is in the grid, and its depth isn't negative.
+
+The tests spoil C's answers to see these checks stop them, except for a negative count or depth on a
+wall. Given the checks, it's proved that a report's levels and walls add up to its totals.
 
 **Only tested**
-- Which class and wall each voxel gets, and the thickest spots. C's counts and deepest voxels are
-  compared with a slow model's on generated solids.
-- That feeding the same scan twice changes nothing.
-- Reading files, turning back wrong-way triangles, naming walls, refusing a grid that's too large,
-  and printing the report.
+- Which class, layer and wall each voxel gets, and which is the deepest. C is compared with a slow
+  model on generated solids, in grids of up to 267 voxels along any one side. Single spots are tried
+  out to the two millionth voxel. A million-triangle scan's volumes, levels and spots are compared
+  with its meshes' own.
+- That a repeated scan changes none of C's answers. It's tried on generated solids up to 400 voxels
+  long, on a grid that has already been counted, hundreds of times over, and on the large scan.
+- Reading the command line and the files, naming walls, and refusing a grid that doesn't fit in
+  memory.
+- Printing the report. The tests read its tables back, and add them up.
