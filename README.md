@@ -78,8 +78,9 @@ Nothing is proved about the C.
 - No scan in a stope's folder is left out. C is fed the design and each scan once, with every
   triangle in its place on the grid. Telling a mesh's file by its extension is only tested.
 - The volume of a number of voxels is that number times the cube of the voxel's side.
-- A report's counts and walls are the ones that C gave. Each of C's layers goes to the one level that
-  its center is in, and the levels are just those that hold one of the grid's layers.
+- A report's counts and walls are the ones that C gave. Each of C's layers goes to the one level
+  that its center is in, and the levels are just those that hold the center of one of the grid's
+  layers.
 - Each wall with overbreak has one spot for it, and likewise for underbreak. The spot is at the voxel
   that C named, and its thickness is C's depth plus half a voxel, to the nearest millimeter. The
   thickest of each kind come first.
@@ -95,7 +96,7 @@ wall. Given the checks, it's proved that a report's levels and walls add up to i
 
 **Only tested**
 - Which class, layer and wall each voxel gets, and which is the deepest. C is compared with a slow
-  model on generated solids, in grids of up to 267 voxels along any one side. Single spots are tried
+  model on generated solids, in grids of up to 268 voxels along any one side. Single spots are tried
   out to the two millionth voxel. A million-triangle scan's volumes, levels and spots are compared
   with its meshes' own.
 - That a repeated scan changes none of C's answers. It's tried on generated solids up to 400 voxels
