@@ -188,3 +188,35 @@ test "a wrong command line exits with 2" with scenarios {
   arguments = each("", "--voxel 0 a", "--voxel 0.1 a", "--level-height 0 a", "--datum 0.0001 a")
   with_tool(() => { expect run_command(arguments).exit_code == 2 })
 }
+
+fn inside_out(triangles: [mesh.Triangle]) -> List<mesh.Triangle> {
+  triangles.map(triangle => triangle.flipped())
+}
+
+test "a design's shell that's inside out has its walls' true names" with scenarios {
+  expected = """
+    Wall   Overbreak m3  Underbreak m3
+    east         60.000          0.000
+    total        60.000          0.000
+    """
+  corner = point(6000, 0, 0)
+  with_tool(() => {
+    write_file(
+      "a/design.obj",
+      as_obj(planned() + inside_out(box(corner, point(8000, 6000, 10_000)))),
+    )
+    write_file("a/scan.stl", as_text_stl(planned() + box(corner, point(9000, 6000, 10_000))))
+    expect run_command("--voxel 500 a").stdout.contains(expected)
+  })
+}
+
+const crossed_shells = "a shell is partly inside others that face the opposite way"
+
+test "a scan's shells that overlap and face opposite ways don't cancel out" with scenarios {
+  south = box(point(0, 0, 0), point(4000, 5000, 10_000))
+  north = box(point(0, 2000, 0), point(4000, 6000, 10_000))
+  with_tool(() => {
+    write_file("a/scan.stl", as_text_stl(south + inside_out(north)))
+    expect_refusal("a", "a: scan.stl: {crossed_shells}. It has a corner at (0.000, 6.000, 0.000)")
+  })
+}
