@@ -220,3 +220,58 @@ test "a scan's shells that overlap and face opposite ways don't cancel out" with
     expect_refusal("a", "a: scan.stl: {crossed_shells}. It has a corner at (0.000, 6.000, 0.000)")
   })
 }
+
+// A box on a small lattice of meters, so that two of them often touch, overlap or nest.
+type Start = Int where 0 <= it <= 2
+type Length = Int where 1 <= it <= 4
+data Block { starts: [Start; 3], lengths: [Length; 3], is_inside_out: Bool }
+
+fn Block.outward(self) -> List<mesh.Triangle> {
+  (low, high) = (@starts.map(at => 1000 * at), [0, 1, 2].map(axis => 1000 * @end(axis)))
+  box(point(low[0], low[1], low[2]), point(high[0], high[1], high[2]))
+}
+
+fn Block.as_written(self) -> List<mesh.Triangle> {
+  if @is_inside_out { inside_out(@outward()) } else { @outward() }
+}
+
+fn Block.end(self, axis: Int) -> Int { @starts[axis] + @lengths[axis] }
+
+fn Block.volume_shared_with(self, other: Block) -> Int {
+  [x, y, z] = [0, 1, 2].map(axis => {
+    max(min(@end(axis), other.end(axis)) - max(@starts[axis], other.starts[axis]), 0)
+  }) else panic("there are three axes")
+
+  x * y * z
+}
+
+fn Block.is_within(self, other: Block) -> Bool {
+  @volume_shared_with(other) == @volume_shared_with(self)
+}
+
+// Measures a solid as the design and then as the scan, against one that holds every block.
+fn run_both_ways(solid: [mesh.Triangle]) -> List<CommandResult> {
+  around = as_obj(box(point(-1000, -1000, -1000), point(7000, 7000, 7000)))
+  write_file("b/design.obj", as_obj(solid))
+  write_file("b/scan.obj", around)
+  write_file("c/design.obj", around)
+  write_file("c/scan.obj", as_obj(solid))
+  [run_command("--voxel 1000 b"), run_command("--voxel 1000 c")]
+}
+
+test "the way that shells face can make a pillar or get them refused, and changes nothing else" (
+  one: Block,
+  other: Block,
+) with scenarios {
+  (small, large) = if one.is_within(other) { (one, other) } else { (other, one) }
+  with_tool(() => {
+    results = run_both_ways(one.as_written() + other.as_written())
+    if one.is_inside_out == other.is_inside_out or one.volume_shared_with(other) == 0 {
+      expect results == run_both_ways(one.outward() + other.outward())
+    } else if not small.is_within(large) {
+      expect results.all(result => result.exit_code == 1 and result.stderr.contains(crossed_shells))
+    } else {
+      expect results == run_both_ways(large.outward() + inside_out(small.outward()))
+    }
+  })
+}
