@@ -44,9 +44,10 @@
 - A thickness is rounded to the nearest millimeter, and a half goes up. If the voxel's size is odd, a
   spot's position is rounded down by half a millimeter.
 - Triangles that face against most of their shell are turned to agree with it.
-- One file may have several shells. Where they overlap, the rock counts once. A shell that's turned
-  against the one around it is a pillar.
+- One file may have several shells. Where they overlap, the rock counts once.
+- A shell that faces against the file's largest is a pillar if it's inside the shells that don't, and
+  is turned to agree if it's outside them. If it has voxels both inside and outside, the file is
+  refused. Shells that share a corner are only told apart if they're written one after another.
 - Every face of the design counts as a wall, even one that's buried in another of its shells. The
-  shells are taken to be turned the same way, so a separate one that's inside out has its walls'
-  names swapped with their opposites. The totals and the levels don't depend on either.
+  totals and the levels don't depend on that.
 - A design that holds no voxel's center is refused.

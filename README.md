@@ -69,8 +69,7 @@ Nothing is proved about the C.
 - A list of triangles is accepted as a mesh just when it isn't empty and every side of a triangle
   meets another that runs the other way.
 - The mesh that's measured has the triangles that were read, though some may be turned over. One
-  that was closed already is left as it is, and one with a side that has no partner is refused.
-  Which triangles get turned is only tested.
+  with a side that has no partner is refused. Which triangles and shells get turned is only tested.
 - The grid holds every corner of the design and the scans, and its voxels' faces are on multiples of
   their size. It's the smallest such grid, and a stope is only refused as too wide if there's none
   within the limit. That the limit is 2 km is only tested.

@@ -146,12 +146,6 @@ static uint64_t columns_before(int64_t end, int64_t word) {
   return count <= 0 ? 0 : count >= 64 ? UINT64_MAX : (UINT64_C(1) << count) - 1;
 }
 
-static void set_columns(uint64_t *row, int64_t first, int64_t end) {
-  for (int64_t word = first / 64; 64 * word < end; word++) {
-    row[word] |= columns_before(end, word) & ~columns_before(first, word);
-  }
-}
-
 static Corner read_corner(const VoxelGrid *grid, const int32_t *numbers) {
   Corner corner = {numbers[0], numbers[1], numbers[2]};
   assert(0 <= corner.x && corner.x <= grid->columns * grid->voxel_size);
@@ -160,7 +154,12 @@ static Corner read_corner(const VoxelGrid *grid, const int32_t *numbers) {
   return corner;
 }
 
-bool grid_fill(VoxelGrid *grid, GridSolid solid, const int32_t *corners, size_t triangle_count) {
+// Is given some voxels, as the bits of one of the grid's words.
+typedef void VisitVoxels(void *state, int64_t word, uint64_t voxels);
+
+// Visits each voxel in a closed mesh once. Returns false, having visited none, if memory runs out.
+static bool visit_inside(const VoxelGrid *grid, const int32_t *corners, size_t triangle_count,
+                         VisitVoxels *visit, void *state) {
   Crossings list = {0};
   for (size_t i = 0; i < triangle_count; i++) {
     const int32_t *numbers = corners + 9 * i;
@@ -180,10 +179,40 @@ bool grid_fill(VoxelGrid *grid, GridSolid solid, const int32_t *corners, size_t 
 
     // A line that enters a closed mesh also leaves it.
     assert(i + 1 < list.size && here[1].row == here->row);
-    set_columns(grid->bits[solid] + here->row * grid->words_per_row, here->column, here[1].column);
+    int64_t first = here->column, end = here[1].column;
+    for (int64_t word = first / 64; 64 * word < end; word++) {
+      visit(state, here->row * grid->words_per_row + word,
+            columns_before(end, word) & ~columns_before(first, word));
+    }
   }
   free(list.items);
   return true;
+}
+
+static void set_voxels(void *bits, int64_t word, uint64_t voxels) {
+  ((uint64_t *)bits)[word] |= voxels;
+}
+
+bool grid_fill(VoxelGrid *grid, GridSolid solid, const int32_t *corners, size_t triangle_count) {
+  return visit_inside(grid, corners, triangle_count, set_voxels, grid->bits[solid]);
+}
+
+typedef struct {
+  const uint64_t *design;
+  GridOverlap *overlap;
+} Comparison;
+
+static void note_overlap(void *state, int64_t word, uint64_t voxels) {
+  Comparison *comparison = state;
+  if (voxels & comparison->design[word]) comparison->overlap->has_inside = true;
+  if (voxels & ~comparison->design[word]) comparison->overlap->has_outside = true;
+}
+
+bool grid_compare(const VoxelGrid *grid, const int32_t *corners, size_t triangle_count,
+                  GridOverlap *overlap) {
+  *overlap = (GridOverlap){0};
+  Comparison comparison = {grid->bits[GRID_DESIGN], overlap};
+  return visit_inside(grid, corners, triangle_count, note_overlap, &comparison);
 }
 
 static int64_t count_bits(uint64_t word) {

@@ -29,6 +29,10 @@ typedef struct {
   int64_t inside_both, overbreak, underbreak, outside_both;
 } GridCounts;
 
+typedef struct {
+  bool has_inside, has_outside;
+} GridOverlap;
+
 // The overbreak or the underbreak on one wall.
 typedef struct {
   int64_t voxels;
@@ -47,9 +51,14 @@ void grid_close(VoxelGrid *grid);
 
 // Adds the inside of a closed mesh to the design or to the scan. `corners` has the x, y and z of each
 // triangle's three corners, which must be within the grid. A point is inside if the surface winds
-// around it at all, so shells may overlap or be inside out. Returns false, and changes nothing, if
-// there isn't enough memory.
+// around it at all, so shells may overlap or be inside out, but two that face opposite ways cancel.
+// Returns false, and changes nothing, if there isn't enough memory.
 bool grid_fill(VoxelGrid *grid, GridSolid solid, const int32_t *corners, size_t triangle_count);
+
+// Says whether a closed mesh holds any voxel that's inside the design, and any that's outside it.
+// Returns false if there isn't enough memory.
+bool grid_compare(const VoxelGrid *grid, const int32_t *corners, size_t triangle_count,
+                  GridOverlap *overlap);
 
 // Counts each class of voxel, from `first_layer` up to but not including `end_layer`.
 GridCounts grid_count(const VoxelGrid *grid, int64_t first_layer, int64_t end_layer);

@@ -13,6 +13,7 @@ import ./levels { Banding }
 import ./mesh { Mesh, Meters }
 import ./orient
 import ./report { Report }
+import ./shells
 import ./stope { Stope }
 import ./voxels
 
@@ -48,16 +49,26 @@ fn files_named(prefix: Str, names: [Text]) -> List<MeshFile> {
     .filter_map(name => MeshFile { name, format: try Format.of_file(name) })
 }
 
-fn read_mesh(folder: Path, file: MeshFile) -> Mesh {
+const too_wide = "its grid would be over 2 km across. Are the meshes in meters, on one mine grid?"
+const too_fine = "its grid doesn't fit in memory. Try a larger --voxel"
+
+fn read_mesh(folder: Path, file: MeshFile, voxel: VoxelSize) -> Mesh {
   claim if succeeds {
     last Format.read returned triangles and orient.is_same_surface(result.triangles, triangles)
   }
 
-  orient.closed_mesh(file.format.read(io.read("{folder}/{file.name}"))) catch e {
+  {
+    solid = orient.closed_mesh(file.format.read(io.read("{folder}/{file.name}")))
+    shells.settled(solid, voxel)
+  } catch e {
     reason = match e {
       io.Error(error) => "{error.reason}"
       formats.Malformed(malformed) => malformed.message()
       mesh.Defect(defect) => defect_message(defect)
+      shells.Crossed(crossed) => "a shell is partly inside others that face the opposite way. "
+        + "It has a corner at {point_text(crossed.corner)}"
+      stope.TooWide(_) => fail Refusal { reason: too_wide }
+      voxels.OutOfMemory(_) => fail Refusal { reason: too_fine }
     }
 
     fail Refusal { reason: "{file.name}: {reason}" }
@@ -66,15 +77,15 @@ fn read_mesh(folder: Path, file: MeshFile) -> Mesh {
 
 spec fn were_read(files: [MeshFile], meshes: [Mesh]) -> Bool {
   meshes.size == files.size and every at, file in files {
-    any read_mesh(_, named) returned solid { named == file and solid == meshes[at] }
+    any read_mesh(_, named, _) returned solid { named == file and solid == meshes[at] }
   }
 }
 
-fn read_meshes(folder: Path, files: [MeshFile]) -> List<Mesh> {
+fn read_meshes(folder: Path, files: [MeshFile], voxel: VoxelSize) -> List<Mesh> {
   claim if succeeds { were_read(files, result) }
 
   var meshes = List<Mesh>()
-  for file in files { meshes.push(read_mesh(folder, file)) }
+  for file in files { meshes.push(read_mesh(folder, file, voxel)) }
 
   meshes
 }
@@ -88,9 +99,9 @@ fn defect_message(defect: mesh.Defect) -> Text {
   }
 }
 
-fn edge_text(edge: mesh.Edge) -> Text {
-  [edge.from, edge.to].map(end => display.position(end.x, end.y, end.z)).join(" to ")
-}
+fn edge_text(edge: mesh.Edge) -> Text { "{point_text(edge.from)} to {point_text(edge.to)}" }
+
+fn point_text(point: mesh.Point) -> Text { display.position(point.x, point.y, point.z) }
 
 fn measure(design: Mesh, scans: [Mesh], options: Options) -> Report {
   claim before Stope.open(planned, scanned, voxel) {
@@ -100,9 +111,8 @@ fn measure(design: Mesh, scans: [Mesh], options: Options) -> Report {
   banding = Banding { height: options.level_height.units, datum: options.datum.units }
   Report.of(Stope.open(design, scans, options.voxel), banding) catch e {
     reason = match e {
-      stope.TooWide(_) =>
-        "its grid would be over 2 km across. Are the meshes in meters, on one mine grid?"
-      voxels.OutOfMemory(_) => "its grid doesn't fit in memory. Try a larger --voxel"
+      stope.TooWide(_) => too_wide
+      voxels.OutOfMemory(_) => too_fine
       report.EmptyDesign(_) => "its design holds no voxel's center. Try a smaller --voxel"
     }
 
@@ -131,7 +141,8 @@ fn report_on(folder: cli.File, options: Options) -> Text {
     else fail Refusal { reason: "it needs one design*.obj or design*.stl, and has {designs.size}" }
 
   if scans.is_empty() { fail Refusal { reason: "it has no scan*.obj or scan*.stl" } }
-  figures = measure(read_mesh(path, design), read_meshes(path, scans), options)
+  voxel = options.voxel
+  figures = measure(read_mesh(path, design, voxel), read_meshes(path, scans, voxel), options)
   scan_names = scans.map(scan => scan.name).join(", ")
   heading =
     printf.replace_control_chars("Stope {folder.text()}: {design.name} against {scan_names}")

@@ -1,6 +1,6 @@
 // These tests run the real main, and the real C module, on a simulated machine.
 import server/scenarios { CommandResult, run_command, write_file }
-import ./shapes { as_binary_stl, as_obj, as_text_stl, box, cube, point }
+import ./shapes { as_binary_stl, as_obj, as_text_stl, box, cube, inside_out, point }
 
 // The scan of stope "a" goes 0.5 m too far east, and stops 1 m short of the back.
 fn planned() -> List<mesh.Triangle> { box(point(0, 0, 0), point(4000, 6000, 10_000)) }
@@ -187,10 +187,6 @@ test "a grid that's too coarse, too fine or too wide is refused" with scenarios 
 test "a wrong command line exits with 2" with scenarios {
   arguments = each("", "--voxel 0 a", "--voxel 0.1 a", "--level-height 0 a", "--datum 0.0001 a")
   with_tool(() => { expect run_command(arguments).exit_code == 2 })
-}
-
-fn inside_out(triangles: [mesh.Triangle]) -> List<mesh.Triangle> {
-  triangles.map(triangle => triangle.flipped())
 }
 
 test "a design's shell that's inside out has its walls' true names" with scenarios {

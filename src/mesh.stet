@@ -27,6 +27,23 @@ pub fn Triangle.flipped(self) -> Triangle { Triangle { a: @a, b: @c, c: @b } }
 
 pub fn Edge.reversed(self) -> Edge { Edge { from: @to, to: @from } }
 
+pub data Vector { x: i128, y: i128, z: i128 }
+
+pub fn normal_of(triangle: Triangle) -> Vector {
+  (u, v) = (offset(triangle.a, triangle.b), offset(triangle.a, triangle.c))
+  Vector { x: u.y * v.z - u.z * v.y, y: u.z * v.x - u.x * v.z, z: u.x * v.y - u.y * v.x }
+}
+
+pub fn offset(from: Point, to: Point) -> Vector {
+  Vector { x: to.x - from.x, y: to.y - from.y, z: to.z - from.z }
+}
+
+// Six times the volume that a closed surface encloses, which is negative if it's inside out. The
+// surface has to fit in a grid, which keeps the sum in range.
+pub fn sixfold_volume(triangles: [Triangle]) -> i128 {
+  triangles.sum(triangle => normal_of(triangle).z * (triangle.a.z + triangle.b.z + triangle.c.z))
+}
+
 // How many of a triangle's sides run straight from one point to another.
 pub spec fn sides_along(triangle: Triangle, from: Point, to: Point) -> Int {
   (if triangle.a == from and triangle.b == to { 1 } else { 0 })
@@ -65,6 +82,17 @@ pub fn Mesh.new(take triangles: List<Triangle>) -> Mesh {
 
   for edge, _ in unmatched { fail Defect.twisted(edge) }
   Mesh { triangles }
+}
+
+// Cuts a list after each triangle that leaves no side unmatched. Returns where each part ends.
+pub fn closed_ends(triangles: [Triangle]) -> List<Int> {
+  var unmatched = Map<Edge, Int>(), ends = List<Int>()
+  for at, triangle in triangles {
+    for side in triangle.sides() { match_side(edit unmatched, side) }
+    if unmatched.is_empty() { ends.push(at + 1) }
+  }
+
+  ends
 }
 
 type Unmatched = Map<Edge, Int>

@@ -47,6 +47,10 @@ pub fn tetrahedron(corners: [Point]) -> List<Triangle> {
   ]
 }
 
+pub fn inside_out(triangles: [Triangle]) -> List<Triangle> {
+  triangles.map(triangle => triangle.flipped())
+}
+
 pub type Direction = east | north | up
 
 // Rotates about the origin, so that what pointed east points in that direction.

@@ -69,7 +69,7 @@ spec fn has_corner(numbers: [i32], at: Int, layout: Layout, corner: Point) -> Bo
     and layout.z.start + numbers[at + 2] == corner.z
 }
 
-fn grid_coordinates(layout: Layout, triangles: [Triangle]) -> List<i32> {
+pub fn grid_coordinates(layout: Layout, triangles: [Triangle]) -> List<i32> {
   claim is_solid_of(result, layout, triangles)
 
   var numbers = List<i32>()

@@ -25,6 +25,14 @@ static StetOutcome voxels_Grid_add_scan(Grid *self, I32Slice solid, StetOutcome 
   return fill(self, GRID_SCAN, solid, ok);
 }
 
+static StetOutcome voxels_Grid_compare(Grid *self, I32Slice solid, StetOutcome ok(Overlap result)) {
+  GridOverlap overlap;
+  if (!grid_compare((VoxelGrid *)self, solid.data, solid.size / 9, &overlap)) {
+    return fail_with_OutOfMemory((OutOfMemory){0});
+  }
+  return ok((Overlap){.has_inside = overlap.has_inside, .has_outside = overlap.has_outside});
+}
+
 static Counts voxels_Grid_count(Grid *self, Shape shape) {
   (void)shape;
   const VoxelGrid *grid = (VoxelGrid *)self;

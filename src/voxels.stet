@@ -13,6 +13,9 @@ pub data Shape { columns: VoxelCount, rows: VoxelCount, layers: VoxelCount }
 // The number of voxels in each of the four classes.
 pub data Counts { inside_both: Int, overbreak: Int, underbreak: Int, outside_both: Int }
 
+// Whether a solid holds any voxel that's inside the grid's design, and any that's outside it.
+pub data Overlap { has_inside: Bool, has_outside: Bool }
+
 pub data Breakage { overbreak: Int, underbreak: Int }
 
 pub data WallPatches { overbreak: Patch, underbreak: Patch }
@@ -31,6 +34,7 @@ pub port Voxels {
   Grid.open(columns: Int, rows: Int, layers: Int, voxel_size: Int) -> Grid fails OutOfMemory
   Grid.add_design(edit self, solid: [i32]) fails OutOfMemory
   Grid.add_scan(edit self, solid: [i32]) fails OutOfMemory
+  Grid.compare(self, solid: [i32]) readonly -> Overlap fails OutOfMemory
 
   Grid.count(self, shape: Shape) readonly -> Counts
     guarded claim result.inside_both >= 0, result.overbreak >= 0

@@ -1,5 +1,5 @@
 // Says which wall each face of a design belongs to.
-import ./mesh { Point, Triangle }
+import ./mesh { Triangle, normal_of }
 
 // A wall is named for the side of the stope that it's on. A voxel that two walls have an equal
 // claim to goes to the one that's listed first.
@@ -17,30 +17,14 @@ pub type Wall =
 
 pub data Face { triangle: Triangle, wall: Wall }
 
-data Vector { x: i128, y: i128, z: i128 }
-
 // The design has to fit in a grid, which keeps these products in range. A triangle with no area
 // faces nowhere, so it's left out.
 pub fn faces(design: [Triangle]) -> List<Face> {
-  outward = if is_inside_out(design) { -1 } else { 1 }
+  outward = if mesh.sixfold_volume(design) < 0 { -1 } else { 1 }
   design.filter_map(triangle => {
     normal = normal_of(triangle)
     Face { triangle, wall: try facing(normal.x * outward, normal.y * outward, normal.z * outward) }
   })
-}
-
-// A surface whose normals point inward encloses a negative volume.
-fn is_inside_out(design: [Triangle]) -> Bool {
-  design.sum(triangle => normal_of(triangle).z * (triangle.a.z + triangle.b.z + triangle.c.z)) < 0
-}
-
-fn normal_of(triangle: Triangle) -> Vector {
-  (u, v) = (offset(triangle.a, triangle.b), offset(triangle.a, triangle.c))
-  Vector { x: u.y * v.z - u.z * v.y, y: u.z * v.x - u.x * v.z, z: u.x * v.y - u.y * v.x }
-}
-
-fn offset(from: Point, to: Point) -> Vector {
-  Vector { x: to.x - from.x, y: to.y - from.y, z: to.z - from.z }
 }
 
 // A face that dips less than 30 degrees is the back or the floor, which leaves a flat-lying stope's

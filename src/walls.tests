@@ -1,3 +1,4 @@
+import ./mesh { offset }
 import ./model { Step }
 import ./shapes { box, point, prism, tetrahedron }
 

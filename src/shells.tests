@@ -1,0 +1,31 @@
+// These tests call the real C module.
+import random
+import ./shapes { box, closed, cube, inside_out, point }
+
+fn settle(triangles: [Triangle]) -> List<Triangle> { settled(closed(triangles), 1).triangles }
+
+test "among many shells in any order, pillars stay and only the strays are turned" (seed: u64) {
+  pillars = List.filled_by(3, at => box(point(70 * at + 1, 1, 1), point(70 * at + 68, 3, 3)))
+  strays = List.filled_by(3, at => box(point(70 * at, 5, 0), point(70 * at + 69, 7, 2)))
+  void = box(point(0, 0, 0), point(210, 4, 4)) + pillars.flat_map(pillar => inside_out(pillar))
+  var given = void + strays.flat_map(stray => inside_out(stray))
+  var expected = void + strays.flat_map(stray => stray)
+  var rng = random.new(seed), same_rng = random.new(seed)
+  rng.shuffle(edit given)
+  same_rng.shuffle(edit expected)
+  expect settle(given) == expected
+  expect settle(inside_out(given)) == inside_out(expected)
+}
+
+test "a shell that sticks out by one voxel is refused, wherever in a row that is" {
+  end = each(3, 63, 64, 65, 128)
+  void = box(point(0, 0, 0), point(end, 3, 3))
+  pillar = inside_out(box(point(1, 1, 1), point(end, 2, 2)))
+  expect settle(void + pillar) == void + pillar
+  expect settle(void + inside_out(box(point(1, 1, 1), point(end + 1, 2, 2)))) fails Crossed { .. }
+}
+
+test "a void with a pillar may be written twice in one file" {
+  void = cube(10) + inside_out(box(point(2, 2, 2), point(4, 4, 4)))
+  expect settle(void + void) == void + void
+}
