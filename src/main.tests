@@ -271,3 +271,15 @@ test "the way that shells face can make a pillar or get them refused, and change
     }
   })
 }
+
+const hollow = "a surface in it encloses nothing, as when each face is written twice"
+
+test "a scan that has both sides of each face isn't measured as solid rock" with scenarios {
+  surface = scanned()[each(0, 1)..]  // The second has a hole, too.
+  with_tool(() => {
+    write_file("a/scan.stl", as_text_stl(surface + inside_out(surface)))
+    result = run_command("a")
+    expect result.exit_code == 1 and result.stdout == ""
+    expect result.stderr.starts_with("stope-solid: a: scan.stl: {hollow}. It has a corner at")
+  })
+}
