@@ -1,4 +1,5 @@
 // These tests run the real main, and the real C module, on a simulated machine.
+import random
 import server/scenarios { CommandResult, run_command, write_file }
 import ./shapes { as_binary_stl, as_obj, as_text_stl, box, cube, inside_out, point }
 
@@ -281,5 +282,34 @@ test "a scan that has both sides of each face isn't measured as solid rock" with
     result = run_command("a")
     expect result.exit_code == 1 and result.stdout == ""
     expect result.stderr.starts_with("stope-solid: a: scan.stl: {hollow}. It has a corner at")
+  })
+}
+
+type FaceCount = Int where 5 <= it <= 12
+
+test "no two-sided surface is passed over, however it's written and whatever it's with" (
+  block: Block,
+  faces: FaceCount,
+  seed: u64?,
+  neighbors: [Bool; 2],
+) with scenarios {
+  surface = block.as_written()[..faces]
+  var triangles = surface + inside_out(surface)
+  if neighbors[0] {
+    triangles = box(point(-900, -900, -900), point(-100, 5000, 5000)) + triangles
+  }
+
+  if neighbors[1] {
+    triangles += box(point(-500, -500, -500), point(6500, 6500, 6500))
+  }
+
+  if seed is some(number) {
+    var rng = random.new(number)
+    rng.shuffle(edit triangles)
+  }
+
+  with_tool(() => {
+    results = run_both_ways(triangles)
+    expect results.all(result => result.exit_code == 1 and result.stderr.contains(hollow))
   })
 }
