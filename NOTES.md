@@ -11,9 +11,6 @@
 - **What is a level?** Here it's a band of elevation of a fixed height.
 - **What does a second, different scan do?** Here it adds to the first, as when a stope is scanned
   from two drives: rock is broken if any scan says so. A later scan doesn't replace an earlier one.
-- **Should a mesh that encloses nothing be refused?** A surface that's written twice, once facing
-  each way, counts as closed even if it has a hole, and holds no rock. Here such a design is refused,
-  but such a scan is measured, and adds nothing to the void.
 
 ## Rules that must always hold
 
@@ -48,6 +45,8 @@
 - A shell that faces against the file's largest is a pillar if it's inside the shells that don't, and
   is turned to agree if it's outside them. If it has voxels both inside and outside, the file is
   refused. Shells that share a corner are only told apart if they're written one after another.
+- A file is refused if it encloses nothing, or has a separate surface that doesn't, as when each face
+  is written once facing each way. A speck or a flat sliver beside a real shell is passed over.
 - Every face of the design counts as a wall, even one that's buried in another of its shells. The
   totals and the levels don't depend on that.
 - A design that holds no voxel's center is refused.

@@ -67,6 +67,9 @@ fn read_mesh(folder: Path, file: MeshFile, voxel: VoxelSize) -> Mesh {
       mesh.Defect(defect) => defect_message(defect)
       shells.Crossed(crossed) => "a shell is partly inside others that face the opposite way. "
         + "It has a corner at {point_text(crossed.corner)}"
+      shells.Hollow(surface) =>
+        "a surface in it encloses nothing, as when each face is written twice. "
+          + "It has a corner at {point_text(surface.corner)}"
       stope.TooWide(_) => fail Refusal { reason: too_wide }
       voxels.OutOfMemory(_) => fail Refusal { reason: too_fine }
     }

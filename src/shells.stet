@@ -2,13 +2,16 @@
 // away from the others', which is only right for a pillar.
 import graph { UnionFind }
 import ./layout { Layout, VoxelSize }
-import ./mesh { Mesh, Point, Triangle }
+import ./mesh { Mesh, Point, Triangle, Vector, normal_of, offset }
 import ./orient
 import ./stope { TooWide, grid_coordinates }
 import ./voxels { Grid }
 
 // This shell may be a pillar that sticks out, or a void that's inside out. Nothing says which.
 pub data Crossed { corner: Point }
+
+// A surface encloses nothing. If its faces are written both ways, it's closed even with a hole.
+pub data Hollow { corner: Point }
 
 // Some of a mesh's triangles, by their places in its list.
 type Part = List<Int>
@@ -21,17 +24,53 @@ pub fn settled(take solid: Mesh, voxel: VoxelSize) -> Mesh {
   }
 
   layout = Layout.around([solid], voxel) else fail TooWide {}
-  shells = pieces_of(solid.triangles).flat_map(piece => shells_of(solid.triangles, piece))
+  pieces = pieces_of(solid.triangles)
+  shells = pieces.flat_map(piece => shells_of(solid.triangles, piece))
   strays = inside_out_shells(solid.triangles, shells, layout)
-  if strays.is_empty() { return solid }
+  mended = if strays.is_empty() { solid } else { with_turned(solid, strays) }
+  refuse_hollow(mended.triangles, pieces, voxel)
+  mended
+}
+
+fn with_turned(solid: Mesh, shells: [Part]) -> Mesh {
+  claim orient.is_same_surface(result.triangles, solid.triangles)
 
   var turned = copy solid.triangles
-  for shell in strays {
+  for shell in shells {
     for at in shell { turned[at] = solid.triangles[at].flipped() }
   }
 
   Mesh.new(turned) catch _ { panic("a shell is closed whichever way it faces") }
 }
+
+// Rounding to millimeters can flatten a scan's specks and slivers, so those are let through.
+fn refuse_hollow(triangles: [Triangle], pieces: [Part], voxel: VoxelSize) {
+  var holds_something = false
+  for piece in pieces {
+    surface = select(triangles, piece)
+    if mesh.sixfold_volume(surface) != 0 {
+      holds_something = true
+    } else if not is_flat(surface, voxel) {
+      fail Hollow { corner: surface[0].a }
+    }
+  }
+
+  if not holds_something { fail Hollow { corner: triangles[0].a } }
+}
+
+// Whether every corner is less than half a voxel from the plane of the first triangle that has one.
+fn is_flat(surface: [Triangle], voxel: VoxelSize) -> Bool {
+  base = surface.first_where(triangle => length(normal_of(triangle)) > 0.0) else return true
+  normal = normal_of(base)
+  surface.flat_map(triangle => copy triangle.corners()[..]).all(corner => {
+    height = F64(dot(normal, offset(base.a, corner))) / length(normal)
+    2.0 * height.abs() < F64(voxel)
+  })
+}
+
+fn dot(a: Vector, b: Vector) -> i128 { a.x * b.x + a.y * b.y + a.z * b.z }
+
+fn length(vector: Vector) -> F64 { F64(dot(vector, vector)).sqrt() }
 
 fn inside_out_shells(triangles: [Triangle], shells: [Part], layout: Layout) -> List<Part> {
   volumes = shells.map(shell => mesh.sixfold_volume(select(triangles, shell)))

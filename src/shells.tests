@@ -29,3 +29,26 @@ test "a void with a pillar may be written twice in one file" {
   void = cube(10) + inside_out(box(point(2, 2, 2), point(4, 4, 4)))
   expect settle(void + void) == void + void
 }
+
+test "a flattened speck or sliver is let through beside a real shell, but not alone" {
+  at = point(2000, 0, 0)
+  speck = box(at, point(2002, 2, 2))[1..]
+  scrap = each(
+    box(at, at),
+    box(at, point(9000, 0, 0)),
+    shapes.tetrahedron([at, point(9000, 0, 7000), point(2000, 500, 0), point(9000, 500, 7000)]),
+    speck + inside_out(speck),
+  )
+  expect settled(closed(scrap + cube(1000)), 100).triangles == scrap + cube(1000)
+  expect settled(closed(scrap), 100) fails Hollow { .. }
+}
+
+fn beside_two_sided_tray(depth: Int) -> Mesh {
+  tray = box(point(2000, 0, 0), point(9000, 9000, depth))
+  closed(cube(1000) + tray + inside_out(tray))
+}
+
+test "a two-sided surface is refused once it's half a voxel deep" {
+  expect settled(beside_two_sided_tray(49), 100) succeeds
+  expect settled(beside_two_sided_tray(50), 100) fails Hollow { corner: Point { x: 2000, .. } }
+}
