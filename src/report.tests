@@ -88,3 +88,16 @@ test "a flat design is refused" {
   flat = tetrahedron([point(0, 0, 0), point(9, 0, 9), point(0, 9, 0), point(9, 9, 9)])
   expect report(flat, [cube(9)], 1) fails EmptyDesign {}
 }
+
+test "overbreak off a pointed end isn't given to the wall on the far side" {
+  // The design tapers to a point at the bottom. The lump is below that, and north of it.
+  design = tetrahedron([
+    point(0, 0, 20_000),
+    point(10_000, 0, 20_000),
+    point(5000, 9000, 20_000),
+    point(5000, 3000, 0),
+  ])
+  lump = box(point(4800, 4000, -1000), point(5200, 5000, -200))
+  spots = report(design, [design, lump], 100).thickest_spots()
+  expect spots.map(spot => spot.wall) == [:northeast, :northwest]
+}
