@@ -1,7 +1,7 @@
 // These tests call the real C module.
 import ./mesh { Point, Triangle }
-import ./model { Lumps }
-import ./shapes { box, closed, cube, point, prism, tetrahedron }
+import ./model { Lumps, Step }
+import ./shapes { box, closed, cube, inside_out, point, prism, tetrahedron }
 
 fn report(design: [Triangle], scans: [List<Triangle>], voxel: Int) -> Report {
   stope = Stope.open(closed(design), scans.map(scan => closed(scan)), voxel)
@@ -100,4 +100,43 @@ test "overbreak off a pointed end isn't given to the wall on the far side" {
   lump = box(point(4800, 4000, -1000), point(5200, 5000, -200))
   spots = report(design, [design, lump], 100).thickest_spots()
   expect spots.map(spot => spot.wall) == [:northeast, :northwest]
+}
+
+fn is_in_front(spot: Spot, triangle: Triangle) -> Bool {
+  normal = mesh.normal_of(triangle)
+  to_spot = mesh.offset(triangle.a, point(spot.x, spot.y, spot.z))
+  normal.x * to_spot.x + normal.y * to_spot.y + normal.z * to_spot.z >= 0
+}
+
+fn voxel_at(at: [Step; 3]) -> List<Triangle> {
+  low = point(20 * at[0], 20 * at[1], 20 * at[2])
+  box(low, point(low.x + 20, low.y + 20, low.z + 20))
+}
+
+// This goes by the corners alone, and shares no distance or tie-break with C or the model.
+test "no voxel counts against a wall that has its back to it" (
+  steps: [[Step; 3]; 4],
+  places: [[Step; 3]; 8],
+) {
+  solid = tetrahedron(steps.map(at => point(30 * at[0], 30 * at[1], 30 * at[2])))
+  if mesh.sixfold_volume(solid) == 0 { return }
+  outward = if mesh.sixfold_volume(solid) > 0 { solid } else { inside_out(solid) }
+  named = walls.faces(outward)
+
+  // As a pillar, it's in a stope so wide that the outer walls are never the nearest.
+  pillared = inside_out(outward) + box(point(-600, -600, -600), point(600, 600, 600))
+  pillar_named = walls.faces(pillared)
+  for at in places {
+    broken = report(solid, [solid, voxel_at(at)], 20) catch EmptyDesign(_) { return }
+    for spot in broken.thickest_spots() {
+      expect [0, 1, 2, 3].any(i => named[i].wall == spot.wall and is_in_front(spot, outward[i]))
+    }
+
+    left = report(pillared, [pillared + inside_out(voxel_at(at))], 20)
+    for spot in left.thickest_spots().filter(spot => spot.kind == :underbreak) {
+      expect [0, 1, 2, 3].any(
+        i => pillar_named[i].wall == spot.wall and is_in_front(spot, outward[i])
+      )
+    }
+  }
 }
