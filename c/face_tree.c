@@ -3,7 +3,6 @@
 
 #include <assert.h>
 #include <math.h>
-#include <stdbool.h>
 #include <stdlib.h>
 
 enum { FACES_PER_LEAF = 4 };
@@ -13,7 +12,7 @@ typedef struct {
 } Vector;
 
 typedef struct {
-  Vector corners[3], normal;  // The normal's length is 1.
+  Vector corners[3], normal;  // The normal points out of the design, and its length is 1.
   double sort_key;
   uint8_t wall;
 } Face;
@@ -121,8 +120,9 @@ void face_tree_close(FaceTree *tree) {
 
 typedef struct {
   Vector point;
+  bool is_inside;
   const Face *face;          // The best so far.
-  int64_t distance, height;  // From that face and from its plane, in micrometers.
+  int64_t distance, height;  // From that face, and in front of its plane, in micrometers.
   double reach_squared;      // Nothing further off than this can beat it or tie with it.
 } Search;
 
@@ -141,7 +141,9 @@ static double squared_distance_to_face(const Face *face, Vector point, double he
   return to_edge < INFINITY ? to_edge : height * height;
 }
 
-static int64_t to_micrometers(double length) { return (int64_t)(1000 * length + 0.5); }
+static int64_t to_micrometers(double length) {
+  return (int64_t)(1000 * length + (length < 0 ? -0.5 : 0.5));
+}
 
 static bool beats_best(const Search *search, const Face *face, int64_t distance, int64_t height) {
   if (!search->face) return true;
@@ -151,15 +153,16 @@ static bool beats_best(const Search *search, const Face *face, int64_t distance,
 }
 
 static void try_face(Search *search, const Face *face) {
-  double height = fabs(dot(minus(search->point, face->corners[0]), face->normal));
+  double height = dot(minus(search->point, face->corners[0]), face->normal);
   if (height * height > search->reach_squared) return;
   double squared = squared_distance_to_face(face, search->point, height);
   if (squared > search->reach_squared) return;
 
   int64_t distance = to_micrometers(sqrt(squared));
-  if (!beats_best(search, face, distance, to_micrometers(height))) return;
+  int64_t in_front = to_micrometers(search->is_inside ? -height : height);
+  if (!beats_best(search, face, distance, in_front)) return;
   double reach = (double)(distance + 1) / 1000;
-  *search = (Search){search->point, face, distance, to_micrometers(height), reach * reach};
+  *search = (Search){search->point, search->is_inside, face, distance, in_front, reach * reach};
 }
 
 static double squared_distance_to_box(const Box *box, Vector point) {
@@ -182,8 +185,8 @@ static void visit(const Box *boxes, size_t node, const Face *faces, size_t count
   visit(boxes, 2 * node + 2, faces + count / 2, count - count / 2, search);
 }
 
-NearestFace face_tree_nearest(FaceTree *tree, double x, double y, double z) {
-  Search search = {.point = {{x, y, z}}, .reach_squared = INFINITY};
+NearestFace face_tree_nearest(FaceTree *tree, double x, double y, double z, bool is_inside) {
+  Search search = {.point = {{x, y, z}}, .is_inside = is_inside, .reach_squared = INFINITY};
   try_face(&search, tree->last_found);
   visit(tree->boxes, 0, tree->faces, tree->face_count, &search);
   tree->last_found = search.face;

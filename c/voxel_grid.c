@@ -242,9 +242,9 @@ GridCounts grid_count(const VoxelGrid *grid, int64_t first_layer, int64_t end_la
 
 static void add_to_wall(const VoxelGrid *grid, FaceTree *design, GridWall *walls, int64_t column,
                         int64_t row, int64_t layer, bool is_overbreak) {
-  NearestFace nearest =
-      face_tree_nearest(design, (double)center_of(grid, column) / 2,
-                        (double)center_of(grid, row) / 2, (double)center_of(grid, layer) / 2);
+  NearestFace nearest = face_tree_nearest(design, (double)center_of(grid, column) / 2,
+                                          (double)center_of(grid, row) / 2,
+                                          (double)center_of(grid, layer) / 2, !is_overbreak);
   GridWall *wall = &walls[nearest.wall];
   GridPatch *patch = is_overbreak ? &wall->overbreak : &wall->underbreak;
   if (patch->voxels == 0 || nearest.micrometers > patch->depth_micrometers) {

@@ -69,9 +69,10 @@ fn side_of(x: Int, y: Int, z: Int, on_plane: Point, center: Point) -> Int {
   0
 }
 
-// Tries every face. Returns the wall that a center counts against, and how many micrometers off it
-// is.
-pub fn nearest_wall(faces: [Face], center: Point) -> (Wall, Int) {
+// Tries every face. Returns the wall that a voxel counts against, and how many micrometers off its
+// center is.
+pub fn nearest_wall(faces: [Face], voxel: Voxel) -> (Wall, Int) {
+  center = voxel.center
   at = [F64(center.x) / 2.0, F64(center.y) / 2.0, F64(center.z) / 2.0]
   ranks = faces.map(face => {
     (a, b, c) = (to_vector(face.triangle.a), to_vector(face.triangle.b), to_vector(face.triangle.c))
@@ -83,7 +84,9 @@ pub fn nearest_wall(faces: [Face], center: Point) -> (Wall, Int) {
     t = (dot(u, u) * dot(w, v) - dot(u, v) * dot(w, u)) / determinant
     height = micrometers(minus(minus(w, u, s), v, t))
     to_edge = min(to_segment(at, a, b), min(to_segment(at, b, c), to_segment(at, c, a)))
-    (if s >= 0.0 and t >= 0.0 and s + t <= 1.0 { height } else { to_edge }, -height, Int(face.wall))
+    is_behind = (side_of_plane(face.triangle, center) < 0) != voxel.is_designed
+    distance = if s >= 0.0 and t >= 0.0 and s + t <= 1.0 { height } else { to_edge }
+    (distance, if is_behind { height } else { -height }, Int(face.wall))
   })
 
   (distance, _, wall) = ranks.min() else panic("the design has a face")

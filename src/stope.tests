@@ -103,7 +103,7 @@ fn expect_walls_agree(design: [Triangle], scans: [List<Triangle>], voxel: VoxelS
   (columns, rows) = (stope.layout.x.count, stope.layout.y.count)
   for at, cell in model.classify(stope.layout, design, scans) {
     if cell.is_designed == cell.is_scanned { continue }
-    (wall, depth) = model.nearest_wall(stope.faces, cell.center)
+    (wall, depth) = model.nearest_wall(stope.faces, cell)
     edit patches = expected[Int(wall)]
     edit patch = if cell.is_scanned { patches.overbreak } else { patches.underbreak }
     if patch.voxels == 0 or depth > patch.depth_micrometers {

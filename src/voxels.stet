@@ -50,7 +50,8 @@ pub port Voxels {
     guarded claim result.sum(layer => layer.underbreak) == totals.underbreak
 
   // Gives each voxel of overbreak or underbreak to the wall of the nearest face. `faces` is like a
-  // solid, `walls` numbers the wall of each, and the result is indexed by those numbers.
+  // solid that faces outward, `walls` numbers the wall of each, and the result is indexed by those
+  // numbers.
   Grid.count_walls(
     self,
     faces: [i32],

@@ -15,15 +15,17 @@ pub type Wall =
   | west
   | northwest
 
+// The triangle faces out of the design.
 pub data Face { triangle: Triangle, wall: Wall }
 
 // The design has to fit in a grid, which keeps these products in range. A triangle with no area
 // faces nowhere, so it's left out.
 pub fn faces(design: [Triangle]) -> List<Face> {
-  outward = if mesh.sixfold_volume(design) < 0 { -1 } else { 1 }
-  design.filter_map(triangle => {
+  is_inside_out = mesh.sixfold_volume(design) < 0
+  design.filter_map(given => {
+    triangle = if is_inside_out { given.flipped() } else { given }
     normal = normal_of(triangle)
-    Face { triangle, wall: try facing(normal.x * outward, normal.y * outward, normal.z * outward) }
+    Face { triangle, wall: try facing(normal.x, normal.y, normal.z) }
   })
 }
 
