@@ -16,9 +16,10 @@ pub data Hollow { corner: Point }
 // Some of a mesh's triangles, by their places in its list.
 type Part = List<Int>
 
-// Leaves such a shell as a pillar if it's inside the others, and turns it over if it's outside
-// them.
+// A shell that faces against the largest stays a pillar if it's inside the others, and is turned
+// over if it's outside them. A surface whose shells cancel altogether is refused.
 pub fn settled(take solid: Mesh, voxel: VoxelSize) -> Mesh {
+  claim (fails TooWide) == (Layout.around([old solid], voxel) is none)
   claim if succeeds {
     orient.is_same_surface(result.triangles, old solid.triangles)
   }
