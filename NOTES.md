@@ -11,6 +11,16 @@
 - **What is a level?** Here it's a band of elevation of a fixed height.
 - **What does a second, different scan do?** Here it adds to the first, as when a stope is scanned
   from two drives: rock is broken if any scan says so. A later scan doesn't replace an earlier one.
+- **Should a design made of solids that touch or overlap be merged, or refused?** Here it's neither,
+  and a face that's buried in another solid counts as a wall. If a stope is drawn as two lifts,
+  underbreak near the join is put on the back and the floor. Totals and levels aren't affected.
+- **Should binary STL be refused at large coordinates?** At a UTM northing it has already lost up to
+  0.25 m, which shows as breakage. Here it's measured with no warning.
+- **Should a scan in another format stop its stope?** Here `scan2.ply` is ignored like any other file,
+  so the rock that only it saw is reported as underbreak.
+- **Should a shell that's partly inside others, and faces against them, be measured?** It could be a
+  pillar that sticks out or a void that's inside out. Here its file is refused.
+- **Do pillars ever overlap?** Here the rock that's inside two pillars of one void counts as broken.
 
 ## Rules that must always hold
 
@@ -45,8 +55,7 @@
 - A shell that faces against the file's largest is a pillar if it's inside the shells that don't, and
   is turned to agree if it's outside them. If it has voxels both inside and outside, the file is
   refused. Shells that share a corner are only told apart if they're written one after another.
+  Otherwise one that's inside out has its walls' names swapped, and cancels any that it overlaps.
 - A file is refused if it encloses nothing, or has a separate surface that doesn't, as when each face
   is written once facing each way. A speck or a flat sliver beside a real shell is passed over.
-- Every face of the design counts as a wall, even one that's buried in another of its shells. The
-  totals and the levels don't depend on that.
 - A design that holds no voxel's center is refused.

@@ -35,9 +35,11 @@ main.foreign, which has to stay with it.
 ## Running it
 
 Name a folder for each stope. It holds one `design*.obj` or `design*.stl`, and one or more
-`scan*.obj` or `scan*.stl`. Several scans add up to one void. Each file is a closed triangle mesh in
+`scan*.obj` or `scan*.stl`. Any other file is ignored, and the report's first line lists those that
+were used. Several scans add up to one void. Each file is a closed, one-sided triangle mesh in
 meters, with x east, y north and z up. STL may be text or binary, but binary STL keeps only seven
-digits, so use another format for large coordinates such as UTM.
+digits, so use another format for large coordinates such as UTM. Give the design as one solid, since
+a face where two solids meet counts as a wall.
 
     tmp/main --voxel 50 --level-height 7.5 --datum 940 example
 
@@ -53,7 +55,8 @@ counts against the nearest face of the design, and walls are named by the compas
 back and the floor. NOTES.md has the fine points.
 
 A grid may be 2 km across, and takes two bits a voxel. A 28,000 m3 stope with a million-triangle scan
-takes about 4 seconds at 100 mm. The time grows with the number of voxels of breakage.
+takes about 4 seconds at 100 mm. The time grows with the number of voxels of breakage, and with the
+design's detail: a million-triangle design takes about half a minute.
 
 It exits with 1 if a stope couldn't be measured, after reporting the others, with 2 for a wrong
 command line, and with 3 if its output was lost.
@@ -66,16 +69,18 @@ Nothing is proved about the C.
 **Proved**
 - A coordinate within a billion meters of zero is accepted, and goes to the nearest millimeter, give
   or take a micrometer. Reading the number from its file is only tested.
-- A list of triangles is accepted as a mesh just when it isn't empty and every side of a triangle
-  meets another that runs the other way.
-- The mesh that's measured has the triangles that were read, though some may be turned over. One
-  with a side that has no partner is refused. Which triangles and shells get turned is only tested.
+- A mesh counts as closed just when it isn't empty and every side of a triangle meets another that
+  runs the other way. One with a side that has no partner is refused. Writing each face twice gives
+  every side a partner, even around a hole, and refusing such a mesh is only tested.
+- The mesh that's measured has the triangles that were read, though some may be turned over. Which
+  triangles and shells get turned is only tested, and so is refusing shells that would cancel.
 - The grid holds every corner of the design and the scans, and its voxels' faces are on multiples of
   their size. It's the smallest such grid, and a stope is only refused as too wide if there's none
   within the limit. That the limit is 2 km is only tested.
 - Giving a scan again, or the scans in another order, doesn't change the grid's place or size.
-- No scan in a stope's folder is left out. C is fed the design and each scan once, with every
-  triangle in its place on the grid. Telling a mesh's file by its extension is only tested.
+- No `scan*.obj` or `scan*.stl` in a stope's folder is left out. The stope's grid is fed the design
+  and each scan once, with every triangle in its place. Telling a mesh's file by its extension is
+  only tested.
 - The volume of a number of voxels is that number times the cube of the voxel's side.
 - A report's counts and walls are the ones that C gave. Each of C's layers goes to the one level
   that its center is in, and the levels are just those that hold the center of one of the grid's
