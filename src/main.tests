@@ -313,3 +313,20 @@ test "no two-sided surface is passed over, however it's written and whatever it'
     expect results.all(result => result.exit_code == 1 and result.stderr.contains(hollow))
   })
 }
+
+test "binary STL at UTM coordinates is refused, and text STL is measured" with scenarios {
+  low = point(512_345_300, 7_012_345_200, 940_000)
+  perfect = box(low, point(low.x + 6000, low.y + 20_000, low.z + 25_000))
+  (name, other) = each(("scan.stl", "design.obj"), ("design.stl", "scan.obj"))
+  with_tool(() => {
+    write_file("b/{other}", as_obj(perfect))
+    write_file("b/{name}", as_binary_stl(perfect))
+    expect_refusal(
+      "b",
+      "b: {name}: binary STL loses detail more than 100,000 m from zero. "
+        + "Export it again as OBJ or text STL",
+    )
+    write_file("b/{name}", as_text_stl(perfect))
+    expect run_command("b").stdout.ends_with("the scan matches the design.\n")
+  })
+}
