@@ -89,3 +89,40 @@ test "a damaged file is read or refused, with no panic" (position: u16, new_byte
     expect triangles.size <= 12
   }
 }
+
+type Digits = Int where 0 <= it <= 12
+
+test "binary STL is read to within 4 mm or refused, and only refused past 100,000 m" (
+  triangle: Triangle,
+  dropped: [Digits; 3],
+) {
+  // Each corner is drawn at its own scale, so that one far corner is often among near ones.
+  [a, b, c] = [0, 1, 2].map(at => {
+    (corner, scale) = (triangle.corners()[at], Int(10).pow(dropped[at]))
+    point(corner.x / scale, corner.y / scale, corner.z / scale)
+  }) else panic("there are three corners")
+
+  written = coordinates_of(Triangle { a, b, c })
+  triangles = read_stl(as_binary_stl([Triangle { a, b, c }])) catch _ {
+    expect written.any(mm => mm.abs() > 100_000_000)
+    return
+  }
+
+  for at, mm in coordinates_of(triangles[0]) { expect (mm - written[at]).abs() <= 4 }
+}
+
+fn coordinates_of(triangle: Triangle) -> List<Int> {
+  triangle.corners().flat_map(corner => [corner.x, corner.y, corner.z])
+}
+
+test "the limit on binary STL holds for each coordinate, on both sides of zero" {
+  (at, sign) = (84 + 50 + 12 + 4 * each(0..9), each(1.0, -1.0))
+  (meters, is_read) = each((100_000.0, true), (100_000.01, false), (2e9, false))
+  bytes = as_binary_stl([one_triangle, one_triangle])
+  changed = concat([bytes[..at], F32(sign * meters).bits().le_bytes(), bytes[at + 4..]])
+  if is_read {
+    expect read_stl(changed) succeeds
+  } else {
+    expect read_stl(changed) fails Malformed(_)
+  }
+}
