@@ -38,7 +38,8 @@ Name a folder for each stope. It holds one `design*.obj` or `design*.stl`, and o
 `scan*.obj` or `scan*.stl`. Any other file is ignored, and the report's first line lists those that
 were used. Several scans add up to one void. Each file is a closed, one-sided triangle mesh in
 meters, with x east, y north and z up. STL may be text or binary, but binary STL keeps only seven
-digits, so use another format for large coordinates such as UTM. Give the design as one solid, since
+digits, so it's refused if any coordinate is more than 100,000 m from zero. Use OBJ or text STL for
+UTM. Give the design as one solid, since
 a face where two solids meet counts as a wall.
 
     tmp/main --voxel 50 --level-height 7.5 --datum 940 example
@@ -68,7 +69,8 @@ Nothing is proved about the C.
 
 **Proved**
 - A coordinate within a billion meters of zero is accepted, and goes to the nearest millimeter, give
-  or take a micrometer. Reading the number from its file is only tested.
+  or take a micrometer. Reading the number from its file, and binary STL's lower limit, are only
+  tested.
 - A mesh counts as closed just when it isn't empty and every side of a triangle meets another that
   runs the other way. One with a side that has no partner is refused. Writing each face twice gives
   every side a partner, even around a hole, and refusing such a mesh is only tested.

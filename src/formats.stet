@@ -22,13 +22,15 @@ pub table Problem | message: Str {
   not_stl         | "this isn't a line of an STL file"
 }
 
-pub type Malformed = at_line(Int, Problem) | at_triangle(Int) | incomplete_stl
+pub type Malformed = at_line(Int, Problem) | at_triangle(Int) | incomplete_stl | too_far_for_binary
 
 pub fn Malformed.message(self) -> Text {
   match self {
     :at_line(number, problem) => "line {number}: {problem.message}"
     :at_triangle(number) => "triangle {number}: {Problem.bad_vertex.message}"
     :incomplete_stl => "this isn't a whole STL file"
+    :too_far_for_binary => "binary STL loses detail more than 100,000 m from zero. "
+      + "Export it again as OBJ or text STL"
   }
 }
 
@@ -62,6 +64,9 @@ fn find_vertex(vertices: [Point], reference: [u8]) -> Point {
 const stl_header_size = 84
 const stl_record_size = 50
 
+// Its numbers keep only seven digits, so this many meters from zero they're already 8 mm apart.
+const stl_max_meters = 100_000.0
+
 // A binary file's title may begin with "solid" too, so its size is what tells it from text.
 fn read_stl(bytes: [u8]) -> List<Triangle> {
   if bytes.le32(80) is some(count)
@@ -88,11 +93,14 @@ fn read_stl_records(records: [u8]) -> List<Triangle> {
 }
 
 fn corner_at(record: [u8], at: Int) -> Point? {
-  point_at(float_at(record, at), float_at(record, at + 4), float_at(record, at + 8))
+  point_at(meters_at(record, at), meters_at(record, at + 4), meters_at(record, at + 8))
 }
 
-fn float_at(record: [u8], at: Int) -> F64 {
-  F64(F32.from_bits(record.le32(at) else panic("the file's size shows that each record is whole")))
+fn meters_at(record: [u8], at: Int) -> F64 {
+  bits = record.le32(at) else panic("the file's size shows that each record is whole")
+  meters = F64(F32.from_bits(bits))
+  if meters.abs() > stl_max_meters { fail Malformed.too_far_for_binary }
+  meters
 }
 
 fn read_stl_text(bytes: [u8]) -> List<Triangle> {
