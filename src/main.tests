@@ -330,3 +330,21 @@ test "binary STL at UTM coordinates is refused, and text STL is measured" with s
     expect run_command("b").stdout.ends_with("the scan matches the design.\n")
   })
 }
+
+const unconverted = "a scan in this format can't be read. Convert it to OBJ or STL"
+
+test "a scan in another format stops its stope until it's converted" with scenarios {
+  with_tool(() => {
+    write_file("a/Scan2.PLY", "ply\n")
+    expect_refusal("a", "a: Scan2.PLY: {unconverted}")
+    write_file("a/scan2.obj", as_obj(scanned()))
+    write_file("a/SCAN.dxf", "0\nEOF\n")
+    expect run_command("--voxel 500 a")
+      == CommandResult { stdout: report_on_a.replace("scan.stl", "scan.stl, scan2.obj") }
+
+    write_file("b/design.obj", as_obj(planned()))
+    write_file("b/scan.00t", "")
+    write_file("b/scan.dtm", "")
+    expect_refusal("b", "b: scan.00t, scan.dtm: {unconverted}")
+  })
+}
