@@ -14,8 +14,6 @@
 - **Should a design made of solids that touch or overlap be merged, or refused?** Here it's neither,
   and a face that's buried in another solid counts as a wall. If a stope is drawn as two lifts,
   underbreak near the join is put on the back and the floor. Totals and levels aren't affected.
-- **Should a scan in another format stop its stope?** Here `scan2.ply` is ignored like any other file,
-  so the rock that only it saw is reported as underbreak.
 - **Should a shell that's partly inside others, and faces against them, be measured?** It could be a
   pillar that sticks out or a void that's inside out. Here its file is refused.
 - **Do pillars ever overlap?** Here the rock that's inside two pillars of one void counts as broken.

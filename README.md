@@ -35,12 +35,16 @@ main.foreign, which has to stay with it.
 ## Running it
 
 Name a folder for each stope. It holds one `design*.obj` or `design*.stl`, and one or more
-`scan*.obj` or `scan*.stl`. Any other file is ignored, and the report's first line lists those that
-were used. Several scans add up to one void. Each file is a closed, one-sided triangle mesh in
-meters, with x east, y north and z up. STL may be text or binary, but binary STL keeps only seven
-digits, so it's refused if any coordinate is more than 100,000 m from zero. Use OBJ or text STL for
-UTM. Give the design as one solid, since
-a face where two solids meet counts as a wall.
+`scan*.obj` or `scan*.stl`. Several scans add up to one void. A `scan*` that ends in .ply, .dxf, .dwg,
+.dtm or .00t stops its stope, unless a converted .obj or .stl of the same name is beside it. Letter
+case doesn't matter. Any other file is ignored, and the report's first line lists those that were
+used.
+
+Each file is a closed, one-sided triangle mesh in meters, with x east, y north and z up. STL may be
+text or binary, but binary STL keeps only seven digits, so it's refused if any coordinate is more than
+100,000 m from zero. Use OBJ or text STL for UTM.
+
+Give the design as one solid, since a face where two solids meet counts as a wall.
 
     tmp/main --voxel 50 --level-height 7.5 --datum 940 example
 
@@ -82,7 +86,7 @@ Nothing is proved about the C.
 - Giving a scan again, or the scans in another order, doesn't change the grid's place or size.
 - No `scan*.obj` or `scan*.stl` in a stope's folder is left out. The stope's grid is fed the design
   and each scan once, with every triangle in its place. Telling a mesh's file by its extension is
-  only tested.
+  only tested, and so is refusing a scan in another format.
 - The volume of a number of voxels is that number times the cube of the voxel's side.
 - A report's counts and walls are the ones that C gave. Each of C's layers goes to the one level
   that its center is in, and the levels are just those that hold the center of one of the grid's

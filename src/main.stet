@@ -6,6 +6,7 @@ import cli
 import io
 import printf
 import system
+import unicode
 import ./display
 import ./formats { Format }
 import ./layout { VoxelSize }
@@ -47,6 +48,19 @@ fn files_named(prefix: Str, names: [Text]) -> List<MeshFile> {
   names
     .filter(name => name.lower_ascii().starts_with(prefix))
     .filter_map(name => MeshFile { name, format: try Format.of_file(name) })
+}
+
+// Scanners and mine planning tools write these, and they can't be read.
+const other_extensions: List<Text> = ["ply", "dxf", "dwg", "dtm", "00t"]
+
+// Lists the scans in another format, apart from those that have a converted copy among `scans`.
+fn unconverted_scans(names: [Text], scans: [MeshFile]) -> List<Text> {
+  names.filter(name => {
+    (stem, some(extension)) = name.cut_last('.') else return false
+    stem.lower_ascii().starts_with("scan")
+      and other_extensions.has(extension.lower_ascii())
+      and not scans.any(scan => unicode.equals_no_case(scan.name.cut_last('.').0, stem))
+  })
 }
 
 const too_wide = "its grid would be over 2 km across. Are the meshes in meters, on one mine grid?"
@@ -140,6 +154,13 @@ fn report_on(folder: cli.File, options: Options) -> Text {
   path = folder.path()
   names = io.list_names(path) catch e { fail Refusal { reason: "{e.reason}" } }
   (designs, scans) = (files_named("design", names), files_named("scan", names))
+  unconverted = unconverted_scans(names, scans).join(", ")
+  if not unconverted.is_empty() {
+    fail Refusal {
+      reason: "{unconverted}: a scan in this format can't be read. Convert it to OBJ or STL",
+    }
+  }
+
   [design] = designs
     else fail Refusal { reason: "it needs one design*.obj or design*.stl, and has {designs.size}" }
 
