@@ -399,3 +399,26 @@ test "a stope is reported just when each of its scans, or a copy of it, is in th
     }
   })
 }
+
+fn interleaved(one: [mesh.Triangle], other: [mesh.Triangle]) -> List<mesh.Triangle> {
+  List.filled_by(2 * one.size, at => if at % 2 == 0 { one[at / 2] } else { other[at / 2] })
+}
+
+test "shells that share a corner are told apart, even if their triangles alternate" with scenarios {
+  expected = """
+    Wall   Overbreak m3  Underbreak m3
+    east             32              0
+    total            32              0
+    """
+  corner = point(6000, 6000, 10_000)
+  (lower, upper) = (box(point(0, 0, 0), corner), box(corner, point(10_000, 10_000, 14_000)))
+  with_tool(() => {
+    write_file("b/design.obj", as_obj(interleaved(lower, inside_out(upper))))
+    write_file("b/scan.obj", as_obj(lower + box(corner, point(12_000, 10_000, 14_000))))
+    expect run_command("--voxel 1000 b").stdout.contains(expected)
+
+    crossing = inside_out(box(point(0, 0, 0), point(8000, 2000, 8000)))
+    write_file("b/scan.obj", as_obj(interleaved(lower, crossing)))
+    expect_refusal("b", "b: scan.obj: {crossed_shells}. It has a corner at (0.000, 2.000, 0.000)")
+  })
+}
