@@ -422,3 +422,57 @@ test "shells that share a corner are told apart, even if their triangles alterna
     expect_refusal("b", "b: scan.obj: {crossed_shells}. It has a corner at (0.000, 2.000, 0.000)")
   })
 }
+
+// A box with a corner at (3, 3, 3), and with none, some or all of its triangles turned over.
+data Petal { lengths: [Reach; 3], is_lower: Bool, turned: Quarters }
+type Reach = Int where 1 <= it <= 3
+type Quarters = Int where 0 <= it <= 4
+
+fn Petal.triangles(self) -> List<mesh.Triangle> {
+  [x, y, z] = @lengths.map(it => if @is_lower { 3000 - 1000 * it } else { 3000 + 1000 * it })
+    else panic("there are three axes")
+
+  (hub, tip) = (point(3000, 3000, 3000), point(x, y, z))
+  outward = if @is_lower { box(tip, hub) } else { box(hub, tip) }
+  inside_out(outward[..3 * @turned]) + outward[3 * @turned..]
+}
+
+fn share_an_edge(one: [mesh.Triangle], other: [mesh.Triangle]) -> Bool {
+  sides = one.flat_map(triangle => copy triangle.sides()[..])
+  other.any(triangle => triangle.sides().any(side => sides.has(side) or sides.has(side.reversed())))
+}
+
+fn expect_same_in_any_order(triangles: [mesh.Triangle], seed: u64) {
+  var shuffled = copy triangles, rng = random.new(seed)
+  rng.shuffle(edit shuffled)
+  with_tool(() => {
+    results = run_both_ways(triangles)
+    expect run_both_ways(triangles.reversed()) == results
+    expect run_both_ways(shuffled) == results
+  })
+}
+
+test "shells that share only corners get the same report or refusal in any order" (
+  petals: [Petal; 4],
+  seed: u64,
+) with scenarios {
+  var triangles = List<mesh.Triangle>()
+  for petal in petals {
+    if not share_an_edge(triangles, petal.triangles()) { triangles += petal.triangles() }
+  }
+
+  expect_same_in_any_order(triangles, seed)
+}
+
+test "order doesn't decide between shells of one size, or halves of one shell" with scenarios {
+  (low, high) = (cube(3000), box(point(3000, 3000, 3000), point(6000, 6000, 6000)))
+  inner = box(point(1000, 1000, 1000), point(2000, 2000, 2000))
+  triangles =
+    each(low + inside_out(inner) + inside_out(high), low + inside_out(inner[..6]) + inner[6..])
+  expect_same_in_any_order(triangles, 1)
+}
+
+test "order doesn't decide whether a two-sided surface is flat" with scenarios {
+  tray = box(point(4000, 0, 0), point(6000, 6000, each(400, 500)))
+  expect_same_in_any_order(cube(3000) + tray + inside_out(tray), 1)
+}
