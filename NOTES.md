@@ -2,20 +2,9 @@
 
 ## Open questions about the spec
 
-- **What is a wall?** The spec doesn't say. Here it's the part of the design that faces one of the
-  eight compass points, or the back, or the floor. Nothing is called a hangingwall or a footwall,
-  since the meshes don't say which way the ore dips.
-- **Which wall does a voxel count against, and how thick is it there?** Here it's the nearest face
-  of the design, and the distance from it. So a tall block left at the top of a narrow stope counts
-  mostly against the side walls, and is about half the stope's width thick.
-- **What is a level?** Here it's a band of elevation of a fixed height.
-- **What does a second, different scan do?** Here it adds to the first, as when a stope is scanned
-  from two drives: rock is broken if any scan says so. A later scan doesn't replace an earlier one.
 - **Should a design made of solids that touch or overlap be merged, or refused?** Here it's neither,
   and a face that's buried in another solid counts as a wall. If a stope is drawn as two lifts,
   underbreak near the join is put on the back and the floor. Totals and levels aren't affected.
-- **Should a shell that's partly inside others, and faces against them, be measured?** It could be a
-  pillar that sticks out or a void that's inside out. Here its file is refused.
 - **Do pillars ever overlap?** Here the rock that's inside two pillars of one void counts as broken.
 
 ## Rules that must always hold
@@ -28,6 +17,7 @@
 4. The levels add up to the stope's totals, and so do the walls.
 5. Feeding the same scan twice changes nothing.
 6. A mesh with a hole in it is refused, and never measured.
+7. Shells that share only corners get the same report, or the same refusal, in any order.
 
 ## Other rules that a user would notice
 
@@ -46,12 +36,12 @@
   spots, the lowest is given, then the most southerly, and then the most westerly.
 - A thickness is rounded to the nearest millimeter, and a half goes up. If the voxel's size is odd, a
   spot's position is rounded down by half a millimeter.
-- Triangles that face against most of their shell are turned to agree with it.
+- Triangles that face against most of their shell are turned to agree with it. If it's half and half,
+  the lowest triangle decides.
 - One file may have several shells. Where they overlap, the rock counts once.
 - A shell that faces against the file's largest is a pillar if it's inside the shells that don't, and
   is turned to agree if it's outside them. If it has voxels both inside and outside, the file is
-  refused. Shells that share a corner are only told apart if they're written one after another.
-  Otherwise one that's inside out has its walls' names swapped, and cancels any that it overlaps.
+  refused. Of equally large shells, one that faces outward counts as the largest.
 - A file is refused if it encloses nothing, or has a separate surface that doesn't, as when each face
   is written once facing each way. A speck or a flat sliver beside a real shell is passed over.
 - A design that holds no voxel's center is refused.

@@ -44,6 +44,11 @@ Each file is a closed, one-sided triangle mesh in meters, with x east, y north a
 text or binary, but binary STL keeps only seven digits, so it's refused if any coordinate is more than
 100,000 m from zero. Use OBJ or text STL for UTM.
 
+A file may hold several shells. One that faces the other way, inside the rest, is a pillar. Shells
+that share an edge may not be told apart unless they're written one after another. They're then taken
+as one shell, in which a part that's inside out has its walls' names swapped, and cancels any rock
+that it overlaps.
+
 Give the design as one solid, since a face where two solids meet counts as a wall.
 
     tmp/main --voxel 50 --level-height 7.5 --datum 940 example
@@ -79,7 +84,8 @@ Nothing is proved about the C.
   runs the other way. One with a side that has no partner is refused. Writing each face twice gives
   every side a partner, even around a hole, and refusing such a mesh is only tested.
 - The mesh that's measured has the triangles that were read, though some may be turned over. Which
-  triangles and shells get turned is only tested, and so is refusing shells that would cancel.
+  triangles and shells get turned is only tested, and so is refusing shells that would cancel, and
+  that the triangles' order doesn't matter.
 - The grid holds every corner of the design and the scans, and its voxels' faces are on multiples of
   their size. It's the smallest such grid, and a stope is only refused as too wide if there's none
   within the limit. That the limit is 2 km is only tested.

@@ -25,6 +25,13 @@ pub fn Triangle.sides(self) -> [Edge; 3] {
 
 pub fn Triangle.flipped(self) -> Triangle { Triangle { a: @a, b: @c, c: @b } }
 
+// Breaks a tie between triangles by where they are, so that their order in a file doesn't.
+pub fn Triangle.rank(self) -> List<(Int, Int, Int)> {
+  @corners().map(corner => corner.rank()).sorted()
+}
+
+pub fn Point.rank(self) -> (Int, Int, Int) { (@z, @x, -@y) }
+
 pub fn Edge.reversed(self) -> Edge { Edge { from: @to, to: @from } }
 
 pub data Vector { x: i128, y: i128, z: i128 }
@@ -82,17 +89,6 @@ pub fn Mesh.new(take triangles: List<Triangle>) -> Mesh {
 
   for edge, _ in unmatched { fail Defect.twisted(edge) }
   Mesh { triangles }
-}
-
-// Cuts a list after each triangle that leaves no side unmatched. Returns where each part ends.
-pub fn closed_ends(triangles: [Triangle]) -> List<Int> {
-  var unmatched = Map<Edge, Int>(), ends = List<Int>()
-  for at, triangle in triangles {
-    for side in triangle.sides() { match_side(edit unmatched, side) }
-    if unmatched.is_empty() { ends.push(at + 1) }
-  }
-
-  ends
 }
 
 type Unmatched = Map<Edge, Int>

@@ -73,13 +73,19 @@ fn turned_to_agree(triangles: [Triangle]) -> List<Triangle> {
       }
     }
 
-    most_are_like_first = 2 * shell.count(member => member.1) >= shell.size
+    most_are_like_first = leans_to_first(triangles, shell)
     for (index, is_like_first) in shell {
       if is_like_first != most_are_like_first { turned[index] = triangles[index].flipped() }
     }
   }
 
   turned
+}
+
+fn leans_to_first(triangles: [Triangle], shell: [(Int, Bool)]) -> Bool {
+  lead = 2 * shell.count(member => member.1) - shell.size
+  if lead != 0 { return lead > 0 }
+  (shell.min_by(member => triangles[member.0].rank()) else panic("a shell has a triangle")).1
 }
 
 fn triangles_by_side(triangles: [Triangle]) -> Map<Edge, List<Int>> {

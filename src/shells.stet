@@ -2,7 +2,7 @@
 // away from the others', which is only right for a pillar.
 import graph { UnionFind }
 import ./layout { Layout, VoxelSize }
-import ./mesh { Mesh, Point, Triangle, Vector, normal_of, offset }
+import ./mesh { Edge, Mesh, Point, Triangle, Vector, normal_of, offset }
 import ./orient
 import ./stope { TooWide, grid_coordinates }
 import ./voxels { Grid }
@@ -25,11 +25,9 @@ pub fn settled(take solid: Mesh, voxel: VoxelSize) -> Mesh {
   }
 
   layout = Layout.around([solid], voxel) else fail TooWide {}
-  pieces = pieces_of(solid.triangles)
-  shells = pieces.flat_map(piece => shells_of(solid.triangles, piece))
-  strays = inside_out_shells(solid.triangles, shells, layout)
+  strays = inside_out_shells(solid.triangles, shells_of(solid.triangles), layout)
   mended = if strays.is_empty() { solid } else { with_turned(solid, strays) }
-  refuse_hollow(mended.triangles, pieces, voxel)
+  refuse_hollow(mended.triangles, voxel)
   mended
 }
 
@@ -45,25 +43,28 @@ fn with_turned(solid: Mesh, shells: [Part]) -> Mesh {
 }
 
 // Rounding to millimeters can flatten a scan's specks and slivers, so those are let through.
-fn refuse_hollow(triangles: [Triangle], pieces: [Part], voxel: VoxelSize) {
-  var holds_something = false
-  for piece in pieces {
+fn refuse_hollow(triangles: [Triangle], voxel: VoxelSize) {
+  var holds_something = false, hollow = Part()
+  for piece in pieces_of(triangles) {
     surface = select(triangles, piece)
     if mesh.sixfold_volume(surface) != 0 {
       holds_something = true
     } else if not is_flat(surface, voxel) {
-      fail Hollow { corner: surface[0].a }
+      hollow.extend(piece)
     }
   }
 
-  if not holds_something { fail Hollow { corner: triangles[0].a } }
+  if not hollow.is_empty() { fail Hollow { corner: landmark(select(triangles, hollow)) } }
+  if not holds_something { fail Hollow { corner: landmark(triangles) } }
 }
 
-// Whether every corner is less than half a voxel from the plane of the first triangle that has one.
+// Whether every corner is less than half a voxel from the plane of the largest triangle.
 fn is_flat(surface: [Triangle], voxel: VoxelSize) -> Bool {
-  base = surface.first_where(triangle => length(normal_of(triangle)) > 0.0) else return true
+  base = surface.max_by(triangle => (length(normal_of(triangle)), triangle.rank()))
+    else panic("a surface has a triangle")
+
   normal = normal_of(base)
-  surface.flat_map(triangle => copy triangle.corners()[..]).all(corner => {
+  length(normal) == 0.0 or corners_of(surface).all(corner => {
     height = F64(dot(normal, offset(base.a, corner))) / length(normal)
     2.0 * height.abs() < F64(voxel)
   })
@@ -75,7 +76,10 @@ fn length(vector: Vector) -> F64 { F64(dot(vector, vector)).sqrt() }
 
 fn inside_out_shells(triangles: [Triangle], shells: [Part], layout: Layout) -> List<Part> {
   volumes = shells.map(shell => mesh.sixfold_volume(select(triangles, shell)))
-  largest = volumes.max_by(volume => max(volume, -volume)) else panic("a mesh has a shell")
+
+  // Of shells that are equally large, one that faces outward leads.
+  largest =
+    volumes.max_by(volume => (max(volume, -volume), volume)) else panic("a mesh has a shell")
   var agreeing = Part(), opposed = List<Part>()
   for at, shell in shells {
     is_opposed = if largest > 0 { volumes[at] < 0 } else { volumes[at] > 0 }
@@ -85,17 +89,30 @@ fn inside_out_shells(triangles: [Triangle], shells: [Part], layout: Layout) -> L
   if opposed.is_empty() { return [] }
   var grid = Grid.open(layout.x.count, layout.y.count, layout.z.count, layout.voxel)
   grid.add_design(grid_coordinates(layout, select(triangles, agreeing)))
-  var strays = List<Part>()
+  var strays = List<Part>(), crossed = Part()
   for shell in opposed {
     overlap = grid.compare(grid_coordinates(layout, select(triangles, shell)))
-    if overlap.has_inside and overlap.has_outside { fail Crossed { corner: triangles[shell[0]].a } }
+    if overlap.has_inside and overlap.has_outside { crossed.extend(shell) }
     if overlap.has_outside { strays.push(shell) }
+  }
+
+  if not crossed.is_empty() {
+    fail Crossed { corner: landmark(select(triangles, crossed)) }
   }
 
   strays
 }
 
 fn select(triangles: [Triangle], part: [Int]) -> List<Triangle> { part.map(at => triangles[at]) }
+
+// Picks a corner to name in a refusal, which is the same however the triangles are ordered.
+fn landmark(surface: [Triangle]) -> Point {
+  corners_of(surface).min_by(corner => corner.rank()) else panic("a surface has a triangle")
+}
+
+fn corners_of(surface: [Triangle]) -> List<Point> {
+  surface.flat_map(triangle => copy triangle.corners()[..])
+}
 
 // Groups the triangles that are joined by their corners. Each piece of a closed mesh is closed.
 fn pieces_of(triangles: [Triangle]) -> List<Part> {
@@ -104,19 +121,34 @@ fn pieces_of(triangles: [Triangle]) -> List<Part> {
     for corner in triangle.corners() { _ = joined.union(at, first_with.get_or_insert(corner, at)) }
   }
 
-  var pieces = Map<Int, Part>()
-  for at in 0..triangles.size { pieces.get_or_insert(joined.find(at), []).push(at) }
-
-  pieces.values()
+  parts_of(joined, triangles.size)
 }
 
-// Shells that touch are in one piece, and are told apart by being written one after another.
-fn shells_of(triangles: [Triangle], piece: [Int]) -> List<Part> {
-  var shells = List<Part>(), start = 0
-  for end in mesh.closed_ends(select(triangles, piece)) {
-    shells.push(copy piece[start..end])
-    start = end
+// Some sides along one edge that have no partner yet. Their triangles are all joined to `owner`.
+data Waiting { owner: Int, count: Int }
+
+// Joins each side's triangle to its partner's, so that each shell is closed. Shells that share an
+// edge stay apart if one is finished with it before the other comes to it.
+fn shells_of(triangles: [Triangle]) -> List<Part> {
+  var joined = UnionFind.new(), unmatched = Map<Edge, Waiting>()
+  for at, triangle in triangles {
+    for side in triangle.sides() {
+      if side.from == side.to { continue }
+      is_partner = unmatched.has(side.reversed())
+      edge = if is_partner { side.reversed() } else { side }
+      edit waiting = unmatched.get_or_insert(edge, Waiting { owner: at, count: 0 })
+      _ = joined.union(at, waiting.owner)
+      waiting.count += if is_partner { -1 } else { 1 }
+      if waiting.count == 0 { _ = unmatched.swap_remove(edge) }
+    }
   }
 
-  shells
+  parts_of(joined, triangles.size)
+}
+
+fn parts_of(joined: UnionFind, size: Int) -> List<Part> {
+  var parts = Map<Int, Part>()
+  for at, label in joined.labels(size) { parts.get_or_insert(label, []).push(at) }
+
+  parts.values()
 }
