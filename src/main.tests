@@ -476,3 +476,15 @@ test "order doesn't decide whether a two-sided surface is flat" with scenarios {
   tray = box(point(4000, 0, 0), point(6000, 6000, each(400, 500)))
   expect_same_in_any_order(cube(3000) + tray + inside_out(tray), 1)
 }
+
+test "rock that's inside two pillars is left standing, in a scan or a design" with scenarios {
+  pillars = box(point(2000, 2000, 2000), point(6000, 6000, 6000))
+    + box(point(4000, 2000, 2000), point(8000, 6000, 6000))
+  (pillared, plain, expected) =
+    each(("scan", "design", "underbreak        96"), ("design", "scan", "overbreak         96"))
+  with_tool(() => {
+    write_file("b/{pillared}.obj", as_obj(cube(10_000) + inside_out(pillars)))
+    write_file("b/{plain}.obj", as_obj(cube(10_000)))
+    expect run_command("--voxel 1000 b").stdout.contains(expected)
+  })
+}
