@@ -488,3 +488,42 @@ test "rock that's inside two pillars is left standing, in a scan or a design" wi
     expect run_command("--voxel 1000 b").stdout.contains(expected)
   })
 }
+
+fn Block.has(self, cell: [Int; 3]) -> Bool {
+  [0, 1, 2].all(axis => @starts[axis] <= cell[axis] < @end(axis))
+}
+
+// The cubic meters that are inside both the design and the scan.
+fn inside_both(result: CommandResult) -> Int? {
+  line = try result.stdout.lines().first_where(line => line.starts_with("inside both"))
+  (try line.words().get(2)).to_int()
+}
+
+test "a void holds just the rock that's in none of its pillars" (
+  pillars: [Block; 4],
+  is_inside_out: Bool,
+) with scenarios {
+  cells = List.filled_by(216, at => [at % 6, at / 6 % 6, at / 36])
+  expected = cells.count(cell => not pillars.any(pillar => pillar.has(cell)))
+  solid = cube(6000) + pillars.flat_map(pillar => inside_out(pillar.outward()))
+  with_tool(() => {
+    results = run_both_ways(if is_inside_out { inside_out(solid) } else { solid })
+    expect results.all(result => inside_both(result) == expected)
+  })
+}
+
+test "pillars that add up to more than their design don't swap its walls' names" with scenarios {
+  pillar = inside_out(box(point(1000, 1000, 1000), point(5000, 5000, 5000)))
+  with_tool(() => {
+    once = run_both_ways(cube(6000) + pillar)
+    expect run_both_ways(cube(6000) + pillar + pillar + pillar + pillar) == once
+  })
+}
+
+test "a void inside a pillar is still a void" with scenarios {
+  pillar = inside_out(box(point(1000, 1000, 1000), point(5000, 5000, 5000)))
+  pocket = box(point(2000, 2000, 2000), point(4000, 4000, 4000))
+  with_tool(() => {
+    expect run_both_ways(cube(6000) + pillar + pocket).all(it => inside_both(it) == 216 - 64 + 8)
+  })
+}
