@@ -5,7 +5,8 @@
 - **Should a design made of solids that touch or overlap be merged, or refused?** Here it's neither,
   and a face that's buried in another solid counts as a wall. If a stope is drawn as two lifts,
   underbreak near the join is put on the back and the floor. Totals and levels aren't affected.
-- **Do pillars ever overlap?** Here the rock that's inside two pillars of one void counts as broken.
+- **Should a pillar hold where two of a file's other shells overlap around it?** Here each pillar takes
+  away one shell, so it doesn't, just as rock is broken if any scan says so.
 
 ## Rules that must always hold
 
@@ -38,7 +39,8 @@
   spot's position is rounded down by half a millimeter.
 - Triangles that face against most of their shell are turned to agree with it. If it's half and half,
   the lowest triangle decides.
-- One file may have several shells. Where they overlap, the rock counts once.
+- One file may have several shells. Where they overlap, the rock counts once, and so it does where
+  pillars overlap.
 - A shell that faces against the file's largest is a pillar if it's inside the shells that don't, and
   is turned to agree if it's outside them. If it has voxels both inside and outside, the file is
   refused. Of equally large shells, one that faces outward counts as the largest.

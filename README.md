@@ -84,14 +84,14 @@ Nothing is proved about the C.
   runs the other way. One with a side that has no partner is refused. Writing each face twice gives
   every side a partner, even around a hole, and refusing such a mesh is only tested.
 - The mesh that's measured has the triangles that were read, though some may be turned over. Which
-  triangles and shells get turned is only tested, and so is refusing shells that would cancel, and
+  triangles and shells get turned, and which are pillars, is only tested, and so is refusing shells that would cancel, and
   that the triangles' order doesn't matter.
 - The grid holds every corner of the design and the scans, and its voxels' faces are on multiples of
   their size. It's the smallest such grid, and a stope is only refused as too wide if there's none
   within the limit. That the limit is 2 km is only tested.
 - Giving a scan again, or the scans in another order, doesn't change the grid's place or size.
 - No `scan*.obj` or `scan*.stl` in a stope's folder is left out. The stope's grid is fed the design
-  and each scan once, with every triangle in its place. Telling a mesh's file by its extension is
+  and each scan once, with every triangle in its place and its pillars marked. Telling a mesh's file by its extension is
   only tested, and so is refusing a scan in another format.
 - The volume of a number of voxels is that number times the cube of the voxel's side.
 - A report's counts and walls are the ones that C gave. Each of C's layers goes to the one level

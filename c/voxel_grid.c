@@ -7,6 +7,8 @@
 #include <assert.h>
 #include <stdlib.h>
 
+#include "winding.h"
+
 VoxelGrid *grid_open(int64_t columns, int64_t rows, int64_t layers, int64_t voxel_size) {
   assert(columns > 0 && rows > 0 && layers > 0 && voxel_size > 0);
   int64_t most = GRID_MAX_SPAN / voxel_size;
@@ -42,7 +44,8 @@ typedef struct {
 typedef struct {
   int64_t row;        // Counted through all of the layers.
   int32_t column;     // The first whose center is past the surface.
-  int32_t direction;  // 1 or -1, by which way the triangle faces.
+  int16_t direction;  // 1 or -1, by which way the triangle faces.
+  bool in_pillar;
 } Crossing;
 
 typedef struct {
@@ -115,7 +118,8 @@ static int64_t column_past(const VoxelGrid *grid, Corner a, Corner b, Corner c, 
   return first_center_from(grid, (int64_t)rounded_up);
 }
 
-static bool add_crossings(const VoxelGrid *grid, Corner a, Corner b, Corner c, Crossings *list) {
+static bool add_crossings(const VoxelGrid *grid, Corner a, Corner b, Corner c, bool in_pillar,
+                          Crossings *list) {
   int64_t turn = leftness(a, b, 2 * c.y, 2 * c.z);
   if (turn == 0) return true;  // The rows see this triangle edge on.
   if (turn < 0) {
@@ -133,7 +137,7 @@ static bool add_crossings(const VoxelGrid *grid, Corner a, Corner b, Corner c, C
     keep_left_of(grid, c, a, z, &first, &last);
     for (int64_t row = first; row <= last; row++) {
       int64_t column = column_past(grid, a, b, c, center_of(grid, row), z);
-      Crossing crossing = {layer * grid->rows + row, (int32_t)column, turn > 0 ? 1 : -1};
+      Crossing crossing = {layer * grid->rows + row, (int32_t)column, turn > 0 ? 1 : -1, in_pillar};
       if (!push_crossing(list, crossing)) return false;
     }
   }
@@ -158,24 +162,25 @@ static Corner read_corner(const VoxelGrid *grid, const int32_t *numbers) {
 typedef void VisitVoxels(void *state, int64_t word, uint64_t voxels);
 
 // Visits each voxel in a closed mesh once. Returns false, having visited none, if memory runs out.
-static bool visit_inside(const VoxelGrid *grid, const int32_t *corners, size_t triangle_count,
-                         VisitVoxels *visit, void *state) {
+// `in_pillar` may be NULL if the mesh has no pillars.
+static bool visit_inside(const VoxelGrid *grid, const int32_t *corners, const bool *in_pillar,
+                         size_t triangle_count, VisitVoxels *visit, void *state) {
   Crossings list = {0};
   for (size_t i = 0; i < triangle_count; i++) {
     const int32_t *numbers = corners + 9 * i;
     if (!add_crossings(grid, read_corner(grid, numbers), read_corner(grid, numbers + 3),
-                       read_corner(grid, numbers + 6), &list)) {
+                       read_corner(grid, numbers + 6), in_pillar && in_pillar[i], &list)) {
       free(list.items);
       return false;
     }
   }
   if (list.size > 0) qsort(list.items, list.size, sizeof *list.items, compare_crossings);
 
-  int64_t winding = 0;
+  Winding winding = {0};
   for (size_t i = 0; i < list.size; i++) {
     const Crossing *here = &list.items[i];
-    winding += here->direction;
-    if (winding == 0) continue;
+    winding_add(&winding, here->direction, here->in_pillar);
+    if (!winding_is_inside(winding)) continue;
 
     // A line that enters a closed mesh also leaves it.
     assert(i + 1 < list.size && here[1].row == here->row);
@@ -193,8 +198,9 @@ static void set_voxels(void *bits, int64_t word, uint64_t voxels) {
   ((uint64_t *)bits)[word] |= voxels;
 }
 
-bool grid_fill(VoxelGrid *grid, GridSolid solid, const int32_t *corners, size_t triangle_count) {
-  return visit_inside(grid, corners, triangle_count, set_voxels, grid->bits[solid]);
+bool grid_fill(VoxelGrid *grid, GridSolid solid, const int32_t *corners, const bool *in_pillar,
+               size_t triangle_count) {
+  return visit_inside(grid, corners, in_pillar, triangle_count, set_voxels, grid->bits[solid]);
 }
 
 typedef struct {
@@ -212,7 +218,7 @@ bool grid_compare(const VoxelGrid *grid, const int32_t *corners, size_t triangle
                   GridOverlap *overlap) {
   *overlap = (GridOverlap){0};
   Comparison comparison = {grid->bits[GRID_DESIGN], overlap};
-  return visit_inside(grid, corners, triangle_count, note_overlap, &comparison);
+  return visit_inside(grid, corners, NULL, triangle_count, note_overlap, &comparison);
 }
 
 static int64_t count_bits(uint64_t word) {

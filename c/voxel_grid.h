@@ -50,10 +50,11 @@ VoxelGrid *grid_open(int64_t columns, int64_t rows, int64_t layers, int64_t voxe
 void grid_close(VoxelGrid *grid);
 
 // Adds the inside of a closed mesh to the design or to the scan. `corners` has the x, y and z of each
-// triangle's three corners, which must be within the grid. A point is inside if the surface winds
-// around it at all, so shells may overlap or be inside out, but two that face opposite ways cancel.
-// Returns false, and changes nothing, if there isn't enough memory.
-bool grid_fill(VoxelGrid *grid, GridSolid solid, const int32_t *corners, size_t triangle_count);
+// triangle's three corners, which must be within the grid. `in_pillar` marks the triangles of its
+// pillars, which must be closed too. winding.h says what's inside where shells overlap. Returns false,
+// and changes nothing, if there isn't enough memory.
+bool grid_fill(VoxelGrid *grid, GridSolid solid, const int32_t *corners, const bool *in_pillar,
+               size_t triangle_count);
 
 // Says whether a closed mesh holds any voxel that's inside the design, and any that's outside it.
 // Returns false if there isn't enough memory.

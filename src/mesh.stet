@@ -70,8 +70,11 @@ pub spec fn is_closed(triangles: [Triangle]) -> Bool {
   every edge: Edge { surplus(triangles, edge) == 0 }
 }
 
-pub type Mesh { pub readonly triangles: List<Triangle> }
-  claim not @triangles.is_empty()
+pub type Mesh {
+  pub readonly triangles: List<Triangle>,
+  pub readonly in_pillar: List<Bool>,  // Whether each triangle is part of a pillar.
+}
+  claim not @triangles.is_empty(), @in_pillar.size == @triangles.size
   claim is_closed(@triangles)
 
 // At a twisted edge, triangles do meet, but they disagree about which side is out.
@@ -88,7 +91,14 @@ pub fn Mesh.new(take triangles: List<Triangle>) -> Mesh {
   }
 
   for edge, _ in unmatched { fail Defect.twisted(edge) }
-  Mesh { triangles }
+  Mesh { in_pillar: List.filled(triangles.size, false), triangles }
+}
+
+// The places in `triangles` have to make up whole shells.
+pub fn Mesh.mark_pillars(edit self, places: [Int]) {
+  claim @triangles == old @triangles
+
+  for at in places { @in_pillar[at] = true }
 }
 
 type Unmatched = Map<Edge, Int>

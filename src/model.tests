@@ -1,14 +1,14 @@
 // A slow, plain way to classify voxels, for tests to compare with C's. It looks at one voxel at a
 // time, and casts its ray upward, where C fills whole rows from west to east.
 import ./layout { Layout }
-import ./mesh { Point, Triangle }
+import ./mesh { Mesh, Point, Triangle }
 import ./shapes { point, tetrahedron }
 import ./walls { Face, Wall }
 
 // A voxel's center is in half millimeters.
 pub data Voxel { center: Point, is_designed: Bool, is_scanned: Bool }
 
-pub fn classify(layout: Layout, design: [Triangle], scans: [List<Triangle>]) -> List<Voxel> {
+pub fn classify(layout: Layout, design: Mesh, scans: [Mesh]) -> List<Voxel> {
   var voxels = List<Voxel>()
   for layer in 0..layout.z.count {
     for row in 0..layout.y.count {
@@ -30,13 +30,18 @@ pub fn classify(layout: Layout, design: [Triangle], scans: [List<Triangle>]) -> 
   voxels
 }
 
-fn is_inside(solid: [Triangle], center: Point) -> Bool {
-  solid.sum(triangle => {
+// Rock is pillar if it's in as many pillars as other shells, or in more.
+fn is_inside(solid: Mesh, center: Point) -> Bool {
+  var shells = 0, pillars = 0
+  for at, triangle in solid.triangles {
     turn = side_in_plan(triangle.a, triangle.b, center)
     is_in_line = side_in_plan(triangle.b, triangle.c, center) == turn
       and side_in_plan(triangle.c, triangle.a, center) == turn
-    if is_in_line and side_of_plane(triangle, center) == -turn { turn } else { 0 }
-  }) != 0
+    if not is_in_line or side_of_plane(triangle, center) != -turn { continue }
+    if solid.in_pillar[at] { pillars += turn } else { shells += turn }
+  }
+
+  shells.abs() > pillars.abs()
 }
 
 fn side_in_plan(from: Point, to: Point, center: Point) -> Int {

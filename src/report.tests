@@ -121,11 +121,11 @@ test "no voxel counts against a wall that has its back to it" (
   solid = tetrahedron(steps.map(at => point(30 * at[0], 30 * at[1], 30 * at[2])))
   if mesh.sixfold_volume(solid) == 0 { return }
   outward = if mesh.sixfold_volume(solid) > 0 { solid } else { inside_out(solid) }
-  named = walls.faces(outward)
+  named = walls.faces(closed(outward))
 
   // As a pillar, it's in a stope so wide that the outer walls are never the nearest.
   pillared = inside_out(outward) + box(point(-600, -600, -600), point(600, 600, 600))
-  pillar_named = walls.faces(pillared)
+  pillar_named = walls.faces(closed(pillared))
   for at in places {
     broken = report(solid, [solid, voxel_at(at)], 20) catch EmptyDesign(_) { return }
     for spot in broken.thickest_spots() {

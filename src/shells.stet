@@ -16,8 +16,8 @@ pub data Hollow { corner: Point }
 // Some of a mesh's triangles, by their places in its list.
 type Part = List<Int>
 
-// A shell that faces against the largest stays a pillar if it's inside the others, and is turned
-// over if it's outside them. A surface whose shells cancel altogether is refused.
+// A shell that faces against the largest is marked as a pillar if it's inside the others, and is
+// turned over if it's outside them. A surface whose shells cancel altogether is refused.
 pub fn settled(take solid: Mesh, voxel: VoxelSize) -> Mesh {
   claim (fails TooWide) == (Layout.around([old solid], voxel) is none)
   claim if succeeds {
@@ -25,19 +25,18 @@ pub fn settled(take solid: Mesh, voxel: VoxelSize) -> Mesh {
   }
 
   layout = Layout.around([solid], voxel) else fail TooWide {}
-  strays = inside_out_shells(solid.triangles, shells_of(solid.triangles), layout)
-  mended = if strays.is_empty() { solid } else { with_turned(solid, strays) }
+  Opposed { pillars, strays } = opposed_shells(solid.triangles, layout)
+  var mended = if strays.is_empty() { solid } else { with_turned(solid, strays) }
+  mended.mark_pillars(pillars)
   refuse_hollow(mended.triangles, voxel)
   mended
 }
 
-fn with_turned(solid: Mesh, shells: [Part]) -> Mesh {
+fn with_turned(solid: Mesh, shells: [Int]) -> Mesh {
   claim orient.is_same_surface(result.triangles, solid.triangles)
 
   var turned = copy solid.triangles
-  for shell in shells {
-    for at in shell { turned[at] = solid.triangles[at].flipped() }
-  }
+  for at in shells { turned[at] = solid.triangles[at].flipped() }
 
   Mesh.new(turned) catch _ { panic("a shell is closed whichever way it faces") }
 }
@@ -74,7 +73,11 @@ fn dot(a: Vector, b: Vector) -> i128 { a.x * b.x + a.y * b.y + a.z * b.z }
 
 fn length(vector: Vector) -> F64 { F64(dot(vector, vector)).sqrt() }
 
-fn inside_out_shells(triangles: [Triangle], shells: [Part], layout: Layout) -> List<Part> {
+// The shells that face against the largest. Pillars are inside the others, and strays are outside.
+data Opposed { pillars: Part = [], strays: Part = [] }
+
+fn opposed_shells(triangles: [Triangle], layout: Layout) -> Opposed {
+  shells = shells_of(triangles)
   volumes = shells.map(shell => mesh.sixfold_volume(select(triangles, shell)))
 
   // Of shells that are equally large, one that faces outward leads.
@@ -86,21 +89,22 @@ fn inside_out_shells(triangles: [Triangle], shells: [Part], layout: Layout) -> L
     if is_opposed { opposed.push(shell) } else { agreeing.extend(shell) }
   }
 
-  if opposed.is_empty() { return [] }
+  if opposed.is_empty() { return Opposed {} }
   var grid = Grid.open(layout.x.count, layout.y.count, layout.z.count, layout.voxel)
-  grid.add_design(grid_coordinates(layout, select(triangles, agreeing)))
-  var strays = List<Part>(), crossed = Part()
+  corners = grid_coordinates(layout, select(triangles, agreeing))
+  grid.add_design(corners, List.filled(agreeing.size, false))
+  var pillars = Part(), strays = Part(), crossed = Part()
   for shell in opposed {
     overlap = grid.compare(grid_coordinates(layout, select(triangles, shell)))
     if overlap.has_inside and overlap.has_outside { crossed.extend(shell) }
-    if overlap.has_outside { strays.push(shell) }
+    if overlap.has_outside { strays.extend(shell) } else { pillars.extend(shell) }
   }
 
   if not crossed.is_empty() {
     fail Crossed { corner: landmark(select(triangles, crossed)) }
   }
 
-  strays
+  Opposed { pillars, strays }
 }
 
 fn select(triangles: [Triangle], part: [Int]) -> List<Triangle> { part.map(at => triangles[at]) }

@@ -33,24 +33,26 @@ pub fn Stope.open(design: Mesh, scans: [Mesh], voxel: VoxelSize) -> Stope {
 
   layout = Layout.around([design] + scans, voxel) else fail TooWide {}
   var grid = Grid.open(layout.x.count, layout.y.count, layout.z.count, voxel)
-  grid.add_design(grid_coordinates(layout, design.triangles))
+  grid.add_design(grid_coordinates(layout, design.triangles), design.in_pillar)
   for at, scan in scans {
     invariant were_fed(layout, scans[..at])
 
-    grid.add_scan(grid_coordinates(layout, scan.triangles))
+    grid.add_scan(grid_coordinates(layout, scan.triangles), scan.in_pillar)
   }
 
-  Stope { layout, grid, faces: walls.faces(design.triangles) }
+  Stope { layout, grid, faces: walls.faces(design) }
 }
 
 spec fn was_fed_design(layout: Layout, design: Mesh) -> Bool {
   Voxels.add_design.calls.size == 1
     and is_solid_of(Voxels.add_design.calls[0].args.solid, layout, design.triangles)
+    and Voxels.add_design.calls[0].args.in_pillar == design.in_pillar
 }
 
 spec fn were_fed(layout: Layout, scans: [Mesh]) -> Bool {
   Voxels.add_scan.calls.size == scans.size and every at, scan in scans {
     is_solid_of(Voxels.add_scan.calls[at].args.solid, layout, scan.triangles)
+      and Voxels.add_scan.calls[at].args.in_pillar == scan.in_pillar
   }
 }
 

@@ -1,6 +1,7 @@
 // These tests call the real C module.
 import random
 import ./model { Lumps }
+import ./shells
 import ./shapes { Direction, box, closed, cube, point, stretched, tetrahedron, turned }
 import ./voxels { Patch }
 
@@ -9,7 +10,11 @@ fn count(design: [Triangle], scans: [List<Triangle>], voxel: VoxelSize) -> Count
 }
 
 fn expect_model_agrees(design: [Triangle], scans: [List<Triangle>], voxel: VoxelSize) {
-  stope = Stope.open(closed(design), scans.map(scan => closed(scan)), voxel)
+  expect_classes_agree(closed(design), scans.map(scan => closed(scan)), voxel)
+}
+
+fn expect_classes_agree(design: Mesh, scans: [Mesh], voxel: VoxelSize) {
+  stope = Stope.open(design, scans, voxel)
   cells = model.classify(stope.layout, design, scans)
   expect stope.count() == Counts {
     inside_both: cells.count(cell => cell.is_designed and cell.is_scanned),
@@ -78,6 +83,15 @@ test "C classifies voxels as the model does" (
   expect_model_agrees(design.triangles(1), [first.triangles(1), second.triangles(1)], voxel)
 }
 
+// Each tetrahedron that faces inward is a pillar.
+fn in_void(lumps: Lumps) -> Mesh {
+  shells.settled(closed(box(point(-5, -5, -5), point(5, 5, 5)) + lumps.triangles(1)), 1)
+}
+
+test "C classifies voxels as the model does among pillars" (design: Lumps, scan: Lumps) {
+  expect_classes_agree(in_void(design), [in_void(scan)], 1)
+}
+
 test "each of many scans adds its own rock" {
   scans = List.filled_by(each(1, 2, 3, 4, 300), at => box(point(at, 0, 0), point(at + 1, 1, 1)))
   expect count(cube(1), scans, 1)
@@ -101,7 +115,7 @@ fn expect_walls_agree(design: [Triangle], scans: [List<Triangle>], voxel: VoxelS
   nothing = Patch { voxels: 0, depth_micrometers: 0, column: 0, row: 0, layer: 0 }
   var expected = List.filled(Wall.all.size, WallPatches { overbreak: nothing, underbreak: nothing })
   (columns, rows) = (stope.layout.x.count, stope.layout.y.count)
-  for at, cell in model.classify(stope.layout, design, scans) {
+  for at, cell in model.classify(stope.layout, closed(design), scans.map(scan => closed(scan))) {
     if cell.is_designed == cell.is_scanned { continue }
     (wall, depth) = model.nearest_wall(stope.faces, cell)
     edit patches = expected[Int(wall)]
@@ -194,7 +208,10 @@ test "feeding an open grid any of its scans again changes no answer" (
   var stope = Stope.open(planned, scanned, 1)
   before = answers(stope)
   for at in repeats {
-    stope.grid.add_scan(grid_coordinates(stope.layout, scanned[at].triangles))
+    stope.grid.add_scan(
+      grid_coordinates(stope.layout, scanned[at].triangles),
+      scanned[at].in_pillar,
+    )
     expect answers(stope) == before
   }
 }

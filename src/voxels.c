@@ -12,17 +12,20 @@ static StetOutcome voxels_Grid_open(int64_t columns, int64_t rows, int64_t layer
 
 static void voxels_free_Grid(Grid *self) { grid_close((VoxelGrid *)self); }
 
-static StetOutcome fill(Grid *self, GridSolid which, I32Slice solid, StetOutcome ok(void)) {
-  bool is_filled = grid_fill((VoxelGrid *)self, which, solid.data, solid.size / 9);
+static StetOutcome fill(Grid *self, GridSolid which, I32Slice solid, BoolList in_pillar,
+                        StetOutcome ok(void)) {
+  bool is_filled = grid_fill((VoxelGrid *)self, which, solid.data, in_pillar.data, in_pillar.size);
   return is_filled ? ok() : fail_with_OutOfMemory((OutOfMemory){0});
 }
 
-static StetOutcome voxels_Grid_add_design(Grid *self, I32Slice solid, StetOutcome ok(void)) {
-  return fill(self, GRID_DESIGN, solid, ok);
+static StetOutcome voxels_Grid_add_design(Grid *self, I32Slice solid, BoolList in_pillar,
+                                          StetOutcome ok(void)) {
+  return fill(self, GRID_DESIGN, solid, in_pillar, ok);
 }
 
-static StetOutcome voxels_Grid_add_scan(Grid *self, I32Slice solid, StetOutcome ok(void)) {
-  return fill(self, GRID_SCAN, solid, ok);
+static StetOutcome voxels_Grid_add_scan(Grid *self, I32Slice solid, BoolList in_pillar,
+                                        StetOutcome ok(void)) {
+  return fill(self, GRID_SCAN, solid, in_pillar, ok);
 }
 
 static StetOutcome voxels_Grid_compare(Grid *self, I32Slice solid, StetOutcome ok(Overlap result)) {

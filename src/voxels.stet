@@ -27,13 +27,19 @@ pub data Patch { voxels: Int, depth_micrometers: Int, column: Int, row: Int, lay
 
 // A solid is nine numbers for each triangle of a closed mesh: the x, y and z of its three corners,
 // in millimeters, all within the grid. Adding one marks each voxel whose center is inside it.
+// `in_pillar` says for each triangle whether it's part of a pillar.
 //
 // C doesn't read `shape` or `totals`, which are for checking its answers. `shape` is what the grid
 // was opened with, and `totals` is what `count` returned.
 pub port Voxels {
   Grid.open(columns: Int, rows: Int, layers: Int, voxel_size: Int) -> Grid fails OutOfMemory
-  Grid.add_design(edit self, solid: [i32]) fails OutOfMemory
-  Grid.add_scan(edit self, solid: [i32]) fails OutOfMemory
+
+  Grid.add_design(edit self, solid: [i32], in_pillar: [Bool]) fails OutOfMemory
+    require solid.size == 9 * in_pillar.size
+
+  Grid.add_scan(edit self, solid: [i32], in_pillar: [Bool]) fails OutOfMemory
+    require solid.size == 9 * in_pillar.size
+
   Grid.compare(self, solid: [i32]) readonly -> Overlap fails OutOfMemory
 
   Grid.count(self, shape: Shape) readonly -> Counts

@@ -1,5 +1,5 @@
 // Says which wall each face of a design belongs to.
-import ./mesh { Triangle, normal_of }
+import ./mesh { Mesh, Triangle, normal_of }
 
 // A wall is named for the side of the stope that it's on. A voxel that two walls have an equal
 // claim to goes to the one that's listed first.
@@ -20,13 +20,23 @@ pub data Face { triangle: Triangle, wall: Wall }
 
 // The design has to fit in a grid, which keeps these products in range. A triangle with no area
 // faces nowhere, so it's left out.
-pub fn faces(design: [Triangle]) -> List<Face> {
-  is_inside_out = mesh.sixfold_volume(design) < 0
-  design.filter_map(given => {
+pub fn faces(design: Mesh) -> List<Face> {
+  is_inside_out = mesh.sixfold_volume(without_pillars(design)) < 0
+  design.triangles.filter_map(given => {
     triangle = if is_inside_out { given.flipped() } else { given }
     normal = normal_of(triangle)
     Face { triangle, wall: try facing(normal.x, normal.y, normal.z) }
   })
+}
+
+// Pillars that overlap can add up to more than the design that they're in.
+fn without_pillars(design: Mesh) -> List<Triangle> {
+  var kept = List<Triangle>()
+  for at, triangle in design.triangles {
+    if not design.in_pillar[at] { kept.push(triangle) }
+  }
+
+  kept
 }
 
 // A face that dips less than 30 degrees is the back or the floor, which leaves a flat-lying stope's

@@ -1,9 +1,9 @@
 import ./mesh { offset }
 import ./model { Step }
-import ./shapes { box, point, prism, tetrahedron }
+import ./shapes { box, closed, point, prism, tetrahedron }
 
 fn walls_of(design: [Triangle]) -> List<Wall> {
-  var walls = faces(design).map(face => face.wall)
+  var walls = faces(closed(design)).map(face => face.wall)
   walls.dedup()
   walls
 }
@@ -61,7 +61,7 @@ test "each face of a tetrahedron is named for the side away from the fourth corn
   steps: [[Step; 3]; 4],
 ) {
   corners = steps.map(at => point(at[0], at[1], at[2]))
-  for face in faces(tetrahedron(corners)) {
+  for face in faces(closed(tetrahedron(corners))) {
     normal = normal_of(face.triangle)
     inward = corners.sum(corner => {
       to_corner = offset(face.triangle.a, corner)
@@ -89,4 +89,5 @@ test "a stope that strikes northeast has its walls on the diagonals" {
   expect walls_of(design) == [:floor, :back, :southeast, :northeast, :northwest, :southwest]
 }
 
-expect faces([Triangle { a: point(0, 0, 0), b: point(1, 1, 1), c: point(3, 3, 3) }]).is_empty()
+const in_line = Triangle { a: point(0, 0, 0), b: point(1, 1, 1), c: point(3, 3, 3) }
+expect faces(closed([in_line, in_line.flipped()])).is_empty()
