@@ -527,3 +527,50 @@ test "a void inside a pillar is still a void" with scenarios {
     expect run_both_ways(cube(6000) + pillar + pocket).all(it => inside_both(it) == 216 - 64 + 8)
   })
 }
+
+fn run_on(design: [mesh.Triangle], scan: [mesh.Triangle], voxel: Int) -> CommandResult {
+  write_file("b/design.obj", as_obj(design))
+  write_file("b/scan.obj", as_obj(scan))
+  run_command("--voxel {voxel} b")
+}
+
+// A box whose corners are in whole meters.
+fn block(low: [Int; 3], high: [Int; 3]) -> List<mesh.Triangle> {
+  box(
+    point(1000 * low[0], 1000 * low[1], 1000 * low[2]),
+    point(1000 * high[0], 1000 * high[1], 1000 * high[2]),
+  )
+}
+
+test "a design in two lifts has the report of one box" with scenarios {
+  scan = block([2, 0, 0], [6, 20, 20])
+  with_tool(() => {
+    result = run_on(block([0, 0, 0], [6, 20, 10]) + block([0, 0, 10], [6, 20, 20]), scan, 500)
+    expect result.stdout.contains("back          0.000         47.500")
+    expect result == run_on(block([0, 0, 0], [6, 20, 20]), scan, 500)
+  })
+}
+
+test "only the open part of a step is a wall, whether its solids touch or overlap" with scenarios {
+  expected = """
+    Wall   Overbreak m3  Underbreak m3
+    back             40             62
+    floor             0             96
+    north             0             40
+    east              0             70
+    south             0             32
+    west              0            100
+    total            40            400
+
+    Thickest spot      Thickness m  Easting  Northing  Elevation
+    overbreak, back          1.000    4.500     0.500      4.500
+    underbreak, back         2.621    2.500     2.500      2.500
+    underbreak, east         2.081    2.500     2.500      3.500
+    """
+  upper =
+    each(block([0, 0, 4], [4, 10, 10]), block([0, 0, 1], [4, 10, 10]) + block([1, 4, 2], [3, 6, 9]))
+  with_tool(() => {
+    result = run_on(block([0, 0, 0], [8, 10, 4]) + upper, block([3, 0, 1], [8, 10, 5]), 1000)
+    expect result.stdout.contains(expected)
+  })
+}
