@@ -3,6 +3,7 @@
 import ./layout { Layout }
 import ./mesh { Mesh, Point, Triangle }
 import ./shapes { point, tetrahedron }
+import ./voxels { Patch, WallPatches }
 import ./walls { Face, Wall }
 
 // A voxel's center is in half millimeters.
@@ -74,9 +75,30 @@ fn side_of(x: Int, y: Int, z: Int, on_plane: Point, center: Point) -> Int {
   0
 }
 
+// `faces` are the design's walls, and so mustn't include any that are buried.
+pub fn count_walls(layout: Layout, cells: [Voxel], faces: [Face]) -> List<WallPatches> {
+  nothing = Patch { voxels: 0, depth_micrometers: 0, column: 0, row: 0, layer: 0 }
+  var counted = List.filled(Wall.all.size, WallPatches { overbreak: nothing, underbreak: nothing })
+  (columns, rows) = (layout.x.count, layout.y.count)
+  for at, cell in cells {
+    if cell.is_designed == cell.is_scanned { continue }
+    (wall, depth) = nearest_wall(faces, cell)
+    edit patches = counted[Int(wall)]
+    edit patch = if cell.is_scanned { patches.overbreak } else { patches.underbreak }
+    if patch.voxels == 0 or depth > patch.depth_micrometers {
+      (column, row, layer) = (at % columns, at / columns % rows, at / columns / rows)
+      patch = Patch { ..patch, depth_micrometers: depth, column, row, layer }
+    }
+
+    patch.voxels += 1
+  }
+
+  counted
+}
+
 // Tries every face. Returns the wall that a voxel counts against, and how many micrometers off its
 // center is.
-pub fn nearest_wall(faces: [Face], voxel: Voxel) -> (Wall, Int) {
+fn nearest_wall(faces: [Face], voxel: Voxel) -> (Wall, Int) {
   center = voxel.center
   at = [F64(center.x) / 2.0, F64(center.y) / 2.0, F64(center.z) / 2.0]
   ranks = faces.map(face => {

@@ -71,7 +71,7 @@ pub fn stretched(triangles: [Triangle], toward: Direction, times: Int) -> List<T
   turned(moved(triangles, corner => Point { ..corner, x: times * corner.x }), toward)
 }
 
-fn moved(triangles: [Triangle], to: fn(Point) -> Point) -> List<Triangle> {
+pub fn moved(triangles: [Triangle], to: fn(Point) -> Point) -> List<Triangle> {
   triangles.map(triangle => Triangle { a: to(triangle.a), b: to(triangle.b), c: to(triangle.c) })
 }
 

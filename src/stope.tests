@@ -112,22 +112,8 @@ test "C is still exact on the widest grid" (design: Lumps, scan: Lumps) {
 
 fn expect_walls_agree(design: [Triangle], scans: [List<Triangle>], voxel: VoxelSize) {
   stope = Stope.open(closed(design), scans.map(scan => closed(scan)), voxel)
-  nothing = Patch { voxels: 0, depth_micrometers: 0, column: 0, row: 0, layer: 0 }
-  var expected = List.filled(Wall.all.size, WallPatches { overbreak: nothing, underbreak: nothing })
-  (columns, rows) = (stope.layout.x.count, stope.layout.y.count)
-  for at, cell in model.classify(stope.layout, closed(design), scans.map(scan => closed(scan))) {
-    if cell.is_designed == cell.is_scanned { continue }
-    (wall, depth) = model.nearest_wall(stope.faces, cell)
-    edit patches = expected[Int(wall)]
-    edit patch = if cell.is_scanned { patches.overbreak } else { patches.underbreak }
-    if patch.voxels == 0 or depth > patch.depth_micrometers {
-      (column, row, layer) = (at % columns, at / columns % rows, at / columns / rows)
-      patch = Patch { ..patch, depth_micrometers: depth, column, row, layer }
-    }
-
-    patch.voxels += 1
-  }
-
+  cells = model.classify(stope.layout, closed(design), scans.map(scan => closed(scan)))
+  expected = model.count_walls(stope.layout, cells, stope.faces)
   expect stope.count_walls(stope.count()) == expected
 }
 
