@@ -2,24 +2,9 @@
 #include "face_tree.h"
 
 #include <assert.h>
-#include <math.h>
 #include <stdlib.h>
 
 enum { FACES_PER_LEAF = 4 };
-
-typedef struct {
-  double at[3];
-} Vector;
-
-typedef struct {
-  Vector corners[3], normal;  // The normal points out of the design, and its length is 1.
-  double sort_key;
-  uint8_t wall;
-} Face;
-
-typedef struct {
-  Vector low, high;
-} Box;
 
 // Node n has children 2n + 1 and 2n + 2, which each have half of its faces.
 struct FaceTree {
@@ -29,36 +14,9 @@ struct FaceTree {
   const Face *last_found;
 };
 
-static Vector minus(Vector a, Vector b) {
-  return (Vector){{a.at[0] - b.at[0], a.at[1] - b.at[1], a.at[2] - b.at[2]}};
-}
-
-static Vector times(Vector a, double factor) {
-  return (Vector){{a.at[0] * factor, a.at[1] * factor, a.at[2] * factor}};
-}
-
-static double dot(Vector a, Vector b) {
-  return a.at[0] * b.at[0] + a.at[1] * b.at[1] + a.at[2] * b.at[2];
-}
-
-static Vector cross(Vector a, Vector b) {
-  return (Vector){{a.at[1] * b.at[2] - a.at[2] * b.at[1], a.at[2] * b.at[0] - a.at[0] * b.at[2],
-                   a.at[0] * b.at[1] - a.at[1] * b.at[0]}};
-}
-
 // fmin and fmax would be calls, since they have to allow for NaN.
 static double smaller(double a, double b) { return a < b ? a : b; }
 static double larger(double a, double b) { return a > b ? a : b; }
-
-static Face read_face(const int32_t *numbers, uint8_t wall) {
-  Face face = {.wall = wall};
-  for (int i = 0; i < 9; i++) face.corners[i / 3].at[i % 3] = numbers[i];
-  Vector normal =
-      cross(minus(face.corners[1], face.corners[0]), minus(face.corners[2], face.corners[0]));
-  assert(dot(normal, normal) > 0);
-  face.normal = times(normal, 1 / sqrt(dot(normal, normal)));
-  return face;
-}
 
 static Box box_around(const Face *faces, size_t count) {
   Box box = {faces[0].corners[0], faces[0].corners[0]};
@@ -93,21 +51,21 @@ static void build(Box *boxes, size_t node, Face *faces, size_t count) {
   build(boxes, 2 * node + 2, faces + count / 2, count - count / 2);
 }
 
-FaceTree *face_tree_open(const int32_t *corners, const uint8_t *walls, size_t face_count) {
+FaceTree *face_tree_open(Face *faces, size_t face_count) {
   assert(face_count > 0);
   size_t leaf_count = 1;
   while (leaf_count * FACES_PER_LEAF < face_count) leaf_count *= 2;
 
   FaceTree *tree = malloc(sizeof *tree);
-  if (!tree) return NULL;
-  Face *faces = calloc(face_count, sizeof *faces);
-  *tree = (FaceTree){faces, face_count, calloc(2 * leaf_count, sizeof(Box)), faces};
-  if (!tree->faces || !tree->boxes) {
-    face_tree_close(tree);
+  Box *boxes = calloc(2 * leaf_count, sizeof *boxes);
+  if (!tree || !boxes) {
+    free(tree);
+    free(boxes);
+    free(faces);
     return NULL;
   }
 
-  for (size_t i = 0; i < face_count; i++) faces[i] = read_face(corners + 9 * i, walls[i]);
+  *tree = (FaceTree){faces, face_count, boxes, faces};
   build(tree->boxes, 0, faces, face_count);
   return tree;
 }
@@ -141,8 +99,8 @@ static double squared_distance_to_face(const Face *face, Vector point, double he
   return to_edge < INFINITY ? to_edge : height * height;
 }
 
-static int64_t to_micrometers(double length) {
-  return (int64_t)(1000 * length + (length < 0 ? -0.5 : 0.5));
+static int64_t to_micrometers(double millimeters) {
+  return (int64_t)(1000 * millimeters + (millimeters < 0 ? -0.5 : 0.5));
 }
 
 static bool beats_best(const Search *search, const Face *face, int64_t distance, int64_t height) {
@@ -153,7 +111,7 @@ static bool beats_best(const Search *search, const Face *face, int64_t distance,
 }
 
 static void try_face(Search *search, const Face *face) {
-  double height = dot(minus(search->point, face->corners[0]), face->normal);
+  double height = face_height(face, search->point);
   if (height * height > search->reach_squared) return;
   double squared = squared_distance_to_face(face, search->point, height);
   if (squared > search->reach_squared) return;
@@ -185,10 +143,10 @@ static void visit(const Box *boxes, size_t node, const Face *faces, size_t count
   visit(boxes, 2 * node + 2, faces + count / 2, count - count / 2, search);
 }
 
-NearestFace face_tree_nearest(FaceTree *tree, double x, double y, double z, bool is_inside) {
-  Search search = {.point = {{x, y, z}}, .is_inside = is_inside, .reach_squared = INFINITY};
+NearestFace face_tree_nearest(FaceTree *tree, Vector point, bool is_inside) {
+  Search search = {.point = point, .is_inside = is_inside, .reach_squared = INFINITY};
   try_face(&search, tree->last_found);
   visit(tree->boxes, 0, tree->faces, tree->face_count, &search);
   tree->last_found = search.face;
-  return (NearestFace){search.face->wall, search.distance};
+  return (NearestFace){search.face, search.distance};
 }

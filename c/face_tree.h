@@ -2,21 +2,20 @@
 #ifndef FACE_TREE_H
 #define FACE_TREE_H
 
-#include <stdbool.h>
 #include <stddef.h>
-#include <stdint.h>
+
+#include "face.h"
 
 typedef struct FaceTree FaceTree;
 
 typedef struct {
-  uint8_t wall;
+  const Face *face;
   int64_t micrometers;  // The distance from the point.
 } NearestFace;
 
-// `corners` has nine numbers for each face, and `walls` has one. There must be a face, and each must
-// have some area, and run counterclockwise as seen from outside the design. Returns NULL if there
-// isn't enough memory.
-FaceTree *face_tree_open(const int32_t *corners, const uint8_t *walls, size_t face_count);
+// Takes over `faces`, which has to come from malloc, and reorders it. There must be a face. Returns
+// NULL, having freed them, if there isn't enough memory.
+FaceTree *face_tree_open(Face *faces, size_t face_count);
 
 void face_tree_close(FaceTree *tree);
 
@@ -26,6 +25,6 @@ void face_tree_close(FaceTree *tree);
 // front is its inner side.
 //
 // The tree remembers its last answer, so it's quickest when each point is near the one before.
-NearestFace face_tree_nearest(FaceTree *tree, double x, double y, double z, bool is_inside);
+NearestFace face_tree_nearest(FaceTree *tree, Vector point, bool is_inside);
 
 #endif

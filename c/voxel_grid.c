@@ -246,11 +246,11 @@ GridCounts grid_count(const VoxelGrid *grid, int64_t first_layer, int64_t end_la
   return counts;
 }
 
-static void add_to_wall(const VoxelGrid *grid, FaceTree *design, GridWall *walls, int64_t column,
+static void add_to_wall(const VoxelGrid *grid, Design *design, GridWall *walls, int64_t column,
                         int64_t row, int64_t layer, bool is_overbreak) {
-  NearestFace nearest = face_tree_nearest(design, (double)center_of(grid, column) / 2,
-                                          (double)center_of(grid, row) / 2,
-                                          (double)center_of(grid, layer) / 2, !is_overbreak);
+  Vector center = {{(double)center_of(grid, column) / 2, (double)center_of(grid, row) / 2,
+                    (double)center_of(grid, layer) / 2}};
+  NearestWall nearest = design_nearest_wall(design, center, !is_overbreak);
   GridWall *wall = &walls[nearest.wall];
   GridPatch *patch = is_overbreak ? &wall->overbreak : &wall->underbreak;
   if (patch->voxels == 0 || nearest.micrometers > patch->depth_micrometers) {
@@ -259,7 +259,7 @@ static void add_to_wall(const VoxelGrid *grid, FaceTree *design, GridWall *walls
   patch->voxels++;
 }
 
-void grid_count_walls(const VoxelGrid *grid, FaceTree *design, GridWall *walls) {
+void grid_count_walls(const VoxelGrid *grid, Design *design, GridWall *walls) {
   for (int64_t row = 0; row < grid->layers * grid->rows; row++) {
     for (int64_t word = 0; word < grid->words_per_row; word++) {
       uint64_t scan = grid->bits[GRID_SCAN][row * grid->words_per_row + word];

@@ -12,7 +12,7 @@
 #include <stddef.h>
 #include <stdint.h>
 
-#include "face_tree.h"
+#include "design.h"
 
 // The longest side that a grid may have. The arithmetic fits in 64 bits because of it.
 #define GRID_MAX_SPAN 2000000
@@ -66,6 +66,6 @@ GridCounts grid_count(const VoxelGrid *grid, int64_t first_layer, int64_t end_la
 
 // Adds each voxel of overbreak or underbreak to the wall of the design's face that's nearest to its
 // center. `walls` must start as zeros, and have an item for every wall that a face is on.
-void grid_count_walls(const VoxelGrid *grid, FaceTree *design, GridWall *walls);
+void grid_count_walls(const VoxelGrid *grid, Design *design, GridWall *walls);
 
 #endif

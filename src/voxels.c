@@ -1,6 +1,6 @@
 // The glue between voxels.stet and the C module. A Grid handle is a VoxelGrid.
 // files: c
-// cc: -Ic c/voxel_grid.c c/face_tree.c -lm
+// cc: -Ic c/voxel_grid.c c/design.c c/face_tree.c -lm
 #include "stet.h"
 #include "voxel_grid.h"
 
@@ -76,11 +76,11 @@ static StetOutcome voxels_Grid_count_walls(Grid *self, I32Slice faces, Bytes wal
                                            StetOutcome ok(WallPatchesList result)) {
   (void)shape;
   (void)totals;
-  FaceTree *design = face_tree_open(faces.data, walls.data, walls.size);
+  Design *design = design_open(faces.data, walls.data, walls.size);
   if (!design) return fail_with_OutOfMemory((OutOfMemory){0});
   GridWall counted[UINT8_MAX] = {0};
   grid_count_walls((VoxelGrid *)self, design, counted);
-  face_tree_close(design);
+  design_close(design);
 
   WallPatchesList result = {0};
   for (int wall = 0; wall < wall_count; wall++) {

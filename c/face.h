@@ -1,0 +1,60 @@
+// A design's faces, and the arithmetic on them. Lengths are in millimeters.
+#ifndef FACE_H
+#define FACE_H
+
+#include <math.h>
+#include <stdbool.h>
+#include <stdint.h>
+
+typedef struct {
+  double at[3];
+} Vector;
+
+typedef struct {
+  Vector corners[3];  // They enclose some area, and run counterclockwise as seen from outside.
+  Vector normal;      // It points out of the design, and its length is 1.
+  double sort_key;    // The tree of faces uses this while it's being built.
+  uint8_t wall;
+} Face;
+
+typedef struct {
+  Vector low, high;
+} Box;
+
+static inline Vector plus(Vector a, Vector b) {
+  return (Vector){{a.at[0] + b.at[0], a.at[1] + b.at[1], a.at[2] + b.at[2]}};
+}
+
+static inline Vector minus(Vector a, Vector b) {
+  return (Vector){{a.at[0] - b.at[0], a.at[1] - b.at[1], a.at[2] - b.at[2]}};
+}
+
+static inline Vector times(Vector a, double factor) {
+  return (Vector){{a.at[0] * factor, a.at[1] * factor, a.at[2] * factor}};
+}
+
+static inline double dot(Vector a, Vector b) {
+  return a.at[0] * b.at[0] + a.at[1] * b.at[1] + a.at[2] * b.at[2];
+}
+
+static inline Vector cross(Vector a, Vector b) {
+  return (Vector){{a.at[1] * b.at[2] - a.at[2] * b.at[1], a.at[2] * b.at[0] - a.at[0] * b.at[2],
+                   a.at[0] * b.at[1] - a.at[1] * b.at[0]}};
+}
+
+static inline double length(Vector a) { return sqrt(dot(a, a)); }
+
+static inline Vector unit(Vector a) { return times(a, 1 / length(a)); }
+
+// It points the way that the face does, and its length is twice the face's area.
+static inline Vector face_span(const Face *face) {
+  const Vector *corners = face->corners;
+  return cross(minus(corners[1], corners[0]), minus(corners[2], corners[0]));
+}
+
+// How far a point is in front of the face's plane.
+static inline double face_height(const Face *face, Vector point) {
+  return dot(minus(point, face->corners[0]), face->normal);
+}
+
+#endif
