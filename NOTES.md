@@ -2,9 +2,6 @@
 
 ## Open questions about the spec
 
-- **Should a design made of solids that touch or overlap be merged, or refused?** Here it's neither,
-  and a face that's buried in another solid counts as a wall. If a stope is drawn as two lifts,
-  underbreak near the join is put on the back and the floor. Totals and levels aren't affected.
 - **Should a pillar hold where two of a file's other shells overlap around it?** Here each pillar takes
   away one shell, so it doesn't, just as rock is broken if any scan says so.
 
@@ -19,6 +16,8 @@
 5. Feeding the same scan twice changes nothing.
 6. A mesh with a hole in it is refused, and never measured.
 7. Shells that share only corners get the same report, or the same refusal, in any order.
+8. A wall has design on one side only. However a design is cut into solids, it has the walls and spots
+   of the whole.
 
 ## Other rules that a user would notice
 
@@ -32,6 +31,7 @@
 - A face that dips less than 30 degrees is the back or the floor.
 - Off a corner of the design, a voxel goes to the wall that it's more squarely in front of. A tie goes
   to the back, then the floor, and then clockwise from north.
+- A single shell that runs through itself isn't trimmed, so its buried faces may count as walls.
 - A wall with no overbreak or underbreak isn't listed.
 - A spot's thickness is from the design to its voxel's center, plus half a voxel. Of equally thick
   spots, the lowest is given, then the most southerly, and then the most westerly.

@@ -46,10 +46,11 @@ text or binary, but binary STL keeps only seven digits, so it's refused if any c
 
 A file may hold several shells. One that faces the other way, inside the rest, is a pillar. Shells
 that share an edge may not be told apart unless they're written one after another. They're then taken
-as one shell, in which a part that's inside out has its walls' names swapped, and cancels any rock
-that it overlaps.
+as one shell. A part of it that's inside out cancels any rock that it overlaps, and where two such
+parts overlap, as pillars may, the rock counts as inside.
 
-Give the design as one solid, since a face where two solids meet counts as a wall.
+A design may be drawn as lifts or panels that touch or overlap. Its walls are those of the one solid
+that they make together.
 
     tmp/main --voxel 50 --level-height 7.5 --datum 940 example
 
@@ -115,6 +116,8 @@ wall. Given the checks, it's proved that a report's levels and walls add up to i
   model on generated solids, in grids of up to 268 voxels along any one side. Single spots are tried
   out to the two millionth voxel. A million-triangle scan's volumes, levels and spots are compared
   with its meshes' own.
+- That a design has the walls and spots of the whole, however it's cut. Generated boxes, pillars and
+  slanted cuts are compared with the model, which is given the whole's surface.
 - That a repeated scan changes none of C's answers. It's tried on generated solids up to 400 voxels
   long, on a grid that has already been counted, hundreds of times over, and on the large scan.
 - Reading the command line and the files, naming walls, and refusing a grid that doesn't fit in

@@ -13,10 +13,18 @@ typedef struct {
   int64_t micrometers;  // The distance from the point.
 } NearestWall;
 
-// `corners` has nine numbers for each face, and `walls` has one. There must be a face, and each must
-// have some area, and run counterclockwise as seen from outside the design. Returns NULL if there
-// isn't enough memory.
-Design *design_open(const int32_t *corners, const uint8_t *walls, size_t face_count);
+// The faces of a design's solids. `corners` has nine numbers for each, and the other lists have one.
+// There must be a face, and each must have some area, and run counterclockwise as seen from outside.
+typedef struct {
+  const int32_t *corners;
+  const uint8_t *walls, *opposite_walls;
+  const uint32_t *sheets;
+  const bool *in_pillar;
+  size_t count;
+} DesignFaces;
+
+// Returns NULL if there isn't enough memory.
+Design *design_open(DesignFaces given);
 
 void design_close(Design *design);
 

@@ -14,7 +14,9 @@ typedef struct {
   Vector corners[3];  // They enclose some area, and run counterclockwise as seen from outside.
   Vector normal;      // It points out of the design, and its length is 1.
   double sort_key;    // The tree of faces uses this while it's being built.
-  uint8_t wall;
+  uint32_t sheet;     // A face is only trimmed where it meets another sheet.
+  uint8_t wall, opposite_wall;
+  bool in_pillar;
 } Face;
 
 typedef struct {

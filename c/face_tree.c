@@ -18,7 +18,7 @@ struct FaceTree {
 static double smaller(double a, double b) { return a < b ? a : b; }
 static double larger(double a, double b) { return a > b ? a : b; }
 
-static Box box_around(const Face *faces, size_t count) {
+Box box_around(const Face *faces, size_t count) {
   Box box = {faces[0].corners[0], faces[0].corners[0]};
   for (size_t i = 0; i < 3 * count; i++) {
     for (int axis = 0; axis < 3; axis++) {
@@ -74,6 +74,35 @@ void face_tree_close(FaceTree *tree) {
   free(tree->faces);
   free(tree->boxes);
   free(tree);
+}
+
+const Face *face_tree_faces(const FaceTree *tree, size_t *face_count) {
+  *face_count = tree->face_count;
+  return tree->faces;
+}
+
+typedef struct {
+  Box box;
+  VisitFace *visit;
+  void *state;
+} Sweep;
+
+static void sweep_node(const Box *boxes, size_t node, const Face *faces, size_t count,
+                       const Sweep *sweep) {
+  for (int axis = 0; axis < 3; axis++) {
+    if (boxes[node].low.at[axis] > sweep->box.high.at[axis]) return;
+    if (boxes[node].high.at[axis] < sweep->box.low.at[axis]) return;
+  }
+  if (count <= FACES_PER_LEAF) {
+    for (size_t i = 0; i < count; i++) sweep->visit(sweep->state, &faces[i]);
+    return;
+  }
+  sweep_node(boxes, 2 * node + 1, faces, count / 2, sweep);
+  sweep_node(boxes, 2 * node + 2, faces + count / 2, count - count / 2, sweep);
+}
+
+void face_tree_visit(const FaceTree *tree, Box box, VisitFace *visit, void *state) {
+  sweep_node(tree->boxes, 0, tree->faces, tree->face_count, &(Sweep){box, visit, state});
 }
 
 typedef struct {

@@ -19,6 +19,15 @@ FaceTree *face_tree_open(Face *faces, size_t face_count);
 
 void face_tree_close(FaceTree *tree);
 
+const Face *face_tree_faces(const FaceTree *tree, size_t *face_count);
+
+Box box_around(const Face *faces, size_t count);
+
+typedef void VisitFace(void *state, const Face *face);
+
+// Visits every face that touches the box, and some others nearby.
+void face_tree_visit(const FaceTree *tree, Box box, VisitFace *visit, void *state);
+
 // Distances are compared to the micrometer. Off an edge of the design, two faces are equally near,
 // and the one that the point is more squarely in front of wins. If that's a tie too, the lower wall
 // wins, so the order of the faces never matters. For a point that `is_inside` the design, a face's

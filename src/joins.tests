@@ -91,11 +91,7 @@ test "boxes that touch or overlap have the walls of the whole" (
   expect_walls_of_whole(placed(cut, leans), placed(whole, leans), size_of(voxel))
 }
 
-test "pillars that overlap, or cross a join, or are flush with a wall, leave the walls of the whole" (
-  pillars: [Block; 3],
-  leans: [Lean; 3],
-  is_inside_out: Bool,
-) {
+fn expect_pillared_lifts(pillars: [Block], leans: [Lean; 3], is_inside_out: Bool) {
   lifts = box(point(-2, -2, -2), point(2, 2, 0)) + box(point(-2, -2, 0), point(2, 2, 2))
   cut = placed(lifts + pillars.flat_map(pillar => inside_out(pillar.triangles())), leans)
   whole = surface_of(cell => {
@@ -107,6 +103,19 @@ test "pillars that overlap, or cross a join, or are flush with a wall, leave the
     placed(whole, leans),
     1050,
   )
+}
+
+test "pillars that overlap, or cross a join, or are flush with a wall, leave the walls of the whole" (
+  pillars: [Block; 3],
+  leans: [Lean; 3],
+  is_inside_out: Bool,
+) {
+  expect_pillared_lifts(pillars, leans, is_inside_out)
+}
+
+test "a join that a pillar lays bare faces the pillar" {
+  pillar = Block { starts: [0, 0, -1], lengths: [1, 2, 1], is_mirrored: false }
+  expect_pillared_lifts([pillar], [0, 0, 1], false)
 }
 
 // Cuts one of the tetrahedra in two, through the middle of an edge.

@@ -551,6 +551,16 @@ test "a design in two lifts has the report of one box" with scenarios {
   })
 }
 
+test "a lift that's inside out has its walls' true names, even if it can't be told apart"
+    with scenarios {
+  (lower, upper) = (block([0, 0, 0], [6, 6, 6]), block([0, 0, 6], [6, 6, 10]))
+  scan = block([2, 0, 0], [8, 6, 10])
+  with_tool(() => {
+    expect run_on(interleaved(lower, inside_out(upper)), scan, 1000)
+      == run_on(block([0, 0, 0], [6, 6, 10]), scan, 1000)
+  })
+}
+
 test "only the open part of a step is a wall, whether its solids touch or overlap" with scenarios {
   expected = """
     Wall   Overbreak m3  Underbreak m3

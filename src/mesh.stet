@@ -23,6 +23,8 @@ pub fn Triangle.sides(self) -> [Edge; 3] {
   [Edge { from: @a, to: @b }, Edge { from: @b, to: @c }, Edge { from: @c, to: @a }]
 }
 
+pub fn Triangle.has_merged_corners(self) -> Bool { @sides().any(side => side.from == side.to) }
+
 pub fn Triangle.flipped(self) -> Triangle { Triangle { a: @a, b: @c, c: @b } }
 
 // Breaks a tie between triangles by where they are, so that their order in a file doesn't.

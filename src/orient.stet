@@ -92,7 +92,7 @@ fn triangles_by_side(triangles: [Triangle]) -> Map<Edge, List<Int>> {
   var owners = Map<Edge, List<Int>>()
   for index, triangle in triangles {
     // A triangle with merged corners faces nowhere, and would come between its two neighbors.
-    if triangle.sides().any(side => side.from == side.to) { continue }
+    if triangle.has_merged_corners() { continue }
     for side in triangle.sides() { owners.get_or_insert(side, []).push(index) }
   }
 

@@ -1,7 +1,7 @@
 // One stope's grid, filled from its design and its scans, in the mine's coordinates.
 import ./layout { Layout, VoxelSize }
 import ./mesh { Mesh, Point, Triangle }
-import ./voxels { Breakage, Counts, Grid, Shape, Voxels, WallPatches }
+import ./voxels { Breakage, Counts, Faces, Grid, Shape, Voxels, WallPatches }
 import ./walls { Face, Wall }
 
 pub type Stope { pub readonly layout: Layout, grid: Grid, faces: List<Face> }
@@ -102,7 +102,13 @@ pub fn Stope.count_layers(self, totals: Counts) -> List<Breakage> {
 
 // Lists the walls in the order of `Wall.all`. The design mustn't be empty, or it may have no faces.
 pub fn Stope.count_walls(self, totals: Counts) -> List<WallPatches> {
-  corners = grid_coordinates(@layout, @faces.map(face => face.triangle))
-  numbers = @faces.map(face => u8(Int(face.wall)))
-  @grid.count_walls(corners, numbers, u8(Wall.all.size), @shape(), totals)
+  faces = Faces {
+    corners: grid_coordinates(@layout, @faces.map(face => face.triangle)),
+    walls: @faces.map(face => u8(Int(face.wall))),
+    opposite_walls: @faces.map(face => u8(Int(walls.opposite(face.wall)))),
+    sheets: @faces.map(face => face.sheet),
+    in_pillar: @faces.map(face => face.in_pillar),
+  }
+
+  @grid.count_walls(faces, u8(Wall.all.size), @shape(), totals)
 }

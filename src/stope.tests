@@ -110,8 +110,11 @@ test "C is still exact on the widest grid" (design: Lumps, scan: Lumps) {
   expect_model_agrees(design.triangles(250_000), [scan.triangles(249_999), widest], 250_000)
 }
 
+// This tries the search for the nearest face, so the faces are put on one sheet, which is never
+// trimmed. joins.tests tries the trimming.
 fn expect_walls_agree(design: [Triangle], scans: [List<Triangle>], voxel: VoxelSize) {
-  stope = Stope.open(closed(design), scans.map(scan => closed(scan)), voxel)
+  var stope = Stope.open(closed(design), scans.map(scan => closed(scan)), voxel)
+  for edit face in stope.faces { face.sheet = 0 }
   cells = model.classify(stope.layout, closed(design), scans.map(scan => closed(scan)))
   expected = model.count_walls(stope.layout, cells, stope.faces)
   expect stope.count_walls(stope.count()) == expected

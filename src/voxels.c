@@ -1,6 +1,6 @@
 // The glue between voxels.stet and the C module. A Grid handle is a VoxelGrid.
 // files: c
-// cc: -Ic c/voxel_grid.c c/design.c c/face_tree.c -lm
+// cc: -Ic c/voxel_grid.c c/design.c c/face_tree.c c/polygon.c c/trim.c -lm
 #include "stet.h"
 #include "voxel_grid.h"
 
@@ -71,12 +71,18 @@ static Patch to_patch(GridPatch patch) {
   };
 }
 
-static StetOutcome voxels_Grid_count_walls(Grid *self, I32Slice faces, Bytes walls,
-                                           uint8_t wall_count, Shape shape, Counts totals,
-                                           StetOutcome ok(WallPatchesList result)) {
+static StetOutcome voxels_Grid_count_walls(Grid *self, Faces faces, uint8_t wall_count, Shape shape,
+                                           Counts totals, StetOutcome ok(WallPatchesList result)) {
   (void)shape;
   (void)totals;
-  Design *design = design_open(faces.data, walls.data, walls.size);
+  Design *design = design_open((DesignFaces){
+      .corners = faces.corners.data,
+      .walls = faces.walls.data,
+      .opposite_walls = faces.opposite_walls.data,
+      .sheets = faces.sheets.data,
+      .in_pillar = faces.in_pillar.data,
+      .count = faces.walls.size,
+  });
   if (!design) return fail_with_OutOfMemory((OutOfMemory){0});
   GridWall counted[UINT8_MAX] = {0};
   grid_count_walls((VoxelGrid *)self, design, counted);

@@ -25,6 +25,21 @@ pub data WallPatches { overbreak: Patch, underbreak: Patch }
 pub data Patch { voxels: Int, depth_micrometers: Int, column: Int, row: Int, layer: Int }
   where voxels >= 0, depth_micrometers >= 0
 
+// A design's faces. `corners` is like a solid that faces outward, and the rest have an item for
+// each.
+pub data Faces {
+  corners: List<i32>,
+  walls: List<u8>,
+  opposite_walls: List<u8>,  // The wall that each would be on if it were turned over.
+  sheets: List<u32>,
+  in_pillar: List<Bool>,
+}
+  where not walls.is_empty(),
+    corners.size == 9 * walls.size,
+    opposite_walls.size == walls.size,
+    sheets.size == walls.size,
+    in_pillar.size == walls.size
+
 // A solid is nine numbers for each triangle of a closed mesh: the x, y and z of its three corners,
 // in millimeters, all within the grid. Adding one marks each voxel whose center is inside it.
 // `in_pillar` says for each triangle whether it's part of a pillar.
@@ -55,18 +70,11 @@ pub port Voxels {
     guarded claim result.sum(layer => layer.overbreak) == totals.overbreak
     guarded claim result.sum(layer => layer.underbreak) == totals.underbreak
 
-  // Gives each voxel of overbreak or underbreak to the wall of the nearest face. `faces` is like a
-  // solid that faces outward, `walls` numbers the wall of each, and the result is indexed by those
-  // numbers.
-  Grid.count_walls(
-    self,
-    faces: [i32],
-    walls: [u8],
-    wall_count: u8,
-    shape: Shape,
-    totals: Counts,
-  ) readonly -> List<WallPatches> fails OutOfMemory
-    require not walls.is_empty(), faces.size == 9 * walls.size, walls.all(wall => wall < wall_count)
+  // Gives each voxel of overbreak or underbreak to the wall of the nearest face, once the faces are
+  // trimmed of what other sheets bury. The result is indexed by the walls' numbers.
+  Grid.count_walls(self, faces: Faces, wall_count: u8, shape: Shape, totals: Counts) readonly
+    -> List<WallPatches> fails OutOfMemory
+    require (faces.walls + faces.opposite_walls).all(wall => wall < wall_count)
     guarded claim if succeeds { result.size == wall_count and adds_up(result, totals) }
     guarded claim if succeeds {
       result.all(wall => shape.has(wall.overbreak) and shape.has(wall.underbreak))

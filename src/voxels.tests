@@ -70,13 +70,12 @@ Spoiler is Voxels {
   fn count_walls(
     self,
     grid: Grid,
-    faces: [i32],
-    numbers: [u8],
+    faces: Faces,
     wall_count: u8,
     shape: Shape,
     totals: Counts,
   ) -> List<WallPatches> {
-    var walls = Voxels.count_walls(grid, faces, numbers, wall_count, shape, totals)
+    var walls = Voxels.count_walls(grid, faces, wall_count, shape, totals)
     match @fault {
       :missing_wall => walls.truncate(walls.size - 1)
       :extra_wall => walls.push(walls[walls.size - 1])

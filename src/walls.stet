@@ -1,5 +1,6 @@
 // Says which wall each face of a design belongs to.
-import ./mesh { Mesh, Triangle, normal_of }
+import graph { UnionFind }
+import ./mesh { Edge, Mesh, Triangle, normal_of }
 
 // A wall is named for the side of the stope that it's on. A voxel that two walls have an equal
 // claim to goes to the one that's listed first.
@@ -15,18 +16,60 @@ pub type Wall =
   | west
   | northwest
 
-// The triangle faces out of the design.
-pub data Face { triangle: Triangle, wall: Wall }
+pub table opposite(wall: Wall) -> Wall {
+  :back      => :floor
+  :floor     => :back
+  :north     => :south
+  :northeast => :southwest
+  :east      => :west
+  :southeast => :northwest
+  :south     => :north
+  :southwest => :northeast
+  :west      => :east
+  :northwest => :southeast
+}
+
+// The triangle faces out of its solid. Some or all of it may be buried in another.
+pub data Face { triangle: Triangle, wall: Wall, sheet: u32, in_pillar: Bool }
 
 // The design has to fit in a grid, which keeps these products in range. A triangle with no area
 // faces nowhere, so it's left out.
 pub fn faces(design: Mesh) -> List<Face> {
   is_inside_out = mesh.sixfold_volume(without_pillars(design)) < 0
-  design.triangles.filter_map(given => {
+  sheets = sheets_of(design.triangles)
+  var found = List<Face>()
+  for at, given in design.triangles {
     triangle = if is_inside_out { given.flipped() } else { given }
     normal = normal_of(triangle)
-    Face { triangle, wall: try facing(normal.x, normal.y, normal.z) }
-  })
+    wall = facing(normal.x, normal.y, normal.z) else continue
+    found.push(Face { triangle, wall, sheet: u32(sheets[at]), in_pillar: design.in_pillar[at] })
+  }
+
+  found
+}
+
+// How many triangles have an edge, and the first and last of them.
+data Owners { count: Int, first: Int, last: Int }
+
+// Numbers each triangle's sheet, which is all that it reaches across edges that only two triangles
+// have. So a sheet is never in two solids, whatever order they were written in.
+fn sheets_of(triangles: [Triangle]) -> List<Size> {
+  var edges = Map<Edge, Owners>()
+  for at, triangle in triangles {
+    if triangle.has_merged_corners() { continue }
+    for side in triangle.sides() {
+      edge = if side.from.rank() < side.to.rank() { side } else { side.reversed() }
+      edit owners = edges.get_or_insert(edge, Owners { count: 0, first: at, last: at })
+      owners = Owners { ..owners, count: owners.count + 1, last: at }
+    }
+  }
+
+  var joined = UnionFind.new()
+  for _, owners in edges {
+    if owners.count == 2 { _ = joined.union(owners.first, owners.last) }
+  }
+
+  joined.labels(triangles.size)
 }
 
 // Pillars that overlap can add up to more than the design that they're in.

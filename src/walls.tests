@@ -36,6 +36,11 @@ test "a steep face goes by the nearest compass point" {
   }
 }
 
+test "a face that's turned over is on the opposite wall" {
+  (bearing, dip) = (45 * each(0..8), each(0, 90, 180))
+  expect wall_at(bearing, dip).map(wall => opposite(wall)) == wall_at(bearing + 180, 180 - dip)
+}
+
 test "a face that dips less than 30 degrees is the back or the floor" {
   for bearing in 0..360 {
     expect wall_at(bearing, 29) == :back and wall_at(bearing, 151) == :floor

@@ -1,0 +1,60 @@
+#include "polygon.h"
+
+#include <assert.h>
+
+Polygon polygon_of(const Face *face) {
+  Polygon polygon;
+  for (int i = 0; i < 3; i++) polygon.corners[i] = face->corners[i];
+  polygon.size = 3;
+  return polygon;
+}
+
+static int side_of(double height) { return (height > ON_PLANE) - (height < -ON_PLANE); }
+
+bool polygon_straddles(const Polygon *polygon, Plane plane) {
+  bool has_front = false, has_back = false;
+  for (int i = 0; i < polygon->size; i++) {
+    int side = side_of(plane_height(plane, polygon->corners[i]));
+    has_front |= side > 0;
+    has_back |= side < 0;
+  }
+  return has_front && has_back;
+}
+
+void polygon_clip(Polygon *polygon, Plane plane) {
+  Vector kept[POLYGON_MAX_SIZE];
+  int size = 0;
+  for (int i = 0; i < polygon->size; i++) {
+    assert(size + 2 <= POLYGON_MAX_SIZE);
+    Vector from = polygon->corners[i], to = polygon->corners[(i + 1) % polygon->size];
+    double start = plane_height(plane, from), end = plane_height(plane, to);
+    if (side_of(start) >= 0) kept[size++] = from;
+    if (side_of(start) * side_of(end) < 0) {
+      kept[size++] = plus(from, times(minus(to, from), start / (start - end)));
+    }
+  }
+  for (int i = 0; i < size; i++) polygon->corners[i] = kept[i];
+  polygon->size = size;
+}
+
+Vector polygon_inner_point(const Polygon *polygon) {
+  Vector sum = {0};
+  double total = 0;
+  for (int i = 0; i < polygon->size; i++) {
+    double weight = sqrt(i + 5);
+    sum = plus(sum, times(minus(polygon->corners[i], polygon->corners[0]), weight));
+    total += weight;
+  }
+  return plus(polygon->corners[0], times(sum, 1 / total));
+}
+
+double polygon_width(const Polygon *polygon) {
+  Vector span = {0};
+  double perimeter = 0;
+  for (int i = 0; i < polygon->size; i++) {
+    Vector from = polygon->corners[i], to = polygon->corners[(i + 1) % polygon->size];
+    span = plus(span, cross(minus(from, polygon->corners[0]), minus(to, from)));
+    perimeter += length(minus(to, from));
+  }
+  return perimeter > 0 ? length(span) / perimeter : 0;
+}

@@ -1,0 +1,213 @@
+// A face is cut wherever another sheet meets it. Each piece is then all wall or all buried, so one
+// point on it settles which.
+#include "trim.h"
+
+#include <stdlib.h>
+
+#include "polygon.h"
+#include "winding.h"
+
+// A piece that's narrower than this is an accident of the arithmetic.
+#define LEAST_WIDTH (10 * ON_PLANE)
+
+// Clipping a face by every side of such a piece still fits in a polygon.
+enum { PIECE_MAX_SIZE = 8 };
+
+typedef struct {
+  const FaceTree *design;
+  const Face *face;    // The one that's being trimmed.
+  FaceList neighbors;  // The faces of other sheets that meet it.
+  Trimmed *trimmed;
+  bool is_out_of_memory;
+} Trimmer;
+
+static void push_face(Trimmer *trimmer, FaceList *list, const Face *face) {
+  if (list->size == list->capacity) {
+    size_t capacity = list->capacity ? 2 * list->capacity : 64;
+    Face *items = realloc(list->items, capacity * sizeof *items);
+    if (!items) {
+      trimmer->is_out_of_memory = true;
+      return;
+    }
+    *list = (FaceList){items, list->size, capacity};
+  }
+  list->items[list->size++] = *face;
+}
+
+// Runs east from a point.
+typedef struct {
+  Vector start;
+  Winding winding;
+} Ray;
+
+static void cross_face(void *state, const Face *face) {
+  Ray *ray = state;
+  double facing = face->normal.at[0];
+  if (facing * face_height(face, ray->start) >= 0) return;
+  for (int i = 0; i < 3; i++) {
+    // Two faces that share an edge compare the same products, so no ray slips between them.
+    Vector p = minus(face->corners[i], ray->start), q = minus(face->corners[(i + 1) % 3], ray->start);
+    double left = p.at[1] * q.at[2], right = p.at[2] * q.at[1];
+    if (facing > 0 ? left <= right : left >= right) return;
+  }
+  winding_add(&ray->winding, facing > 0 ? 1 : -1, face->in_pillar);
+}
+
+// Whether the design is at `height` in front of a point on the face that's being trimmed.
+static bool has_design_at(const Trimmer *trimmer, Vector point, double height) {
+  Ray ray = {.start = plus(point, times(trimmer->face->normal, height))};
+  Box path = {ray.start, ray.start};
+  path.high.at[0] = INFINITY;
+  face_tree_visit(trimmer->design, path, cross_face, &ray);
+  return winding_is_inside(ray.winding);
+}
+
+// Returns 1 if there's design only behind a point on the face, -1 if only in front, and otherwise 0.
+static int outward_side(const Trimmer *trimmer, Vector point) {
+  return has_design_at(trimmer, point, -ON_PLANE) - has_design_at(trimmer, point, ON_PLANE);
+}
+
+static Face turned_over(Face face) {
+  Face turned = face;
+  turned.corners[1] = face.corners[2];
+  turned.corners[2] = face.corners[1];
+  turned.normal = times(face.normal, -1);
+  turned.wall = face.opposite_wall;
+  turned.opposite_wall = face.wall;
+  return turned;
+}
+
+static void push_piece(Trimmer *trimmer, FaceList *list, const Polygon *piece, bool is_turned) {
+  for (int i = 2; i < piece->size; i++) {
+    Face part = *trimmer->face;
+    part.corners[0] = piece->corners[0];
+    part.corners[1] = piece->corners[i - 1];
+    part.corners[2] = piece->corners[i];
+    Polygon triangle = polygon_of(&part);
+    if (polygon_width(&triangle) < LEAST_WIDTH) continue;
+    if (is_turned) part = turned_over(part);
+    push_face(trimmer, list, &part);
+  }
+}
+
+static void keep_if_wall(Trimmer *trimmer, const Polygon *piece) {
+  // A join faces the wrong way where a pillar has taken away the solid behind it.
+  int side = outward_side(trimmer, polygon_inner_point(piece));
+  if (side != 0) push_piece(trimmer, &trimmer->trimmed->walls, piece, side < 0);
+}
+
+// Whether another face touches or crosses a piece of `face`.
+static bool meets(const Face *face, const Polygon *piece, const Face *other) {
+  Polygon rest = polygon_of(other);
+  polygon_clip(&rest, plane_of(face));
+  polygon_clip(&rest, plane_reversed(plane_of(face)));
+  for (int i = 0; i < piece->size && rest.size > 0; i++) {
+    Vector side = minus(piece->corners[(i + 1) % piece->size], piece->corners[i]);
+    if (length(side) < 0.01) continue;  // It's too short for its direction to be trusted.
+    polygon_clip(&rest, (Plane){piece->corners[i], unit(cross(face->normal, side))});
+  }
+  return rest.size > 0;
+}
+
+// Moves the neighbors that meet a piece to the front of the first `count`, and says how many do.
+static size_t narrow_neighbors(Trimmer *trimmer, const Polygon *piece, size_t count) {
+  Face *neighbors = trimmer->neighbors.items;
+  size_t kept = 0;
+  for (size_t i = 0; i < count; i++) {
+    if (!meets(trimmer->face, piece, &neighbors[i])) continue;
+    Face swapped = neighbors[kept];
+    neighbors[kept++] = neighbors[i];
+    neighbors[i] = swapped;
+  }
+  return kept;
+}
+
+// Finds a plane that the piece still has to be cut by.
+static bool find_cut(const Trimmer *trimmer, const Polygon *piece, size_t count, Plane *cut) {
+  // Neighbors are roughly in order of position, so the middle one tends to halve the work.
+  for (size_t i = 0; i < count; i++) {
+    *cut = plane_of(&trimmer->neighbors.items[(count / 2 + i) % count]);
+    if (polygon_straddles(piece, *cut)) return true;
+  }
+  return false;
+}
+
+// Only the first `count` neighbors can meet the piece.
+static void trim_piece(Trimmer *trimmer, const Polygon *piece, size_t count) {
+  count = narrow_neighbors(trimmer, piece, count);
+  Polygon one = *piece, other = *piece;
+  Plane cut;
+  if (piece->size > PIECE_MAX_SIZE) {
+    int half = piece->size / 2;
+    one.size = half + 1;
+    other.size = piece->size - half + 1;
+    for (int i = 1; i < other.size; i++) other.corners[i] = piece->corners[half + i - 1];
+  } else if (find_cut(trimmer, piece, count, &cut)) {
+    polygon_clip(&one, cut);
+    polygon_clip(&other, plane_reversed(cut));
+  } else {
+    keep_if_wall(trimmer, piece);
+    return;
+  }
+  trim_piece(trimmer, &one, count);
+  trim_piece(trimmer, &other, count);
+}
+
+static void add_if_neighbor(void *state, const Face *other) {
+  Trimmer *trimmer = state;
+  if (other->sheet == trimmer->face->sheet) return;
+  Polygon whole = polygon_of(trimmer->face);
+  if (meets(trimmer->face, &whole, other)) push_face(trimmer, &trimmer->neighbors, other);
+}
+
+static void start_face(Trimmer *trimmer, const Face *face) {
+  trimmer->face = face;
+  trimmer->neighbors.size = 0;
+  face_tree_visit(trimmer->design, box_around(face, 1), add_if_neighbor, trimmer);
+}
+
+// A sheet that meets no other is kept or dropped whole.
+typedef enum { SHEET_BURIED, SHEET_EXPOSED, SHEET_JOINED } SheetKind;
+
+static void survey_face(Trimmer *trimmer, const Face *face, SheetKind *kind) {
+  if (*kind == SHEET_JOINED) return;
+  start_face(trimmer, face);
+  Polygon whole = polygon_of(face);
+  if (trimmer->neighbors.size > 0) {
+    *kind = SHEET_JOINED;
+  } else if (*kind == SHEET_BURIED && outward_side(trimmer, polygon_inner_point(&whole)) != 0) {
+    *kind = SHEET_EXPOSED;
+  }
+}
+
+bool trim_faces(const FaceTree *design, Trimmed *trimmed) {
+  *trimmed = (Trimmed){0};
+  size_t count;
+  const Face *faces = face_tree_faces(design, &count);
+  uint32_t last_sheet = 0;
+  for (size_t i = 0; i < count; i++) {
+    if (faces[i].sheet > last_sheet) last_sheet = faces[i].sheet;
+  }
+  if (last_sheet == 0) return true;
+
+  SheetKind *kinds = calloc((size_t)last_sheet + 1, sizeof *kinds);
+  if (!kinds) return false;
+  Trimmer trimmer = {.design = design, .trimmed = trimmed};
+  for (size_t i = 0; i < count; i++) survey_face(&trimmer, &faces[i], &kinds[faces[i].sheet]);
+  for (size_t i = 0; i < count && !trimmer.is_out_of_memory; i++) {
+    SheetKind kind = kinds[faces[i].sheet];
+    if (kind == SHEET_EXPOSED) {
+      push_face(&trimmer, &trimmed->walls, &faces[i]);
+      continue;
+    }
+    trimmed->is_changed = true;
+    if (kind == SHEET_BURIED) continue;
+    start_face(&trimmer, &faces[i]);
+    Polygon whole = polygon_of(&faces[i]);
+    trim_piece(&trimmer, &whole, trimmer.neighbors.size);
+  }
+
+  free(kinds);
+  free(trimmer.neighbors.items);
+  return !trimmer.is_out_of_memory;
+}
