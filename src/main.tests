@@ -584,3 +584,65 @@ test "only the open part of a step is a wall, whether its solids touch or overla
     expect result.stdout.contains(expected)
   })
 }
+
+test "a crack that rounding left between two leaning lifts draws no underbreak" with scenarios {
+  expected = """
+    Wall   Overbreak m3  Underbreak m3
+    floor             0             22
+    north             0             12
+    east            144              0
+    south             0             12
+    west              0             98
+    total           144            144
+
+    Thickest spot      Thickness m  Easting  Northing  Elevation
+    overbreak, east          2.794    8.500     0.500      0.500
+    underbreak, west         2.291    2.500     5.500      2.500
+    underbreak, floor        2.000    2.500     1.500      1.500
+    underbreak, north        2.000    2.500     6.500      2.500
+    underbreak, south        2.000    2.500     1.500      2.500
+
+    """
+  plan = [(0, 0), (6000, 0), (6000, 8000), (0, 8000)]
+  (floor, back) =
+    (plan.map(((x, y)) => point(x, y, 0)), plan.map(((x, y)) => point(x + 2600, y, 10_000)))
+
+  // The join isn't quite flat, and each lift cuts it along its own diagonal.
+  join = [
+    point(1300, 0, 5000),
+    point(7300, 0, 5001),
+    point(7300, 8000, 5000),
+    point(1300, 8000, 5001),
+  ]
+  upper = shapes.prism(join, back)
+  with_tool(() => {
+    result = run_on(shapes.prism(floor, join) + upper, block([3, 0, 0], [9, 8, 10]), 1000)
+    expect result.stdout.ends_with(expected)
+  })
+}
+
+fn cracked_lifts(low: Int, high: Int) -> List<mesh.Triangle> {
+  box(point(0, 0, 0), point(6000, 8000, low)) + box(point(0, 0, high), point(6000, 8000, 10_000))
+}
+
+test "a gap of up to 2 mm is a crack, and a wider one has walls" with scenarios {
+  (gap, scan) = (each(1, 2, 3), block([2, 0, 0], [6, 8, 10]))
+  with_tool(() => {
+    whole = run_on(block([0, 0, 0], [6, 8, 10]), scan, 500)
+    expect (run_on(cracked_lifts(5000, 5000 + gap), scan, 500) == whole) == (gap <= 2)
+  })
+}
+
+test "voxels in a crack are still overbreak, but make no thick spot and move none" with scenarios {
+  expected = """
+    Thickest spot    Thickness m  Easting  Northing  Elevation
+    overbreak, east        0.500    6.250     0.250      0.250
+    overbreak, back        0.251    0.250     0.250      5.250
+
+    """
+  with_tool(() => {
+    result = run_on(cracked_lifts(5249, 5251), box(point(0, 0, 0), point(6500, 8000, 10_000)), 500)
+    expect result.stdout.contains("inside both    3,648")
+    expect result.stdout.ends_with(expected)
+  })
+}
