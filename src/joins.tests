@@ -6,7 +6,7 @@ import ./model
 import ./shapes { box, closed, inside_out, moved, point, tetrahedron }
 import ./shells
 import ./stope { Stope }
-import ./walls
+import ./walls { Face, Wall }
 
 // The scan is all that the design isn't, so every voxel in the grid counts against some wall.
 fn opposite_of(design: [Triangle], reach: Int) -> Mesh {
@@ -143,4 +143,146 @@ test "a solid that's cut at any slant has the walls of the whole" (
   whole = tetrahedron(corners)
   outward = if mesh.sixfold_volume(whole) > 0 { whole } else { inside_out(whole) }
   expect_walls_of_whole(solids.flat_map(solid => tetrahedron(solid)), outward, 840)
+}
+
+// Each of a block's faces is drawn a millimeter short, or else where it should be.
+data ShortBlock { block: Block, low: [Bool; 3], high: [Bool; 3] }
+
+fn ShortBlock.triangles(self) -> List<Triangle> {
+  moved(@block.triangles(), corner => {
+    at = [corner.x, corner.y, corner.z]
+    [x, y, z] = [0, 1, 2].map(axis => {
+      is_low = at[axis] == @block.starts[axis]
+      shift = if is_low and @low[axis] { 1 } else if not is_low and @high[axis] { -1 } else { 0 }
+      1400 * at[axis] + shift
+    }) else panic("there are three axes")
+
+    point(x, y, z)
+  })
+}
+
+test "cracks between boxes move no voxel to another wall, and make no spot thicker" (
+  blocks: [ShortBlock; 5],
+  is_centered_on_cracks: Bool,
+) {
+  whole = surface_of(cell => blocks.any(short => short.block.has(cell)))
+  voxel = if is_centered_on_cracks { 2800 } else { 933 }
+  expect_walls_near_whole(blocks.flat_map(it => it.triangles()), placed(whole, [0, 0, 0]), voxel)
+}
+
+type Degrees = Int where 0 <= it < 90
+
+// Turns the lattice about the vertical, tips it, and rounds each corner to a millimeter.
+fn rounded(triangles: [Triangle], strike: F64, dip: F64) -> List<Triangle> {
+  (turn, tip) = (strike.to_radians(), dip.to_radians())
+  moved(triangles, corner => {
+    (x, y, z) = (1400.0 * F64(corner.x), 1400.0 * F64(corner.y), 1400.0 * F64(corner.z))
+    (across, up) = (x * tip.cos() - z * tip.sin(), x * tip.sin() + z * tip.cos())
+    at = [across * turn.cos() - y * turn.sin(), across * turn.sin() + y * turn.cos(), up]
+    millimeters = at.map(it => it.round().to_int() else panic("it's in range"))
+    point(millimeters[0], millimeters[1], millimeters[2])
+  })
+}
+
+// Leaves out blocks that overlap, and fills the lattice's middle with single cells, for many joins.
+fn packed(drawn: [Block]) -> List<Block> {
+  fillers = List.filled_by(8, at => Block {
+    starts: [-(at % 2), -(at / 2 % 2), -(at / 4)],
+    lengths: [1, 1, 1],
+    is_mirrored: at % 3 == 0,
+  })
+
+  var blocks = List<Block>()
+  for block in drawn + fillers {
+    if blocks.all(other => block.is_clear_of(other)) { blocks.push(block) }
+  }
+
+  blocks
+}
+
+fn Block.is_clear_of(self, other: Block) -> Bool {
+  [0, 1, 2].any(axis => {
+    @starts[axis] + @lengths[axis] <= other.starts[axis]
+      or other.starts[axis] + other.lengths[axis] <= @starts[axis]
+  })
+}
+
+fn names_at(strike: F64, dip: F64) -> List<Wall> {
+  walls.faces(closed(rounded(shapes.cube(100), strike, dip))).map(face => face.wall)
+}
+
+test "rounding a design's solids moves no voxel to another wall, and makes no spot thicker" (
+  drawn: [Block; 5],
+  may_overlap: Bool,
+  angles: [Degrees; 2],
+) {
+  // Where a face is between two names, rounding picks one for each triangle, even in the whole.
+  (strike, dip) = (F64(angles[0]), F64(angles[1]))
+  for (turn, tip) in [(0.3, 0.3), (0.3, -0.3), (-0.3, 0.3), (-0.3, -0.3)] {
+    if names_at(strike + turn, dip + tip) != names_at(strike, dip) { return }
+  }
+
+  blocks = if may_overlap { copy drawn[..] } else { packed(drawn) }
+  whole = surface_of(cell => blocks.any(block => block.has(cell)))
+  cut = blocks.flat_map(block => block.triangles())
+  expect_walls_near_whole(rounded(cut, strike, dip), rounded(whole, strike, dip), 1050)
+}
+
+test "eight cells that are tipped and rounded have no walls between them" {
+  blocks = packed([Block { starts: [0, 0, 0], lengths: [2, 1, 1], is_mirrored: false }])
+  whole = surface_of(cell => blocks.any(block => block.has(cell)))
+  cut = blocks.flat_map(block => block.triangles())
+  expect_walls_near_whole(rounded(cut, 0.0, 63.0), rounded(whole, 0.0, 63.0), 1050)
+}
+
+// The cut design is only within 2 mm of the whole, so a voxel that's nearly tied may go either way.
+// Each wall has to have at least the voxels that are surely its own, and at most those that may be.
+fn expect_walls_near_whole(cut: [Triangle], whole: [Triangle], voxel: Int) {
+  (design, faces) = (shells.settled(closed(cut), voxel), walls.faces(closed(whole)))
+  layout = Stope.open(design, [design], voxel).layout
+  low = point(layout.x.start, layout.y.start, layout.z.start)
+  everything = box(
+    low,
+    point(
+      low.x + voxel * layout.x.count,
+      low.y + voxel * layout.y.count,
+      low.z + voxel * layout.z.count,
+    ),
+  )
+  [nothing, broken] = [box(low, low), everything].map(scan => {
+    stope = Stope.open(design, [closed(scan)], voxel)
+    stope.count_walls(stope.count())
+  }) else panic("there are two scans")
+
+  chances = model.classify(layout, design, []).map(cell => chance_of(cell, faces, closed(whole)))
+  for at, wall in Wall.all {
+    for (patch, is_designed) in [(nothing[at].underbreak, true), (broken[at].overbreak, false)] {
+      possible = chances.filter(it => it.is_designed == is_designed and it.walls.has(wall))
+      sure = possible.filter(it => it.walls.size == 1)
+      expect sure.size <= patch.voxels <= possible.size
+      expect sure.all(it => it.depth - 3000 <= patch.depth_micrometers)
+      expect patch.voxels == 0 or possible.any(it => patch.depth_micrometers <= it.depth + 3000)
+    }
+  }
+}
+
+// The walls that a voxel may go to, and how many micrometers it is from the whole.
+data Chance { is_designed: Bool, walls: Set<Wall>, depth: Int }
+
+fn chance_of(cell: model.Voxel, faces: [Face], whole: Mesh) -> Chance {
+  (wall, depth) = model.nearest_wall(faces, cell)
+  is_in_crack = cell.is_designed != model.is_inside(whole, cell.center)
+  if is_in_crack or depth < 3000 {
+    return Chance { is_designed: cell.is_designed, walls: Set.of(Wall.all), depth: 0 }
+  }
+
+  // A center is in half millimeters, so each of these is 10 mm away.
+  rivals = faces.filter(face => model.nearest_wall([face], cell).1 <= depth + 21_000)
+  var walls = Set.of([wall])
+  for (x, y, z) in [(20, 0, 0), (-20, 0, 0), (0, 20, 0), (0, -20, 0), (0, 0, 20), (0, 0, -20)] {
+    center = point(cell.center.x + x, cell.center.y + y, cell.center.z + z)
+    walls.add(model.nearest_wall(rivals, model.Voxel { ..cell, center }).0)
+  }
+
+  Chance { is_designed: cell.is_designed, walls, depth }
 }

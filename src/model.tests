@@ -32,7 +32,7 @@ pub fn classify(layout: Layout, design: Mesh, scans: [Mesh]) -> List<Voxel> {
 }
 
 // Rock is pillar if it's in as many pillars as other shells, or in more.
-fn is_inside(solid: Mesh, center: Point) -> Bool {
+pub fn is_inside(solid: Mesh, center: Point) -> Bool {
   var shells = 0, pillars = 0
   for at, triangle in solid.triangles {
     turn = side_in_plan(triangle.a, triangle.b, center)
@@ -98,7 +98,7 @@ pub fn count_walls(layout: Layout, cells: [Voxel], faces: [Face]) -> List<WallPa
 
 // Tries every face. Returns the wall that a voxel counts against, and how many micrometers off its
 // center is.
-fn nearest_wall(faces: [Face], voxel: Voxel) -> (Wall, Int) {
+pub fn nearest_wall(faces: [Face], voxel: Voxel) -> (Wall, Int) {
   center = voxel.center
   at = [F64(center.x) / 2.0, F64(center.y) / 2.0, F64(center.z) / 2.0]
   ranks = faces.map(face => {
