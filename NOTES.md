@@ -17,7 +17,7 @@
 6. A mesh with a hole in it is refused, and never measured.
 7. Shells that share only corners get the same report, or the same refusal, in any order.
 8. A wall has design on one side only. However a design is cut into solids, it has the walls and spots
-   of the whole.
+   of the whole. A crack of up to 2 mm at a join draws no underbreak, and causes no thick spot.
 
 ## Other rules that a user would notice
 
@@ -31,6 +31,11 @@
 - A face that dips less than 30 degrees is the back or the floor.
 - Off a corner of the design, a voxel goes to the wall that it's more squarely in front of. A tie goes
   to the back, then the floor, and then clockwise from north.
+- A crack is a gap of up to 2 mm between faces of two solids that are parallel, to within rounding or
+  about half a degree. A wider notch is a wall right into its corner. A strip of wall under 5 mm wide
+  that runs into a crack is part of it.
+- A voxel whose center is in a crack is outside the design. If it's broken, it's overbreak on the
+  crack's nearer side, and about half a voxel thick.
 - A single shell that runs through itself isn't trimmed, so its buried faces may count as walls.
 - A wall with no overbreak or underbreak isn't listed.
 - A spot's thickness is from the design to its voxel's center, plus half a voxel. Of equally thick

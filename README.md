@@ -50,7 +50,7 @@ as one shell. A part of it that's inside out cancels any rock that it overlaps, 
 parts overlap, as pillars may, the rock counts as inside.
 
 A design may be drawn as lifts or panels that touch or overlap. Its walls are those of the one solid
-that they make together.
+that they make together, even if rounding has left a crack of up to 2 mm at a join.
 
     tmp/main --voxel 50 --level-height 7.5 --datum 940 example
 
@@ -117,7 +117,8 @@ wall. Given the checks, it's proved that a report's levels and walls add up to i
   out to the two millionth voxel. A million-triangle scan's volumes, levels and spots are compared
   with its meshes' own.
 - That a design has the walls and spots of the whole, however it's cut. Generated boxes, pillars and
-  slanted cuts are compared with the model, which is given the whole's surface.
+  slanted cuts are compared with the model, which is given the whole's surface. Where there are
+  cracks, depths are held to 3 mm of the whole's, and a voxel that's nearly tied may go either way.
 - That a repeated scan changes none of C's answers. It's tried on generated solids up to 400 voxels
   long, on a grid that has already been counted, hundreds of times over, and on the large scan.
 - Reading the command line and the files, naming walls, and refusing a grid that doesn't fit in

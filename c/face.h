@@ -44,6 +44,11 @@ static inline Vector cross(Vector a, Vector b) {
                    a.at[0] * b.at[1] - a.at[1] * b.at[0]}};
 }
 
+static inline Box box_grown(Box box, double margin) {
+  Vector step = {{margin, margin, margin}};
+  return (Box){minus(box.low, step), plus(box.high, step)};
+}
+
 static inline double length(Vector a) { return sqrt(dot(a, a)); }
 
 static inline Vector unit(Vector a) { return times(a, 1 / length(a)); }

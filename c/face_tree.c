@@ -3,6 +3,7 @@
 
 #include <assert.h>
 #include <stdlib.h>
+#include <string.h>
 
 enum { FACES_PER_LEAF = 4 };
 
@@ -30,9 +31,11 @@ Box box_around(const Face *faces, size_t count) {
   return box;
 }
 
+// Ties go by the corners, so that nothing depends on the order that the faces came in.
 static int compare_faces(const void *left, const void *right) {
   const Face *a = left, *b = right;
-  return (a->sort_key > b->sort_key) - (a->sort_key < b->sort_key);
+  if (a->sort_key != b->sort_key) return a->sort_key < b->sort_key ? -1 : 1;
+  return memcmp(a->corners, b->corners, sizeof a->corners);
 }
 
 static void build(Box *boxes, size_t node, Face *faces, size_t count) {
@@ -113,8 +116,10 @@ typedef struct {
   double reach_squared;      // Nothing further off than this can beat it or tie with it.
 } Search;
 
-// `height` is the point's distance from the face's plane.
-static double squared_distance_to_face(const Face *face, Vector point, double height) {
+// Returns the way to `point` from the nearest point of the face. `height` is the point's distance
+// from the face's plane.
+static inline Vector gap_from_face(const Face *face, Vector point, double height) {
+  Vector shortest = times(face->normal, height);
   double to_edge = INFINITY;
   for (int i = 0; i < 3; i++) {
     Vector edge = minus(face->corners[(i + 1) % 3], face->corners[i]);
@@ -123,12 +128,18 @@ static double squared_distance_to_face(const Face *face, Vector point, double he
     if (!is_beyond_edge) continue;
     double along = larger(0, smaller(1, dot(offset, edge) / dot(edge, edge)));
     Vector gap = minus(offset, times(edge, along));
-    to_edge = smaller(to_edge, dot(gap, gap));
+    if (dot(gap, gap) >= to_edge) continue;
+    to_edge = dot(gap, gap);
+    shortest = gap;
   }
-  return to_edge < INFINITY ? to_edge : height * height;
+  return shortest;
 }
 
-static int64_t to_micrometers(double millimeters) {
+Vector face_nearest_point(const Face *face, Vector point) {
+  return minus(point, gap_from_face(face, point, face_height(face, point)));
+}
+
+int64_t to_micrometers(double millimeters) {
   return (int64_t)(1000 * millimeters + (millimeters < 0 ? -0.5 : 0.5));
 }
 
@@ -142,7 +153,8 @@ static bool beats_best(const Search *search, const Face *face, int64_t distance,
 static void try_face(Search *search, const Face *face) {
   double height = face_height(face, search->point);
   if (height * height > search->reach_squared) return;
-  double squared = squared_distance_to_face(face, search->point, height);
+  Vector gap = gap_from_face(face, search->point, height);
+  double squared = dot(gap, gap);
   if (squared > search->reach_squared) return;
 
   int64_t distance = to_micrometers(sqrt(squared));
@@ -172,10 +184,10 @@ static void visit(const Box *boxes, size_t node, const Face *faces, size_t count
   visit(boxes, 2 * node + 2, faces + count / 2, count - count / 2, search);
 }
 
-NearestFace face_tree_nearest(FaceTree *tree, Vector point, bool is_inside) {
-  Search search = {.point = point, .is_inside = is_inside, .reach_squared = INFINITY};
+NearestFace face_tree_nearest(FaceTree *tree, Vector point, bool is_inside, double reach) {
+  Search search = {.point = point, .is_inside = is_inside, .reach_squared = reach * reach};
   try_face(&search, tree->last_found);
   visit(tree->boxes, 0, tree->faces, tree->face_count, &search);
-  tree->last_found = search.face;
+  if (search.face) tree->last_found = search.face;
   return (NearestFace){search.face, search.distance};
 }

@@ -33,7 +33,14 @@ void face_tree_visit(const FaceTree *tree, Box box, VisitFace *visit, void *stat
 // wins, so the order of the faces never matters. For a point that `is_inside` the design, a face's
 // front is its inner side.
 //
+// The result has no face if there's none within `reach`, which may be INFINITY.
+//
 // The tree remembers its last answer, so it's quickest when each point is near the one before.
-NearestFace face_tree_nearest(FaceTree *tree, Vector point, bool is_inside);
+NearestFace face_tree_nearest(FaceTree *tree, Vector point, bool is_inside, double reach);
+
+// Returns the point of a face that's nearest to `point`.
+Vector face_nearest_point(const Face *face, Vector point);
+
+int64_t to_micrometers(double millimeters);
 
 #endif

@@ -1,8 +1,9 @@
-// A face is cut wherever another sheet meets it. Each piece is then all wall or all buried, so one
-// point on it settles which.
+// A face is cut wherever another sheet meets it, or faces it across a crack. Each piece is then all
+// wall, all crack or all buried, so one point on it settles which.
 #include "trim.h"
 
 #include <stdlib.h>
+#include <string.h>
 
 #include "polygon.h"
 #include "winding.h"
@@ -17,6 +18,7 @@ typedef struct {
   const FaceTree *design;
   const Face *face;    // The one that's being trimmed.
   FaceList neighbors;  // The faces of other sheets that meet it.
+  FaceList strips;     // Narrow pieces, which are walls unless they turn out to be beside a crack.
   Trimmed *trimmed;
   bool is_out_of_memory;
 } Trimmer;
@@ -90,17 +92,71 @@ static void push_piece(Trimmer *trimmer, FaceList *list, const Polygon *piece, b
   }
 }
 
-static void keep_if_wall(Trimmer *trimmer, const Polygon *piece) {
-  // A join faces the wrong way where a pillar has taken away the solid behind it.
-  int side = outward_side(trimmer, polygon_inner_point(piece));
-  if (side != 0) push_piece(trimmer, &trimmer->trimmed->walls, piece, side < 0);
+static Plane plane_ahead(const Face *face, double height) {
+  return (Plane){plus(face->corners[0], times(face->normal, height)), face->normal};
 }
 
-// Whether another face touches or crosses a piece of `face`.
+// The most that rounding its corners can have tilted a face, in radians.
+static double rounding_tilt(const Face *face) {
+  double longest = 0;
+  for (int i = 0; i < 3; i++) {
+    longest = fmax(longest, length(minus(face->corners[(i + 1) % 3], face->corners[i])));
+  }
+  return CRACK_WIDTH * longest / length(face_span(face));
+}
+
+// Whether two faces look at each other across a gap, and are parallel but for rounding or half a
+// degree. Those at a wider angle make a notch, which is a wall right into its corner.
+static bool may_crack(const Face *face, const Face *other) {
+  if (dot(face->normal, other->normal) >= 0) return false;
+  bool has_gap = false;
+  for (int i = 0; i < 3; i++) has_gap |= face_height(face, other->corners[i]) > ON_PLANE;
+  return has_gap && length(cross(face->normal, other->normal)) <=
+                        0.01 + rounding_tilt(face) + rounding_tilt(other);
+}
+
+enum { CRACK_BOUNDS = 5 };
+
+// The part of `face` that makes a crack with `other` is in front of all of these planes. The first is
+// the other's own.
+static Plane crack_bound(const Face *face, const Face *other, int bound) {
+  if (bound == 0) return plane_of(other);
+  if (bound == 1) return plane_reversed(plane_ahead(other, CRACK_WIDTH));
+  Vector from = other->corners[bound - 2], to = other->corners[(bound - 1) % 3];
+  return (Plane){from, unit(cross(minus(to, from), face->normal))};
+}
+
+static bool is_in_crack(const Face *face, Vector point, const Face *other) {
+  if (!may_crack(face, other)) return false;
+  for (int bound = 0; bound < CRACK_BOUNDS; bound++) {
+    if (plane_height(crack_bound(face, other, bound), point) <= 0) return false;
+  }
+  return true;
+}
+
+static void sort_piece(Trimmer *trimmer, const Polygon *piece, size_t neighbor_count) {
+  Vector point = polygon_inner_point(piece);
+  int side = outward_side(trimmer, point);
+  if (side == 0) return;
+
+  FaceList *list = &trimmer->trimmed->walls, *cracks = &trimmer->trimmed->cracks;
+  if (polygon_width(piece) < STRIP_WIDTH) {
+    // Three solids can leave a thin shaft between them, no two of whose sides are parallel.
+    list = has_design_at(trimmer, point, side * STRIP_WIDTH) ? cracks : &trimmer->strips;
+  }
+  for (size_t i = 0; i < neighbor_count && side > 0; i++) {
+    if (is_in_crack(trimmer->face, point, &trimmer->neighbors.items[i])) list = cracks;
+  }
+
+  // A join faces the wrong way where a pillar has taken away the solid behind it.
+  push_piece(trimmer, list, piece, side < 0);
+}
+
+// Whether another face touches or crosses a piece of `face`, or makes a crack with it.
 static bool meets(const Face *face, const Polygon *piece, const Face *other) {
   Polygon rest = polygon_of(other);
   polygon_clip(&rest, plane_of(face));
-  polygon_clip(&rest, plane_reversed(plane_of(face)));
+  polygon_clip(&rest, plane_reversed(plane_ahead(face, may_crack(face, other) ? CRACK_WIDTH : 0)));
   for (int i = 0; i < piece->size && rest.size > 0; i++) {
     Vector side = minus(piece->corners[(i + 1) % piece->size], piece->corners[i]);
     if (length(side) < 0.01) continue;  // It's too short for its direction to be trusted.
@@ -126,8 +182,12 @@ static size_t narrow_neighbors(Trimmer *trimmer, const Polygon *piece, size_t co
 static bool find_cut(const Trimmer *trimmer, const Polygon *piece, size_t count, Plane *cut) {
   // Neighbors are roughly in order of position, so the middle one tends to halve the work.
   for (size_t i = 0; i < count; i++) {
-    *cut = plane_of(&trimmer->neighbors.items[(count / 2 + i) % count]);
-    if (polygon_straddles(piece, *cut)) return true;
+    const Face *other = &trimmer->neighbors.items[(count / 2 + i) % count];
+    int bounds = may_crack(trimmer->face, other) ? CRACK_BOUNDS : 1;
+    for (int bound = 0; bound < bounds; bound++) {
+      *cut = crack_bound(trimmer->face, other, bound);
+      if (polygon_straddles(piece, *cut)) return true;
+    }
   }
   return false;
 }
@@ -146,7 +206,7 @@ static void trim_piece(Trimmer *trimmer, const Polygon *piece, size_t count) {
     polygon_clip(&one, cut);
     polygon_clip(&other, plane_reversed(cut));
   } else {
-    keep_if_wall(trimmer, piece);
+    sort_piece(trimmer, piece, count);
     return;
   }
   trim_piece(trimmer, &one, count);
@@ -163,7 +223,7 @@ static void add_if_neighbor(void *state, const Face *other) {
 static void start_face(Trimmer *trimmer, const Face *face) {
   trimmer->face = face;
   trimmer->neighbors.size = 0;
-  face_tree_visit(trimmer->design, box_around(face, 1), add_if_neighbor, trimmer);
+  face_tree_visit(trimmer->design, box_grown(box_around(face, 1), CRACK_WIDTH), add_if_neighbor, trimmer);
 }
 
 // A sheet that meets no other is kept or dropped whole.
@@ -178,6 +238,41 @@ static void survey_face(Trimmer *trimmer, const Face *face, SheetKind *kind) {
   } else if (*kind == SHEET_BURIED && outward_side(trimmer, polygon_inner_point(&whole)) != 0) {
     *kind = SHEET_EXPOSED;
   }
+}
+
+// A ledge can run from an open wall into a crack, so this walks all the way around the strip.
+static bool runs_by_crack(FaceTree *cracks, const Face *strip) {
+  for (int i = 0; i < 3; i++) {
+    Vector side = minus(strip->corners[(i + 1) % 3], strip->corners[i]);
+    for (double walked = 0; walked < length(side);) {
+      Vector point = plus(strip->corners[i], times(unit(side), walked));
+      double clearance = (double)face_tree_nearest(cracks, point, false, INFINITY).micrometers / 1000;
+      if (clearance <= STRIP_WIDTH) return true;
+      walked += clearance;
+    }
+  }
+  return false;
+}
+
+// Returns false if there isn't enough memory.
+static bool sort_strips(Trimmer *trimmer) {
+  Trimmed *trimmed = trimmer->trimmed;
+  FaceTree *cracks = NULL;
+  if (trimmed->cracks.size > 0) {
+    Face *copies = calloc(trimmed->cracks.size, sizeof *copies);
+    if (!copies) return false;
+    memcpy(copies, trimmed->cracks.items, trimmed->cracks.size * sizeof *copies);
+    cracks = face_tree_open(copies, trimmed->cracks.size);
+    if (!cracks) return false;
+  }
+
+  for (size_t i = 0; i < trimmer->strips.size; i++) {
+    const Face *strip = &trimmer->strips.items[i];
+    bool is_crack = cracks && runs_by_crack(cracks, strip);
+    push_face(trimmer, is_crack ? &trimmed->cracks : &trimmed->walls, strip);
+  }
+  if (cracks) face_tree_close(cracks);
+  return true;
 }
 
 bool trim_faces(const FaceTree *design, Trimmed *trimmed) {
@@ -207,7 +302,9 @@ bool trim_faces(const FaceTree *design, Trimmed *trimmed) {
     trim_piece(&trimmer, &whole, trimmer.neighbors.size);
   }
 
+  bool is_sorted = sort_strips(&trimmer);
   free(kinds);
+  free(trimmer.strips.items);
   free(trimmer.neighbors.items);
-  return !trimmer.is_out_of_memory;
+  return is_sorted && !trimmer.is_out_of_memory;
 }

@@ -4,6 +4,12 @@
 
 #include "face_tree.h"
 
+// Rounding to millimeters can part two solids by 2 mm. The rest allows for their faces' tilt.
+#define CRACK_WIDTH 2.01
+
+// Where cracks turn, meet or end, they leave strips of face that are narrower than this.
+#define STRIP_WIDTH 5.0
+
 typedef struct {
   Face *items;
   size_t size, capacity;
@@ -11,10 +17,11 @@ typedef struct {
 
 typedef struct {
   FaceList walls;   // The faces, and the parts of faces, that have design on one side only.
+  FaceList cracks;  // The sides of cracks, which aren't among the walls.
   bool is_changed;  // If it's false, the faces that were given are the walls, so use those.
 } Trimmed;
 
-// Returns false if there isn't enough memory. Either way, the caller frees the list's items.
+// Returns false if there isn't enough memory. Either way, the caller frees the lists' items.
 bool trim_faces(const FaceTree *design, Trimmed *trimmed);
 
 #endif

@@ -114,7 +114,7 @@ test "pillars that overlap, or cross a join, or are flush with a wall, leave the
 }
 
 test "a join that a pillar lays bare faces the pillar" {
-  pillar = Block { starts: [0, 0, -1], lengths: [1, 2, 1], is_mirrored: false }
+  pillar = block_at([0, 0, -1], [1, 2, 1])
   expect_pillared_lifts([pillar], [0, 0, 1], false)
 }
 
@@ -170,6 +170,25 @@ test "cracks between boxes move no voxel to another wall, and make no spot thick
   expect_walls_near_whole(blocks.flat_map(it => it.triangles()), placed(whole, [0, 0, 0]), voxel)
 }
 
+test "a step that's parted by a crack shares out its corner as the whole does, in any order" {
+  slab = box(point(-1400, -1400, -1400), point(1400, 1400, -1))
+  step = slab + box(point(0, 0, 0), point(1400, 1400, 1400))
+  whole = surface_of(cell => {
+    cell == point(0, 0, 0) or (cell.z == -1 and -1 <= cell.x < 1 and -1 <= cell.y < 1)
+  })
+
+  expect_walls_near_whole(step, placed(whole, [0, 0, 0]), 933)
+
+  var shuffled = copy step, rng = random.new(each(0..8))
+  rng.shuffle(edit shuffled)
+  [one, other] = [step, shuffled].map(design => {
+    stope = Stope.open(closed(design), [closed(shapes.cube(0))], 933)
+    stope.count_walls(stope.count())
+  }) else panic("there are two orders")
+
+  expect one == other
+}
+
 type Degrees = Int where 0 <= it < 90
 
 // Turns the lattice about the vertical, tips it, and rounds each corner to a millimeter.
@@ -222,17 +241,32 @@ test "rounding a design's solids moves no voxel to another wall, and makes no sp
     if names_at(strike + turn, dip + tip) != names_at(strike, dip) { return }
   }
 
-  blocks = if may_overlap { copy drawn[..] } else { packed(drawn) }
-  whole = surface_of(cell => blocks.any(block => block.has(cell)))
-  cut = blocks.flat_map(block => block.triangles())
-  expect_walls_near_whole(rounded(cut, strike, dip), rounded(whole, strike, dip), 1050)
+  expect_rounding_harmless(if may_overlap { copy drawn[..] } else { packed(drawn) }, strike, dip)
 }
 
 test "eight cells that are tipped and rounded have no walls between them" {
-  blocks = packed([Block { starts: [0, 0, 0], lengths: [2, 1, 1], is_mirrored: false }])
+  expect_rounding_harmless(packed([block_at([0, 0, 0], [2, 1, 1])]), 0.0, 63.0)
+}
+
+test "a ledge that runs from an open wall into a crack isn't a wall there" {
+  blocks = [
+    block_at([-1, -1, 0], [2, 1, 1]),
+    block_at([0, 0, -1], [2, 1, 2]),
+    block_at([-1, -1, -1], [2, 1, 2]),
+    block_at([0, 0, -2], [2, 1, 1]),
+    block_at([0, 0, -1], [2, 2, 1]),
+  ]
+  expect_rounding_harmless(blocks, 12.0, 10.0)
+}
+
+fn block_at(starts: [Start; 3], lengths: [Length; 3]) -> Block {
+  Block { starts, lengths, is_mirrored: false }
+}
+
+fn expect_rounding_harmless(blocks: [Block], strike: F64, dip: F64) {
   whole = surface_of(cell => blocks.any(block => block.has(cell)))
   cut = blocks.flat_map(block => block.triangles())
-  expect_walls_near_whole(rounded(cut, 0.0, 63.0), rounded(whole, 0.0, 63.0), 1050)
+  expect_walls_near_whole(rounded(cut, strike, dip), rounded(whole, strike, dip), 1050)
 }
 
 // The cut design is only within 2 mm of the whole, so a voxel that's nearly tied may go either way.
@@ -276,10 +310,11 @@ fn chance_of(cell: model.Voxel, faces: [Face], whole: Mesh) -> Chance {
     return Chance { is_designed: cell.is_designed, walls: Set.of(Wall.all), depth: 0 }
   }
 
-  // A center is in half millimeters, so each of these is 10 mm away.
+  // The center, which is in half millimeters, is moved by up to 6 mm along each axis.
   rivals = faces.filter(face => model.nearest_wall([face], cell).1 <= depth + 21_000)
   var walls = Set.of([wall])
-  for (x, y, z) in [(20, 0, 0), (-20, 0, 0), (0, 20, 0), (0, -20, 0), (0, 0, 20), (0, 0, -20)] {
+  for at in 0..27 {
+    (x, y, z) = (12 * (at % 3 - 1), 12 * (at / 3 % 3 - 1), 12 * (at / 9 - 1))
     center = point(cell.center.x + x, cell.center.y + y, cell.center.z + z)
     walls.add(model.nearest_wall(rivals, model.Voxel { ..cell, center }).0)
   }
