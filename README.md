@@ -67,7 +67,9 @@ back and the floor. NOTES.md has the fine points.
 
 A grid may be 2 km across, and takes two bits a voxel. A 28,000 m3 stope with a million-triangle scan
 takes about 4 seconds at 100 mm. The time grows with the number of voxels of breakage, and with the
-design's detail: a million-triangle design takes about half a minute.
+design's detail: a million-triangle design takes about half a minute, or more if it's in lifts. A
+crack between two fans of hundreds of triangles is slow: 500 on each side take about 12 seconds, and
+1,000 take minutes.
 
 It exits with 1 if a stope couldn't be measured, after reporting the others, with 2 for a wrong
 command line, and with 3 if its output was lost.

@@ -152,15 +152,17 @@ static void sort_piece(Trimmer *trimmer, const Polygon *piece, size_t neighbor_c
   push_piece(trimmer, list, piece, side < 0);
 }
 
-// Whether another face touches or crosses a piece of `face`, or makes a crack with it.
-static bool meets(const Face *face, const Polygon *piece, const Face *other) {
+// Whether another face touches or crosses a piece of `face`, or makes a crack with it. A rim of
+// the piece that's `inset` wide doesn't count.
+static bool meets(const Face *face, const Polygon *piece, const Face *other, double inset) {
   Polygon rest = polygon_of(other);
   polygon_clip(&rest, plane_of(face));
   polygon_clip(&rest, plane_reversed(plane_ahead(face, may_crack(face, other) ? CRACK_WIDTH : 0)));
   for (int i = 0; i < piece->size && rest.size > 0; i++) {
     Vector side = minus(piece->corners[(i + 1) % piece->size], piece->corners[i]);
     if (length(side) < 0.01) continue;  // It's too short for its direction to be trusted.
-    polygon_clip(&rest, (Plane){piece->corners[i], unit(cross(face->normal, side))});
+    Vector inward = unit(cross(face->normal, side));
+    polygon_clip(&rest, (Plane){plus(piece->corners[i], times(inward, inset)), inward});
   }
   return rest.size > 0;
 }
@@ -170,7 +172,8 @@ static size_t narrow_neighbors(Trimmer *trimmer, const Polygon *piece, size_t co
   Face *neighbors = trimmer->neighbors.items;
   size_t kept = 0;
   for (size_t i = 0; i < count; i++) {
-    if (!meets(trimmer->face, piece, &neighbors[i])) continue;
+    // Cutting by those that only touch its rim would be slow where a fan of triangles meets another.
+    if (!meets(trimmer->face, piece, &neighbors[i], 3 * ON_PLANE)) continue;
     Face swapped = neighbors[kept];
     neighbors[kept++] = neighbors[i];
     neighbors[i] = swapped;
@@ -217,7 +220,7 @@ static void add_if_neighbor(void *state, const Face *other) {
   Trimmer *trimmer = state;
   if (other->sheet == trimmer->face->sheet) return;
   Polygon whole = polygon_of(trimmer->face);
-  if (meets(trimmer->face, &whole, other)) push_face(trimmer, &trimmer->neighbors, other);
+  if (meets(trimmer->face, &whole, other, 0)) push_face(trimmer, &trimmer->neighbors, other);
 }
 
 static void start_face(Trimmer *trimmer, const Face *face) {
