@@ -13,8 +13,8 @@ fn opposite_of(design: [Triangle], reach: Int) -> Mesh {
   closed(box(point(-reach, -reach, -reach), point(reach, reach, reach)) + inside_out(design))
 }
 
-fn expect_walls_of_whole(cut: [Triangle], whole: [Triangle], voxel: Int) {
-  scan = opposite_of(whole, 4200)
+fn expect_walls_of_whole(cut: [Triangle], whole: [Triangle], voxel: Int, reach: Int = 4200) {
+  scan = opposite_of(whole, reach)
   stope = Stope.open(shells.settled(closed(cut), voxel), [scan], voxel)
   cells = model.classify(stope.layout, closed(whole), [scan])
   expect stope.count_walls(stope.count())
@@ -89,6 +89,38 @@ test "boxes that touch or overlap have the walls of the whole" (
 
   whole = surface_of(cell => blocks.any(block => block.has(cell)))
   expect_walls_of_whole(placed(cut, leans), placed(whole, leans), size_of(voxel))
+}
+
+test "joins are still exact in a design that's over a kilometer wide" (
+  blocks: [Block; 4],
+  leans: [Lean; 3],
+) {
+  [cut, whole] = [
+    blocks.flat_map(block => block.triangles()),
+    surface_of(cell => blocks.any(block => block.has(cell))),
+  ].map(solid => moved(placed(solid, leans), at => point(233 * at.x, 233 * at.y, 233 * at.z)))
+    else panic("there are two solids")
+
+  expect_walls_of_whole(cut, whole, 233 * 1050, reach: 233 * 4200)
+}
+
+fn upright(plan: [(Int, Int)]) -> List<Triangle> {
+  shapes.prism(plan.map(((x, y)) => point(x, y, -3000)), plan.map(((x, y)) => point(x, y, 3000)))
+}
+
+test "a sharp notch between two solids isn't a crack, and is a wall right into its corner" {
+  // Its sides are four degrees apart, and they cross at the origin.
+  south = upright([(-3000, -3000), (3000, -3000), (3000, -100), (-3000, 100)])
+  north = upright([(-3000, -100), (3000, 100), (3000, 3000), (-3000, 3000)])
+  quarters = upright([(0, -3000), (3000, -3000), (3000, -100), (0, 0)])
+    + upright([(0, 0), (3000, 100), (3000, 3000), (0, 3000)])
+    + box(point(-3000, -3000, -3000), point(0, 0, 3000))
+    + box(point(-3000, 0, -3000), point(0, 3000, 3000))
+  whole = quarters.filter(triangle => {
+    not triangle.corners().all(at => at.x == 0) and not triangle.corners().all(at => at.y == 0)
+  })
+
+  expect_walls_of_whole(south + north, whole, 600)
 }
 
 fn expect_pillared_lifts(pillars: [Block], leans: [Lean; 3], is_inside_out: Bool) {

@@ -2,7 +2,8 @@
 """Runs the built program on a large stope with a rough scan of a million triangles.
 
 The volumes, levels and spots are compared with the meshes' own, which are worked out here without
-any voxels. Then the scan is given a second time, which must change nothing.
+any voxels. Then the scan is given a second time, which must change nothing, and nor
+must cutting the design into two lifts.
 """
 import math
 import os
@@ -136,3 +137,11 @@ for kind, wall, thickness, *position in rows(spots):
 
 shutil.copy("stope/scan.obj", "stope/scan2.obj")
 assert run() == report.replace("scan.obj", "scan.obj, scan2.obj")
+
+# The lifts meet at the design's middle ring, and each closes it with a fan from a different hub.
+os.remove("stope/scan2.obj")
+ring = [10 * 64 + step for step in range(64)]
+sides = list(zip(ring, ring[1:] + ring[:1]))
+join = [(len(corners), a, b) for a, b in sides] + [(len(corners) + 1, b, a) for a, b in sides]
+save("stope/design.obj", corners + [(7.5, 0, 30), (11, 3, 30)], faces + join)
+assert run() == report
