@@ -4,6 +4,8 @@
 
 - **Should a pillar hold where two of a file's other shells overlap around it?** Here each pillar takes
   away one shell, so it doesn't, just as rock is broken if any scan says so.
+- **Should a design be measured if its pillar is larger than each of its lifts?** Here the largest
+  shell says which way is out, so the lifts are taken to face against it, and the file is refused.
 
 ## Rules that must always hold
 
@@ -51,4 +53,5 @@
   refused. Of equally large shells, one that faces outward counts as the largest.
 - A file is refused if it encloses nothing, or has a separate surface that doesn't, as when each face
   is written once facing each way. A speck or a flat sliver beside a real shell is passed over.
+- A folder that's named like a scan in another format, such as `scan2.dtm`, stops its stope too.
 - A design that holds no voxel's center is refused.

@@ -44,10 +44,11 @@ Each file is a closed, one-sided triangle mesh in meters, with x east, y north a
 text or binary, but binary STL keeps only seven digits, so it's refused if any coordinate is more than
 100,000 m from zero. Use OBJ or text STL for UTM.
 
-A file may hold several shells. One that faces the other way, inside the rest, is a pillar. Shells
-that share an edge may not be told apart unless they're written one after another. They're then taken
-as one shell. A part of it that's inside out cancels any rock that it overlaps, and where two such
-parts overlap, as pillars may, the rock counts as inside.
+A file may hold several shells. One that faces the other way, inside the rest, is a pillar, and
+pillars may overlap. Shells that share only corners may be written in any order. Those that share an
+edge are only sure to be told apart if they're written one after another. Otherwise the file may be
+refused, or they may be taken as one shell. A part that's inside out then cancels any rock that it
+overlaps, and where two such parts overlap, as pillars may, the rock counts as inside.
 
 A design may be drawn as lifts or panels that touch or overlap. Its walls are those of the one solid
 that they make together, even if rounding has left a crack of up to 2 mm at a join.
@@ -87,15 +88,15 @@ Nothing is proved about the C.
   runs the other way. One with a side that has no partner is refused. Writing each face twice gives
   every side a partner, even around a hole, and refusing such a mesh is only tested.
 - The mesh that's measured has the triangles that were read, though some may be turned over. Which
-  triangles and shells get turned, and which are pillars, is only tested, and so is refusing shells that would cancel, and
-  that the triangles' order doesn't matter.
+  triangles and shells get turned, and which are pillars, is only tested, and so is refusing shells
+  that would cancel, and that the triangles' order doesn't matter.
 - The grid holds every corner of the design and the scans, and its voxels' faces are on multiples of
   their size. It's the smallest such grid, and a stope is only refused as too wide if there's none
   within the limit. That the limit is 2 km is only tested.
 - Giving a scan again, or the scans in another order, doesn't change the grid's place or size.
 - No `scan*.obj` or `scan*.stl` in a stope's folder is left out. The stope's grid is fed the design
-  and each scan once, with every triangle in its place and its pillars marked. Telling a mesh's file by its extension is
-  only tested, and so is refusing a scan in another format.
+  and each scan once, with every triangle in its place and its pillars marked. Telling a mesh's file
+  by its extension is only tested, and so is refusing a scan in another format.
 - The volume of a number of voxels is that number times the cube of the voxel's side.
 - A report's counts and walls are the ones that C gave. Each of C's layers goes to the one level
   that its center is in, and the levels are just those that hold the center of one of the grid's

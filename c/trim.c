@@ -249,7 +249,8 @@ static bool runs_by_crack(FaceTree *cracks, const Face *strip) {
     Vector side = minus(strip->corners[(i + 1) % 3], strip->corners[i]);
     for (double walked = 0; walked < length(side);) {
       Vector point = plus(strip->corners[i], times(unit(side), walked));
-      double clearance = (double)face_tree_nearest(cracks, point, false, INFINITY).micrometers / 1000;
+      NearestFace nearest = face_tree_nearest(cracks, point, false, INFINITY);
+      double clearance = (double)nearest.micrometers / 1000;
       if (clearance <= STRIP_WIDTH) return true;
       walked += clearance;
     }

@@ -51,8 +51,8 @@ void grid_close(VoxelGrid *grid);
 
 // Adds the inside of a closed mesh to the design or to the scan. `corners` has the x, y and z of each
 // triangle's three corners, which must be within the grid. `in_pillar` marks the triangles of its
-// pillars, which must be closed too. winding.h says what's inside where shells overlap. Returns false,
-// and changes nothing, if there isn't enough memory.
+// pillars, which must be closed too. winding.h says what's inside where shells overlap. Returns
+// false, and changes nothing, if there isn't enough memory.
 bool grid_fill(VoxelGrid *grid, GridSolid solid, const int32_t *corners, const bool *in_pillar,
                size_t triangle_count);
 
