@@ -520,6 +520,13 @@ test "pillars that add up to more than their design don't swap its walls' names"
   })
 }
 
+test "pillars that add up to exactly their void don't get it refused as hollow" with scenarios {
+  pillars = block([0, 0, 0], [6, 6, 3]) + block([0, 0, 0], [3, 6, 6])
+  with_tool(() => {
+    expect run_both_ways(cube(6000) + inside_out(pillars)).all(it => inside_both(it) == 54)
+  })
+}
+
 test "a void inside a pillar is still a void" with scenarios {
   pillar = inside_out(box(point(1000, 1000, 1000), point(5000, 5000, 5000)))
   pocket = box(point(2000, 2000, 2000), point(4000, 4000, 4000))
