@@ -5,7 +5,7 @@ import ./layout { Layout, VoxelSize }
 import ./mesh { Edge, Mesh, Point, Triangle, Vector, normal_of, offset }
 import ./orient
 import ./stope { TooWide, grid_coordinates }
-import ./voxels { Grid }
+import ./voxels { Grid, Shape }
 
 // This shell may be a pillar that sticks out, or a void that's inside out. Nothing says which.
 pub data Crossed { corner: Point }
@@ -28,7 +28,7 @@ pub fn settled(take solid: Mesh, voxel: VoxelSize) -> Mesh {
   Opposed { pillars, strays } = opposed_shells(solid.triangles, layout)
   var mended = if strays.is_empty() { solid } else { with_turned(solid, strays) }
   mended.mark_pillars(pillars)
-  refuse_hollow(mended.triangles, voxel)
+  refuse_hollow(mended, layout)
   mended
 }
 
@@ -42,19 +42,30 @@ fn with_turned(solid: Mesh, shells: [Int]) -> Mesh {
 }
 
 // Rounding to millimeters can flatten a scan's specks and slivers, so those are let through.
-fn refuse_hollow(triangles: [Triangle], voxel: VoxelSize) {
+fn refuse_hollow(solid: Mesh, layout: Layout) {
+  triangles = solid.triangles
   var holds_something = false, hollow = Part()
   for piece in pieces_of(triangles) {
     surface = select(triangles, piece)
-    if mesh.sixfold_volume(surface) != 0 {
+    in_pillar = piece.map(at => solid.in_pillar[at])
+    if mesh.sixfold_volume(surface) != 0 or has_room_by_pillars(surface, in_pillar, layout) {
       holds_something = true
-    } else if not is_flat(surface, voxel) {
+    } else if not is_flat(surface, layout.voxel) {
       hollow.extend(piece)
     }
   }
 
   if not hollow.is_empty() { fail Hollow { corner: landmark(select(triangles, hollow)) } }
   if not holds_something { fail Hollow { corner: landmark(triangles) } }
+}
+
+// Pillars that overlap can add up to their void's volume without filling it, so this counts voxels.
+fn has_room_by_pillars(surface: [Triangle], in_pillar: [Bool], layout: Layout) -> Bool {
+  if not in_pillar.has(true) { return false }
+  shape = Shape { columns: layout.x.count, rows: layout.y.count, layers: layout.z.count }
+  var grid = Grid.open(shape.columns, shape.rows, shape.layers, layout.voxel)
+  grid.add_design(grid_coordinates(layout, surface), in_pillar)
+  grid.count(shape).underbreak > 0
 }
 
 // Whether every corner is less than half a voxel from the plane of the largest triangle.
