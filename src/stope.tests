@@ -1,7 +1,6 @@
 // These tests call the real C module.
 import random
 import ./model { Lumps }
-import ./shells
 import ./shapes { Direction, box, closed, cube, point, stretched, tetrahedron, turned }
 import ./voxels { Patch }
 
@@ -83,9 +82,17 @@ test "C classifies voxels as the model does" (
   expect_model_agrees(design.triangles(1), [first.triangles(1), second.triangles(1)], voxel)
 }
 
-// Each tetrahedron that faces inward is a pillar.
+// Each tetrahedron that faces inward is a pillar. They're marked here, since `shells.settled` would
+// refuse a pair that cancels.
 fn in_void(lumps: Lumps) -> Mesh {
-  shells.settled(closed(box(point(-5, -5, -5), point(5, 5, 5)) + lumps.triangles(1)), 1)
+  var solid = closed(lumps.triangles(1) + box(point(-5, -5, -5), point(5, 5, 5)))
+  for first in [0, 4] {
+    if mesh.sixfold_volume(solid.triangles[first..first + 4]) < 0 {
+      solid.mark_pillars([first, first + 1, first + 2, first + 3])
+    }
+  }
+
+  solid
 }
 
 test "C classifies voxels as the model does among pillars" (design: Lumps, scan: Lumps) {
