@@ -2,24 +2,26 @@
 
 ## Open questions about the spec
 
-- **Should a pillar hold where two of a file's other shells overlap around it?** Here each pillar takes
-  away one shell, so it doesn't, just as rock is broken if any scan says so.
-- **Should a design be measured if its pillar is larger than each of its lifts?** Here the largest
-  shell says which way is out, so the lifts are taken to face against it, and the file is refused.
+- **What is a prior file's shell that faces against the largest, and has no voxel on the grid?** No
+  voxel says whether it's a pillar or a void that's inside out, and it may still be near some
+  overbreak. Here it's a pillar where it's inside the file's other shells, and a void where it isn't.
 
 ## Rules that must always hold
 
 1. Every voxel in a stope's grid is counted exactly once, as inside both, overbreak, underbreak or
    outside both. The four counts add up to the grid's size.
-2. A voxel is inside a solid just when its center is, and no part of a solid is left off the grid.
+2. A voxel is inside a solid just when its center is, and no part of a design or a scan is left off
+   the grid. Prior files never change the grid's place or size.
 3. A volume is a count of voxels times the voxel's volume in whole cubic millimeters. It's never
    rounded.
 4. The levels add up to the stope's totals, and so do the walls.
-5. Feeding the same scan twice changes nothing.
+5. Giving a scan or a prior file twice, or in another order, changes no figure.
 6. A mesh with a hole in it is refused, and never measured.
 7. Shells that share only corners get the same report, or the same refusal, in any order.
 8. A wall has design on one side only. However a design is cut into solids, it has the walls and spots
    of the whole. A crack of up to 2 mm at a join draws no underbreak, and causes no thick spot.
+9. A prior void never adds overbreak or underbreak. For inside both, overbreak and underbreak, the
+   count plus what's already open is exactly the count with no prior files.
 
 ## Other rules that a user would notice
 
@@ -53,5 +55,14 @@
   refused. Of equally large shells, one that faces outward counts as the largest.
 - A file is refused if it encloses nothing, or has a separate surface that doesn't, as when each face
   is written once facing each way. A speck or a flat sliver beside a real shell is passed over.
-- A folder that's named like a scan in another format, such as `scan2.dtm`, stops its stope too.
-- A design that holds no voxel's center is refused.
+- A folder that's named like a scan or a prior file in another format, such as `scan2.dtm`, stops its
+  stope too.
+- A design that holds no voxel's center is refused for that, even if it has a prior void.
+- A `--prior` file has to end in .obj or .stl itself. A converted copy beside it doesn't stand in.
+- In a prior file, only the grid's voxels say whether a shell is a pillar, is turned or is refused. So
+  a pillar may stick out where it's off the grid. Shells that touch, and whose volumes cancel exactly,
+  are refused as enclosing nothing unless they hold one of the grid's voxels.
+- The distance to a prior void is to what's left of it once its pillars are taken away, and is
+  compared with the design's to the micrometer. A flat sliver is no part of it.
+- A spot on the `prior void` wall is as thick as from that void to its voxel's center, plus half a
+  voxel. In ties between spots, that wall comes last.
