@@ -50,6 +50,13 @@ edge are only sure to be told apart if they're written one after another. Otherw
 refused, or they may be taken as one shell. A part that's inside out then cancels any rock that it
 overlaps, and where two such parts overlap, as pillars may, the rock counts as inside.
 
+Pillars have two limits:
+- Each pillar takes away one shell, so it doesn't hold where two of the file's other shells overlap
+  around it. Draw those shells so that they only touch, or as one, or write the pillar once for each.
+- The largest shell says which way is out. If a pillar is larger than each of the lifts around it, the
+  lifts are taken to face the wrong way, and the file is refused. Join the lifts into one shell, or cut
+  the pillar into pieces that are each smaller than the largest lift.
+
 A design may be drawn as lifts or panels that touch or overlap. Its walls are those of the one solid
 that they make together, even if rounding has left a crack of up to 2 mm at a join.
 
