@@ -80,8 +80,10 @@ static int64_t center_of(const VoxelGrid *grid, int64_t index) {
   return (2 * index + 1) * grid->voxel_size;
 }
 
-static int64_t first_center_from(const VoxelGrid *grid, int64_t half_millimeters) {
-  return (half_millimeters + grid->voxel_size - 1) / (2 * grid->voxel_size);
+// Of `count` centers in a line, the first that's at or past a position, or `count` if none is.
+static int64_t first_center_from(const VoxelGrid *grid, int64_t half_millimeters, int64_t count) {
+  int64_t index = (larger(half_millimeters, 0) + grid->voxel_size - 1) / (2 * grid->voxel_size);
+  return smaller(index, count);
 }
 
 // Looking along x, how far the point (y, z), in half millimeters, is to the left of the line from p
@@ -105,17 +107,22 @@ static void keep_left_of(const VoxelGrid *grid, Corner p, Corner q, int64_t z, i
   }
 }
 
-// The line at (y, z) meets the triangle at a weighted mean of its corners. The weights add up to at
-// most 2 * GRID_MAX_SPAN^2, so `sum` is at most 1.6e19, which only fits because it's unsigned.
+// The line at (y, z) meets the triangle at a weighted mean of its corners. No mesh is over 22 km
+// wide, so the weights add up to less than 1e15. Their products with x wouldn't fit in 64 bits, so
+// the mean is found by long division, with x split into two digits. No sum then reaches 8.2e18.
 static int64_t column_past(const VoxelGrid *grid, Corner a, Corner b, Corner c, int64_t y,
                            int64_t z) {
-  uint64_t weight_a = (uint64_t)leftness(b, c, y, z);
-  uint64_t weight_b = (uint64_t)leftness(c, a, y, z);
-  uint64_t weight_c = (uint64_t)leftness(a, b, y, z);
-  uint64_t total = weight_a + weight_b + weight_c;
-  uint64_t sum = weight_a * (uint64_t)a.x + weight_b * (uint64_t)b.x + weight_c * (uint64_t)c.x;
-  uint64_t rounded_up = 2 * (sum / total) + (2 * (sum % total) + total - 1) / total;
-  return first_center_from(grid, (int64_t)rounded_up);
+  enum { BASE = 4096 };
+  int64_t weight_a = leftness(b, c, y, z);
+  int64_t weight_b = leftness(c, a, y, z);
+  int64_t weight_c = leftness(a, b, y, z);
+  int64_t total = weight_a + weight_b + weight_c;
+  int64_t high = weight_a * (a.x / BASE) + weight_b * (b.x / BASE) + weight_c * (c.x / BASE);
+  int64_t low = weight_a * (a.x % BASE) + weight_b * (b.x % BASE) + weight_c * (c.x % BASE);
+  low += high % total * BASE;
+  int64_t whole = high / total * BASE + low / total;
+  int64_t rounded_up = 2 * whole - floor_div(-2 * (low % total), total);
+  return first_center_from(grid, rounded_up, grid->columns);
 }
 
 static bool add_crossings(const VoxelGrid *grid, Corner a, Corner b, Corner c, bool in_pillar,
@@ -128,8 +135,8 @@ static bool add_crossings(const VoxelGrid *grid, Corner a, Corner b, Corner c, b
     c = swapped;
   }
 
-  int64_t first_layer = first_center_from(grid, 2 * smaller(a.z, smaller(b.z, c.z)));
-  int64_t end_layer = first_center_from(grid, 2 * larger(a.z, larger(b.z, c.z)));
+  int64_t first_layer = first_center_from(grid, 2 * smaller(a.z, smaller(b.z, c.z)), grid->layers);
+  int64_t end_layer = first_center_from(grid, 2 * larger(a.z, larger(b.z, c.z)), grid->layers);
   for (int64_t layer = first_layer; layer < end_layer; layer++) {
     int64_t z = center_of(grid, layer), first = 0, last = grid->rows - 1;
     keep_left_of(grid, a, b, z, &first, &last);
@@ -152,9 +159,10 @@ static uint64_t columns_before(int64_t end, int64_t word) {
 
 static Corner read_corner(const VoxelGrid *grid, const int32_t *numbers) {
   Corner corner = {numbers[0], numbers[1], numbers[2]};
-  assert(0 <= corner.x && corner.x <= grid->columns * grid->voxel_size);
-  assert(0 <= corner.y && corner.y <= grid->rows * grid->voxel_size);
-  assert(0 <= corner.z && corner.z <= grid->layers * grid->voxel_size);
+  assert(-GRID_MAX_REACH <= smaller(corner.x, smaller(corner.y, corner.z)));
+  assert(corner.x <= grid->columns * grid->voxel_size + GRID_MAX_REACH);
+  assert(corner.y <= grid->rows * grid->voxel_size + GRID_MAX_REACH);
+  assert(corner.z <= grid->layers * grid->voxel_size + GRID_MAX_REACH);
   return corner;
 }
 
@@ -201,6 +209,17 @@ static void set_voxels(void *bits, int64_t word, uint64_t voxels) {
 bool grid_fill(VoxelGrid *grid, GridSolid solid, const int32_t *corners, const bool *in_pillar,
                size_t triangle_count) {
   return visit_inside(grid, corners, in_pillar, triangle_count, set_voxels, grid->bits[solid]);
+}
+
+static void clear_voxels(void *state, int64_t word, uint64_t voxels) {
+  VoxelGrid *grid = state;
+  grid->bits[GRID_DESIGN][word] &= ~voxels;
+  grid->bits[GRID_SCAN][word] &= ~voxels;
+}
+
+bool grid_take_out(VoxelGrid *grid, const int32_t *corners, const bool *in_pillar,
+                   size_t triangle_count) {
+  return visit_inside(grid, corners, in_pillar, triangle_count, clear_voxels, grid);
 }
 
 typedef struct {

@@ -17,6 +17,9 @@
 // The longest side that a grid may have. The arithmetic fits in 64 bits because of it.
 #define GRID_MAX_SPAN 2000000
 
+// How far a mesh may reach beyond the grid along each axis. The arithmetic relies on this too.
+#define GRID_MAX_REACH 10000000
+
 typedef enum { GRID_DESIGN, GRID_SCAN } GridSolid;
 
 typedef struct {
@@ -50,11 +53,15 @@ VoxelGrid *grid_open(int64_t columns, int64_t rows, int64_t layers, int64_t voxe
 void grid_close(VoxelGrid *grid);
 
 // Adds the inside of a closed mesh to the design or to the scan. `corners` has the x, y and z of each
-// triangle's three corners, which must be within the grid. `in_pillar` marks the triangles of its
-// pillars, which must be closed too. winding.h says what's inside where shells overlap. Returns
-// false, and changes nothing, if there isn't enough memory.
+// triangle's three corners, which must be within reach of the grid. `in_pillar` marks the triangles
+// of its pillars, which must be closed too. winding.h says what's inside where shells overlap.
+// Returns false, and changes nothing, if there isn't enough memory.
 bool grid_fill(VoxelGrid *grid, GridSolid solid, const int32_t *corners, const bool *in_pillar,
                size_t triangle_count);
+
+// Like grid_fill, but takes the inside of the mesh out of both the design and the scan.
+bool grid_take_out(VoxelGrid *grid, const int32_t *corners, const bool *in_pillar,
+                   size_t triangle_count);
 
 // Says whether a closed mesh holds any voxel that's inside the design, and any that's outside it.
 // Returns false if there isn't enough memory.

@@ -5,6 +5,9 @@ import ./mesh { Coordinate, Mesh, Point }
 // Two kilometers. The volume of a larger cube wouldn't fit in 64 bits of cubic millimeters.
 pub const max_span = 2_000_000
 
+// Ten kilometers, which is how far a prior void may go beyond the grid along each axis.
+const max_reach = 10_000_000
+
 pub type VoxelSize = Int where 1 <= it <= max_span
 pub type VoxelCount = Int where 1 <= it <= max_span
 
@@ -24,6 +27,32 @@ pub fn Layout.volume(self, voxels: Int) -> Int {
   claim result == voxels * (@voxel * @voxel * @voxel)
 
   voxels * @voxel.pow(3)
+}
+
+pub fn Layout.has_in_reach(self, solid: Mesh) -> Bool {
+  claim result == every triangle in solid.triangles {
+    is_near(self, triangle.a) and is_near(self, triangle.b) and is_near(self, triangle.c)
+  }
+
+  solid.triangles.all(triangle => triangle.corners().all(corner => {
+    @x.has_in_reach(corner.x, @voxel)
+      and @y.has_in_reach(corner.y, @voxel)
+      and @z.has_in_reach(corner.z, @voxel)
+  }))
+}
+
+fn Axis.has_in_reach(self, at: Coordinate, voxel: VoxelSize) -> Bool {
+  -max_reach <= at - @start <= @count * voxel + max_reach
+}
+
+spec fn is_near(layout: Layout, point: Point) -> Bool {
+  beyond(layout.x, layout.voxel, point.x) <= 10_000_000
+    and beyond(layout.y, layout.voxel, point.y) <= 10_000_000
+    and beyond(layout.z, layout.voxel, point.z) <= 10_000_000
+}
+
+spec fn beyond(axis: Axis, voxel: Int, at: Int) -> Int {
+  max(axis.start - at, at - (axis.start + axis.count * voxel))
 }
 
 pub spec fn spans(axis: Axis, voxel: Int, at: Int) -> Bool {

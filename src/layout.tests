@@ -28,3 +28,16 @@ test "the limit is on the grid in each direction, which may be wider than its me
   expect Layout.around([solid], 1) is not none
   expect Layout.around([solid], 100) is none
 }
+
+test "a solid is in reach up to 10 km beyond each of the grid's six sides" {
+  layout = Layout.around([closed(box(point(-150, 0, 0), point(150, 1, 300)))], 100)
+    else panic("it's within the limit")
+
+  for (at, is_in_reach) in [(10_000_000, true), (10_000_001, false)] {
+    low = [point(-200 - at, 0, 0), point(0, -at, 0), point(0, 0, -at)]
+    high = [point(200 + at, 0, 0), point(0, 100 + at, 0), point(0, 0, 300 + at)]
+    for corner in copy low[..] + high {
+      expect layout.has_in_reach(closed(box(point(0, 0, 0), corner))) == is_in_reach
+    }
+  }
+}

@@ -9,7 +9,7 @@ import ./walls { Face, Wall }
 // A voxel's center is in half millimeters.
 pub data Voxel { center: Point, is_designed: Bool, is_scanned: Bool }
 
-pub fn classify(layout: Layout, design: Mesh, scans: [Mesh]) -> List<Voxel> {
+pub fn classify(layout: Layout, design: Mesh, scans: [Mesh], priors: [Mesh] = []) -> List<Voxel> {
   var voxels = List<Voxel>()
   for layer in 0..layout.z.count {
     for row in 0..layout.y.count {
@@ -19,10 +19,11 @@ pub fn classify(layout: Layout, design: Mesh, scans: [Mesh]) -> List<Voxel> {
           2 * layout.y.start + (2 * row + 1) * layout.voxel,
           2 * layout.z.start + (2 * layer + 1) * layout.voxel,
         )
+        was_rock = not priors.any(prior => is_inside(prior, center))
         voxels.push(Voxel {
           center,
-          is_designed: is_inside(design, center),
-          is_scanned: scans.any(scan => is_inside(scan, center)),
+          is_designed: was_rock and is_inside(design, center),
+          is_scanned: was_rock and scans.any(scan => is_inside(scan, center)),
         })
       }
     }

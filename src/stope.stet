@@ -1,10 +1,17 @@
-// One stope's grid, filled from its design and its scans, in the mine's coordinates.
+// One stope's grid, filled from its design and its scans, less its prior void, in the mine's
+// coordinates.
 import ./layout { Layout, VoxelSize }
 import ./mesh { Mesh, Point, Triangle }
 import ./voxels { Breakage, Counts, Faces, Grid, Shape, Voxels, WallPatches }
 import ./walls { Face, Wall }
 
-pub type Stope { pub readonly layout: Layout, grid: Grid, faces: List<Face> }
+pub type Stope {
+  pub readonly layout: Layout,
+  // The counts before any prior void was taken out, if one was.
+  pub readonly uncut: Counts? = none,
+  grid: Grid,
+  faces: List<Face>,
+}
 
 pub data TooWide {}
 
@@ -41,6 +48,31 @@ pub fn Stope.open(design: Mesh, scans: [Mesh], voxel: VoxelSize) -> Stope {
   }
 
   Stope { layout, grid, faces: walls.faces(design) }
+}
+
+// Takes one solid of the prior void out of the design and the scans.
+pub fn Stope.take_out(edit self, prior: Mesh) {
+  require @layout.has_in_reach(prior)
+  claim @layout == old @layout
+
+  // C is fed the solid once and whole.
+  claim if succeeds {
+    Voxels.take_out.calls.size == 1
+      and is_solid_of(Voxels.take_out.calls[0].args.solid, @layout, prior.triangles)
+      and Voxels.take_out.calls[0].args.in_pillar == prior.in_pillar
+      and Voxels.take_out never failed
+  }
+
+  // The grid is counted before the first solid is taken out, and that count is kept.
+  claim before Voxels.count(_, _) { Voxels.take_out never called }
+  claim if old @uncut is none {
+    last Voxels.count returned counts and @uncut == counts
+  } else {
+    @uncut == old @uncut
+  }
+
+  if @uncut is none { @uncut = @count() }
+  @grid.take_out(grid_coordinates(@layout, prior.triangles), prior.in_pillar)
 }
 
 spec fn was_fed_design(layout: Layout, design: Mesh) -> Bool {

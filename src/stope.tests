@@ -12,9 +12,10 @@ fn expect_model_agrees(design: [Triangle], scans: [List<Triangle>], voxel: Voxel
   expect_classes_agree(closed(design), scans.map(scan => closed(scan)), voxel)
 }
 
-fn expect_classes_agree(design: Mesh, scans: [Mesh], voxel: VoxelSize) {
-  stope = Stope.open(design, scans, voxel)
-  cells = model.classify(stope.layout, design, scans)
+fn expect_classes_agree(design: Mesh, scans: [Mesh], voxel: VoxelSize, priors: [Mesh] = []) {
+  var stope = Stope.open(design, scans, voxel)
+  for prior in priors { stope.take_out(prior) }
+  cells = model.classify(stope.layout, design, scans, priors)
   expect stope.count() == Counts {
     inside_both: cells.count(cell => cell.is_designed and cell.is_scanned),
     overbreak: cells.count(cell => not cell.is_designed and cell.is_scanned),
@@ -115,6 +116,46 @@ test "C is still exact on the widest grid" (design: Lumps, scan: Lumps) {
     point(-far, far, far),
   ])
   expect_model_agrees(design.triangles(250_000), [scan.triangles(249_999), widest], 250_000)
+}
+
+test "C takes out the voxels that the model does, on the grid and among pillars" (
+  design: Lumps,
+  scan: Lumps,
+  priors: [Lumps; 2],
+  voxel: SmallVoxel,
+) {
+  (planned, scanned) = (closed(design.triangles(1)), [closed(scan.triangles(1))])
+  expect_classes_agree(planned, scanned, voxel, priors.map(prior => closed(prior.triangles(2))))
+  expect_classes_agree(planned, scanned, voxel, [in_void(priors[0])])
+}
+
+test "C is exact for a prior void that reaches 10 km past the widest grid" (prior: Lumps) {
+  planned = closed(box(point(-1_000_000, -1_000_000, -1_000_000), point(0, 0, 0)))
+  scanned = [closed(cube(1_000_000))]
+  expect_classes_agree(planned, scanned, 250_000, [closed(prior.triangles(2_750_000))])
+}
+
+// One face is as large as can be, and passes through some centers, or misses them by a hair.
+test "C is exact to a hair where a face from 10 km off crosses the grid" {
+  (far, along) = (each(11_000_000, 10_997_759), each(Direction.all))
+  (miss, side) = (each(0, 1), each(-1, 1))
+  wedge = tetrahedron([
+    point(-side * far, -far, -far),
+    point(side * (far - miss), far, -far),
+    point(side * far, far, far),
+    point(-side * far, far, far),
+  ])
+  widest =
+    closed(box(point(-1_000_000, -1_000_000, -1_000_000), point(1_000_000, 1_000_000, 1_000_000)))
+  expect_classes_agree(widest, [widest], 250_000, [closed(turned(wedge, along))])
+}
+
+test "C is exact on a fine grid, for a prior void whose corners are kilometers off" (
+  design: Lumps,
+  prior: Lumps,
+) {
+  planned = closed(design.triangles(1))
+  expect_classes_agree(planned, [closed(cube(4))], 1, [closed(prior.triangles(2_499_999))])
 }
 
 // This tries the search for the nearest face, so the faces are put on one sheet, which is never

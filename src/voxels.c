@@ -28,6 +28,12 @@ static StetOutcome voxels_Grid_add_scan(Grid *self, I32Slice solid, BoolList in_
   return fill(self, GRID_SCAN, solid, in_pillar, ok);
 }
 
+static StetOutcome voxels_Grid_take_out(Grid *self, I32Slice solid, BoolList in_pillar,
+                                        StetOutcome ok(void)) {
+  bool is_taken = grid_take_out((VoxelGrid *)self, solid.data, in_pillar.data, in_pillar.size);
+  return is_taken ? ok() : fail_with_OutOfMemory((OutOfMemory){0});
+}
+
 static StetOutcome voxels_Grid_compare(Grid *self, I32Slice solid, StetOutcome ok(Overlap result)) {
   GridOverlap overlap;
   if (!grid_compare((VoxelGrid *)self, solid.data, solid.size / 9, &overlap)) {

@@ -41,8 +41,8 @@ pub data Faces {
     in_pillar.size == walls.size
 
 // A solid is nine numbers for each triangle of a closed mesh: the x, y and z of its three corners,
-// in millimeters, all within the grid. Adding one marks each voxel whose center is inside it.
-// `in_pillar` says for each triangle whether it's part of a pillar.
+// in millimeters, all within reach of the grid. Adding one marks each voxel whose center is inside
+// it. `in_pillar` says for each triangle whether it's part of a pillar.
 //
 // C doesn't read `shape` or `totals`, which are for checking its answers. `shape` is what the grid
 // was opened with, and `totals` is what `count` returned.
@@ -53,6 +53,10 @@ pub port Voxels {
     require solid.size == 9 * in_pillar.size
 
   Grid.add_scan(edit self, solid: [i32], in_pillar: [Bool]) fails OutOfMemory
+    require solid.size == 9 * in_pillar.size
+
+  // Takes the solid's voxels out of the design, and out of the scans that have been added so far.
+  Grid.take_out(edit self, solid: [i32], in_pillar: [Bool]) fails OutOfMemory
     require solid.size == 9 * in_pillar.size
 
   Grid.compare(self, solid: [i32]) readonly -> Overlap fails OutOfMemory

@@ -35,7 +35,7 @@ type Fault =
 type Spoiler { fault: Fault? }
 
 Spoiler is Voxels {
-  forward open, add_design, add_scan, compare
+  forward open, add_design, add_scan, take_out, compare
 
   fn count(self, grid: Grid, shape: Shape) -> Counts {
     var counts = Voxels.count(grid, shape)
