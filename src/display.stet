@@ -2,20 +2,16 @@
 import unicode
 import ./layout { Layout }
 import ./mesh { Meters }
-import ./report { Report }
+import ./report { AlreadyOpen, Report }
 import ./walls { Wall }
 
 pub fn report_text(report: Report) -> Text {
   layout = report.layout
   grid = "{layout.x.count} x {layout.y.count} x {layout.z.count} voxels of {layout.voxel} mm"
   origin = position(layout.x.start, layout.y.start, layout.z.start)
-  [
-    "Grid: {grid}, from {origin}\n",
-    class_table(report),
-    level_table(report),
-    wall_table(report),
-    spot_table(report),
-  ].join("\n")
+  var parts: List<Text> = ["Grid: {grid}, from {origin}\n", class_table(report)]
+  if report.already_open is some(open) { parts.push(open_table(layout, open)) }
+  (parts + [level_table(report), wall_table(report), spot_table(report)]).join("\n")
 }
 
 fn class_table(report: Report) -> Text {
@@ -28,6 +24,16 @@ fn class_table(report: Report) -> Text {
     class_row(layout, "underbreak", counts.underbreak) + [percent(counts.underbreak, designed)],
     class_row(layout, "outside both", counts.outside_both),
     class_row(layout, "whole grid", layout.size()),
+  ])
+}
+
+fn open_table(layout: Layout, open: AlreadyOpen) -> Text {
+  format_table([
+    ["Already open", "Voxels", "Volume mm3", "Volume m3"],
+    class_row(layout, "inside both", open.inside_both),
+    class_row(layout, "overbreak", open.overbreak),
+    class_row(layout, "underbreak", open.underbreak),
+    class_row(layout, "total", open.inside_both + open.overbreak + open.underbreak),
   ])
 }
 

@@ -94,3 +94,16 @@ test "every level, wall and spot is printed, even if it has one voxel" {
   expect_prints_exactly(figures)
   expect_prints_exactly(measured(cube(2), cube(2) + box(point(2, 0, 0), point(3, 1, 1)), 1, 1))
 }
+
+test "what's already open follows the classes" {
+  var stope = Stope.open(closed(cube(4)), [closed(box(point(1, 0, 0), point(6, 4, 4)))], 1)
+  stope.take_out(closed(box(point(-9, 0, 0), point(9, 1, 1))))
+  parts = report_text(Report.of(stope, Banding { height: 9, datum: 0 })).split_text("\n\n").list()
+  expect parts.size == 6 and parts[2] == """
+    Already open  Voxels  Volume mm3    Volume m3
+    inside both        3           3  0.000000003
+    overbreak          2           2  0.000000002
+    underbreak         1           1  0.000000001
+    total              6           6  0.000000006
+    """
+}

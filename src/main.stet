@@ -131,6 +131,7 @@ fn measure(design: Mesh, scans: [Mesh], options: Options) -> Report {
       stope.TooWide(_) => too_wide
       voxels.OutOfMemory(_) => too_fine
       report.EmptyDesign(_) => "its design holds no voxel's center. Try a smaller --voxel"
+      report.FilledDesign(_) => "its prior void fills its design"
     }
 
     fail Refusal { reason }

@@ -5,9 +5,14 @@ import ./stope { Stope }
 import ./voxels { Counts, Patch, Voxels, WallPatches }
 import ./walls { Wall }
 
+// How many voxels a prior void took out of each class.
+pub data AlreadyOpen { inside_both: Int, overbreak: Int, underbreak: Int }
+  where inside_both >= 0, overbreak >= 0, underbreak >= 0
+
 pub type Report {
   pub readonly layout: Layout,
   pub readonly counts: Counts,
+  pub readonly already_open: AlreadyOpen?,  // This is none if the stope has no prior void.
   pub readonly banding: Banding,
   pub readonly levels: Levels,
   pub readonly walls: List<WallPatches>,  // These are in the order of `Wall.all`.
@@ -40,9 +45,32 @@ spec fn is_on_grid(patch: Patch, layout: Layout) -> Bool {
 // No voxel's center is in the design, so there's nothing to compare a scan with.
 pub data EmptyDesign {}
 
+// The design holds some voxels, but they're all in the prior void.
+pub data FilledDesign {}
+
 pub fn Report.of(stope: Stope, banding: Banding) -> Report {
   claim if fails EmptyDesign(_) {
     last Voxels.count returned counts and counts.inside_both + counts.underbreak == 0
+  }
+
+  claim if fails FilledDesign(_) {
+    stope.uncut is some(uncut)
+      and uncut.inside_both + uncut.underbreak > 0
+      and last Voxels.count returned counts
+      and counts.inside_both + counts.underbreak == 0
+  }
+
+  // With what's already open, each class has the count that it had before the prior void.
+  claim if succeeds { (result.already_open is none) == (stope.uncut is none) }
+  claim if succeeds and result.already_open is some(open) and stope.uncut is some(uncut) {
+    result.counts.inside_both + open.inside_both == uncut.inside_both
+      and result.counts.overbreak + open.overbreak == uncut.overbreak
+      and result.counts.underbreak + open.underbreak == uncut.underbreak
+  }
+
+  // So a prior void never adds overbreak or underbreak.
+  claim if succeeds and stope.uncut is some(uncut) {
+    result.counts.overbreak <= uncut.overbreak and result.counts.underbreak <= uncut.underbreak
   }
 
   // The figures are C's own, and nothing is moved on the way.
@@ -61,10 +89,24 @@ pub fn Report.of(stope: Stope, banding: Banding) -> Report {
   }
 
   counts = stope.count()
-  if counts.inside_both + counts.underbreak == 0 { fail EmptyDesign {} }
+  already_open = stope.uncut.map(uncut => AlreadyOpen {
+    inside_both: uncut.inside_both - counts.inside_both,
+    overbreak: uncut.overbreak - counts.overbreak,
+    underbreak: uncut.underbreak - counts.underbreak,
+  })
+
+  if counts.inside_both + counts.underbreak == 0 {
+    if already_open is some(open) and open.inside_both + open.underbreak > 0 {
+      fail FilledDesign {}
+    }
+
+    fail EmptyDesign {}
+  }
+
   Report {
     layout: stope.layout,
     counts,
+    already_open,
     banding,
     levels: levels.group(stope.layout, stope.count_layers(counts), banding),
     walls: stope.count_walls(counts),

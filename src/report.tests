@@ -3,8 +3,14 @@ import ./mesh { Point, Triangle }
 import ./model { Lumps, Step }
 import ./shapes { box, closed, cube, inside_out, point, prism, tetrahedron }
 
-fn report(design: [Triangle], scans: [List<Triangle>], voxel: Int) -> Report {
-  stope = Stope.open(closed(design), scans.map(scan => closed(scan)), voxel)
+fn report(
+  design: [Triangle],
+  scans: [List<Triangle>],
+  voxel: Int,
+  priors: [List<Triangle>] = [],
+) -> Report {
+  var stope = Stope.open(closed(design), scans.map(scan => closed(scan)), voxel)
+  for prior in priors { stope.take_out(closed(prior)) }
   Report.of(stope, Banding { height: 7, datum: 0 })
 }
 
@@ -87,6 +93,31 @@ test "feeding the same scan twice changes no figure" (design: Lumps, scan: Lumps
 test "a flat design is refused" {
   flat = tetrahedron([point(0, 0, 0), point(9, 0, 9), point(0, 9, 0), point(9, 9, 9)])
   expect report(flat, [cube(9)], 1) fails EmptyDesign {}
+  expect report(flat, [cube(9)], 1, [cube(9)]) fails EmptyDesign {}
+}
+
+test "a design is refused just when its prior void leaves none of it" {
+  (lower, upper) = (box(point(-9, -9, -9), point(9, 9, 1)), box(point(0, 0, 1), point(2, 2, 2)))
+  scan = each(cube(1), cube(3))
+  expect report(cube(2), [scan], 1, [lower, upper]) fails FilledDesign {}
+  expect report(cube(2), [scan], 1, [lower]) succeeds
+}
+
+test "a prior void only takes away, and as much as it says, however often it's given" (
+  design: Lumps,
+  scan: Lumps,
+  priors: [Lumps; 2],
+) {
+  // The prior void doesn't reach the box, so some of the design is always left.
+  planned = design.triangles(2) + box(point(12, 0, 0), point(14, 2, 2))
+  (scanned, first, second) = (scan.triangles(2), priors[0].triangles(3), priors[1].triangles(2))
+  (plain, less) = (report(planned, [scanned], 2), report(planned, [scanned], 2, [first, second]))
+  open = less.already_open else panic("it has a prior void")
+  expect plain.already_open is none and less.layout == plain.layout
+  expect less.counts.inside_both + open.inside_both == plain.counts.inside_both
+  expect less.counts.overbreak + open.overbreak == plain.counts.overbreak
+  expect less.counts.underbreak + open.underbreak == plain.counts.underbreak
+  expect report(planned, [scanned, scanned], 2, [second, first, second]) == less
 }
 
 test "overbreak off a pointed end isn't given to the wall on the far side" {

@@ -2,6 +2,8 @@
 import runtime
 import sim
 import tasks
+import ./levels { Banding }
+import ./report { Report }
 import ./shapes { box, closed, point }
 import ./stope { Stope }
 import ./walls { Wall }
@@ -123,4 +125,32 @@ test "each kind of bad answer is stopped" {
   sim.allow_panics(1)
   expect tasks.isolated(() => ask_everything(fault)) fails tasks.StopReport { reason: :panic, .. }
   expect runtime.last_stop()?.kind == "Ensures"  // It was a guarded claim, and not another panic.
+}
+
+// Fills the solid in, as the design or as a scan, when it should take it out.
+type Filler { is_design: Bool }
+
+Filler is Voxels {
+  forward open, add_design, add_scan, compare, count, count_layers, count_walls
+
+  fn take_out(self, edit grid: Grid, solid: [i32], in_pillar: [Bool]) {
+    if @is_design {
+      Voxels.add_design(edit grid, solid, in_pillar)
+    } else {
+      Voxels.add_scan(edit grid, solid, in_pillar)
+    }
+  }
+}
+
+test "a prior void that adds to any class is stopped" {
+  // The first voxel is underbreak, the second is outside both, and the third is overbreak.
+  voxel = List.filled_by(3, at => closed(box(point(at, 0, 0), point(at + 1, 1, 1))))
+  (at, is_design) = each((0, false), (1, false), (1, true))
+  var stope = Stope.open(voxel[0], [voxel[2]], 1)
+  with Voxels = Filler { is_design } { stope.take_out(voxel[at]) }
+  sim.allow_panics(1)
+  expect tasks.isolated(() => Report.of(stope, Banding {
+    height: 1,
+    datum: 0,
+  })) fails tasks.StopReport { reason: :panic, .. }
 }
