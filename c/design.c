@@ -3,7 +3,6 @@
 #include <assert.h>
 #include <stdlib.h>
 
-#include "face_tree.h"
 #include "trim.h"
 
 struct Design {
@@ -24,10 +23,18 @@ static Face read_face(DesignFaces given, size_t index) {
   return face;
 }
 
+FaceTree *design_read_faces(DesignFaces given) {
+  Face *faces = calloc(given.count, sizeof *faces);
+  if (!faces) return NULL;
+  for (size_t i = 0; i < given.count; i++) faces[i] = read_face(given, i);
+  return face_tree_open(faces, given.count);
+}
+
 // Replaces the design's faces with those of the whole. Returns false if there isn't enough memory.
 static bool join_solids(Design *design) {
   Trimmed trimmed;
-  bool is_trimmed = trim_faces(design->walls, &trimmed);
+  Box everywhere = box_grown((Box){0}, INFINITY);
+  bool is_trimmed = trim_faces(design->walls, everywhere, &trimmed);
 
   // A design that's too thin to have any walls keeps its faces, since a voxel needs one.
   if (!is_trimmed || !trimmed.is_changed || trimmed.walls.size == 0) {
@@ -44,15 +51,8 @@ static bool join_solids(Design *design) {
 
 Design *design_open(DesignFaces given) {
   Design *design = calloc(1, sizeof *design);
-  Face *faces = calloc(given.count, sizeof *faces);
-  if (!design || !faces) {
-    free(design);
-    free(faces);
-    return NULL;
-  }
-
-  for (size_t i = 0; i < given.count; i++) faces[i] = read_face(given, i);
-  design->walls = face_tree_open(faces, given.count);
+  if (!design) return NULL;
+  design->walls = design_read_faces(given);
   if (design->walls && join_solids(design)) return design;
   design_close(design);
   return NULL;

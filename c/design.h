@@ -4,7 +4,7 @@
 
 #include <stddef.h>
 
-#include "face.h"
+#include "face_tree.h"
 
 typedef struct Design Design;
 
@@ -22,6 +22,9 @@ typedef struct {
   const bool *in_pillar;
   size_t count;
 } DesignFaces;
+
+// Returns the faces as they're drawn, or NULL if there isn't enough memory.
+FaceTree *design_read_faces(DesignFaces given);
 
 // Returns NULL if there isn't enough memory.
 Design *design_open(DesignFaces given);

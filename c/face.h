@@ -49,6 +49,13 @@ static inline Box box_grown(Box box, double margin) {
   return (Box){minus(box.low, step), plus(box.high, step)};
 }
 
+static inline bool boxes_touch(Box a, Box b) {
+  for (int axis = 0; axis < 3; axis++) {
+    if (a.low.at[axis] > b.high.at[axis] || a.high.at[axis] < b.low.at[axis]) return false;
+  }
+  return true;
+}
+
 static inline double length(Vector a) { return sqrt(dot(a, a)); }
 
 static inline Vector unit(Vector a) { return times(a, 1 / length(a)); }

@@ -92,10 +92,7 @@ typedef struct {
 
 static void sweep_node(const Box *boxes, size_t node, const Face *faces, size_t count,
                        const Sweep *sweep) {
-  for (int axis = 0; axis < 3; axis++) {
-    if (boxes[node].low.at[axis] > sweep->box.high.at[axis]) return;
-    if (boxes[node].high.at[axis] < sweep->box.low.at[axis]) return;
-  }
+  if (!boxes_touch(boxes[node], sweep->box)) return;
   if (count <= FACES_PER_LEAF) {
     for (size_t i = 0; i < count; i++) sweep->visit(sweep->state, &faces[i]);
     return;

@@ -23,17 +23,19 @@ typedef struct {
   bool is_out_of_memory;
 } Trimmer;
 
-static void push_face(Trimmer *trimmer, FaceList *list, const Face *face) {
+bool face_list_push(FaceList *list, const Face *face) {
   if (list->size == list->capacity) {
     size_t capacity = list->capacity ? 2 * list->capacity : 64;
     Face *items = realloc(list->items, capacity * sizeof *items);
-    if (!items) {
-      trimmer->is_out_of_memory = true;
-      return;
-    }
+    if (!items) return false;
     *list = (FaceList){items, list->size, capacity};
   }
   list->items[list->size++] = *face;
+  return true;
+}
+
+static void push_face(Trimmer *trimmer, FaceList *list, const Face *face) {
+  if (!face_list_push(list, face)) trimmer->is_out_of_memory = true;
 }
 
 // Runs east from a point.
@@ -279,7 +281,7 @@ static bool sort_strips(Trimmer *trimmer) {
   return true;
 }
 
-bool trim_faces(const FaceTree *design, Trimmed *trimmed) {
+bool trim_faces(const FaceTree *design, Box near, Trimmed *trimmed) {
   *trimmed = (Trimmed){0};
   size_t count;
   const Face *faces = face_tree_faces(design, &count);
@@ -300,7 +302,7 @@ bool trim_faces(const FaceTree *design, Trimmed *trimmed) {
       continue;
     }
     trimmed->is_changed = true;
-    if (kind == SHEET_BURIED) continue;
+    if (kind == SHEET_BURIED || !boxes_touch(box_around(&faces[i], 1), near)) continue;
     start_face(&trimmer, &faces[i]);
     Polygon whole = polygon_of(&faces[i]);
     trim_piece(&trimmer, &whole, trimmer.neighbors.size);

@@ -15,13 +15,17 @@ typedef struct {
   size_t size, capacity;
 } FaceList;
 
+// Returns false if there isn't enough memory.
+bool face_list_push(FaceList *list, const Face *face);
+
 typedef struct {
   FaceList walls;   // The faces, and the parts of faces, that have design on one side only.
   FaceList cracks;  // The sides of cracks, which aren't among the walls.
   bool is_changed;  // If it's false, the faces that were given are the walls, so use those.
 } Trimmed;
 
-// Returns false if there isn't enough memory. Either way, the caller frees the lists' items.
-bool trim_faces(const FaceTree *design, Trimmed *trimmed);
+// Faces that don't touch the box `near` may be left out. Returns false if there isn't enough memory.
+// Either way, the caller frees the lists' items.
+bool trim_faces(const FaceTree *design, Box near, Trimmed *trimmed);
 
 #endif

@@ -265,11 +265,27 @@ GridCounts grid_count(const VoxelGrid *grid, int64_t first_layer, int64_t end_la
   return counts;
 }
 
-static void add_to_wall(const VoxelGrid *grid, Design *design, GridWall *walls, int64_t column,
-                        int64_t row, int64_t layer, bool is_overbreak) {
+// The design is within the grid, so no voxel is as far from it as the grid's diagonal.
+Box grid_surroundings(const VoxelGrid *grid) {
+  Vector counts = {{(double)grid->columns, (double)grid->rows, (double)grid->layers}};
+  Vector diagonal = times(counts, (double)grid->voxel_size);
+  return box_grown((Box){.high = diagonal}, length(diagonal));
+}
+
+// A prior void has to be nearer than the design by more than this many micrometers.
+enum { PRIOR_LEAD = 2000 };
+
+static void add_to_wall(const VoxelGrid *grid, Design *design, Prior *prior, uint8_t prior_wall,
+                        GridWall *walls, int64_t column, int64_t row, int64_t layer,
+                        bool is_overbreak) {
   Vector center = {{(double)center_of(grid, column) / 2, (double)center_of(grid, row) / 2,
                     (double)center_of(grid, layer) / 2}};
   NearestWall nearest = design_nearest_wall(design, center, !is_overbreak);
+  if (is_overbreak) {
+    int64_t limit = nearest.micrometers - PRIOR_LEAD;
+    int64_t to_prior = prior_distance(prior, center, limit);
+    if (to_prior < limit) nearest = (NearestWall){prior_wall, to_prior};
+  }
   GridWall *wall = &walls[nearest.wall];
   GridPatch *patch = is_overbreak ? &wall->overbreak : &wall->underbreak;
   if (patch->voxels == 0 || nearest.micrometers > patch->depth_micrometers) {
@@ -278,15 +294,16 @@ static void add_to_wall(const VoxelGrid *grid, Design *design, GridWall *walls, 
   patch->voxels++;
 }
 
-void grid_count_walls(const VoxelGrid *grid, Design *design, GridWall *walls) {
+void grid_count_walls(const VoxelGrid *grid, Design *design, Prior *prior, uint8_t prior_wall,
+                      GridWall *walls) {
   for (int64_t row = 0; row < grid->layers * grid->rows; row++) {
     for (int64_t word = 0; word < grid->words_per_row; word++) {
       uint64_t scan = grid->bits[GRID_SCAN][row * grid->words_per_row + word];
       uint64_t differing = scan ^ grid->bits[GRID_DESIGN][row * grid->words_per_row + word];
       for (int bit = 0; bit < 64 && differing >> bit; bit++) {
         if (!(differing >> bit & 1)) continue;
-        add_to_wall(grid, design, walls, 64 * word + bit, row % grid->rows, row / grid->rows,
-                    scan >> bit & 1);
+        add_to_wall(grid, design, prior, prior_wall, walls, 64 * word + bit, row % grid->rows,
+                    row / grid->rows, scan >> bit & 1);
       }
     }
   }

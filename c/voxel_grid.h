@@ -13,6 +13,7 @@
 #include <stdint.h>
 
 #include "design.h"
+#include "prior.h"
 
 // The longest side that a grid may have. The arithmetic fits in 64 bits because of it.
 #define GRID_MAX_SPAN 2000000
@@ -39,7 +40,7 @@ typedef struct {
 // The overbreak or the underbreak on one wall.
 typedef struct {
   int64_t voxels;
-  // The voxel whose center is furthest from the design, or the first of them if several are.
+  // The voxel whose center is furthest from the wall, or the first of them if several are.
   int64_t depth_micrometers, column, row, layer;
 } GridPatch;
 
@@ -71,8 +72,13 @@ bool grid_compare(const VoxelGrid *grid, const int32_t *corners, size_t triangle
 // Counts each class of voxel, from `first_layer` up to but not including `end_layer`.
 GridCounts grid_count(const VoxelGrid *grid, int64_t first_layer, int64_t end_layer);
 
+// Nothing outside this box is as near to a voxel as the design is.
+Box grid_surroundings(const VoxelGrid *grid);
+
 // Adds each voxel of overbreak or underbreak to the wall of the design's face that's nearest to its
-// center. `walls` must start as zeros, and have an item for every wall that a face is on.
-void grid_count_walls(const VoxelGrid *grid, Design *design, GridWall *walls);
+// center. But overbreak that's more than 2 mm nearer to the prior void goes to `prior_wall`. `walls`
+// must start as zeros, and have an item for that one and for every wall that a face is on.
+void grid_count_walls(const VoxelGrid *grid, Design *design, Prior *prior, uint8_t prior_wall,
+                      GridWall *walls);
 
 #endif

@@ -57,7 +57,7 @@ fn wall_table(report: Report) -> Text {
   for at, patches in report.walls {
     (overbreak, underbreak) = (patches.overbreak.voxels, patches.underbreak.voxels)
     if overbreak == 0 and underbreak == 0 { continue }
-    rows.push(breakage_row(report.layout, Wall.all[at].name, overbreak, underbreak))
+    rows.push(breakage_row(report.layout, Wall.all[at].label(), overbreak, underbreak))
   }
 
   format_table(rows + [total_row(report)])
@@ -71,7 +71,7 @@ fn spot_table(report: Report) -> Text {
   ]
   for spot in spots {
     lengths = [spot.thickness, spot.x, spot.y, spot.z].map(meters)
-    rows.push(["{spot.kind.name}, {spot.wall.name}"] + lengths)
+    rows.push(["{spot.kind.name}, {spot.wall.label()}"] + lengths)
   }
 
   format_table(rows)

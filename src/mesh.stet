@@ -48,7 +48,7 @@ pub fn offset(from: Point, to: Point) -> Vector {
 }
 
 // Six times the volume that a closed surface encloses, which is negative if it's inside out. The
-// surface has to fit in a grid, which keeps the sum in range.
+// surface has to be within reach of a grid, which keeps the sum in range.
 pub fn sixfold_volume(triangles: [Triangle]) -> i128 {
   triangles.sum(triangle => normal_of(triangle).z * (triangle.a.z + triangle.b.z + triangle.c.z))
 }

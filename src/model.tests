@@ -76,14 +76,20 @@ fn side_of(x: Int, y: Int, z: Int, on_plane: Point, center: Point) -> Int {
   0
 }
 
-// `faces` are the design's walls, and so mustn't include any that are buried.
-pub fn count_walls(layout: Layout, cells: [Voxel], faces: [Face]) -> List<WallPatches> {
+// `faces` are the design's walls, and so mustn't include any that are buried. `prior` is the
+// surface of the prior void.
+pub fn count_walls(
+  layout: Layout,
+  cells: [Voxel],
+  faces: [Face],
+  prior: [Face] = [],
+) -> List<WallPatches> {
   nothing = Patch { voxels: 0, depth_micrometers: 0, column: 0, row: 0, layer: 0 }
   var counted = List.filled(Wall.all.size, WallPatches { overbreak: nothing, underbreak: nothing })
   (columns, rows) = (layout.x.count, layout.y.count)
   for at, cell in cells {
     if cell.is_designed == cell.is_scanned { continue }
-    (wall, depth) = nearest_wall(faces, cell)
+    (wall, depth) = charged_wall(faces, prior, cell)
     edit patches = counted[Int(wall)]
     edit patch = if cell.is_scanned { patches.overbreak } else { patches.underbreak }
     if patch.voxels == 0 or depth > patch.depth_micrometers {
@@ -95,6 +101,13 @@ pub fn count_walls(layout: Layout, cells: [Voxel], faces: [Face]) -> List<WallPa
   }
 
   counted
+}
+
+fn charged_wall(faces: [Face], prior: [Face], voxel: Voxel) -> (Wall, Int) {
+  (wall, to_design) = nearest_wall(faces, voxel)
+  if voxel.is_designed or prior.is_empty() { return (wall, to_design) }
+  to_prior = nearest_wall(prior, voxel).1
+  if to_design - to_prior > 2000 { (:prior_void, to_prior) } else { (wall, to_design) }
 }
 
 // Tries every face. Returns the wall that a voxel counts against, and how many micrometers off its

@@ -11,6 +11,7 @@ pub type Stope {
   pub readonly uncut: Counts? = none,
   grid: Grid,
   faces: List<Face>,
+  priors: List<Faces> = [],
 }
 
 pub data TooWide {}
@@ -73,6 +74,8 @@ pub fn Stope.take_out(edit self, prior: Mesh) {
 
   if @uncut is none { @uncut = @count() }
   @grid.take_out(grid_coordinates(@layout, prior.triangles), prior.in_pillar)
+  faces = walls.faces(prior)
+  if not faces.is_empty() { @priors.push(grid_faces(@layout, faces)) }
 }
 
 spec fn was_fed_design(layout: Layout, design: Mesh) -> Bool {
@@ -134,13 +137,15 @@ pub fn Stope.count_layers(self, totals: Counts) -> List<Breakage> {
 
 // Lists the walls in the order of `Wall.all`. The design mustn't be empty, or it may have no faces.
 pub fn Stope.count_walls(self, totals: Counts) -> List<WallPatches> {
-  faces = Faces {
-    corners: grid_coordinates(@layout, @faces.map(face => face.triangle)),
-    walls: @faces.map(face => u8(Int(face.wall))),
-    opposite_walls: @faces.map(face => u8(Int(walls.opposite(face.wall)))),
-    sheets: @faces.map(face => face.sheet),
-    in_pillar: @faces.map(face => face.in_pillar),
-  }
+  @grid.count_walls(grid_faces(@layout, @faces), @priors, u8(Wall.all.size), @shape(), totals)
+}
 
-  @grid.count_walls(faces, u8(Wall.all.size), @shape(), totals)
+fn grid_faces(layout: Layout, faces: [Face]) -> Faces {
+  Faces {
+    corners: grid_coordinates(layout, faces.map(face => face.triangle)),
+    walls: faces.map(face => u8(Int(face.wall))),
+    opposite_walls: faces.map(face => u8(Int(walls.opposite(face.wall)))),
+    sheets: faces.map(face => face.sheet),
+    in_pillar: faces.map(face => face.in_pillar),
+  }
 }

@@ -1,6 +1,6 @@
 // The glue between voxels.stet and the C module. A Grid handle is a VoxelGrid.
 // files: c
-// cc: -Ic c/voxel_grid.c c/design.c c/face_tree.c c/polygon.c c/trim.c -lm
+// cc: -Ic c/voxel_grid.c c/design.c c/face_tree.c c/polygon.c c/prior.c c/trim.c -lm
 #include "stet.h"
 #include "voxel_grid.h"
 
@@ -77,22 +77,40 @@ static Patch to_patch(GridPatch patch) {
   };
 }
 
-static StetOutcome voxels_Grid_count_walls(Grid *self, Faces faces, uint8_t wall_count, Shape shape,
-                                           Counts totals, StetOutcome ok(WallPatchesList result)) {
-  (void)shape;
-  (void)totals;
-  Design *design = design_open((DesignFaces){
+static DesignFaces from_faces(Faces faces) {
+  return (DesignFaces){
       .corners = faces.corners.data,
       .walls = faces.walls.data,
       .opposite_walls = faces.opposite_walls.data,
       .sheets = faces.sheets.data,
       .in_pillar = faces.in_pillar.data,
       .count = faces.walls.size,
-  });
-  if (!design) return fail_with_OutOfMemory((OutOfMemory){0});
+  };
+}
+
+static bool read_prior(Prior *prior, FacesList solids) {
+  for (size_t i = 0; i < solids.size; i++) {
+    if (!prior_add(prior, from_faces(solids.data[i]))) return false;
+  }
+  return prior_finish(prior);
+}
+
+static StetOutcome voxels_Grid_count_walls(Grid *self, Faces faces, FacesList priors,
+                                           uint8_t wall_count, Shape shape, Counts totals,
+                                           StetOutcome ok(WallPatchesList result)) {
+  (void)shape;
+  (void)totals;
+  const VoxelGrid *grid = (VoxelGrid *)self;
+  Prior prior = {.near = grid_surroundings(grid)};
+  Design *design = read_prior(&prior, priors) ? design_open(from_faces(faces)) : NULL;
+  if (!design) {
+    prior_close(&prior);
+    return fail_with_OutOfMemory((OutOfMemory){0});
+  }
   GridWall counted[UINT8_MAX] = {0};
-  grid_count_walls((VoxelGrid *)self, design, counted);
+  grid_count_walls(grid, design, &prior, wall_count - 1, counted);
   design_close(design);
+  prior_close(&prior);
 
   WallPatchesList result = {0};
   for (int wall = 0; wall < wall_count; wall++) {

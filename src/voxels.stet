@@ -21,12 +21,12 @@ pub data Breakage { overbreak: Int, underbreak: Int }
 pub data WallPatches { overbreak: Patch, underbreak: Patch }
 
 // If it has any voxels, the other fields are about the one whose center is furthest from the
-// design.
+// wall.
 pub data Patch { voxels: Int, depth_micrometers: Int, column: Int, row: Int, layer: Int }
   where voxels >= 0, depth_micrometers >= 0
 
-// A design's faces. `corners` is like a solid that faces outward, and the rest have an item for
-// each.
+// A design's faces, or a prior file's. `corners` is like a solid that faces outward, and the rest
+// have an item for each.
 pub data Faces {
   corners: List<i32>,
   walls: List<u8>,
@@ -75,10 +75,17 @@ pub port Voxels {
     guarded claim result.sum(layer => layer.underbreak) == totals.underbreak
 
   // Gives each voxel of overbreak or underbreak to the wall of the nearest face, once the faces are
-  // trimmed of what other sheets bury. The result is indexed by the walls' numbers.
-  Grid.count_walls(self, faces: Faces, wall_count: u8, shape: Shape, totals: Counts) readonly
-    -> List<WallPatches> fails OutOfMemory
-    require (faces.walls + faces.opposite_walls).all(wall => wall < wall_count)
+  // trimmed of what other sheets bury. The result is indexed by the walls' numbers. The last wall
+  // is for overbreak that's more than 2 mm nearer to one of `priors`, which have been taken out.
+  Grid.count_walls(
+    self,
+    faces: Faces,
+    priors: [Faces],
+    wall_count: u8,
+    shape: Shape,
+    totals: Counts,
+  ) readonly -> List<WallPatches> fails OutOfMemory
+    require (faces.walls + faces.opposite_walls).all(wall => wall < Int(wall_count) - 1)
     guarded claim if succeeds { result.size == wall_count and adds_up(result, totals) }
     guarded claim if succeeds {
       result.all(wall => shape.has(wall.overbreak) and shape.has(wall.underbreak))

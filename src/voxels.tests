@@ -73,11 +73,12 @@ Spoiler is Voxels {
     self,
     grid: Grid,
     faces: Faces,
+    priors: [Faces],
     wall_count: u8,
     shape: Shape,
     totals: Counts,
   ) -> List<WallPatches> {
-    var walls = Voxels.count_walls(grid, faces, wall_count, shape, totals)
+    var walls = Voxels.count_walls(grid, faces, priors, wall_count, shape, totals)
     match @fault {
       :missing_wall => walls.truncate(walls.size - 1)
       :extra_wall => walls.push(walls[walls.size - 1])

@@ -15,25 +15,29 @@ pub type Wall =
   | southwest
   | west
   | northwest
+  | prior_void  // No face is on this one, and C takes it to be the last.
+
+pub fn Wall.label(self) -> Text { @name.replace("_", " ") }
 
 pub table opposite(wall: Wall) -> Wall {
-  :back      => :floor
-  :floor     => :back
-  :north     => :south
-  :northeast => :southwest
-  :east      => :west
-  :southeast => :northwest
-  :south     => :north
-  :southwest => :northeast
-  :west      => :east
-  :northwest => :southeast
+  :back       => :floor
+  :floor      => :back
+  :north      => :south
+  :northeast  => :southwest
+  :east       => :west
+  :southeast  => :northwest
+  :south      => :north
+  :southwest  => :northeast
+  :west       => :east
+  :northwest  => :southeast
+  :prior_void => :prior_void
 }
 
 // The triangle faces out of its solid. Some or all of it may be buried in another.
 pub data Face { triangle: Triangle, wall: Wall, sheet: u32, in_pillar: Bool }
 
-// The design has to fit in a grid, which keeps these products in range. A triangle with no area
-// faces nowhere, so it's left out.
+// The design has to be within reach of a grid, which keeps these products in range. A triangle with
+// no area faces nowhere, so it's left out.
 pub fn faces(design: Mesh) -> List<Face> {
   is_inside_out = mesh.sixfold_volume(without_pillars(design)) < 0
   sheets = sheets_of(design.triangles)

@@ -1,0 +1,84 @@
+// Which overbreak goes to the prior void, and how thick it is. These tests call the real C module.
+import ./mesh { Mesh, Triangle }
+import ./model { Lumps, Step }
+import ./shapes { Direction, box, closed, cube, point, tetrahedron, turned }
+import ./stope { Stope }
+import ./voxels { WallPatches }
+import ./walls { Wall }
+
+fn walls_less(design: Mesh, scan: Mesh, priors: [Mesh], voxel: Int) -> List<WallPatches> {
+  var stope = Stope.open(design, [scan], voxel)
+  for prior in priors { stope.take_out(prior) }
+  stope.count_walls(stope.count())
+}
+
+// The model is given every face, so the solids mustn't have pillars or be flat.
+fn expect_model_agrees(design: Mesh, scan: Mesh, priors: [Mesh], voxel: Int) {
+  layout = Stope.open(design, [scan], voxel).layout
+  cells = model.classify(layout, design, [scan], priors)
+  expect walls_less(design, scan, priors, voxel)
+    == model.count_walls(layout, cells, walls.faces(design), priors.flat_map(it => walls.faces(it)))
+}
+
+data Shard { steps: [[Step; 3]; 4] }
+
+// It faces outward, and is empty if its corners are in one plane.
+fn Shard.triangles(self, scale: Int) -> List<Triangle> {
+  solid = tetrahedron(@steps.map(at => point(scale * at[0], scale * at[1], scale * at[2])))
+  volume = mesh.sixfold_volume(solid)
+  if volume == 0 { [] } else if volume > 0 { solid } else { shapes.inside_out(solid) }
+}
+
+fn as_meshes(files: [List<Triangle>]) -> List<Mesh> {
+  files.filter(file => not file.is_empty()).map(file => closed(file))
+}
+
+fn around_origin(reach: Int) -> Mesh {
+  closed(box(point(-reach, -reach, -reach), point(reach, reach, reach)))
+}
+
+test "C charges a prior void with what the model does, in one file or in several" (
+  shards: [Shard; 3],
+  scan: Lumps,
+) {
+  // At the smallest scale, many voxels are just 2 mm nearer. At the largest, it reaches 10 km off.
+  for (voxel, scale) in [(2, 3), (1000, 1700), (250_000, 2_499_999)] {
+    files = shards.map(shard => shard.triangles(scale))
+    design = closed(cube(2 * voxel))
+    expect_model_agrees(design, around_origin(4 * voxel), as_meshes(files), voxel)
+    expect_model_agrees(
+      design,
+      closed(scan.triangles(voxel)),
+      as_meshes([files.flat_map(it => it)]),
+      voxel,
+    )
+  }
+}
+
+test "overbreak only goes to a prior void that's more than 2 mm nearer, even if it's off the grid" {
+  (along, lead) = (each(Direction.all), each(-1, 0, 2, 3))
+  scan = closed(turned(box(point(90_000, 0, 0), point(91_000, 1000, 1000)), along))
+
+  // The one voxel of overbreak is 89.5 m from the design, and the drive is on its other side.
+  drive = turned(box(point(180_000 - lead, -5_000_000, 0), point(185_000, 5_000_000, 4000)), along)
+  patch =
+    walls_less(closed(cube(1000)), scan, [closed(drive)], 1000)[Int(Wall.prior_void)].overbreak
+  expect (patch.voxels, patch.depth_micrometers) == if lead == 3 { (1, 89_497_000) } else { (0, 0) }
+}
+
+test "a flat sliver beside a prior void draws no overbreak" {
+  drive = box(point(-9000, -3000, 0), point(9000, -2000, 1000))
+  sliver = box(point(3000, -9000, -9000), point(3000, each(-2500, -1000), 9000))
+  (design, scan) = (closed(cube(1000)), around_origin(4000))
+  expect walls_less(design, scan, [closed(drive + sliver)], 1000)
+    == walls_less(design, scan, [closed(drive)], 1000)
+}
+
+test "a voxel in a crack between two of a prior void's solids is no distance from it" {
+  drive = box(point(2000, 0, 0), point(4499, 9000, 9000))
+    + box(point(4501, 0, 0), point(7000, 9000, 9000))
+  scan = closed(box(point(2000, 0, 0), point(7000, 9000, 9000)))
+  patch =
+    walls_less(closed(cube(1000)), scan, [closed(drive)], 1000)[Int(Wall.prior_void)].overbreak
+  expect (patch.voxels, patch.depth_micrometers) == (81, 1000)
+}
