@@ -9,7 +9,7 @@ import system
 import unicode
 import ./display
 import ./formats { Format }
-import ./layout { VoxelSize }
+import ./layout { Layout, VoxelSize }
 import ./levels { Banding }
 import ./mesh { Mesh, Meters }
 import ./orient
@@ -19,7 +19,8 @@ import ./stope { Stope }
 import ./voxels
 
 // Reports each stope's overbreak and underbreak. A STOPE is a folder with one design*.obj or
-// design*.stl, and one or more scan*.obj or scan*.stl. Coordinates are in meters, with z up.
+// design*.stl, and one or more scan*.obj or scan*.stl. Any prior*.obj or prior*.stl was open before
+// the blast, and is left out. Coordinates are in meters, with z up.
 data Options {
   stopes: Folders,
   voxel: VoxelSize = 100,    // the side of a voxel, in millimeters
@@ -37,6 +38,7 @@ Options is cli.Cli {
 
 data Refusal { reason: Text }
 data MeshFile { name: Text, format: Format }
+data PriorFile { path: Path, file: MeshFile }
 
 fn files_named(prefix: Str, names: [Text]) -> List<MeshFile> {
   claim every name in names {
@@ -53,27 +55,36 @@ fn files_named(prefix: Str, names: [Text]) -> List<MeshFile> {
 // Scanners and mine planning tools write these, and they can't be read.
 const other_extensions: List<Text> = ["ply", "dxf", "dwg", "dtm", "00t"]
 
-// Lists the scans in another format, apart from those that have a converted copy among `scans`.
-fn unconverted_scans(names: [Text], scans: [MeshFile]) -> List<Text> {
+// Lists the files in another format, apart from those that have a converted copy.
+fn unconverted_files(prefix: Str, names: [Text]) -> List<Text> {
+  copies = files_named(prefix, names)
   names.filter(name => {
     (stem, some(extension)) = name.cut_last('.') else return false
-    stem.lower_ascii().starts_with("scan")
+    stem.lower_ascii().starts_with(prefix)
       and other_extensions.has(extension.lower_ascii())
-      and not scans.any(scan => unicode.equals_no_case(scan.name.cut_last('.').0, stem))
+      and not copies.any(file => unicode.equals_no_case(file.name.cut_last('.').0, stem))
   })
+}
+
+fn unreadable(names: Str, kind: Str) -> Refusal {
+  Refusal { reason: "{names}: a {kind} in this format can't be read. Convert it to OBJ or STL" }
 }
 
 const too_wide = "its grid would be over 2 km across. Are the meshes in meters, on one mine grid?"
 const too_fine = "its grid doesn't fit in memory. Try a larger --voxel"
 
-fn read_mesh(folder: Path, file: MeshFile, voxel: VoxelSize) -> Mesh {
+// `grid` is the stope's, and is only given for a prior file.
+fn read_mesh(path: Path, file: MeshFile, voxel: VoxelSize, grid: Layout? = none) -> Mesh {
   claim if succeeds {
     last Format.read returned triangles and orient.is_same_surface(result.triangles, triangles)
   }
 
   {
-    solid = orient.closed_mesh(file.format.read(io.read("{folder}/{file.name}")))
-    shells.settled(solid, voxel)
+    solid = orient.closed_mesh(file.format.read(io.read(path)))
+    match grid {
+      some(layout) => shells.settled_prior(solid, layout)
+      none => shells.settled(solid, voxel)
+    }
   } catch e {
     reason = match e {
       io.Error(error) => "{error.reason}"
@@ -84,6 +95,8 @@ fn read_mesh(folder: Path, file: MeshFile, voxel: VoxelSize) -> Mesh {
       shells.Hollow(surface) =>
         "a surface in it encloses nothing, as when each face is written twice. "
           + "It has a corner at {point_text(surface.corner)}"
+      shells.TooFar(_) =>
+        "it reaches over 10 km beyond the stope's grid. Is it in meters, on the same mine grid?"
       stope.TooWide(_) => fail Refusal { reason: too_wide }
       voxels.OutOfMemory(_) => fail Refusal { reason: too_fine }
     }
@@ -94,7 +107,7 @@ fn read_mesh(folder: Path, file: MeshFile, voxel: VoxelSize) -> Mesh {
 
 spec fn were_read(files: [MeshFile], meshes: [Mesh]) -> Bool {
   meshes.size == files.size and every at, file in files {
-    any read_mesh(_, named, _) returned solid { named == file and solid == meshes[at] }
+    any read_mesh(_, named, _, _) returned solid { named == file and solid == meshes[at] }
   }
 }
 
@@ -102,7 +115,7 @@ fn read_meshes(folder: Path, files: [MeshFile], voxel: VoxelSize) -> List<Mesh> 
   claim if succeeds { were_read(files, result) }
 
   var meshes = List<Mesh>()
-  for file in files { meshes.push(read_mesh(folder, file, voxel)) }
+  for file in files { meshes.push(read_mesh("{folder}/{file.name}", file, voxel)) }
 
   meshes
 }
@@ -120,14 +133,22 @@ fn edge_text(edge: mesh.Edge) -> Text { "{point_text(edge.from)} to {point_text(
 
 fn point_text(point: mesh.Point) -> Text { display.position(point.x, point.y, point.z) }
 
-fn measure(design: Mesh, scans: [Mesh], options: Options) -> Report {
+fn measure(design: Mesh, scans: [Mesh], priors: [PriorFile], options: Options) -> Report {
   claim before Stope.open(planned, scanned, voxel) {
     planned == design and scanned == scans and voxel == options.voxel
   }
 
   banding = Banding { height: options.level_height.units, datum: options.datum.units }
-  Report.of(Stope.open(design, scans, options.voxel), banding) catch e {
+  {
+    var opened = Stope.open(design, scans, options.voxel)
+    for prior in priors {
+      opened.take_out(read_mesh(prior.path, prior.file, options.voxel, opened.layout))
+    }
+
+    Report.of(opened, banding)
+  } catch e {
     reason = match e {
+      Refusal(refusal) => fail refusal
       stope.TooWide(_) => too_wide
       voxels.OutOfMemory(_) => too_fine
       report.EmptyDesign(_) => "its design holds no voxel's center. Try a smaller --voxel"
@@ -139,12 +160,12 @@ fn measure(design: Mesh, scans: [Mesh], options: Options) -> Report {
 }
 
 fn report_on(folder: cli.File, options: Options) -> Text {
-  claim before measure(design, _, _) {
+  claim before measure(design, _, _, _) {
     any files_named(prefix, _) returned files { prefix == "design" and were_read(files, [design]) }
   }
 
   // No scan's file is left out.
-  claim before measure(_, scans, _) {
+  claim before measure(_, scans, _, _) {
     any files_named(prefix, names) returned files {
       prefix == "scan"
         and were_read(files, scans)
@@ -155,23 +176,25 @@ fn report_on(folder: cli.File, options: Options) -> Text {
   path = folder.path()
   names = io.list_names(path) catch e { fail Refusal { reason: "{e.reason}" } }
   (designs, scans) = (files_named("design", names), files_named("scan", names))
-  unconverted = unconverted_scans(names, scans).join(", ")
-  if not unconverted.is_empty() {
-    fail Refusal {
-      reason: "{unconverted}: a scan in this format can't be read. Convert it to OBJ or STL",
-    }
+  for (prefix, kind) in [("scan", "scan"), ("prior", "prior file")] {
+    unread = unconverted_files(prefix, names)
+    if not unread.is_empty() { fail unreadable(unread.join(", "), kind) }
   }
 
   [design] = designs
     else fail Refusal { reason: "it needs one design*.obj or design*.stl, and has {designs.size}" }
 
   if scans.is_empty() { fail Refusal { reason: "it has no scan*.obj or scan*.stl" } }
-  voxel = options.voxel
-  figures = measure(read_mesh(path, design, voxel), read_meshes(path, scans, voxel), options)
+  priors = files_named("prior", names).map(file => PriorFile { path: "{path}/{file.name}", file })
+  planned = read_mesh("{path}/{design.name}", design, options.voxel)
+  figures = measure(planned, read_meshes(path, scans, options.voxel), priors, options)
   scan_names = scans.map(scan => scan.name).join(", ")
-  heading =
-    printf.replace_control_chars("Stope {folder.text()}: {design.name} against {scan_names}")
-  "{heading}\n{display.report_text(figures)}"
+  var heading = "Stope {folder.text()}: {design.name} against {scan_names}"
+  if not priors.is_empty() {
+    heading += ", less " + priors.map(prior => prior.file.name).join(", ")
+  }
+
+  "{printf.replace_control_chars(heading)}\n{display.report_text(figures)}"
 }
 
 fn main() -> u8 {

@@ -653,3 +653,76 @@ test "voxels in a crack are still overbreak, but make no thick spot and move non
     expect result.stdout.ends_with(expected)
   })
 }
+
+test "drives that the scanner saw aren't overbreak" with scenarios {
+  expected = """
+    Stope s: design.obj against scan.obj, less prior.obj
+    Grid: 14 x 36 x 28 voxels of 500 mm, from (0.000, -8.000, 0.000)
+
+    Class         Voxels         Volume mm3  Volume m3  Of design
+    inside both    4,800    600,000,000,000    600.000     100.0%
+    overbreak        800    100,000,000,000    100.000      16.7%
+    underbreak         0                  0      0.000       0.0%
+    outside both   8,512  1,064,000,000,000  1,064.000
+    whole grid    14,112  1,764,000,000,000  1,764.000
+
+    Already open  Voxels       Volume mm3  Volume m3
+    inside both        0                0      0.000
+    overbreak      2,304  288,000,000,000    288.000
+    underbreak         0                0      0.000
+    total          2,304  288,000,000,000    288.000
+
+    Level             Overbreak m3  Underbreak m3
+    10.000 to 15.000         0.000          0.000
+    5.000 to 10.000         50.000          0.000
+    0.000 to 5.000          50.000          0.000
+    total                  100.000          0.000
+
+    Wall   Overbreak m3  Underbreak m3
+    east        100.000          0.000
+    total       100.000          0.000
+
+    Thickest spot    Thickness m  Easting  Northing  Elevation
+    overbreak, east        1.000    6.750     0.250      0.250
+
+    """
+  with_tool(() => {
+    write_file("s/design.obj", as_obj(block([0, 0, 0], [6, 10, 10])))
+    drives = block([1, -8, 0], [5, 1, 4]) + block([1, 0, 10], [5, 10, 14])
+    write_file("s/scan.obj", as_obj(block([0, 0, 0], [7, 10, 10]) + drives))
+    write_file(
+      "s/prior.obj",
+      as_obj(block([1, -40, 0], [5, 0, 4]) + block([1, -40, 10], [5, 40, 14])),
+    )
+    expect run_command("--voxel 500 s") == CommandResult { stdout: expected }
+  })
+}
+
+test "a prior file is refused as a scan would be, or if it's too far off or fills the design"
+    with scenarios {
+  drive = block([1, -9, 0], [3, 9, 2])
+  with_tool(() => {
+    write_file("a/prior.obj", as_obj(drive[1..]))
+    expect_refusal(
+      "a",
+      "a: prior.obj: it isn't closed, along the edge (1.000, 9.000, 0.000) to (3.000, -9.000, 0.000)",
+    )
+    write_file("a/prior.obj", as_obj(drive + inside_out(block([2, 1, 1], [4, 2, 2]))))
+    expect_refusal("a", "a: prior.obj: {crossed_shells}. It has a corner at (2.000, 2.000, 1.000)")
+    write_file("a/prior.obj", as_obj(box(point(1000, -10_000_001, 0), point(3000, 9000, 2000))))
+    expect_refusal(
+      "a",
+      "a: prior.obj: it reaches over 10 km beyond the stope's grid. Is it in meters, on the same mine grid?",
+    )
+    write_file("a/prior.obj", as_obj(block([-1, -1, -1], [4, 6, 10])))
+    expect_refusal("a", "a: its prior void fills its design")
+    write_file("a/PRIOR.STL", as_binary_stl(block([0, 100_001, 0], [1, 100_002, 1])))
+    expect run_command("a").stderr.starts_with("stope-solid: a: PRIOR.STL: binary STL loses detail")
+    write_file("a/prior.dxf", "")
+    write_file("a/prior2.DXF", "")
+    expect_refusal(
+      "a",
+      "a: prior2.DXF: a prior file in this format can't be read. Convert it to OBJ or STL",
+    )
+  })
+}

@@ -13,6 +13,9 @@ pub data Crossed { corner: Point }
 // A surface encloses nothing. If its faces are written both ways, it's closed even with a hole.
 pub data Hollow { corner: Point }
 
+// A prior file goes more than 10 km beyond the stope's grid.
+pub data TooFar {}
+
 // Some of a mesh's triangles, by their places in its list.
 type Part = List<Int>
 
@@ -25,6 +28,25 @@ pub fn settled(take solid: Mesh, voxel: VoxelSize) -> Mesh {
   }
 
   layout = Layout.around([solid], voxel) else fail TooWide {}
+  settled_on(solid, layout)
+}
+
+// Settles a prior file by the voxels of its stope's grid, which it may run off or miss.
+pub fn settled_prior(take solid: Mesh, layout: Layout) -> Mesh {
+  claim (fails TooFar) == not layout.has_in_reach(old solid)
+  claim if succeeds {
+    orient.is_same_surface(result.triangles, old solid.triangles)
+  }
+
+  if not layout.has_in_reach(solid) { fail TooFar {} }
+  settled_on(solid, layout)
+}
+
+fn settled_on(take solid: Mesh, layout: Layout) -> Mesh {
+  claim if succeeds {
+    orient.is_same_surface(result.triangles, old solid.triangles)
+  }
+
   Opposed { pillars, strays } = opposed_shells(solid.triangles, layout)
   var mended = if strays.is_empty() { solid } else { with_turned(solid, strays) }
   mended.mark_pillars(pillars)

@@ -52,3 +52,26 @@ test "a two-sided surface is refused once it's half a voxel deep" {
   expect settled(beside_two_sided_tray(49), 100) succeeds
   expect settled(beside_two_sided_tray(50), 100) fails Hollow { corner: Point { x: 2000, .. } }
 }
+
+fn grid_around(solid: List<Triangle>) -> Layout {
+  Layout.around([closed(solid)], 1) else panic("it's within the limit")
+}
+
+test "a prior file's shells go by the stope's grid alone" {
+  drive = box(point(-5_000_000, 0, 0), point(5_000_000, 4, 4))
+  rib = inside_out(box(point(1, 1, 1), point(3, 9000, 3)))
+  given = closed(drive + rib)
+
+  // The rib is a pillar on one grid, is a void on another, and is both on the last.
+  pillared = settled_prior(given, grid_around(cube(4)))
+  expect pillared.triangles == drive + rib and pillared.in_pillar.count(it => it) == rib.size
+  expect settled_prior(given, grid_around(box(point(0, 4, 0), point(4, 8, 4))))
+    == closed(drive + inside_out(rib))
+  expect settled_prior(given, grid_around(cube(5))) fails Crossed { .. }
+}
+
+test "a prior file that encloses nothing is refused, even off the grid" {
+  far = box(point(9000, 0, 0), point(9009, 9, 9))
+  expect settled_prior(closed(far), grid_around(cube(4))) == closed(far)
+  expect settled_prior(closed(far + inside_out(far)), grid_around(cube(4))) fails Hollow { .. }
+}
