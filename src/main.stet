@@ -26,6 +26,7 @@ data Options {
   voxel: VoxelSize = 100,    // the side of a voxel, in millimeters
   level_height: Height = 5,  // the height of a level, in meters
   datum: Elevation = 0,      // the elevation of any one level's floor, in meters
+  priors: List<cli.File>,    // a void that was open before the blast, for every stope
 }
 
 type Height = Meters where 0 < it <= 1_000_000_000
@@ -33,7 +34,11 @@ type Elevation = Meters where -1_000_000_000 <= it <= 1_000_000_000
 type Folders = List<cli.File> where it.size > 0
 
 Options is cli.Cli {
-  stopes as "STOPE", voxel as "--voxel MM", level_height as "--level-height M", datum as "--datum M"
+  stopes as "STOPE",
+  voxel as "--voxel MM",
+  level_height as "--level-height M",
+  datum as "--datum M",
+  priors as "--prior FILE"
 }
 
 data Refusal { reason: Text }
@@ -68,6 +73,18 @@ fn unconverted_files(prefix: Str, names: [Text]) -> List<Text> {
 
 fn unreadable(names: Str, kind: Str) -> Refusal {
   Refusal { reason: "{names}: a {kind} in this format can't be read. Convert it to OBJ or STL" }
+}
+
+// Lists the folder's, and then those that the command line gives to every stope.
+fn prior_files(folder: Path, names: [Text], given: [cli.File]) -> List<PriorFile> {
+  var priors =
+    files_named("prior", names).map(file => PriorFile { path: "{folder}/{file.name}", file })
+  for file in given {
+    format = Format.of_file(file.text()) else fail unreadable(file.text(), "prior file")
+    priors.push(PriorFile { path: file.path(), file: MeshFile { name: file.text(), format } })
+  }
+
+  priors
 }
 
 const too_wide = "its grid would be over 2 km across. Are the meshes in meters, on one mine grid?"
@@ -185,7 +202,7 @@ fn report_on(folder: cli.File, options: Options) -> Text {
     else fail Refusal { reason: "it needs one design*.obj or design*.stl, and has {designs.size}" }
 
   if scans.is_empty() { fail Refusal { reason: "it has no scan*.obj or scan*.stl" } }
-  priors = files_named("prior", names).map(file => PriorFile { path: "{path}/{file.name}", file })
+  priors = prior_files(path, names, options.priors)
   planned = read_mesh("{path}/{design.name}", design, options.voxel)
   figures = measure(planned, read_meshes(path, scans, options.voxel), priors, options)
   scan_names = scans.map(scan => scan.name).join(", ")
