@@ -16,6 +16,7 @@ static Face read_face(DesignFaces given, size_t index) {
       .wall = given.walls[index],
       .opposite_wall = given.opposite_walls[index],
       .in_pillar = given.in_pillar[index],
+      .in_doubt = given.in_doubt[index],
   };
   for (int i = 0; i < 9; i++) face.corners[i / 3].at[i % 3] = given.corners[9 * index + i];
   assert(length(face_span(&face)) > 0);

@@ -17,6 +17,7 @@ typedef struct {
   uint32_t sheet;     // A face is only trimmed where it meets another sheet.
   uint8_t wall, opposite_wall;
   bool in_pillar;
+  bool in_doubt;  // Its pillar is a solid wherever it's outside the shells that aren't pillars.
 } Face;
 
 typedef struct {

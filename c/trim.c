@@ -42,6 +42,7 @@ static void push_face(Trimmer *trimmer, FaceList *list, const Face *face) {
 typedef struct {
   Vector start;
   Winding winding;
+  int64_t doubts;  // How many times the pillars that are in doubt wind around the point.
 } Ray;
 
 static void cross_face(void *state, const Face *face) {
@@ -55,6 +56,7 @@ static void cross_face(void *state, const Face *face) {
     if (facing > 0 ? left <= right : left >= right) return;
   }
   winding_add(&ray->winding, facing > 0 ? 1 : -1, face->in_pillar);
+  if (face->in_doubt) ray->doubts += facing > 0 ? 1 : -1;
 }
 
 // Whether the design is at `height` in front of a point on the face that's being trimmed.
@@ -63,7 +65,7 @@ static bool has_design_at(const Trimmer *trimmer, Vector point, double height) {
   Box path = {ray.start, ray.start};
   path.high.at[0] = INFINITY;
   face_tree_visit(trimmer->design, path, cross_face, &ray);
-  return winding_is_inside(ray.winding);
+  return winding_is_inside(ray.winding) || (ray.winding.others == 0 && ray.doubts != 0);
 }
 
 // Returns 1 if there's design only behind a point on the face, -1 if only in front, and otherwise 0.

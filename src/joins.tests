@@ -150,6 +150,45 @@ test "a join that a pillar lays bare faces the pillar" {
   expect_pillared_lifts([pillar], [0, 0, 1], false)
 }
 
+fn Block.starting_at(self, x: Start) -> Block {
+  Block { ..self, starts: [x, @starts[1], @starts[2]] }
+}
+
+// The prior void is the lattice's western half, less some pillars. In the eastern half is another
+// solid, which is inside out. The grid is a slab that may cross any of them, or miss them all.
+test "a prior file's pillars and reversed shells leave it the surface of the whole, on or off the grid" (
+  drawn: [Block; 3],
+  stray: Block,
+  leans: [Lean; 3],
+  is_inside_out: Bool,
+  height: model.Step,
+) {
+  pillars = drawn.map(block => block.starting_at(min(block.starts[0], -block.lengths[0])))
+  east = stray.starting_at(0)
+  reversed = (pillars + [east]).flat_map(block => inside_out(block.triangles()))
+  file = placed(box(point(-2, -2, -2), point(0, 2, 2)) + reversed, leans)
+  whole = closed(
+    placed(
+      surface_of(cell => {
+        in_half = -2 <= cell.x < 0 and -2 <= cell.y < 2 and -2 <= cell.z < 2
+        east.has(cell) or (in_half and not pillars.any(it => it.has(cell)))
+      }),
+      leans,
+    )
+  )
+
+  low = point(-4200, -4200, 1050 * height)
+  design = closed(box(low, point(-3150, -3150, low.z + 1050)))
+  scan = closed(box(low, point(4200, 4200, low.z + 1050)))
+  var stope = Stope.open(design, [scan], 1050)
+  stope.take_out(
+    shells.settled_prior(closed(if is_inside_out { inside_out(file) } else { file }), stope.layout)
+  )
+  cells = model.classify(stope.layout, design, [scan], [whole])
+  expect stope.count_walls(stope.count())
+    == model.count_walls(stope.layout, cells, walls.faces(design), walls.faces(whole))
+}
+
 // Cuts one of the tetrahedra in two, through the middle of an edge.
 data Cut { solid: u8, from: Corner, to: Corner, keeps_original: Bool }
 type Corner = Int where 0 <= it <= 3

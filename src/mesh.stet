@@ -75,8 +75,12 @@ pub spec fn is_closed(triangles: [Triangle]) -> Bool {
 pub type Mesh {
   pub readonly triangles: List<Triangle>,
   pub readonly in_pillar: List<Bool>,  // Whether each triangle is part of a pillar.
+  // Whether its pillar is a prior file's that has no voxel on the grid, and so may really be a
+  // void.
+  pub readonly in_doubt: List<Bool>,
 }
   claim not @triangles.is_empty(), @in_pillar.size == @triangles.size
+  claim @in_doubt.size == @triangles.size
   claim is_closed(@triangles)
 
 // At a twisted edge, triangles do meet, but they disagree about which side is out.
@@ -93,14 +97,18 @@ pub fn Mesh.new(take triangles: List<Triangle>) -> Mesh {
   }
 
   for edge, _ in unmatched { fail Defect.twisted(edge) }
-  Mesh { in_pillar: List.filled(triangles.size, false), triangles }
+  unmarked = List.filled(triangles.size, false)
+  Mesh { in_pillar: unmarked, in_doubt: unmarked, triangles }
 }
 
 // The places in `triangles` have to make up whole shells.
-pub fn Mesh.mark_pillars(edit self, places: [Int]) {
+pub fn Mesh.mark_pillars(edit self, places: [Int], in_doubt: Bool = false) {
   claim @triangles == old @triangles
 
-  for at in places { @in_pillar[at] = true }
+  for at in places {
+    @in_pillar[at] = true
+    @in_doubt[at] = in_doubt
+  }
 }
 
 type Unmatched = Map<Edge, Int>

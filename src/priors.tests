@@ -1,7 +1,8 @@
 // Which overbreak goes to the prior void, and how thick it is. These tests call the real C module.
-import ./mesh { Mesh, Triangle }
+import ./mesh { Mesh, Point, Triangle }
 import ./model { Lumps, Step }
-import ./shapes { Direction, box, closed, cube, point, tetrahedron, turned }
+import ./shapes { Direction, box, closed, cube, inside_out, point, tetrahedron, turned }
+import ./shells
 import ./stope { Stope }
 import ./voxels { WallPatches }
 import ./walls { Wall }
@@ -26,7 +27,7 @@ data Shard { steps: [[Step; 3]; 4] }
 fn Shard.triangles(self, scale: Int) -> List<Triangle> {
   solid = tetrahedron(@steps.map(at => point(scale * at[0], scale * at[1], scale * at[2])))
   volume = mesh.sixfold_volume(solid)
-  if volume == 0 { [] } else if volume > 0 { solid } else { shapes.inside_out(solid) }
+  if volume == 0 { [] } else if volume > 0 { solid } else { inside_out(solid) }
 }
 
 fn as_meshes(files: [List<Triangle>]) -> List<Mesh> {
@@ -81,4 +82,24 @@ test "a voxel in a crack between two of a prior void's solids is no distance fro
   patch =
     walls_less(closed(cube(1000)), scan, [closed(drive)], 1000)[Int(Wall.prior_void)].overbreak
   expect (patch.voxels, patch.depth_micrometers) == (81, 1000)
+}
+
+test "off the grid, a drive that's inside out draws overbreak, and a pillar's stump doesn't" {
+  (design, scan) = (closed(cube(1000)), closed(box(point(0, 0, 0), point(8000, 1000, 1000))))
+  layout = Stope.open(design, [scan], 1000).layout
+  level = box(point(-9000, -9000, -9000), point(9000, 9000, 1000))
+  far = shapes.moved(level, at => Point { ..at, z: at.z - 90_000 })
+  drive = box(point(9000, 0, 0), point(10_000, 1000, 1000))
+  expect walls_less(
+    design,
+    scan,
+    [shells.settled_prior(closed(far + inside_out(drive)), layout)],
+    1000,
+  ) == walls_less(design, scan, [closed(drive)], 1000)
+
+  // The pillar stands through the grid, and sticks out of its void above that.
+  pillared = level + inside_out(box(point(-1000, -4000, -4000), point(9000, 5000, 7000)))
+  flush = level + inside_out(box(point(-1000, -4000, -4000), point(9000, 5000, 1000)))
+  expect walls_less(design, scan, [shells.settled_prior(closed(pillared), layout)], 1000)
+    == walls_less(design, scan, [shells.settled_prior(closed(flush), layout)], 1000)
 }

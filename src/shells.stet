@@ -28,7 +28,7 @@ pub fn settled(take solid: Mesh, voxel: VoxelSize) -> Mesh {
   }
 
   layout = Layout.around([solid], voxel) else fail TooWide {}
-  settled_on(solid, layout)
+  settled_on(solid, layout, is_prior: false)
 }
 
 // Settles a prior file by the voxels of its stope's grid, which it may run off or miss.
@@ -39,17 +39,20 @@ pub fn settled_prior(take solid: Mesh, layout: Layout) -> Mesh {
   }
 
   if not layout.has_in_reach(solid) { fail TooFar {} }
-  settled_on(solid, layout)
+  settled_on(solid, layout, is_prior: true)
 }
 
-fn settled_on(take solid: Mesh, layout: Layout) -> Mesh {
+fn settled_on(take solid: Mesh, layout: Layout, is_prior: Bool) -> Mesh {
   claim if succeeds {
     orient.is_same_surface(result.triangles, old solid.triangles)
   }
 
-  Opposed { pillars, strays } = opposed_shells(solid.triangles, layout)
+  Opposed { pillars, strays, unseen } = opposed_shells(solid.triangles, layout)
   var mended = if strays.is_empty() { solid } else { with_turned(solid, strays) }
   mended.mark_pillars(pillars)
+
+  // A grid holds all of a design or a scan, so their unseen shells are only specks.
+  mended.mark_pillars(unseen, in_doubt: is_prior)
   refuse_hollow(mended, layout)
   mended
 }
@@ -107,7 +110,8 @@ fn dot(a: Vector, b: Vector) -> i128 { a.x * b.x + a.y * b.y + a.z * b.z }
 fn length(vector: Vector) -> F64 { F64(dot(vector, vector)).sqrt() }
 
 // The shells that face against the largest. Pillars are inside the others, and strays are outside.
-data Opposed { pillars: Part = [], strays: Part = [] }
+// The unseen hold none of the grid's voxels.
+data Opposed { pillars: Part = [], strays: Part = [], unseen: Part = [] }
 
 fn opposed_shells(triangles: [Triangle], layout: Layout) -> Opposed {
   shells = shells_of(triangles)
@@ -126,18 +130,22 @@ fn opposed_shells(triangles: [Triangle], layout: Layout) -> Opposed {
   var grid = Grid.open(layout.x.count, layout.y.count, layout.z.count, layout.voxel)
   corners = grid_coordinates(layout, select(triangles, agreeing))
   grid.add_design(corners, List.filled(agreeing.size, false))
-  var pillars = Part(), strays = Part(), crossed = Part()
+  var pillars = Part(), strays = Part(), unseen = Part(), crossed = Part()
   for shell in opposed {
     overlap = grid.compare(grid_coordinates(layout, select(triangles, shell)))
-    if overlap.has_inside and overlap.has_outside { crossed.extend(shell) }
-    if overlap.has_outside { strays.extend(shell) } else { pillars.extend(shell) }
+    match (overlap.has_inside, overlap.has_outside) {
+      (true, true) => crossed.extend(shell)
+      (true, false) => pillars.extend(shell)
+      (false, true) => strays.extend(shell)
+      (false, false) => unseen.extend(shell)
+    }
   }
 
   if not crossed.is_empty() {
     fail Crossed { corner: landmark(select(triangles, crossed)) }
   }
 
-  Opposed { pillars, strays }
+  Opposed { pillars, strays, unseen }
 }
 
 fn select(triangles: [Triangle], part: [Int]) -> List<Triangle> { part.map(at => triangles[at]) }

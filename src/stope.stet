@@ -147,5 +147,6 @@ fn grid_faces(layout: Layout, faces: [Face]) -> Faces {
     opposite_walls: faces.map(face => u8(Int(walls.opposite(face.wall)))),
     sheets: faces.map(face => face.sheet),
     in_pillar: faces.map(face => face.in_pillar),
+    in_doubt: faces.map(face => face.in_doubt),
   }
 }

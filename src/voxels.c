@@ -84,6 +84,7 @@ static DesignFaces from_faces(Faces faces) {
       .opposite_walls = faces.opposite_walls.data,
       .sheets = faces.sheets.data,
       .in_pillar = faces.in_pillar.data,
+      .in_doubt = faces.in_doubt.data,
       .count = faces.walls.size,
   };
 }

@@ -33,12 +33,14 @@ pub data Faces {
   opposite_walls: List<u8>,  // The wall that each would be on if it were turned over.
   sheets: List<u32>,
   in_pillar: List<Bool>,
+  in_doubt: List<Bool>,
 }
   where not walls.is_empty(),
     corners.size == 9 * walls.size,
     opposite_walls.size == walls.size,
     sheets.size == walls.size,
-    in_pillar.size == walls.size
+    in_pillar.size == walls.size,
+    in_doubt.size == walls.size
 
 // A solid is nine numbers for each triangle of a closed mesh: the x, y and z of its three corners,
 // in millimeters, all within reach of the grid. Adding one marks each voxel whose center is inside

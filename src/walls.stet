@@ -34,7 +34,7 @@ pub table opposite(wall: Wall) -> Wall {
 }
 
 // The triangle faces out of its solid. Some or all of it may be buried in another.
-pub data Face { triangle: Triangle, wall: Wall, sheet: u32, in_pillar: Bool }
+pub data Face { triangle: Triangle, wall: Wall, sheet: u32, in_pillar: Bool, in_doubt: Bool }
 
 // The design has to be within reach of a grid, which keeps these products in range. A triangle with
 // no area faces nowhere, so it's left out.
@@ -46,7 +46,13 @@ pub fn faces(design: Mesh) -> List<Face> {
     triangle = if is_inside_out { given.flipped() } else { given }
     normal = normal_of(triangle)
     wall = facing(normal.x, normal.y, normal.z) else continue
-    found.push(Face { triangle, wall, sheet: u32(sheets[at]), in_pillar: design.in_pillar[at] })
+    found.push(Face {
+      triangle,
+      wall,
+      sheet: u32(sheets[at]),
+      in_pillar: design.in_pillar[at],
+      in_doubt: design.in_doubt[at],
+    })
   }
 
   found
