@@ -34,8 +34,8 @@ FaceTree *design_read_faces(DesignFaces given) {
 // Replaces the design's faces with those of the whole. Returns false if there isn't enough memory.
 static bool join_solids(Design *design) {
   Trimmed trimmed;
-  Box everywhere = box_grown((Box){0}, INFINITY);
-  bool is_trimmed = trim_faces(design->walls, everywhere, &trimmed);
+  TrimOptions options = {.near = box_grown((Box){0}, INFINITY)};
+  bool is_trimmed = trim_faces(design->walls, options, &trimmed);
 
   // A design that's too thin to have any walls keeps its faces, since a voxel needs one.
   if (!is_trimmed || !trimmed.is_changed || trimmed.walls.size == 0) {

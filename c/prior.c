@@ -10,19 +10,26 @@ static bool keep_near(Prior *prior, const Face *faces, size_t count) {
   return true;
 }
 
+static int shortest_axis(Box box) {
+  Vector size = minus(box.high, box.low);
+  int axis = size.at[1] < size.at[0] ? 1 : 0;
+  return size.at[2] < size.at[axis] ? 2 : axis;
+}
+
 // The faces are trimmed because some may have no void beside them, as where two pillars overlap or
 // one is flush with a wall. The sides of a crack do have, so they're kept.
 bool prior_add(Prior *prior, DesignFaces solid) {
   FaceTree *drawn = design_read_faces(solid);
   if (!drawn) return false;
+  size_t count;
+  const Face *faces = face_tree_faces(drawn, &count);
+  TrimOptions options = {.near = prior->near, .ray_axis = shortest_axis(box_around(faces, count))};
   Trimmed trimmed;
-  bool is_added = trim_faces(drawn, prior->near, &trimmed);
+  bool is_added = trim_faces(drawn, options, &trimmed);
   if (is_added && trimmed.is_changed) {
     is_added = keep_near(prior, trimmed.walls.items, trimmed.walls.size) &&
                keep_near(prior, trimmed.cracks.items, trimmed.cracks.size);
   } else if (is_added) {
-    size_t count;
-    const Face *faces = face_tree_faces(drawn, &count);
     is_added = keep_near(prior, faces, count);
   }
   free(trimmed.walls.items);

@@ -16,6 +16,7 @@ enum { PIECE_MAX_SIZE = 8 };
 
 typedef struct {
   const FaceTree *design;
+  TrimOptions options;
   const Face *face;    // The one that's being trimmed.
   FaceList neighbors;  // The faces of other sheets that meet it.
   FaceList strips;     // Narrow pieces, which are walls unless they turn out to be beside a crack.
@@ -38,21 +39,23 @@ static void push_face(Trimmer *trimmer, FaceList *list, const Face *face) {
   if (!face_list_push(list, face)) trimmer->is_out_of_memory = true;
 }
 
-// Runs east from a point.
+// Runs along an axis from a point.
 typedef struct {
   Vector start;
+  int axis;
   Winding winding;
   int64_t doubts;  // How many times the pillars that are in doubt wind around the point.
 } Ray;
 
 static void cross_face(void *state, const Face *face) {
   Ray *ray = state;
-  double facing = face->normal.at[0];
+  double facing = face->normal.at[ray->axis];
   if (facing * face_height(face, ray->start) >= 0) return;
+  int u = (ray->axis + 1) % 3, v = (ray->axis + 2) % 3;
   for (int i = 0; i < 3; i++) {
     // Two faces that share an edge compare the same products, so no ray slips between them.
     Vector p = minus(face->corners[i], ray->start), q = minus(face->corners[(i + 1) % 3], ray->start);
-    double left = p.at[1] * q.at[2], right = p.at[2] * q.at[1];
+    double left = p.at[u] * q.at[v], right = p.at[v] * q.at[u];
     if (facing > 0 ? left <= right : left >= right) return;
   }
   winding_add(&ray->winding, facing > 0 ? 1 : -1, face->in_pillar);
@@ -61,9 +64,10 @@ static void cross_face(void *state, const Face *face) {
 
 // Whether the design is at `height` in front of a point on the face that's being trimmed.
 static bool has_design_at(const Trimmer *trimmer, Vector point, double height) {
-  Ray ray = {.start = plus(point, times(trimmer->face->normal, height))};
+  Ray ray = {.start = plus(point, times(trimmer->face->normal, height)),
+             .axis = trimmer->options.ray_axis};
   Box path = {ray.start, ray.start};
-  path.high.at[0] = INFINITY;
+  path.high.at[ray.axis] = INFINITY;
   face_tree_visit(trimmer->design, path, cross_face, &ray);
   return winding_is_inside(ray.winding) || (ray.winding.others == 0 && ray.doubts != 0);
 }
@@ -283,7 +287,7 @@ static bool sort_strips(Trimmer *trimmer) {
   return true;
 }
 
-bool trim_faces(const FaceTree *design, Box near, Trimmed *trimmed) {
+bool trim_faces(const FaceTree *design, TrimOptions options, Trimmed *trimmed) {
   *trimmed = (Trimmed){0};
   size_t count;
   const Face *faces = face_tree_faces(design, &count);
@@ -295,7 +299,7 @@ bool trim_faces(const FaceTree *design, Box near, Trimmed *trimmed) {
 
   SheetKind *kinds = calloc((size_t)last_sheet + 1, sizeof *kinds);
   if (!kinds) return false;
-  Trimmer trimmer = {.design = design, .trimmed = trimmed};
+  Trimmer trimmer = {.design = design, .options = options, .trimmed = trimmed};
   for (size_t i = 0; i < count; i++) survey_face(&trimmer, &faces[i], &kinds[faces[i].sheet]);
   for (size_t i = 0; i < count && !trimmer.is_out_of_memory; i++) {
     SheetKind kind = kinds[faces[i].sheet];
@@ -304,7 +308,7 @@ bool trim_faces(const FaceTree *design, Box near, Trimmed *trimmed) {
       continue;
     }
     trimmed->is_changed = true;
-    if (kind == SHEET_BURIED || !boxes_touch(box_around(&faces[i], 1), near)) continue;
+    if (kind == SHEET_BURIED || !boxes_touch(box_around(&faces[i], 1), options.near)) continue;
     start_face(&trimmer, &faces[i]);
     Polygon whole = polygon_of(&faces[i]);
     trim_piece(&trimmer, &whole, trimmer.neighbors.size);

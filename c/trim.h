@@ -24,8 +24,12 @@ typedef struct {
   bool is_changed;  // If it's false, the faces that were given are the walls, so use those.
 } Trimmed;
 
-// Faces that don't touch the box `near` may be left out. Returns false if there isn't enough memory.
-// Either way, the caller frees the lists' items.
-bool trim_faces(const FaceTree *design, Box near, Trimmed *trimmed);
+typedef struct {
+  Box near;      // Faces that don't touch this box may be left out.
+  int ray_axis;  // It's quickest to look for solids along the axis that passes the fewest faces.
+} TrimOptions;
+
+// Returns false if there isn't enough memory. Either way, the caller frees the lists' items.
+bool trim_faces(const FaceTree *design, TrimOptions options, Trimmed *trimmed);
 
 #endif
