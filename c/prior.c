@@ -23,7 +23,11 @@ bool prior_add(Prior *prior, DesignFaces solid) {
   if (!drawn) return false;
   size_t count;
   const Face *faces = face_tree_faces(drawn, &count);
-  TrimOptions options = {.near = prior->near, .ray_axis = shortest_axis(box_around(faces, count))};
+  TrimOptions options = {
+      .near = prior->near,
+      .ray_axis = shortest_axis(box_around(faces, count)),
+      .may_keep_buried = true,  // They're never the nearest to a point outside.
+  };
   Trimmed trimmed;
   bool is_added = trim_faces(drawn, options, &trimmed);
   if (is_added && trimmed.is_changed) {

@@ -62,13 +62,18 @@ static void cross_face(void *state, const Face *face) {
   if (face->in_doubt) ray->doubts += facing > 0 ? 1 : -1;
 }
 
-// Whether the design is at `height` in front of a point on the face that's being trimmed.
-static bool has_design_at(const Trimmer *trimmer, Vector point, double height) {
+// Starts at `height` in front of a point on the face that's being trimmed.
+static Ray cast_ray(const Trimmer *trimmer, Vector point, double height) {
   Ray ray = {.start = plus(point, times(trimmer->face->normal, height)),
              .axis = trimmer->options.ray_axis};
   Box path = {ray.start, ray.start};
   path.high.at[ray.axis] = INFINITY;
   face_tree_visit(trimmer->design, path, cross_face, &ray);
+  return ray;
+}
+
+static bool has_design_at(const Trimmer *trimmer, Vector point, double height) {
+  Ray ray = cast_ray(trimmer, point, height);
   return winding_is_inside(ray.winding) || (ray.winding.others == 0 && ray.doubts != 0);
 }
 
@@ -237,6 +242,17 @@ static void start_face(Trimmer *trimmer, const Face *face) {
   face_tree_visit(trimmer->design, box_grown(box_around(face, 1), CRACK_WIDTH), add_if_neighbor, trimmer);
 }
 
+// A face that bounds a shell, and is clear of every pillar, has solid behind all of it.
+static bool is_all_backed(const Trimmer *trimmer, const Polygon *whole) {
+  if (trimmer->face->in_pillar) return false;
+  for (size_t i = 0; i < trimmer->neighbors.size; i++) {
+    if (trimmer->neighbors.items[i].in_pillar) return false;
+  }
+  Vector point = polygon_inner_point(whole);
+  Winding behind = cast_ray(trimmer, point, -ON_PLANE).winding;
+  return behind.pillars == 0 && behind.others != cast_ray(trimmer, point, ON_PLANE).winding.others;
+}
+
 // A sheet that meets no other is kept or dropped whole.
 typedef enum { SHEET_BURIED, SHEET_EXPOSED, SHEET_JOINED } SheetKind;
 
@@ -311,7 +327,11 @@ bool trim_faces(const FaceTree *design, TrimOptions options, Trimmed *trimmed) {
     if (kind == SHEET_BURIED || !boxes_touch(box_around(&faces[i], 1), options.near)) continue;
     start_face(&trimmer, &faces[i]);
     Polygon whole = polygon_of(&faces[i]);
-    trim_piece(&trimmer, &whole, trimmer.neighbors.size);
+    if (options.may_keep_buried && is_all_backed(&trimmer, &whole)) {
+      push_face(&trimmer, &trimmed->walls, &faces[i]);
+    } else {
+      trim_piece(&trimmer, &whole, trimmer.neighbors.size);
+    }
   }
 
   bool is_sorted = sort_strips(&trimmer);

@@ -27,6 +27,7 @@ typedef struct {
 typedef struct {
   Box near;      // Faces that don't touch this box may be left out.
   int ray_axis;  // It's quickest to look for solids along the axis that passes the fewest faces.
+  bool may_keep_buried;  // Whether faces with solid on both sides may be left among the walls.
 } TrimOptions;
 
 // Returns false if there isn't enough memory. Either way, the caller frees the lists' items.

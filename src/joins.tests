@@ -150,6 +150,12 @@ test "a join that a pillar lays bare faces the pillar" {
   expect_pillared_lifts([pillar], [0, 0, 1], false)
 }
 
+fn expect_prior_is_whole(stope: Stope, design: Mesh, scan: Mesh, whole: Mesh) {
+  cells = model.classify(stope.layout, design, [scan], [whole])
+  expect stope.count_walls(stope.count())
+    == model.count_walls(stope.layout, cells, walls.faces(design), walls.faces(whole))
+}
+
 fn Block.starting_at(self, x: Start) -> Block {
   Block { ..self, starts: [x, @starts[1], @starts[2]] }
 }
@@ -184,9 +190,27 @@ test "a prior file's pillars and reversed shells leave it the surface of the who
   stope.take_out(
     shells.settled_prior(closed(if is_inside_out { inside_out(file) } else { file }), stope.layout)
   )
-  cells = model.classify(stope.layout, design, [scan], [whole])
-  expect stope.count_walls(stope.count())
-    == model.count_walls(stope.layout, cells, walls.faces(design), walls.faces(whole))
+  expect_prior_is_whole(stope, design, scan, whole)
+}
+
+// Where shells overlap, a pillar takes away only one of them.
+test "a prior file's overlapping solids leave it the surface of the whole, with or without a pillar" (
+  blocks: [Block; 3],
+  pillar: Block,
+  leans: [Lean; 3],
+) {
+  file = blocks.flat_map(block => block.triangles()) + inside_out(pillar.triangles())
+  var prior = closed(placed(file, leans))
+  prior.mark_pillars(List.filled_by(12, at => 36 + at))
+  surface =
+    surface_of(cell => blocks.count(it => it.has(cell)) > if pillar.has(cell) { 1 } else { 0 })
+  if surface.is_empty() { return }
+  (design, whole) =
+    (closed(box(point(4200, 0, 0), point(5250, 1050, 1050))), closed(placed(surface, leans)))
+  scan = closed(box(point(-4200, -4200, -4200), point(4200, 4200, 4200)))
+  var stope = Stope.open(design, [scan], 1050)
+  stope.take_out(prior)
+  expect_prior_is_whole(stope, design, scan, whole)
 }
 
 // Cuts one of the tetrahedra in two, through the middle of an edge.
