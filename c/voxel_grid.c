@@ -51,6 +51,7 @@ typedef struct {
 typedef struct {
   Crossing *items;
   size_t size, capacity;
+  Winding *beyond;  // For each row, the sum of some crossings west of the grid, and of some east of it.
 } Crossings;
 
 static bool push_crossing(Crossings *list, Crossing crossing) {
@@ -125,6 +126,33 @@ static int64_t column_past(const VoxelGrid *grid, Corner a, Corner b, Corner c, 
   return first_center_from(grid, rounded_up, grid->columns);
 }
 
+// A drive that runs east can cross each row thousands of times off the grid. So once the list is
+// longer than their sums would be, it has room made for those. Returns false if there's no memory.
+static bool make_sums(const VoxelGrid *grid, Crossings *list) {
+  uint64_t count = 2 * (uint64_t)(grid->rows * grid->layers);
+  if (list->beyond || list->size <= count) return true;
+  list->beyond = calloc((size_t)count, sizeof *list->beyond);
+  return list->beyond;
+}
+
+static bool push_net(Crossings *list, int64_t row, int64_t column, int64_t net, bool in_pillar) {
+  for (int64_t i = 0; i < llabs(net); i++) {
+    Crossing crossing = {row, (int32_t)column, net > 0 ? 1 : -1, in_pillar};
+    if (!push_crossing(list, crossing)) return false;
+  }
+  return true;
+}
+
+// Puts what's left of each sum back in the list, at its own end of the row.
+static bool push_sums(const VoxelGrid *grid, Crossings *list) {
+  for (int64_t i = 0; list->beyond && i < 2 * grid->rows * grid->layers; i++) {
+    int64_t row = i / 2, column = i % 2 * grid->columns;
+    if (!push_net(list, row, column, list->beyond[i].others, false)) return false;
+    if (!push_net(list, row, column, list->beyond[i].pillars, true)) return false;
+  }
+  return true;
+}
+
 static bool add_crossings(const VoxelGrid *grid, Corner a, Corner b, Corner c, bool in_pillar,
                           Crossings *list) {
   int64_t turn = leftness(a, b, 2 * c.y, 2 * c.z);
@@ -135,6 +163,10 @@ static bool add_crossings(const VoxelGrid *grid, Corner a, Corner b, Corner c, b
     c = swapped;
   }
 
+  bool is_east = smaller(a.x, smaller(b.x, c.x)) > grid->columns * grid->voxel_size;
+  bool is_beyond = is_east || larger(a.x, larger(b.x, c.x)) < 0;
+  if (is_beyond && !make_sums(grid, list)) return false;
+
   int64_t first_layer = first_center_from(grid, 2 * smaller(a.z, smaller(b.z, c.z)), grid->layers);
   int64_t end_layer = first_center_from(grid, 2 * larger(a.z, larger(b.z, c.z)), grid->layers);
   for (int64_t layer = first_layer; layer < end_layer; layer++) {
@@ -143,6 +175,11 @@ static bool add_crossings(const VoxelGrid *grid, Corner a, Corner b, Corner c, b
     keep_left_of(grid, b, c, z, &first, &last);
     keep_left_of(grid, c, a, z, &first, &last);
     for (int64_t row = first; row <= last; row++) {
+      if (is_beyond && list->beyond) {
+        Winding *sum = &list->beyond[2 * (layer * grid->rows + row) + is_east];
+        winding_add(sum, turn > 0 ? 1 : -1, in_pillar);
+        continue;
+      }
       int64_t column = column_past(grid, a, b, c, center_of(grid, row), z);
       Crossing crossing = {layer * grid->rows + row, (int32_t)column, turn > 0 ? 1 : -1, in_pillar};
       if (!push_crossing(list, crossing)) return false;
@@ -174,13 +211,17 @@ typedef void VisitVoxels(void *state, int64_t word, uint64_t voxels);
 static bool visit_inside(const VoxelGrid *grid, const int32_t *corners, const bool *in_pillar,
                          size_t triangle_count, VisitVoxels *visit, void *state) {
   Crossings list = {0};
-  for (size_t i = 0; i < triangle_count; i++) {
+  bool is_listed = true;
+  for (size_t i = 0; i < triangle_count && is_listed; i++) {
     const int32_t *numbers = corners + 9 * i;
-    if (!add_crossings(grid, read_corner(grid, numbers), read_corner(grid, numbers + 3),
-                       read_corner(grid, numbers + 6), in_pillar && in_pillar[i], &list)) {
-      free(list.items);
-      return false;
-    }
+    is_listed = add_crossings(grid, read_corner(grid, numbers), read_corner(grid, numbers + 3),
+                              read_corner(grid, numbers + 6), in_pillar && in_pillar[i], &list);
+  }
+  is_listed = is_listed && push_sums(grid, &list);
+  free(list.beyond);
+  if (!is_listed) {
+    free(list.items);
+    return false;
   }
   if (list.size > 0) qsort(list.items, list.size, sizeof *list.items, compare_crossings);
 

@@ -129,6 +129,31 @@ test "C takes out the voxels that the model does, on the grid and among pillars"
   expect_classes_agree(planned, scanned, voxel, [in_void(priors[0])])
 }
 
+// Each runs along the grid's rows, and may begin or end on either side of the grid.
+data Round { ends: [model.Step; 2], south: SmallVoxel, is_pillar: Bool }
+
+test "C takes out the voxels that the model does, however often a row is crossed off the grid" (
+  rounds: [Round; 8],
+) {
+  // These come first, so that C has more crossings than it lists one by one.
+  leading = List.filled_by(3, at => box(point(-99 + 3 * at, 0, 0), point(-96 + 3 * at, 4, 2)))
+  drawn = rounds.map(round => {
+    (west, east) = (min(round.ends[0], round.ends[1]), max(round.ends[0], round.ends[1]))
+    solid = box(point(2 * west, round.south - 1, 0), point(2 * east, round.south + 1, round.south))
+    if round.is_pillar { shapes.inside_out(solid) } else { solid }
+  })
+
+  var prior = closed((leading + drawn).flat_map(solid => solid))
+  for at, round in rounds {
+    if round.is_pillar {
+      prior.mark_pillars(List.filled_by(12, face => 12 * (at + 3) + face))
+    }
+  }
+
+  design = closed(box(point(-2, 0, 0), point(2, 4, 2)))
+  expect_classes_agree(design, [closed(cube(2))], 1, [prior])
+}
+
 test "C is exact for a prior void that reaches 10 km past the widest grid" (prior: Lumps) {
   planned = closed(box(point(-1_000_000, -1_000_000, -1_000_000), point(0, 0, 0)))
   scanned = [closed(cube(1_000_000))]

@@ -3,7 +3,7 @@
 
 The volumes, levels and spots are compared with the meshes' own, which are worked out here without
 any voxels. Then the scan is given a second time, which must change nothing, and nor
-must cutting the design into two lifts.
+must cutting the design into two lifts. Last, a long drive is given as a prior void.
 """
 import math
 import os
@@ -145,3 +145,40 @@ sides = list(zip(ring, ring[1:] + ring[:1]))
 join = [(len(corners), a, b) for a, b in sides] + [(len(corners) + 1, b, a) for a, b in sides]
 save("stope/design.obj", corners + [(7.5, 0, 30), (11, 3, 30)], faces + join)
 assert run() == report
+
+
+def drive(lengths, rings, around):
+    """Returns a 4 m square drive that runs east for 5 km, as separate lengths that touch."""
+    points, faces = [], []
+    side = [4 * step / (around / 4) for step in range(around // 4)]
+    profile = [(at, 0) for at in side] + [(4, at) for at in side]
+    profile += [(4 - y, 4 - z) for y, z in profile]
+    for length in range(lengths):
+        first = len(points)
+        for ring in range(rings + 1):
+            x = 5000 * (length + ring / rings) / lengths - 2500
+            points += [(x, y + 8.022, z + 5) for y, z in profile]
+        last = len(points) - around
+        points += [(points[first][0], 10, 7), (points[last][0], 10, 7)]
+        for step in range(around):
+            after = (step + 1) % around
+            faces.append((last + around, first + after, first + step))
+            faces.append((last + around + 1, last + step, last + after))
+            for low in range(first, last, around):
+                faces.append((low + step, low + after, low + around + after))
+                faces.append((low + step, low + around + after, low + around + step))
+    return points, faces
+
+
+# A 200,000-triangle drive clips the north wall. However it's drawn, it has the report of one box.
+save("stope/design.obj", corners, faces)
+save("stope/prior.obj", *drive(1, 1, 4))
+less = run()
+_, kept, opened, _, walls, _ = less.split("\n\n")
+for whole_count, *parts in zip((both, over, under), rows(kept), rows(opened)):
+    left, taken = (next(int(word) for word in row if word.isdigit()) for row in parts)
+    assert taken > 0 and left + taken == whole_count
+assert rows(walls)[-2][:2] == ["prior", "void"]
+for cut in (1, 2500, 40), (1250, 1, 40):
+    save("stope/prior.obj", *drive(*cut))
+    assert run() == less, cut
