@@ -30,9 +30,7 @@ pub fn Layout.volume(self, voxels: Int) -> Int {
 }
 
 pub fn Layout.has_in_reach(self, solid: Mesh) -> Bool {
-  claim result == every triangle in solid.triangles {
-    is_near(self, triangle.a) and is_near(self, triangle.b) and is_near(self, triangle.c)
-  }
+  claim result == is_in_reach(self, solid)
 
   solid.triangles.all(triangle => triangle.corners().all(corner => {
     @x.has_in_reach(corner.x, @voxel)
@@ -43,6 +41,13 @@ pub fn Layout.has_in_reach(self, solid: Mesh) -> Bool {
 
 fn Axis.has_in_reach(self, at: Coordinate, voxel: VoxelSize) -> Bool {
   -max_reach <= at - @start <= @count * voxel + max_reach
+}
+
+// Whether no corner is more than 10 km beyond the grid along any axis.
+pub spec fn is_in_reach(layout: Layout, solid: Mesh) -> Bool {
+  every triangle in solid.triangles {
+    is_near(layout, triangle.a) and is_near(layout, triangle.b) and is_near(layout, triangle.c)
+  }
 }
 
 spec fn is_near(layout: Layout, point: Point) -> Bool {

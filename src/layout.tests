@@ -33,11 +33,11 @@ test "a solid is in reach up to 10 km beyond each of the grid's six sides" {
   layout = Layout.around([closed(box(point(-150, 0, 0), point(150, 1, 300)))], 100)
     else panic("it's within the limit")
 
-  for (at, is_in_reach) in [(10_000_000, true), (10_000_001, false)] {
+  for (at, is_allowed) in [(10_000_000, true), (10_000_001, false)] {
     low = [point(-200 - at, 0, 0), point(0, -at, 0), point(0, 0, -at)]
     high = [point(200 + at, 0, 0), point(0, 100 + at, 0), point(0, 0, 300 + at)]
     for corner in copy low[..] + high {
-      expect layout.has_in_reach(closed(box(point(0, 0, 0), corner))) == is_in_reach
+      expect layout.has_in_reach(closed(box(point(0, 0, 0), corner))) == is_allowed
     }
   }
 }

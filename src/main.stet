@@ -9,7 +9,7 @@ import system
 import unicode
 import ./display
 import ./formats { Format }
-import ./layout { Layout, VoxelSize }
+import ./layout { Layout, VoxelSize, is_in_reach }
 import ./levels { Banding }
 import ./mesh { Mesh, Meters }
 import ./orient
@@ -77,6 +77,15 @@ fn unreadable(names: Str, kind: Str) -> Refusal {
 
 // Lists the folder's, and then those that the command line gives to every stope.
 fn prior_files(folder: Path, names: [Text], given: [cli.File]) -> List<PriorFile> {
+  claim if succeeds {
+    last files_named(prefix, listed) returned found
+      and prefix == "prior"
+      and listed == names
+      and result.size == found.size + given.size
+      and (every at, file in found { result[at].file == file })
+      and every at, file in given { result[found.size + at].file.name == file.text() }
+  }
+
   var priors =
     files_named("prior", names).map(file => PriorFile { path: "{folder}/{file.name}", file })
   for file in given {
@@ -95,6 +104,8 @@ fn read_mesh(path: Path, file: MeshFile, voxel: VoxelSize, grid: Layout? = none)
   claim if succeeds {
     last Format.read returned triangles and orient.is_same_surface(result.triangles, triangles)
   }
+
+  claim if succeeds and grid is some(layout) { is_in_reach(layout, result) }
 
   {
     solid = orient.closed_mesh(file.format.read(io.read(path)))
@@ -155,10 +166,20 @@ fn measure(design: Mesh, scans: [Mesh], priors: [PriorFile], options: Options) -
     planned == design and scanned == scans and voxel == options.voxel
   }
 
+  // Each prior file is read, and what was read is taken out.
+  claim if succeeds { Stope.take_out.calls.size == priors.size }
+  claim before Stope.take_out(_, solid) {
+    last read_mesh(_, named, _, _) returned read_solid
+      and named == priors[Stope.take_out.calls.size].file
+      and read_solid == solid
+  }
+
   banding = Banding { height: options.level_height.units, datum: options.datum.units }
   {
     var opened = Stope.open(design, scans, options.voxel)
-    for prior in priors {
+    for at, prior in priors {
+      invariant Stope.take_out.calls.size == at
+
       opened.take_out(read_mesh(prior.path, prior.file, options.voxel, opened.layout))
     }
 
@@ -188,6 +209,14 @@ fn report_on(folder: cli.File, options: Options) -> Text {
         and were_read(files, scans)
         and any io.list_names(_) returned listed { names == listed }
     }
+  }
+
+  // Nor is any prior file.
+  claim before measure(_, _, priors, _) {
+    last prior_files(_, names, given) returned files
+      and identical(files, priors)
+      and identical(given, options.priors)
+      and any io.list_names(_) returned listed { names == listed }
   }
 
   path = folder.path()

@@ -1,7 +1,7 @@
 // Settles what's meant by a shell that faces against the largest one in its mesh. C takes its rock
 // away from the others', which is only right for a pillar.
 import graph { UnionFind }
-import ./layout { Layout, VoxelSize }
+import ./layout { Layout, VoxelSize, is_in_reach }
 import ./mesh { Edge, Mesh, Point, Triangle, Vector, normal_of, offset }
 import ./orient
 import ./stope { TooWide, grid_coordinates }
@@ -33,7 +33,8 @@ pub fn settled(take solid: Mesh, voxel: VoxelSize) -> Mesh {
 
 // Settles a prior file by the voxels of its stope's grid, which it may run off or miss.
 pub fn settled_prior(take solid: Mesh, layout: Layout) -> Mesh {
-  claim (fails TooFar) == not layout.has_in_reach(old solid)
+  claim (fails TooFar) == not is_in_reach(layout, old solid)
+  claim if succeeds { is_in_reach(layout, result) }
   claim if succeeds {
     orient.is_same_surface(result.triangles, old solid.triangles)
   }

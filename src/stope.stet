@@ -1,6 +1,6 @@
 // One stope's grid, filled from its design and its scans, less its prior void, in the mine's
 // coordinates.
-import ./layout { Layout, VoxelSize }
+import ./layout { Layout, VoxelSize, is_in_reach }
 import ./mesh { Mesh, Point, Triangle }
 import ./voxels { Breakage, Counts, Faces, Grid, Shape, Voxels, WallPatches }
 import ./walls { Face, Wall }
@@ -53,7 +53,7 @@ pub fn Stope.open(design: Mesh, scans: [Mesh], voxel: VoxelSize) -> Stope {
 
 // Takes one solid of the prior void out of the design and the scans.
 pub fn Stope.take_out(edit self, prior: Mesh) {
-  require @layout.has_in_reach(prior)
+  proved require is_in_reach(@layout, prior)
   claim @layout == old @layout
 
   // C is fed the solid once and whole.
