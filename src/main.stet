@@ -166,10 +166,11 @@ fn measure(design: Mesh, scans: [Mesh], priors: [PriorFile], options: Options) -
     planned == design and scanned == scans and voxel == options.voxel
   }
 
-  // Each prior file is read, and what was read is taken out.
+  // Each prior file is read for this stope's grid, and what was read is taken out.
   claim if succeeds { Stope.take_out.calls.size == priors.size }
-  claim before Stope.take_out(_, solid) {
-    last read_mesh(_, named, _, _) returned read_solid
+  claim before Stope.take_out(target, solid) {
+    last read_mesh(_, named, _, grid) returned read_solid
+      and grid == target.layout
       and named == priors[Stope.take_out.calls.size].file
       and read_solid == solid
   }

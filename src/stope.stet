@@ -43,6 +43,7 @@ pub fn Stope.open(design: Mesh, scans: [Mesh], voxel: VoxelSize) -> Stope {
   var grid = Grid.open(layout.x.count, layout.y.count, layout.z.count, voxel)
   grid.add_design(grid_coordinates(layout, design.triangles), design.in_pillar)
   for at, scan in scans {
+    // The scans are fed in order, so C's calls line up with them.
     invariant were_fed(layout, scans[..at])
 
     grid.add_scan(grid_coordinates(layout, scan.triangles), scan.in_pillar)
