@@ -37,8 +37,8 @@ main.foreign, which has to stay with it.
 Name a folder for each stope. It holds one `design*.obj` or `design*.stl`, and one or more
 `scan*.obj` or `scan*.stl`. Several scans add up to one void. A `scan*` that ends in .ply, .dxf, .dwg,
 .dtm or .00t stops its stope, unless a converted .obj or .stl of the same name is beside it. Letter
-case doesn't matter. Any other file is ignored, and the report's first line lists those that were
-used.
+case doesn't matter. The folder may hold prior files too (see below). Any other file is ignored, and
+the report's first line lists those that were used.
 
 Each file is a closed, one-sided triangle mesh in meters, with x east, y north and z up. STL may be
 text or binary, but binary STL keeps only seven digits, so it's refused if any coordinate is more than
@@ -67,6 +67,7 @@ that they make together, even if rounding has left a crack of up to 2 mm at a jo
 | `--voxel MM` | The side of a voxel, in whole millimeters | 100 |
 | `--level-height M` | The height of a level, in meters | 5 |
 | `--datum M` | The elevation of any one level's floor, in meters | 0 |
+| `--prior FILE` | A void that was open before the blast, for every stope. It may be repeated | none |
 
 A voxel is inside a solid if its center is, so a smaller voxel follows the meshes more closely.
 Volumes are exact for the voxels, in cubic meters too. Percentages and spots are rounded. Breakage
@@ -81,6 +82,35 @@ crack between two fans of hundreds of triangles is slow: 500 on each side take a
 
 It exits with 1 if a stope couldn't be measured, after reporting the others, with 2 for a wrong
 command line, and with 3 if its output was lost.
+
+## Drives and voids that were already open
+
+A scanner sees every opening that joins the stope. To leave those out, put their as-builts in the
+stope's folder as `prior*.obj` or `prior*.stl`, or give a level's to every stope:
+
+    tmp/main --prior levels/940.obj --prior levels/965.obj 940-12 940-13
+
+Together they make the stope's prior void. They follow the rules for scans, and one that's missing or
+refused stops each stope that it's given for. They don't change the grid. They may miss it, or reach up
+to 10 km beyond it along each axis, but no further.
+
+A voxel whose center is in the prior void is outside both, whether or not the scanner saw it. Levels,
+walls, spots and "Of design" go by what's left, and a stope is refused if none of its design is. The
+report's first line names the prior files, and a table says how much was taken out of each class:
+
+    Already open  Voxels       Volume mm3  Volume m3
+    inside both      800  100,000,000,000    100.000
+    overbreak          0                0      0.000
+    underbreak     1,120  140,000,000,000    140.000
+    total          1,920  240,000,000,000    240.000
+
+Drives slough too. Overbreak that's more than 2 mm nearer to the prior void than to the design goes to
+the wall `prior void`, and its thickness is measured from that void, even from a part that's off the
+grid. All other breakage goes by the design as drawn. Only distance decides, so **a wall that fails
+more than halfway to a drive shares its overbreak with it,** and its own spot stops at about halfway.
+
+An as-built that's 5 km long, of 200,000 triangles, adds 1 to 5 seconds at 100 mm. It can add a minute
+or more if tens of thousands of its triangles each run its whole length.
 
 ## How sure it is
 
@@ -104,6 +134,10 @@ Nothing is proved about the C.
 - No `scan*.obj` or `scan*.stl` in a stope's folder is left out. The stope's grid is fed the design
   and each scan once, with every triangle in its place and its pillars marked. Telling a mesh's file
   by its extension is only tested, and so is refusing a scan in another format.
+- No `prior*.obj` or `prior*.stl` in the folder is left out, and nor is any `--prior`. Each is taken
+  out of the grid once, with every triangle in its place, and the grid keeps its place and size. One
+  is refused as too far just when it has a corner more than 10 km beyond the grid. Finding a
+  file from its name is only tested.
 - The volume of a number of voxels is that number times the cube of the voxel's side.
 - A report's counts and walls are the ones that C gave. Each of C's layers goes to the one level
   that its center is in, and the levels are just those that hold the center of one of the grid's
@@ -114,12 +148,15 @@ Nothing is proved about the C.
 
 **Checked on every run,** which stops with exit code 101 instead of printing a report that fails
 - The four counts from C aren't negative, and add up to the grid's size.
-- C gives figures for just as many layers as the grid has, and for all ten walls. None is negative.
+- C gives figures for just as many layers as the grid has, and for all eleven walls. None is negative.
+- A prior void adds nothing to inside both, overbreak or underbreak.
 - The layers add up to the stope's totals, and so do the walls.
 - Each thickest spot is in the grid, and its depth isn't negative.
 
 The tests spoil C's answers to see these checks stop them, except for a negative count or depth on a
-wall. Given the checks, it's proved that a report's levels and walls add up to its totals.
+wall. Given the checks, it's proved that a report's levels and walls add up to its totals, and
+that each of those three classes, plus what's already open, is C's count from before the prior void
+was taken out.
 
 **Only tested**
 - Which class, layer and wall each voxel gets, and which is the deepest. C is compared with a slow
@@ -129,6 +166,10 @@ wall. Given the checks, it's proved that a report's levels and walls add up to i
 - That a design has the walls and spots of the whole, however it's cut. Generated boxes, pillars and
   slanted cuts are compared with the model, which is given the whole's surface. Where there are
   cracks, depths are held to 3 mm of the whole's, and a voxel that's nearly tied may go either way.
+- Which voxels a prior void takes out, which overbreak goes to it, and that a repeated or reordered
+  prior file changes nothing. Generated solids, pillars and reversed shells are compared with the
+  model, on the grid and up to 10 km off it. A 5 km drive of 200,000 triangles is compared with the
+  same drive drawn as one box.
 - That a repeated scan changes none of C's answers. It's tried on generated solids up to 400 voxels
   long, on a grid that has already been counted, hundreds of times over, and on the large scan.
 - Reading the command line and the files, naming walls, and refusing a grid that doesn't fit in
