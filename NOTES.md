@@ -60,8 +60,8 @@
 - A design that holds no voxel's center is refused for that, even if it has a prior void.
 - A `--prior` file has to end in .obj or .stl itself. A converted copy beside it doesn't stand in.
 - In a prior file, only the grid's voxels say whether a shell is a pillar, is turned or is refused. So
-  a pillar may stick out where it's off the grid. Shells that touch, and whose volumes cancel exactly,
-  are refused as enclosing nothing unless they hold one of the grid's voxels.
+  a pillar may stick out where it's off the grid. A surface that encloses nothing is refused wherever
+  it is.
 - The distance to a prior void is to what's left of it once its pillars are taken away, and is
   compared with the design's to the micrometer. A flat sliver is no part of it.
 - A spot on the `prior void` wall is as thick as from that void to its voxel's center, plus half a

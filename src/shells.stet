@@ -1,5 +1,6 @@
 // Settles what's meant by a shell that faces against the largest one in its mesh. C takes its rock
 // away from the others', which is only right for a pillar.
+import arrays
 import graph { UnionFind }
 import ./layout { Layout, VoxelSize, is_in_reach }
 import ./mesh { Edge, Mesh, Point, Triangle, Vector, normal_of, offset }
@@ -54,7 +55,7 @@ fn settled_on(take solid: Mesh, layout: Layout, is_prior: Bool) -> Mesh {
 
   // A grid holds all of a design or a scan, so their unseen shells are only specks.
   mended.mark_pillars(unseen, in_doubt: is_prior)
-  refuse_hollow(mended, layout)
+  refuse_hollow(mended, layout, is_prior)
   mended
 }
 
@@ -68,13 +69,15 @@ fn with_turned(solid: Mesh, shells: [Int]) -> Mesh {
 }
 
 // Rounding to millimeters can flatten a scan's specks and slivers, so those are let through.
-fn refuse_hollow(solid: Mesh, layout: Layout) {
+fn refuse_hollow(solid: Mesh, layout: Layout, is_prior: Bool) {
   triangles = solid.triangles
   var holds_something = false, hollow = Part()
   for piece in pieces_of(triangles) {
     surface = select(triangles, piece)
     in_pillar = piece.map(at => solid.in_pillar[at])
-    if mesh.sixfold_volume(surface) != 0 or has_room_by_pillars(surface, in_pillar, layout) {
+    if mesh.sixfold_volume(surface) != 0
+        or (is_prior and in_pillar.has(true) and has_moment(surface))
+        or has_room_by_pillars(surface, in_pillar, layout) {
       holds_something = true
     } else if not is_flat(surface, layout.voxel) {
       hollow.extend(piece)
@@ -92,6 +95,22 @@ fn has_room_by_pillars(surface: [Triangle], in_pillar: [Bool], layout: Layout) -
   var grid = Grid.open(shape.columns, shape.rows, shape.layers, layout.voxel)
   grid.add_design(grid_coordinates(layout, surface), in_pillar)
   grid.count(shape).underbreak > 0
+}
+
+// A prior file's room may all be off the grid, so this needs no voxels. It weighs the volume by the
+// square of its height over an arbitrary plane. That sum is still zero if the shells cancel
+// everywhere, but hardly ever if only their totals do. Only zero matters, so the sum may wrap.
+fn has_moment(surface: [Triangle]) -> Bool {
+  apex = Point { x: 314_159_265_359, y: 271_828_182_845, z: 141_421_356_237 }
+  up = Vector { x: 1_000_003, y: 1_732_051, z: 2_236_067 }
+  var moment: i128 = 0
+  for triangle in surface {
+    [a, b, c] = arrays.map(triangle.corners(), corner => dot(up, offset(apex, corner)))
+    weight = a *% a +% b *% b +% c *% c +% (a + b + c) *% (a + b + c)
+    moment = moment +% weight *% dot(normal_of(triangle), offset(apex, triangle.a))
+  }
+
+  moment != 0
 }
 
 // Whether every corner is less than half a voxel from the plane of the largest triangle.

@@ -75,3 +75,21 @@ test "a prior file that encloses nothing is refused, even off the grid" {
   expect settled_prior(closed(far), grid_around(cube(4))) == closed(far)
   expect settled_prior(closed(far + inside_out(far)), grid_around(cube(4))) fails Hollow { .. }
 }
+
+test "a prior file whose volumes only add up to nothing isn't refused for missing the grid" {
+  grid = grid_around(box(point(90, 0, 0), point(94, 4, 4)))
+  halves = box(point(0, 0, 0), point(6, 6, 3)) + box(point(0, 0, 0), point(3, 6, 6))
+  twin = box(point(-6, -6, -6), point(0, 0, 0))
+  expect settled_prior(closed(cube(6) + inside_out(each(halves, twin))), grid) succeeds
+
+  // These two fill it exactly, though no face is written twice.
+  lifts = box(point(0, 0, 0), point(6, 6, 2)) + box(point(0, 0, 2), point(6, 6, 6))
+  expect settled_prior(closed(cube(6) + inside_out(lifts)), grid) fails Hollow { .. }
+}
+
+test "a prior file's pillars may cover the grid, and add up to their void with a reversed shell" {
+  pillars = box(point(-2, -2, 0), point(0, 0, 2)) + box(point(-2, 0, 0), point(0, 2, 2))
+  reversed = pillars + pillars[12..] + box(point(0, 0, -2), point(2, 2, 0))
+  file = box(point(-2, -2, -2), point(0, 2, 2)) + inside_out(reversed)
+  expect settled_prior(closed(file), grid_around(box(point(-3, -3, 0), point(3, 3, 1)))) succeeds
+}
