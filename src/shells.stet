@@ -1,6 +1,5 @@
 // Settles what's meant by a shell that faces against the largest one in its mesh. C takes its rock
 // away from the others', which is only right for a pillar.
-import arrays
 import graph { UnionFind }
 import ./layout { Layout, VoxelSize, is_in_reach }
 import ./mesh { Edge, Mesh, Point, Triangle, Vector, normal_of, offset }
@@ -105,7 +104,9 @@ fn has_moment(surface: [Triangle]) -> Bool {
   up = Vector { x: 1_000_003, y: 1_732_051, z: 2_236_067 }
   var moment: i128 = 0
   for triangle in surface {
-    [a, b, c] = arrays.map(triangle.corners(), corner => dot(up, offset(apex, corner)))
+    a = dot(up, offset(apex, triangle.a))
+    b = dot(up, offset(apex, triangle.b))
+    c = dot(up, offset(apex, triangle.c))
     weight = a *% a +% b *% b +% c *% c +% (a + b + c) *% (a + b + c)
     moment = moment +% weight *% dot(normal_of(triangle), offset(apex, triangle.a))
   }
