@@ -2,9 +2,11 @@
 
 ## Open questions about the spec
 
-- **What is a prior file's shell that faces against the largest, and has no voxel on the grid?** No
-  voxel says whether it's a pillar or a void that's inside out, and it may still be near some
-  overbreak. Here it's a pillar where it's inside the file's other shells, and a void where it isn't.
+- **Should rows in tonnes add up to their total, or each be the nearest tonne?** They can't always do
+  both: two levels of 2.5 t would be 3 and 3, over a total of 5. The ticket for tonnes asks for the
+  nearest, but SPEC.md and rule 4 say that the figures add up, and the ticket doesn't lift that. So here
+  they add up, as 3 and 2. A row is only off its nearest tonne where its column wouldn't add up
+  otherwise, and rule 10 still holds.
 
 ## Rules that must always hold
 
@@ -14,7 +16,7 @@
    the grid. Prior files never change the grid's place or size.
 3. A volume is a count of voxels times the voxel's volume in whole cubic millimeters. It's never
    rounded.
-4. The levels add up to the stope's totals, and so do the walls.
+4. The levels add up to the stope's totals, and so do the walls, in tonnes as in volume.
 5. Giving a scan or a prior file twice, or in another order, changes no figure.
 6. A mesh with a hole in it is refused, and never measured.
 7. Shells that share only corners get the same report, or the same refusal, in any order.
@@ -22,6 +24,8 @@
    of the whole. A crack of up to 2 mm at a join draws no underbreak, and causes no thick spot.
 9. A prior void never adds overbreak or underbreak. For inside both, overbreak and underbreak, the
    count plus what's already open is exactly the count with no prior files.
+10. No figure in tonnes is as much as one tonne from its own volume times its density.
+11. A density changes no count, volume or spot. Without one, the report has nothing about tonnes.
 
 ## Other rules that a user would notice
 
@@ -62,7 +66,14 @@
 - In a prior file, only the grid's voxels say whether a shell is a pillar, is turned or is refused. So
   a pillar may stick out where it's off the grid. A surface that encloses nothing is refused wherever
   it is.
+- A prior file's reversed shell that holds none of the grid's voxels is a pillar where it's inside the
+  file's other shells, and void elsewhere.
 - The distance to a prior void is to what's left of it once its pillars are taken away, and is
   compared with the design's to the micrometer. A flat sliver is no part of it.
 - A spot on the `prior void` wall is as thick as from that void to its voxel's center, plus half a
   voxel. In ties between spots, that wall comes last.
+- A total in tonnes is always the nearest, and a half goes up. The rows that are rounded up to reach it
+  are those with the largest fractions of a tonne. Of equal fractions, the row that's printed first goes
+  up, so two rows of one volume may differ by a tonne.
+- A density goes by its value, as a level's height does, so 2.7000 is taken as 2.7, and 2.7001 is
+  refused.
