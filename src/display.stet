@@ -3,15 +3,22 @@ import unicode
 import ./layout { Layout }
 import ./mesh { Meters }
 import ./report { AlreadyOpen, Report }
+import ./tonnes { Densities, Density }
 import ./walls { Wall }
 
-pub fn report_text(report: Report) -> Text {
+pub fn report_text(report: Report, densities: Densities? = none) -> Text {
   layout = report.layout
   grid = "{layout.x.count} x {layout.y.count} x {layout.z.count} voxels of {layout.voxel} mm"
   origin = position(layout.x.start, layout.y.start, layout.z.start)
-  var parts: List<Text> = ["Grid: {grid}, from {origin}\n", class_table(report)]
+  var heading = "Grid: {grid}, from {origin}\n"
+  if densities is some(rock) {
+    heading += "Density: ore {rock.ore} t/m3, waste {rock.waste} t/m3\n"
+  }
+
+  var parts: List<Text> = [heading, class_table(report)]
   if report.already_open is some(open) { parts.push(open_table(layout, open)) }
-  (parts + [level_table(report), wall_table(report), spot_table(report)]).join("\n")
+  parts += [level_table(report, densities), wall_table(report, densities), spot_table(report)]
+  parts.join("\n")
 }
 
 fn class_table(report: Report) -> Text {
@@ -41,26 +48,57 @@ fn class_row(layout: Layout, name: Str, voxels: Int) -> List<Text> {
   [name, voxels.with_commas(), layout.volume(voxels).with_commas(), cubic_meters(layout, voxels)]
 }
 
-// The top level comes first, as on a section drawing.
-fn level_table(report: Report) -> Text {
-  var rows: List<List<Text>> = [["Level", "Overbreak m3", "Underbreak m3"]]
-  for entry in report.levels.entry_list().sorted_by(entry => -entry.key) {
-    name = "{meters(entry.key)} to {meters(entry.key + report.banding.height)}"
-    rows.push(breakage_row(report.layout, name, entry.value.overbreak, entry.value.underbreak))
-  }
+// A level or a wall, with its counts of voxels.
+data BreakageRow { name: Text, overbreak: Int, underbreak: Int }
 
-  format_table(rows + [total_row(report)])
+// The top level comes first, as on a section drawing.
+fn level_table(report: Report, densities: Densities?) -> Text {
+  rows = report.levels.entry_list().sorted_by(entry => -entry.key).map(entry => BreakageRow {
+    name: "{meters(entry.key)} to {meters(entry.key + report.banding.height)}",
+    overbreak: entry.value.overbreak,
+    underbreak: entry.value.underbreak,
+  })
+
+  breakage_table(report, "Level", rows, densities)
 }
 
-fn wall_table(report: Report) -> Text {
-  var rows: List<List<Text>> = [["Wall", "Overbreak m3", "Underbreak m3"]]
+fn wall_table(report: Report, densities: Densities?) -> Text {
+  var rows = List<BreakageRow>()
   for at, patches in report.walls {
     (overbreak, underbreak) = (patches.overbreak.voxels, patches.underbreak.voxels)
     if overbreak == 0 and underbreak == 0 { continue }
-    rows.push(breakage_row(report.layout, Wall.all[at].label(), overbreak, underbreak))
+    rows.push(BreakageRow { name: Wall.all[at].label(), overbreak, underbreak })
   }
 
-  format_table(rows + [total_row(report)])
+  breakage_table(report, "Wall", rows, densities)
+}
+
+fn breakage_table(report: Report, title: Str, rows: [BreakageRow], densities: Densities?) -> Text {
+  (layout, counts) = (report.layout, report.counts)
+  var lines: List<List<Text>> = [[title, "Overbreak m3", "Underbreak m3"]]
+  for row in rows {
+    lines.push(volume_row(layout, row.name, row.overbreak, row.underbreak))
+  }
+
+  lines.push(volume_row(layout, "total", counts.overbreak, counts.underbreak))
+  if densities is some(rock) {
+    waste = tonnes_column(layout, rows.map(row => row.overbreak), counts.overbreak, rock.waste)
+    ore = tonnes_column(layout, rows.map(row => row.underbreak), counts.underbreak, rock.ore)
+    lines[0] += ["Overbreak t", "Underbreak t"]
+    for at in 0..=rows.size { lines[at + 1] += [waste[at], ore[at]] }
+  }
+
+  format_table(lines)
+}
+
+fn volume_row(layout: Layout, name: Str, overbreak: Int, underbreak: Int) -> List<Text> {
+  [name, cubic_meters(layout, overbreak), cubic_meters(layout, underbreak)]
+}
+
+// Has a cell for each row's count of voxels, and then one for their total.
+fn tonnes_column(layout: Layout, rows: [Int], total: Int, density: Density) -> List<Text> {
+  parts = tonnes.weigh_rows(rows.map(voxels => layout.volume(voxels)), density)
+  (parts + [tonnes.weigh(layout.volume(total), density)]).map(figure => figure.with_commas())
 }
 
 fn spot_table(report: Report) -> Text {
@@ -75,14 +113,6 @@ fn spot_table(report: Report) -> Text {
   }
 
   format_table(rows)
-}
-
-fn total_row(report: Report) -> List<Text> {
-  breakage_row(report.layout, "total", report.counts.overbreak, report.counts.underbreak)
-}
-
-fn breakage_row(layout: Layout, name: Str, overbreak: Int, underbreak: Int) -> List<Text> {
-  [name, cubic_meters(layout, overbreak), cubic_meters(layout, underbreak)]
 }
 
 // The first column names the row, and the others hold numbers.

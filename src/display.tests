@@ -107,3 +107,62 @@ test "what's already open follows the classes" {
     total              6           6  0.000000006
     """
 }
+
+// Checks one column of tonnes against the volumes that are printed beside it.
+fn expect_weighed(rows: [List<Text>], column: Int, density: Density) {
+  tonne: i128 = 1_000_000_000_000
+  figures = rows.map(row => row[column + 2].replace(",", "").to_int() else panic("no tonnes"))
+  exact = rows.map(row => i128(read_volume(row[column])) * density.units)
+  nearest = exact.map(micrograms => Int((2 * micrograms + tonne) / (2 * tonne)))
+  total = rows.size - 1
+  for at, figure in figures { expect (tonne * figure - exact[at]).abs() < tonne }
+  expect figures[..total].sum() == figures[total] and figures[total] == nearest[total]
+  if nearest[..total].sum() == nearest[total] { expect figures == nearest }
+}
+
+fn expect_adds_only_tonnes(figures: Report, densities: Densities) {
+  plain = report_text(figures).split_text("\n\n").list()
+  weighed = report_text(figures, densities).split_text("\n\n").list()
+  expect weighed.size == plain.size
+  expect weighed[0] == "{plain[0]}\nDensity: ore {densities.ore} t/m3, waste {densities.waste} t/m3"
+  for at in 1..plain.size {
+    if plain[at].starts_with("Level") or plain[at].starts_with("Wall") {
+      rows = read_table(weighed[at])
+      expect rows.map(row => copy row[..row.size - 2]) == read_table(plain[at])
+      expect_weighed(rows, 1, densities.waste)
+      expect_weighed(rows, 2, densities.ore)
+    } else {
+      expect weighed[at] == plain[at]
+    }
+  }
+}
+
+test "the printed tonnes add up, are each within a tonne, and change nothing else" (
+  design: Lumps,
+  scan: Lumps,
+  prior: Lumps?,
+  densities: Densities,
+) {
+  for voxel in [1, 333, 500, 1000, 222_221] {
+    // The prior void doesn't reach the box, so some of the design is always left.
+    planned = design.triangles(voxel) + box(point(4 * voxel, 0, 0), point(5 * voxel, voxel, voxel))
+    var stope = Stope.open(closed(planned), [closed(scan.triangles(voxel))], voxel)
+    if prior is some(lumps) { stope.take_out(closed(lumps.triangles(voxel))) }
+    figures = Report.of(stope, Banding { height: voxel, datum: 0 })
+    expect_adds_only_tonnes(figures, densities)
+    expect_adds_only_tonnes(figures, Densities { ore: 2.5, waste: 1.4 })
+  }
+}
+
+test "where the nearest tonnes wouldn't add up, the upper levels are the ones rounded up" {
+  (design, scan) =
+    (box(point(0, 0, 0), point(2000, 1000, 3000)), box(point(1000, 0, 0), point(3000, 1000, 3000)))
+  expect level_table(measured(design, scan, 1000, 1000), Densities { ore: 3.4, waste: 2.5 }) == """
+    Level           Overbreak m3  Underbreak m3  Overbreak t  Underbreak t
+    2.000 to 3.000             1              1            3             4
+    1.000 to 2.000             1              1            3             3
+    0.000 to 1.000             1              1            2             3
+    total                      3              3            8            10
+
+    """
+}

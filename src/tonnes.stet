@@ -1,7 +1,8 @@
 // Weighs volumes of rock, which are in cubic millimeters, in whole tonnes.
 
-type TonnesPerCubicMeter = Decimal(3)
+pub type TonnesPerCubicMeter = Decimal(3)
 pub type Density = TonnesPerCubicMeter where 0 < it <= 25
+pub data Densities { ore: Density, waste: Density }
 
 const micrograms_per_tonne = 1_000_000_000_000
 
