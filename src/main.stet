@@ -16,6 +16,7 @@ import ./orient
 import ./report { Report }
 import ./shells
 import ./stope { Stope }
+import ./tonnes { Densities, Density }
 import ./voxels
 
 // Reports each stope's overbreak and underbreak. A STOPE is a folder with one design*.obj or
@@ -27,7 +28,9 @@ data Options {
   level_height: Height = 5,  // the height of a level, in meters
   datum: Elevation = 0,      // the elevation of any one level's floor, in meters
   priors: List<cli.File>,    // a void that was open before the blast, for every stope
-}
+  density: Density?,         // the ore's density in t/m3, to give breakage in tonnes too
+  waste_density: Density?,   // the waste's density in t/m3, if it isn't the ore's
+} where waste_density is none or density is not none, "--waste-density needs --density"
 
 type Height = Meters where 0 < it <= 1_000_000_000
 type Elevation = Meters where -1_000_000_000 <= it <= 1_000_000_000
@@ -38,7 +41,14 @@ Options is cli.Cli {
   voxel as "--voxel MM",
   level_height as "--level-height M",
   datum as "--datum M",
-  priors as "--prior FILE"
+  priors as "--prior FILE",
+  density as "--density T",
+  waste_density as "--waste-density T"
+}
+
+fn Options.densities(self) -> Densities? {
+  ore = try @density
+  Densities { ore, waste: @waste_density else ore }
 }
 
 data Refusal { reason: Text }
@@ -241,7 +251,7 @@ fn report_on(folder: cli.File, options: Options) -> Text {
     heading += ", less " + priors.map(prior => prior.file.name).join(", ")
   }
 
-  "{printf.replace_control_chars(heading)}\n{display.report_text(figures)}"
+  "{printf.replace_control_chars(heading)}\n{display.report_text(figures, options.densities())}"
 }
 
 fn main() -> u8 {
