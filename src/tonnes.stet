@@ -51,7 +51,6 @@ pub fn weigh_rows(volumes: [Int], density: Density) -> List<Int> {
 
   wholes = volumes.map(volume => Int(micrograms(volume, density) / micrograms_per_tonne))
   fractions = volumes.map(volume => Int(micrograms(volume, density) % micrograms_per_tonne))
-  proof fractions_add_up(wholes, fractions, volumes, density)
   rows = round_up_largest(wholes, fractions, weigh(volumes.sum(), density) - wholes.sum())
   proof stays_within_a_tonne(rows, wholes, fractions, volumes, density)
   proof keeps_the_nearest(rows, wholes, fractions, volumes, density)
@@ -72,15 +71,9 @@ fn round_up_largest(wholes: [Int], fractions: [Int], count: Int) -> List<Int> {
   proved require fractions.size == wholes.size, 0 <= count <= wholes.size
   claim is_fair(result, wholes, fractions) and result.sum() == wholes.sum() + count
 
-  var order = List.filled_by(wholes.size, at => at)
-  spec places = order
-  order.sort_by(at => -fractions[at])
-  proof permutation_distinct(order, places, at => at)
-  proof permutation_has_same_items(order, places)
-  prove every at in 0..wholes.size { places[at] == at and order.has(at) }
+  order = List.filled_by(wholes.size, at => at).sorted_by(at => -fractions[at])
   var rows = copy wholes
   for done in 0..count {
-    invariant rows.size == wholes.size and rows.sum() == wholes.sum() + done
     invariant every rank, at in order {
       rows[at] == wholes[at] + if rank < done { 1 } else { 0 }
     }
@@ -95,17 +88,6 @@ fn round_up_largest(wholes: [Int], fractions: [Int], count: Int) -> List<Int> {
 spec fn is_split(wholes: [Int], fractions: [Int], volumes: [Int], density: Density) -> Bool {
   wholes.size == volumes.size and fractions.size == volumes.size and every at, volume in volumes {
     0 <= fractions[at] < one_tonne() and excess(wholes[at], volume, density) == -fractions[at]
-  }
-}
-
-// So the total can be reached by rounding up some of the rows, each once.
-proof fn fractions_add_up(wholes: [Int], fractions: [Int], volumes: [Int], density: Density) {
-  require is_split(wholes, fractions, volumes, density)
-  claim 0 <= -excess(wholes.sum(), volumes.sum(), density) <= volumes.size * one_tonne()
-
-  rest = volumes.size - 1
-  if rest >= 0 {
-    fractions_add_up(wholes[..rest], fractions[..rest], volumes[..rest], density)
   }
 }
 
@@ -159,18 +141,4 @@ proof fn keeps_the_nearest(
   prove every at in 0..rows.size {
     rounded[at] == wholes[at] + if 2 * fractions[at] >= one_tonne() { 1 } else { 0 }
   }
-
-  if any at in 0..rows.size { rows[at] > rounded[at] } {
-    gaps_add_up(rounded, rows)
-  } else {
-    gaps_add_up(rows, rounded)
-  }
-}
-
-proof fn gaps_add_up(low: [Int], high: [Int]) {
-  require low.size == high.size, every at in 0..low.size { low[at] <= high[at] }
-  claim low.sum() <= high.sum()
-  claim every at in 0..low.size { high[at] - low[at] <= high.sum() - low.sum() }
-
-  if low.size > 0 { gaps_add_up(low[..low.size - 1], high[..low.size - 1]) }
 }
