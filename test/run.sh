@@ -25,6 +25,14 @@ test "$code" = 1
 expect_line err 'stope-solid: missing: no such file or folder'
 diff out again
 
+# Each of 200,000 levels has 25 grams of overbreak, and they still add up to the total's 5 tonnes.
+mkdir shaft
+box 0.01 0.01 2000 > shaft/design.obj
+box 0.02 0.01 2000 > shaft/scan.obj
+"$PROGRAM" --voxel 10 --level-height 0.01 --density 25 shaft > tonnes
+test "$(awk '$2 == "to" { levels++; sum += $6 } END { print levels, sum }' tonnes)" = '200000 5'
+test "$(awk '$1 == "total" { printf "%s ", $4 }' tonnes)" = '5 5 '
+
 # A Mac has no such device.
 if [ -c /dev/full ]; then
   code=0
