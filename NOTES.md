@@ -76,4 +76,4 @@
   are those with the largest fractions of a tonne. Of equal fractions, the row that's printed first goes
   up, so two rows of one volume may differ by a tonne.
 - A density goes by its value, as a level's height does, so 2.7000 is taken as 2.7, and 2.7001 is
-  refused.
+  refused. If its option is given twice, only the last is read.

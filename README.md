@@ -68,11 +68,13 @@ that they make together, even if rounding has left a crack of up to 2 mm at a jo
 | `--level-height M` | The height of a level, in meters | 5 |
 | `--datum M` | The elevation of any one level's floor, in meters | 0 |
 | `--prior FILE` | A void that was open before the blast, for every stope. It may be repeated | none |
+| `--density T` | The ore's density in t/m3, for every stope. It adds tonnes to the report | none |
+| `--waste-density T` | The waste's density in t/m3. It needs `--density` | the ore's |
 
 A voxel is inside a solid if its center is, so a smaller voxel follows the meshes more closely.
-Volumes are exact for the voxels, in cubic meters too. Percentages and spots are rounded. Breakage
-counts against the nearest face of the design, and walls are named by the compass, along with the
-back and the floor. NOTES.md has the fine points.
+Volumes are exact for the voxels, in cubic meters too. Percentages, spots and tonnes are rounded.
+Breakage counts against the nearest face of the design, and walls are named by the compass, along with
+the back and the floor. NOTES.md has the fine points.
 
 A grid may be 2 km across, and takes two bits a voxel. A 28,000 m3 stope with a million-triangle scan
 takes about 4 seconds at 100 mm. The time grows with the number of voxels of breakage, and with the
@@ -112,6 +114,27 @@ more than halfway to a drive shares its overbreak with it,** and its own spot st
 An as-built that's 5 km long, of 200,000 triangles, adds 1 to 5 seconds at 100 mm. It can add a minute
 or more if tens of thousands of its triangles each run its whole length.
 
+## Tonnes
+
+With a density, the level and wall tables give tonnes too. Overbreak is weighed as waste, on the
+`prior void` wall as well, and underbreak as ore. A density is more than 0 and at most 25, with at most
+three decimal places.
+
+    $ tmp/main --density 3.4 --waste-density 2.7 example
+    ...
+    Density: ore 3.400 t/m3, waste 2.700 t/m3
+    ...
+    Level               Overbreak m3  Underbreak m3  Overbreak t  Underbreak t
+    950.000 to 955.000        62.788         17.760          169            60
+    945.000 to 950.000        85.599         38.352          231           131
+    940.000 to 945.000        39.933         32.288          108           110
+    total                    188.320         88.400          508           301
+
+Tonnes are the volume times the density, to the nearest whole tonne, and a half goes up. But the rows
+always add up to their total, so **where the nearest tonnes wouldn't, the rows that are nearest to a
+half are rounded the other way.** Above, 169.53 t is given as 169, and 130.40 t as 131. A total is
+always the nearest, and no figure is as much as a tonne out.
+
 ## How sure it is
 
 The grid is kept by the C module in c/, which uses only C's standard library and runs in a sandbox.
@@ -145,6 +168,10 @@ Nothing is proved about the C.
 - Each wall with overbreak has one spot for it, and likewise for underbreak. The spot is at the voxel
   that C named, and its thickness is C's depth plus half a voxel, to the nearest millimeter. The
   thickest of each kind come first.
+- A volume's tonnes are the nearest to it times its density, and a half goes up. A column's rows add up
+  to the tonnes of their total volume, and none is as much as a tonne from its own. Each has its nearest
+  tonne whenever those add up. Which rows give way otherwise is only tested, and so is giving each
+  column the right volumes and density.
 
 **Checked on every run,** which stops with exit code 101 instead of printing a report that fails
 - The four counts from C aren't negative, and add up to the grid's size.
@@ -174,4 +201,5 @@ was taken out.
   long, on a grid that has already been counted, hundreds of times over, and on the large scan.
 - Reading the command line and the files, naming walls, and refusing a grid that doesn't fit in
   memory.
+- That a density changes no count, volume or spot. Generated stopes are printed with and without one.
 - Printing the report. The tests read its tables back, and add them up.
