@@ -141,37 +141,38 @@ The grid is kept by the C module in c/, which uses only C's standard library and
 Nothing is proved about the C.
 
 **Proved**
+
+The proofs are about what C is given, and what's done with its answers. They don't cover reading the
+command line, finding and parsing the files, or printing the report, which are only tested.
+
 - A coordinate within a billion meters of zero is accepted, and goes to the nearest millimeter, give
-  or take a micrometer. Reading the number from its file, and binary STL's lower limit, are only
-  tested.
-- A mesh counts as closed just when it isn't empty and every side of a triangle meets another that
-  runs the other way. One with a side that has no partner is refused. Writing each face twice gives
-  every side a partner, even around a hole, and refusing such a mesh is only tested.
-- The mesh that's measured has the triangles that were read, though some may be turned over. Which
-  triangles and shells get turned, and which are pillars, is only tested, and so is refusing shells
-  that would cancel, and that the triangles' order doesn't matter.
-- The grid holds every corner of the design and the scans, and its voxels' faces are on multiples of
-  their size. It's the smallest such grid, and a stope is only refused as too wide if there's none
-  within the limit. That the limit is 2 km is only tested.
+  or take a micrometer. Binary STL's limit of 100,000 m is only tested.
+- A mesh counts as closed just when it isn't empty, and every side of a triangle meets another that
+  runs the other way. If a side meets no other, as at the rim of a hole, the mesh is refused.
+  **A surface whose faces are each written twice, once each way, counts as closed even with a hole.**
+  Refusing it is only tested, and fails if it shares a corner with a good shell: it's then left out
+  with no warning (see REVIEWS.md).
+- The mesh that's measured has the triangles that were read, though some may be turned over. Which are
+  turned, which shells are pillars or are refused, and whether their order matters, are only tested.
+- The grid is the smallest that holds the design and the scans, with its voxels' faces on multiples of
+  their size. A stope is only refused as too wide if no such grid is within the limit. That the limit
+  is 2 km is only tested.
 - Giving a scan again, or the scans in another order, doesn't change the grid's place or size.
-- No `scan*.obj` or `scan*.stl` in a stope's folder is left out. The stope's grid is fed the design
-  and each scan once, with every triangle in its place and its pillars marked. Telling a mesh's file
-  by its extension is only tested, and so is refusing a scan in another format.
-- No `prior*.obj` or `prior*.stl` in the folder is left out, and nor is any `--prior`. Each is taken
-  out of the grid once, with every triangle in its place, and the grid keeps its place and size. One
-  is refused as too far just when it has a corner more than 10 km beyond the grid. Finding a
-  file from its name is only tested.
+- No scan or prior file is left out, whether it's in the folder or given by `--prior`. C is given the
+  design and each of those files once, with every triangle in its place and the pillars marked. Telling
+  which files are OBJ or STL, ignoring the others and refusing other formats are only tested.
+- A prior file doesn't change the grid's place or size. It's refused as too far just when it has a
+  corner more than 10 km beyond the grid.
 - The volume of a number of voxels is that number times the cube of the voxel's side.
-- A report's counts and walls are the ones that C gave. Each of C's layers goes to the one level
-  that its center is in, and the levels are just those that hold the center of one of the grid's
-  layers.
+- A report's counts and walls are the ones that C gave. Each layer of voxels goes to the one level that
+  its center is in, and there are no other levels.
 - Each wall with overbreak has one spot for it, and likewise for underbreak. The spot is at the voxel
   that C named, and its thickness is C's depth plus half a voxel, to the nearest millimeter. The
   thickest of each kind come first.
-- A volume's tonnes are the nearest to it times its density, and a half goes up. A column's rows add up
-  to the tonnes of their total volume, and none is as much as a tonne from its own. Each has its nearest
-  tonne whenever those add up. Which rows give way otherwise is only tested, and so is giving each
-  column the right volumes and density.
+- A total in tonnes is the nearest to its volume times its density, and a half goes up. The rows add up
+  to it, and each is less than a tonne from its own exact weight. If the rows' nearest tonnes add up to
+  the total, those are the ones given. Which rows are rounded the other way if not is only tested, and
+  so is giving each column the right volumes and density.
 
 **Checked on every run,** which stops with exit code 101 instead of printing a report that fails
 - The four counts from C aren't negative, and add up to the grid's size.
@@ -181,9 +182,9 @@ Nothing is proved about the C.
 - Each thickest spot is in the grid, and its depth isn't negative.
 
 The tests spoil C's answers to see these checks stop them, except for a negative count or depth on a
-wall. Given the checks, it's proved that a report's levels and walls add up to its totals, and
-that each of those three classes, plus what's already open, is C's count from before the prior void
-was taken out.
+wall. Given the checks, it's proved that a report's levels and walls add up to its totals. It's also
+proved that for inside both, overbreak and underbreak, the count plus what's already open is C's count
+from before the prior void was taken out.
 
 **Only tested**
 - Which class, layer and wall each voxel gets, and which is the deepest. C is compared with a slow
