@@ -2,11 +2,7 @@
 
 ## Open questions about the spec
 
-- **Should rows in tonnes add up to their total, or each be the nearest tonne?** They can't always do
-  both: two levels of 2.5 t would be 3 and 3, over a total of 5. The ticket for tonnes asks for the
-  nearest, but SPEC.md and rule 4 say that the figures add up, and the ticket doesn't lift that. So here
-  they add up, as 3 and 2. A row is only off its nearest tonne where its column wouldn't add up
-  otherwise, and rule 10 still holds.
+None.
 
 ## Rules that must always hold
 
