@@ -1396,3 +1396,30 @@ test "a density goes by its value, and not by how it's written" with scenarios {
     expect run_command("--voxel 500 --density 2.7000 a").stdout.contains("ore 2.700 t/m3")
   })
 }
+
+fn expect_hollow(result: CommandResult, file: Str) {
+  expect result.exit_code == 1 and result.stdout == ""
+  expect result.stderr.starts_with("stope-solid: b: {file}: {hollow}. It has a corner at")
+}
+
+// A box that's 10 by 10 by 20 m, with one top corner a millimeter east of where it should be.
+fn warped_box(west: Int) -> List<mesh.Triangle> {
+  corner = point(1000 * west + 10_000, 10_000, 20_000)
+  shapes.moved(block([west, 0, 0], [west + 10, 10, 20]), at => {
+    if at == corner { point(at.x + 1, at.y, at.z) } else { at }
+  })
+}
+
+test "a scan of two-sided quads is refused, though a corner is a millimeter out" with scenarios {
+  quads = warped_box(0)
+  scan = each(shapes.two_sided(shapes.roofless(quads)), quads + shapes.backs_of(quads))
+  with_tool(() => expect_hollow(run_on(block([0, 0, 0], [10, 10, 20]), scan, 1000), "scan.obj"))
+}
+
+test "a prior file of two-sided quads is refused too" with scenarios {
+  with_tool(() => {
+    write_file("b/prior.obj", as_obj(shapes.two_sided(shapes.roofless(warped_box(10)))))
+    result = run_on(block([0, 0, 0], [10, 10, 20]), block([0, 0, 0], [15, 10, 20]), 1000)
+    expect_hollow(result, "prior.obj")
+  })
+}

@@ -18,7 +18,7 @@ pub fn prism(bottom: [Point], top: [Point]) -> List<Triangle> {
   triangles
 }
 
-fn quad(a: Point, b: Point, c: Point, d: Point) -> List<Triangle> {
+pub fn quad(a: Point, b: Point, c: Point, d: Point) -> List<Triangle> {
   [Triangle { a, b, c }, Triangle { a, b: c, c: d }]
 }
 
@@ -49,6 +49,18 @@ pub fn tetrahedron(corners: [Point]) -> List<Triangle> {
 
 pub fn inside_out(triangles: [Triangle]) -> List<Triangle> {
   triangles.map(triangle => triangle.flipped())
+}
+
+pub fn roofless(solid: [Triangle]) -> List<Triangle> { solid[..2] + solid[4..] }
+
+// Turns each quad over, and cuts it along its other diagonal.
+pub fn backs_of(quads: [Triangle]) -> List<Triangle> {
+  quads.chunks(2).list().flat_map(it => quad(it[1].c, it[0].c, it[0].b, it[0].a))
+}
+
+// Follows each quad with its back.
+pub fn two_sided(quads: [Triangle]) -> List<Triangle> {
+  quads.chunks(2).list().flat_map(it => it + backs_of(it))
 }
 
 pub type Direction = east | north | up
