@@ -3,7 +3,7 @@
 import random
 import ./mesh { Mesh, Point, Triangle }
 import ./model
-import ./shapes { box, closed, inside_out, moved, point, tetrahedron }
+import ./shapes { Degrees, box, closed, inside_out, moved, point, tetrahedron }
 import ./shells
 import ./stope { Stope }
 import ./walls { Face, Wall }
@@ -284,18 +284,9 @@ test "a step that's parted by a crack shares out its corner as the whole does, i
   expect one == other
 }
 
-type Degrees = Int where 0 <= it < 90
-
-// Turns the lattice about the vertical, tips it, and rounds each corner to a millimeter.
+// Tilts the lattice, and rounds each corner to a millimeter.
 fn rounded(triangles: [Triangle], strike: F64, dip: F64) -> List<Triangle> {
-  (turn, tip) = (strike.to_radians(), dip.to_radians())
-  moved(triangles, corner => {
-    (x, y, z) = (1400.0 * F64(corner.x), 1400.0 * F64(corner.y), 1400.0 * F64(corner.z))
-    (across, up) = (x * tip.cos() - z * tip.sin(), x * tip.sin() + z * tip.cos())
-    at = [across * turn.cos() - y * turn.sin(), across * turn.sin() + y * turn.cos(), up]
-    millimeters = at.map(it => it.round().to_int() else panic("it's in range"))
-    point(millimeters[0], millimeters[1], millimeters[2])
-  })
+  shapes.tilted(placed(triangles, [0, 0, 0]), strike, dip)
 }
 
 // Leaves out blocks that overlap, and fills the lattice's middle with single cells, for many joins.

@@ -83,6 +83,21 @@ pub fn stretched(triangles: [Triangle], toward: Direction, times: Int) -> List<T
   turned(moved(triangles, corner => Point { ..corner, x: times * corner.x }), toward)
 }
 
+pub type Degrees = Int where 0 <= it < 90
+
+// Tips a solid about the origin, turns it about the vertical, and rounds each corner to a
+// millimeter.
+pub fn tilted(triangles: [Triangle], strike: F64, dip: F64) -> List<Triangle> {
+  (turn, tip) = (strike.to_radians(), dip.to_radians())
+  moved(triangles, corner => {
+    (x, y, z) = (F64(corner.x), F64(corner.y), F64(corner.z))
+    (across, up) = (x * tip.cos() - z * tip.sin(), x * tip.sin() + z * tip.cos())
+    at = [across * turn.cos() - y * turn.sin(), across * turn.sin() + y * turn.cos(), up]
+    millimeters = at.map(it => it.round().to_int() else panic("it's in range"))
+    point(millimeters[0], millimeters[1], millimeters[2])
+  })
+}
+
 pub fn moved(triangles: [Triangle], to: fn(Point) -> Point) -> List<Triangle> {
   triangles.map(triangle => Triangle { a: to(triangle.a), b: to(triangle.b), c: to(triangle.c) })
 }

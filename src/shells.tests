@@ -1,6 +1,6 @@
 // These tests call the real C module.
 import random
-import ./shapes { box, closed, cube, inside_out, point }
+import ./shapes { Degrees, box, closed, cube, inside_out, point }
 
 fn settle(triangles: [Triangle]) -> List<Triangle> { settled(closed(triangles), 1).triangles }
 
@@ -92,4 +92,99 @@ test "a prior file's pillars may cover the grid, and add up to their void with a
   reversed = pillars + pillars[12..] + box(point(0, 0, -2), point(2, 2, 0))
   file = box(point(-2, -2, -2), point(0, 2, 2)) + inside_out(reversed)
   expect settled_prior(closed(file), grid_around(box(point(-3, -3, 0), point(3, 3, 1)))) succeeds
+}
+
+// A file is a design or a scan, or else a prior file, which may miss its stope's grid.
+type Role = design | near_prior | far_prior
+
+fn settled_as(role: Role, triangles: [Triangle], voxel: VoxelSize) -> Mesh {
+  if role == :design { return settled(closed(triangles), voxel) }
+  stope = if role == :near_prior {
+    copy triangles
+  } else {
+    box(point(90_000, 0, 0), point(91_000, 1000, 1000))
+  }
+
+  settled_prior(closed(triangles), Layout.around([closed(stope)], voxel) else panic("it's small"))
+}
+
+fn tilted(triangles: [Triangle], angles: [Degrees; 2]) -> List<Triangle> {
+  shapes.tilted(triangles, F64(angles[0]), F64(angles[1]))
+}
+
+fn shuffled(take triangles: List<Triangle>, seed: u64?) -> List<Triangle> {
+  if seed is some(number) {
+    var rng = random.new(number)
+    rng.shuffle(edit triangles)
+  }
+
+  triangles
+}
+
+// How an exporter writes both sides of a box, or of three or more of its faces.
+data Doubling { missing: Missing, has_other_diagonals: Bool, is_face_by_face: Bool }
+type Missing = Int where 0 <= it <= 3
+
+fn Doubling.of(self, solid: [Triangle]) -> List<Triangle> {
+  fronts = solid[2 * @missing..]
+  backs = if @has_other_diagonals { shapes.backs_of(fronts) } else { inside_out(fronts) }
+  if not @is_face_by_face { return fronts + backs }
+  List
+    .filled_by(fronts.size / 2, at => 2 * at)
+    .flat_map(at => fronts[at..at + 2] + backs[at..at + 2])
+}
+
+test "a two-sided surface is refused at any tilt, however it's written" (
+  doubling: Doubling,
+  angles: [Degrees; 2],
+  seed: u64?,
+  role: Role,
+) {
+  surface = doubling.of(box(point(0, 0, 0), point(3000, 4000, 5000)))
+  expect settled_as(role, shuffled(tilted(surface, angles), seed), 100) fails Hollow { .. }
+}
+
+type Skin = Int where 0 <= it <= 4
+type FineVoxel = Int where 20 <= it <= 200
+type Filling = whole | halves | overlapping_halves
+
+fn area_of(solid: [Triangle]) -> F64 {
+  solid.sum(triangle => {
+    span = mesh.normal_of(triangle)
+    F64(span.x.abs() + span.y.abs() + span.z.abs()) / 2.0
+  })
+}
+
+test "a void is refused just when its pillars leave under 2 mm, and under a fiftieth of a voxel" (
+  skins: [Skin; 3],
+  filling: Filling,
+  is_in_lifts: Bool,
+  is_inside_out: Bool,
+  voxel: FineVoxel,
+  role: Role,
+) {
+  low = point(skins[0], skins[1], skins[2])
+  high = point(1000 - low.x, 1000 - low.y, 1000 - low.z)
+  overlap = if filling == :overlapping_halves { 90 } else { 0 }
+  pillars = if filling == :whole {
+    box(low, high)
+  } else {
+    box(low, Point { ..high, x: 500 + overlap }) + box(Point { ..low, x: 500 }, high)
+  }
+
+  void = if is_in_lifts and filling != :whole {
+    box(point(0, 0, 0), point(1000, 1000, 800)) + box(point(0, 0, 800), point(1000, 1000, 1000))
+  } else {
+    cube(1000)
+  }
+
+  file = void + inside_out(pillars)
+  room = 1_000_000_000 - (high.x - low.x) * (high.y - low.y) * (high.z - low.z)
+  thickness = 2.0 * F64(room) / area_of(file)
+  written = if is_inside_out { inside_out(file) } else { file }
+  if thickness < 2.0 and thickness < F64(voxel) / 50.0 {
+    expect settled_as(role, written, voxel) fails Hollow { .. }
+  } else {
+    expect settled_as(role, written, voxel) succeeds
+  }
 }
