@@ -1,6 +1,6 @@
 // Where a stope's voxels are. Their faces lie on multiples of the voxel size in the mine's
 // coordinates, so a voxel is the same piece of rock whichever meshes the grid is laid around.
-import ./mesh { Coordinate, Mesh, Point }
+import ./mesh { Coordinate, Mesh, Point, highest, lowest }
 
 // Two kilometers. The volume of a larger cube wouldn't fit in 64 bits of cubic millimeters.
 pub const max_span = 2_000_000
@@ -165,12 +165,4 @@ fn bounds(meshes: [Mesh]) -> (Point, Point) {
   }
 
   (low, high)
-}
-
-fn lowest(p: Point, q: Point) -> Point {
-  Point { x: min(p.x, q.x), y: min(p.y, q.y), z: min(p.z, q.z) }
-}
-
-fn highest(p: Point, q: Point) -> Point {
-  Point { x: max(p.x, q.x), y: max(p.y, q.y), z: max(p.z, q.z) }
 }

@@ -34,9 +34,21 @@ pub fn Triangle.rank(self) -> List<(Int, Int, Int)> {
 
 pub fn Point.rank(self) -> (Int, Int, Int) { (@z, @x, -@y) }
 
+pub fn lowest(p: Point, q: Point) -> Point {
+  Point { x: min(p.x, q.x), y: min(p.y, q.y), z: min(p.z, q.z) }
+}
+
+pub fn highest(p: Point, q: Point) -> Point {
+  Point { x: max(p.x, q.x), y: max(p.y, q.y), z: max(p.z, q.z) }
+}
+
 pub fn Edge.reversed(self) -> Edge { Edge { from: @to, to: @from } }
 
 pub data Vector { x: i128, y: i128, z: i128 }
+
+pub fn Vector.dot(self, other: Vector) -> i128 { @x * other.x + @y * other.y + @z * other.z }
+
+pub fn Vector.length(self) -> F64 { F64(@dot(self)).sqrt() }
 
 pub fn normal_of(triangle: Triangle) -> Vector {
   (u, v) = (offset(triangle.a, triangle.b), offset(triangle.a, triangle.c))

@@ -1,9 +1,9 @@
 // Settles what's meant by a shell that faces against the largest one in its mesh. C takes its rock
 // away from the others', which is only right for a pillar.
-import graph { UnionFind }
 import ./layout { Layout, VoxelSize, is_in_reach }
-import ./mesh { Edge, Mesh, Point, Triangle, Vector, normal_of, offset }
+import ./mesh { Mesh, Point, Triangle, Vector, normal_of, offset }
 import ./orient
+import ./parts { Part, Shell, corners_of, landmark, select }
 import ./stope { TooWide, grid_coordinates }
 import ./voxels { Grid, Shape }
 
@@ -15,9 +15,6 @@ pub data Hollow { corner: Point }
 
 // A prior file goes more than 10 km beyond the stope's grid.
 pub data TooFar {}
-
-// Some of a mesh's triangles, by their places in its list.
-type Part = List<Int>
 
 // A shell that faces against the largest is marked as a pillar if it's inside the others, and is
 // turned over if it's outside them. A surface whose shells cancel altogether is refused.
@@ -48,13 +45,14 @@ fn settled_on(take solid: Mesh, layout: Layout, is_prior: Bool) -> Mesh {
     orient.is_same_surface(result.triangles, old solid.triangles)
   }
 
-  Opposed { pillars, strays, unseen } = opposed_shells(solid.triangles, layout)
+  shells = parts.shells_of(solid.triangles)
+  Opposed { pillars, strays, unseen } = opposed_shells(solid.triangles, shells, layout)
   var mended = if strays.is_empty() { solid } else { with_turned(solid, strays) }
   mended.mark_pillars(pillars)
 
   // A grid holds all of a design or a scan, so their unseen shells are only specks.
   mended.mark_pillars(unseen, in_doubt: is_prior)
-  refuse_hollow(mended, layout, is_prior)
+  refuse_hollow(mended, shells, layout, is_prior)
   mended
 }
 
@@ -68,10 +66,11 @@ fn with_turned(solid: Mesh, shells: [Int]) -> Mesh {
 }
 
 // Rounding to millimeters can flatten a scan's specks and slivers, so those are let through.
-fn refuse_hollow(solid: Mesh, layout: Layout, is_prior: Bool) {
+fn refuse_hollow(solid: Mesh, shells: [Shell], layout: Layout, is_prior: Bool) {
   triangles = solid.triangles
   var holds_something = false, hollow = Part()
-  for piece in pieces_of(triangles) {
+  for joined in parts.pieces_of(triangles, shells, List.filled_by(shells.size, at => at)) {
+    piece = joined.flat_map(at => shells[at].places)
     surface = select(triangles, piece)
     in_pillar = piece.map(at => solid.in_pillar[at])
     if mesh.sixfold_volume(surface) != 0
@@ -104,11 +103,11 @@ fn has_moment(surface: [Triangle]) -> Bool {
   up = Vector { x: 1_000_003, y: 1_732_051, z: 2_236_067 }
   var moment: i128 = 0
   for triangle in surface {
-    a = dot(up, offset(apex, triangle.a))
-    b = dot(up, offset(apex, triangle.b))
-    c = dot(up, offset(apex, triangle.c))
+    a = up.dot(offset(apex, triangle.a))
+    b = up.dot(offset(apex, triangle.b))
+    c = up.dot(offset(apex, triangle.c))
     weight = a *% a +% b *% b +% c *% c +% (a + b + c) *% (a + b + c)
-    moment = moment +% weight *% dot(normal_of(triangle), offset(apex, triangle.a))
+    moment = moment +% weight *% normal_of(triangle).dot(offset(apex, triangle.a))
   }
 
   moment != 0
@@ -116,35 +115,29 @@ fn has_moment(surface: [Triangle]) -> Bool {
 
 // Whether every corner is less than half a voxel from the plane of the largest triangle.
 fn is_flat(surface: [Triangle], voxel: VoxelSize) -> Bool {
-  base = surface.max_by(triangle => (length(normal_of(triangle)), triangle.rank()))
+  base = surface.max_by(triangle => (normal_of(triangle).length(), triangle.rank()))
     else panic("a surface has a triangle")
 
   normal = normal_of(base)
-  length(normal) == 0.0 or corners_of(surface).all(corner => {
-    height = F64(dot(normal, offset(base.a, corner))) / length(normal)
+  normal.length() == 0.0 or corners_of(surface).all(corner => {
+    height = F64(normal.dot(offset(base.a, corner))) / normal.length()
     2.0 * height.abs() < F64(voxel)
   })
 }
-
-fn dot(a: Vector, b: Vector) -> i128 { a.x * b.x + a.y * b.y + a.z * b.z }
-
-fn length(vector: Vector) -> F64 { F64(dot(vector, vector)).sqrt() }
 
 // The shells that face against the largest. Pillars are inside the others, and strays are outside.
 // The unseen hold none of the grid's voxels.
 data Opposed { pillars: Part = [], strays: Part = [], unseen: Part = [] }
 
-fn opposed_shells(triangles: [Triangle], layout: Layout) -> Opposed {
-  shells = shells_of(triangles)
-  volumes = shells.map(shell => mesh.sixfold_volume(select(triangles, shell)))
-
-  // Of shells that are equally large, one that faces outward leads.
-  largest =
-    volumes.max_by(volume => (max(volume, -volume), volume)) else panic("a mesh has a shell")
+fn opposed_shells(triangles: [Triangle], shells: [Shell], layout: Layout) -> Opposed {
+  largest = parts.largest(shells, List.filled_by(shells.size, at => at))
   var agreeing = Part(), opposed = List<Part>()
-  for at, shell in shells {
-    is_opposed = if largest > 0 { volumes[at] < 0 } else { volumes[at] > 0 }
-    if is_opposed { opposed.push(shell) } else { agreeing.extend(shell) }
+  for shell in shells {
+    if shell.faces_against(largest) {
+      opposed.push(shell.places)
+    } else {
+      agreeing.extend(shell.places)
+    }
   }
 
   if opposed.is_empty() { return Opposed {} }
@@ -167,54 +160,4 @@ fn opposed_shells(triangles: [Triangle], layout: Layout) -> Opposed {
   }
 
   Opposed { pillars, strays, unseen }
-}
-
-fn select(triangles: [Triangle], part: [Int]) -> List<Triangle> { part.map(at => triangles[at]) }
-
-// Picks a corner to name in a refusal, which is the same however the triangles are ordered.
-fn landmark(surface: [Triangle]) -> Point {
-  corners_of(surface).min_by(corner => corner.rank()) else panic("a surface has a triangle")
-}
-
-fn corners_of(surface: [Triangle]) -> List<Point> {
-  surface.flat_map(triangle => copy triangle.corners()[..])
-}
-
-// Groups the triangles that are joined by their corners. Each piece of a closed mesh is closed.
-fn pieces_of(triangles: [Triangle]) -> List<Part> {
-  var joined = UnionFind.new(), first_with = Map<Point, Int>()
-  for at, triangle in triangles {
-    for corner in triangle.corners() { _ = joined.union(at, first_with.get_or_insert(corner, at)) }
-  }
-
-  parts_of(joined, triangles.size)
-}
-
-// Some sides along one edge that have no partner yet. Their triangles are all joined to `owner`.
-data Waiting { owner: Int, count: Int }
-
-// Joins each side's triangle to its partner's, so that each shell is closed. Shells that share an
-// edge stay apart if one is finished with it before the other comes to it.
-fn shells_of(triangles: [Triangle]) -> List<Part> {
-  var joined = UnionFind.new(), unmatched = Map<Edge, Waiting>()
-  for at, triangle in triangles {
-    for side in triangle.sides() {
-      if side.from == side.to { continue }
-      is_partner = unmatched.has(side.reversed())
-      edge = if is_partner { side.reversed() } else { side }
-      edit waiting = unmatched.get_or_insert(edge, Waiting { owner: at, count: 0 })
-      _ = joined.union(at, waiting.owner)
-      waiting.count += if is_partner { -1 } else { 1 }
-      if waiting.count == 0 { _ = unmatched.swap_remove(edge) }
-    }
-  }
-
-  parts_of(joined, triangles.size)
-}
-
-fn parts_of(joined: UnionFind, size: Int) -> List<Part> {
-  var parts = Map<Int, Part>()
-  for at, label in joined.labels(size) { parts.get_or_insert(label, []).push(at) }
-
-  parts.values()
 }

@@ -1,0 +1,97 @@
+// Divides a closed mesh into its shells, and says which of them are joined.
+import graph { UnionFind }
+import ./mesh { Edge, Point, Triangle, normal_of }
+
+// Some of a mesh's triangles, by their places in its list.
+pub type Part = List<Int>
+
+pub data Shell { places: Part, sixfold_volume: i128, area: F64, bounds: Bounds }
+pub data Bounds { low: Point, high: Point }
+
+// Some of a mesh's shells, by their places in the list of those.
+pub type Surface = List<Int>
+
+pub fn Shell.faces_against(self, other: Shell) -> Bool {
+  if other.sixfold_volume > 0 { @sixfold_volume < 0 } else { @sixfold_volume > 0 }
+}
+
+// Of shells that are equally large, one that faces outward is the largest.
+pub fn largest(shells: [Shell], surface: [Int]) -> read Shell {
+  found = surface.max_by(at => (shells[at].sixfold_volume.abs(), shells[at].sixfold_volume))
+  shells[found else panic("a surface has a shell")]
+}
+
+pub fn select(triangles: [Triangle], part: [Int]) -> List<Triangle> {
+  part.map(at => triangles[at])
+}
+
+// Picks a corner to name in a refusal, which is the same however the triangles are ordered.
+pub fn landmark(triangles: [Triangle]) -> Point {
+  corners_of(triangles).min_by(corner => corner.rank()) else panic("a surface has a triangle")
+}
+
+pub fn corners_of(triangles: [Triangle]) -> List<Point> {
+  triangles.flat_map(triangle => copy triangle.corners()[..])
+}
+
+// There has to be a point.
+pub fn Bounds.around(points: [Point]) -> Bounds {
+  var low = points[0], high = points[0]
+  for point in points {
+    low = mesh.lowest(low, point)
+    high = mesh.highest(high, point)
+  }
+
+  Bounds { low, high }
+}
+
+// Some sides along one edge that have no partner yet. Their triangles are all joined to `owner`.
+data Waiting { owner: Int, count: Int }
+
+// Joins each side's triangle to its partner's, so that each shell is closed. Shells that share an
+// edge stay apart if one is finished with it before the other comes to it.
+pub fn shells_of(triangles: [Triangle]) -> List<Shell> {
+  var joined = UnionFind.new(), unmatched = Map<Edge, Waiting>()
+  for at, triangle in triangles {
+    for side in triangle.sides() {
+      if side.from == side.to { continue }
+      is_partner = unmatched.has(side.reversed())
+      edge = if is_partner { side.reversed() } else { side }
+      edit waiting = unmatched.get_or_insert(edge, Waiting { owner: at, count: 0 })
+      _ = joined.union(at, waiting.owner)
+      waiting.count += if is_partner { -1 } else { 1 }
+      if waiting.count == 0 { _ = unmatched.swap_remove(edge) }
+    }
+  }
+
+  groups_of(joined, triangles.size).map(places => {
+    own = select(triangles, places)
+    Shell {
+      places,
+      sixfold_volume: mesh.sixfold_volume(own),
+      area: own.sum(triangle => normal_of(triangle).length()) / 2.0,
+      bounds: Bounds.around(corners_of(own)),
+    }
+  })
+}
+
+// Divides a surface into the pieces that are joined by their corners.
+pub fn pieces_of(triangles: [Triangle], shells: [Shell], surface: [Int]) -> List<Surface> {
+  var joined = UnionFind.new(), first_with = Map<Point, Int>()
+  for at, shell in surface {
+    for place in shells[shell].places {
+      for corner in triangles[place].corners() {
+        _ = joined.union(at, first_with.get_or_insert(corner, at))
+      }
+    }
+  }
+
+  groups_of(joined, surface.size).map(group => group.map(at => surface[at]))
+}
+
+fn groups_of(joined: UnionFind, size: Int) -> List<List<Int>> {
+  var groups = Map<Int, List<Int>>()
+  for at, label in joined.labels(size) { groups.get_or_insert(label, []).push(at) }
+
+  groups.values()
+}
