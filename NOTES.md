@@ -22,6 +22,9 @@ None.
    count plus what's already open is exactly the count with no prior files.
 10. No figure in tonnes is as much as one tonne from its own volume times its density.
 11. A density changes no count, volume or spot. Without one, the report has nothing about tonnes.
+12. A surface that encloses nothing gets its file refused, unless it's a speck or a flat sliver beside a
+    real shell. It encloses nothing if its average thickness is under 2 mm, and under a fiftieth of a
+    voxel.
 
 ## Other rules that a user would notice
 
@@ -53,8 +56,10 @@ None.
 - A shell that faces against the file's largest is a pillar if it's inside the shells that don't, and
   is turned to agree if it's outside them. If it has voxels both inside and outside, the file is
   refused. Of equally large shells, one that faces outward counts as the largest.
-- A file is refused if it encloses nothing, or has a separate surface that doesn't, as when each face
-  is written once facing each way. A speck or a flat sliver beside a real shell is passed over.
+- A surface is flat if every corner is less than half a voxel from the plane of its largest triangle.
+  A speck is flat because it's small.
+- A surface's area includes its pillars', and rock that's in two pillars is taken away once. Within one
+  shell, a part that's inside out counts against the volume.
 - A folder that's named like a scan or a prior file in another format, such as `scan2.dtm`, stops its
   stope too.
 - A design that holds no voxel's center is refused for that, even if it has a prior void.

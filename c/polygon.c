@@ -48,13 +48,19 @@ Vector polygon_inner_point(const Polygon *polygon) {
   return plus(polygon->corners[0], times(sum, 1 / total));
 }
 
-double polygon_width(const Polygon *polygon) {
+double polygon_area(const Polygon *polygon) {
   Vector span = {0};
-  double perimeter = 0;
   for (int i = 0; i < polygon->size; i++) {
     Vector from = polygon->corners[i], to = polygon->corners[(i + 1) % polygon->size];
     span = plus(span, cross(minus(from, polygon->corners[0]), minus(to, from)));
-    perimeter += length(minus(to, from));
   }
-  return perimeter > 0 ? length(span) / perimeter : 0;
+  return length(span) / 2;
+}
+
+double polygon_width(const Polygon *polygon) {
+  double perimeter = 0;
+  for (int i = 0; i < polygon->size; i++) {
+    perimeter += length(minus(polygon->corners[(i + 1) % polygon->size], polygon->corners[i]));
+  }
+  return perimeter > 0 ? 2 * polygon_area(polygon) / perimeter : 0;
 }

@@ -39,6 +39,8 @@ void polygon_clip(Polygon *polygon, Plane plane);
 // Returns a point inside, which is off center so as not to line up with anything that's symmetrical.
 Vector polygon_inner_point(const Polygon *polygon);
 
+double polygon_area(const Polygon *polygon);
+
 // Twice the area over the perimeter, which for a long strip is its width.
 double polygon_width(const Polygon *polygon);
 

@@ -14,15 +14,23 @@
 // Clipping a face by every side of such a piece still fits in a polygon.
 enum { PIECE_MAX_SIZE = 8 };
 
-typedef struct {
+typedef struct Trimmer Trimmer;
+
+// Is given each piece that needs no more cutting. Only that many of the neighbors meet it.
+typedef void VisitPiece(Trimmer *trimmer, const Polygon *piece, size_t neighbor_count);
+
+struct Trimmer {
   const FaceTree *design;
+  VisitPiece *visit;
   TrimOptions options;
   const Face *face;    // The one that's being trimmed.
   FaceList neighbors;  // The faces of other sheets that meet it.
   FaceList strips;     // Narrow pieces, which are walls unless they turn out to be beside a crack.
   Trimmed *trimmed;
+  Vector apex;  // A volume is the sum of the pyramids that have this apex, and a piece for a base.
+  double volume;
   bool is_out_of_memory;
-} Trimmer;
+};
 
 bool face_list_push(FaceList *list, const Face *face) {
   if (list->size == list->capacity) {
@@ -72,9 +80,12 @@ static Ray cast_ray(const Trimmer *trimmer, Vector point, double height) {
   return ray;
 }
 
-static bool has_design_at(const Trimmer *trimmer, Vector point, double height) {
-  Ray ray = cast_ray(trimmer, point, height);
+static bool starts_in_design(Ray ray) {
   return winding_is_inside(ray.winding) || (ray.winding.others == 0 && ray.doubts != 0);
+}
+
+static bool has_design_at(const Trimmer *trimmer, Vector point, double height) {
+  return starts_in_design(cast_ray(trimmer, point, height));
 }
 
 // Returns 1 if there's design only behind a point on the face, -1 if only in front, and otherwise 0.
@@ -222,7 +233,7 @@ static void trim_piece(Trimmer *trimmer, const Polygon *piece, size_t count) {
     polygon_clip(&one, cut);
     polygon_clip(&other, plane_reversed(cut));
   } else {
-    sort_piece(trimmer, piece, count);
+    trimmer->visit(trimmer, piece, count);
     return;
   }
   trim_piece(trimmer, &one, count);
@@ -315,7 +326,7 @@ bool trim_faces(const FaceTree *design, TrimOptions options, Trimmed *trimmed) {
 
   SheetKind *kinds = calloc((size_t)last_sheet + 1, sizeof *kinds);
   if (!kinds) return false;
-  Trimmer trimmer = {.design = design, .options = options, .trimmed = trimmed};
+  Trimmer trimmer = {.design = design, .visit = sort_piece, .options = options, .trimmed = trimmed};
   for (size_t i = 0; i < count; i++) survey_face(&trimmer, &faces[i], &kinds[faces[i].sheet]);
   for (size_t i = 0; i < count && !trimmer.is_out_of_memory; i++) {
     SheetKind kind = kinds[faces[i].sheet];
@@ -339,4 +350,32 @@ bool trim_faces(const FaceTree *design, TrimOptions options, Trimmed *trimmed) {
   free(trimmer.strips.items);
   free(trimmer.neighbors.items);
   return is_sorted && !trimmer.is_out_of_memory;
+}
+
+static void add_pyramid(Trimmer *trimmer, const Polygon *piece, size_t neighbor_count) {
+  (void)neighbor_count;
+  Vector point = polygon_inner_point(piece);
+  Ray behind = cast_ray(trimmer, point, -ON_PLANE), ahead = cast_ray(trimmer, point, ON_PLANE);
+  int side = starts_in_design(behind) - starts_in_design(ahead);
+
+  // Faces that lie on each other share one pyramid. It's the pillars' only if the others cancel.
+  int64_t others = behind.winding.others - ahead.winding.others;
+  int64_t sharers = others != 0 ? others : behind.winding.pillars - ahead.winding.pillars;
+  if (side == 0 || trimmer->face->in_pillar != (others == 0)) return;
+  double height = -side * face_height(trimmer->face, trimmer->apex);
+  trimmer->volume += polygon_area(piece) * height / 3 / (double)sharers;
+}
+
+bool trim_volume(const FaceTree *design, double *volume) {
+  size_t count;
+  const Face *faces = face_tree_faces(design, &count);
+  Trimmer trimmer = {.design = design, .visit = add_pyramid, .apex = faces[0].corners[0]};
+  for (size_t i = 0; i < count && !trimmer.is_out_of_memory; i++) {
+    start_face(&trimmer, &faces[i]);
+    Polygon whole = polygon_of(&faces[i]);
+    trim_piece(&trimmer, &whole, trimmer.neighbors.size);
+  }
+  free(trimmer.neighbors.items);
+  *volume = trimmer.volume;
+  return !trimmer.is_out_of_memory;
 }

@@ -5,7 +5,8 @@ import ./mesh { Mesh, Point, Triangle }
 import ./model
 import ./shapes { Degrees, box, closed, inside_out, moved, point, tetrahedron }
 import ./shells
-import ./stope { Stope }
+import ./stope { Stope, grid_faces }
+import ./voxels { Voxels }
 import ./walls { Face, Wall }
 
 // The scan is all that the design isn't, so every voxel in the grid counts against some wall.
@@ -148,6 +149,24 @@ test "pillars that overlap, or cross a join, or are flush with a wall, leave the
 test "a join that a pillar lays bare faces the pillar" {
   pillar = block_at([0, 0, -1], [1, 2, 1])
   expect_pillared_lifts([pillar], [0, 0, 1], false)
+}
+
+test "the volume of solids and pillars that touch or overlap counts each cell once" (
+  blocks: [Block; 3],
+  pillars: [Block; 3],
+  leans: [Lean; 3],
+) {
+  file = blocks.flat_map(it => it.triangles()) + pillars.flat_map(it => inside_out(it.triangles()))
+  var solid = closed(placed(file, leans))
+  solid.mark_pillars(List.filled_by(36, at => 36 + at), in_doubt: true)
+  whole = surface_of(cell => {
+    (voids, taken) = (blocks.count(it => it.has(cell)), pillars.count(it => it.has(cell)))
+    voids > taken or (voids == 0 and taken > 0)
+  })
+
+  layout = Stope.open(solid, [], 1000).layout
+  volume = Voxels.volume_of(grid_faces(layout, walls.faces(solid)))
+  expect (volume - F64(mesh.sixfold_volume(placed(whole, leans))) / 6.0).abs() < 100.0
 }
 
 fn expect_prior_is_whole(stope: Stope, design: Mesh, scan: Mesh, whole: Mesh) {

@@ -9,6 +9,7 @@ import system
 import unicode
 import ./display
 import ./formats { Format }
+import ./hollows
 import ./layout { Layout, VoxelSize, is_in_reach }
 import ./levels { Banding }
 import ./mesh { Mesh, Meters }
@@ -130,7 +131,7 @@ fn read_mesh(path: Path, file: MeshFile, voxel: VoxelSize, grid: Layout? = none)
       mesh.Defect(defect) => defect_message(defect)
       shells.Crossed(crossed) => "a shell is partly inside others that face the opposite way. "
         + "It has a corner at {point_text(crossed.corner)}"
-      shells.Hollow(surface) =>
+      hollows.Hollow(surface) =>
         "a surface in it encloses nothing, as when each face is written twice. "
           + "It has a corner at {point_text(surface.corner)}"
       shells.TooFar(_) =>

@@ -1,6 +1,6 @@
 // Divides a closed mesh into its shells, and says which of them are joined.
 import graph { UnionFind }
-import ./mesh { Edge, Point, Triangle, normal_of }
+import ./mesh { Edge, Point, Triangle, normal_of, offset }
 
 // Some of a mesh's triangles, by their places in its list.
 pub type Part = List<Int>
@@ -20,6 +20,8 @@ pub fn largest(shells: [Shell], surface: [Int]) -> read Shell {
   found = surface.max_by(at => (shells[at].sixfold_volume.abs(), shells[at].sixfold_volume))
   shells[found else panic("a surface has a shell")]
 }
+
+pub fn all_of<T>(items: [T]) -> List<Int> { List.filled_by(items.size, at => at) }
 
 pub fn select(triangles: [Triangle], part: [Int]) -> List<Triangle> {
   part.map(at => triangles[at])
@@ -43,6 +45,13 @@ pub fn Bounds.around(points: [Point]) -> Bounds {
   }
 
   Bounds { low, high }
+}
+
+// Whether the other bounds stick out of these by no more than `margin`.
+pub fn Bounds.holds(self, other: Bounds, margin: Int) -> Bool {
+  [offset(other.low, @low), offset(@high, other.high)].all(out => {
+    out.x <= margin and out.y <= margin and out.z <= margin
+  })
 }
 
 // Some sides along one edge that have no partner yet. Their triangles are all joined to `owner`.

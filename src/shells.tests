@@ -1,5 +1,6 @@
 // These tests call the real C module.
 import random
+import ./hollows { Hollow }
 import ./shapes { Degrees, box, closed, cube, inside_out, point }
 
 fn settle(triangles: [Triangle]) -> List<Triangle> { settled(closed(triangles), 1).triangles }

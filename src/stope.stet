@@ -141,7 +141,7 @@ pub fn Stope.count_walls(self, totals: Counts) -> List<WallPatches> {
   @grid.count_walls(grid_faces(@layout, @faces), @priors, u8(Wall.all.size), @shape(), totals)
 }
 
-fn grid_faces(layout: Layout, faces: [Face]) -> Faces {
+pub fn grid_faces(layout: Layout, faces: [Face]) -> Faces {
   Faces {
     corners: grid_coordinates(layout, faces.map(face => face.triangle)),
     walls: faces.map(face => u8(Int(face.wall))),

@@ -2,6 +2,7 @@
 // files: c
 // cc: -Ic c/voxel_grid.c c/design.c c/face_tree.c c/polygon.c c/prior.c c/trim.c -lm
 #include "stet.h"
+#include "trim.h"
 #include "voxel_grid.h"
 
 static StetOutcome voxels_Grid_open(int64_t columns, int64_t rows, int64_t layers,
@@ -87,6 +88,14 @@ static DesignFaces from_faces(Faces faces) {
       .in_doubt = faces.in_doubt.data,
       .count = faces.walls.size,
   };
+}
+
+static StetOutcome voxels_volume_of(Faces faces, StetOutcome ok(double result)) {
+  FaceTree *drawn = design_read_faces(from_faces(faces));
+  double volume;
+  bool is_measured = drawn && trim_volume(drawn, &volume);
+  if (drawn) face_tree_close(drawn);
+  return is_measured ? ok(volume) : fail_with_OutOfMemory((OutOfMemory){0});
 }
 
 static bool read_prior(Prior *prior, FacesList solids) {

@@ -63,6 +63,9 @@ pub port Voxels {
 
   Grid.compare(self, solid: [i32]) readonly -> Overlap fails OutOfMemory
 
+  // The cubic millimeters that the faces enclose, less their pillars. Each is counted once.
+  volume_of(faces: Faces) readonly -> F64 fails OutOfMemory
+
   Grid.count(self, shape: Shape) readonly -> Counts
     guarded claim result.inside_both >= 0, result.overbreak >= 0
     guarded claim result.underbreak >= 0, result.outside_both >= 0

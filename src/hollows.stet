@@ -1,0 +1,135 @@
+// Finds the surfaces in a mesh that enclose nothing. One whose faces are written both ways is
+// closed even with a hole, and rounding leaves it a little volume, so this goes by thickness.
+import ./layout { Layout, VoxelSize }
+import ./mesh { Mesh, Point, Triangle, normal_of, offset }
+import ./parts { Bounds, Shell, Surface, corners_of, landmark, select }
+import ./stope { grid_faces }
+import ./voxels { Voxels }
+import ./walls
+
+// A surface encloses nothing.
+pub data Hollow { corner: Point }
+
+// A surface encloses nothing if its average thickness is under this many millimeters.
+fn least_thickness(voxel: VoxelSize) -> F64 { min(2.0, F64(voxel) / 50.0) }
+
+// Rounding can make a pillar that fills its void stick out by this many millimeters.
+const overhang = 2
+
+// Rounding to millimeters can flatten a scan's specks and slivers, so those are let through.
+pub fn refuse(triangles: [Triangle], shells: [Shell], layout: Layout) {
+  survey = Survey.new(triangles, shells, layout)
+  empty = survey.empty_shells()
+  if empty.size == shells.size { fail Hollow { corner: landmark(triangles) } }
+  hollow = parts.pieces_of(triangles, shells, empty).filter(piece => not survey.is_flat(piece))
+  if not hollow.is_empty() {
+    fail Hollow { corner: landmark(survey.triangles_of(hollow.flat_map(piece => piece))) }
+  }
+}
+
+type Survey {
+  triangles: [Triangle],
+  shells: [Shell],
+  layout: Layout,
+  thick: Surface,  // The shells that may be pillars, in the order of their `position`.
+}
+
+fn Survey.new(triangles: [Triangle], shells: [Shell], layout: Layout) -> Survey {
+  thick = parts.all_of(shells)
+    .filter(at => not is_thin(F64(shells[at].sixfold_volume.abs()), shells[at].area, layout.voxel))
+    .sorted_by(at => position(shells[at].bounds.low))
+  Survey { triangles, shells, layout, thick }
+}
+
+// Few shells are level with each other along this diagonal.
+fn position(point: Point) -> Int { point.x + point.y + point.z }
+
+// The average thickness is twice the volume over the area.
+fn is_thin(sixfold_volume: F64, area: F64, voxel: VoxelSize) -> Bool {
+  area == 0.0 or sixfold_volume / (3.0 * area) < least_thickness(voxel)
+}
+
+// Lists each shell that's part of a surface that encloses nothing.
+fn Survey.empty_shells(self) -> Surface {
+  var empty = Set<Int>()
+  for piece in parts.pieces_of(@triangles, @shells, parts.all_of(@shells)) {
+    for surface in [piece, @with_pillars(piece)] {
+      if surface.any(at => not empty.has(at)) and @encloses_nothing(surface) {
+        empty.extend(surface)
+      }
+    }
+  }
+
+  empty.keys()
+}
+
+// Adds the shells within a surface's bounds that face against it. They may not all be inside it.
+fn Survey.with_pillars(self, surface: Surface) -> Surface {
+  (lead, bounds) = (parts.largest(@shells, surface), @bounds_of(surface))
+  first = @thick.partition_point(at => {
+    position(@shells[at].bounds.low) < position(bounds.low) - 3 * overhang
+  })
+
+  end = @thick.partition_point(at => position(@shells[at].bounds.low) <= position(bounds.high))
+  pillars = @thick[first..end].filter(at => {
+    @shells[at].faces_against(lead) and bounds.holds(@shells[at].bounds, overhang)
+  })
+
+  Set.of(surface + pillars).keys()
+}
+
+fn Survey.encloses_nothing(self, surface: Surface) -> Bool {
+  area = surface.sum(at => @shells[at].area)
+  gross = surface.sum(at => @shells[at].sixfold_volume.abs())
+  if is_thin(F64(gross), area, @layout.voxel) { return true }
+
+  // Shells only cancel if their totals do, or if pillars that overlap add up to more than voids.
+  lead = parts.largest(@shells, surface)
+  net = lead.sixfold_volume.sign() * surface.sum(at => @shells[at].sixfold_volume)
+  voids = surface.filter(at => not @shells[at].faces_against(lead))
+  is_nested = @bounds_of(voids).holds(@bounds_of(surface), overhang)
+  if not is_thin(F64(if is_nested { net } else { net.abs() }), area, @layout.voxel) { return false }
+
+  // Measuring a large surface is slow, and there's no need if it's just a front and a back.
+  (surface is [front, back] and @have_same_corners(front, back))
+    or is_thin(6.0 * @volume_of(surface), area, @layout.voxel)
+}
+
+fn Survey.have_same_corners(self, one: Int, other: Int) -> Bool {
+  @shells[one].bounds == @shells[other].bounds
+    and Set.of(corners_of(@triangles_of([one]))) == Set.of(corners_of(@triangles_of([other])))
+}
+
+// A shell that faces against the largest is a pillar where it's inside the others, and is a void
+// elsewhere.
+fn Survey.volume_of(self, surface: Surface) -> F64 {
+  lead = parts.largest(@shells, surface)
+  is_opposed = surface.flat_map(at => {
+    List.filled(@shells[at].places.size, @shells[at].faces_against(lead))
+  })
+
+  var solid = Mesh.new(@triangles_of(surface)) catch _ { panic("each shell is closed") }
+  solid.mark_pillars(parts.all_of(is_opposed).filter(at => is_opposed[at]), in_doubt: true)
+  Voxels.volume_of(grid_faces(@layout, walls.faces(solid)))
+}
+
+// Whether every corner is less than half a voxel from the plane of the largest triangle.
+fn Survey.is_flat(self, surface: Surface) -> Bool {
+  triangles = @triangles_of(surface)
+  base = triangles.max_by(triangle => (normal_of(triangle).length(), triangle.rank()))
+    else panic("a surface has a triangle")
+
+  normal = normal_of(base)
+  normal.length() == 0.0 or corners_of(triangles).all(corner => {
+    height = F64(normal.dot(offset(base.a, corner))) / normal.length()
+    2.0 * height.abs() < F64(@layout.voxel)
+  })
+}
+
+fn Survey.bounds_of(self, surface: [Int]) -> Bounds {
+  Bounds.around(surface.flat_map(at => [@shells[at].bounds.low, @shells[at].bounds.high]))
+}
+
+fn Survey.triangles_of(self, surface: [Int]) -> List<Triangle> {
+  surface.flat_map(at => select(@triangles, @shells[at].places))
+}
