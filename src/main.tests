@@ -1423,3 +1423,49 @@ test "a prior file of two-sided quads is refused too" with scenarios {
     expect_hollow(result, "prior.obj")
   })
 }
+
+fn both_ways(surface: [mesh.Triangle]) -> List<mesh.Triangle> { surface + inside_out(surface) }
+
+test "a two-sided part of a scan is refused, though it touches a good shell" with scenarios {
+  on_top = both_ways(shapes.roofless(block([0, 0, 10], [10, 10, 20])))
+  at_corner = shapes.roofless(block([10, 10, 10], [20, 20, 20])).flat_map(it => both_ways([it]))
+  scan = block([0, 0, 0], [10, 10, 10]) + each(on_top, at_corner)
+  with_tool(() => expect_hollow(run_on(block([0, 0, 0], [10, 10, 20]), scan, 1000), "scan.obj"))
+}
+
+test "a design's two-sided upper lift is refused" with scenarios {
+  design = block([0, 0, 0], [10, 10, 10]) + both_ways(block([0, 0, 10], [10, 10, 20]))
+  with_tool(() => expect_hollow(run_on(design, block([0, 0, 0], [10, 10, 20]), 1000), "design.obj"))
+}
+
+const three_meters_east = """
+  Class         Voxels         Volume mm3  Volume m3  Of design
+  inside both    2,000  2,000,000,000,000      2,000     100.0%
+  overbreak        600    600,000,000,000        600      30.0%
+  underbreak         0                  0          0       0.0%
+  outside both       0                  0          0
+  whole grid     2,600  2,600,000,000,000      2,600
+
+  Level             Overbreak m3  Underbreak m3
+  15.000 to 20.000           150              0
+  10.000 to 15.000           150              0
+  5.000 to 10.000            150              0
+  0.000 to 5.000             150              0
+  total                      600              0
+
+  Wall   Overbreak m3  Underbreak m3
+  east            600              0
+  total           600              0
+
+  Thickest spot    Thickness m  Easting  Northing  Elevation
+  overbreak, east        3.000   12.500     0.500      0.500
+
+  """
+
+test "the joins between good lifts and panels aren't a two-sided part" with scenarios {
+  design =
+    [(0, 0), (0, 10), (5, 0), (5, 10)].flat_map(((x, z)) => block([x, 0, z], [x + 5, 10, z + 10]))
+  with_tool(() => {
+    expect run_on(design, block([0, 0, 0], [13, 10, 20]), 1000).stdout.ends_with(three_meters_east)
+  })
+}
