@@ -189,3 +189,58 @@ test "a void is refused just when its pillars leave under 2 mm, and under a fift
     expect settled_as(role, written, voxel) succeeds
   }
 }
+
+// A box on a lattice of meters. Two of them often share a corner, an edge or a face, or nest.
+data Cell { starts: [Start; 3], lengths: [Length; 3] }
+type Start = Int where 0 <= it <= 1
+type Length = Int where 1 <= it <= 2
+
+fn Cell.triangles(self) -> List<Triangle> {
+  [low, high] = [0, 1].map(end => {
+    at = [0, 1, 2].map(axis => 1000 * (@starts[axis] + end * @lengths[axis]))
+    point(at[0], at[1], at[2])
+  }) else panic("there are two ends")
+
+  box(low, high)
+}
+
+test "a two-sided part is refused, whichever good shells are written before and after it" (
+  part: Cell,
+  doubling: Doubling,
+  good: [Cell; 2],
+  place: Missing,
+  angles: [Degrees; 2],
+  seed: u64?,
+  role: Role,
+) {
+  var solids = good.map(cell => cell.triangles())
+  solids.insert(place % 3, shuffled(doubling.of(part.triangles()), seed))
+  expect settled_as(role, tilted(solids.flat_map(it => it), angles), 100) fails Hollow { .. }
+}
+
+test "a two-sided part that shares only a corner is refused in any order" (
+  doubling: Doubling,
+  is_inside: Bool,
+  angles: [Degrees; 2],
+  seed: u64,
+  role: Role,
+) {
+  part = box(
+    point(if is_inside { 0 } else { -1000 }, 2000, 2000),
+    point(if is_inside { 1000 } else { 0 }, 3000, 3000),
+  )
+  file = tilted(cube(3000) + doubling.of(part), angles)
+  expect settled_as(role, shuffled(file, seed), 100) fails Hollow { .. }
+}
+
+test "good lifts and panels aren't refused in any order, though their joins have two sides" (
+  angles: [Degrees; 2],
+  seed: u64?,
+  is_sorted: Bool,
+  role: Role,
+) {
+  cells = List.filled_by(8, at => Cell { starts: [at % 2, at / 2 % 2, at / 4], lengths: [1, 1, 1] })
+  var file = shuffled(tilted(cells.flat_map(cell => cell.triangles()), angles), seed)
+  if is_sorted { file.sort_by(triangle => triangle.rank()) }
+  expect settled_as(role, file, 100).triangles == file
+}
