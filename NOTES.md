@@ -24,7 +24,8 @@ None.
 11. A density changes no count, volume or spot. Without one, the report has nothing about tonnes.
 12. A surface that encloses nothing gets its file refused, unless it's a speck or a flat sliver beside a
     real shell. It encloses nothing if its average thickness is under 2 mm, and under a fiftieth of a
-    voxel.
+    voxel. That goes for a part that touches a good shell too, though if they share an edge, it need
+    only hold where they're written one after another.
 
 ## Other rules that a user would notice
 

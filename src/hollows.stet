@@ -21,6 +21,8 @@ pub fn refuse(triangles: [Triangle], shells: [Shell], layout: Layout) {
   survey = Survey.new(triangles, shells, layout)
   empty = survey.empty_shells()
   if empty.size == shells.size { fail Hollow { corner: landmark(triangles) } }
+
+  // A two-sided surface may have fallen into a shell for each face, so they're put together again.
   hollow = parts.pieces_of(triangles, shells, empty).filter(piece => not survey.is_flat(piece))
   if not hollow.is_empty() {
     fail Hollow { corner: landmark(survey.triangles_of(hollow.flat_map(piece => piece))) }
@@ -52,30 +54,48 @@ fn is_thin(sixfold_volume: F64, area: F64, voxel: VoxelSize) -> Bool {
 // Lists each shell that's part of a surface that encloses nothing.
 fn Survey.empty_shells(self) -> Surface {
   var empty = Set<Int>()
-  for piece in parts.pieces_of(@triangles, @shells, parts.all_of(@shells)) {
-    for surface in [piece, @with_pillars(piece)] {
-      if surface.any(at => not empty.has(at)) and @encloses_nothing(surface) {
-        empty.extend(surface)
-      }
-    }
+  for surface in @surfaces() {
+    if surface.all(at => empty.has(at)) { continue }
+
+    // A surface's back has its bounds, and is quicker to try by itself than with all its pillars.
+    (pillars, bounds) = (@pillars_of(surface), @bounds_of(surface))
+    backs = pillars.filter(at => @shells[at].bounds == bounds)
+    var tries: List<Surface> = [surface]
+    for added in backs.map(at => copy [at][..]) + [pillars] { tries.push_unique(surface + added) }
+    empty.extend(tries.first_where(it => @encloses_nothing(it)) else [])
   }
 
   empty.keys()
 }
 
-// Adds the shells within a surface's bounds that face against it. They may not all be inside it.
-fn Survey.with_pillars(self, surface: Surface) -> Surface {
+// Lists all that might be meant as one surface, with the parts before the whole that they're in.
+// A thin shell isn't one by itself, since the join between two lifts is such a shell if their
+// triangles are mixed.
+fn Survey.surfaces(self) -> List<Surface> {
+  var surfaces = Set<Surface>()
+  for at in @thick { _ = surfaces.add([at]) }
+  for piece in parts.pieces_of(@triangles, @shells, parts.all_of(@shells)) {
+    clusters = parts.clusters_of(@triangles, @shells, piece)
+    surfaces.extend(clusters.flat_map(it => parts.runs_of(@shells, it)) + clusters + [piece])
+  }
+
+  surfaces.keys()
+}
+
+// Lists the other shells within a surface's bounds that face against it. They may not be inside it.
+fn Survey.pillars_of(self, surface: Surface) -> Surface {
   (lead, bounds) = (parts.largest(@shells, surface), @bounds_of(surface))
   first = @thick.partition_point(at => {
     position(@shells[at].bounds.low) < position(bounds.low) - 3 * overhang
   })
 
   end = @thick.partition_point(at => position(@shells[at].bounds.low) <= position(bounds.high))
-  pillars = @thick[first..end].filter(at => {
-    @shells[at].faces_against(lead) and bounds.holds(@shells[at].bounds, overhang)
+  own = Set.of(surface)
+  @thick[first..end].filter(at => {
+    @shells[at].faces_against(lead)
+      and bounds.holds(@shells[at].bounds, overhang)
+      and not own.has(at)
   })
-
-  Set.of(surface + pillars).keys()
 }
 
 fn Survey.encloses_nothing(self, surface: Surface) -> Bool {

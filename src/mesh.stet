@@ -44,6 +44,11 @@ pub fn highest(p: Point, q: Point) -> Point {
 
 pub fn Edge.reversed(self) -> Edge { Edge { from: @to, to: @from } }
 
+// An edge and its reverse give the same one.
+pub fn Edge.undirected(self) -> Edge {
+  if @from.rank() < @to.rank() { self } else { @reversed() }
+}
+
 pub data Vector { x: i128, y: i128, z: i128 }
 
 pub fn Vector.dot(self, other: Vector) -> i128 { @x * other.x + @y * other.y + @z * other.z }

@@ -86,12 +86,42 @@ pub fn shells_of(triangles: [Triangle]) -> List<Shell> {
 
 // Divides a surface into the pieces that are joined by their corners.
 pub fn pieces_of(triangles: [Triangle], shells: [Shell], surface: [Int]) -> List<Surface> {
-  var joined = UnionFind.new(), first_with = Map<Point, Int>()
+  joined_by(shells, surface, place => triangles[place].corners())
+}
+
+// Divides a surface into the clusters that are joined by their edges.
+pub fn clusters_of(triangles: [Triangle], shells: [Shell], surface: [Int]) -> List<Surface> {
+  joined_by(shells, surface, place => {
+    [a, b, c] = triangles[place].sides()
+    [a.undirected(), b.undirected(), c.undirected()]
+  })
+}
+
+// Divides a cluster wherever all that's been written of it so far is closed, which leaves the runs
+// that were written one after another. Its shells have to be in order.
+pub fn runs_of(shells: [Shell], cluster: [Int]) -> List<Surface> {
+  var runs = List<Surface>(), end = -1
+  for at in cluster {
+    places = shells[at].places
+    if places[0] > end { runs.push([]) }
+    runs[runs.size - 1].push(at)
+    end = max(end, places[places.size - 1])
+  }
+
+  runs
+}
+
+// Joins the shells whose triangles have a key in common, and keeps them in order.
+fn joined_by<K: Key + Copy>(
+  shells: [Shell],
+  surface: [Int],
+  keys_of: fn(Int) -> [K; 3],
+) -> List<Surface> {
+  if surface.size == 1 { return [copy surface] }
+  var joined = UnionFind.new(), first_with = Map<K, Int>()
   for at, shell in surface {
     for place in shells[shell].places {
-      for corner in triangles[place].corners() {
-        _ = joined.union(at, first_with.get_or_insert(corner, at))
-      }
+      for key in keys_of(place) { _ = joined.union(at, first_with.get_or_insert(key, at)) }
     }
   }
 

@@ -68,8 +68,7 @@ fn sheets_of(triangles: [Triangle]) -> List<Size> {
   for at, triangle in triangles {
     if triangle.has_merged_corners() { continue }
     for side in triangle.sides() {
-      edge = if side.from.rank() < side.to.rank() { side } else { side.reversed() }
-      edit owners = edges.get_or_insert(edge, Owners { count: 0, first: at, last: at })
+      edit owners = edges.get_or_insert(side.undirected(), Owners { count: 0, first: at, last: at })
       owners = Owners { ..owners, count: owners.count + 1, last: at }
     }
   }
