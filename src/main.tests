@@ -1469,3 +1469,70 @@ test "the joins between good lifts and panels aren't a two-sided part" with scen
     expect run_on(design, block([0, 0, 0], [13, 10, 20]), 1000).stdout.ends_with(three_meters_east)
   })
 }
+
+// A two-sided quad at x = 11.5 m, with one corner a millimeter east of that.
+fn sliver() -> List<mesh.Triangle> {
+  (south, north) = (point(11_500, 0, 0), point(11_500, 10_000, 0))
+  shapes.two_sided(
+    shapes.quad(south, north, point(11_501, 10_000, 20_000), point(11_500, 0, 20_000))
+  )
+}
+
+fn speck(low: mesh.Point) -> List<mesh.Triangle> {
+  box(low, point(low.x + 2, low.y + 2, low.z + 2))
+}
+
+test "a sliver or a speck beside a design is no wall" with scenarios {
+  design = block([0, 0, 0], [10, 10, 20]) + each(sliver(), speck(point(12_000, 5000, 10_000)))
+  with_tool(() => {
+    expect run_on(design, block([0, 0, 0], [13, 10, 20]), 1000).stdout.ends_with(three_meters_east)
+  })
+}
+
+test "a speck that faces inward inside a design is no wall" with scenarios {
+  expected = """
+    Wall   Overbreak m3  Underbreak m3
+    back              0            220
+    north             0            230
+    east              0            195
+    south             0            195
+    west              0            160
+    total             0          1,000
+
+    Thickest spot      Thickness m  Easting  Northing  Elevation
+    underbreak, back         5.000    4.500     4.500     15.500
+    underbreak, north        5.000    4.500     5.500     10.500
+    underbreak, east         5.000    5.500     4.500     10.500
+    underbreak, south        5.000    4.500     4.500     10.500
+    underbreak, west         4.000    3.500     4.500     10.500
+
+    """
+  design = block([0, 0, 0], [10, 10, 20]) + inside_out(speck(point(5200, 5200, 15_200)))
+  with_tool(() => {
+    expect run_on(design, cube(10_000), 1000).stdout.ends_with(expected)
+  })
+}
+
+test "a sliver in a prior file draws no overbreak, and a 10 mm plate does" with scenarios {
+  with_plate = """
+    Wall        Overbreak m3  Underbreak m3
+    east                 200              0
+    prior void           400              0
+    total                600              0
+
+    Thickest spot          Thickness m  Easting  Northing  Elevation
+    overbreak, prior void        1.290   12.500     0.500      0.500
+    overbreak, east              1.000   10.500     0.500      0.500
+
+    """
+  plate = box(point(11_700, 0, 0), point(11_710, 10_000, 20_000))
+  (extra, expected) = each(
+    (sliver(), three_meters_east.cut_text("Level").1 else panic("it has levels")),
+    (plate, with_plate),
+  )
+  with_tool(() => {
+    write_file("b/prior.obj", as_obj(block([100, 0, 0], [105, 5, 5]) + extra))
+    result = run_on(block([0, 0, 0], [10, 10, 20]), block([0, 0, 0], [13, 10, 20]), 1000)
+    expect result.stdout.ends_with(expected)
+  })
+}
