@@ -1536,3 +1536,101 @@ test "a sliver in a prior file draws no overbreak, and a 10 mm plate does" with 
     expect result.stdout.ends_with(expected)
   })
 }
+
+type ScrapShape = speck | needle | plate | warped_quad | two_sided_slab
+type Cell = Int where 0 <= it <= 5
+
+// It's around the center of one voxel, and clear of that voxel's faces.
+data Scrap { shape: ScrapShape, cell: [Cell; 3], angles: [shapes.Degrees; 2], is_inside_out: Bool }
+
+fn Scrap.triangles(self) -> List<mesh.Triangle> {
+  drawn = match @shape {
+    :speck => box(point(-2, -2, -2), point(2, 2, 2))
+    :needle => box(point(-1, -1, -400), point(1, 1, 400))
+    :plate => box(point(0, -300, -300), point(1, 300, 300))
+    :warped_quad => shapes.two_sided(
+      shapes.quad(
+        point(-1, -300, -300),
+        point(1, 300, -300),
+        point(-1, 300, 300),
+        point(1, -300, 300),
+      )
+    )
+    :two_sided_slab => both_ways(box(point(-50, -300, -300), point(50, 300, 300)))
+  }
+
+  placed = shapes.moved(shapes.tilted(drawn, F64(@angles[0]), F64(@angles[1])), at => {
+    point(at.x + 1000 * @cell[0] + 500, at.y + 1000 * @cell[1] + 500, at.z + 1000 * @cell[2] + 500)
+  })
+
+  if @is_inside_out { inside_out(placed) } else { placed }
+}
+
+test "specks and flat slivers change nothing, wherever they are and whichever file they're in" (
+  scraps: [Scrap; 3],
+  is_inside_out: Bool,
+) with scenarios {
+  files = [
+    ("design", cube(4000) + inside_out(block([1, 1, 1], [2, 2, 3]))),
+    ("scan", block([1, 0, 0], [6, 6, 6]) + inside_out(block([2, 3, 3], [4, 5, 5]))),
+    ("prior", block([5, 0, 0], [9, 2, 6])),
+  ]
+  with_tool(() => {
+    for (name, solid) in files { write_file("b/{name}.obj", as_obj(solid)) }
+    clean = run_command("--voxel 1000 b")
+    expect clean.exit_code == 0
+    for at, (name, solid) in files {
+      file = scraps[at].triangles() + solid
+      write_file("b/{name}.obj", as_obj(if is_inside_out { inside_out(file) } else { file }))
+      expect run_command("--voxel 1000 b") == clean
+    }
+  })
+}
+
+test "a sliver that's a millimeter clear of a wall is passed over, though it's the largest shell"
+    with scenarios {
+  design = box(point(0, 0, 0), point(2499, 2000, 2000))
+  plate = box(point(2500, -50_000, -50_000), point(2501, 50_000, 50_000))
+  scan = block([0, -50, -50], [4, 50, 50])
+  with_tool(() => {
+    expect run_on(design + each(plate, inside_out(plate)), scan, 1000) == run_on(design, scan, 1000)
+  })
+}
+
+test "a speck still has the grid laid around it" with scenarios {
+  with_tool(() => {
+    result = run_on(cube(4000) + speck(point(-900, 8000, 0)), cube(4000), 1000)
+    expect result.stdout.contains("Grid: 5 x 9 x 4 voxels of 1000 mm, from (-1.000, 0.000, 0.000)")
+    expect result.stdout.ends_with("the scan matches the design.\n")
+  })
+}
+
+type Thin = Int where 0 <= it <= 2
+
+// The thin ones hold voxels' centers. If the thick ones overlap, they share no corner with those.
+test "thin lifts and panels count as part of the solid that they touch" (
+  lift: Thin,
+  panel: Thin,
+  is_lift_inside_out: Bool,
+  shares_corners: Bool,
+) with scenarios {
+  (xs, zs) = ([0, 2500, 2500 + panel, 6000], [0, 3500, 3500 + lift, 6000])
+  var design = List<mesh.Triangle>()
+  for at in 0..9 {
+    (column, layer) = (at % 3, at / 3)
+    (low, high) = (point(xs[column], 0, zs[layer]), point(xs[column + 1], 4000, zs[layer + 1]))
+    if low.x == high.x or low.z == high.z { continue }
+    if column != 1 and layer != 1 {
+      design += box(low, high)
+    } else {
+      margin = if shares_corners { 0 } else { 100 }
+      thin = box(mesh.Point { ..low, y: margin }, mesh.Point { ..high, y: 4000 - margin })
+      design += if is_lift_inside_out and layer == 1 { inside_out(thin) } else { thin }
+    }
+  }
+
+  (whole, scan) = (block([0, 0, 0], [6, 4, 6]), block([4, 0, 0], [6, 4, 6]))
+  with_tool(() => {
+    expect run_on(design, scan, 1000) == run_on(whole, scan, 1000)
+  })
+}
