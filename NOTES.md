@@ -26,6 +26,8 @@ None.
     real shell. It encloses nothing if its average thickness is under 2 mm, and under a fiftieth of a
     voxel. That goes for a part that touches a good shell too, though if they share an edge, it need
     only hold where they're written one after another.
+13. A speck or a flat sliver that encloses nothing, and touches no real shell, changes no figure but the
+    grid's size, in any file.
 
 ## Other rules that a user would notice
 
@@ -59,6 +61,9 @@ None.
   refused. Of equally large shells, one that faces outward counts as the largest.
 - A surface is flat if every corner is less than half a voxel from the plane of its largest triangle.
   A speck is flat because it's small.
+- A speck or a sliver touches a real shell if their surfaces have a point in common. A crack's width
+  away isn't touching. One that touches is settled as any shell is, except that it's turned to agree if
+  it has voxels both inside and outside. It's never the file's largest.
 - A surface's area includes its pillars', and rock that's in two pillars is taken away once. Within one
   shell, a part that's inside out counts against the volume.
 - A folder that's named like a scan or a prior file in another format, such as `scan2.dtm`, stops its
@@ -71,7 +76,7 @@ None.
 - A prior file's reversed shell that holds none of the grid's voxels is a pillar where it's inside the
   file's other shells, and void elsewhere.
 - The distance to a prior void is to what's left of it once its pillars are taken away, and is
-  compared with the design's to the micrometer. A flat sliver is no part of it.
+  compared with the design's to the micrometer.
 - A spot on the `prior void` wall is as thick as from that void to its voxel's center, plus half a
   voxel. In ties between spots, that wall comes last.
 - A total in tonnes is always the nearest, and a half goes up. The rows that are rounded up to reach it

@@ -18,9 +18,8 @@ static Face read_face(DesignFaces given, size_t index) {
       .in_pillar = given.in_pillar[index],
       .in_doubt = given.in_doubt[index],
   };
-  for (int i = 0; i < 9; i++) face.corners[i / 3].at[i % 3] = given.corners[9 * index + i];
-  assert(length(face_span(&face)) > 0);
-  face.normal = unit(face_span(&face));
+  bool has_area = face_set_corners(&face, given.corners + 9 * index);
+  assert(has_area);
   return face;
 }
 

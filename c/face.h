@@ -67,6 +67,14 @@ static inline Vector face_span(const Face *face) {
   return cross(minus(corners[1], corners[0]), minus(corners[2], corners[0]));
 }
 
+// Gives a face its corners, from their x, y and z, and its normal. Returns false if it has no area.
+static inline bool face_set_corners(Face *face, const int32_t *numbers) {
+  for (int i = 0; i < 9; i++) face->corners[i / 3].at[i % 3] = numbers[i];
+  if (length(face_span(face)) == 0) return false;
+  face->normal = unit(face_span(face));
+  return true;
+}
+
 // How far a point is in front of the face's plane.
 static inline double face_height(const Face *face, Vector point) {
   return dot(minus(point, face->corners[0]), face->normal);

@@ -176,12 +176,13 @@ static void sort_piece(Trimmer *trimmer, const Polygon *piece, size_t neighbor_c
   push_piece(trimmer, list, piece, side < 0);
 }
 
-// Whether another face touches or crosses a piece of `face`, or makes a crack with it. A rim of
-// the piece that's `inset` wide doesn't count.
-static bool meets(const Face *face, const Polygon *piece, const Face *other, double inset) {
+// Whether another face comes within `height` in front of a piece of `face`. A rim of the piece that's
+// `inset` wide doesn't count.
+static bool comes_within(const Face *face, const Polygon *piece, const Face *other, double height,
+                         double inset) {
   Polygon rest = polygon_of(other);
   polygon_clip(&rest, plane_of(face));
-  polygon_clip(&rest, plane_reversed(plane_ahead(face, may_crack(face, other) ? CRACK_WIDTH : 0)));
+  polygon_clip(&rest, plane_reversed(plane_ahead(face, height)));
   for (int i = 0; i < piece->size && rest.size > 0; i++) {
     Vector side = minus(piece->corners[(i + 1) % piece->size], piece->corners[i]);
     if (length(side) < 0.01) continue;  // It's too short for its direction to be trusted.
@@ -189,6 +190,16 @@ static bool meets(const Face *face, const Polygon *piece, const Face *other, dou
     polygon_clip(&rest, (Plane){plus(piece->corners[i], times(inward, inset)), inward});
   }
   return rest.size > 0;
+}
+
+bool faces_touch(const Face *face, const Face *other) {
+  Polygon whole = polygon_of(face);
+  return comes_within(face, &whole, other, 0, 0);
+}
+
+// Whether another face touches or crosses a piece of `face`, or makes a crack with it.
+static bool meets(const Face *face, const Polygon *piece, const Face *other, double inset) {
+  return comes_within(face, piece, other, may_crack(face, other) ? CRACK_WIDTH : 0, inset);
 }
 
 // Moves the neighbors that meet a piece to the front of the first `count`, and says how many do.

@@ -18,6 +18,9 @@ typedef struct {
 // Returns false if there isn't enough memory.
 bool face_list_push(FaceList *list, const Face *face);
 
+// Whether two faces have a point in common.
+bool faces_touch(const Face *face, const Face *other);
+
 typedef struct {
   FaceList walls;   // The faces, and the parts of faces, that have design on one side only.
   FaceList cracks;  // The sides of cracks, which aren't among the walls.

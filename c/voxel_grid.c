@@ -207,15 +207,15 @@ static Corner read_corner(const VoxelGrid *grid, const int32_t *numbers) {
 typedef void VisitVoxels(void *state, int64_t word, uint64_t voxels);
 
 // Visits each voxel in a closed mesh once. Returns false, having visited none, if memory runs out.
-// `in_pillar` may be NULL if the mesh has no pillars.
-static bool visit_inside(const VoxelGrid *grid, const int32_t *corners, const bool *in_pillar,
-                         size_t triangle_count, VisitVoxels *visit, void *state) {
+static bool visit_inside(const VoxelGrid *grid, GridMesh mesh, VisitVoxels *visit, void *state) {
   Crossings list = {0};
   bool is_listed = true;
-  for (size_t i = 0; i < triangle_count && is_listed; i++) {
-    const int32_t *numbers = corners + 9 * i;
+  for (size_t i = 0; i < mesh.triangle_count && is_listed; i++) {
+    if (mesh.in_scrap && mesh.in_scrap[i]) continue;
+    const int32_t *numbers = mesh.corners + 9 * i;
+    bool in_pillar = mesh.in_pillar && mesh.in_pillar[i];
     is_listed = add_crossings(grid, read_corner(grid, numbers), read_corner(grid, numbers + 3),
-                              read_corner(grid, numbers + 6), in_pillar && in_pillar[i], &list);
+                              read_corner(grid, numbers + 6), in_pillar, &list);
   }
   is_listed = is_listed && push_sums(grid, &list);
   free(list.beyond);
@@ -247,9 +247,8 @@ static void set_voxels(void *bits, int64_t word, uint64_t voxels) {
   ((uint64_t *)bits)[word] |= voxels;
 }
 
-bool grid_fill(VoxelGrid *grid, GridSolid solid, const int32_t *corners, const bool *in_pillar,
-               size_t triangle_count) {
-  return visit_inside(grid, corners, in_pillar, triangle_count, set_voxels, grid->bits[solid]);
+bool grid_fill(VoxelGrid *grid, GridSolid solid, GridMesh mesh) {
+  return visit_inside(grid, mesh, set_voxels, grid->bits[solid]);
 }
 
 static void clear_voxels(void *state, int64_t word, uint64_t voxels) {
@@ -258,9 +257,8 @@ static void clear_voxels(void *state, int64_t word, uint64_t voxels) {
   grid->bits[GRID_SCAN][word] &= ~voxels;
 }
 
-bool grid_take_out(VoxelGrid *grid, const int32_t *corners, const bool *in_pillar,
-                   size_t triangle_count) {
-  return visit_inside(grid, corners, in_pillar, triangle_count, clear_voxels, grid);
+bool grid_take_out(VoxelGrid *grid, GridMesh mesh) {
+  return visit_inside(grid, mesh, clear_voxels, grid);
 }
 
 typedef struct {
@@ -274,11 +272,10 @@ static void note_overlap(void *state, int64_t word, uint64_t voxels) {
   if (voxels & ~comparison->design[word]) comparison->overlap->has_outside = true;
 }
 
-bool grid_compare(const VoxelGrid *grid, const int32_t *corners, size_t triangle_count,
-                  GridOverlap *overlap) {
+bool grid_compare(const VoxelGrid *grid, GridMesh mesh, GridOverlap *overlap) {
   *overlap = (GridOverlap){0};
   Comparison comparison = {grid->bits[GRID_DESIGN], overlap};
-  return visit_inside(grid, corners, NULL, triangle_count, note_overlap, &comparison);
+  return visit_inside(grid, mesh, note_overlap, &comparison);
 }
 
 static int64_t count_bits(uint64_t word) {

@@ -53,21 +53,24 @@ VoxelGrid *grid_open(int64_t columns, int64_t rows, int64_t layers, int64_t voxe
 
 void grid_close(VoxelGrid *grid);
 
-// Adds the inside of a closed mesh to the design or to the scan. `corners` has the x, y and z of each
-// triangle's three corners, which must be within reach of the grid. `in_pillar` marks the triangles
-// of its pillars, which must be closed too. winding.h says what's inside where shells overlap.
-// Returns false, and changes nothing, if there isn't enough memory.
-bool grid_fill(VoxelGrid *grid, GridSolid solid, const int32_t *corners, const bool *in_pillar,
-               size_t triangle_count);
+// A closed mesh. winding.h says what's inside it where its shells overlap.
+typedef struct {
+  const int32_t *corners;  // The x, y and z of each triangle's three, within reach of the grid.
+  // These mark whole shells, and may be NULL if there are none. A scrap is passed over.
+  const bool *in_pillar, *in_scrap;
+  size_t triangle_count;
+} GridMesh;
+
+// Adds the inside of a mesh to the design or to the scan. Returns false, and changes nothing, if
+// there isn't enough memory.
+bool grid_fill(VoxelGrid *grid, GridSolid solid, GridMesh mesh);
 
 // Like grid_fill, but takes the inside of the mesh out of both the design and the scan.
-bool grid_take_out(VoxelGrid *grid, const int32_t *corners, const bool *in_pillar,
-                   size_t triangle_count);
+bool grid_take_out(VoxelGrid *grid, GridMesh mesh);
 
 // Says whether a closed mesh holds any voxel that's inside the design, and any that's outside it.
 // Returns false if there isn't enough memory.
-bool grid_compare(const VoxelGrid *grid, const int32_t *corners, size_t triangle_count,
-                  GridOverlap *overlap);
+bool grid_compare(const VoxelGrid *grid, GridMesh mesh, GridOverlap *overlap);
 
 // Counts each class of voxel, from `first_layer` up to but not including `end_layer`.
 GridCounts grid_count(const VoxelGrid *grid, int64_t first_layer, int64_t end_layer);

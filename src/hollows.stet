@@ -3,7 +3,7 @@
 import ./layout { Layout, VoxelSize }
 import ./mesh { Mesh, Point, Triangle, normal_of, offset }
 import ./parts { Bounds, Shell, Surface, corners_of, landmark, select }
-import ./stope { grid_faces }
+import ./stope { grid_coordinates, grid_faces }
 import ./voxels { Voxels }
 import ./walls
 
@@ -16,17 +16,43 @@ fn least_thickness(voxel: VoxelSize) -> F64 { min(2.0, F64(voxel) / 50.0) }
 // Rounding can make a pillar that fills its void stick out by this many millimeters.
 const overhang = 2
 
+// A mesh's shells. The thin lifts and the scraps enclose nothing, but don't get it refused. Thin
+// lifts touch a real shell, and are part of its solid. Scraps touch none, and are passed over.
+pub data Sorted { real: Surface, thin_lifts: Surface, scraps: Surface }
+
 // Rounding to millimeters can flatten a scan's specks and slivers, so those are let through.
-pub fn refuse(triangles: [Triangle], shells: [Shell], layout: Layout) {
+pub fn sorted(triangles: [Triangle], shells: [Shell], layout: Layout) -> Sorted {
   survey = Survey.new(triangles, shells, layout)
   empty = survey.empty_shells()
-  if empty.size == shells.size { fail Hollow { corner: landmark(triangles) } }
+  real = parts.all_of(shells).filter(at => not empty.has(at))
+  if real.is_empty() { fail Hollow { corner: landmark(triangles) } }
 
   // A two-sided surface may have fallen into a shell for each face, so they're put together again.
-  hollow = parts.pieces_of(triangles, shells, empty).filter(piece => not survey.is_flat(piece))
-  if not hollow.is_empty() {
-    fail Hollow { corner: landmark(survey.triangles_of(hollow.flat_map(piece => piece))) }
+  var hollow = Surface(), thin = List<Surface>()
+  for piece in parts.pieces_of(triangles, shells, empty.keys()) {
+    if survey.is_flat(piece) or survey.is_made_of_plates(piece) {
+      thin.push(piece)
+    } else {
+      hollow.extend(piece)
+    }
   }
+
+  var thin_lifts = Surface(), scraps = Surface()
+  for at, touches in survey.find_touches(thin, real) {
+    if touches {
+      thin_lifts.extend(thin[at])
+    } else if survey.is_flat(thin[at]) {
+      scraps.extend(thin[at])
+    } else {
+      hollow.extend(thin[at])
+    }
+  }
+
+  if not hollow.is_empty() {
+    fail Hollow { corner: landmark(survey.triangles_of(hollow)) }
+  }
+
+  Sorted { real, thin_lifts, scraps }
 }
 
 type Survey {
@@ -38,7 +64,7 @@ type Survey {
 
 fn Survey.new(triangles: [Triangle], shells: [Shell], layout: Layout) -> Survey {
   thick = parts.all_of(shells)
-    .filter(at => not is_thin(F64(shells[at].sixfold_volume.abs()), shells[at].area, layout.voxel))
+    .filter(at => not is_thin_shell(shells[at], layout.voxel))
     .sorted_by(at => position(shells[at].bounds.low))
   Survey { triangles, shells, layout, thick }
 }
@@ -47,12 +73,18 @@ fn Survey.new(triangles: [Triangle], shells: [Shell], layout: Layout) -> Survey 
 fn position(point: Point) -> Int { point.x + point.y + point.z }
 
 // The average thickness is twice the volume over the area.
+fn thickness(sixfold_volume: F64, area: F64) -> F64 { sixfold_volume / (3.0 * area) }
+
 fn is_thin(sixfold_volume: F64, area: F64, voxel: VoxelSize) -> Bool {
-  area == 0.0 or sixfold_volume / (3.0 * area) < least_thickness(voxel)
+  area == 0.0 or thickness(sixfold_volume, area) < least_thickness(voxel)
 }
 
-// Lists each shell that's part of a surface that encloses nothing.
-fn Survey.empty_shells(self) -> Surface {
+fn is_thin_shell(shell: Shell, voxel: VoxelSize) -> Bool {
+  is_thin(F64(shell.sixfold_volume.abs()), shell.area, voxel)
+}
+
+// Finds each shell that's part of a surface that encloses nothing.
+fn Survey.empty_shells(self) -> Set<Int> {
   var empty = Set<Int>()
   for surface in @surfaces() {
     if surface.all(at => empty.has(at)) { continue }
@@ -65,7 +97,7 @@ fn Survey.empty_shells(self) -> Surface {
     empty.extend(tries.first_where(it => @encloses_nothing(it)) else [])
   }
 
-  empty.keys()
+  empty
 }
 
 // Lists all that might be meant as one surface, with the parts before the whole that they're in.
@@ -143,6 +175,31 @@ fn Survey.is_flat(self, surface: Surface) -> Bool {
   normal.length() == 0.0 or corners_of(triangles).all(corner => {
     height = F64(normal.dot(offset(base.a, corner))) / normal.length()
     2.0 * height.abs() < F64(@layout.voxel)
+  })
+}
+
+// Thin lifts and panels that meet aren't flat together. Unlike the faces of a two-sided surface,
+// each is more than a quad and its back, and they're drawn a millimeter or more thick.
+fn Survey.is_made_of_plates(self, surface: Surface) -> Bool {
+  gross = surface.sum(at => @shells[at].sixfold_volume.abs())
+  thickness(F64(gross), surface.sum(at => @shells[at].area)) >= 0.5 and surface.all(at => {
+    @shells[at].places.size > 4 and is_thin_shell(@shells[at], @layout.voxel) and @is_flat([at])
+  })
+}
+
+// Says of each piece whether it touches or crosses the surface.
+fn Survey.find_touches(self, pieces: [Surface], surface: Surface) -> List<Bool> {
+  if pieces.is_empty() { return [] }
+  each_one = pieces.map(piece => @triangles_of(piece))
+  touches = Voxels.find_touches(
+    grid_coordinates(@layout, each_one.flat_map(it => it)),
+    grid_coordinates(@layout, @triangles_of(surface)),
+  )
+
+  var end = 0
+  each_one.map(triangles => {
+    end += triangles.size
+    touches[end - triangles.size..end].has(true)
   })
 }
 

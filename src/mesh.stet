@@ -95,9 +95,11 @@ pub type Mesh {
   // Whether its pillar is a prior file's that has no voxel on the grid, and so may really be a
   // void.
   pub readonly in_doubt: List<Bool>,
+  // Whether it's part of a speck or a flat sliver, which only counts toward the grid's size.
+  pub readonly in_scrap: List<Bool>,
 }
   claim not @triangles.is_empty(), @in_pillar.size == @triangles.size
-  claim @in_doubt.size == @triangles.size
+  claim @in_doubt.size == @triangles.size, @in_scrap.size == @triangles.size
   claim is_closed(@triangles)
 
 // At a twisted edge, triangles do meet, but they disagree about which side is out.
@@ -115,7 +117,7 @@ pub fn Mesh.new(take triangles: List<Triangle>) -> Mesh {
 
   for edge, _ in unmatched { fail Defect.twisted(edge) }
   unmarked = List.filled(triangles.size, false)
-  Mesh { in_pillar: unmarked, in_doubt: unmarked, triangles }
+  Mesh { in_pillar: unmarked, in_doubt: unmarked, in_scrap: unmarked, triangles }
 }
 
 // The places in `triangles` have to make up whole shells.
@@ -126,6 +128,13 @@ pub fn Mesh.mark_pillars(edit self, places: [Int], in_doubt: Bool = false) {
     @in_pillar[at] = true
     @in_doubt[at] = in_doubt
   }
+}
+
+// The places in `triangles` have to make up whole shells.
+pub fn Mesh.mark_scraps(edit self, places: [Int]) {
+  claim @triangles == old @triangles
+
+  for at in places { @in_scrap[at] = true }
 }
 
 type Unmatched = Map<Edge, Int>

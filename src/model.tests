@@ -36,6 +36,7 @@ pub fn classify(layout: Layout, design: Mesh, scans: [Mesh], priors: [Mesh] = []
 pub fn is_inside(solid: Mesh, center: Point) -> Bool {
   var shells = 0, pillars = 0
   for at, triangle in solid.triangles {
+    if solid.in_scrap[at] { continue }
     turn = side_in_plan(triangle.a, triangle.b, center)
     is_in_line = side_in_plan(triangle.b, triangle.c, center) == turn
       and side_in_plan(triangle.c, triangle.a, center) == turn

@@ -1,10 +1,10 @@
 // Settles what's meant by a shell that faces against the largest one in its mesh. C takes its rock
 // away from the others', which is only right for a pillar.
-import ./hollows
+import ./hollows { Sorted }
 import ./layout { Layout, VoxelSize, is_in_reach }
 import ./mesh { Mesh, Point, Triangle }
 import ./orient
-import ./parts { Part, Shell, landmark, select }
+import ./parts { Part, Shell, Surface, landmark, select }
 import ./stope { TooWide, grid_coordinates }
 import ./voxels { Grid }
 
@@ -15,7 +15,8 @@ pub data Crossed { corner: Point }
 pub data TooFar {}
 
 // A shell that faces against the largest is marked as a pillar if it's inside the others, and is
-// turned over if it's outside them. A surface that encloses nothing is refused.
+// turned over if it's outside them. A surface that encloses nothing is refused, unless it's a
+// scrap or a thin lift.
 pub fn settled(take solid: Mesh, voxel: VoxelSize) -> Mesh {
   claim (fails TooWide) == (Layout.around([old solid], voxel) is none)
   claim if succeeds {
@@ -44,12 +45,13 @@ fn settled_on(take solid: Mesh, layout: Layout, is_prior: Bool) -> Mesh {
   }
 
   shells = parts.shells_of(solid.triangles)
-  hollows.refuse(solid.triangles, shells, layout)
-  Opposed { pillars, strays, unseen } = opposed_shells(solid.triangles, shells, layout)
+  sorted = hollows.sorted(solid.triangles, shells, layout)
+  Opposed { pillars, strays, unseen } = opposed_shells(solid.triangles, shells, sorted, layout)
   var mended = if strays.is_empty() { solid } else { with_turned(solid, strays) }
+  mended.mark_scraps(sorted.scraps.flat_map(at => shells[at].places))
   mended.mark_pillars(pillars)
 
-  // A grid holds all of a design or a scan, so their unseen shells are only specks.
+  // A grid holds all of a design or a scan, so their unseen shells are small, and not in doubt.
   mended.mark_pillars(unseen, in_doubt: is_prior)
   mended
 }
@@ -67,28 +69,35 @@ fn with_turned(solid: Mesh, shells: [Int]) -> Mesh {
 // The unseen hold none of the grid's voxels.
 data Opposed { pillars: Part = [], strays: Part = [], unseen: Part = [] }
 
-fn opposed_shells(triangles: [Triangle], shells: [Shell], layout: Layout) -> Opposed {
-  largest = parts.largest(shells, parts.all_of(shells))
-  var agreeing = Part(), opposed = List<Part>()
-  for shell in shells {
-    if shell.faces_against(largest) {
-      opposed.push(shell.places)
+fn opposed_shells(
+  triangles: [Triangle],
+  shells: [Shell],
+  sorted: Sorted,
+  layout: Layout,
+) -> Opposed {
+  largest = parts.largest(shells, sorted.real)
+  var agreeing = Part(), opposed = Surface()
+  for at in sorted.real + sorted.thin_lifts {
+    if shells[at].faces_against(largest) {
+      opposed.push(at)
     } else {
-      agreeing.extend(shell.places)
+      agreeing.extend(shells[at].places)
     }
   }
 
   if opposed.is_empty() { return Opposed {} }
   var grid = Grid.open(layout.x.count, layout.y.count, layout.z.count, layout.voxel)
-  corners = grid_coordinates(layout, select(triangles, agreeing))
-  grid.add_design(corners, List.filled(agreeing.size, false))
+  unmarked = List.filled(agreeing.size, false)
+  grid.add_design(grid_coordinates(layout, select(triangles, agreeing)), unmarked, unmarked)
+  thin_lifts = Set.of(sorted.thin_lifts)
   var pillars = Part(), strays = Part(), unseen = Part(), crossed = Part()
-  for shell in opposed {
+  for at in opposed {
+    shell = shells[at].places
     overlap = grid.compare(grid_coordinates(layout, select(triangles, shell)))
     match (overlap.has_inside, overlap.has_outside) {
-      (true, true) => crossed.extend(shell)
+      (true, true) if not thin_lifts.has(at) => crossed.extend(shell)
+      (_, true) => strays.extend(shell)
       (true, false) => pillars.extend(shell)
-      (false, true) => strays.extend(shell)
       (false, false) => unseen.extend(shell)
     }
   }

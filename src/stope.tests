@@ -273,6 +273,7 @@ test "feeding an open grid any of its scans again changes no answer" (
     stope.grid.add_scan(
       grid_coordinates(stope.layout, scanned[at].triangles),
       scanned[at].in_pillar,
+      scanned[at].in_scrap,
     )
     expect answers(stope) == before
   }

@@ -1,7 +1,8 @@
 // The glue between voxels.stet and the C module. A Grid handle is a VoxelGrid.
 // files: c
-// cc: -Ic c/voxel_grid.c c/design.c c/face_tree.c c/polygon.c c/prior.c c/trim.c -lm
+// cc: -Ic c/voxel_grid.c c/design.c c/face_tree.c c/polygon.c c/prior.c c/touch.c c/trim.c -lm
 #include "stet.h"
+#include "touch.h"
 #include "trim.h"
 #include "voxel_grid.h"
 
@@ -13,31 +14,32 @@ static StetOutcome voxels_Grid_open(int64_t columns, int64_t rows, int64_t layer
 
 static void voxels_free_Grid(Grid *self) { grid_close((VoxelGrid *)self); }
 
-static StetOutcome fill(Grid *self, GridSolid which, I32Slice solid, BoolList in_pillar,
-                        StetOutcome ok(void)) {
-  bool is_filled = grid_fill((VoxelGrid *)self, which, solid.data, in_pillar.data, in_pillar.size);
-  return is_filled ? ok() : fail_with_OutOfMemory((OutOfMemory){0});
+static GridMesh to_mesh(I32Slice solid, BoolList in_pillar, BoolList in_scrap) {
+  return (GridMesh){solid.data, in_pillar.data, in_scrap.data, in_pillar.size};
 }
 
 static StetOutcome voxels_Grid_add_design(Grid *self, I32Slice solid, BoolList in_pillar,
-                                          StetOutcome ok(void)) {
-  return fill(self, GRID_DESIGN, solid, in_pillar, ok);
+                                          BoolList in_scrap, StetOutcome ok(void)) {
+  bool is_filled = grid_fill((VoxelGrid *)self, GRID_DESIGN, to_mesh(solid, in_pillar, in_scrap));
+  return is_filled ? ok() : fail_with_OutOfMemory((OutOfMemory){0});
 }
 
 static StetOutcome voxels_Grid_add_scan(Grid *self, I32Slice solid, BoolList in_pillar,
-                                        StetOutcome ok(void)) {
-  return fill(self, GRID_SCAN, solid, in_pillar, ok);
+                                        BoolList in_scrap, StetOutcome ok(void)) {
+  bool is_filled = grid_fill((VoxelGrid *)self, GRID_SCAN, to_mesh(solid, in_pillar, in_scrap));
+  return is_filled ? ok() : fail_with_OutOfMemory((OutOfMemory){0});
 }
 
 static StetOutcome voxels_Grid_take_out(Grid *self, I32Slice solid, BoolList in_pillar,
-                                        StetOutcome ok(void)) {
-  bool is_taken = grid_take_out((VoxelGrid *)self, solid.data, in_pillar.data, in_pillar.size);
+                                        BoolList in_scrap, StetOutcome ok(void)) {
+  bool is_taken = grid_take_out((VoxelGrid *)self, to_mesh(solid, in_pillar, in_scrap));
   return is_taken ? ok() : fail_with_OutOfMemory((OutOfMemory){0});
 }
 
 static StetOutcome voxels_Grid_compare(Grid *self, I32Slice solid, StetOutcome ok(Overlap result)) {
   GridOverlap overlap;
-  if (!grid_compare((VoxelGrid *)self, solid.data, solid.size / 9, &overlap)) {
+  GridMesh mesh = {.corners = solid.data, .triangle_count = solid.size / 9};
+  if (!grid_compare((VoxelGrid *)self, mesh, &overlap)) {
     return fail_with_OutOfMemory((OutOfMemory){0});
   }
   return ok((Overlap){.has_inside = overlap.has_inside, .has_outside = overlap.has_outside});
@@ -96,6 +98,14 @@ static StetOutcome voxels_volume_of(Faces faces, StetOutcome ok(double result)) 
   bool is_measured = drawn && trim_volume(drawn, &volume);
   if (drawn) face_tree_close(drawn);
   return is_measured ? ok(volume) : fail_with_OutOfMemory((OutOfMemory){0});
+}
+
+static StetOutcome voxels_find_touches(I32Slice triangles, I32Slice solid,
+                                       StetOutcome ok(BoolList result)) {
+  BoolList result = {0};
+  for (size_t i = 0; i < triangles.size / 9; i++) stet_push(&result, false);
+  bool is_found = touch_find(triangles.data, result.size, solid.data, solid.size / 9, result.data);
+  return is_found ? ok(result) : fail_with_OutOfMemory((OutOfMemory){0});
 }
 
 static bool read_prior(Prior *prior, FacesList solids) {

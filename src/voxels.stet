@@ -44,27 +44,32 @@ pub data Faces {
 
 // A solid is nine numbers for each triangle of a closed mesh: the x, y and z of its three corners,
 // in millimeters, all within reach of the grid. Adding one marks each voxel whose center is inside
-// it. `in_pillar` says for each triangle whether it's part of a pillar.
+// it. `in_pillar` says for each triangle whether it's part of a pillar, and `in_scrap`
+// whether it's to be passed over.
 //
 // C doesn't read `shape` or `totals`, which are for checking its answers. `shape` is what the grid
 // was opened with, and `totals` is what `count` returned.
 pub port Voxels {
   Grid.open(columns: Int, rows: Int, layers: Int, voxel_size: Int) -> Grid fails OutOfMemory
 
-  Grid.add_design(edit self, solid: [i32], in_pillar: [Bool]) fails OutOfMemory
-    require solid.size == 9 * in_pillar.size
+  Grid.add_design(edit self, solid: [i32], in_pillar: [Bool], in_scrap: [Bool]) fails OutOfMemory
+    require solid.size == 9 * in_pillar.size, in_scrap.size == in_pillar.size
 
-  Grid.add_scan(edit self, solid: [i32], in_pillar: [Bool]) fails OutOfMemory
-    require solid.size == 9 * in_pillar.size
+  Grid.add_scan(edit self, solid: [i32], in_pillar: [Bool], in_scrap: [Bool]) fails OutOfMemory
+    require solid.size == 9 * in_pillar.size, in_scrap.size == in_pillar.size
 
   // Takes the solid's voxels out of the design, and out of the scans that have been added so far.
-  Grid.take_out(edit self, solid: [i32], in_pillar: [Bool]) fails OutOfMemory
-    require solid.size == 9 * in_pillar.size
+  Grid.take_out(edit self, solid: [i32], in_pillar: [Bool], in_scrap: [Bool]) fails OutOfMemory
+    require solid.size == 9 * in_pillar.size, in_scrap.size == in_pillar.size
 
   Grid.compare(self, solid: [i32]) readonly -> Overlap fails OutOfMemory
 
   // The cubic millimeters that the faces enclose, less their pillars. Each is counted once.
   volume_of(faces: Faces) readonly -> F64 fails OutOfMemory
+
+  // Says of each triangle whether it touches or crosses the solid's surface.
+  find_touches(triangles: [i32], solid: [i32]) readonly -> List<Bool> fails OutOfMemory
+    guarded claim if succeeds { triangles.size == 9 * result.size }
 
   Grid.count(self, shape: Shape) readonly -> Counts
     guarded claim result.inside_both >= 0, result.overbreak >= 0

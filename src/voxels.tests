@@ -37,7 +37,7 @@ type Fault =
 type Spoiler { fault: Fault? }
 
 Spoiler is Voxels {
-  forward open, add_design, add_scan, take_out, compare, volume_of
+  forward open, add_design, add_scan, take_out, compare, volume_of, find_touches
 
   fn count(self, grid: Grid, shape: Shape) -> Counts {
     var counts = Voxels.count(grid, shape)
@@ -132,13 +132,21 @@ test "each kind of bad answer is stopped" {
 type Filler { is_design: Bool }
 
 Filler is Voxels {
-  forward open, add_design, add_scan, compare, volume_of, count, count_layers, count_walls
+  forward open,
+    add_design,
+    add_scan,
+    compare,
+    volume_of,
+    find_touches,
+    count,
+    count_layers,
+    count_walls
 
-  fn take_out(self, edit grid: Grid, solid: [i32], in_pillar: [Bool]) {
+  fn take_out(self, edit grid: Grid, solid: [i32], in_pillar: [Bool], in_scrap: [Bool]) {
     if @is_design {
-      Voxels.add_design(edit grid, solid, in_pillar)
+      Voxels.add_design(edit grid, solid, in_pillar, in_scrap)
     } else {
-      Voxels.add_scan(edit grid, solid, in_pillar)
+      Voxels.add_scan(edit grid, solid, in_pillar, in_scrap)
     }
   }
 }

@@ -37,12 +37,13 @@ pub table opposite(wall: Wall) -> Wall {
 pub data Face { triangle: Triangle, wall: Wall, sheet: u32, in_pillar: Bool, in_doubt: Bool }
 
 // The design has to be within reach of a grid, which keeps these products in range. A triangle with
-// no area faces nowhere, so it's left out.
+// no area faces nowhere, so it's left out, as scraps are.
 pub fn faces(design: Mesh) -> List<Face> {
-  is_inside_out = mesh.sixfold_volume(without_pillars(design)) < 0
+  is_inside_out = mesh.sixfold_volume(voids_of(design)) < 0
   sheets = sheets_of(design.triangles)
   var found = List<Face>()
   for at, given in design.triangles {
+    if design.in_scrap[at] { continue }
     triangle = if is_inside_out { given.flipped() } else { given }
     normal = normal_of(triangle)
     wall = facing(normal.x, normal.y, normal.z) else continue
@@ -81,11 +82,11 @@ fn sheets_of(triangles: [Triangle]) -> List<Size> {
   joined.labels(triangles.size)
 }
 
-// Pillars that overlap can add up to more than the design that they're in.
-fn without_pillars(design: Mesh) -> List<Triangle> {
+// Pillars that overlap can add up to more than the design that they're in, and so can scraps.
+fn voids_of(design: Mesh) -> List<Triangle> {
   var kept = List<Triangle>()
   for at, triangle in design.triangles {
-    if not design.in_pillar[at] { kept.push(triangle) }
+    if not design.in_pillar[at] and not design.in_scrap[at] { kept.push(triangle) }
   }
 
   kept
