@@ -1634,3 +1634,33 @@ test "thin lifts and panels count as part of the solid that they touch" (
     expect run_on(design, scan, 1000) == run_on(whole, scan, 1000)
   })
 }
+
+test "a crack leaves a finely divided raise its walls" with scenarios {
+  expected = """
+    Wall       Overbreak m3  Underbreak m3
+    north             0.080          0.000
+    northeast         0.120          0.000
+    east              0.080          0.000
+    southeast         0.120          0.000
+    south             0.160          0.000
+    southwest         0.120          0.000
+    west              0.160          0.000
+    northwest         0.120          0.000
+    total             0.960          0.000
+
+    Thickest spot         Thickness m  Easting  Northing  Elevation
+    overbreak, southwest        0.196   -0.250    -0.150      0.050
+    overbreak, northwest        0.189   -0.250     0.150      0.050
+    overbreak, southeast        0.181    0.150    -0.250      0.050
+    overbreak, northeast        0.169    0.150     0.250      0.050
+    overbreak, west             0.159   -0.250    -0.050      0.050
+    overbreak, south            0.154   -0.050    -0.250      0.050
+    overbreak, north            0.141   -0.050     0.250      0.050
+    overbreak, east             0.133    0.250    -0.050      0.050
+
+    """
+  plan = shapes.circle((13, 7), 160, 120)
+  design = shapes.tube(plan, [0, 2000]) + shapes.tube(plan, [2001, 4000])
+  scan = shapes.tube(shapes.circle((13, 7), 330, 12), [0, 4000])
+  with_tool(() => { expect run_on(design, scan, 100).stdout.ends_with(expected) })
+}

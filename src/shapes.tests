@@ -35,6 +35,37 @@ fn rectangle(low: Point, high: Point, z: Int) -> [Point; 4] {
   ]
 }
 
+// An upright solid, with a ring of corners at each height. Its plan is counterclockwise, and its
+// ends are fans from the first corner.
+pub fn tube(plan: [(Int, Int)], heights: [Int]) -> List<Triangle> {
+  rings = heights.map(z => plan.map(((x, y)) => point(x, y, z)))
+  var triangles = List<Triangle>()
+  for at in 1..rings.size {
+    (low, high) = (rings[at - 1], rings[at])
+    for i in 0..plan.size {
+      next = (i + 1) % plan.size
+      triangles += quad(low[i], low[next], high[next], high[i])
+    }
+  }
+
+  (floor, back) = (rings[0], rings[rings.size - 1])
+  for i in 2..plan.size {
+    triangles.push(Triangle { a: floor[0], b: floor[i], c: floor[i - 1] })
+    triangles.push(Triangle { a: back[0], b: back[i - 1], c: back[i] })
+  }
+
+  triangles
+}
+
+pub fn circle(center: (Int, Int), radius: Int, sides: Int) -> List<(Int, Int)> {
+  List.filled_by(sides, at => {
+    angle = (360.0 * F64(at) / F64(sides)).to_radians()
+    (center.0 + nearest(F64(radius) * angle.cos()), center.1 + nearest(F64(radius) * angle.sin()))
+  })
+}
+
+fn nearest(millimeters: F64) -> Int { millimeters.round().to_int() else panic("it's in range") }
+
 pub fn cube(side: Int) -> List<Triangle> { box(point(0, 0, 0), point(side, side, side)) }
 
 pub fn tetrahedron(corners: [Point]) -> List<Triangle> {
@@ -92,9 +123,8 @@ pub fn tilted(triangles: [Triangle], strike: F64, dip: F64) -> List<Triangle> {
   moved(triangles, corner => {
     (x, y, z) = (F64(corner.x), F64(corner.y), F64(corner.z))
     (across, up) = (x * tip.cos() - z * tip.sin(), x * tip.sin() + z * tip.cos())
-    at = [across * turn.cos() - y * turn.sin(), across * turn.sin() + y * turn.cos(), up]
-    millimeters = at.map(it => it.round().to_int() else panic("it's in range"))
-    point(millimeters[0], millimeters[1], millimeters[2])
+    (east, north) = (across * turn.cos() - y * turn.sin(), across * turn.sin() + y * turn.cos())
+    point(nearest(east), nearest(north), nearest(up))
   })
 }
 
