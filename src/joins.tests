@@ -6,7 +6,7 @@ import ./model
 import ./shapes { Degrees, box, closed, inside_out, moved, point, tetrahedron }
 import ./shells
 import ./stope { Stope, grid_faces }
-import ./voxels { Voxels }
+import ./voxels { Voxels, WallPatches }
 import ./walls { Face, Wall }
 
 // The scan is all that the design isn't, so every voxel in the grid counts against some wall.
@@ -425,4 +425,60 @@ fn chance_of(cell: model.Voxel, faces: [Face], whole: Mesh) -> Chance {
   }
 
   Chance { is_designed: cell.is_designed, walls, depth }
+}
+
+// A raise whose sides are from 2 to 30 mm wide, or a box with a sharp notch in its east wall.
+type Outline = raise(Sides) | notched
+type Sides = Int where 8 <= it <= 130
+type Pitch = Int where 2 <= it <= 12
+
+fn Outline.plan(self) -> List<(Int, Int)> {
+  match self {
+    :raise(sides) => shapes.circle((3, 1), 40, sides)
+    :notched => divided([(0, 0), (40, 10), (40, 40), (-40, 40), (-40, -40), (40, -40), (40, 0)], 10)
+  }
+}
+
+// Cuts each side of a plan into that many.
+fn divided(plan: [(Int, Int)], count: Int) -> List<(Int, Int)> {
+  List.filled_by(count * plan.size, at => {
+    (from, to, step) = (plan[at / count], plan[(at / count + 1) % plan.size], at % count)
+    (from.0 + (to.0 - from.0) * step / count, from.1 + (to.1 - from.1) * step / count)
+  })
+}
+
+fn heights(low: Int, high: Int, pitch: Pitch?) -> List<Int> {
+  step = pitch else high - low
+  List.filled_by((high - low).ceil_div(step), at => low + step * at) + [high]
+}
+
+// Gives the walls if nothing is broken, and then if everything is.
+fn walls_around(design: [Triangle], voxel: Int) -> List<List<WallPatches>> {
+  everything = box(point(-60, -60, -60), point(60, 60, 60))
+  [shapes.cube(0), everything].map(scan => {
+    stope = Stope.open(shells.settled(closed(design), voxel), [closed(scan)], voxel)
+    stope.count_walls(stope.count())
+  })
+}
+
+type Crack = Int where 0 <= it <= 2
+
+test "however finely its walls are divided, a cracked design has the walls of the whole" (
+  outline: Outline,
+  ring_pitch: Pitch?,
+  crack: Crack,
+) {
+  plan = outline.plan()
+  lifts = [heights(-40, 0, ring_pitch), heights(crack, 40, ring_pitch)]
+  expect walls_around(lifts.flat_map(it => shapes.tube(plan, it)), 20)
+    == walls_around(shapes.tube(plan, [-40, 40]), 20)
+}
+
+test "a gap of 3 mm has walls however finely they're divided, beside a crack elsewhere" {
+  [fine, coarse] = [each(5, 10, 40), 1].map(count => {
+    plan = divided([(-20, -20), (20, -20), (20, 20), (-20, 20)], count)
+    walls_around([[-60, -20], [-19, 18], [21, 60]].flat_map(it => shapes.tube(plan, it)), 10)
+  }) else panic("there are two designs")
+
+  expect fine == coarse
 }
