@@ -17,7 +17,8 @@ None.
 6. A mesh with a hole in it is refused, and never measured.
 7. Shells that share only corners get the same report, or the same refusal, in any order.
 8. A wall has design on one side only. However a design is cut into solids, it has the walls and spots
-   of the whole. A crack of up to 2 mm at a join draws no underbreak, and causes no thick spot.
+   of the whole. A crack of up to 2 mm at a join draws no underbreak, and causes no thick spot,
+   however finely the design's faces are divided.
 9. A prior void never adds overbreak or underbreak. For inside both, overbreak and underbreak, the
    count plus what's already open is exactly the count with no prior files.
 10. No figure in tonnes is as much as one tonne from its own volume times its density.
@@ -43,7 +44,8 @@ None.
   to the back, then the floor, and then clockwise from north.
 - A crack is a gap of up to 2 mm between faces of two solids that are parallel, to within rounding or
   about half a degree. A wider notch is a wall right into its corner. A strip of wall under 5 mm wide
-  that runs into a crack is part of it.
+  that runs into a crack is part of it. That goes by the wall's width, and not by its triangles'. Where
+  triangles under about 10 mm wide carry a crack on, it may open to just under 5 mm.
 - A voxel whose center is in a crack is outside the design. If it's broken, it's overbreak on the
   crack's nearer side, and about half a voxel thick.
 - A single shell that runs through itself isn't trimmed, so its buried faces may count as walls.

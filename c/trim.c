@@ -11,6 +11,13 @@
 // A piece that's narrower than this is an accident of the arithmetic.
 #define LEAST_WIDTH (10 * ON_PLANE)
 
+// How far to look in front of a strip. A ray from a whole millimeter could slip along faces' edges.
+#define STRIP_ROOM (STRIP_WIDTH - 0.01)
+
+// A strip that's alongside a crack for longer than this is part of it. If it's really the edge of a
+// wide wall, that only widens the crack's mouth, and it would be slow to find out.
+#define LONG_STRIP (10 * STRIP_WIDTH)
+
 // Clipping a face by every side of such a piece still fits in a polygon.
 enum { PIECE_MAX_SIZE = 8 };
 
@@ -25,7 +32,7 @@ struct Trimmer {
   TrimOptions options;
   const Face *face;    // The one that's being trimmed.
   FaceList neighbors;  // The faces of other sheets that meet it.
-  FaceList strips;     // Narrow pieces, which are walls unless they turn out to be beside a crack.
+  FaceList strips;     // Narrow pieces, which are walls except where they turn out to be in a crack.
   Trimmed *trimmed;
   Vector apex;  // A volume is the sum of the pyramids that have this apex, and a piece for a base.
   double volume;
@@ -120,13 +127,18 @@ static Plane plane_ahead(const Face *face, double height) {
   return (Plane){plus(face->corners[0], times(face->normal, height)), face->normal};
 }
 
+static Vector longest_side(const Face *face) {
+  Vector longest = {0};
+  for (int i = 0; i < 3; i++) {
+    Vector side = minus(face->corners[(i + 1) % 3], face->corners[i]);
+    if (dot(side, side) > dot(longest, longest)) longest = side;
+  }
+  return longest;
+}
+
 // The most that rounding its corners can have tilted a face, in radians.
 static double rounding_tilt(const Face *face) {
-  double longest = 0;
-  for (int i = 0; i < 3; i++) {
-    longest = fmax(longest, length(minus(face->corners[(i + 1) % 3], face->corners[i])));
-  }
-  return CRACK_WIDTH * longest / length(face_span(face));
+  return CRACK_WIDTH * length(longest_side(face)) / length(face_span(face));
 }
 
 // Whether two faces look at each other across a gap, and are parallel but for rounding or half a
@@ -158,18 +170,78 @@ static bool is_in_crack(const Face *face, Vector point, const Face *other) {
   return true;
 }
 
+// Whether the surface at a point is wider than a strip, however it's divided. Along each of four
+// lines, it has to go on one way or the other, give or take a crack's width, with `room` in front.
+static bool is_wide_at(const Trimmer *trimmer, Vector point, int side, double room) {
+  const Face *face = trimmer->face;
+  Vector line = unit(minus(face->corners[1], face->corners[0]));
+  for (int i = 0; i < 4; i++) {
+    bool goes_on = false;
+    for (int way = -1; way <= 1 && !goes_on; way += 2) {
+      Vector aside = plus(point, times(line, way * 2 * STRIP_WIDTH));
+      goes_on = !has_design_at(trimmer, aside, side * CRACK_WIDTH) &&
+                !has_design_at(trimmer, aside, side * room) &&
+                has_design_at(trimmer, aside, -side * CRACK_WIDTH);
+    }
+    if (!goes_on) return false;
+    line = unit(plus(line, cross(face->normal, line)));
+  }
+  return true;
+}
+
+static double distance_to(const Face *face, Vector point) {
+  return length(minus(face_nearest_point(face, point), point));
+}
+
+static bool is_beside(const Face *face, Vector point) {
+  return distance_to(face, point) <= STRIP_WIDTH;
+}
+
+// What other sheets do within a strip's width of a point on the face that's being trimmed.
+typedef struct {
+  Vector point, ahead;
+  uint32_t sheet;
+  bool is_beside, is_across;  // The second is for one that passes between the point and `ahead`.
+} Surroundings;
+
+static void note_surrounding(void *state, const Face *face) {
+  Surroundings *around = state;
+  if (face->sheet == around->sheet || !is_beside(face, around->point)) return;
+  around->is_beside = true;
+  double near = face_height(face, around->point), far = face_height(face, around->ahead);
+  if (near * far >= 0) return;
+  Vector way = times(minus(around->ahead, around->point), near / (near - far));
+  around->is_across |= distance_to(face, plus(around->point, way)) < ON_PLANE;
+}
+
+static Surroundings look_around(const Trimmer *trimmer, Vector point, int side) {
+  Vector ahead = plus(point, times(trimmer->face->normal, side * STRIP_ROOM));
+  Surroundings around = {.point = point, .ahead = ahead, .sheet = trimmer->face->sheet};
+  Box near = box_grown((Box){point, point}, STRIP_WIDTH);
+  face_tree_visit(trimmer->design, near, note_surrounding, &around);
+  return around;
+}
+
+// A notch in the face's own sheet doesn't count, since the whole has that too.
+static bool faces_other_solid(const Trimmer *trimmer, Vector point, int side) {
+  return has_design_at(trimmer, point, side * STRIP_ROOM) &&
+         look_around(trimmer, point, side).is_across;
+}
+
 static void sort_piece(Trimmer *trimmer, const Polygon *piece, size_t neighbor_count) {
   Vector point = polygon_inner_point(piece);
   int side = outward_side(trimmer, point);
   if (side == 0) return;
 
   FaceList *list = &trimmer->trimmed->walls, *cracks = &trimmer->trimmed->cracks;
-  if (polygon_width(piece) < STRIP_WIDTH) {
-    // Three solids can leave a thin shaft between them, no two of whose sides are parallel.
-    list = has_design_at(trimmer, point, side * STRIP_WIDTH) ? cracks : &trimmer->strips;
-  }
   for (size_t i = 0; i < neighbor_count && side > 0; i++) {
     if (is_in_crack(trimmer->face, point, &trimmer->neighbors.items[i])) list = cracks;
+  }
+  if (list != cracks && polygon_width(piece) < STRIP_WIDTH) {
+    // Three solids can leave a thin shaft between them, no two of whose sides are parallel.
+    bool is_shaft =
+        faces_other_solid(trimmer, point, side) && !is_wide_at(trimmer, point, side, CRACK_WIDTH);
+    list = is_shaft ? cracks : &trimmer->strips;
   }
 
   // A join faces the wrong way where a pillar has taken away the solid behind it.
@@ -304,6 +376,69 @@ static bool runs_by_crack(FaceTree *cracks, const Face *strip) {
   return false;
 }
 
+// Rounding can open a crack a little wider in places. Such a place is parallel to the nearest part of
+// the crack, which is more alongside it than above or below it.
+static bool widens_crack(const Trimmer *trimmer, FaceTree *cracks, Vector point) {
+  if (!faces_other_solid(trimmer, point, 1)) return false;
+  const Face *crack = face_tree_nearest(cracks, point, false, INFINITY).face;
+  Vector way = minus(face_nearest_point(crack, point), point), normal = trimmer->face->normal;
+  return fabs(dot(crack->normal, normal)) > 0.5 &&
+         fabs(dot(way, normal)) < STRIP_WIDTH + length(way) / 2;
+}
+
+// A ledge is what another solid has left of a face, so it's beside that solid from end to end.
+static bool is_long_ledge(const Trimmer *trimmer, const Face *strip) {
+  bool is_ledge = length(longest_side(strip)) > LONG_STRIP;
+  for (int i = 0; i < 3 && is_ledge; i++) {
+    is_ledge = look_around(trimmer, strip->corners[i], 1).is_beside;
+  }
+  return is_ledge;
+}
+
+// A wide wall's narrow triangle may still end as a ledge in a crack. So it's halved until each length
+// of it is all beside a crack or all clear, and a length is only dropped if the wall is narrow there.
+static void sort_length(Trimmer *trimmer, FaceTree *cracks, const Polygon *part) {
+  Vector point = polygon_inner_point(part), along = unit(longest_side(trimmer->face));
+  double radius = 0, span = 0;
+  for (int i = 0; i < part->size; i++) {
+    radius = fmax(radius, length(minus(part->corners[i], point)));
+    span = fmax(span, 2 * fabs(dot(minus(part->corners[i], point), along)));
+  }
+
+  bool is_short = span < STRIP_WIDTH;
+  const Face *crack = face_tree_nearest(cracks, point, false, STRIP_WIDTH + radius).face;
+  bool is_by_crack = crack && is_beside(crack, point);
+  for (int i = 0; i < part->size && is_by_crack && !is_short; i++) {
+    is_by_crack = is_beside(crack, part->corners[i]);
+  }
+
+  // It needs more room than a crack has, since the next solid's crack may be just ahead of a ledge.
+  if (is_by_crack && (span > LONG_STRIP || !is_wide_at(trimmer, point, 1, STRIP_ROOM))) return;
+  if (!crack || is_short) {
+    push_piece(trimmer, &trimmer->trimmed->walls, part, false);
+    return;
+  }
+  Polygon one = *part, other = *part;
+  polygon_clip(&one, (Plane){point, along});
+  polygon_clip(&other, plane_reversed((Plane){point, along}));
+  sort_length(trimmer, cracks, &one);
+  sort_length(trimmer, cracks, &other);
+}
+
+static void sort_strip(Trimmer *trimmer, FaceTree *cracks, const Face *strip) {
+  trimmer->face = strip;
+  Polygon whole = polygon_of(strip);
+  if (widens_crack(trimmer, cracks, polygon_inner_point(&whole))) {
+    push_face(trimmer, &trimmer->trimmed->cracks, strip);
+  } else if (!runs_by_crack(cracks, strip)) {
+    push_face(trimmer, &trimmer->trimmed->walls, strip);
+  } else if (is_long_ledge(trimmer, strip)) {
+    push_face(trimmer, &trimmer->trimmed->cracks, strip);
+  } else {
+    sort_length(trimmer, cracks, &whole);
+  }
+}
+
 // Returns false if there isn't enough memory.
 static bool sort_strips(Trimmer *trimmer) {
   Trimmed *trimmed = trimmer->trimmed;
@@ -318,8 +453,11 @@ static bool sort_strips(Trimmer *trimmer) {
 
   for (size_t i = 0; i < trimmer->strips.size; i++) {
     const Face *strip = &trimmer->strips.items[i];
-    bool is_crack = cracks && runs_by_crack(cracks, strip);
-    push_face(trimmer, is_crack ? &trimmed->cracks : &trimmed->walls, strip);
+    if (cracks) {
+      sort_strip(trimmer, cracks, strip);
+    } else {
+      push_face(trimmer, &trimmed->walls, strip);
+    }
   }
   if (cracks) face_tree_close(cracks);
   return true;

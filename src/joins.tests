@@ -463,6 +463,7 @@ fn walls_around(design: [Triangle], voxel: Int) -> List<List<WallPatches>> {
 
 type Crack = Int where 0 <= it <= 2
 
+// No center is within 12 mm of the crack. That near, a voxel goes by all the walls at its mouth.
 test "however finely its walls are divided, a cracked design has the walls of the whole" (
   outline: Outline,
   ring_pitch: Pitch?,
@@ -470,8 +471,8 @@ test "however finely its walls are divided, a cracked design has the walls of th
 ) {
   plan = outline.plan()
   lifts = [heights(-40, 0, ring_pitch), heights(crack, 40, ring_pitch)]
-  expect walls_around(lifts.flat_map(it => shapes.tube(plan, it)), 20)
-    == walls_around(shapes.tube(plan, [-40, 40]), 20)
+  expect walls_around(lifts.flat_map(it => shapes.tube(plan, it)), 30)
+    == walls_around(shapes.tube(plan, [-40, 40]), 30)
 }
 
 test "a gap of 3 mm has walls however finely they're divided, beside a crack elsewhere" {
@@ -481,4 +482,33 @@ test "a gap of 3 mm has walls however finely they're divided, beside a crack els
   }) else panic("there are two designs")
 
   expect fine == coarse
+}
+
+// Rounding opens some of these cracks past 2 mm. At the last tilt, many narrow faces are level.
+test "no ledge is left deep in a finely divided design, where its cracks cross" {
+  (strike, dip) = each((20.0, 35.0), (57.0, 62.0), (11.0, 1.0))
+  blocks = [(-60, 0, -60, 0), (1, 60, -60, 1), (-60, -1, 1, 60), (0, 60, 2, 60)]
+  cut = blocks.flat_map(((west, east, low, high)) => {
+    plan = divided([(west, -60), (east, -60), (east, 60), (west, 60)], 6)
+    shapes.tube(plan, heights(low, high, 4))
+  })
+
+  // The one voxel that's left standing is in the middle, and over 40 mm from any wall.
+  design = shapes.moved(shapes.tilted(cut, strike, dip), at => point(at.x, at.y, at.z + 15))
+  scan = opposite_of(box(point(0, 0, 0), point(20, 20, 20)), 120)
+  stope = Stope.open(shells.settled(closed(design), 20), [scan], 20)
+  standing = stope.count_walls(stope.count()).filter(wall => wall.underbreak.voxels > 0)
+  expect standing is [wall] and wall.underbreak.depth_micrometers > 40_000
+}
+
+test "a finely divided crack has no walls where rounding has opened it by another millimeter" {
+  plan = shapes.circle((3, 1), 40, 130)
+  upper = moved(shapes.tube(plan, [2, 40]), at => if at.z == 2 and at.x > -20 {
+    point(at.x, at.y, 3)
+  } else {
+    at
+  })
+
+  expect walls_around(shapes.tube(plan, [-40, 0]) + upper, 30)
+    == walls_around(shapes.tube(plan, [-40, 40]), 30)
 }
