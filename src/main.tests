@@ -1664,3 +1664,45 @@ test "a crack leaves a finely divided raise its walls" with scenarios {
   scan = shapes.tube(shapes.circle((13, 7), 330, 12), [0, 4000])
   with_tool(() => { expect run_on(design, scan, 100).stdout.ends_with(expected) })
 }
+
+// The lifts are parted at a layer of centers.
+fn pillared_lifts(east: Int, gap: Int) -> List<mesh.Triangle> {
+  box(point(0, 0, 0), point(east, 10_000, 10_500))
+    + box(point(0, 0, 10_500 + gap), point(east, 10_000, 20_000))
+    + inside_out(block([3, 3, 5], [7, 7, 15]))
+}
+
+test "a pillar may run through a crack, but not through a wider gap" with scenarios {
+  expected = """
+    Stope b: design.obj against scan.obj
+    Grid: 12 x 10 x 20 voxels of 1000 mm, from (0.000, 0.000, 0.000)
+
+    Class         Voxels         Volume mm3  Volume m3  Of design
+    inside both    1,756  1,756,000,000,000      1,756     100.0%
+    overbreak        380    380,000,000,000        380      21.6%
+    underbreak         0                  0          0       0.0%
+    outside both     264    264,000,000,000        264
+    whole grid     2,400  2,400,000,000,000      2,400
+
+    Level             Overbreak m3  Underbreak m3
+    15.000 to 20.000           100              0
+    10.000 to 15.000            80              0
+    5.000 to 10.000            100              0
+    0.000 to 5.000             100              0
+    total                      380              0
+
+    Wall   Overbreak m3  Underbreak m3
+    east            380              0
+    total           380              0
+
+    Thickest spot    Thickness m  Easting  Northing  Elevation
+    overbreak, east        2.000   11.500     0.500      0.500
+
+    """
+  with_tool(() => {
+    expect run_on(pillared_lifts(10_000, 1), pillared_lifts(12_000, 1), 1000)
+      == CommandResult { stdout: expected }
+    result = run_on(pillared_lifts(10_000, 10), block([0, 0, 0], [10, 10, 20]), 1000)
+    expect result.exit_code == 1 and result.stderr.contains("design.obj: {crossed_shells}")
+  })
+}
