@@ -244,3 +244,41 @@ test "good lifts and panels aren't refused in any order, though their joins have
   if is_sorted { file.sort_by(triangle => triangle.rank()) }
   expect settled_as(role, file, 100).triangles == file
 }
+
+type Gap = Int where 0 <= it <= 4
+type Reach = Int where 1 <= it <= 4
+
+// Four blocks are parted by a level gap and an upright one, which each hold a layer of centers. The
+// pillar crosses both, and may hold no other centers, or stick out to the north by one layer.
+test "a pillar is one just when it crosses no gap over 2 mm, and doesn't stick out" (
+  gaps: [Gap; 2],
+  reaches: [Reach; 2],
+  sticks_out: Bool,
+  is_inside_out: Bool,
+  is_prior: Bool,
+) {
+  [across, up] = gaps.map(gap => [(0, 450 - gap / 2), (450 + gap - gap / 2, 900)])
+    else panic("there are two gaps")
+
+  blocks = across.flat_map(((west, east)) => {
+    up.flat_map(((low, high)) => box(point(west, 0, low), point(east, 500, high)))
+  })
+
+  (wide, tall) = (60 * reaches[0], 60 * reaches[1])
+  north = if sticks_out { 551 } else { 300 }
+  pillar = box(point(450 - wide, 200, 450 - tall), point(450 + wide, north, 450 + tall))
+  file = if is_inside_out { inside_out(blocks) + pillar } else { blocks + inside_out(pillar) }
+  role: Role = if is_prior { :near_prior } else { :design }
+  if not sticks_out and gaps.all(gap => gap <= 2) {
+    expect settled_as(role, file, 100).in_pillar == List.filled(48, false) + List.filled(12, true)
+  } else if wide > 100 and tall > 100 {
+    expect settled_as(role, file, 100) fails Crossed { .. }
+  }
+}
+
+test "a pillar through stepped lifts is one at any tilt" (angles: [Degrees; 2], is_prior: Bool) {
+  lifts = box(point(0, 0, 0), point(900, 900, 500)) + box(point(90, 70, 500), point(800, 990, 999))
+  file = tilted(lifts + inside_out(box(point(150, 150, 200), point(750, 750, 800))), angles)
+  expect settled_as(if is_prior { :near_prior } else { :design }, file, 10).in_pillar
+    == List.filled(24, false) + List.filled(12, true)
+}
