@@ -61,6 +61,8 @@ None.
 - A shell that faces against the file's largest is a pillar if it's inside the shells that don't, and
   is turned to agree if it's outside them. If it has voxels both inside and outside, the file is
   refused. Of equally large shells, one that faces outward counts as the largest.
+- For that purpose, a voxel in a crack between the other shells is inside them, and so is one in a slot
+  that's as narrow. But a shell that's up to 2 mm thick, and has no other voxel inside them, is turned.
 - A surface is flat if every corner is less than half a voxel from the plane of its largest triangle.
   A speck is flat because it's small.
 - A speck or a sliver touches a real shell if their surfaces have a point in common. A crack's width

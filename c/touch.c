@@ -1,7 +1,5 @@
 #include "touch.h"
 
-#include <stdlib.h>
-
 #include "trim.h"
 
 typedef struct {
@@ -18,13 +16,7 @@ static void note_touch(void *state, const Face *face) {
 bool touch_find(const int32_t *corners, size_t count, const int32_t *others, size_t other_count,
                 bool *is_touched) {
   FaceList faces = {0};
-  for (size_t i = 0; i < count; i++) {
-    Face face = {.sheet = (uint32_t)i};
-    if (face_set_corners(&face, corners + 9 * i) && !face_list_push(&faces, &face)) {
-      free(faces.items);
-      return false;
-    }
-  }
+  if (!face_list_read(&faces, corners, count, box_grown((Box){0}, INFINITY))) return false;
   if (faces.size == 0) return true;
 
   FaceTree *tree = face_tree_open(faces.items, faces.size);

@@ -50,6 +50,17 @@ bool face_list_push(FaceList *list, const Face *face) {
   return true;
 }
 
+bool face_list_read(FaceList *list, const int32_t *corners, size_t count, Box near) {
+  for (size_t i = 0; i < count; i++) {
+    Face face = {.sheet = (uint32_t)i};
+    if (!face_set_corners(&face, corners + 9 * i) || !boxes_touch(box_around(&face, 1), near)) continue;
+    if (face_list_push(list, &face)) continue;
+    free(list->items);
+    return false;
+  }
+  return true;
+}
+
 static void push_face(Trimmer *trimmer, FaceList *list, const Face *face) {
   if (!face_list_push(list, face)) trimmer->is_out_of_memory = true;
 }
@@ -197,6 +208,37 @@ static bool is_beside(const Face *face, Vector point) {
   return distance_to(face, point) <= STRIP_WIDTH;
 }
 
+// Every face that's beside the point touches this box.
+static Box box_by(Vector point) { return box_grown((Box){point, point}, STRIP_WIDTH); }
+
+// A search for two faces that have a point between them. Where cracks cross, it's just off both.
+typedef struct {
+  const FaceTree *design;
+  Vector point;
+  const Face *first;  // NULL while that one is being looked for.
+  bool is_found;
+} CrackSearch;
+
+static void try_crack_side(void *state, const Face *face) {
+  CrackSearch *search = state;
+  double height = face_height(face, search->point);
+  if (search->is_found || height < -ON_PLANE || !is_beside(face, search->point)) return;
+  if (search->first) {
+    double width = height + face_height(search->first, search->point);
+    search->is_found = width <= CRACK_WIDTH && may_crack(search->first, face);
+    return;
+  }
+  search->first = face;
+  face_tree_visit(search->design, box_by(search->point), try_crack_side, search);
+  search->first = NULL;
+}
+
+bool faces_crack_at(const FaceTree *design, Vector point) {
+  CrackSearch search = {.design = design, .point = point};
+  face_tree_visit(design, box_by(point), try_crack_side, &search);
+  return search.is_found;
+}
+
 // What other sheets do within a strip's width of a point on the face that's being trimmed.
 typedef struct {
   Vector point, ahead;
@@ -217,8 +259,7 @@ static void note_surrounding(void *state, const Face *face) {
 static Surroundings look_around(const Trimmer *trimmer, Vector point, int side) {
   Vector ahead = plus(point, times(trimmer->face->normal, side * STRIP_ROOM));
   Surroundings around = {.point = point, .ahead = ahead, .sheet = trimmer->face->sheet};
-  Box near = box_grown((Box){point, point}, STRIP_WIDTH);
-  face_tree_visit(trimmer->design, near, note_surrounding, &around);
+  face_tree_visit(trimmer->design, box_by(point), note_surrounding, &around);
   return around;
 }
 

@@ -7,6 +7,7 @@
 #include <assert.h>
 #include <stdlib.h>
 
+#include "trim.h"
 #include "winding.h"
 
 VoxelGrid *grid_open(int64_t columns, int64_t rows, int64_t layers, int64_t voxel_size) {
@@ -278,6 +279,58 @@ bool grid_compare(const VoxelGrid *grid, GridMesh mesh, GridOverlap *overlap) {
   return visit_inside(grid, mesh, note_overlap, &comparison);
 }
 
+static Vector center_at(const VoxelGrid *grid, int64_t column, int64_t row, int64_t layer) {
+  return (Vector){{(double)center_of(grid, column) / 2, (double)center_of(grid, row) / 2,
+                   (double)center_of(grid, layer) / 2}};
+}
+
+typedef struct {
+  const VoxelGrid *grid;
+  const FaceTree *design;  // NULL if none of its faces is near.
+  bool sticks_out;
+} Overhang;
+
+static void note_overhang(void *state, int64_t word, uint64_t voxels) {
+  Overhang *overhang = state;
+  const VoxelGrid *grid = overhang->grid;
+  uint64_t outside = voxels & ~grid->bits[GRID_DESIGN][word];
+  int64_t row = word / grid->words_per_row, first = 64 * (word % grid->words_per_row);
+  for (int bit = 0; bit < 64 && outside >> bit && !overhang->sticks_out; bit++) {
+    if (!(outside >> bit & 1)) continue;
+    Vector center = center_at(grid, first + bit, row % grid->rows, row / grid->rows);
+    overhang->sticks_out = !overhang->design || !faces_crack_at(overhang->design, center);
+  }
+}
+
+static Box bounds_of(GridMesh mesh) {
+  Box box = box_grown((Box){0}, -INFINITY);
+  for (size_t i = 0; i < 9 * mesh.triangle_count; i++) {
+    box.low.at[i % 3] = fmin(box.low.at[i % 3], mesh.corners[i]);
+    box.high.at[i % 3] = fmax(box.high.at[i % 3], mesh.corners[i]);
+  }
+  return box;
+}
+
+bool grid_find_overhangs(const VoxelGrid *grid, GridMesh design, GridMesh shells,
+                         const uint32_t *sizes, size_t shell_count, bool *sticks_out) {
+  FaceList faces = {0};
+  Box near = box_grown(bounds_of(shells), STRIP_WIDTH);
+  if (!face_list_read(&faces, design.corners, design.triangle_count, near)) return false;
+  FaceTree *tree = faces.size > 0 ? face_tree_open(faces.items, faces.size) : NULL;
+
+  bool is_visited = tree || faces.size == 0;
+  GridMesh shell = {.corners = shells.corners};
+  for (size_t i = 0; i < shell_count && is_visited; i++) {
+    shell.triangle_count = sizes[i];
+    Overhang overhang = {grid, tree, false};
+    is_visited = visit_inside(grid, shell, note_overhang, &overhang);
+    sticks_out[i] = overhang.sticks_out;
+    shell.corners += 9 * shell.triangle_count;
+  }
+  if (tree) face_tree_close(tree);
+  return is_visited;
+}
+
 static int64_t count_bits(uint64_t word) {
   word -= (word >> 1) & UINT64_C(0x5555555555555555);
   word = (word & UINT64_C(0x3333333333333333)) + ((word >> 2) & UINT64_C(0x3333333333333333));
@@ -316,8 +369,7 @@ enum { PRIOR_LEAD = 2000 };
 static void add_to_wall(const VoxelGrid *grid, Design *design, Prior *prior, uint8_t prior_wall,
                         GridWall *walls, int64_t column, int64_t row, int64_t layer,
                         bool is_overbreak) {
-  Vector center = {{(double)center_of(grid, column) / 2, (double)center_of(grid, row) / 2,
-                    (double)center_of(grid, layer) / 2}};
+  Vector center = center_at(grid, column, row, layer);
   NearestWall nearest = design_nearest_wall(design, center, !is_overbreak);
   if (is_overbreak) {
     int64_t limit = nearest.micrometers - PRIOR_LEAD;

@@ -72,6 +72,12 @@ bool grid_take_out(VoxelGrid *grid, GridMesh mesh);
 // Returns false if there isn't enough memory.
 bool grid_compare(const VoxelGrid *grid, GridMesh mesh, GridOverlap *overlap);
 
+// Says of each of a mesh's shells whether it holds a voxel that's outside the design, and not just in
+// one of its cracks. Each shell has the next of `sizes` triangles. `design` is the mesh that the design
+// was filled from, facing outward. Returns false if there isn't enough memory.
+bool grid_find_overhangs(const VoxelGrid *grid, GridMesh design, GridMesh shells,
+                         const uint32_t *sizes, size_t shell_count, bool *sticks_out);
+
 // Counts each class of voxel, from `first_layer` up to but not including `end_layer`.
 GridCounts grid_count(const VoxelGrid *grid, int64_t first_layer, int64_t end_layer);
 

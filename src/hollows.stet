@@ -2,7 +2,7 @@
 // closed even with a hole, and rounding leaves it a little volume, so this goes by thickness.
 import ./layout { Layout, VoxelSize }
 import ./mesh { Mesh, Point, Triangle, normal_of, offset }
-import ./parts { Bounds, Shell, Surface, corners_of, landmark, select }
+import ./parts { Bounds, Shell, Surface, corners_of, landmark, select, thickness }
 import ./stope { grid_coordinates, grid_faces }
 import ./voxels { Voxels }
 import ./walls
@@ -71,9 +71,6 @@ fn Survey.new(triangles: [Triangle], shells: [Shell], layout: Layout) -> Survey 
 
 // Few shells are level with each other along this diagonal.
 fn position(point: Point) -> Int { point.x + point.y + point.z }
-
-// The average thickness is twice the volume over the area.
-fn thickness(sixfold_volume: F64, area: F64) -> F64 { sixfold_volume / (3.0 * area) }
 
 fn is_thin(sixfold_volume: F64, area: F64, voxel: VoxelSize) -> Bool {
   area == 0.0 or thickness(sixfold_volume, area) < least_thickness(voxel)

@@ -11,6 +11,9 @@ pub data Bounds { low: Point, high: Point }
 // Some of a mesh's shells, by their places in the list of those.
 pub type Surface = List<Int>
 
+// The average thickness is twice the volume over the area.
+pub fn thickness(sixfold_volume: F64, area: F64) -> F64 { sixfold_volume / (3.0 * area) }
+
 pub fn Shell.faces_against(self, other: Shell) -> Bool {
   if other.sixfold_volume > 0 { @sixfold_volume < 0 } else { @sixfold_volume > 0 }
 }

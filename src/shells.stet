@@ -6,7 +6,7 @@ import ./mesh { Mesh, Point, Triangle }
 import ./orient
 import ./parts { Part, Shell, Surface, landmark, select }
 import ./stope { TooWide, grid_coordinates }
-import ./voxels { Grid }
+import ./voxels { Grid, Overlap }
 
 // This shell may be a pillar that sticks out, or a void that's inside out. Nothing says which.
 pub data Crossed { corner: Point }
@@ -86,14 +86,13 @@ fn opposed_shells(
   }
 
   if opposed.is_empty() { return Opposed {} }
-  var grid = Grid.open(layout.x.count, layout.y.count, layout.z.count, layout.voxel)
-  unmarked = List.filled(agreeing.size, false)
-  grid.add_design(grid_coordinates(layout, select(triangles, agreeing)), unmarked, unmarked)
+  others = select(triangles, agreeing)
+    .map(it => if largest.sixfold_volume > 0 { it } else { it.flipped() })
+  overlaps = overlaps_with(others, triangles, opposed.map(at => shells[at]), layout)
   thin_lifts = Set.of(sorted.thin_lifts)
   var pillars = Part(), strays = Part(), unseen = Part(), crossed = Part()
-  for at in opposed {
-    shell = shells[at].places
-    overlap = grid.compare(grid_coordinates(layout, select(triangles, shell)))
+  for place, at in opposed {
+    (shell, overlap) = (shells[at].places, overlaps[place])
     match (overlap.has_inside, overlap.has_outside) {
       (true, true) if not thin_lifts.has(at) => crossed.extend(shell)
       (_, true) => strays.extend(shell)
@@ -107,4 +106,41 @@ fn opposed_shells(
   }
 
   Opposed { pillars, strays, unseen }
+}
+
+const crack_width = 2.0
+
+// Compares each shell with a solid that faces outward. A voxel in one of the solid's cracks counts
+// as inside it, unless the shell may be a lift that just fills that crack.
+fn overlaps_with(
+  solid: [Triangle],
+  triangles: [Triangle],
+  shells: [Shell],
+  layout: Layout,
+) -> List<Overlap> {
+  var grid = Grid.open(layout.x.count, layout.y.count, layout.z.count, layout.voxel)
+  (corners, unmarked) = (grid_coordinates(layout, solid), List.filled(solid.size, false))
+  grid.add_design(corners, unmarked, unmarked)
+  var overlaps = List<Overlap>(), doubtful = List<Int>()
+  for at, shell in shells {
+    overlap = grid.compare(grid_coordinates(layout, select(triangles, shell.places)))
+    is_thick = parts.thickness(F64(shell.sixfold_volume.abs()), shell.area) > crack_width
+    if overlap.has_outside and (overlap.has_inside or is_thick) { doubtful.push(at) }
+    overlaps.push(overlap)
+  }
+
+  if doubtful.is_empty() { return overlaps }
+  overhangs = grid.find_overhangs(
+    corners,
+    grid_coordinates(layout, doubtful.flat_map(at => select(triangles, shells[at].places))),
+    doubtful.map(at => u32(shells[at].places.size)),
+  )
+
+  for place, at in doubtful {
+    if not overhangs[place] {
+      overlaps[at] = Overlap { has_inside: true, has_outside: false }
+    }
+  }
+
+  overlaps
 }

@@ -282,3 +282,9 @@ test "a pillar through stepped lifts is one at any tilt" (angles: [Degrees; 2], 
   expect settled_as(if is_prior { :near_prior } else { :design }, file, 10).in_pillar
     == List.filled(24, false) + List.filled(12, true)
 }
+
+test "a lift that's inside out and just fills a crack is turned, and isn't a pillar" {
+  lifts = box(point(0, 0, 0), point(90, 90, 44)) + box(point(0, 0, 46), point(90, 90, 90))
+  filler = box(point(0, 0, 44), point(90, 90, 46))
+  expect settled(closed(lifts + inside_out(filler)), 10) == closed(lifts + filler)
+}

@@ -18,6 +18,10 @@ static GridMesh to_mesh(I32Slice solid, BoolList in_pillar, BoolList in_scrap) {
   return (GridMesh){solid.data, in_pillar.data, in_scrap.data, in_pillar.size};
 }
 
+static GridMesh unmarked(I32Slice solid) {
+  return (GridMesh){.corners = solid.data, .triangle_count = solid.size / 9};
+}
+
 static StetOutcome voxels_Grid_add_design(Grid *self, I32Slice solid, BoolList in_pillar,
                                           BoolList in_scrap, StetOutcome ok(void)) {
   bool is_filled = grid_fill((VoxelGrid *)self, GRID_DESIGN, to_mesh(solid, in_pillar, in_scrap));
@@ -38,11 +42,19 @@ static StetOutcome voxels_Grid_take_out(Grid *self, I32Slice solid, BoolList in_
 
 static StetOutcome voxels_Grid_compare(Grid *self, I32Slice solid, StetOutcome ok(Overlap result)) {
   GridOverlap overlap;
-  GridMesh mesh = {.corners = solid.data, .triangle_count = solid.size / 9};
-  if (!grid_compare((VoxelGrid *)self, mesh, &overlap)) {
+  if (!grid_compare((VoxelGrid *)self, unmarked(solid), &overlap)) {
     return fail_with_OutOfMemory((OutOfMemory){0});
   }
   return ok((Overlap){.has_inside = overlap.has_inside, .has_outside = overlap.has_outside});
+}
+
+static StetOutcome voxels_Grid_find_overhangs(Grid *self, I32Slice design, I32Slice shells,
+                                              U32Slice sizes, StetOutcome ok(BoolList result)) {
+  BoolList result = {0};
+  for (size_t i = 0; i < sizes.size; i++) stet_push(&result, false);
+  bool is_found = grid_find_overhangs((VoxelGrid *)self, unmarked(design), unmarked(shells),
+                                      sizes.data, sizes.size, result.data);
+  return is_found ? ok(result) : fail_with_OutOfMemory((OutOfMemory){0});
 }
 
 static Counts voxels_Grid_count(Grid *self, Shape shape) {

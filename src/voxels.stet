@@ -64,6 +64,13 @@ pub port Voxels {
 
   Grid.compare(self, solid: [i32]) readonly -> Overlap fails OutOfMemory
 
+  // Says of each shell whether it holds a voxel that's outside the design, and not just in one of
+  // its cracks. `sizes` counts each one's triangles. `design` is the grid's, and faces outward.
+  Grid.find_overhangs(self, design: [i32], shells: [i32], sizes: [u32]) readonly -> List<Bool>
+    fails OutOfMemory
+    require shells.size == 9 * sizes.sum(size => Int(size))
+    guarded claim if succeeds { result.size == sizes.size }
+
   // The cubic millimeters that the faces enclose, less their pillars. Each is counted once.
   volume_of(faces: Faces) readonly -> F64 fails OutOfMemory
 

@@ -37,7 +37,7 @@ type Fault =
 type Spoiler { fault: Fault? }
 
 Spoiler is Voxels {
-  forward open, add_design, add_scan, take_out, compare, volume_of, find_touches
+  forward open, add_design, add_scan, take_out, compare, find_overhangs, volume_of, find_touches
 
   fn count(self, grid: Grid, shape: Shape) -> Counts {
     var counts = Voxels.count(grid, shape)
@@ -136,6 +136,7 @@ Filler is Voxels {
     add_design,
     add_scan,
     compare,
+    find_overhangs,
     volume_of,
     find_touches,
     count,
