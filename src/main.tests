@@ -1706,3 +1706,23 @@ test "a pillar may run through a crack, but not through a wider gap" with scenar
     expect result.exit_code == 1 and result.stderr.contains("design.obj: {crossed_shells}")
   })
 }
+
+test "a thin lift counts as part of the solid if there's only a crack on each side of it"
+    with scenarios {
+  (below, thickness, above) = (each(1, 2), each(1, 2), each(1, 2))
+  thin = box(point(0, 0, 5000), point(6000, 8000, 5000 + thickness))
+  design = cracked_lifts(5000 - below, 5000 + thickness + above) + each(thin, inside_out(thin))
+  (whole, scan) = (block([0, 0, 0], [6, 8, 10]), block([2, 0, 0], [6, 8, 10]))
+  with_tool(() => {
+    result = run_on(design, scan, 1000)
+    expect result == run_on(whole, scan, 1000)
+  })
+}
+
+test "a sliver that stops a millimeter short of the walls all round is passed over" with scenarios {
+  plate = inside_out(box(point(1, 1, 5500), point(5999, 7999, 5501)))
+  (whole, scan) = (block([0, 0, 0], [6, 8, 10]), block([2, 0, 0], [6, 8, 10]))
+  with_tool(() => {
+    expect run_on(whole + plate, scan, 1000) == run_on(whole, scan, 1000)
+  })
+}
