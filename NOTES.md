@@ -66,8 +66,10 @@ None.
 - A surface is flat if every corner is less than half a voxel from the plane of its largest triangle.
   A speck is flat because it's small.
 - A speck or a sliver touches a real shell if their surfaces have a point in common. A crack's width
-  away isn't touching. One that touches is settled as any shell is, except that it's turned to agree if
-  it has voxels both inside and outside. It's never the file's largest.
+  away isn't touching, unless it's that near on both of its sides, as a thin lift between two cracks is.
+  One that touches counts as a thin lift. If it faces against the file's largest real shell, it's part
+  of any pillar that it touches, and otherwise it's turned. A flat slab that's written both ways is
+  passed over even if it touches.
 - A surface's area includes its pillars', and rock that's in two pillars is taken away once. Within one
   shell, a part that's inside out counts against the volume.
 - A folder that's named like a scan or a prior file in another format, such as `scan2.dtm`, stops its

@@ -75,6 +75,16 @@ static inline bool face_set_corners(Face *face, const int32_t *numbers) {
   return true;
 }
 
+static inline Face face_turned_over(Face face) {
+  Face turned = face;
+  turned.corners[1] = face.corners[2];
+  turned.corners[2] = face.corners[1];
+  turned.normal = times(face.normal, -1);
+  turned.wall = face.opposite_wall;
+  turned.opposite_wall = face.wall;
+  return turned;
+}
+
 // How far a point is in front of the face's plane.
 static inline double face_height(const Face *face, Vector point) {
   return dot(minus(point, face->corners[0]), face->normal);

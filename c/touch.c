@@ -1,31 +1,68 @@
+// The pieces are usually few, so they go in the tree, and the solid's triangles are looked up in it.
 #include "touch.h"
+
+#include <stdlib.h>
 
 #include "trim.h"
 
 typedef struct {
+  Vector span;  // Its largest face's, which says which way it lies.
+  bool is_touched, has_crack_ahead, has_crack_behind;
+} Piece;
+
+typedef struct {
   Face other;
-  bool *is_touched;  // Each face's `sheet` is its place in this.
+  Piece *pieces;  // Each face's `sheet` is its piece's place in this.
 } Touches;
 
 static void note_touch(void *state, const Face *face) {
   Touches *touches = state;
-  bool *is_touched = &touches->is_touched[face->sheet];
-  *is_touched = *is_touched || faces_touch(face, &touches->other);
+  Piece *piece = &touches->pieces[face->sheet];
+  piece->is_touched = piece->is_touched || faces_within(face, &touches->other, 0);
+  double facing = dot(face->normal, unit(piece->span));
+  if (piece->is_touched || fabs(facing) < 0.9) return;
+
+  // Nothing says which way a sliver's faces should face.
+  Face turned = face_turned_over(*face);
+  piece->has_crack_ahead |= faces_within(facing > 0 ? face : &turned, &touches->other, CRACK_WIDTH);
+  piece->has_crack_behind |= faces_within(facing > 0 ? &turned : face, &touches->other, CRACK_WIDTH);
 }
 
-bool touch_find(const int32_t *corners, size_t count, const int32_t *others, size_t other_count,
-                bool *is_touched) {
-  FaceList faces = {0};
-  if (!face_list_read(&faces, corners, count, box_grown((Box){0}, INFINITY))) return false;
-  if (faces.size == 0) return true;
+static bool read_pieces(const int32_t *corners, const uint32_t *sizes, size_t count, Piece *pieces,
+                        FaceList *faces) {
+  for (size_t piece = 0; piece < count; corners += 9 * (size_t)sizes[piece++]) {
+    size_t first = faces->size;
+    if (!face_list_read(faces, corners, sizes[piece], box_grown((Box){0}, INFINITY))) return false;
+    for (size_t i = first; i < faces->size; i++) {
+      faces->items[i].sheet = (uint32_t)piece;
+      Vector span = face_span(&faces->items[i]);
+      if (length(span) > length(pieces[piece].span)) pieces[piece].span = span;
+    }
+  }
+  return true;
+}
 
-  FaceTree *tree = face_tree_open(faces.items, faces.size);
-  if (!tree) return false;
-  Touches touches = {.is_touched = is_touched};
-  for (size_t i = 0; i < other_count; i++) {
-    if (!face_set_corners(&touches.other, others + 9 * i)) continue;
-    face_tree_visit(tree, box_around(&touches.other, 1), note_touch, &touches);
+bool touch_find(const int32_t *pieces, const uint32_t *sizes, size_t piece_count,
+                const int32_t *solid, size_t solid_size, bool *is_touched) {
+  Touches touches = {.pieces = calloc(piece_count, sizeof *touches.pieces)};
+  FaceList faces = {0};
+  bool is_read = touches.pieces && read_pieces(pieces, sizes, piece_count, touches.pieces, &faces);
+  FaceTree *tree = is_read && faces.size > 0 ? face_tree_open(faces.items, faces.size) : NULL;
+  if (!tree) {
+    free(touches.pieces);
+    return is_read && faces.size == 0;
+  }
+
+  for (size_t i = 0; i < solid_size; i++) {
+    if (!face_set_corners(&touches.other, solid + 9 * i)) continue;
+    Box near = box_grown(box_around(&touches.other, 1), CRACK_WIDTH);
+    face_tree_visit(tree, near, note_touch, &touches);
+  }
+  for (size_t i = 0; i < piece_count; i++) {
+    Piece piece = touches.pieces[i];
+    is_touched[i] = piece.is_touched || (piece.has_crack_ahead && piece.has_crack_behind);
   }
   face_tree_close(tree);
+  free(touches.pieces);
   return true;
 }

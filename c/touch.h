@@ -1,4 +1,5 @@
-// Says where one mesh touches another. Each has nine numbers for a triangle, in millimeters.
+// Says which thin pieces of a mesh are part of a solid. Each has nine numbers for a triangle, in
+// millimeters.
 #ifndef TOUCH_H
 #define TOUCH_H
 
@@ -6,10 +7,10 @@
 #include <stddef.h>
 #include <stdint.h>
 
-// Sets the item of `is_touched` for each of the triangles that touches or crosses any of the others.
-// Those with no area touch nothing. It's quickest if `others` is the larger. Returns false if there
-// isn't enough memory.
-bool touch_find(const int32_t *corners, size_t count, const int32_t *others, size_t other_count,
-                bool *is_touched);
+// Sets the item of `is_touched` for each piece that touches or crosses the solid's triangles, or has
+// only a crack between it and them on both of its sides. Each piece has the next of `sizes` triangles,
+// and those with no area touch nothing. Returns false if there isn't enough memory.
+bool touch_find(const int32_t *pieces, const uint32_t *sizes, size_t piece_count,
+                const int32_t *solid, size_t solid_size, bool *is_touched);
 
 #endif

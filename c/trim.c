@@ -52,7 +52,7 @@ bool face_list_push(FaceList *list, const Face *face) {
 
 bool face_list_read(FaceList *list, const int32_t *corners, size_t count, Box near) {
   for (size_t i = 0; i < count; i++) {
-    Face face = {.sheet = (uint32_t)i};
+    Face face = {0};
     if (!face_set_corners(&face, corners + 9 * i) || !boxes_touch(box_around(&face, 1), near)) continue;
     if (face_list_push(list, &face)) continue;
     free(list->items);
@@ -111,16 +111,6 @@ static int outward_side(const Trimmer *trimmer, Vector point) {
   return has_design_at(trimmer, point, -ON_PLANE) - has_design_at(trimmer, point, ON_PLANE);
 }
 
-static Face turned_over(Face face) {
-  Face turned = face;
-  turned.corners[1] = face.corners[2];
-  turned.corners[2] = face.corners[1];
-  turned.normal = times(face.normal, -1);
-  turned.wall = face.opposite_wall;
-  turned.opposite_wall = face.wall;
-  return turned;
-}
-
 static void push_piece(Trimmer *trimmer, FaceList *list, const Polygon *piece, bool is_turned) {
   for (int i = 2; i < piece->size; i++) {
     Face part = *trimmer->face;
@@ -129,7 +119,7 @@ static void push_piece(Trimmer *trimmer, FaceList *list, const Polygon *piece, b
     part.corners[2] = piece->corners[i];
     Polygon triangle = polygon_of(&part);
     if (polygon_width(&triangle) < LEAST_WIDTH) continue;
-    if (is_turned) part = turned_over(part);
+    if (is_turned) part = face_turned_over(part);
     push_face(trimmer, list, &part);
   }
 }
@@ -305,9 +295,9 @@ static bool comes_within(const Face *face, const Polygon *piece, const Face *oth
   return rest.size > 0;
 }
 
-bool faces_touch(const Face *face, const Face *other) {
+bool faces_within(const Face *face, const Face *other, double height) {
   Polygon whole = polygon_of(face);
-  return comes_within(face, &whole, other, 0, 0);
+  return comes_within(face, &whole, other, height, 0);
 }
 
 // Whether another face touches or crosses a piece of `face`, or makes a crack with it.

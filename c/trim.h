@@ -18,16 +18,16 @@ typedef struct {
 // Returns false if there isn't enough memory.
 bool face_list_push(FaceList *list, const Face *face);
 
-// Adds each triangle that has some area and touches `near`, with its place among them for its sheet.
-// Returns false, having freed the list, if there isn't enough memory.
+// Adds each triangle that has some area and touches `near`. Returns false, having freed the list, if
+// there isn't enough memory.
 bool face_list_read(FaceList *list, const int32_t *corners, size_t count, Box near);
 
 // Whether a point that's outside a design is in one of its cracks. This needs no trimming, and only
 // the faces near the point.
 bool faces_crack_at(const FaceTree *design, Vector point);
 
-// Whether two faces have a point in common.
-bool faces_touch(const Face *face, const Face *other);
+// Whether the other face has a point on this one, or up to `height` straight in front of it.
+bool faces_within(const Face *face, const Face *other, double height);
 
 typedef struct {
   FaceList walls;   // The faces, and the parts of faces, that have design on one side only.

@@ -17,7 +17,7 @@ fn least_thickness(voxel: VoxelSize) -> F64 { min(2.0, F64(voxel) / 50.0) }
 const overhang = 2
 
 // A mesh's shells. The thin lifts and the scraps enclose nothing, but don't get it refused. Thin
-// lifts touch a real shell, and are part of its solid. Scraps touch none, and are passed over.
+// lifts touch a real shell, and are part of its solid. Scraps are passed over.
 pub data Sorted { real: Surface, thin_lifts: Surface, scraps: Surface }
 
 // Rounding to millimeters can flatten a scan's specks and slivers, so those are let through.
@@ -38,13 +38,15 @@ pub fn sorted(triangles: [Triangle], shells: [Shell], layout: Layout) -> Sorted 
   }
 
   var thin_lifts = Surface(), scraps = Surface()
-  for at, touches in survey.find_touches(thin, real) {
-    if touches {
-      thin_lifts.extend(thin[at])
-    } else if survey.is_flat(thin[at]) {
-      scraps.extend(thin[at])
+  touches = find_touches(survey.triangles_of(real), thin.map(it => survey.triangles_of(it)), layout)
+  for at, piece in thin {
+    // Shells that only enclose nothing because they cancel have nothing to add to a solid.
+    if touches[at] and piece.all(it => is_thin_shell(shells[it], layout.voxel)) {
+      thin_lifts.extend(piece)
+    } else if survey.is_flat(piece) {
+      scraps.extend(piece)
     } else {
-      hollow.extend(thin[at])
+      hollow.extend(piece)
     }
   }
 
@@ -53,6 +55,17 @@ pub fn sorted(triangles: [Triangle], shells: [Shell], layout: Layout) -> Sorted 
   }
 
   Sorted { real, thin_lifts, scraps }
+}
+
+// Says of each thin piece whether it touches the solid's surface. One that has only a crack on each
+// side counts too, or it would leave a wider gap.
+pub fn find_touches(solid: [Triangle], pieces: [List<Triangle>], layout: Layout) -> List<Bool> {
+  if pieces.is_empty() { return [] }
+  Voxels.find_touches(
+    grid_coordinates(layout, solid),
+    grid_coordinates(layout, pieces.flat_map(piece => piece)),
+    pieces.map(piece => u32(piece.size)),
+  )
 }
 
 type Survey {
@@ -179,25 +192,8 @@ fn Survey.is_flat(self, surface: Surface) -> Bool {
 // each is more than a quad and its back, and they're drawn a millimeter or more thick.
 fn Survey.is_made_of_plates(self, surface: Surface) -> Bool {
   gross = surface.sum(at => @shells[at].sixfold_volume.abs())
-  thickness(F64(gross), surface.sum(at => @shells[at].area)) >= 0.5 and surface.all(at => {
-    @shells[at].places.size > 4 and is_thin_shell(@shells[at], @layout.voxel) and @is_flat([at])
-  })
-}
-
-// Says of each piece whether it touches or crosses the surface.
-fn Survey.find_touches(self, pieces: [Surface], surface: Surface) -> List<Bool> {
-  if pieces.is_empty() { return [] }
-  each_one = pieces.map(piece => @triangles_of(piece))
-  touches = Voxels.find_touches(
-    grid_coordinates(@layout, each_one.flat_map(it => it)),
-    grid_coordinates(@layout, @triangles_of(surface)),
-  )
-
-  var end = 0
-  each_one.map(triangles => {
-    end += triangles.size
-    touches[end - triangles.size..end].has(true)
-  })
+  thickness(F64(gross), surface.sum(at => @shells[at].area)) >= 0.5
+    and surface.all(at => { @shells[at].places.size > 4 and @is_flat([at]) })
 }
 
 fn Survey.bounds_of(self, surface: [Int]) -> Bounds {

@@ -1710,12 +1710,13 @@ test "a pillar may run through a crack, but not through a wider gap" with scenar
 test "a thin lift counts as part of the solid if there's only a crack on each side of it"
     with scenarios {
   (below, thickness, above) = (each(1, 2), each(1, 2), each(1, 2))
-  thin = box(point(0, 0, 5000), point(6000, 8000, 5000 + thickness))
-  design = cracked_lifts(5000 - below, 5000 + thickness + above) + each(thin, inside_out(thin))
+  (floor, is_inside_out) = (each(5000, 5500), each(false, true))
+  thin = box(point(0, 0, floor), point(6000, 8000, floor + thickness))
+  lifts = cracked_lifts(floor - below, floor + thickness + above)
+  design = lifts + if is_inside_out { inside_out(thin) } else { thin }
   (whole, scan) = (block([0, 0, 0], [6, 8, 10]), block([2, 0, 0], [6, 8, 10]))
   with_tool(() => {
-    result = run_on(design, scan, 1000)
-    expect result == run_on(whole, scan, 1000)
+    expect run_on(design, scan, 1000) == run_on(whole, scan, 1000)
   })
 }
 
@@ -1724,5 +1725,20 @@ test "a sliver that stops a millimeter short of the walls all round is passed ov
   (whole, scan) = (block([0, 0, 0], [6, 8, 10]), block([2, 0, 0], [6, 8, 10]))
   with_tool(() => {
     expect run_on(whole + plate, scan, 1000) == run_on(whole, scan, 1000)
+  })
+}
+
+test "a thin lift that faces inward is part of a pillar that it touches, and otherwise is no pillar"
+    with scenarios {
+  floor = each(5000, 5500)
+  [lower, thin, upper] = [(2000, floor), (floor, floor + 1), (floor + 1, 8000)].map(
+    ((low, high)) => inside_out(box(point(2000, 0, low), point(4000, 6000, high)))
+  ) else panic("there are three lifts")
+
+  (void, scan) = (block([0, 0, 0], [6, 8, 10]), block([3, 0, 0], [6, 8, 10]))
+  whole = void + inside_out(block([2, 0, 2], [4, 6, 8]))
+  with_tool(() => {
+    expect run_on(void + lower + thin + upper, scan, 1000) == run_on(whole, scan, 1000)
+    expect run_on(void + thin, scan, 1000) == run_on(void, scan, 1000)
   })
 }

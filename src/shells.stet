@@ -4,7 +4,7 @@ import ./hollows { Sorted }
 import ./layout { Layout, VoxelSize, is_in_reach }
 import ./mesh { Mesh, Point, Triangle }
 import ./orient
-import ./parts { Part, Shell, Surface, landmark, select }
+import ./parts { Part, Shell, landmark, select }
 import ./stope { TooWide, grid_coordinates }
 import ./voxels { Grid, Overlap }
 
@@ -66,7 +66,7 @@ fn with_turned(solid: Mesh, shells: [Int]) -> Mesh {
 }
 
 // The shells that face against the largest. Pillars are inside the others, and strays are outside.
-// The unseen hold none of the grid's voxels.
+// The unseen hold none of the grid's voxels, or are thin lifts of a pillar.
 data Opposed { pillars: Part = [], strays: Part = [], unseen: Part = [] }
 
 fn opposed_shells(
@@ -76,28 +76,21 @@ fn opposed_shells(
   layout: Layout,
 ) -> Opposed {
   largest = parts.largest(shells, sorted.real)
-  var agreeing = Part(), opposed = Surface()
-  for at in sorted.real + sorted.thin_lifts {
-    if shells[at].faces_against(largest) {
-      opposed.push(at)
-    } else {
-      agreeing.extend(shells[at].places)
-    }
-  }
-
-  if opposed.is_empty() { return Opposed {} }
-  others = select(triangles, agreeing)
-    .map(it => if largest.sixfold_volume > 0 { it } else { it.flipped() })
-  overlaps = overlaps_with(others, triangles, opposed.map(at => shells[at]), layout)
-  thin_lifts = Set.of(sorted.thin_lifts)
-  var pillars = Part(), strays = Part(), unseen = Part(), crossed = Part()
-  for place, at in opposed {
-    (shell, overlap) = (shells[at].places, overlaps[place])
-    match (overlap.has_inside, overlap.has_outside) {
-      (true, true) if not thin_lifts.has(at) => crossed.extend(shell)
-      (_, true) => strays.extend(shell)
-      (true, false) => pillars.extend(shell)
-      (false, false) => unseen.extend(shell)
+  opposed = sorted.real.map(at => shells[at]).filter(shell => shell.faces_against(largest))
+  var found = Opposed {}, crossed = Part()
+  if not opposed.is_empty() {
+    others = (sorted.real + sorted.thin_lifts)
+      .filter(at => not shells[at].faces_against(largest))
+      .flat_map(at => select(triangles, shells[at].places))
+      .map(it => if largest.sixfold_volume > 0 { it } else { it.flipped() })
+    for at, overlap in overlaps_with(others, triangles, opposed, layout) {
+      shell = opposed[at].places
+      match (overlap.has_inside, overlap.has_outside) {
+        (true, true) => crossed.extend(shell)
+        (true, false) => found.pillars.extend(shell)
+        (false, true) => found.strays.extend(shell)
+        (false, false) => found.unseen.extend(shell)
+      }
     }
   }
 
@@ -105,7 +98,16 @@ fn opposed_shells(
     fail Crossed { corner: landmark(select(triangles, crossed)) }
   }
 
-  Opposed { pillars, strays, unseen }
+  // A thin lift seldom holds a voxel, so it goes by whether it touches a pillar.
+  thin = sorted.thin_lifts.map(at => shells[at]).filter(shell => shell.faces_against(largest))
+  pillars = select(triangles, found.pillars + found.unseen)
+  lifts = thin.map(shell => select(triangles, shell.places))
+  for at, touches in hollows.find_touches(pillars, lifts, layout) {
+    edit part = if touches { found.unseen } else { found.strays }
+    part.extend(thin[at].places)
+  }
+
+  found
 }
 
 const crack_width = 2.0

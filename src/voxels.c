@@ -112,11 +112,12 @@ static StetOutcome voxels_volume_of(Faces faces, StetOutcome ok(double result)) 
   return is_measured ? ok(volume) : fail_with_OutOfMemory((OutOfMemory){0});
 }
 
-static StetOutcome voxels_find_touches(I32Slice triangles, I32Slice solid,
+static StetOutcome voxels_find_touches(I32Slice solid, I32Slice pieces, U32Slice sizes,
                                        StetOutcome ok(BoolList result)) {
   BoolList result = {0};
-  for (size_t i = 0; i < triangles.size / 9; i++) stet_push(&result, false);
-  bool is_found = touch_find(triangles.data, result.size, solid.data, solid.size / 9, result.data);
+  for (size_t i = 0; i < sizes.size; i++) stet_push(&result, false);
+  bool is_found =
+      touch_find(pieces.data, sizes.data, sizes.size, solid.data, solid.size / 9, result.data);
   return is_found ? ok(result) : fail_with_OutOfMemory((OutOfMemory){0});
 }
 
