@@ -3,7 +3,8 @@
 
 The volumes, levels and spots are compared with the meshes' own, which are worked out here without
 any voxels. Then the scan is given a second time, which must change nothing, and nor
-must cutting the design into two lifts. Last, a long drive is given as a prior void.
+must cutting the design into two lifts. Next, a long drive is given as a prior void. Last, the scan
+is given with specks in it, and then two-sided.
 """
 import math
 import os
@@ -182,3 +183,20 @@ assert rows(walls)[-2][:2] == ["prior", "void"]
 for cut in (1, 2500, 40), (1250, 1, 40):
     save("stope/prior.obj", *drive(*cut))
     assert run() == less, cut
+
+os.remove("stope/prior.obj")
+
+# Each speck is around a voxel's center, and faces inward.
+points, faces = tube(1000, 500, rough)
+specks, speck_faces = [], []
+for at in range(2000):
+    x, y, z = 4.072 + at % 40 / 10, at // 40 / 10 - 0.028, 20.05
+    a, b, c, d = (len(points) + 4 * at + corner for corner in range(4))
+    specks += [(x + dx / 1000, y + dy / 1000, z + dx * dy / 4000) for dx in (-2, 2) for dy in (-2, 2)]
+    speck_faces += [(a, c, b), (a, b, d), (b, c, d), (c, a, d)]
+save("stope/scan.obj", points + specks, faces + speck_faces)
+assert run() == report
+
+save("stope/scan.obj", points, faces + [(a, c, b) for a, b, c in faces])
+refusal = subprocess.run([os.environ["PROGRAM"], "stope"], capture_output=True, text=True)
+assert refusal.returncode == 1 and "encloses nothing" in refusal.stderr, refusal
