@@ -288,3 +288,12 @@ test "a lift that's inside out and just fills a crack is turned, and isn't a pil
   filler = box(point(0, 0, 44), point(90, 90, 46))
   expect settled(closed(lifts + inside_out(filler)), 10) == closed(lifts + filler)
 }
+
+test "two equal lifts enclose something, though one is inside out and they can't be told apart" (
+  angles: [Degrees; 2],
+  seed: u64,
+  role: Role,
+) {
+  lifts = cube(1000) + inside_out(box(point(0, 0, 1000), point(1000, 1000, 2000)))
+  expect settled_as(role, shuffled(tilted(lifts, angles), seed), 100) succeeds
+}
