@@ -70,8 +70,7 @@ None.
   One that touches counts as a thin lift. If it faces against the file's largest real shell, it's part
   of any pillar that it touches, and otherwise it's turned. A flat slab that's written both ways is
   passed over even if it touches.
-- A surface's area includes its pillars', and rock that's in two pillars is taken away once. Within one
-  shell, a part that's inside out counts against the volume.
+- A surface's area includes its pillars', and rock that's in two pillars is taken away once.
 - A folder that's named like a scan or a prior file in another format, such as `scan2.dtm`, stops its
   stope too.
 - A design that holds no voxel's center is refused for that, even if it has a prior void.

@@ -90,7 +90,7 @@ fn is_thin(sixfold_volume: F64, area: F64, voxel: VoxelSize) -> Bool {
 }
 
 fn is_thin_shell(shell: Shell, voxel: VoxelSize) -> Bool {
-  is_thin(F64(shell.sixfold_volume.abs()), shell.area, voxel)
+  is_thin(shell.sixfold_room, shell.area, voxel)
 }
 
 // Finds each shell that's part of a surface that encloses nothing.
@@ -142,8 +142,8 @@ fn Survey.pillars_of(self, surface: Surface) -> Surface {
 
 fn Survey.encloses_nothing(self, surface: Surface) -> Bool {
   area = surface.sum(at => @shells[at].area)
-  gross = surface.sum(at => @shells[at].sixfold_volume.abs())
-  if is_thin(F64(gross), area, @layout.voxel) { return true }
+  gross = surface.sum(at => @shells[at].sixfold_room)
+  if is_thin(gross, area, @layout.voxel) { return true }
 
   // Shells only cancel if their totals do, or if pillars that overlap add up to more than voids.
   lead = parts.largest(@shells, surface)
@@ -191,8 +191,8 @@ fn Survey.is_flat(self, surface: Surface) -> Bool {
 // Thin lifts and panels that meet aren't flat together. Unlike the faces of a two-sided surface,
 // each is more than a quad and its back, and they're drawn a millimeter or more thick.
 fn Survey.is_made_of_plates(self, surface: Surface) -> Bool {
-  gross = surface.sum(at => @shells[at].sixfold_volume.abs())
-  thickness(F64(gross), surface.sum(at => @shells[at].area)) >= 0.5
+  gross = surface.sum(at => @shells[at].sixfold_room)
+  thickness(gross, surface.sum(at => @shells[at].area)) >= 0.5
     and surface.all(at => { @shells[at].places.size > 4 and @is_flat([at]) })
 }
 

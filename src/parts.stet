@@ -5,7 +5,9 @@ import ./mesh { Edge, Point, Triangle, normal_of, offset }
 // Some of a mesh's triangles, by their places in its list.
 pub type Part = List<Int>
 
-pub data Shell { places: Part, sixfold_volume: i128, area: F64, bounds: Bounds }
+// `sixfold_room` is more than the volume's size if part of the shell is inside out, and cancels the
+// rest. The shell encloses at least that much.
+pub data Shell { places: Part, sixfold_volume: i128, sixfold_room: F64, area: F64, bounds: Bounds }
 pub data Bounds { low: Point, high: Point }
 
 // Some of a mesh's shells, by their places in the list of those.
@@ -78,13 +80,36 @@ pub fn shells_of(triangles: [Triangle]) -> List<Shell> {
 
   groups_of(joined, triangles.size).map(places => {
     own = select(triangles, places)
+    (sixfold_volume, bounds) = (mesh.sixfold_volume(own), Bounds.around(corners_of(own)))
     Shell {
       places,
-      sixfold_volume: mesh.sixfold_volume(own),
+      sixfold_volume,
+      sixfold_room: max(F64(sixfold_volume.abs()), room_by_moment(own, bounds)),
       area: own.sum(triangle => normal_of(triangle).length()) / 2.0,
-      bounds: Bounds.around(corners_of(own)),
+      bounds,
     }
   })
+}
+
+// Parts whose volumes cancel are in different places, so their moments about a corner of the bounds
+// don't. No part is further from that corner than the diagonal, so this gives six times the least
+// volume that could have that moment.
+fn room_by_moment(shell: [Triangle], bounds: Bounds) -> F64 {
+  var x: i128 = 0, y: i128 = 0, z: i128 = 0
+  for triangle in shell {
+    (a, b, c) = (
+      offset(bounds.low, triangle.a),
+      offset(bounds.low, triangle.b),
+      offset(bounds.low, triangle.c),
+    )
+    pyramid = normal_of(triangle).dot(a)
+    x += pyramid * (a.x + b.x + c.x)
+    y += pyramid * (a.y + b.y + c.y)
+    z += pyramid * (a.z + b.z + c.z)
+  }
+
+  moment = (F64(x).powi(2) + F64(y).powi(2) + F64(z).powi(2)).sqrt() / 4.0
+  if moment == 0.0 { 0.0 } else { moment / offset(bounds.low, bounds.high).length() }
 }
 
 // Divides a surface into the pieces that are joined by their corners.

@@ -126,7 +126,7 @@ fn overlaps_with(
   var overlaps = List<Overlap>(), doubtful = List<Int>()
   for at, shell in shells {
     overlap = grid.compare(grid_coordinates(layout, select(triangles, shell.places)))
-    is_thick = parts.thickness(F64(shell.sixfold_volume.abs()), shell.area) > crack_width
+    is_thick = parts.thickness(shell.sixfold_room, shell.area) > crack_width
     if overlap.has_outside and (overlap.has_inside or is_thick) { doubtful.push(at) }
     overlaps.push(overlap)
   }
