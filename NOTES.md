@@ -27,8 +27,8 @@ None.
     real shell. It encloses nothing if its average thickness is under 2 mm, and under a fiftieth of a
     voxel. That goes for a part that touches a good shell too, though if they share an edge, it need
     only hold where they're written one after another.
-13. A speck or a flat sliver that encloses nothing, and touches no real shell, changes no figure but the
-    grid's size, in any file.
+13. A speck or a flat sliver that encloses nothing, and touches no real shell, changes nothing but the
+    grid's size and what's outside both, in any file. Rule 8 comes first for a lift between two cracks.
 
 ## Other rules that a user would notice
 
@@ -61,10 +61,11 @@ None.
 - A shell that faces against the file's largest is a pillar if it's inside the shells that don't, and
   is turned to agree if it's outside them. If it has voxels both inside and outside, the file is
   refused. Of equally large shells, one that faces outward counts as the largest.
-- For that purpose, a voxel in a crack between the other shells is inside them, and so is one in a slot
-  that's as narrow. But a shell that's up to 2 mm thick, and has no other voxel inside them, is turned.
-- A surface is flat if every corner is less than half a voxel from the plane of its largest triangle.
-  A speck is flat because it's small.
+- In telling a pillar, a voxel in a crack between the other shells counts as inside them, and so does
+  one in a slot that's as narrow. But a shell that's up to 2 mm thick, and has no other voxel inside
+  them, is turned.
+- Thin lifts and panels that aren't flat together are only let through if each is flat and has more than
+  four triangles, and they average at least half a millimeter thick.
 - A speck or a sliver touches a real shell if their surfaces have a point in common. A crack's width
   away isn't touching, unless it's that near on both of its sides, as a thin lift between two cracks is.
   One that touches counts as a thin lift. If it faces against the file's largest real shell, it's part

@@ -58,7 +58,13 @@ Pillars have two limits:
   the pillar into pieces that are each smaller than the largest lift.
 
 A design may be drawn as lifts or panels that touch or overlap. Its walls are those of the one solid
-that they make together, even if rounding has left a crack of up to 2 mm at a join.
+that they make together, even if rounding has left a crack of up to 2 mm at a join, and however finely
+their faces are divided. Only a voxel within about a centimeter of a crack may get a neighboring wall,
+or a depth that's a few millimeters out.
+
+A pillar may run through such a crack, in any file. One that crosses a wider gap, or sticks out, gets
+the file refused if it has a voxel's center there. Rounding a tilted join can add up to 2 mm to any gap
+that was drawn, so draw lifts to touch.
 
     tmp/main --voxel 50 --level-height 7.5 --datum 940 example
 
@@ -84,6 +90,30 @@ crack between two fans of hundreds of triangles is slow: 500 on each side take a
 
 It exits with 1 if a stope couldn't be measured, after reporting the others, with 2 for a wrong
 command line, and with 3 if its output was lost.
+
+## Two-sided surfaces, specks and slivers
+
+Some exporters write each face both ways. Such a surface is closed even with a hole, but it holds no
+rock, so it has to be refused. A surface **encloses nothing** if its average thickness is under 2 mm,
+and also under a fiftieth of a voxel. That's twice its volume, less its pillars, over its area.
+
+- Such a surface gets its file refused, even if it's one part of a file and touches a good shell.
+- But a speck or a flat sliver beside a real shell is passed over, whichever way it faces and wherever
+  it is. It's no wall, and holds and takes away no voxel, though the grid is still laid around it. Flat
+  means that every corner is less than half a voxel from the plane of the largest triangle.
+- One that touches a real shell's surface is a thin lift, and counts as part of that solid. So does one
+  with only a crack on each side. Thin lifts and panels may meet at an angle.
+
+These rules have limits:
+- A sliver that touches is a wall wherever it sticks out. Move it clear, or delete it.
+- A two-sided part that shares an edge with a good shell is only sure to be refused if they're written
+  one after another. If their triangles are mixed, it looks like a join, and may be left out.
+- A two-sided quad whose back has the other diagonal is a solid if a corner is more than about 12 mm out
+  of its plane. A surface that's that rough all over may be measured as nearly empty.
+- What's thin and what's flat both go by the voxel. At `--voxel 20`, a 1 mm plate is a real shell.
+- Slivers that share a corner are one surface. Unless they're thin lifts and panels, each drawn as a
+  solid, they're refused if they aren't flat together.
+- A million triangles whose shells nearly cancel can take a minute or two to refuse.
 
 ## Drives and voids that were already open
 
@@ -150,17 +180,18 @@ command line, finding and parsing the files, or printing the report, which are o
 - A mesh counts as closed just when it isn't empty, and every side of a triangle meets another that
   runs the other way. If a side meets no other, as at the rim of a hole, the mesh is refused.
   **A surface whose faces are each written twice, once each way, counts as closed even with a hole.**
-  Refusing it is only tested, and fails if it shares a corner with a good shell: it's then left out
-  with no warning (see REVIEWS.md).
+  Refusing it is only tested.
 - The mesh that's measured has the triangles that were read, though some may be turned over. Which are
-  turned, which shells are pillars or are refused, and whether their order matters, are only tested.
+  turned, which shells are pillars, are passed over or are refused, and whether their order matters,
+  are only tested.
 - The grid is the smallest that holds the design and the scans, with its voxels' faces on multiples of
   their size. A stope is only refused as too wide if no such grid is within the limit. That the limit
   is 2 km is only tested.
 - Giving a scan again, or the scans in another order, doesn't change the grid's place or size.
 - No scan or prior file is left out, whether it's in the folder or given by `--prior`. C is given the
-  design and each of those files once, with every triangle in its place and the pillars marked. Telling
-  which files are OBJ or STL, ignoring the others and refusing other formats are only tested.
+  design and each of those files once, with every triangle in its place, and with the marks for
+  pillars and for what's passed over. Telling which files are OBJ or STL, ignoring the others and
+  refusing other formats are only tested.
 - A prior file doesn't change the grid's place or size. It's refused as too far just when it has a
   corner more than 10 km beyond the grid.
 - The volume of a number of voxels is that number times the cube of the voxel's side.
@@ -194,6 +225,11 @@ from before the prior void was taken out.
 - That a design has the walls and spots of the whole, however it's cut. Generated boxes, pillars and
   slanted cuts are compared with the model, which is given the whole's surface. Where there are
   cracks, depths are held to 3 mm of the whole's, and a voxel that's nearly tied may go either way.
+  Cracked raises with triangles down to 2 mm wide are compared exactly with the whole, on voxels whose
+  centers are over 12 mm from the crack.
+- Which surfaces enclose nothing. Generated two-sided surfaces are refused at any tilt, alone or among
+  good shells, and voids that their pillars nearly fill are tried on both sides of the limits. Generated
+  specks and slivers leave the report as it was, and generated pillars cross cracks and wider gaps.
 - Which voxels a prior void takes out, which overbreak goes to it, and that a repeated or reordered
   prior file changes nothing. Generated solids, pillars and reversed shells are compared with the
   model, on the grid and up to 10 km off it. A 5 km drive of 200,000 triangles is compared with the
