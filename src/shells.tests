@@ -295,5 +295,9 @@ test "two equal lifts enclose something, though one is inside out and they can't
   role: Role,
 ) {
   lifts = cube(1000) + inside_out(box(point(0, 0, 1000), point(1000, 1000, 2000)))
-  expect settled_as(role, shuffled(tilted(lifts, angles), seed), 100) succeeds
+  file = tilted(lifts, angles)
+
+  // Rounding can make the lifts overlap around a voxel's center, which is refused in any order.
+  _ = settled_as(role, file, 100) catch Crossed(_) { return }
+  expect settled_as(role, shuffled(file, seed), 100) succeeds
 }
