@@ -1,9 +1,10 @@
 // However a design is cut into solids, it has the walls and spots of the whole. Each test builds
 // the whole's surface directly, for the slow model to measure. They call the real C module.
-import random
 import ./mesh { Mesh, Point, Triangle }
 import ./model
-import ./shapes { Degrees, box, closed, inside_out, moved, point, tetrahedron }
+import ./shapes {
+  Degrees, around_origin, box, closed, inside_out, moved, point, shuffled, tetrahedron,
+}
 import ./shells
 import ./stope { Stope, grid_faces }
 import ./voxels { Voxels, WallPatches }
@@ -11,7 +12,7 @@ import ./walls { Face, Wall }
 
 // The scan is all that the design isn't, so every voxel in the grid counts against some wall.
 fn opposite_of(design: [Triangle], reach: Int) -> Mesh {
-  closed(box(point(-reach, -reach, -reach), point(reach, reach, reach)) + inside_out(design))
+  closed(around_origin(reach) + inside_out(design))
 }
 
 fn expect_walls_of_whole(cut: [Triangle], whole: [Triangle], voxel: Int, reach: Int = 4200) {
@@ -82,12 +83,7 @@ test "boxes that touch or overlap have the walls of the whole" (
   voxel: Voxel,
   seed: u64?,
 ) {
-  var cut = blocks.flat_map(block => block.triangles())
-  if seed is some(number) {
-    var rng = random.new(number)
-    rng.shuffle(edit cut)
-  }
-
+  cut = shuffled(blocks.flat_map(block => block.triangles()), seed)
   whole = surface_of(cell => blocks.any(block => block.has(cell)))
   expect_walls_of_whole(placed(cut, leans), placed(whole, leans), size_of(voxel))
 }
@@ -226,7 +222,7 @@ test "a prior file's overlapping solids leave it the surface of the whole, with 
   if surface.is_empty() { return }
   (design, whole) =
     (closed(box(point(4200, 0, 0), point(5250, 1050, 1050))), closed(placed(surface, leans)))
-  scan = closed(box(point(-4200, -4200, -4200), point(4200, 4200, 4200)))
+  scan = closed(around_origin(4200))
   var stope = Stope.open(design, [scan], 1050)
   stope.take_out(prior)
   expect_prior_is_whole(stope, design, scan, whole)
@@ -293,9 +289,7 @@ test "a step that's parted by a crack shares out its corner as the whole does, i
 
   expect_walls_near_whole(step, placed(whole, [0, 0, 0]), 933)
 
-  var shuffled = copy step, rng = random.new(each(0..8))
-  rng.shuffle(edit shuffled)
-  [one, other] = [step, shuffled].map(design => {
+  [one, other] = [step, shuffled(step, u64(each(0..8)))].map(design => {
     stope = Stope.open(closed(design), [closed(shapes.cube(0))], 933)
     stope.count_walls(stope.count())
   }) else panic("there are two orders")
@@ -454,8 +448,7 @@ fn heights(low: Int, high: Int, pitch: Pitch?) -> List<Int> {
 
 // Gives the walls if nothing is broken, and then if everything is.
 fn walls_around(design: [Triangle], voxel: Int) -> List<List<WallPatches>> {
-  everything = box(point(-60, -60, -60), point(60, 60, 60))
-  [shapes.cube(0), everything].map(scan => {
+  [shapes.cube(0), around_origin(60)].map(scan => {
     stope = Stope.open(shells.settled(closed(design), voxel), [closed(scan)], voxel)
     stope.count_walls(stope.count())
   })

@@ -1,55 +1,13 @@
 // These tests run the real main, and the real C module, on a simulated machine.
-import random
 import server/scenarios { CommandResult, run_command, write_file }
-import ./shapes { as_binary_stl, as_obj, as_text_stl, box, cube, inside_out, point }
-
-// The scan of stope "a" goes 0.5 m too far east, and stops 1 m short of the back.
-fn planned() -> List<mesh.Triangle> { box(point(0, 0, 0), point(4000, 6000, 10_000)) }
-fn scanned() -> List<mesh.Triangle> { box(point(0, 0, 0), point(4500, 6000, 9000)) }
-
-fn with_tool(scene: fn()) {
-  (design, scan) = (as_obj(planned()), as_binary_stl(scanned()))
-  scenarios.run(
-    main,
-    autostart: false,
-    files: [("a/design.obj", design), ("a/scan.stl", scan)],
-    scene,
-  )
+import ./shapes {
+  as_binary_stl, as_obj, as_text_stl, block, both_ways, box, cube, inside_out, interleaved, point,
+  shuffled,
 }
-
-const report_on_a = """
-  Stope a: design.obj against scan.stl
-  Grid: 9 x 12 x 20 voxels of 500 mm, from (0.000, 0.000, 0.000)
-
-  Class         Voxels       Volume mm3  Volume m3  Of design
-  inside both    1,728  216,000,000,000    216.000      90.0%
-  overbreak        216   27,000,000,000     27.000      11.3%
-  underbreak       192   24,000,000,000     24.000      10.0%
-  outside both      24    3,000,000,000      3.000
-  whole grid     2,160  270,000,000,000    270.000
-
-  Level            Overbreak m3  Underbreak m3
-  5.000 to 10.000        12.000         24.000
-  0.000 to 5.000         15.000          0.000
-  total                  27.000         24.000
-
-  Wall   Overbreak m3  Underbreak m3
-  back          0.000         19.500
-  north         0.000          1.000
-  east         27.000          1.375
-  south         0.000          0.875
-  west          0.000          1.250
-  total        27.000         24.000
-
-  Thickest spot      Thickness m  Easting  Northing  Elevation
-  overbreak, east          0.500    4.250     0.250      0.250
-  underbreak, back         1.000    0.750     0.750      9.250
-  underbreak, north        0.500    0.250     5.750      9.250
-  underbreak, east         0.500    3.750     0.250      9.250
-  underbreak, south        0.500    0.250     0.250      9.250
-  underbreak, west         0.500    0.250     0.750      9.250
-
-  """
+import ./tool {
+  crossed_shells, expect_hollow, expect_refusal, hollow, inside_both, planned, report_on_a,
+  run_both_ways, run_on, scanned, with_tool,
+}
 
 test "a stope's report" with scenarios {
   with_tool(() => {
@@ -135,10 +93,6 @@ test "each stope gets a grid of its own, and a bad one doesn't stop the rest" wi
   })
 }
 
-fn expect_refusal(arguments: Str, reason: Str) {
-  expect run_command(arguments) == CommandResult { exit_code: 1, stderr: "stope-solid: {reason}\n" }
-}
-
 test "a folder needs one design and a scan" with scenarios {
   with_tool(() => {
     write_file("a/design2.obj", as_obj(planned()))
@@ -207,8 +161,6 @@ test "a design's shell that's inside out has its walls' true names" with scenari
   })
 }
 
-const crossed_shells = "a shell is partly inside others that face the opposite way"
-
 test "a scan's shells that overlap and face opposite ways don't cancel out" with scenarios {
   south = box(point(0, 0, 0), point(4000, 5000, 10_000))
   north = box(point(0, 2000, 0), point(4000, 6000, 10_000))
@@ -246,16 +198,6 @@ fn Block.is_within(self, other: Block) -> Bool {
   @volume_shared_with(other) == @volume_shared_with(self)
 }
 
-// Measures a solid as the design and then as the scan, against one that holds every block.
-fn run_both_ways(solid: [mesh.Triangle]) -> List<CommandResult> {
-  around = as_obj(box(point(-1000, -1000, -1000), point(7000, 7000, 7000)))
-  write_file("b/design.obj", as_obj(solid))
-  write_file("b/scan.obj", around)
-  write_file("c/design.obj", around)
-  write_file("c/scan.obj", as_obj(solid))
-  [run_command("--voxel 1000 b"), run_command("--voxel 1000 c")]
-}
-
 test "the way that shells face can make a pillar or get them refused, and changes nothing else" (
   one: Block,
   other: Block,
@@ -273,12 +215,10 @@ test "the way that shells face can make a pillar or get them refused, and change
   })
 }
 
-const hollow = "a surface in it encloses nothing, as when each face is written twice"
-
 test "a scan that has both sides of each face isn't measured as solid rock" with scenarios {
   surface = scanned()[each(0, 1)..]  // The second has a hole, too.
   with_tool(() => {
-    write_file("a/scan.stl", as_text_stl(surface + inside_out(surface)))
+    write_file("a/scan.stl", as_text_stl(both_ways(surface)))
     result = run_command("a")
     expect result.exit_code == 1 and result.stdout == ""
     expect result.stderr.starts_with("stope-solid: a: scan.stl: {hollow}. It has a corner at")
@@ -288,13 +228,13 @@ test "a scan that has both sides of each face isn't measured as solid rock" with
 type FaceCount = Int where 5 <= it <= 12
 
 test "no two-sided surface is passed over, however it's written and whatever it's with" (
-  block: Block,
+  solid: Block,
   faces: FaceCount,
   seed: u64?,
   neighbors: [Bool; 2],
 ) with scenarios {
-  surface = block.as_written()[..faces]
-  var triangles = surface + inside_out(surface)
+  surface = solid.as_written()[..faces]
+  var triangles = both_ways(surface)
   if neighbors[0] {
     triangles = box(point(-900, -900, -900), point(-100, 5000, 5000)) + triangles
   }
@@ -303,13 +243,8 @@ test "no two-sided surface is passed over, however it's written and whatever it'
     triangles += box(point(-500, -500, -500), point(6500, 6500, 6500))
   }
 
-  if seed is some(number) {
-    var rng = random.new(number)
-    rng.shuffle(edit triangles)
-  }
-
   with_tool(() => {
-    results = run_both_ways(triangles)
+    results = run_both_ways(shuffled(triangles, seed))
     expect results.all(result => result.exit_code == 1 and result.stderr.contains(hollow))
   })
 }
@@ -400,10 +335,6 @@ test "a stope is reported just when each of its scans, or a copy of it, is in th
   })
 }
 
-fn interleaved(one: [mesh.Triangle], other: [mesh.Triangle]) -> List<mesh.Triangle> {
-  List.filled_by(2 * one.size, at => if at % 2 == 0 { one[at / 2] } else { other[at / 2] })
-}
-
 test "shells that share a corner are told apart, even if their triangles alternate" with scenarios {
   expected = """
     Wall   Overbreak m3  Underbreak m3
@@ -443,12 +374,10 @@ fn share_an_edge(one: [mesh.Triangle], other: [mesh.Triangle]) -> Bool {
 }
 
 fn expect_same_in_any_order(triangles: [mesh.Triangle], seed: u64) {
-  var shuffled = copy triangles, rng = random.new(seed)
-  rng.shuffle(edit shuffled)
   with_tool(() => {
     results = run_both_ways(triangles)
     expect run_both_ways(triangles.reversed()) == results
-    expect run_both_ways(shuffled) == results
+    expect run_both_ways(shuffled(triangles, seed)) == results
   })
 }
 
@@ -474,7 +403,7 @@ test "order doesn't decide between shells of one size, or halves of one shell" w
 
 test "order doesn't decide whether a two-sided surface is flat" with scenarios {
   tray = box(point(4000, 0, 0), point(6000, 6000, each(400, 500)))
-  expect_same_in_any_order(cube(3000) + tray + inside_out(tray), 1)
+  expect_same_in_any_order(cube(3000) + both_ways(tray), 1)
 }
 
 test "rock that's inside two pillars is left standing, in a scan or a design" with scenarios {
@@ -491,12 +420,6 @@ test "rock that's inside two pillars is left standing, in a scan or a design" wi
 
 fn Block.has(self, cell: [Int; 3]) -> Bool {
   [0, 1, 2].all(axis => @starts[axis] <= cell[axis] < @end(axis))
-}
-
-// The cubic meters that are inside both the design and the scan.
-fn inside_both(result: CommandResult) -> Int? {
-  line = try result.stdout.lines().first_where(line => line.starts_with("inside both"))
-  (try line.words().get(2)).to_int()
 }
 
 test "a void holds just the rock that's in none of its pillars" (
@@ -533,20 +456,6 @@ test "a void inside a pillar is still a void" with scenarios {
   with_tool(() => {
     expect run_both_ways(cube(6000) + pillar + pocket).all(it => inside_both(it) == 216 - 64 + 8)
   })
-}
-
-fn run_on(design: [mesh.Triangle], scan: [mesh.Triangle], voxel: Int) -> CommandResult {
-  write_file("b/design.obj", as_obj(design))
-  write_file("b/scan.obj", as_obj(scan))
-  run_command("--voxel {voxel} b")
-}
-
-// A box whose corners are in whole meters.
-fn block(low: [Int; 3], high: [Int; 3]) -> List<mesh.Triangle> {
-  box(
-    point(1000 * low[0], 1000 * low[1], 1000 * low[2]),
-    point(1000 * high[0], 1000 * high[1], 1000 * high[2]),
-  )
 }
 
 test "a design in two lifts has the report of one box" with scenarios {
@@ -1397,11 +1306,6 @@ test "a density goes by its value, and not by how it's written" with scenarios {
   })
 }
 
-fn expect_hollow(result: CommandResult, file: Str) {
-  expect result.exit_code == 1 and result.stdout == ""
-  expect result.stderr.starts_with("stope-solid: b: {file}: {hollow}. It has a corner at")
-}
-
 // A box that's 10 by 10 by 20 m, with one top corner a millimeter east of where it should be.
 fn warped_box(west: Int) -> List<mesh.Triangle> {
   corner = point(1000 * west + 10_000, 10_000, 20_000)
@@ -1423,8 +1327,6 @@ test "a prior file of two-sided quads is refused too" with scenarios {
     expect_hollow(result, "prior.obj")
   })
 }
-
-fn both_ways(surface: [mesh.Triangle]) -> List<mesh.Triangle> { surface + inside_out(surface) }
 
 test "a two-sided part of a scan is refused, though it touches a good shell" with scenarios {
   on_top = both_ways(shapes.roofless(block([0, 0, 10], [10, 10, 20])))
@@ -1559,7 +1461,7 @@ fn Scrap.triangles(self) -> List<mesh.Triangle> {
     :two_sided_slab => both_ways(box(point(-50, -300, -300), point(50, 300, 300)))
   }
 
-  placed = shapes.moved(shapes.tilted(drawn, F64(@angles[0]), F64(@angles[1])), at => {
+  placed = shapes.moved(shapes.tilted_by(drawn, @angles), at => {
     point(at.x + 1000 * @cell[0] + 500, at.y + 1000 * @cell[1] + 500, at.z + 1000 * @cell[2] + 500)
   })
 

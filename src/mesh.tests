@@ -1,4 +1,4 @@
-import ./shapes { box, cube, point, tetrahedron }
+import ./shapes { box, cube, inside_out, point, tetrahedron }
 
 expect from_meters(1.2344) == 1234 and from_meters(-1.2346) == -1235
 expect from_meters(7_654_321.987) == 7_654_321_987
@@ -15,7 +15,7 @@ expect Mesh.new([]) fails Defect.empty
 
 test "a cube is closed, even inside out" {
   expect Mesh.new(cube(10)).triangles == cube(10)
-  expect Mesh.new(cube(10).map(triangle => triangle.flipped())).triangles.size == 12
+  expect Mesh.new(inside_out(cube(10))).triangles.size == 12
 }
 
 test "a cube without any one triangle has a hole, at one of that triangle's sides" {

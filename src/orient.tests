@@ -1,4 +1,4 @@
-import ./shapes { box, cube, point }
+import ./shapes { box, cube, inside_out, point }
 
 type Index = Int where 0 <= it < 12
 
@@ -11,7 +11,7 @@ test "a few wrong triangles are turned back, and a pillar stays one" (
   outer: [Index; 5],
   inner: [Index; 5],
 ) {
-  pillar = box(point(2, 2, 2), point(4, 4, 4)).map(triangle => triangle.flipped())
+  pillar = inside_out(box(point(2, 2, 2), point(4, 4, 4)))
   expect closed_mesh(with_flips(cube(10), outer) + with_flips(pillar, inner)).triangles
     == cube(10) + pillar
 }
@@ -27,14 +27,14 @@ test "in a large shell, the larger half wins, whichever one comes first" {
     ]
   })
 
-  inside_out = spindle.map(triangle => triangle.flipped())
-  expect closed_mesh(inside_out[..199] + spindle[199..]).triangles == spindle
-  expect closed_mesh(inside_out[..201] + spindle[201..]).triangles == inside_out
+  reversed = inside_out(spindle)
+  expect closed_mesh(reversed[..199] + spindle[199..]).triangles == spindle
+  expect closed_mesh(reversed[..201] + spindle[201..]).triangles == reversed
 }
 
 test "any turning of a cube's triangles is mended" (flips: List<Index>) {
   mended = closed_mesh(with_flips(cube(10), flips)).triangles
-  expect mended == cube(10) or mended == cube(10).map(triangle => triangle.flipped())
+  expect mended == cube(10) or mended == inside_out(cube(10))
 }
 
 test "triangles with merged corners don't get in the way" {

@@ -1,7 +1,9 @@
 // Which overbreak goes to the prior void, and how thick it is. These tests call the real C module.
 import ./mesh { Mesh, Point, Triangle }
 import ./model { Lumps, Step }
-import ./shapes { Direction, box, closed, cube, inside_out, point, tetrahedron, turned }
+import ./shapes {
+  Direction, around_origin, box, closed, cube, inside_out, point, tetrahedron, turned,
+}
 import ./shells
 import ./stope { Stope }
 import ./voxels { WallPatches }
@@ -34,10 +36,6 @@ fn as_meshes(files: [List<Triangle>]) -> List<Mesh> {
   files.filter(file => not file.is_empty()).map(file => closed(file))
 }
 
-fn around_origin(reach: Int) -> Mesh {
-  closed(box(point(-reach, -reach, -reach), point(reach, reach, reach)))
-}
-
 test "C charges a prior void with what the model does, in one file or in several" (
   shards: [Shard; 3],
   scan: Lumps,
@@ -46,7 +44,7 @@ test "C charges a prior void with what the model does, in one file or in several
   for (voxel, scale) in [(2, 3), (1000, 1700), (250_000, 2_499_999)] {
     files = shards.map(shard => shard.triangles(scale))
     design = closed(cube(2 * voxel))
-    expect_model_agrees(design, around_origin(4 * voxel), as_meshes(files), voxel)
+    expect_model_agrees(design, closed(around_origin(4 * voxel)), as_meshes(files), voxel)
     expect_model_agrees(
       design,
       closed(scan.triangles(voxel)),
@@ -70,7 +68,7 @@ test "overbreak only goes to a prior void that's more than 2 mm nearer, even if 
 test "a flat sliver beside a prior void draws no overbreak" {
   drive = box(point(-9000, -3000, 0), point(9000, -2000, 1000))
   sliver = box(point(3000, -9000, -9000), point(3000, each(-2500, -1000), 9000))
-  (design, scan) = (closed(cube(1000)), around_origin(4000))
+  (design, scan) = (closed(cube(1000)), closed(around_origin(4000)))
   expect walls_less(design, scan, [closed(drive + sliver)], 1000)
     == walls_less(design, scan, [closed(drive)], 1000)
 }

@@ -155,7 +155,7 @@ test "no voxel counts against a wall that has its back to it" (
   named = walls.faces(closed(outward))
 
   // As a pillar, it's in a stope so wide that the outer walls are never the nearest.
-  pillared = inside_out(outward) + box(point(-600, -600, -600), point(600, 600, 600))
+  pillared = inside_out(outward) + shapes.around_origin(600)
   pillar_named = walls.faces(closed(pillared))
   for at in places {
     broken = report(solid, [solid, voxel_at(at)], 20) catch EmptyDesign(_) { return }

@@ -1,4 +1,5 @@
 // Solids for the other tests to use. Lengths are in millimeters.
+import random
 import ./mesh { Mesh, Point, Triangle }
 
 pub fn point(x: Int, y: Int, z: Int) -> Point { Point { x, y, z } }
@@ -68,6 +69,19 @@ fn nearest(millimeters: F64) -> Int { millimeters.round().to_int() else panic("i
 
 pub fn cube(side: Int) -> List<Triangle> { box(point(0, 0, 0), point(side, side, side)) }
 
+// A cube that reaches that far from the origin each way.
+pub fn around_origin(reach: Int) -> List<Triangle> {
+  box(point(-reach, -reach, -reach), point(reach, reach, reach))
+}
+
+// A box whose corners are in whole meters.
+pub fn block(low: [Int; 3], high: [Int; 3]) -> List<Triangle> {
+  box(
+    point(1000 * low[0], 1000 * low[1], 1000 * low[2]),
+    point(1000 * high[0], 1000 * high[1], 1000 * high[2]),
+  )
+}
+
 pub fn tetrahedron(corners: [Point]) -> List<Triangle> {
   [a, b, c, d] = corners else panic("a tetrahedron has four corners")
   [
@@ -80,6 +94,23 @@ pub fn tetrahedron(corners: [Point]) -> List<Triangle> {
 
 pub fn inside_out(triangles: [Triangle]) -> List<Triangle> {
   triangles.map(triangle => triangle.flipped())
+}
+
+// Follows a surface with its triangles turned over.
+pub fn both_ways(surface: [Triangle]) -> List<Triangle> { surface + inside_out(surface) }
+
+// With no seed, the order stays as it is.
+pub fn shuffled(take triangles: List<Triangle>, seed: u64?) -> List<Triangle> {
+  if seed is some(number) {
+    var rng = random.new(number)
+    rng.shuffle(edit triangles)
+  }
+
+  triangles
+}
+
+pub fn interleaved(one: [Triangle], other: [Triangle]) -> List<Triangle> {
+  List.filled_by(2 * one.size, at => if at % 2 == 0 { one[at / 2] } else { other[at / 2] })
 }
 
 pub fn roofless(solid: [Triangle]) -> List<Triangle> { solid[..2] + solid[4..] }
@@ -126,6 +157,10 @@ pub fn tilted(triangles: [Triangle], strike: F64, dip: F64) -> List<Triangle> {
     (east, north) = (across * turn.cos() - y * turn.sin(), across * turn.sin() + y * turn.cos())
     point(nearest(east), nearest(north), nearest(up))
   })
+}
+
+pub fn tilted_by(triangles: [Triangle], angles: [Degrees; 2]) -> List<Triangle> {
+  tilted(triangles, F64(angles[0]), F64(angles[1]))
 }
 
 pub fn moved(triangles: [Triangle], to: fn(Point) -> Point) -> List<Triangle> {

@@ -1,7 +1,6 @@
 // These tests call the real C module.
-import random
 import ./hollows { Hollow }
-import ./shapes { Degrees, box, closed, cube, inside_out, point }
+import ./shapes { Degrees, both_ways, box, closed, cube, inside_out, point, shuffled, tilted_by }
 
 fn settle(triangles: [Triangle]) -> List<Triangle> { settled(closed(triangles), 1).triangles }
 
@@ -9,11 +8,8 @@ test "among many shells in any order, pillars stay and only the strays are turne
   pillars = List.filled_by(3, at => box(point(70 * at + 1, 1, 1), point(70 * at + 68, 3, 3)))
   strays = List.filled_by(3, at => box(point(70 * at, 5, 0), point(70 * at + 69, 7, 2)))
   void = box(point(0, 0, 0), point(210, 4, 4)) + pillars.flat_map(pillar => inside_out(pillar))
-  var given = void + strays.flat_map(stray => inside_out(stray))
-  var expected = void + strays.flat_map(stray => stray)
-  var rng = random.new(seed), same_rng = random.new(seed)
-  rng.shuffle(edit given)
-  same_rng.shuffle(edit expected)
+  given = shuffled(void + strays.flat_map(stray => inside_out(stray)), seed)
+  expected = shuffled(void + strays.flat_map(stray => stray), seed)
   expect settle(given) == expected
   expect settle(inside_out(given)) == inside_out(expected)
 }
@@ -38,7 +34,7 @@ test "a flattened speck or sliver is let through beside a real shell, but not al
     box(at, at),
     box(at, point(9000, 0, 0)),
     shapes.tetrahedron([at, point(9000, 0, 7000), point(2000, 500, 0), point(9000, 500, 7000)]),
-    speck + inside_out(speck),
+    both_ways(speck),
   )
   expect settled(closed(scrap + cube(1000)), 100).triangles == scrap + cube(1000)
   expect settled(closed(scrap), 100) fails Hollow { .. }
@@ -46,7 +42,7 @@ test "a flattened speck or sliver is let through beside a real shell, but not al
 
 fn beside_two_sided_tray(depth: Int) -> Mesh {
   tray = box(point(2000, 0, 0), point(9000, 9000, depth))
-  closed(cube(1000) + tray + inside_out(tray))
+  closed(cube(1000) + both_ways(tray))
 }
 
 test "a two-sided surface is refused once it's half a voxel deep" {
@@ -74,7 +70,7 @@ test "a prior file's shells go by the stope's grid alone" {
 test "a prior file that encloses nothing is refused, even off the grid" {
   far = box(point(9000, 0, 0), point(9009, 9, 9))
   expect settled_prior(closed(far), grid_around(cube(4))) == closed(far)
-  expect settled_prior(closed(far + inside_out(far)), grid_around(cube(4))) fails Hollow { .. }
+  expect settled_prior(closed(both_ways(far)), grid_around(cube(4))) fails Hollow { .. }
 }
 
 test "a prior file whose volumes only add up to nothing isn't refused for missing the grid" {
@@ -109,19 +105,6 @@ fn settled_as(role: Role, triangles: [Triangle], voxel: VoxelSize) -> Mesh {
   settled_prior(closed(triangles), Layout.around([closed(stope)], voxel) else panic("it's small"))
 }
 
-fn tilted(triangles: [Triangle], angles: [Degrees; 2]) -> List<Triangle> {
-  shapes.tilted(triangles, F64(angles[0]), F64(angles[1]))
-}
-
-fn shuffled(take triangles: List<Triangle>, seed: u64?) -> List<Triangle> {
-  if seed is some(number) {
-    var rng = random.new(number)
-    rng.shuffle(edit triangles)
-  }
-
-  triangles
-}
-
 // How an exporter writes both sides of a box, or of three or more of its faces.
 data Doubling { missing: Missing, has_other_diagonals: Bool, is_face_by_face: Bool }
 type Missing = Int where 0 <= it <= 3
@@ -142,7 +125,7 @@ test "a two-sided surface is refused at any tilt, however it's written" (
   role: Role,
 ) {
   surface = doubling.of(box(point(0, 0, 0), point(3000, 4000, 5000)))
-  expect settled_as(role, shuffled(tilted(surface, angles), seed), 100) fails Hollow { .. }
+  expect settled_as(role, shuffled(tilted_by(surface, angles), seed), 100) fails Hollow { .. }
 }
 
 type Skin = Int where 0 <= it <= 4
@@ -215,7 +198,7 @@ test "a two-sided part is refused, whichever good shells are written before and 
 ) {
   var solids = good.map(cell => cell.triangles())
   solids.insert(place % 3, shuffled(doubling.of(part.triangles()), seed))
-  expect settled_as(role, tilted(solids.flat_map(it => it), angles), 100) fails Hollow { .. }
+  expect settled_as(role, tilted_by(solids.flat_map(it => it), angles), 100) fails Hollow { .. }
 }
 
 test "a two-sided part that shares only a corner is refused in any order" (
@@ -229,7 +212,7 @@ test "a two-sided part that shares only a corner is refused in any order" (
     point(if is_inside { 0 } else { -1000 }, 2000, 2000),
     point(if is_inside { 1000 } else { 0 }, 3000, 3000),
   )
-  file = tilted(cube(3000) + doubling.of(part), angles)
+  file = tilted_by(cube(3000) + doubling.of(part), angles)
   expect settled_as(role, shuffled(file, seed), 100) fails Hollow { .. }
 }
 
@@ -240,7 +223,7 @@ test "good lifts and panels aren't refused in any order, though their joins have
   role: Role,
 ) {
   cells = List.filled_by(8, at => Cell { starts: [at % 2, at / 2 % 2, at / 4], lengths: [1, 1, 1] })
-  var file = shuffled(tilted(cells.flat_map(cell => cell.triangles()), angles), seed)
+  var file = shuffled(tilted_by(cells.flat_map(cell => cell.triangles()), angles), seed)
   if is_sorted { file.sort_by(triangle => triangle.rank()) }
   expect settled_as(role, file, 100).triangles == file
 }
@@ -278,7 +261,7 @@ test "a pillar is one just when it crosses no gap over 2 mm, and doesn't stick o
 
 test "a pillar through stepped lifts is one at any tilt" (angles: [Degrees; 2], is_prior: Bool) {
   lifts = box(point(0, 0, 0), point(900, 900, 500)) + box(point(90, 70, 500), point(800, 990, 999))
-  file = tilted(lifts + inside_out(box(point(150, 150, 200), point(750, 750, 800))), angles)
+  file = tilted_by(lifts + inside_out(box(point(150, 150, 200), point(750, 750, 800))), angles)
   expect settled_as(if is_prior { :near_prior } else { :design }, file, 10).in_pillar
     == List.filled(24, false) + List.filled(12, true)
 }
@@ -295,7 +278,7 @@ test "two equal lifts enclose something, though one is inside out and they can't
   role: Role,
 ) {
   lifts = cube(1000) + inside_out(box(point(0, 0, 1000), point(1000, 1000, 2000)))
-  file = tilted(lifts, angles)
+  file = tilted_by(lifts, angles)
 
   // Rounding can make the lifts overlap around a voxel's center, which is refused in any order.
   _ = settled_as(role, file, 100) catch Crossed(_) { return }

@@ -1,7 +1,9 @@
 // These tests call the real C module.
-import random
 import ./model { Lumps }
-import ./shapes { Direction, box, closed, cube, point, stretched, tetrahedron, turned }
+import ./shapes {
+  Direction, both_ways, box, closed, cube, inside_out, point, shuffled, stretched, tetrahedron,
+  turned,
+}
 import ./voxels { Patch }
 
 fn count(design: [Triangle], scans: [List<Triangle>], voxel: VoxelSize) -> Counts {
@@ -47,7 +49,7 @@ test "rows of any length are counted, across the ends of C's words" {
 
 test "a pillar's voxels aren't broken, and those of overlapping shells are counted once" {
   inner = box(point(2, 2, 2), point(4, 4, 4))
-  expect count(cube(10), [cube(10) + inner.map(triangle => triangle.flipped())], 1).underbreak == 8
+  expect count(cube(10), [cube(10) + inside_out(inner)], 1).underbreak == 8
   expect count(cube(10), [cube(10) + inner], 1).inside_both == 1000
   expect count(cube(10), [cube(10) + cube(10)], 1).inside_both == 1000
 }
@@ -59,7 +61,7 @@ test "rock that's inside hundreds of shells is counted once" {
 
 test "a shell that's given facing both ways holds nothing, even with a hole in it" {
   sheet = cube(2)[each(0, 1)..]
-  expect count(cube(2), [sheet + sheet.map(triangle => triangle.flipped())], 1).underbreak == 8
+  expect count(cube(2), [both_ways(sheet)], 1).underbreak == 8
 }
 
 test "two solids that meet on a plane of centers share no voxel and miss none" {
@@ -86,7 +88,7 @@ test "C classifies voxels as the model does" (
 // Each tetrahedron that faces inward is a pillar. They're marked here, since `shells.settled` would
 // refuse a pair that cancels.
 fn in_void(lumps: Lumps) -> Mesh {
-  var solid = closed(lumps.triangles(1) + box(point(-5, -5, -5), point(5, 5, 5)))
+  var solid = closed(lumps.triangles(1) + shapes.around_origin(5))
   for first in [0, 4] {
     if mesh.sixfold_volume(solid.triangles[first..first + 4]) < 0 {
       solid.mark_pillars([first, first + 1, first + 2, first + 3])
@@ -140,7 +142,7 @@ test "C takes out the voxels that the model does, however often a row is crossed
   drawn = rounds.map(round => {
     (west, east) = (min(round.ends[0], round.ends[1]), max(round.ends[0], round.ends[1]))
     solid = box(point(2 * west, round.south - 1, 0), point(2 * east, round.south + 1, round.south))
-    if round.is_pillar { shapes.inside_out(solid) } else { solid }
+    if round.is_pillar { inside_out(solid) } else { solid }
   })
 
   var prior = closed((leading + drawn).flat_map(solid => solid))
@@ -170,8 +172,7 @@ test "C is exact to a hair where a face from 10 km off crosses the grid" {
     point(side * far, far, far),
     point(-side * far, far, far),
   ])
-  widest =
-    closed(box(point(-1_000_000, -1_000_000, -1_000_000), point(1_000_000, 1_000_000, 1_000_000)))
+  widest = closed(shapes.around_origin(1_000_000))
   expect_classes_agree(widest, [widest], 250_000, [closed(turned(wedge, along))])
 }
 
@@ -249,11 +250,9 @@ test "feeding a scan again, reordered or inside out, changes nothing" (
   seed: u64,
 ) {
   (planned, scanned) = (design.triangles(10), scan.triangles(10))
-  var shuffled = scanned.map(triangle => triangle.flipped()), rng = random.new(seed)
-  rng.shuffle(edit shuffled)
   once = count(planned, [scanned], 4)
   expect count(planned, [scanned, scanned], 4) == once
-  expect count(planned, [shuffled, scanned], 4) == once
+  expect count(planned, [shuffled(inside_out(scanned), seed), scanned], 4) == once
 }
 
 // C's grid is fed directly here, so that it has answered its questions before the repeat comes.

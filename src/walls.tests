@@ -1,6 +1,6 @@
 import ./mesh { offset }
 import ./model { Step }
-import ./shapes { box, closed, point, prism, tetrahedron }
+import ./shapes { box, closed, inside_out, point, prism, tetrahedron }
 
 fn walls_of(design: [Triangle]) -> List<Wall> {
   var walls = faces(closed(design)).map(face => face.wall)
@@ -83,8 +83,7 @@ test "a box has six walls, wherever it is and even inside out" {
   corner = each(0, -1_000_000_000_000, 999_998_000_000)
   far = corner + 2_000_000
   design = box(point(corner, corner, corner), point(far, far, far))
-  expect walls_of(each(design, design.map(triangle => triangle.flipped())))
-    == [:floor, :back, :south, :east, :north, :west]
+  expect walls_of(each(design, inside_out(design))) == [:floor, :back, :south, :east, :north, :west]
 }
 
 test "a stope that strikes northeast has its walls on the diagonals" {
