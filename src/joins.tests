@@ -1,9 +1,11 @@
 // However a design is cut into solids, it has the walls and spots of the whole. Each test builds
 // the whole's surface directly, for the slow model to measure. They call the real C module.
+import ./lattice { CenteredBlock, Lean, placed, surface_of }
 import ./mesh { Mesh, Point, Triangle }
 import ./model
 import ./shapes {
-  Degrees, around_origin, box, closed, inside_out, moved, point, shuffled, tetrahedron,
+  Degrees, around_origin, box, closed, inside_out, inside_out_if, moved, point, shuffled,
+  tetrahedron,
 }
 import ./shells
 import ./stope { Stope, grid_faces }
@@ -23,52 +25,6 @@ fn expect_walls_of_whole(cut: [Triangle], whole: [Triangle], voxel: Int, reach: 
     == model.count_walls(stope.layout, cells, walls.faces(closed(whole)))
 }
 
-// A box on a lattice of four cells each way. A mirrored one has its faces' other diagonals.
-data Block { starts: [Start; 3], lengths: [Length; 3], is_mirrored: Bool }
-type Start = Int where -2 <= it <= 0
-type Length = Int where 1 <= it <= 2
-
-fn Block.triangles(self) -> List<Triangle> {
-  low = point(@starts[0], @starts[1], @starts[2])
-  high = point(low.x + @lengths[0], low.y + @lengths[1], low.z + @lengths[2])
-  if not @is_mirrored { return box(low, high) }
-  inside_out(moved(box(low, high), corner => Point { ..corner, x: low.x + high.x - corner.x }))
-}
-
-fn Block.has(self, cell: Point) -> Bool {
-  at = [cell.x, cell.y, cell.z]
-  [0, 1, 2].all(axis => @starts[axis] <= at[axis] < @starts[axis] + @lengths[axis])
-}
-
-// The faces of the lattice's cells that have design on one side only.
-fn surface_of(is_designed: fn(Point) -> Bool) -> List<Triangle> {
-  var surface = List<Triangle>()
-  for at in 0..64 {
-    cell = point(at % 4 - 2, at / 4 % 4 - 2, at / 16 - 2)
-    if not is_designed(cell) { continue }
-    for triangle in box(cell, point(cell.x + 1, cell.y + 1, cell.z + 1)) {
-      out = mesh.normal_of(triangle)
-      neighbor = point(cell.x + Int(out.x), cell.y + Int(out.y), cell.z + Int(out.z))
-      if not is_designed(neighbor) { surface.push(triangle) }
-    }
-  }
-
-  surface
-}
-
-// How far each of the lattice's axes leans along the next, in fifths.
-type Lean = Int where -2 <= it <= 2
-
-fn placed(triangles: [Triangle], leans: [Lean; 3]) -> List<Triangle> {
-  moved(triangles, at => {
-    point(
-      1400 * at.x + 280 * leans[0] * at.z,
-      1400 * at.y + 280 * leans[1] * at.x,
-      1400 * at.z + 280 * leans[2] * at.y,
-    )
-  })
-}
-
 type Voxel = small | large
 
 // The larger has centers on the lattice's planes.
@@ -78,7 +34,7 @@ table size_of(voxel: Voxel) -> Int {
 }
 
 test "boxes that touch or overlap have the walls of the whole" (
-  blocks: [Block; 4],
+  blocks: [CenteredBlock; 4],
   leans: [Lean; 3],
   voxel: Voxel,
   seed: u64?,
@@ -89,14 +45,13 @@ test "boxes that touch or overlap have the walls of the whole" (
 }
 
 test "joins are still exact in a design that's over a kilometer wide" (
-  blocks: [Block; 4],
+  blocks: [CenteredBlock; 4],
   leans: [Lean; 3],
 ) {
   [cut, whole] = [
     blocks.flat_map(block => block.triangles()),
     surface_of(cell => blocks.any(block => block.has(cell))),
-  ].map(solid => moved(placed(solid, leans), at => point(233 * at.x, 233 * at.y, 233 * at.z)))
-    else panic("there are two solids")
+  ].map(solid => shapes.scaled(placed(solid, leans), 233)) else panic("there are two solids")
 
   expect_walls_of_whole(cut, whole, 233 * 1050, reach: 233 * 4200)
 }
@@ -120,22 +75,18 @@ test "a sharp notch between two solids isn't a crack, and is a wall right into i
   expect_walls_of_whole(south + north, whole, 600)
 }
 
-fn expect_pillared_lifts(pillars: [Block], leans: [Lean; 3], is_inside_out: Bool) {
+fn expect_pillared_lifts(pillars: [CenteredBlock], leans: [Lean; 3], is_inside_out: Bool) {
   lifts = box(point(-2, -2, -2), point(2, 2, 0)) + box(point(-2, -2, 0), point(2, 2, 2))
   cut = placed(lifts + pillars.flat_map(pillar => inside_out(pillar.triangles())), leans)
   whole = surface_of(cell => {
     [cell.x, cell.y, cell.z].all(at => -2 <= at < 2) and not pillars.any(it => it.has(cell))
   })
 
-  expect_walls_of_whole(
-    if is_inside_out { inside_out(cut) } else { cut },
-    placed(whole, leans),
-    1050,
-  )
+  expect_walls_of_whole(inside_out_if(is_inside_out, cut), placed(whole, leans), 1050)
 }
 
 test "pillars that overlap, or cross a join, or are flush with a wall, leave the walls of the whole" (
-  pillars: [Block; 3],
+  pillars: [CenteredBlock; 3],
   leans: [Lean; 3],
   is_inside_out: Bool,
 ) {
@@ -143,13 +94,13 @@ test "pillars that overlap, or cross a join, or are flush with a wall, leave the
 }
 
 test "a join that a pillar lays bare faces the pillar" {
-  pillar = block_at([0, 0, -1], [1, 2, 1])
+  pillar = CenteredBlock { starts: [0, 0, -1], lengths: [1, 2, 1] }
   expect_pillared_lifts([pillar], [0, 0, 1], false)
 }
 
 test "the volume of solids and pillars that touch or overlap counts each cell once" (
-  blocks: [Block; 3],
-  pillars: [Block; 3],
+  blocks: [CenteredBlock; 3],
+  pillars: [CenteredBlock; 3],
   leans: [Lean; 3],
 ) {
   file = blocks.flat_map(it => it.triangles()) + pillars.flat_map(it => inside_out(it.triangles()))
@@ -171,21 +122,21 @@ fn expect_prior_is_whole(stope: Stope, design: Mesh, scan: Mesh, whole: Mesh) {
     == model.count_walls(stope.layout, cells, walls.faces(design), walls.faces(whole))
 }
 
-fn Block.starting_at(self, x: Start) -> Block {
-  Block { ..self, starts: [x, @starts[1], @starts[2]] }
+fn starting_at(block: CenteredBlock, x: Int) -> CenteredBlock {
+  CenteredBlock { ..block, starts: [x, block.starts[1], block.starts[2]] }
 }
 
 // The prior void is the lattice's western half, less some pillars. In the eastern half is another
 // solid, which is inside out. The grid is a slab that may cross any of them, or miss them all.
 test "a prior file's pillars and reversed shells leave it the surface of the whole, on or off the grid" (
-  drawn: [Block; 3],
-  stray: Block,
+  drawn: [CenteredBlock; 3],
+  stray: CenteredBlock,
   leans: [Lean; 3],
   is_inside_out: Bool,
   height: model.Step,
 ) {
-  pillars = drawn.map(block => block.starting_at(min(block.starts[0], -block.lengths[0])))
-  east = stray.starting_at(0)
+  pillars = drawn.map(block => starting_at(block, min(block.starts[0], -block.lengths[0])))
+  east = starting_at(stray, 0)
   reversed = (pillars + [east]).flat_map(block => inside_out(block.triangles()))
   file = placed(box(point(-2, -2, -2), point(0, 2, 2)) + reversed, leans)
   whole = closed(
@@ -202,16 +153,14 @@ test "a prior file's pillars and reversed shells leave it the surface of the who
   design = closed(box(low, point(-3150, -3150, low.z + 1050)))
   scan = closed(box(low, point(4200, 4200, low.z + 1050)))
   var stope = Stope.open(design, [scan], 1050)
-  stope.take_out(
-    shells.settled_prior(closed(if is_inside_out { inside_out(file) } else { file }), stope.layout)
-  )
+  stope.take_out(shells.settled_prior(closed(inside_out_if(is_inside_out, file)), stope.layout))
   expect_prior_is_whole(stope, design, scan, whole)
 }
 
 // Where shells overlap, a pillar takes away only one of them.
 test "a prior file's overlapping solids leave it the surface of the whole, with or without a pillar" (
-  blocks: [Block; 3],
-  pillar: Block,
+  blocks: [CenteredBlock; 3],
+  pillar: CenteredBlock,
   leans: [Lean; 3],
 ) {
   file = blocks.flat_map(block => block.triangles()) + inside_out(pillar.triangles())
@@ -256,7 +205,7 @@ test "a solid that's cut at any slant has the walls of the whole" (
 }
 
 // Each of a block's faces is drawn a millimeter short, or else where it should be.
-data ShortBlock { block: Block, low: [Bool; 3], high: [Bool; 3] }
+data ShortBlock { block: CenteredBlock, low: [Bool; 3], high: [Bool; 3] }
 
 fn ShortBlock.triangles(self) -> List<Triangle> {
   moved(@block.triangles(), corner => {
@@ -303,26 +252,19 @@ fn rounded(triangles: [Triangle], strike: F64, dip: F64) -> List<Triangle> {
 }
 
 // Leaves out blocks that overlap, and fills the lattice's middle with single cells, for many joins.
-fn packed(drawn: [Block]) -> List<Block> {
-  fillers = List.filled_by(8, at => Block {
+fn packed(drawn: [CenteredBlock]) -> List<CenteredBlock> {
+  fillers = List.filled_by(8, at => CenteredBlock {
     starts: [-(at % 2), -(at / 2 % 2), -(at / 4)],
     lengths: [1, 1, 1],
     is_mirrored: at % 3 == 0,
   })
 
-  var blocks = List<Block>()
+  var blocks = List<CenteredBlock>()
   for block in drawn + fillers {
-    if blocks.all(other => block.is_clear_of(other)) { blocks.push(block) }
+    if blocks.all(other => block.cells_shared_with(other) == 0) { blocks.push(block) }
   }
 
   blocks
-}
-
-fn Block.is_clear_of(self, other: Block) -> Bool {
-  [0, 1, 2].any(axis => {
-    @starts[axis] + @lengths[axis] <= other.starts[axis]
-      or other.starts[axis] + other.lengths[axis] <= @starts[axis]
-  })
 }
 
 fn names_at(strike: F64, dip: F64) -> List<Wall> {
@@ -330,7 +272,7 @@ fn names_at(strike: F64, dip: F64) -> List<Wall> {
 }
 
 test "rounding a design's solids moves no voxel to another wall, and makes no spot thicker" (
-  drawn: [Block; 5],
+  drawn: [CenteredBlock; 5],
   may_overlap: Bool,
   angles: [Degrees; 2],
 ) {
@@ -344,25 +286,25 @@ test "rounding a design's solids moves no voxel to another wall, and makes no sp
 }
 
 test "eight cells that are tipped and rounded have no walls between them" {
-  expect_rounding_harmless(packed([block_at([0, 0, 0], [2, 1, 1])]), 0.0, 63.0)
+  expect_rounding_harmless(
+    packed([CenteredBlock { starts: [0, 0, 0], lengths: [2, 1, 1] }]),
+    0.0,
+    63.0,
+  )
 }
 
 test "a ledge that runs from an open wall into a crack isn't a wall there" {
   blocks = [
-    block_at([-1, -1, 0], [2, 1, 1]),
-    block_at([0, 0, -1], [2, 1, 2]),
-    block_at([-1, -1, -1], [2, 1, 2]),
-    block_at([0, 0, -2], [2, 1, 1]),
-    block_at([0, 0, -1], [2, 2, 1]),
+    CenteredBlock { starts: [-1, -1, 0], lengths: [2, 1, 1] },
+    CenteredBlock { starts: [0, 0, -1], lengths: [2, 1, 2] },
+    CenteredBlock { starts: [-1, -1, -1], lengths: [2, 1, 2] },
+    CenteredBlock { starts: [0, 0, -2], lengths: [2, 1, 1] },
+    CenteredBlock { starts: [0, 0, -1], lengths: [2, 2, 1] },
   ]
   expect_rounding_harmless(blocks, 12.0, 10.0)
 }
 
-fn block_at(starts: [Start; 3], lengths: [Length; 3]) -> Block {
-  Block { starts, lengths, is_mirrored: false }
-}
-
-fn expect_rounding_harmless(blocks: [Block], strike: F64, dip: F64) {
+fn expect_rounding_harmless(blocks: [CenteredBlock], strike: F64, dip: F64) {
   whole = surface_of(cell => blocks.any(block => block.has(cell)))
   cut = blocks.flat_map(block => block.triangles())
   expect_walls_near_whole(rounded(cut, strike, dip), rounded(whole, strike, dip), 1050)

@@ -1,8 +1,9 @@
 // These tests run the real main, and the real C module, on a simulated machine.
 import server/scenarios { CommandResult, run_command, write_file }
+import ./lattice { LargeBlock }
 import ./shapes {
-  as_binary_stl, as_obj, as_text_stl, block, both_ways, box, cube, inside_out, interleaved, point,
-  shuffled,
+  as_binary_stl, as_obj, as_text_stl, block, both_ways, box, cube, inside_out, inside_out_if,
+  interleaved, point, shuffled,
 }
 import ./tool {
   crossed_shells, expect_hollow, expect_refusal, hollow, inside_both, planned, report_on_a,
@@ -170,47 +171,22 @@ test "a scan's shells that overlap and face opposite ways don't cancel out" with
   })
 }
 
-// A box on a small lattice of meters, so that two of them often touch, overlap or nest.
-type Start = Int where 0 <= it <= 2
-type Length = Int where 1 <= it <= 4
-data Block { starts: [Start; 3], lengths: [Length; 3], is_inside_out: Bool }
-
-fn Block.outward(self) -> List<mesh.Triangle> {
-  (low, high) = (@starts.map(at => 1000 * at), [0, 1, 2].map(axis => 1000 * @end(axis)))
-  box(point(low[0], low[1], low[2]), point(high[0], high[1], high[2]))
-}
-
-fn Block.as_written(self) -> List<mesh.Triangle> {
-  if @is_inside_out { inside_out(@outward()) } else { @outward() }
-}
-
-fn Block.end(self, axis: Int) -> Int { @starts[axis] + @lengths[axis] }
-
-fn Block.volume_shared_with(self, other: Block) -> Int {
-  [x, y, z] = [0, 1, 2].map(axis => {
-    max(min(@end(axis), other.end(axis)) - max(@starts[axis], other.starts[axis]), 0)
-  }) else panic("there are three axes")
-
-  x * y * z
-}
-
-fn Block.is_within(self, other: Block) -> Bool {
-  @volume_shared_with(other) == @volume_shared_with(self)
-}
-
 test "the way that shells face can make a pillar or get them refused, and changes nothing else" (
-  one: Block,
-  other: Block,
+  one: LargeBlock,
+  other: LargeBlock,
+  is_turned: [Bool; 2],
 ) with scenarios {
   (small, large) = if one.is_within(other) { (one, other) } else { (other, one) }
   with_tool(() => {
-    results = run_both_ways(one.as_written() + other.as_written())
-    if one.is_inside_out == other.is_inside_out or one.volume_shared_with(other) == 0 {
-      expect results == run_both_ways(one.outward() + other.outward())
+    results = run_both_ways(
+      inside_out_if(is_turned[0], one.in_meters()) + inside_out_if(is_turned[1], other.in_meters())
+    )
+    if is_turned[0] == is_turned[1] or one.cells_shared_with(other) == 0 {
+      expect results == run_both_ways(one.in_meters() + other.in_meters())
     } else if not small.is_within(large) {
       expect results.all(result => result.exit_code == 1 and result.stderr.contains(crossed_shells))
     } else {
-      expect results == run_both_ways(large.outward() + inside_out(small.outward()))
+      expect results == run_both_ways(large.in_meters() + inside_out(small.in_meters()))
     }
   })
 }
@@ -228,12 +204,13 @@ test "a scan that has both sides of each face isn't measured as solid rock" with
 type FaceCount = Int where 5 <= it <= 12
 
 test "no two-sided surface is passed over, however it's written and whatever it's with" (
-  solid: Block,
+  solid: LargeBlock,
+  is_inside_out: Bool,
   faces: FaceCount,
   seed: u64?,
   neighbors: [Bool; 2],
 ) with scenarios {
-  surface = solid.as_written()[..faces]
+  surface = inside_out_if(is_inside_out, solid.in_meters())[..faces]
   var triangles = both_ways(surface)
   if neighbors[0] {
     triangles = box(point(-900, -900, -900), point(-100, 5000, 5000)) + triangles
@@ -418,19 +395,15 @@ test "rock that's inside two pillars is left standing, in a scan or a design" wi
   })
 }
 
-fn Block.has(self, cell: [Int; 3]) -> Bool {
-  [0, 1, 2].all(axis => @starts[axis] <= cell[axis] < @end(axis))
-}
-
 test "a void holds just the rock that's in none of its pillars" (
-  pillars: [Block; 4],
+  pillars: [LargeBlock; 4],
   is_inside_out: Bool,
 ) with scenarios {
-  cells = List.filled_by(216, at => [at % 6, at / 6 % 6, at / 36])
+  cells = List.filled_by(216, at => point(at % 6, at / 6 % 6, at / 36))
   expected = cells.count(cell => not pillars.any(pillar => pillar.has(cell)))
-  solid = cube(6000) + pillars.flat_map(pillar => inside_out(pillar.outward()))
+  solid = cube(6000) + pillars.flat_map(pillar => inside_out(pillar.in_meters()))
   with_tool(() => {
-    results = run_both_ways(if is_inside_out { inside_out(solid) } else { solid })
+    results = run_both_ways(inside_out_if(is_inside_out, solid))
     expect results.all(result => inside_both(result) == expected)
   })
 }
@@ -1465,7 +1438,7 @@ fn Scrap.triangles(self) -> List<mesh.Triangle> {
     point(at.x + 1000 * @cell[0] + 500, at.y + 1000 * @cell[1] + 500, at.z + 1000 * @cell[2] + 500)
   })
 
-  if @is_inside_out { inside_out(placed) } else { placed }
+  inside_out_if(@is_inside_out, placed)
 }
 
 test "specks and flat slivers change nothing, wherever they are and whichever file they're in" (
@@ -1483,7 +1456,7 @@ test "specks and flat slivers change nothing, wherever they are and whichever fi
     expect clean.exit_code == 0
     for at, (name, solid) in files {
       file = scraps[at].triangles() + solid
-      write_file("b/{name}.obj", as_obj(if is_inside_out { inside_out(file) } else { file }))
+      write_file("b/{name}.obj", as_obj(inside_out_if(is_inside_out, file)))
       expect run_command("--voxel 1000 b") == clean
     }
   })
@@ -1615,7 +1588,7 @@ test "a thin lift counts as part of the solid if there's only a crack on each si
   (floor, is_inside_out) = (each(5000, 5500), each(false, true))
   thin = box(point(0, 0, floor), point(6000, 8000, floor + thickness))
   lifts = cracked_lifts(floor - below, floor + thickness + above)
-  design = lifts + if is_inside_out { inside_out(thin) } else { thin }
+  design = lifts + inside_out_if(is_inside_out, thin)
   (whole, scan) = (block([0, 0, 0], [6, 8, 10]), block([2, 0, 0], [6, 8, 10]))
   with_tool(() => {
     expect run_on(design, scan, 1000) == run_on(whole, scan, 1000)

@@ -113,6 +113,10 @@ pub fn interleaved(one: [Triangle], other: [Triangle]) -> List<Triangle> {
   List.filled_by(2 * one.size, at => if at % 2 == 0 { one[at / 2] } else { other[at / 2] })
 }
 
+pub fn inside_out_if(is_turned: Bool, triangles: [Triangle]) -> List<Triangle> {
+  if is_turned { inside_out(triangles) } else { copy triangles }
+}
+
 pub fn roofless(solid: [Triangle]) -> List<Triangle> { solid[..2] + solid[4..] }
 
 // Turns each quad over, and cuts it along its other diagonal.
@@ -143,6 +147,10 @@ pub fn turned_point(at: Point, toward: Direction) -> Point {
 // Makes a solid that many times as long from west to east, and then turns it.
 pub fn stretched(triangles: [Triangle], toward: Direction, times: Int) -> List<Triangle> {
   turned(moved(triangles, corner => Point { ..corner, x: times * corner.x }), toward)
+}
+
+pub fn scaled(triangles: [Triangle], times: Int) -> List<Triangle> {
+  moved(triangles, at => point(times * at.x, times * at.y, times * at.z))
 }
 
 pub type Degrees = Int where 0 <= it < 90

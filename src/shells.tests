@@ -1,6 +1,9 @@
 // These tests call the real C module.
 import ./hollows { Hollow }
-import ./shapes { Degrees, both_ways, box, closed, cube, inside_out, point, shuffled, tilted_by }
+import ./lattice { SmallBlock }
+import ./shapes {
+  Degrees, both_ways, box, closed, cube, inside_out, inside_out_if, point, shuffled, tilted_by,
+}
 
 fn settle(triangles: [Triangle]) -> List<Triangle> { settled(closed(triangles), 1).triangles }
 
@@ -165,7 +168,7 @@ test "a void is refused just when its pillars leave under 2 mm, and under a fift
   file = void + inside_out(pillars)
   room = 1_000_000_000 - (high.x - low.x) * (high.y - low.y) * (high.z - low.z)
   thickness = 2.0 * F64(room) / area_of(file)
-  written = if is_inside_out { inside_out(file) } else { file }
+  written = inside_out_if(is_inside_out, file)
   if thickness < 2.0 and thickness < F64(voxel) / 50.0 {
     expect settled_as(role, written, voxel) fails Hollow { .. }
   } else {
@@ -173,31 +176,17 @@ test "a void is refused just when its pillars leave under 2 mm, and under a fift
   }
 }
 
-// A box on a lattice of meters. Two of them often share a corner, an edge or a face, or nest.
-data Cell { starts: [Start; 3], lengths: [Length; 3] }
-type Start = Int where 0 <= it <= 1
-type Length = Int where 1 <= it <= 2
-
-fn Cell.triangles(self) -> List<Triangle> {
-  [low, high] = [0, 1].map(end => {
-    at = [0, 1, 2].map(axis => 1000 * (@starts[axis] + end * @lengths[axis]))
-    point(at[0], at[1], at[2])
-  }) else panic("there are two ends")
-
-  box(low, high)
-}
-
 test "a two-sided part is refused, whichever good shells are written before and after it" (
-  part: Cell,
+  part: SmallBlock,
   doubling: Doubling,
-  good: [Cell; 2],
+  good: [SmallBlock; 2],
   place: Missing,
   angles: [Degrees; 2],
   seed: u64?,
   role: Role,
 ) {
-  var solids = good.map(cell => cell.triangles())
-  solids.insert(place % 3, shuffled(doubling.of(part.triangles()), seed))
+  var solids = good.map(cell => cell.in_meters())
+  solids.insert(place % 3, shuffled(doubling.of(part.in_meters()), seed))
   expect settled_as(role, tilted_by(solids.flat_map(it => it), angles), 100) fails Hollow { .. }
 }
 
@@ -222,8 +211,9 @@ test "good lifts and panels aren't refused in any order, though their joins have
   is_sorted: Bool,
   role: Role,
 ) {
-  cells = List.filled_by(8, at => Cell { starts: [at % 2, at / 2 % 2, at / 4], lengths: [1, 1, 1] })
-  var file = shuffled(tilted_by(cells.flat_map(cell => cell.triangles()), angles), seed)
+  cells =
+    List.filled_by(8, at => SmallBlock { starts: [at % 2, at / 2 % 2, at / 4], lengths: [1, 1, 1] })
+  var file = shuffled(tilted_by(cells.flat_map(cell => cell.in_meters()), angles), seed)
   if is_sorted { file.sort_by(triangle => triangle.rank()) }
   expect settled_as(role, file, 100).triangles == file
 }
