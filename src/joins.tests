@@ -1,5 +1,6 @@
 // However a design is cut into solids, it has the walls and spots of the whole. Each test builds
 // the whole's surface directly, for the slow model to measure. They call the real C module.
+import ./grids { expect_walls_agree, expect_walls_of_whole, open_stope, opposite_of, patches_of }
 import ./lattice { CenteredBlock, Lean, placed, surface_of }
 import ./mesh { Mesh, Point, Triangle }
 import ./model
@@ -11,19 +12,6 @@ import ./shells
 import ./stope { Stope, grid_faces }
 import ./voxels { Voxels, WallPatches }
 import ./walls { Face, Wall }
-
-// The scan is all that the design isn't, so every voxel in the grid counts against some wall.
-fn opposite_of(design: [Triangle], reach: Int) -> Mesh {
-  closed(around_origin(reach) + inside_out(design))
-}
-
-fn expect_walls_of_whole(cut: [Triangle], whole: [Triangle], voxel: Int, reach: Int = 4200) {
-  scan = opposite_of(whole, reach)
-  stope = Stope.open(shells.settled(closed(cut), voxel), [scan], voxel)
-  cells = model.classify(stope.layout, closed(whole), [scan])
-  expect stope.count_walls(stope.count())
-    == model.count_walls(stope.layout, cells, walls.faces(closed(whole)))
-}
 
 type Voxel = small | large
 
@@ -116,12 +104,6 @@ test "the volume of solids and pillars that touch or overlap counts each cell on
   expect (volume - F64(mesh.sixfold_volume(placed(whole, leans))) / 6.0).abs() < 100.0
 }
 
-fn expect_prior_is_whole(stope: Stope, design: Mesh, scan: Mesh, whole: Mesh) {
-  cells = model.classify(stope.layout, design, [scan], [whole])
-  expect stope.count_walls(stope.count())
-    == model.count_walls(stope.layout, cells, walls.faces(design), walls.faces(whole))
-}
-
 fn starting_at(block: CenteredBlock, x: Int) -> CenteredBlock {
   CenteredBlock { ..block, starts: [x, block.starts[1], block.starts[2]] }
 }
@@ -154,7 +136,7 @@ test "a prior file's pillars and reversed shells leave it the surface of the who
   scan = closed(box(low, point(4200, 4200, low.z + 1050)))
   var stope = Stope.open(design, [scan], 1050)
   stope.take_out(shells.settled_prior(closed(inside_out_if(is_inside_out, file)), stope.layout))
-  expect_prior_is_whole(stope, design, scan, whole)
+  expect_walls_agree(stope, design, scan, [whole])
 }
 
 // Where shells overlap, a pillar takes away only one of them.
@@ -172,9 +154,7 @@ test "a prior file's overlapping solids leave it the surface of the whole, with 
   (design, whole) =
     (closed(box(point(4200, 0, 0), point(5250, 1050, 1050))), closed(placed(surface, leans)))
   scan = closed(around_origin(4200))
-  var stope = Stope.open(design, [scan], 1050)
-  stope.take_out(prior)
-  expect_prior_is_whole(stope, design, scan, whole)
+  expect_walls_agree(open_stope(design, [scan], 1050, [prior]), design, scan, [whole])
 }
 
 // Cuts one of the tetrahedra in two, through the middle of an edge.
@@ -239,8 +219,7 @@ test "a step that's parted by a crack shares out its corner as the whole does, i
   expect_walls_near_whole(step, placed(whole, [0, 0, 0]), 933)
 
   [one, other] = [step, shuffled(step, u64(each(0..8)))].map(design => {
-    stope = Stope.open(closed(design), [closed(shapes.cube(0))], 933)
-    stope.count_walls(stope.count())
+    patches_of(Stope.open(closed(design), [closed(shapes.cube(0))], 933))
   }) else panic("there are two orders")
 
   expect one == other
@@ -325,8 +304,7 @@ fn expect_walls_near_whole(cut: [Triangle], whole: [Triangle], voxel: Int) {
     ),
   )
   [nothing, broken] = [box(low, low), everything].map(scan => {
-    stope = Stope.open(design, [closed(scan)], voxel)
-    stope.count_walls(stope.count())
+    patches_of(Stope.open(design, [closed(scan)], voxel))
   }) else panic("there are two scans")
 
   chances = model.classify(layout, design, []).map(cell => chance_of(cell, faces, closed(whole)))
@@ -391,8 +369,7 @@ fn heights(low: Int, high: Int, pitch: Pitch?) -> List<Int> {
 // Gives the walls if nothing is broken, and then if everything is.
 fn walls_around(design: [Triangle], voxel: Int) -> List<List<WallPatches>> {
   [shapes.cube(0), around_origin(60)].map(scan => {
-    stope = Stope.open(shells.settled(closed(design), voxel), [closed(scan)], voxel)
-    stope.count_walls(stope.count())
+    patches_of(Stope.open(shells.settled(closed(design), voxel), [closed(scan)], voxel))
   })
 }
 
@@ -432,7 +409,7 @@ test "no ledge is left deep in a finely divided design, where its cracks cross" 
   design = shapes.moved(shapes.tilted(cut, strike, dip), at => point(at.x, at.y, at.z + 15))
   scan = opposite_of(box(point(0, 0, 0), point(20, 20, 20)), 120)
   stope = Stope.open(shells.settled(closed(design), 20), [scan], 20)
-  standing = stope.count_walls(stope.count()).filter(wall => wall.underbreak.voxels > 0)
+  standing = patches_of(stope).filter(wall => wall.underbreak.voxels > 0)
   expect standing is [wall] and wall.underbreak.depth_micrometers > 40_000
 }
 

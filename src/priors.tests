@@ -1,4 +1,5 @@
 // Which overbreak goes to the prior void, and how thick it is. These tests call the real C module.
+import ./grids { expect_walls_agree, open_stope, patches_of }
 import ./mesh { Mesh, Point, Triangle }
 import ./model { Lumps, Step }
 import ./shapes {
@@ -10,17 +11,7 @@ import ./voxels { WallPatches }
 import ./walls { Wall }
 
 fn walls_less(design: Mesh, scan: Mesh, priors: [Mesh], voxel: Int) -> List<WallPatches> {
-  var stope = Stope.open(design, [scan], voxel)
-  for prior in priors { stope.take_out(prior) }
-  stope.count_walls(stope.count())
-}
-
-// The model is given every face, so the solids mustn't have pillars or be flat.
-fn expect_model_agrees(design: Mesh, scan: Mesh, priors: [Mesh], voxel: Int) {
-  layout = Stope.open(design, [scan], voxel).layout
-  cells = model.classify(layout, design, [scan], priors)
-  expect walls_less(design, scan, priors, voxel)
-    == model.count_walls(layout, cells, walls.faces(design), priors.flat_map(it => walls.faces(it)))
+  patches_of(open_stope(design, [scan], voxel, priors))
 }
 
 data Shard { steps: [[Step; 3]; 4] }
@@ -44,13 +35,12 @@ test "C charges a prior void with what the model does, in one file or in several
   for (voxel, scale) in [(2, 3), (1000, 1700), (250_000, 2_499_999)] {
     files = shards.map(shard => shard.triangles(scale))
     design = closed(cube(2 * voxel))
-    expect_model_agrees(design, closed(around_origin(4 * voxel)), as_meshes(files), voxel)
-    expect_model_agrees(
-      design,
-      closed(scan.triangles(voxel)),
-      as_meshes([files.flat_map(it => it)]),
-      voxel,
-    )
+    for (scanned, priors) in [
+      (closed(around_origin(4 * voxel)), as_meshes(files)),
+      (closed(scan.triangles(voxel)), as_meshes([files.flat_map(it => it)])),
+    ] {
+      expect_walls_agree(open_stope(design, [scanned], voxel, priors), design, scanned, priors)
+    }
   }
 }
 

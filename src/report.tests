@@ -1,4 +1,5 @@
 // These tests call the real C module.
+import ./grids { open_stope }
 import ./mesh { Point, Triangle }
 import ./model { Lumps, Step }
 import ./shapes { box, closed, cube, inside_out, point, prism, tetrahedron }
@@ -9,8 +10,8 @@ fn report(
   voxel: Int,
   priors: [List<Triangle>] = [],
 ) -> Report {
-  var stope = Stope.open(closed(design), scans.map(scan => closed(scan)), voxel)
-  for prior in priors { stope.take_out(closed(prior)) }
+  stope =
+    open_stope(closed(design), scans.map(it => closed(it)), voxel, priors.map(it => closed(it)))
   Report.of(stope, Banding { height: 7, datum: 0 })
 }
 

@@ -1,4 +1,5 @@
 // These tests call the real C module.
+import ./grids { expect_classes_agree, patches_of }
 import ./model { Lumps }
 import ./shapes {
   Direction, both_ways, box, closed, cube, inside_out, point, shuffled, stretched, tetrahedron,
@@ -8,29 +9,6 @@ import ./voxels { Patch }
 
 fn count(design: [Triangle], scans: [List<Triangle>], voxel: VoxelSize) -> Counts {
   Stope.open(closed(design), scans.map(scan => closed(scan)), voxel).count()
-}
-
-fn expect_model_agrees(design: [Triangle], scans: [List<Triangle>], voxel: VoxelSize) {
-  expect_classes_agree(closed(design), scans.map(scan => closed(scan)), voxel)
-}
-
-fn expect_classes_agree(design: Mesh, scans: [Mesh], voxel: VoxelSize, priors: [Mesh] = []) {
-  var stope = Stope.open(design, scans, voxel)
-  for prior in priors { stope.take_out(prior) }
-  cells = model.classify(stope.layout, design, scans, priors)
-  expect stope.count() == Counts {
-    inside_both: cells.count(cell => cell.is_designed and cell.is_scanned),
-    overbreak: cells.count(cell => not cell.is_designed and cell.is_scanned),
-    underbreak: cells.count(cell => cell.is_designed and not cell.is_scanned),
-    outside_both: cells.count(cell => not cell.is_designed and not cell.is_scanned),
-  }
-
-  layers = cells.chunks(stope.layout.x.count * stope.layout.y.count).map(layer => Breakage {
-    overbreak: layer.count(cell => not cell.is_designed and cell.is_scanned),
-    underbreak: layer.count(cell => cell.is_designed and not cell.is_scanned),
-  })
-
-  expect stope.count_layers(stope.count()) == layers
 }
 
 test "a shifted cube has all four classes" {
@@ -82,7 +60,8 @@ test "C classifies voxels as the model does" (
   second: Lumps,
   voxel: SmallVoxel,
 ) {
-  expect_model_agrees(design.triangles(1), [first.triangles(1), second.triangles(1)], voxel)
+  scans = [first, second].map(scan => closed(scan.triangles(1)))
+  expect_classes_agree(closed(design.triangles(1)), scans, voxel)
 }
 
 // Each tetrahedron that faces inward is a pillar. They're marked here, since `shells.settled` would
@@ -117,7 +96,8 @@ test "C is still exact on the widest grid" (design: Lumps, scan: Lumps) {
     point(far - 1, -far, far),
     point(-far, far, far),
   ])
-  expect_model_agrees(design.triangles(250_000), [scan.triangles(249_999), widest], 250_000)
+  scans = [closed(scan.triangles(249_999)), closed(widest)]
+  expect_classes_agree(closed(design.triangles(250_000)), scans, 250_000)
 }
 
 test "C takes out the voxels that the model does, on the grid and among pillars" (
@@ -186,17 +166,17 @@ test "C is exact on a fine grid, for a prior void whose corners are kilometers o
 
 // This tries the search for the nearest face, so the faces are put on one sheet, which is never
 // trimmed. joins.tests tries the trimming.
-fn expect_walls_agree(design: [Triangle], scans: [List<Triangle>], voxel: VoxelSize) {
+fn expect_nearest_faces_agree(design: [Triangle], scans: [List<Triangle>], voxel: VoxelSize) {
   var stope = Stope.open(closed(design), scans.map(scan => closed(scan)), voxel)
   for edit face in stope.faces { face.sheet = 0 }
   cells = model.classify(stope.layout, closed(design), scans.map(scan => closed(scan)))
   expected = model.count_walls(stope.layout, cells, stope.faces)
-  expect stope.count_walls(stope.count()) == expected
+  expect patches_of(stope) == expected
 }
 
 test "C gives each voxel to the wall that the model does" (design: Lumps, scan: Lumps) {
   // The cube keeps the design from being empty, and makes many ties.
-  expect_walls_agree(design.triangles(1) + cube(3), [scan.triangles(1)], 1)
+  expect_nearest_faces_agree(design.triangles(1) + cube(3), [scan.triangles(1)], 1)
 }
 
 test "C agrees with the model on grids that are hundreds of voxels long" (
@@ -207,12 +187,16 @@ test "C agrees with the model on grids that are hundreds of voxels long" (
   // The box is there to make the grid over 256 voxels long, which is five of C's words.
   planned = stretched(design.triangles(1) + box(point(-4, 0, 0), point(4, 2, 2)), along, 100)
   scanned = scans.map(scan => stretched(scan.triangles(1), along, 99))
-  expect_model_agrees(planned, scanned, 3)
-  expect_walls_agree(planned, scanned, 3)
+  expect_classes_agree(closed(planned), scanned.map(scan => closed(scan)), 3)
+  expect_nearest_faces_agree(planned, scanned, 3)
 }
 
 test "C agrees with the model on walls that are a kilometer away" (design: Lumps, scan: Lumps) {
-  expect_walls_agree(design.triangles(249_999) + cube(750_000), [scan.triangles(250_000)], 250_000)
+  expect_nearest_faces_agree(
+    design.triangles(249_999) + cube(750_000),
+    [scan.triangles(250_000)],
+    250_000,
+  )
 }
 
 test "a spot is placed exactly, as far along as a grid can reach" {
@@ -226,7 +210,7 @@ test "a spot is placed exactly, as far along as a grid can reach" {
   }
 
   place = shapes.turned_point(point(at, 0, 0), along)
-  expect stope.count_walls(stope.count())[Int(wall)].overbreak == Patch {
+  expect patches_of(stope)[Int(wall)].overbreak == Patch {
     voxels: 1,
     depth_micrometers: 1000 * at - 500,
     column: place.x,
@@ -240,7 +224,7 @@ test "a depth is exact across the diagonal of the widest grid" {
   stope = Stope.open(closed(cube(100_000)), [closed(far)], 100_000)
 
   // The center is 1,850 m from the design's corner each way, which makes sqrt(3) times that.
-  expect stope.count_walls(stope.count())[Int(Wall.back)].overbreak
+  expect patches_of(stope)[Int(Wall.back)].overbreak
     == Patch { voxels: 1, depth_micrometers: 3_204_293_994, column: 19, row: 19, layer: 19 }
 }
 
