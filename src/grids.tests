@@ -1,8 +1,9 @@
 // Helpers for the tests that fill a grid in the real C module, and compare it with the slow model.
+import ./layout { Layout, VoxelSize }
 import ./mesh { Mesh, Triangle }
 import ./model
-import ./shapes { around_origin, closed, inside_out }
-import ./shells
+import ./shapes { around_origin, box, closed, inside_out, point }
+import ./shells { settled, settled_prior }
 import ./stope { Stope }
 import ./voxels { Breakage, Counts, WallPatches }
 import ./walls
@@ -51,9 +52,19 @@ pub fn opposite_of(design: [Triangle], reach: Int) -> Mesh {
 // C is given the design as it's cut, and the model is given the whole's surface.
 pub fn expect_walls_of_whole(cut: [Triangle], whole: [Triangle], voxel: Int, reach: Int = 4200) {
   scan = opposite_of(whole, reach)
-  expect_walls_agree(
-    Stope.open(shells.settled(closed(cut), voxel), [scan], voxel),
-    closed(whole),
-    scan,
-  )
+  expect_walls_agree(Stope.open(settled(closed(cut), voxel), [scan], voxel), closed(whole), scan)
+}
+
+// A file is a design or a scan, or else a prior file, which may miss its stope's grid.
+pub type FileKind = design | near_prior | far_prior
+
+pub fn settled_as(kind: FileKind, triangles: [Triangle], voxel: VoxelSize) -> Mesh {
+  if kind == :design { return settled(closed(triangles), voxel) }
+  stope = if kind == :near_prior {
+    copy triangles
+  } else {
+    box(point(90_000, 0, 0), point(91_000, 1000, 1000))
+  }
+
+  settled_prior(closed(triangles), Layout.around([closed(stope)], voxel) else panic("it's small"))
 }

@@ -1,6 +1,6 @@
 // However a design is cut into solids, it has the walls and spots of the whole. Each test builds
 // the whole's surface directly, for the slow model to measure. They call the real C module.
-import ./grids { expect_walls_agree, expect_walls_of_whole, open_stope, opposite_of, patches_of }
+import ./grids { expect_walls_of_whole, opposite_of, patches_of }
 import ./lattice { CenteredBlock, Lean, placed, surface_of }
 import ./mesh { Mesh, Point, Triangle }
 import ./model
@@ -8,7 +8,7 @@ import ./shapes {
   Degrees, around_origin, box, closed, inside_out, inside_out_if, moved, point, shuffled,
   tetrahedron,
 }
-import ./shells
+import ./shells { settled }
 import ./stope { Stope, grid_faces }
 import ./voxels { Voxels, WallPatches }
 import ./walls { Face, Wall }
@@ -102,59 +102,6 @@ test "the volume of solids and pillars that touch or overlap counts each cell on
   layout = Stope.open(solid, [], 1000).layout
   volume = Voxels.volume_of(grid_faces(layout, walls.faces(solid)))
   expect (volume - F64(mesh.sixfold_volume(placed(whole, leans))) / 6.0).abs() < 100.0
-}
-
-fn starting_at(block: CenteredBlock, x: Int) -> CenteredBlock {
-  CenteredBlock { ..block, starts: [x, block.starts[1], block.starts[2]] }
-}
-
-// The prior void is the lattice's western half, less some pillars. In the eastern half is another
-// solid, which is inside out. The grid is a slab that may cross any of them, or miss them all.
-test "a prior file's pillars and reversed shells leave it the surface of the whole, on or off the grid" (
-  drawn: [CenteredBlock; 3],
-  stray: CenteredBlock,
-  leans: [Lean; 3],
-  is_inside_out: Bool,
-  height: model.Step,
-) {
-  pillars = drawn.map(block => starting_at(block, min(block.starts[0], -block.lengths[0])))
-  east = starting_at(stray, 0)
-  reversed = (pillars + [east]).flat_map(block => inside_out(block.triangles()))
-  file = placed(box(point(-2, -2, -2), point(0, 2, 2)) + reversed, leans)
-  whole = closed(
-    placed(
-      surface_of(cell => {
-        in_half = -2 <= cell.x < 0 and -2 <= cell.y < 2 and -2 <= cell.z < 2
-        east.has(cell) or (in_half and not pillars.any(it => it.has(cell)))
-      }),
-      leans,
-    )
-  )
-
-  low = point(-4200, -4200, 1050 * height)
-  design = closed(box(low, point(-3150, -3150, low.z + 1050)))
-  scan = closed(box(low, point(4200, 4200, low.z + 1050)))
-  var stope = Stope.open(design, [scan], 1050)
-  stope.take_out(shells.settled_prior(closed(inside_out_if(is_inside_out, file)), stope.layout))
-  expect_walls_agree(stope, design, scan, [whole])
-}
-
-// Where shells overlap, a pillar takes away only one of them.
-test "a prior file's overlapping solids leave it the surface of the whole, with or without a pillar" (
-  blocks: [CenteredBlock; 3],
-  pillar: CenteredBlock,
-  leans: [Lean; 3],
-) {
-  file = blocks.flat_map(block => block.triangles()) + inside_out(pillar.triangles())
-  var prior = closed(placed(file, leans))
-  prior.mark_pillars(List.filled_by(12, at => 36 + at))
-  surface =
-    surface_of(cell => blocks.count(it => it.has(cell)) > if pillar.has(cell) { 1 } else { 0 })
-  if surface.is_empty() { return }
-  (design, whole) =
-    (closed(box(point(4200, 0, 0), point(5250, 1050, 1050))), closed(placed(surface, leans)))
-  scan = closed(around_origin(4200))
-  expect_walls_agree(open_stope(design, [scan], 1050, [prior]), design, scan, [whole])
 }
 
 // Cuts one of the tetrahedra in two, through the middle of an edge.
@@ -292,7 +239,7 @@ fn expect_rounding_harmless(blocks: [CenteredBlock], strike: F64, dip: F64) {
 // The cut design is only within 2 mm of the whole, so a voxel that's nearly tied may go either way.
 // Each wall has to have at least the voxels that are surely its own, and at most those that may be.
 fn expect_walls_near_whole(cut: [Triangle], whole: [Triangle], voxel: Int) {
-  (design, faces) = (shells.settled(closed(cut), voxel), walls.faces(closed(whole)))
+  (design, faces) = (settled(closed(cut), voxel), walls.faces(closed(whole)))
   layout = Stope.open(design, [design], voxel).layout
   low = point(layout.x.start, layout.y.start, layout.z.start)
   everything = box(
@@ -369,7 +316,7 @@ fn heights(low: Int, high: Int, pitch: Pitch?) -> List<Int> {
 // Gives the walls if nothing is broken, and then if everything is.
 fn walls_around(design: [Triangle], voxel: Int) -> List<List<WallPatches>> {
   [shapes.cube(0), around_origin(60)].map(scan => {
-    patches_of(Stope.open(shells.settled(closed(design), voxel), [closed(scan)], voxel))
+    patches_of(Stope.open(settled(closed(design), voxel), [closed(scan)], voxel))
   })
 }
 
@@ -408,7 +355,7 @@ test "no ledge is left deep in a finely divided design, where its cracks cross" 
   // The one voxel that's left standing is in the middle, and over 40 mm from any wall.
   design = shapes.moved(shapes.tilted(cut, strike, dip), at => point(at.x, at.y, at.z + 15))
   scan = opposite_of(box(point(0, 0, 0), point(20, 20, 20)), 120)
-  stope = Stope.open(shells.settled(closed(design), 20), [scan], 20)
+  stope = Stope.open(settled(closed(design), 20), [scan], 20)
   standing = patches_of(stope).filter(wall => wall.underbreak.voxels > 0)
   expect standing is [wall] and wall.underbreak.depth_micrometers > 40_000
 }

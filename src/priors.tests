@@ -1,11 +1,13 @@
 // Which overbreak goes to the prior void, and how thick it is. These tests call the real C module.
 import ./grids { expect_walls_agree, open_stope, patches_of }
+import ./lattice { CenteredBlock, Lean, placed, surface_of }
 import ./mesh { Mesh, Point, Triangle }
 import ./model { Lumps, Step }
 import ./shapes {
-  Direction, around_origin, box, closed, cube, inside_out, point, tetrahedron, turned,
+  Direction, around_origin, box, closed, cube, inside_out, inside_out_if, point, tetrahedron,
+  turned,
 }
-import ./shells
+import ./shells { settled_prior }
 import ./stope { Stope }
 import ./voxels { WallPatches }
 import ./walls { Wall }
@@ -78,16 +80,65 @@ test "off the grid, a drive that's inside out draws overbreak, and a pillar's st
   level = box(point(-9000, -9000, -9000), point(9000, 9000, 1000))
   far = shapes.moved(level, at => Point { ..at, z: at.z - 90_000 })
   drive = box(point(9000, 0, 0), point(10_000, 1000, 1000))
-  expect walls_less(
-    design,
-    scan,
-    [shells.settled_prior(closed(far + inside_out(drive)), layout)],
-    1000,
-  ) == walls_less(design, scan, [closed(drive)], 1000)
+  expect walls_less(design, scan, [settled_prior(closed(far + inside_out(drive)), layout)], 1000)
+    == walls_less(design, scan, [closed(drive)], 1000)
 
   // The pillar stands through the grid, and sticks out of its void above that.
   pillared = level + inside_out(box(point(-1000, -4000, -4000), point(9000, 5000, 7000)))
   flush = level + inside_out(box(point(-1000, -4000, -4000), point(9000, 5000, 1000)))
-  expect walls_less(design, scan, [shells.settled_prior(closed(pillared), layout)], 1000)
-    == walls_less(design, scan, [shells.settled_prior(closed(flush), layout)], 1000)
+  expect walls_less(design, scan, [settled_prior(closed(pillared), layout)], 1000)
+    == walls_less(design, scan, [settled_prior(closed(flush), layout)], 1000)
+}
+
+fn starting_at(block: CenteredBlock, x: Int) -> CenteredBlock {
+  CenteredBlock { ..block, starts: [x, block.starts[1], block.starts[2]] }
+}
+
+// The prior void is the lattice's western half, less some pillars. In the eastern half is another
+// solid, which is inside out. The grid is a slab that may cross any of them, or miss them all.
+test "a prior file's pillars and reversed shells leave it the surface of the whole, on or off the grid" (
+  drawn: [CenteredBlock; 3],
+  stray: CenteredBlock,
+  leans: [Lean; 3],
+  is_inside_out: Bool,
+  height: model.Step,
+) {
+  pillars = drawn.map(block => starting_at(block, min(block.starts[0], -block.lengths[0])))
+  east = starting_at(stray, 0)
+  reversed = (pillars + [east]).flat_map(block => inside_out(block.triangles()))
+  file = placed(box(point(-2, -2, -2), point(0, 2, 2)) + reversed, leans)
+  whole = closed(
+    placed(
+      surface_of(cell => {
+        in_half = -2 <= cell.x < 0 and -2 <= cell.y < 2 and -2 <= cell.z < 2
+        east.has(cell) or (in_half and not pillars.any(it => it.has(cell)))
+      }),
+      leans,
+    )
+  )
+
+  low = point(-4200, -4200, 1050 * height)
+  design = closed(box(low, point(-3150, -3150, low.z + 1050)))
+  scan = closed(box(low, point(4200, 4200, low.z + 1050)))
+  var stope = Stope.open(design, [scan], 1050)
+  stope.take_out(settled_prior(closed(inside_out_if(is_inside_out, file)), stope.layout))
+  expect_walls_agree(stope, design, scan, [whole])
+}
+
+// Where shells overlap, a pillar takes away only one of them.
+test "a prior file's overlapping solids leave it the surface of the whole, with or without a pillar" (
+  blocks: [CenteredBlock; 3],
+  pillar: CenteredBlock,
+  leans: [Lean; 3],
+) {
+  file = blocks.flat_map(block => block.triangles()) + inside_out(pillar.triangles())
+  var prior = closed(placed(file, leans))
+  prior.mark_pillars(List.filled_by(12, at => 36 + at))
+  surface =
+    surface_of(cell => blocks.count(it => it.has(cell)) > if pillar.has(cell) { 1 } else { 0 })
+  if surface.is_empty() { return }
+  (design, whole) =
+    (closed(box(point(4200, 0, 0), point(5250, 1050, 1050))), closed(placed(surface, leans)))
+  scan = closed(around_origin(4200))
+  expect_walls_agree(open_stope(design, [scan], 1050, [prior]), design, scan, [whole])
 }

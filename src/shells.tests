@@ -1,4 +1,5 @@
 // These tests call the real C module.
+import ./grids { FileKind, settled_as }
 import ./hollows { Hollow }
 import ./lattice { SmallBlock }
 import ./shapes {
@@ -94,20 +95,6 @@ test "a prior file's pillars may cover the grid, and add up to their void with a
   expect settled_prior(closed(file), grid_around(box(point(-3, -3, 0), point(3, 3, 1)))) succeeds
 }
 
-// A file is a design or a scan, or else a prior file, which may miss its stope's grid.
-type Role = design | near_prior | far_prior
-
-fn settled_as(role: Role, triangles: [Triangle], voxel: VoxelSize) -> Mesh {
-  if role == :design { return settled(closed(triangles), voxel) }
-  stope = if role == :near_prior {
-    copy triangles
-  } else {
-    box(point(90_000, 0, 0), point(91_000, 1000, 1000))
-  }
-
-  settled_prior(closed(triangles), Layout.around([closed(stope)], voxel) else panic("it's small"))
-}
-
 // How an exporter writes both sides of a box, or of three or more of its faces.
 data Doubling { missing: Missing, has_other_diagonals: Bool, is_face_by_face: Bool }
 type Missing = Int where 0 <= it <= 3
@@ -125,10 +112,10 @@ test "a two-sided surface is refused at any tilt, however it's written" (
   doubling: Doubling,
   angles: [Degrees; 2],
   seed: u64?,
-  role: Role,
+  kind: FileKind,
 ) {
   surface = doubling.of(box(point(0, 0, 0), point(3000, 4000, 5000)))
-  expect settled_as(role, shuffled(tilted_by(surface, angles), seed), 100) fails Hollow { .. }
+  expect settled_as(kind, shuffled(tilted_by(surface, angles), seed), 100) fails Hollow { .. }
 }
 
 type Skin = Int where 0 <= it <= 4
@@ -148,7 +135,7 @@ test "a void is refused just when its pillars leave under 2 mm, and under a fift
   is_in_lifts: Bool,
   is_inside_out: Bool,
   voxel: FineVoxel,
-  role: Role,
+  kind: FileKind,
 ) {
   low = point(skins[0], skins[1], skins[2])
   high = point(1000 - low.x, 1000 - low.y, 1000 - low.z)
@@ -170,9 +157,9 @@ test "a void is refused just when its pillars leave under 2 mm, and under a fift
   thickness = 2.0 * F64(room) / area_of(file)
   written = inside_out_if(is_inside_out, file)
   if thickness < 2.0 and thickness < F64(voxel) / 50.0 {
-    expect settled_as(role, written, voxel) fails Hollow { .. }
+    expect settled_as(kind, written, voxel) fails Hollow { .. }
   } else {
-    expect settled_as(role, written, voxel) succeeds
+    expect settled_as(kind, written, voxel) succeeds
   }
 }
 
@@ -183,11 +170,11 @@ test "a two-sided part is refused, whichever good shells are written before and 
   place: Missing,
   angles: [Degrees; 2],
   seed: u64?,
-  role: Role,
+  kind: FileKind,
 ) {
   var solids = good.map(cell => cell.in_meters())
   solids.insert(place % 3, shuffled(doubling.of(part.in_meters()), seed))
-  expect settled_as(role, tilted_by(solids.flat_map(it => it), angles), 100) fails Hollow { .. }
+  expect settled_as(kind, tilted_by(solids.flat_map(it => it), angles), 100) fails Hollow { .. }
 }
 
 test "a two-sided part that shares only a corner is refused in any order" (
@@ -195,27 +182,27 @@ test "a two-sided part that shares only a corner is refused in any order" (
   is_inside: Bool,
   angles: [Degrees; 2],
   seed: u64,
-  role: Role,
+  kind: FileKind,
 ) {
   part = box(
     point(if is_inside { 0 } else { -1000 }, 2000, 2000),
     point(if is_inside { 1000 } else { 0 }, 3000, 3000),
   )
   file = tilted_by(cube(3000) + doubling.of(part), angles)
-  expect settled_as(role, shuffled(file, seed), 100) fails Hollow { .. }
+  expect settled_as(kind, shuffled(file, seed), 100) fails Hollow { .. }
 }
 
 test "good lifts and panels aren't refused in any order, though their joins have two sides" (
   angles: [Degrees; 2],
   seed: u64?,
   is_sorted: Bool,
-  role: Role,
+  kind: FileKind,
 ) {
   cells =
     List.filled_by(8, at => SmallBlock { starts: [at % 2, at / 2 % 2, at / 4], lengths: [1, 1, 1] })
   var file = shuffled(tilted_by(cells.flat_map(cell => cell.in_meters()), angles), seed)
   if is_sorted { file.sort_by(triangle => triangle.rank()) }
-  expect settled_as(role, file, 100).triangles == file
+  expect settled_as(kind, file, 100).triangles == file
 }
 
 type Gap = Int where 0 <= it <= 4
@@ -241,11 +228,11 @@ test "a pillar is one just when it crosses no gap over 2 mm, and doesn't stick o
   north = if sticks_out { 551 } else { 300 }
   pillar = box(point(450 - wide, 200, 450 - tall), point(450 + wide, north, 450 + tall))
   file = if is_inside_out { inside_out(blocks) + pillar } else { blocks + inside_out(pillar) }
-  role: Role = if is_prior { :near_prior } else { :design }
+  kind: FileKind = if is_prior { :near_prior } else { :design }
   if not sticks_out and gaps.all(gap => gap <= 2) {
-    expect settled_as(role, file, 100).in_pillar == List.filled(48, false) + List.filled(12, true)
+    expect settled_as(kind, file, 100).in_pillar == List.filled(48, false) + List.filled(12, true)
   } else if wide > 100 and tall > 100 {
-    expect settled_as(role, file, 100) fails Crossed { .. }
+    expect settled_as(kind, file, 100) fails Crossed { .. }
   }
 }
 
@@ -265,12 +252,12 @@ test "a lift that's inside out and just fills a crack is turned, and isn't a pil
 test "two equal lifts enclose something, though one is inside out and they can't be told apart" (
   angles: [Degrees; 2],
   seed: u64,
-  role: Role,
+  kind: FileKind,
 ) {
   lifts = cube(1000) + inside_out(box(point(0, 0, 1000), point(1000, 1000, 2000)))
   file = tilted_by(lifts, angles)
 
   // Rounding can make the lifts overlap around a voxel's center, which is refused in any order.
-  _ = settled_as(role, file, 100) catch Crossed(_) { return }
-  expect settled_as(role, shuffled(file, seed), 100) succeeds
+  _ = settled_as(kind, file, 100) catch Crossed(_) { return }
+  expect settled_as(kind, shuffled(file, seed), 100) succeeds
 }
