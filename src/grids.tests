@@ -68,3 +68,8 @@ pub fn settled_as(kind: FileKind, triangles: [Triangle], voxel: VoxelSize) -> Me
 
   settled_prior(closed(triangles), Layout.around([closed(stope)], voxel) else panic("it's small"))
 }
+
+// Its voxels are a millimeter wide.
+pub fn grid_around(solid: List<Triangle>) -> Layout {
+  Layout.around([closed(solid)], 1) else panic("it's within the limit")
+}

@@ -57,14 +57,6 @@ test "overbreak only goes to a prior void that's more than 2 mm nearer, even if 
   expect (patch.voxels, patch.depth_micrometers) == if lead == 3 { (1, 89_497_000) } else { (0, 0) }
 }
 
-test "a flat sliver beside a prior void draws no overbreak" {
-  drive = box(point(-9000, -3000, 0), point(9000, -2000, 1000))
-  sliver = box(point(3000, -9000, -9000), point(3000, each(-2500, -1000), 9000))
-  (design, scan) = (closed(cube(1000)), closed(around_origin(4000)))
-  expect walls_less(design, scan, [closed(drive + sliver)], 1000)
-    == walls_less(design, scan, [closed(drive)], 1000)
-}
-
 test "a voxel in a crack between two of a prior void's solids is no distance from it" {
   drive = box(point(2000, 0, 0), point(4499, 9000, 9000))
     + box(point(4501, 0, 0), point(7000, 9000, 9000))

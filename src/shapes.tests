@@ -82,6 +82,11 @@ pub fn block(low: [Int; 3], high: [Int; 3]) -> List<Triangle> {
   )
 }
 
+// A box of 6 by 8 by 10 m, with a gap between two heights.
+pub fn cracked_lifts(low: Int, high: Int) -> List<Triangle> {
+  box(point(0, 0, 0), point(6000, 8000, low)) + box(point(0, 0, high), point(6000, 8000, 10_000))
+}
+
 pub fn tetrahedron(corners: [Point]) -> List<Triangle> {
   [a, b, c, d] = corners else panic("a tetrahedron has four corners")
   [

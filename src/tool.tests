@@ -88,3 +88,28 @@ pub fn expect_hollow(result: CommandResult, file: Str) {
   expect result.exit_code == 1 and result.stdout == ""
   expect result.stderr.starts_with("stope-solid: b: {file}: {hollow}. It has a corner at")
 }
+
+// How the report ends if a design of 10 by 10 by 20 m has broken 3 m further east.
+pub const three_meters_east = """
+  Class         Voxels         Volume mm3  Volume m3  Of design
+  inside both    2,000  2,000,000,000,000      2,000     100.0%
+  overbreak        600    600,000,000,000        600      30.0%
+  underbreak         0                  0          0       0.0%
+  outside both       0                  0          0
+  whole grid     2,600  2,600,000,000,000      2,600
+
+  Level             Overbreak m3  Underbreak m3
+  15.000 to 20.000           150              0
+  10.000 to 15.000           150              0
+  5.000 to 10.000            150              0
+  0.000 to 5.000             150              0
+  total                      600              0
+
+  Wall   Overbreak m3  Underbreak m3
+  east            600              0
+  total           600              0
+
+  Thickest spot    Thickness m  Easting  Northing  Elevation
+  overbreak, east        3.000   12.500     0.500      0.500
+
+  """
