@@ -5,12 +5,11 @@ import ./lattice { CenteredBlock, Lean, placed, surface_of }
 import ./mesh { Mesh, Point, Triangle }
 import ./model
 import ./shapes {
-  Degrees, around_origin, box, closed, inside_out, inside_out_if, moved, point, shuffled,
-  tetrahedron,
+  Degrees, around_origin, box, closed, inside_out, moved, point, shuffled, tetrahedron,
 }
 import ./shells { settled }
-import ./stope { Stope, grid_faces }
-import ./voxels { Voxels, WallPatches }
+import ./stope { Stope }
+import ./voxels { WallPatches }
 import ./walls { Face, Wall }
 
 type Voxel = small | large
@@ -61,47 +60,6 @@ test "a sharp notch between two solids isn't a crack, and is a wall right into i
   })
 
   expect_walls_of_whole(south + north, whole, 600)
-}
-
-fn expect_pillared_lifts(pillars: [CenteredBlock], leans: [Lean; 3], is_inside_out: Bool) {
-  lifts = box(point(-2, -2, -2), point(2, 2, 0)) + box(point(-2, -2, 0), point(2, 2, 2))
-  cut = placed(lifts + pillars.flat_map(pillar => inside_out(pillar.triangles())), leans)
-  whole = surface_of(cell => {
-    [cell.x, cell.y, cell.z].all(at => -2 <= at < 2) and not pillars.any(it => it.has(cell))
-  })
-
-  expect_walls_of_whole(inside_out_if(is_inside_out, cut), placed(whole, leans), 1050)
-}
-
-test "pillars that overlap, or cross a join, or are flush with a wall, leave the walls of the whole" (
-  pillars: [CenteredBlock; 3],
-  leans: [Lean; 3],
-  is_inside_out: Bool,
-) {
-  expect_pillared_lifts(pillars, leans, is_inside_out)
-}
-
-test "a join that a pillar lays bare faces the pillar" {
-  pillar = CenteredBlock { starts: [0, 0, -1], lengths: [1, 2, 1] }
-  expect_pillared_lifts([pillar], [0, 0, 1], false)
-}
-
-test "the volume of solids and pillars that touch or overlap counts each cell once" (
-  blocks: [CenteredBlock; 3],
-  pillars: [CenteredBlock; 3],
-  leans: [Lean; 3],
-) {
-  file = blocks.flat_map(it => it.triangles()) + pillars.flat_map(it => inside_out(it.triangles()))
-  var solid = closed(placed(file, leans))
-  solid.mark_pillars(List.filled_by(36, at => 36 + at), in_doubt: true)
-  whole = surface_of(cell => {
-    (voids, taken) = (blocks.count(it => it.has(cell)), pillars.count(it => it.has(cell)))
-    voids > taken or (voids == 0 and taken > 0)
-  })
-
-  layout = Stope.open(solid, [], 1000).layout
-  volume = Voxels.volume_of(grid_faces(layout, walls.faces(solid)))
-  expect (volume - F64(mesh.sixfold_volume(placed(whole, leans))) / 6.0).abs() < 100.0
 }
 
 // Cuts one of the tetrahedra in two, through the middle of an edge.

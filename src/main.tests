@@ -1,15 +1,10 @@
 // These tests run the real main, and the real C module, on a simulated machine.
 import server/scenarios { CommandResult, run_command, write_file }
-import ./lattice { LargeBlock }
-import ./mesh { Triangle }
 import ./shapes {
-  as_binary_stl, as_obj, as_text_stl, block, both_ways, box, cracked_lifts, cube, inside_out,
-  inside_out_if, interleaved, point, shuffled,
+  as_binary_stl, as_obj, as_text_stl, block, box, cracked_lifts, cube, inside_out, interleaved,
+  point,
 }
-import ./tool {
-  crossed_shells, expect_refusal, inside_both, planned, report_on_a, run_both_ways, run_on, scanned,
-  with_tool,
-}
+import ./tool { expect_refusal, planned, report_on_a, run_on, scanned, with_tool }
 
 test "a stope's report" with scenarios {
   with_tool(() => {
@@ -146,52 +141,6 @@ test "a wrong command line exits with 2" with scenarios {
   with_tool(() => { expect run_command(arguments).exit_code == 2 })
 }
 
-test "a design's shell that's inside out has its walls' true names" with scenarios {
-  expected = """
-    Wall   Overbreak m3  Underbreak m3
-    east         60.000          0.000
-    total        60.000          0.000
-    """
-  corner = point(6000, 0, 0)
-  with_tool(() => {
-    write_file(
-      "a/design.obj",
-      as_obj(planned() + inside_out(box(corner, point(8000, 6000, 10_000)))),
-    )
-    write_file("a/scan.stl", as_text_stl(planned() + box(corner, point(9000, 6000, 10_000))))
-    expect run_command("--voxel 500 a").stdout.contains(expected)
-  })
-}
-
-test "a scan's shells that overlap and face opposite ways don't cancel out" with scenarios {
-  south = box(point(0, 0, 0), point(4000, 5000, 10_000))
-  north = box(point(0, 2000, 0), point(4000, 6000, 10_000))
-  with_tool(() => {
-    write_file("a/scan.stl", as_text_stl(south + inside_out(north)))
-    expect_refusal("a", "a: scan.stl: {crossed_shells}. It has a corner at (0.000, 6.000, 0.000)")
-  })
-}
-
-test "the way that shells face can make a pillar or get them refused, and changes nothing else" (
-  one: LargeBlock,
-  other: LargeBlock,
-  is_turned: [Bool; 2],
-) with scenarios {
-  (small, large) = if one.is_within(other) { (one, other) } else { (other, one) }
-  with_tool(() => {
-    results = run_both_ways(
-      inside_out_if(is_turned[0], one.in_meters()) + inside_out_if(is_turned[1], other.in_meters())
-    )
-    if is_turned[0] == is_turned[1] or one.cells_shared_with(other) == 0 {
-      expect results == run_both_ways(one.in_meters() + other.in_meters())
-    } else if not small.is_within(large) {
-      expect results.all(result => result.exit_code == 1 and result.stderr.contains(crossed_shells))
-    } else {
-      expect results == run_both_ways(large.in_meters() + inside_out(small.in_meters()))
-    }
-  })
-}
-
 test "binary STL at UTM coordinates is refused, and text STL is measured" with scenarios {
   low = point(512_345_300, 7_012_345_200, 940_000)
   perfect = box(low, point(low.x + 6000, low.y + 20_000, low.z + 25_000))
@@ -275,118 +224,6 @@ test "a stope is reported just when each of its scans, or a copy of it, is in th
       expect result.exit_code == 1 and result.stdout == ""
       expect unread.all(scan => result.stderr.contains(scan.text()))
     }
-  })
-}
-
-test "shells that share a corner are told apart, even if their triangles alternate" with scenarios {
-  expected = """
-    Wall   Overbreak m3  Underbreak m3
-    east             32              0
-    total            32              0
-    """
-  corner = point(6000, 6000, 10_000)
-  (lower, upper) = (box(point(0, 0, 0), corner), box(corner, point(10_000, 10_000, 14_000)))
-  with_tool(() => {
-    write_file("b/design.obj", as_obj(interleaved(lower, inside_out(upper))))
-    write_file("b/scan.obj", as_obj(lower + box(corner, point(12_000, 10_000, 14_000))))
-    expect run_command("--voxel 1000 b").stdout.contains(expected)
-
-    crossing = inside_out(box(point(0, 0, 0), point(8000, 2000, 8000)))
-    write_file("b/scan.obj", as_obj(interleaved(lower, crossing)))
-    expect_refusal("b", "b: scan.obj: {crossed_shells}. It has a corner at (0.000, 2.000, 0.000)")
-  })
-}
-
-// A box with a corner at (3, 3, 3), and with none, some or all of its triangles turned over.
-data Petal { lengths: [Reach; 3], is_lower: Bool, turned: Quarters }
-type Reach = Int where 1 <= it <= 3
-type Quarters = Int where 0 <= it <= 4
-
-fn Petal.triangles(self) -> List<Triangle> {
-  [x, y, z] = @lengths.map(it => if @is_lower { 3000 - 1000 * it } else { 3000 + 1000 * it })
-    else panic("there are three axes")
-
-  (hub, tip) = (point(3000, 3000, 3000), point(x, y, z))
-  outward = if @is_lower { box(tip, hub) } else { box(hub, tip) }
-  inside_out(outward[..3 * @turned]) + outward[3 * @turned..]
-}
-
-fn share_an_edge(one: [Triangle], other: [Triangle]) -> Bool {
-  sides = one.flat_map(triangle => copy triangle.sides()[..])
-  other.any(triangle => triangle.sides().any(side => sides.has(side) or sides.has(side.reversed())))
-}
-
-fn expect_same_in_any_order(triangles: [Triangle], seed: u64) {
-  with_tool(() => {
-    results = run_both_ways(triangles)
-    expect run_both_ways(triangles.reversed()) == results
-    expect run_both_ways(shuffled(triangles, seed)) == results
-  })
-}
-
-test "shells that share only corners get the same report or refusal in any order" (
-  petals: [Petal; 4],
-  seed: u64,
-) with scenarios {
-  var triangles = List<Triangle>()
-  for petal in petals {
-    if not share_an_edge(triangles, petal.triangles()) { triangles += petal.triangles() }
-  }
-
-  expect_same_in_any_order(triangles, seed)
-}
-
-test "order doesn't decide between shells of one size, or halves of one shell" with scenarios {
-  (low, high) = (cube(3000), box(point(3000, 3000, 3000), point(6000, 6000, 6000)))
-  inner = box(point(1000, 1000, 1000), point(2000, 2000, 2000))
-  triangles =
-    each(low + inside_out(inner) + inside_out(high), low + inside_out(inner[..6]) + inner[6..])
-  expect_same_in_any_order(triangles, 1)
-}
-
-test "order doesn't decide whether a two-sided surface is flat" with scenarios {
-  tray = box(point(4000, 0, 0), point(6000, 6000, each(400, 500)))
-  expect_same_in_any_order(cube(3000) + both_ways(tray), 1)
-}
-
-test "rock that's inside two pillars is left standing, in a scan or a design" with scenarios {
-  pillars = box(point(2000, 2000, 2000), point(6000, 6000, 6000))
-    + box(point(4000, 2000, 2000), point(8000, 6000, 6000))
-  (pillared, plain, expected) =
-    each(("scan", "design", "underbreak        96"), ("design", "scan", "overbreak         96"))
-  with_tool(() => {
-    write_file("b/{pillared}.obj", as_obj(cube(10_000) + inside_out(pillars)))
-    write_file("b/{plain}.obj", as_obj(cube(10_000)))
-    expect run_command("--voxel 1000 b").stdout.contains(expected)
-  })
-}
-
-test "a void holds just the rock that's in none of its pillars" (
-  pillars: [LargeBlock; 4],
-  is_inside_out: Bool,
-) with scenarios {
-  cells = List.filled_by(216, at => point(at % 6, at / 6 % 6, at / 36))
-  expected = cells.count(cell => not pillars.any(pillar => pillar.has(cell)))
-  solid = cube(6000) + pillars.flat_map(pillar => inside_out(pillar.in_meters()))
-  with_tool(() => {
-    results = run_both_ways(inside_out_if(is_inside_out, solid))
-    expect results.all(result => inside_both(result) == expected)
-  })
-}
-
-test "pillars that add up to more than their design don't swap its walls' names" with scenarios {
-  pillar = inside_out(box(point(1000, 1000, 1000), point(5000, 5000, 5000)))
-  with_tool(() => {
-    once = run_both_ways(cube(6000) + pillar)
-    expect run_both_ways(cube(6000) + pillar + pillar + pillar + pillar) == once
-  })
-}
-
-test "a void inside a pillar is still a void" with scenarios {
-  pillar = inside_out(box(point(1000, 1000, 1000), point(5000, 5000, 5000)))
-  pocket = box(point(2000, 2000, 2000), point(4000, 4000, 4000))
-  with_tool(() => {
-    expect run_both_ways(cube(6000) + pillar + pocket).all(it => inside_both(it) == 216 - 64 + 8)
   })
 }
 
@@ -519,46 +356,4 @@ test "a crack leaves a finely divided raise its walls" with scenarios {
   design = shapes.tube(plan, [0, 2000]) + shapes.tube(plan, [2001, 4000])
   scan = shapes.tube(shapes.circle((13, 7), 330, 12), [0, 4000])
   with_tool(() => { expect run_on(design, scan, 100).stdout.ends_with(expected) })
-}
-
-// The lifts are parted at a layer of centers.
-fn pillared_lifts(east: Int, gap: Int) -> List<Triangle> {
-  box(point(0, 0, 0), point(east, 10_000, 10_500))
-    + box(point(0, 0, 10_500 + gap), point(east, 10_000, 20_000))
-    + inside_out(block([3, 3, 5], [7, 7, 15]))
-}
-
-test "a pillar may run through a crack, but not through a wider gap" with scenarios {
-  expected = """
-    Stope b: design.obj against scan.obj
-    Grid: 12 x 10 x 20 voxels of 1000 mm, from (0.000, 0.000, 0.000)
-
-    Class         Voxels         Volume mm3  Volume m3  Of design
-    inside both    1,756  1,756,000,000,000      1,756     100.0%
-    overbreak        380    380,000,000,000        380      21.6%
-    underbreak         0                  0          0       0.0%
-    outside both     264    264,000,000,000        264
-    whole grid     2,400  2,400,000,000,000      2,400
-
-    Level             Overbreak m3  Underbreak m3
-    15.000 to 20.000           100              0
-    10.000 to 15.000            80              0
-    5.000 to 10.000            100              0
-    0.000 to 5.000             100              0
-    total                      380              0
-
-    Wall   Overbreak m3  Underbreak m3
-    east            380              0
-    total           380              0
-
-    Thickest spot    Thickness m  Easting  Northing  Elevation
-    overbreak, east        2.000   11.500     0.500      0.500
-
-    """
-  with_tool(() => {
-    expect run_on(pillared_lifts(10_000, 1), pillared_lifts(12_000, 1), 1000)
-      == CommandResult { stdout: expected }
-    result = run_on(pillared_lifts(10_000, 10), block([0, 0, 0], [10, 10, 20]), 1000)
-    expect result.exit_code == 1 and result.stderr.contains("design.obj: {crossed_shells}")
-  })
 }

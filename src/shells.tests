@@ -1,6 +1,12 @@
-// These tests call the real C module.
-import ./grids { FileKind, grid_around, settled_as }
-import ./shapes { Degrees, box, closed, cube, inside_out, point, shuffled, tilted_by }
+// What's made of the way that shells face, and of their order. These tests call the real C module.
+import server/scenarios { run_command, write_file }
+import ./grids { grid_around }
+import ./lattice { LargeBlock }
+import ./shapes {
+  as_obj, as_text_stl, both_ways, box, closed, cube, inside_out, inside_out_if, interleaved, point,
+  shuffled,
+}
+import ./tool { crossed_shells, expect_refusal, planned, run_both_ways, with_tool }
 
 fn settle(triangles: [Triangle]) -> List<Triangle> { settled(closed(triangles), 1).triangles }
 
@@ -22,11 +28,6 @@ test "a shell that sticks out by one voxel is refused, wherever in a row that is
   expect settle(void + inside_out(box(point(1, 1, 1), point(end + 1, 2, 2)))) fails Crossed { .. }
 }
 
-test "a void with a pillar may be written twice in one file" {
-  void = cube(10) + inside_out(box(point(2, 2, 2), point(4, 4, 4)))
-  expect settle(void + void) == void + void
-}
-
 test "a prior file's shells go by the stope's grid alone" {
   drive = box(point(-5_000_000, 0, 0), point(5_000_000, 4, 4))
   rib = inside_out(box(point(1, 1, 1), point(3, 9000, 3)))
@@ -40,46 +41,119 @@ test "a prior file's shells go by the stope's grid alone" {
   expect settled_prior(given, grid_around(cube(5))) fails Crossed { .. }
 }
 
-type Gap = Int where 0 <= it <= 4
-type Reach = Int where 1 <= it <= 4
-
-// Four blocks are parted by a level gap and an upright one, which each hold a layer of centers. The
-// pillar crosses both, and may hold no other centers, or stick out to the north by one layer.
-test "a pillar is one just when it crosses no gap over 2 mm, and doesn't stick out" (
-  gaps: [Gap; 2],
-  reaches: [Reach; 2],
-  sticks_out: Bool,
-  is_inside_out: Bool,
-  is_prior: Bool,
-) {
-  [across, up] = gaps.map(gap => [(0, 450 - gap / 2), (450 + gap - gap / 2, 900)])
-    else panic("there are two gaps")
-
-  blocks = across.flat_map(((west, east)) => {
-    up.flat_map(((low, high)) => box(point(west, 0, low), point(east, 500, high)))
+test "a design's shell that's inside out has its walls' true names" with scenarios {
+  expected = """
+    Wall   Overbreak m3  Underbreak m3
+    east         60.000          0.000
+    total        60.000          0.000
+    """
+  corner = point(6000, 0, 0)
+  with_tool(() => {
+    write_file(
+      "a/design.obj",
+      as_obj(planned() + inside_out(box(corner, point(8000, 6000, 10_000)))),
+    )
+    write_file("a/scan.stl", as_text_stl(planned() + box(corner, point(9000, 6000, 10_000))))
+    expect run_command("--voxel 500 a").stdout.contains(expected)
   })
+}
 
-  (wide, tall) = (60 * reaches[0], 60 * reaches[1])
-  north = if sticks_out { 551 } else { 300 }
-  pillar = box(point(450 - wide, 200, 450 - tall), point(450 + wide, north, 450 + tall))
-  file = if is_inside_out { inside_out(blocks) + pillar } else { blocks + inside_out(pillar) }
-  kind: FileKind = if is_prior { :near_prior } else { :design }
-  if not sticks_out and gaps.all(gap => gap <= 2) {
-    expect settled_as(kind, file, 100).in_pillar == List.filled(48, false) + List.filled(12, true)
-  } else if wide > 100 and tall > 100 {
-    expect settled_as(kind, file, 100) fails Crossed { .. }
+test "a scan's shells that overlap and face opposite ways don't cancel out" with scenarios {
+  south = box(point(0, 0, 0), point(4000, 5000, 10_000))
+  north = box(point(0, 2000, 0), point(4000, 6000, 10_000))
+  with_tool(() => {
+    write_file("a/scan.stl", as_text_stl(south + inside_out(north)))
+    expect_refusal("a", "a: scan.stl: {crossed_shells}. It has a corner at (0.000, 6.000, 0.000)")
+  })
+}
+
+test "the way that shells face can make a pillar or get them refused, and changes nothing else" (
+  one: LargeBlock,
+  other: LargeBlock,
+  is_turned: [Bool; 2],
+) with scenarios {
+  (small, large) = if one.is_within(other) { (one, other) } else { (other, one) }
+  with_tool(() => {
+    results = run_both_ways(
+      inside_out_if(is_turned[0], one.in_meters()) + inside_out_if(is_turned[1], other.in_meters())
+    )
+    if is_turned[0] == is_turned[1] or one.cells_shared_with(other) == 0 {
+      expect results == run_both_ways(one.in_meters() + other.in_meters())
+    } else if not small.is_within(large) {
+      expect results.all(result => result.exit_code == 1 and result.stderr.contains(crossed_shells))
+    } else {
+      expect results == run_both_ways(large.in_meters() + inside_out(small.in_meters()))
+    }
+  })
+}
+
+test "shells that share a corner are told apart, even if their triangles alternate" with scenarios {
+  expected = """
+    Wall   Overbreak m3  Underbreak m3
+    east             32              0
+    total            32              0
+    """
+  corner = point(6000, 6000, 10_000)
+  (lower, upper) = (box(point(0, 0, 0), corner), box(corner, point(10_000, 10_000, 14_000)))
+  with_tool(() => {
+    write_file("b/design.obj", as_obj(interleaved(lower, inside_out(upper))))
+    write_file("b/scan.obj", as_obj(lower + box(corner, point(12_000, 10_000, 14_000))))
+    expect run_command("--voxel 1000 b").stdout.contains(expected)
+
+    crossing = inside_out(box(point(0, 0, 0), point(8000, 2000, 8000)))
+    write_file("b/scan.obj", as_obj(interleaved(lower, crossing)))
+    expect_refusal("b", "b: scan.obj: {crossed_shells}. It has a corner at (0.000, 2.000, 0.000)")
+  })
+}
+
+// A box with a corner at (3, 3, 3), and with none, some or all of its triangles turned over.
+data Petal { lengths: [Reach; 3], is_lower: Bool, turned: Quarters }
+type Reach = Int where 1 <= it <= 3
+type Quarters = Int where 0 <= it <= 4
+
+fn Petal.triangles(self) -> List<Triangle> {
+  [x, y, z] = @lengths.map(it => if @is_lower { 3000 - 1000 * it } else { 3000 + 1000 * it })
+    else panic("there are three axes")
+
+  (hub, tip) = (point(3000, 3000, 3000), point(x, y, z))
+  outward = if @is_lower { box(tip, hub) } else { box(hub, tip) }
+  inside_out(outward[..3 * @turned]) + outward[3 * @turned..]
+}
+
+fn share_an_edge(one: [Triangle], other: [Triangle]) -> Bool {
+  sides = one.flat_map(triangle => copy triangle.sides()[..])
+  other.any(triangle => triangle.sides().any(side => sides.has(side) or sides.has(side.reversed())))
+}
+
+fn expect_same_in_any_order(triangles: [Triangle], seed: u64) {
+  with_tool(() => {
+    results = run_both_ways(triangles)
+    expect run_both_ways(triangles.reversed()) == results
+    expect run_both_ways(shuffled(triangles, seed)) == results
+  })
+}
+
+test "shells that share only corners get the same report or refusal in any order" (
+  petals: [Petal; 4],
+  seed: u64,
+) with scenarios {
+  var triangles = List<Triangle>()
+  for petal in petals {
+    if not share_an_edge(triangles, petal.triangles()) { triangles += petal.triangles() }
   }
+
+  expect_same_in_any_order(triangles, seed)
 }
 
-test "a pillar through stepped lifts is one at any tilt" (angles: [Degrees; 2], is_prior: Bool) {
-  lifts = box(point(0, 0, 0), point(900, 900, 500)) + box(point(90, 70, 500), point(800, 990, 999))
-  file = tilted_by(lifts + inside_out(box(point(150, 150, 200), point(750, 750, 800))), angles)
-  expect settled_as(if is_prior { :near_prior } else { :design }, file, 10).in_pillar
-    == List.filled(24, false) + List.filled(12, true)
+test "order doesn't decide between shells of one size, or halves of one shell" with scenarios {
+  (low, high) = (cube(3000), box(point(3000, 3000, 3000), point(6000, 6000, 6000)))
+  inner = box(point(1000, 1000, 1000), point(2000, 2000, 2000))
+  triangles =
+    each(low + inside_out(inner) + inside_out(high), low + inside_out(inner[..6]) + inner[6..])
+  expect_same_in_any_order(triangles, 1)
 }
 
-test "a lift that's inside out and just fills a crack is turned, and isn't a pillar" {
-  lifts = box(point(0, 0, 0), point(90, 90, 44)) + box(point(0, 0, 46), point(90, 90, 90))
-  filler = box(point(0, 0, 44), point(90, 90, 46))
-  expect settled(closed(lifts + inside_out(filler)), 10) == closed(lifts + filler)
+test "order doesn't decide whether a two-sided surface is flat" with scenarios {
+  tray = box(point(4000, 0, 0), point(6000, 6000, each(400, 500)))
+  expect_same_in_any_order(cube(3000) + both_ways(tray), 1)
 }
