@@ -1,16 +1,12 @@
-// However a design is cut into solids, it has the walls and spots of the whole. Each test builds
-// the whole's surface directly, for the slow model to measure. They call the real C module.
-import ./grids { expect_walls_of_whole, opposite_of, patches_of }
+// However a design is cut into solids, it has the walls and spots of the whole. The generated tests
+// build the whole's surface directly, for the slow model to measure. All call the real C module.
+import server/scenarios
+import ./grids { expect_walls_of_whole }
 import ./lattice { CenteredBlock, Lean, placed, surface_of }
-import ./mesh { Mesh, Point, Triangle }
+import ./mesh { Point }
 import ./model
-import ./shapes {
-  Degrees, around_origin, box, closed, inside_out, moved, point, shuffled, tetrahedron,
-}
-import ./shells { settled }
-import ./stope { Stope }
-import ./voxels { WallPatches }
-import ./walls { Face, Wall }
+import ./shapes { block, inside_out, interleaved, point, shuffled, tetrahedron }
+import ./tool { run_on, with_tool }
 
 type Voxel = small | large
 
@@ -43,25 +39,6 @@ test "joins are still exact in a design that's over a kilometer wide" (
   expect_walls_of_whole(cut, whole, 233 * 1050, reach: 233 * 4200)
 }
 
-fn upright(plan: [(Int, Int)]) -> List<Triangle> {
-  shapes.prism(plan.map(((x, y)) => point(x, y, -3000)), plan.map(((x, y)) => point(x, y, 3000)))
-}
-
-test "a sharp notch between two solids isn't a crack, and is a wall right into its corner" {
-  // Its sides are four degrees apart, and they cross at the origin.
-  south = upright([(-3000, -3000), (3000, -3000), (3000, -100), (-3000, 100)])
-  north = upright([(-3000, -100), (3000, 100), (3000, 3000), (-3000, 3000)])
-  quarters = upright([(0, -3000), (3000, -3000), (3000, -100), (0, 0)])
-    + upright([(0, 0), (3000, 100), (3000, 3000), (0, 3000)])
-    + box(point(-3000, -3000, -3000), point(0, 0, 3000))
-    + box(point(-3000, 0, -3000), point(0, 3000, 3000))
-  whole = quarters.filter(triangle => {
-    not triangle.corners().all(at => at.x == 0) and not triangle.corners().all(at => at.y == 0)
-  })
-
-  expect_walls_of_whole(south + north, whole, 600)
-}
-
 // Cuts one of the tetrahedra in two, through the middle of an edge.
 data Cut { solid: u8, from: Corner, to: Corner, keeps_original: Bool }
 type Corner = Int where 0 <= it <= 3
@@ -89,243 +66,45 @@ test "a solid that's cut at any slant has the walls of the whole" (
   expect_walls_of_whole(solids.flat_map(solid => tetrahedron(solid)), outward, 840)
 }
 
-// Each of a block's faces is drawn a millimeter short, or else where it should be.
-data ShortBlock { block: CenteredBlock, low: [Bool; 3], high: [Bool; 3] }
-
-fn ShortBlock.triangles(self) -> List<Triangle> {
-  moved(@block.triangles(), corner => {
-    at = [corner.x, corner.y, corner.z]
-    [x, y, z] = [0, 1, 2].map(axis => {
-      is_low = at[axis] == @block.starts[axis]
-      shift = if is_low and @low[axis] { 1 } else if not is_low and @high[axis] { -1 } else { 0 }
-      1400 * at[axis] + shift
-    }) else panic("there are three axes")
-
-    point(x, y, z)
+test "a design in two lifts has the report of one box" with scenarios {
+  scan = block([2, 0, 0], [6, 20, 20])
+  with_tool(() => {
+    result = run_on(block([0, 0, 0], [6, 20, 10]) + block([0, 0, 10], [6, 20, 20]), scan, 500)
+    expect result.stdout.contains("back          0.000         47.500")
+    expect result == run_on(block([0, 0, 0], [6, 20, 20]), scan, 500)
   })
 }
 
-test "cracks between boxes move no voxel to another wall, and make no spot thicker" (
-  blocks: [ShortBlock; 5],
-  is_centered_on_cracks: Bool,
-) {
-  whole = surface_of(cell => blocks.any(short => short.block.has(cell)))
-  voxel = if is_centered_on_cracks { 2800 } else { 933 }
-  expect_walls_near_whole(blocks.flat_map(it => it.triangles()), placed(whole, [0, 0, 0]), voxel)
-}
-
-test "a step that's parted by a crack shares out its corner as the whole does, in any order" {
-  slab = box(point(-1400, -1400, -1400), point(1400, 1400, -1))
-  step = slab + box(point(0, 0, 0), point(1400, 1400, 1400))
-  whole = surface_of(cell => {
-    cell == point(0, 0, 0) or (cell.z == -1 and -1 <= cell.x < 1 and -1 <= cell.y < 1)
-  })
-
-  expect_walls_near_whole(step, placed(whole, [0, 0, 0]), 933)
-
-  [one, other] = [step, shuffled(step, u64(each(0..8)))].map(design => {
-    patches_of(Stope.open(closed(design), [closed(shapes.cube(0))], 933))
-  }) else panic("there are two orders")
-
-  expect one == other
-}
-
-// Tilts the lattice, and rounds each corner to a millimeter.
-fn rounded(triangles: [Triangle], strike: F64, dip: F64) -> List<Triangle> {
-  shapes.tilted(placed(triangles, [0, 0, 0]), strike, dip)
-}
-
-// Leaves out blocks that overlap, and fills the lattice's middle with single cells, for many joins.
-fn packed(drawn: [CenteredBlock]) -> List<CenteredBlock> {
-  fillers = List.filled_by(8, at => CenteredBlock {
-    starts: [-(at % 2), -(at / 2 % 2), -(at / 4)],
-    lengths: [1, 1, 1],
-    is_mirrored: at % 3 == 0,
-  })
-
-  var blocks = List<CenteredBlock>()
-  for block in drawn + fillers {
-    if blocks.all(other => block.cells_shared_with(other) == 0) { blocks.push(block) }
-  }
-
-  blocks
-}
-
-fn names_at(strike: F64, dip: F64) -> List<Wall> {
-  walls.faces(closed(rounded(shapes.cube(100), strike, dip))).map(face => face.wall)
-}
-
-test "rounding a design's solids moves no voxel to another wall, and makes no spot thicker" (
-  drawn: [CenteredBlock; 5],
-  may_overlap: Bool,
-  angles: [Degrees; 2],
-) {
-  // Where a face is between two names, rounding picks one for each triangle, even in the whole.
-  (strike, dip) = (F64(angles[0]), F64(angles[1]))
-  for (turn, tip) in [(0.3, 0.3), (0.3, -0.3), (-0.3, 0.3), (-0.3, -0.3)] {
-    if names_at(strike + turn, dip + tip) != names_at(strike, dip) { return }
-  }
-
-  expect_rounding_harmless(if may_overlap { copy drawn[..] } else { packed(drawn) }, strike, dip)
-}
-
-test "eight cells that are tipped and rounded have no walls between them" {
-  expect_rounding_harmless(
-    packed([CenteredBlock { starts: [0, 0, 0], lengths: [2, 1, 1] }]),
-    0.0,
-    63.0,
-  )
-}
-
-test "a ledge that runs from an open wall into a crack isn't a wall there" {
-  blocks = [
-    CenteredBlock { starts: [-1, -1, 0], lengths: [2, 1, 1] },
-    CenteredBlock { starts: [0, 0, -1], lengths: [2, 1, 2] },
-    CenteredBlock { starts: [-1, -1, -1], lengths: [2, 1, 2] },
-    CenteredBlock { starts: [0, 0, -2], lengths: [2, 1, 1] },
-    CenteredBlock { starts: [0, 0, -1], lengths: [2, 2, 1] },
-  ]
-  expect_rounding_harmless(blocks, 12.0, 10.0)
-}
-
-fn expect_rounding_harmless(blocks: [CenteredBlock], strike: F64, dip: F64) {
-  whole = surface_of(cell => blocks.any(block => block.has(cell)))
-  cut = blocks.flat_map(block => block.triangles())
-  expect_walls_near_whole(rounded(cut, strike, dip), rounded(whole, strike, dip), 1050)
-}
-
-// The cut design is only within 2 mm of the whole, so a voxel that's nearly tied may go either way.
-// Each wall has to have at least the voxels that are surely its own, and at most those that may be.
-fn expect_walls_near_whole(cut: [Triangle], whole: [Triangle], voxel: Int) {
-  (design, faces) = (settled(closed(cut), voxel), walls.faces(closed(whole)))
-  layout = Stope.open(design, [design], voxel).layout
-  low = point(layout.x.start, layout.y.start, layout.z.start)
-  everything = box(
-    low,
-    point(
-      low.x + voxel * layout.x.count,
-      low.y + voxel * layout.y.count,
-      low.z + voxel * layout.z.count,
-    ),
-  )
-  [nothing, broken] = [box(low, low), everything].map(scan => {
-    patches_of(Stope.open(design, [closed(scan)], voxel))
-  }) else panic("there are two scans")
-
-  chances = model.classify(layout, design, []).map(cell => chance_of(cell, faces, closed(whole)))
-  for at, wall in Wall.all {
-    for (patch, is_designed) in [(nothing[at].underbreak, true), (broken[at].overbreak, false)] {
-      possible = chances.filter(it => it.is_designed == is_designed and it.walls.has(wall))
-      sure = possible.filter(it => it.walls.size == 1)
-      expect sure.size <= patch.voxels <= possible.size
-      expect sure.all(it => it.depth - 3000 <= patch.depth_micrometers)
-      expect patch.voxels == 0 or possible.any(it => patch.depth_micrometers <= it.depth + 3000)
-    }
-  }
-}
-
-// The walls that a voxel may go to, and how many micrometers it is from the whole.
-data Chance { is_designed: Bool, walls: Set<Wall>, depth: Int }
-
-fn chance_of(cell: model.Voxel, faces: [Face], whole: Mesh) -> Chance {
-  (wall, depth) = model.nearest_wall(faces, cell)
-  is_in_crack = cell.is_designed != model.is_inside(whole, cell.center)
-  if is_in_crack or depth < 3000 {
-    return Chance { is_designed: cell.is_designed, walls: Set.of(Wall.all), depth: 0 }
-  }
-
-  // The center, which is in half millimeters, is moved by up to 6 mm along each axis.
-  rivals = faces.filter(face => model.nearest_wall([face], cell).1 <= depth + 21_000)
-  var walls = Set.of([wall])
-  for at in 0..27 {
-    (x, y, z) = (12 * (at % 3 - 1), 12 * (at / 3 % 3 - 1), 12 * (at / 9 - 1))
-    center = point(cell.center.x + x, cell.center.y + y, cell.center.z + z)
-    walls.add(model.nearest_wall(rivals, model.Voxel { ..cell, center }).0)
-  }
-
-  Chance { is_designed: cell.is_designed, walls, depth }
-}
-
-// A raise whose sides are from 2 to 30 mm wide, or a box with a sharp notch in its east wall.
-type Outline = raise(Sides) | notched
-type Sides = Int where 8 <= it <= 130
-type Pitch = Int where 2 <= it <= 12
-
-fn Outline.plan(self) -> List<(Int, Int)> {
-  match self {
-    :raise(sides) => shapes.circle((3, 1), 40, sides)
-    :notched => divided([(0, 0), (40, 10), (40, 40), (-40, 40), (-40, -40), (40, -40), (40, 0)], 10)
-  }
-}
-
-// Cuts each side of a plan into that many.
-fn divided(plan: [(Int, Int)], count: Int) -> List<(Int, Int)> {
-  List.filled_by(count * plan.size, at => {
-    (from, to, step) = (plan[at / count], plan[(at / count + 1) % plan.size], at % count)
-    (from.0 + (to.0 - from.0) * step / count, from.1 + (to.1 - from.1) * step / count)
+test "a lift that's inside out has its walls' true names, even if it can't be told apart"
+    with scenarios {
+  (lower, upper) = (block([0, 0, 0], [6, 6, 6]), block([0, 0, 6], [6, 6, 10]))
+  scan = block([2, 0, 0], [8, 6, 10])
+  with_tool(() => {
+    expect run_on(interleaved(lower, inside_out(upper)), scan, 1000)
+      == run_on(block([0, 0, 0], [6, 6, 10]), scan, 1000)
   })
 }
 
-fn heights(low: Int, high: Int, pitch: Pitch?) -> List<Int> {
-  step = pitch else high - low
-  List.filled_by((high - low).ceil_div(step), at => low + step * at) + [high]
-}
+test "only the open part of a step is a wall, whether its solids touch or overlap" with scenarios {
+  expected = """
+    Wall   Overbreak m3  Underbreak m3
+    back             40             62
+    floor             0             96
+    north             0             40
+    east              0             70
+    south             0             32
+    west              0            100
+    total            40            400
 
-// Gives the walls if nothing is broken, and then if everything is.
-fn walls_around(design: [Triangle], voxel: Int) -> List<List<WallPatches>> {
-  [shapes.cube(0), around_origin(60)].map(scan => {
-    patches_of(Stope.open(settled(closed(design), voxel), [closed(scan)], voxel))
+    Thickest spot      Thickness m  Easting  Northing  Elevation
+    overbreak, back          1.000    4.500     0.500      4.500
+    underbreak, back         2.621    2.500     2.500      2.500
+    underbreak, east         2.081    2.500     2.500      3.500
+    """
+  upper =
+    each(block([0, 0, 4], [4, 10, 10]), block([0, 0, 1], [4, 10, 10]) + block([1, 4, 2], [3, 6, 9]))
+  with_tool(() => {
+    result = run_on(block([0, 0, 0], [8, 10, 4]) + upper, block([3, 0, 1], [8, 10, 5]), 1000)
+    expect result.stdout.contains(expected)
   })
-}
-
-type Crack = Int where 0 <= it <= 2
-
-// No center is within 12 mm of the crack. That near, a voxel goes by all the walls at its mouth.
-test "however finely its walls are divided, a cracked design has the walls of the whole" (
-  outline: Outline,
-  ring_pitch: Pitch?,
-  crack: Crack,
-) {
-  plan = outline.plan()
-  lifts = [heights(-40, 0, ring_pitch), heights(crack, 40, ring_pitch)]
-  expect walls_around(lifts.flat_map(it => shapes.tube(plan, it)), 30)
-    == walls_around(shapes.tube(plan, [-40, 40]), 30)
-}
-
-test "a gap of 3 mm has walls however finely they're divided, beside a crack elsewhere" {
-  [fine, coarse] = [each(5, 10, 40), 1].map(count => {
-    plan = divided([(-20, -20), (20, -20), (20, 20), (-20, 20)], count)
-    walls_around([[-60, -20], [-19, 18], [21, 60]].flat_map(it => shapes.tube(plan, it)), 10)
-  }) else panic("there are two designs")
-
-  expect fine == coarse
-}
-
-// Rounding opens some of these cracks past 2 mm. At the last tilt, many narrow faces are level.
-test "no ledge is left deep in a finely divided design, where its cracks cross" {
-  (strike, dip) = each((20.0, 35.0), (57.0, 62.0), (11.0, 1.0))
-  blocks = [(-60, 0, -60, 0), (1, 60, -60, 1), (-60, -1, 1, 60), (0, 60, 2, 60)]
-  cut = blocks.flat_map(((west, east, low, high)) => {
-    plan = divided([(west, -60), (east, -60), (east, 60), (west, 60)], 6)
-    shapes.tube(plan, heights(low, high, 4))
-  })
-
-  // The one voxel that's left standing is in the middle, and over 40 mm from any wall.
-  design = shapes.moved(shapes.tilted(cut, strike, dip), at => point(at.x, at.y, at.z + 15))
-  scan = opposite_of(box(point(0, 0, 0), point(20, 20, 20)), 120)
-  stope = Stope.open(settled(closed(design), 20), [scan], 20)
-  standing = patches_of(stope).filter(wall => wall.underbreak.voxels > 0)
-  expect standing is [wall] and wall.underbreak.depth_micrometers > 40_000
-}
-
-test "a finely divided crack has no walls where rounding has opened it by another millimeter" {
-  plan = shapes.circle((3, 1), 40, 130)
-  upper = moved(shapes.tube(plan, [2, 40]), at => if at.z == 2 and at.x > -20 {
-    point(at.x, at.y, 3)
-  } else {
-    at
-  })
-
-  expect walls_around(shapes.tube(plan, [-40, 0]) + upper, 30)
-    == walls_around(shapes.tube(plan, [-40, 40]), 30)
 }

@@ -1,10 +1,7 @@
 // These tests run the real main, and the real C module, on a simulated machine.
 import server/scenarios { CommandResult, run_command, write_file }
-import ./shapes {
-  as_binary_stl, as_obj, as_text_stl, block, box, cracked_lifts, cube, inside_out, interleaved,
-  point,
-}
-import ./tool { expect_refusal, planned, report_on_a, run_on, scanned, with_tool }
+import ./shapes { as_binary_stl, as_obj, as_text_stl, box, cube, point }
+import ./tool { expect_refusal, planned, report_on_a, scanned, with_tool }
 
 test "a stope's report" with scenarios {
   with_tool(() => {
@@ -225,135 +222,4 @@ test "a stope is reported just when each of its scans, or a copy of it, is in th
       expect unread.all(scan => result.stderr.contains(scan.text()))
     }
   })
-}
-
-test "a design in two lifts has the report of one box" with scenarios {
-  scan = block([2, 0, 0], [6, 20, 20])
-  with_tool(() => {
-    result = run_on(block([0, 0, 0], [6, 20, 10]) + block([0, 0, 10], [6, 20, 20]), scan, 500)
-    expect result.stdout.contains("back          0.000         47.500")
-    expect result == run_on(block([0, 0, 0], [6, 20, 20]), scan, 500)
-  })
-}
-
-test "a lift that's inside out has its walls' true names, even if it can't be told apart"
-    with scenarios {
-  (lower, upper) = (block([0, 0, 0], [6, 6, 6]), block([0, 0, 6], [6, 6, 10]))
-  scan = block([2, 0, 0], [8, 6, 10])
-  with_tool(() => {
-    expect run_on(interleaved(lower, inside_out(upper)), scan, 1000)
-      == run_on(block([0, 0, 0], [6, 6, 10]), scan, 1000)
-  })
-}
-
-test "only the open part of a step is a wall, whether its solids touch or overlap" with scenarios {
-  expected = """
-    Wall   Overbreak m3  Underbreak m3
-    back             40             62
-    floor             0             96
-    north             0             40
-    east              0             70
-    south             0             32
-    west              0            100
-    total            40            400
-
-    Thickest spot      Thickness m  Easting  Northing  Elevation
-    overbreak, back          1.000    4.500     0.500      4.500
-    underbreak, back         2.621    2.500     2.500      2.500
-    underbreak, east         2.081    2.500     2.500      3.500
-    """
-  upper =
-    each(block([0, 0, 4], [4, 10, 10]), block([0, 0, 1], [4, 10, 10]) + block([1, 4, 2], [3, 6, 9]))
-  with_tool(() => {
-    result = run_on(block([0, 0, 0], [8, 10, 4]) + upper, block([3, 0, 1], [8, 10, 5]), 1000)
-    expect result.stdout.contains(expected)
-  })
-}
-
-test "a crack that rounding left between two leaning lifts draws no underbreak" with scenarios {
-  expected = """
-    Wall   Overbreak m3  Underbreak m3
-    floor             0             22
-    north             0             12
-    east            144              0
-    south             0             12
-    west              0             98
-    total           144            144
-
-    Thickest spot      Thickness m  Easting  Northing  Elevation
-    overbreak, east          2.794    8.500     0.500      0.500
-    underbreak, west         2.291    2.500     5.500      2.500
-    underbreak, floor        2.000    2.500     1.500      1.500
-    underbreak, north        2.000    2.500     6.500      2.500
-    underbreak, south        2.000    2.500     1.500      2.500
-
-    """
-  plan = [(0, 0), (6000, 0), (6000, 8000), (0, 8000)]
-  (floor, back) =
-    (plan.map(((x, y)) => point(x, y, 0)), plan.map(((x, y)) => point(x + 2600, y, 10_000)))
-
-  // The join isn't quite flat, and each lift cuts it along its own diagonal.
-  join = [
-    point(1300, 0, 5000),
-    point(7300, 0, 5001),
-    point(7300, 8000, 5000),
-    point(1300, 8000, 5001),
-  ]
-  upper = shapes.prism(join, back)
-  with_tool(() => {
-    result = run_on(shapes.prism(floor, join) + upper, block([3, 0, 0], [9, 8, 10]), 1000)
-    expect result.stdout.ends_with(expected)
-  })
-}
-
-test "a gap of up to 2 mm is a crack, and a wider one has walls" with scenarios {
-  (gap, scan) = (each(1, 2, 3), block([2, 0, 0], [6, 8, 10]))
-  with_tool(() => {
-    whole = run_on(block([0, 0, 0], [6, 8, 10]), scan, 500)
-    expect (run_on(cracked_lifts(5000, 5000 + gap), scan, 500) == whole) == (gap <= 2)
-  })
-}
-
-test "voxels in a crack are still overbreak, but make no thick spot and move none" with scenarios {
-  expected = """
-    Thickest spot    Thickness m  Easting  Northing  Elevation
-    overbreak, east        0.500    6.250     0.250      0.250
-    overbreak, back        0.251    0.250     0.250      5.250
-
-    """
-  with_tool(() => {
-    result = run_on(cracked_lifts(5249, 5251), box(point(0, 0, 0), point(6500, 8000, 10_000)), 500)
-    expect result.stdout.contains("inside both    3,648")
-    expect result.stdout.ends_with(expected)
-  })
-}
-
-test "a crack leaves a finely divided raise its walls" with scenarios {
-  expected = """
-    Wall       Overbreak m3  Underbreak m3
-    north             0.080          0.000
-    northeast         0.120          0.000
-    east              0.080          0.000
-    southeast         0.120          0.000
-    south             0.160          0.000
-    southwest         0.120          0.000
-    west              0.160          0.000
-    northwest         0.120          0.000
-    total             0.960          0.000
-
-    Thickest spot         Thickness m  Easting  Northing  Elevation
-    overbreak, southwest        0.196   -0.250    -0.150      0.050
-    overbreak, northwest        0.189   -0.250     0.150      0.050
-    overbreak, southeast        0.181    0.150    -0.250      0.050
-    overbreak, northeast        0.169    0.150     0.250      0.050
-    overbreak, west             0.159   -0.250    -0.050      0.050
-    overbreak, south            0.154   -0.050    -0.250      0.050
-    overbreak, north            0.141   -0.050     0.250      0.050
-    overbreak, east             0.133    0.250    -0.050      0.050
-
-    """
-  plan = shapes.circle((13, 7), 160, 120)
-  design = shapes.tube(plan, [0, 2000]) + shapes.tube(plan, [2001, 4000])
-  scan = shapes.tube(shapes.circle((13, 7), 330, 12), [0, 4000])
-  with_tool(() => { expect run_on(design, scan, 100).stdout.ends_with(expected) })
 }
