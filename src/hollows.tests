@@ -56,6 +56,38 @@ test "a design's two-sided upper lift is refused" with scenarios {
   with_tool(() => expect_hollow(run_on(design, block([0, 0, 0], [10, 10, 20]), 1000), "design.obj"))
 }
 
+// Each wall is flat and has many triangles, as a thin panel does, but it has no thickness.
+test "two-sided walls in tiles aren't taken for thin panels" with scenarios {
+  plan = [(0, 0), (5, 0), (10, 0), (10, 5), (10, 10), (5, 10), (0, 10), (0, 5), (0, 0)]
+  var scan = cube(10_000)
+  for wall in 0..4 {
+    tiles = [(0, 10), (1, 10), (1, 15), (0, 15)].flat_map(((half, z)) => {
+      (from, to) = (plan[2 * wall + half], plan[2 * wall + half + 1])
+      shapes.quad(
+        point(from.0, from.1, z),
+        point(to.0, to.1, z),
+        point(to.0, to.1, z + 5),
+        point(from.0, from.1, z + 5),
+      )
+    })
+
+    scan += both_ways(shapes.scaled(tiles, 1000))
+  }
+
+  with_tool(() => expect_hollow(run_on(block([0, 0, 0], [10, 10, 20]), scan, 1000), "scan.obj"))
+}
+
+// Each wall is as thick as a thin panel, but it's only a quad and its back.
+test "two-sided walls that are warped by 8 mm aren't taken for thin panels" with scenarios {
+  upper = shapes.moved(block([0, 0, 10], [10, 10, 20]), at => {
+    out = if at.z < 20_000 or at.x != at.y { 0 } else if at.x == 0 { -8 } else { 8 }
+    point(at.x + out, at.y + out, at.z)
+  })
+
+  scan = cube(10_000) + shapes.two_sided(upper[4..])
+  with_tool(() => expect_hollow(run_on(block([0, 0, 0], [10, 10, 20]), scan, 1000), "scan.obj"))
+}
+
 type FaceCount = Int where 5 <= it <= 12
 
 test "no two-sided surface is passed over, however it's written and whatever it's with" (
@@ -186,6 +218,12 @@ test "a void is refused just when its pillars leave under 2 mm, and under a fift
   } else {
     expect settled_as(kind, written, voxel) succeeds
   }
+}
+
+test "a void is refused if its pillar fills it, and sticks out by a millimeter" with scenarios {
+  void = block([0, 0, 0], [10, 10, 20])
+  pillar = inside_out(box(point(1, 0, 0), point(10_001, 10_000, 20_000)))
+  with_tool(() => expect_hollow(run_on(void, void + pillar, 1000), "scan.obj"))
 }
 
 test "a prior file that encloses nothing is refused, even off the grid" {

@@ -1,7 +1,7 @@
 // The report on a plain stope, and the refusal of a bad file or command line. The other subjects
 // have files of their own, which run the command by tool.tests too.
 import server/scenarios { CommandResult, run_command, write_file }
-import ./shapes { as_binary_stl, as_obj, as_text_stl, box, cube, point }
+import ./shapes { as_binary_stl, as_obj, as_text_stl, block, box, cube, inside_out, point }
 import ./tool { expect_refusal, planned, report_on_a, scanned, with_tool }
 
 test "a stope's report" with scenarios {
@@ -78,6 +78,59 @@ test "triangles that face the wrong way don't change the report" with scenarios 
   })
 }
 
+test "an odd voxel, below zero, with a wrong-way face and one scan in two formats" with scenarios {
+  expected = """
+    Stope odd: design.obj against scan1.obj, scan2.stl
+    Grid: 10 x 9 x 10 voxels of 333 mm, from (-3.330, -2.331, -4.329)
+
+    Class         Voxels      Volume mm3     Volume m3  Of design
+    inside both      360  13,293,373,320  13.293373320      83.3%
+    overbreak         64   2,363,266,368   2.363266368      14.8%
+    underbreak        72   2,658,674,664   2.658674664      16.7%
+    outside both     404  14,918,118,948  14.918118948
+    whole grid       900  33,233,433,300  33.233433300
+
+    Level             Overbreak m3  Underbreak m3
+    -1.650 to -0.400   0.590816592    2.067858072
+    -2.900 to -1.650   1.477041480    0.590816592
+    -4.150 to -2.900   0.295408296    0.000000000
+    -5.400 to -4.150   0.000000000    0.000000000
+    total              2.363266368    2.658674664
+
+    Wall   Overbreak m3  Underbreak m3
+    back    0.000000000    1.550893554
+    north   0.000000000    0.332334333
+    east    2.363266368    0.000000000
+    south   0.000000000    0.110778111
+    west    0.000000000    0.664668666
+    total   2.363266368    2.658674664
+
+    Thickest spot      Thickness m  Easting  Northing  Elevation
+    overbreak, east          0.667   -0.500    -1.832     -1.832
+    underbreak, west         0.336   -2.831    -1.499     -2.165
+    underbreak, south        0.335   -2.831    -1.832     -2.165
+    underbreak, back         0.332   -2.831    -1.832     -1.166
+    underbreak, north        0.167   -2.831     0.499     -2.165
+
+    """
+  var design = box(point(-3000, -2000, -4000), point(-1000, 500, -1000))
+  design[6] = design[6].flipped()
+  ends = [(-3200, -1000, -4000), (-2600, -300, -1200)].map(((west, east, z)) => {
+    [point(west, -2000, z), point(east, -2000, z), point(east, 500, z), point(west, 500, z)]
+  })
+
+  scan = shapes.prism(ends[0], ends[1])
+  colored =
+    as_obj(scan).replace("\n", " 0.5 0.5 0.5\n").replace("-3 -2 -1 0.5 0.5 0.5", "-3/1 -2/1 -1/1")
+  with_tool(() => {
+    write_file("odd/design.obj", as_obj(design))
+    write_file("odd/scan1.obj", colored)
+    write_file("odd/scan2.stl", as_text_stl(inside_out(scan)))
+    expect run_command("--voxel 333 --level-height 1.25 --datum -0.4 odd")
+      == CommandResult { stdout: expected }
+  })
+}
+
 test "each stope gets a grid of its own, and a bad one doesn't stop the rest" with scenarios {
   with_tool(() => {
     expect run_command("--voxel 500 x a a") == CommandResult {
@@ -85,6 +138,57 @@ test "each stope gets a grid of its own, and a bad one doesn't stop the rest" wi
       stdout: "{report_on_a}\n{report_on_a}",
       stderr: "stope-solid: x: no such file or folder\n",
     }
+  })
+}
+
+test "stopes are refused in turn, each for its own reason, before a good one" with scenarios {
+  stdout = """
+    Stope good: design.obj against scan.obj
+    Grid: 3 x 2 x 2 voxels of 1000 mm, from (0.000, 0.000, 0.000)
+
+    Class         Voxels      Volume mm3  Volume m3  Of design
+    inside both        8   8,000,000,000          8     100.0%
+    overbreak          4   4,000,000,000          4      50.0%
+    underbreak         0               0          0       0.0%
+    outside both       0               0          0
+    whole grid        12  12,000,000,000         12
+
+    Level           Overbreak m3  Underbreak m3
+    0.000 to 5.000             4              0
+    total                      4              0
+
+    Wall   Overbreak m3  Underbreak m3
+    east              4              0
+    total             4              0
+
+    Thickest spot    Thickness m  Easting  Northing  Elevation
+    overbreak, east        1.000    2.500     0.500      0.500
+
+    """
+  reasons = [
+    "two: it needs one design*.obj or design*.stl, and has 2",
+    "unscanned: it has no scan*.obj or scan*.stl",
+    "holed: scan.obj: it isn't closed, along the edge (0.000, 2.000, 0.000) to (3.000, 0.000, 0.000)",
+    "wide: its grid would be over 2 km across. Are the meshes in meters, on one mine grid?",
+    "small: its design holds no voxel's center. Try a smaller --voxel",
+    "quads: scan.obj: line 1: a face must be a triangle",
+  ]
+  stopes = ["two", "unscanned", "holed", "wide", "small", "quads", "good"]
+  scan = block([0, 0, 0], [3, 2, 2])
+  with_tool(() => {
+    for name in stopes {
+      write_file("{name}/design.obj", as_obj(cube(2000)))
+      if name != "unscanned" { write_file("{name}/scan.obj", as_obj(scan)) }
+    }
+
+    write_file("two/design2.obj", as_obj(cube(2000)))
+    write_file("holed/scan.obj", as_obj(scan[1..]))
+    write_file("wide/scan.obj", as_obj(box(point(1_999_000, 0, 0), point(2_000_001, 1000, 1000))))
+    write_file("small/design.obj", as_obj(box(point(0, 0, 0), point(400, 2000, 2000))))
+    write_file("quads/scan.obj", "f 1 2 3 4\n")
+    stderr = reasons.map(reason => "stope-solid: {reason}\n").join("")
+    expect run_command("--voxel 1000 " + stopes.join(" "))
+      == CommandResult { exit_code: 1, stdout, stderr }
   })
 }
 

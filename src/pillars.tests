@@ -100,10 +100,13 @@ test "the volume of solids and pillars that touch or overlap counts each cell on
 }
 
 // The lifts are parted at a layer of centers.
-fn pillared_lifts(east: Int, gap: Int) -> List<Triangle> {
+fn parted_lifts(east: Int, gap: Int) -> List<Triangle> {
   box(point(0, 0, 0), point(east, 10_000, 10_500))
     + box(point(0, 0, 10_500 + gap), point(east, 10_000, 20_000))
-    + inside_out(block([3, 3, 5], [7, 7, 15]))
+}
+
+fn pillared_lifts(east: Int, gap: Int) -> List<Triangle> {
+  parted_lifts(east, gap) + inside_out(block([3, 3, 5], [7, 7, 15]))
 }
 
 test "a pillar may run through a crack, but not through a wider gap" with scenarios {
@@ -183,4 +186,73 @@ test "a lift that's inside out and just fills a crack is turned, and isn't a pil
   lifts = box(point(0, 0, 0), point(90, 90, 44)) + box(point(0, 0, 46), point(90, 90, 90))
   filler = box(point(0, 0, 44), point(90, 90, 46))
   expect settled(closed(lifts + inside_out(filler)), 10) == closed(lifts + filler)
+}
+
+test "a 10 mm plate across a crack is a pillar, though its only voxels are in the crack"
+    with scenarios {
+  expected = """
+    Stope b: design.obj against scan.obj
+    Grid: 10 x 10 x 20 voxels of 1000 mm, from (0.000, 0.000, 0.000)
+
+    Class         Voxels         Volume mm3  Volume m3  Of design
+    inside both    1,900  1,900,000,000,000      1,900     100.0%
+    overbreak        100    100,000,000,000        100       5.3%
+    underbreak         0                  0          0       0.0%
+    outside both       0                  0          0
+    whole grid     2,000  2,000,000,000,000      2,000
+
+    Level             Overbreak m3  Underbreak m3
+    15.000 to 20.000             0              0
+    10.000 to 15.000           100              0
+    5.000 to 10.000              0              0
+    0.000 to 5.000               0              0
+    total                      100              0
+
+    Wall   Overbreak m3  Underbreak m3
+    back            100              0
+    total           100              0
+
+    Thickest spot    Thickness m  Easting  Northing  Elevation
+    overbreak, back        0.505    3.500     3.500     10.500
+
+    """
+  plate = inside_out(box(point(3000, 3000, 10_495), point(7000, 7000, 10_505)))
+  with_tool(() => {
+    expect run_on(parted_lifts(10_000, 1) + plate, block([0, 0, 0], [10, 10, 20]), 1000)
+      == CommandResult { stdout: expected }
+  })
+}
+
+test "a 1 mm lift that's inside out and fills a crack gives the design its voxels" with scenarios {
+  expected = """
+    Stope b: design.obj against scan.obj
+    Grid: 11 x 10 x 20 voxels of 1000 mm, from (0.000, 0.000, 0.000)
+
+    Class         Voxels         Volume mm3  Volume m3  Of design
+    inside both    2,000  2,000,000,000,000      2,000     100.0%
+    overbreak        200    200,000,000,000        200      10.0%
+    underbreak         0                  0          0       0.0%
+    outside both       0                  0          0
+    whole grid     2,200  2,200,000,000,000      2,200
+
+    Level             Overbreak m3  Underbreak m3
+    15.000 to 20.000            50              0
+    10.000 to 15.000            50              0
+    5.000 to 10.000             50              0
+    0.000 to 5.000              50              0
+    total                      200              0
+
+    Wall   Overbreak m3  Underbreak m3
+    east            200              0
+    total           200              0
+
+    Thickest spot    Thickness m  Easting  Northing  Elevation
+    overbreak, east        1.000   10.500     0.500      0.500
+
+    """
+  filler = inside_out(box(point(0, 0, 10_500), point(10_000, 10_000, 10_501)))
+  with_tool(() => {
+    expect run_on(parted_lifts(10_000, 1) + filler, block([0, 0, 0], [11, 10, 20]), 1000)
+      == CommandResult { stdout: expected }
+  })
 }

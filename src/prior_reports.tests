@@ -3,7 +3,7 @@ import server/scenarios { CommandResult, run_command, write_file }
 import ./main
 import ./mesh { Triangle }
 import ./shapes { as_binary_stl, as_obj, as_text_stl, block, box, cube, inside_out, point }
-import ./tool { crossed_shells, expect_refusal, with_tool }
+import ./tool { crossed_shells, expect_refusal, run_on, with_tool }
 
 test "drives that the scanner saw aren't overbreak" with scenarios {
   expected = """
@@ -206,6 +206,128 @@ test "a prior void that's 2 mm nearer takes no overbreak, and one that's 3 mm ne
     }
 
     expect run_command("--voxel 1000 two three") == CommandResult { stdout: expected }
+  })
+}
+
+test "a crack in a prior file that has a pillar makes no thick spot" with scenarios {
+  expected = """
+    Stope b: design.obj against scan.obj, less prior.obj
+    Grid: 20 x 10 x 10 voxels of 1000 mm, from (0.000, 0.000, 0.000)
+
+    Class         Voxels         Volume mm3  Volume m3  Of design
+    inside both      400    400,000,000,000        400     100.0%
+    overbreak        700    700,000,000,000        700     175.0%
+    underbreak         0                  0          0       0.0%
+    outside both     900    900,000,000,000        900
+    whole grid     2,000  2,000,000,000,000      2,000
+
+    Already open  Voxels       Volume mm3  Volume m3
+    inside both        0                0          0
+    overbreak        900  900,000,000,000        900
+    underbreak         0                0          0
+    total            900  900,000,000,000        900
+
+    Level            Overbreak m3  Underbreak m3
+    5.000 to 10.000           400              0
+    0.000 to 5.000            300              0
+    total                     700              0
+
+    Wall        Overbreak m3  Underbreak m3
+    east                 300              0
+    prior void           400              0
+    total                700              0
+
+    Thickest spot          Thickness m  Easting  Northing  Elevation
+    overbreak, east              3.000    6.500     0.500      0.500
+    overbreak, prior void        3.000    7.500     0.500      0.500
+
+    """
+  lifts = box(point(10_000, -10_000, -10_000), point(30_000, 20_000, 5500))
+    + box(point(10_000, -10_000, 5501), point(30_000, 20_000, 20_000))
+  with_tool(() => {
+    write_file("b/prior.obj", as_obj(lifts + inside_out(block([22, 2, 2], [24, 8, 8]))))
+    expect run_on(block([0, 0, 0], [4, 10, 10]), block([0, 0, 0], [20, 10, 10]), 1000)
+      == CommandResult { stdout: expected }
+  })
+}
+
+test "a prior file's drive that's inside out and off the grid is a void" with scenarios {
+  expected = """
+    Stope b: design.obj against scan.obj, less prior.obj
+    Grid: 8 x 2 x 2 voxels of 1000 mm, from (0.000, 0.000, 0.000)
+
+    Class         Voxels      Volume mm3  Volume m3  Of design
+    inside both        8   8,000,000,000          8     100.0%
+    overbreak         24  24,000,000,000         24     300.0%
+    underbreak         0               0          0       0.0%
+    outside both       0               0          0
+    whole grid        32  32,000,000,000         32
+
+    Already open  Voxels  Volume mm3  Volume m3
+    inside both        0           0          0
+    overbreak          0           0          0
+    underbreak         0           0          0
+    total              0           0          0
+
+    Level           Overbreak m3  Underbreak m3
+    0.000 to 5.000            24              0
+    total                     24              0
+
+    Wall        Overbreak m3  Underbreak m3
+    east                  16              0
+    prior void             8              0
+    total                 24              0
+
+    Thickest spot          Thickness m  Easting  Northing  Elevation
+    overbreak, east              4.000    5.500     0.500      0.500
+    overbreak, prior void        3.000    6.500     0.500      0.500
+
+    """
+  prior = block([-9, -9, -99], [9, 9, -89]) + inside_out(block([9, 0, 0], [10, 2, 2]))
+  with_tool(() => {
+    write_file("b/prior.obj", as_obj(prior))
+    expect run_on(cube(2000), block([0, 0, 0], [8, 2, 2]), 1000)
+      == CommandResult { stdout: expected }
+  })
+}
+
+test "a prior file's pillar may stick out of its void off the grid" with scenarios {
+  expected = """
+    Stope b: design.obj against scan.obj, less prior.obj
+    Grid: 8 x 2 x 2 voxels of 1000 mm, from (0.000, 0.000, 0.000)
+
+    Class         Voxels      Volume mm3  Volume m3  Of design
+    inside both        8   8,000,000,000          8     100.0%
+    overbreak         24  24,000,000,000         24     300.0%
+    underbreak         0               0          0       0.0%
+    outside both       0               0          0
+    whole grid        32  32,000,000,000         32
+
+    Already open  Voxels  Volume mm3  Volume m3
+    inside both        0           0          0
+    overbreak          0           0          0
+    underbreak         0           0          0
+    total              0           0          0
+
+    Level           Overbreak m3  Underbreak m3
+    0.000 to 5.000            24              0
+    total                     24              0
+
+    Wall        Overbreak m3  Underbreak m3
+    east                  18              0
+    prior void             6              0
+    total                 24              0
+
+    Thickest spot          Thickness m  Easting  Northing  Elevation
+    overbreak, east              5.000    6.500     0.500      0.500
+    overbreak, prior void        5.000    7.500     0.500      0.500
+
+    """
+  prior = block([-9, -9, -9], [19, 9, 2]) + inside_out(block([-1, -4, -4], [12, 5, 7]))
+  with_tool(() => {
+    write_file("b/prior.obj", as_obj(prior))
+    expect run_on(cube(2000), block([0, 0, 0], [8, 2, 2]), 1000)
+      == CommandResult { stdout: expected }
   })
 }
 

@@ -1,6 +1,6 @@
 // Specks and flat slivers are passed over, unless they're thin lifts. These tests call the real C
 // module.
-import server/scenarios { run_command, write_file }
+import server/scenarios { CommandResult, run_command, write_file }
 import ./grids { open_stope, patches_of }
 import ./hollows { Hollow }
 import ./mesh { Point, Triangle }
@@ -106,10 +106,10 @@ test "a flat sliver beside a prior void draws no overbreak" {
 }
 
 type ScrapShape = speck | needle | plate | warped_quad | two_sided_slab
-type Cell = Int where 0 <= it <= 5
+type Index = Int where 0 <= it <= 5
 
 // It's around the center of one voxel, and clear of that voxel's faces.
-data Scrap { shape: ScrapShape, cell: [Cell; 3], angles: [shapes.Degrees; 2], is_inside_out: Bool }
+data Scrap { shape: ScrapShape, cell: [Index; 3], angles: [shapes.Degrees; 2], is_inside_out: Bool }
 
 fn Scrap.triangles(self) -> List<Triangle> {
   drawn = match @shape {
@@ -228,5 +228,84 @@ test "a thin lift that faces inward is part of a pillar that it touches, and oth
   with_tool(() => {
     expect run_on(void + lower + thin + upper, scan, 1000) == run_on(whole, scan, 1000)
     expect run_on(void + thin, scan, 1000) == run_on(void, scan, 1000)
+  })
+}
+
+test "a thin lift between cracks, or a speck around a center, leaves the design's figures"
+    with scenarios {
+  expected = """
+    Stope thin: design.obj against scan.obj
+    Grid: 6 x 8 x 10 voxels of 1000 mm, from (0.000, 0.000, 0.000)
+
+    Class         Voxels       Volume mm3  Volume m3  Of design
+    inside both      320  320,000,000,000        320      66.7%
+    overbreak          0                0          0       0.0%
+    underbreak       160  160,000,000,000        160      33.3%
+    outside both       0                0          0
+    whole grid       480  480,000,000,000        480
+
+    Level            Overbreak m3  Underbreak m3
+    5.000 to 10.000             0             80
+    0.000 to 5.000              0             80
+    total                       0            160
+
+    Wall   Overbreak m3  Underbreak m3
+    back              0             22
+    floor             0             22
+    north             0             22
+    south             0             22
+    west              0             72
+    total             0            160
+
+    Thickest spot      Thickness m  Easting  Northing  Elevation
+    underbreak, back         2.000    1.500     1.500      8.500
+    underbreak, floor        2.000    1.500     1.500      1.500
+    underbreak, north        2.000    1.500     6.500      2.500
+    underbreak, south        2.000    1.500     1.500      2.500
+    underbreak, west         2.000    1.500     2.500      2.500
+
+    Stope speck: design.obj against scan.obj
+    Grid: 9 x 10 x 10 voxels of 1000 mm, from (-3.000, 0.000, 0.000)
+
+    Class         Voxels       Volume mm3  Volume m3  Of design
+    inside both      320  320,000,000,000        320      66.7%
+    overbreak          0                0          0       0.0%
+    underbreak       160  160,000,000,000        160      33.3%
+    outside both     420  420,000,000,000        420
+    whole grid       900  900,000,000,000        900
+
+    Level            Overbreak m3  Underbreak m3
+    5.000 to 10.000             0             80
+    0.000 to 5.000              0             80
+    total                       0            160
+
+    Wall   Overbreak m3  Underbreak m3
+    back              0             22
+    floor             0             22
+    north             0             22
+    south             0             22
+    west              0             72
+    total             0            160
+
+    Thickest spot      Thickness m  Easting  Northing  Elevation
+    underbreak, back         2.000    1.500     1.500      8.500
+    underbreak, floor        2.000    1.500     1.500      1.500
+    underbreak, north        2.000    1.500     6.500      2.500
+    underbreak, south        2.000    1.500     1.500      2.500
+    underbreak, west         2.000    1.500     2.500      2.500
+
+    """
+  lift = box(point(0, 0, 5000), point(6000, 8000, 5001))
+  with_tool(() => {
+    write_file("thin/design.obj", as_obj(cracked_lifts(4999, 5002) + lift))
+    write_file(
+      "speck/design.obj",
+      as_obj(block([0, 0, 0], [6, 8, 10]) + speck(point(-2501, 9499, 499))),
+    )
+    for name in ["thin", "speck"] {
+      write_file("{name}/scan.obj", as_obj(block([2, 0, 0], [6, 8, 10])))
+    }
+
+    expect run_command("--voxel 1000 thin speck") == CommandResult { stdout: expected }
   })
 }

@@ -207,6 +207,47 @@ test "densities keep their three places" with scenarios {
   })
 }
 
+test "levels and walls each add up, though rows of one volume then differ" with scenarios {
+  expected = """
+    Stope slot: design.obj against scan.obj
+    Grid: 3 x 1 x 3 voxels of 1000 mm, from (0.000, 0.000, 0.000)
+    Density: ore 3.400 t/m3, waste 2.500 t/m3
+
+    Class         Voxels     Volume mm3  Volume m3  Of design
+    inside both        3  3,000,000,000          3      50.0%
+    overbreak          3  3,000,000,000          3      50.0%
+    underbreak         3  3,000,000,000          3      50.0%
+    outside both       0              0          0
+    whole grid         9  9,000,000,000          9
+
+    Level           Overbreak m3  Underbreak m3  Overbreak t  Underbreak t
+    2.000 to 3.000             1              1            3             4
+    1.000 to 2.000             1              1            3             3
+    0.000 to 1.000             1              1            2             3
+    total                      3              3            8            10
+
+    Wall   Overbreak m3  Underbreak m3  Overbreak t  Underbreak t
+    back              0              1            0             4
+    floor             0              1            0             3
+    north             0              1            0             3
+    east              3              0            8             0
+    total             3              3            8            10
+
+    Thickest spot      Thickness m  Easting  Northing  Elevation
+    overbreak, east          1.000    2.500     0.500      0.500
+    underbreak, back         1.000    0.500     0.500      2.500
+    underbreak, floor        1.000    0.500     0.500      0.500
+    underbreak, north        1.000    0.500     0.500      1.500
+
+    """
+  with_tool(() => {
+    write_file("slot/design.obj", as_obj(block([0, 0, 0], [2, 1, 3])))
+    write_file("slot/scan.obj", as_obj(block([1, 0, 0], [3, 1, 3])))
+    expect run_command("--voxel 1000 --level-height 1 --density 3.4 --waste-density 2.5 slot")
+      == CommandResult { stdout: expected }
+  })
+}
+
 test "the prior void's overbreak is waste, and what was open isn't weighed" with scenarios {
   expected = """
     Stope drive: design.obj against scan.obj, less prior.obj
