@@ -2,10 +2,11 @@
 """Runs the built program on a raise of 720 sides, whole and then in two lifts with a crack between."""
 import math
 import os
-import subprocess
+
+from stopes import report_on, rows
 
 
-def save(path, radius, sides, lifts):
+def save_raise(path, radius, sides, lifts):
     """Writes an upright raise around the origin, with fans for the ends of its lifts."""
     angles = [2 * math.pi * side / sides for side in range(sides)]
     plan = [f"{radius * math.cos(angle):.3f} {radius * math.sin(angle):.3f}" for angle in angles]
@@ -22,17 +23,13 @@ def save(path, radius, sides, lifts):
                     file.write(f"f {high} {high + side} {high + after}\n")
 
 
-def run():
-    return subprocess.run([os.environ["PROGRAM"], "raise"], check=True, stdout=subprocess.PIPE, text=True).stdout
-
-
 os.mkdir("raise")
-save("raise/scan.obj", 1.3, 60, [(0, 20)])
-save("raise/design.obj", 1, 720, [(0, 20)])
-whole = run()
-save("raise/design.obj", 1, 720, [(0, 10), (10.001, 20)])
-assert run() == whole
+save_raise("raise/scan.obj", 1.3, 60, [(0, 20)])
+save_raise("raise/design.obj", 1, 720, [(0, 20)])
+whole = report_on("raise")
+save_raise("raise/design.obj", 1, 720, [(0, 10), (10.001, 20)])
+assert report_on("raise") == whole
 
-walls, spots = ([line.split() for line in table.splitlines()[1:]] for table in whole.split("\n\n")[-2:])
+walls, spots = map(rows, whole.split("\n\n")[-2:])
 assert [row[1] for row in walls] == 8 * ["5.600"] + ["44.800"], walls
 assert spots[0][2] == "0.348", spots
