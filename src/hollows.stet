@@ -3,7 +3,7 @@
 import ./layout { Layout, VoxelSize }
 import ./mesh { Mesh, Point, Triangle, normal_of, offset }
 import ./parts { Bounds, Shell, Surface, corners_of, landmark, select, thickness }
-import ./stope { grid_coordinates, grid_faces }
+import ./to_grid { grid_coordinates, grid_faces }
 import ./voxels { Voxels }
 import ./walls
 

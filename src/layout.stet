@@ -17,6 +17,9 @@ pub data Axis { start: Int, count: VoxelCount }
 pub data Layout { voxel: VoxelSize, x: Axis, y: Axis, z: Axis }
   where x.count * voxel <= max_span, y.count * voxel <= max_span, z.count * voxel <= max_span
 
+// No grid within `max_span` would hold the meshes.
+pub data TooWide {}
+
 // Rounds down to a whole millimeter.
 pub fn Axis.center(self, index: Int, voxel: VoxelSize) -> Int { @start + index * voxel + voxel / 2 }
 

@@ -136,7 +136,7 @@ fn read_mesh(path: Path, file: MeshFile, voxel: VoxelSize, grid: Layout? = none)
           + "It has a corner at {point_text(surface.corner)}"
       shells.TooFar(_) =>
         "it reaches over 10 km beyond the stope's grid. Is it in meters, on the same mine grid?"
-      stope.TooWide(_) => fail Refusal { reason: too_wide }
+      layout.TooWide(_) => fail Refusal { reason: too_wide }
       voxels.OutOfMemory(_) => fail Refusal { reason: too_fine }
     }
 
@@ -199,7 +199,7 @@ fn measure(design: Mesh, scans: [Mesh], priors: [PriorFile], options: Options) -
   } catch e {
     reason = match e {
       Refusal(refusal) => fail refusal
-      stope.TooWide(_) => too_wide
+      layout.TooWide(_) => too_wide
       voxels.OutOfMemory(_) => too_fine
       report.EmptyDesign(_) => "its design holds no voxel's center. Try a smaller --voxel"
       report.FilledDesign(_) => "its prior void fills its design"

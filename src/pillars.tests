@@ -7,7 +7,8 @@ import ./shapes {
   Degrees, as_obj, block, box, closed, cube, inside_out, inside_out_if, point, tilted_by,
 }
 import ./shells { Crossed, settled }
-import ./stope { Stope, grid_faces }
+import ./stope { Stope }
+import ./to_grid { grid_faces }
 import ./tool { crossed_shells, inside_both, run_both_ways, run_on, with_tool }
 import ./voxels { Voxels }
 import ./walls

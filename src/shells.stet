@@ -1,11 +1,11 @@
 // Settles what's meant by a shell that faces against the largest one in its mesh. C takes its rock
 // away from the others', which is only right for a pillar.
 import ./hollows { Sorted }
-import ./layout { Layout, VoxelSize, is_in_reach }
+import ./layout { Layout, TooWide, VoxelSize, is_in_reach }
 import ./mesh { Mesh, Point, Triangle }
 import ./orient
 import ./parts { Part, Shell, landmark, select }
-import ./stope { TooWide, grid_coordinates }
+import ./to_grid { grid_coordinates }
 import ./voxels { Grid, Overlap }
 
 // This shell may be a pillar that sticks out, or a void that's inside out. Nothing says which.

@@ -1,7 +1,8 @@
 // One stope's grid, filled from its design and its scans, less its prior void, in the mine's
 // coordinates.
-import ./layout { Layout, VoxelSize, is_in_reach }
-import ./mesh { Mesh, Point, Triangle }
+import ./layout { Layout, TooWide, VoxelSize, is_in_reach }
+import ./mesh { Mesh }
+import ./to_grid { grid_coordinates, grid_faces, is_solid_of }
 import ./voxels { Breakage, Counts, Faces, Grid, Shape, Voxels, WallPatches }
 import ./walls { Face, Wall }
 
@@ -13,8 +14,6 @@ pub type Stope {
   faces: List<Face>,
   priors: List<Faces> = [],
 }
-
-pub data TooWide {}
 
 pub fn Stope.open(design: Mesh, scans: [Mesh], voxel: VoxelSize) -> Stope {
   claim (fails TooWide) == (Layout.around([design] + scans, voxel) is none)
@@ -95,40 +94,6 @@ spec fn were_fed(layout: Layout, scans: [Mesh]) -> Bool {
   }
 }
 
-// Whether the numbers are the triangles' corners, in order, measured from the grid's lowest corner.
-spec fn is_solid_of(numbers: [i32], layout: Layout, triangles: [Triangle]) -> Bool {
-  numbers.size == 9 * triangles.size and every at, triangle in triangles {
-    has_corner(numbers, 9 * at, layout, triangle.a)
-      and has_corner(numbers, 9 * at + 3, layout, triangle.b)
-      and has_corner(numbers, 9 * at + 6, layout, triangle.c)
-  }
-}
-
-spec fn has_corner(numbers: [i32], at: Int, layout: Layout, corner: Point) -> Bool {
-  layout.x.start + numbers[at] == corner.x
-    and layout.y.start + numbers[at + 1] == corner.y
-    and layout.z.start + numbers[at + 2] == corner.z
-}
-
-pub fn grid_coordinates(layout: Layout, triangles: [Triangle]) -> List<i32> {
-  claim is_solid_of(result, layout, triangles)
-
-  var numbers = List<i32>()
-  for triangle in triangles {
-    push_corner(edit numbers, layout, triangle.a)
-    push_corner(edit numbers, layout, triangle.b)
-    push_corner(edit numbers, layout, triangle.c)
-  }
-
-  numbers
-}
-
-fn push_corner(edit numbers: List<i32>, layout: Layout, corner: Point) {
-  numbers.push(i32(corner.x - layout.x.start))
-  numbers.push(i32(corner.y - layout.y.start))
-  numbers.push(i32(corner.z - layout.z.start))
-}
-
 fn Stope.shape(self) -> Shape {
   Shape { columns: @layout.x.count, rows: @layout.y.count, layers: @layout.z.count }
 }
@@ -142,15 +107,4 @@ pub fn Stope.count_layers(self, totals: Counts) -> List<Breakage> {
 // Lists the walls in the order of `Wall.all`. The design mustn't be empty, or it may have no faces.
 pub fn Stope.count_walls(self, totals: Counts) -> List<WallPatches> {
   @grid.count_walls(grid_faces(@layout, @faces), @priors, u8(Wall.all.size), @shape(), totals)
-}
-
-pub fn grid_faces(layout: Layout, faces: [Face]) -> Faces {
-  Faces {
-    corners: grid_coordinates(layout, faces.map(face => face.triangle)),
-    walls: faces.map(face => u8(Int(face.wall))),
-    opposite_walls: faces.map(face => u8(Int(walls.opposite(face.wall)))),
-    sheets: faces.map(face => face.sheet),
-    in_pillar: faces.map(face => face.in_pillar),
-    in_doubt: faces.map(face => face.in_doubt),
-  }
 }

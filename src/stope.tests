@@ -1,5 +1,6 @@
 // These tests call the real C module.
 import ./grids { expect_classes_agree, patches_of }
+import ./mesh { Triangle }
 import ./model { Lumps }
 import ./shapes {
   Direction, both_ways, box, closed, cube, inside_out, point, shuffled, stretched, tetrahedron,
