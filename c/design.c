@@ -15,8 +15,7 @@ static Face read_face(DesignFaces given, size_t index) {
       .sheet = given.sheets[index],
       .wall = given.walls[index],
       .opposite_wall = given.opposite_walls[index],
-      .in_pillar = given.in_pillar[index],
-      .in_doubt = given.in_doubt[index],
+      .role = (uint8_t)given.roles[index],
   };
   bool has_area = face_set_corners(&face, given.corners + 9 * index);
   assert(has_area);

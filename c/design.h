@@ -19,7 +19,7 @@ typedef struct {
   const int32_t *corners;
   const uint8_t *walls, *opposite_walls;
   const uint32_t *sheets;
-  const bool *in_pillar, *in_doubt;
+  const ShellRole *roles;
   size_t count;
 } DesignFaces;
 

@@ -6,6 +6,8 @@
 #include <stdbool.h>
 #include <stdint.h>
 
+#include "role.h"
+
 typedef struct {
   double at[3];
 } Vector;
@@ -16,8 +18,7 @@ typedef struct {
   double sort_key;    // The tree of faces uses this while it's being built.
   uint32_t sheet;     // A face is only trimmed where it meets another sheet.
   uint8_t wall, opposite_wall;
-  bool in_pillar;
-  bool in_doubt;  // Its pillar is a solid wherever it's outside the shells that aren't pillars.
+  uint8_t role;  // A ShellRole, in less room.
 } Face;
 
 typedef struct {

@@ -70,7 +70,7 @@ typedef struct {
   Vector start;
   int axis;
   Winding winding;
-  int64_t doubts;  // How many times the pillars that are in doubt wind around the point.
+  int64_t doubts;  // How many times the shells that are ROLE_PILLAR_OR_VOID wind around the point.
 } Ray;
 
 static void cross_face(void *state, const Face *face) {
@@ -84,8 +84,8 @@ static void cross_face(void *state, const Face *face) {
     double left = p.at[u] * q.at[v], right = p.at[v] * q.at[u];
     if (facing > 0 ? left <= right : left >= right) return;
   }
-  winding_add(&ray->winding, facing > 0 ? 1 : -1, face->in_pillar);
-  if (face->in_doubt) ray->doubts += facing > 0 ? 1 : -1;
+  winding_add(&ray->winding, facing > 0 ? 1 : -1, is_pillar(face->role));
+  if (face->role == ROLE_PILLAR_OR_VOID) ray->doubts += facing > 0 ? 1 : -1;
 }
 
 // Starts at `height` in front of a point on the face that's being trimmed.
@@ -369,9 +369,9 @@ static void start_face(Trimmer *trimmer, const Face *face) {
 
 // A face that bounds a shell, and is clear of every pillar, has solid behind all of it.
 static bool is_all_backed(const Trimmer *trimmer, const Polygon *whole) {
-  if (trimmer->face->in_pillar) return false;
+  if (is_pillar(trimmer->face->role)) return false;
   for (size_t i = 0; i < trimmer->neighbors.size; i++) {
-    if (trimmer->neighbors.items[i].in_pillar) return false;
+    if (is_pillar(trimmer->neighbors.items[i].role)) return false;
   }
   Vector point = polygon_inner_point(whole);
   Winding behind = cast_ray(trimmer, point, -ON_PLANE).winding;
@@ -541,7 +541,7 @@ static void add_pyramid(Trimmer *trimmer, const Polygon *piece, size_t neighbor_
   // Faces that lie on each other share one pyramid. It's the pillars' only if the others cancel.
   int64_t others = behind.winding.others - ahead.winding.others;
   int64_t sharers = others != 0 ? others : behind.winding.pillars - ahead.winding.pillars;
-  if (side == 0 || trimmer->face->in_pillar != (others == 0)) return;
+  if (side == 0 || is_pillar(trimmer->face->role) != (others == 0)) return;
   double height = -side * face_height(trimmer->face, trimmer->apex);
   trimmer->volume += polygon_area(piece) * height / 3 / (double)sharers;
 }

@@ -212,11 +212,11 @@ static bool visit_inside(const VoxelGrid *grid, GridMesh mesh, VisitVoxels *visi
   Crossings list = {0};
   bool is_listed = true;
   for (size_t i = 0; i < mesh.triangle_count && is_listed; i++) {
-    if (mesh.in_scrap && mesh.in_scrap[i]) continue;
+    ShellRole role = mesh.roles ? mesh.roles[i] : ROLE_VOID;
+    if (role == ROLE_SCRAP) continue;
     const int32_t *numbers = mesh.corners + 9 * i;
-    bool in_pillar = mesh.in_pillar && mesh.in_pillar[i];
     is_listed = add_crossings(grid, read_corner(grid, numbers), read_corner(grid, numbers + 3),
-                              read_corner(grid, numbers + 6), in_pillar, &list);
+                              read_corner(grid, numbers + 6), is_pillar(role), &list);
   }
   is_listed = is_listed && push_sums(grid, &list);
   free(list.beyond);

@@ -56,8 +56,7 @@ void grid_close(VoxelGrid *grid);
 // A closed mesh. winding.h says what's inside it where its shells overlap.
 typedef struct {
   const int32_t *corners;  // The x, y and z of each triangle's three, within reach of the grid.
-  // These mark whole shells, and may be NULL if there are none. A scrap is passed over.
-  const bool *in_pillar, *in_scrap;
+  const ShellRole *roles;  // One for each triangle, or NULL if they're all voids.
   size_t triangle_count;
 } GridMesh;
 

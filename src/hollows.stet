@@ -171,7 +171,7 @@ fn Survey.volume_of(self, surface: Surface) -> F64 {
   })
 
   var solid = Mesh.new(@triangles_of(surface)) catch _ { panic("each shell is closed") }
-  solid.mark_pillars(parts.all_of(is_opposed).filter(at => is_opposed[at]), in_doubt: true)
+  solid.mark(parts.all_of(is_opposed).filter(at => is_opposed[at]), :pillar_or_void)
   Voxels.volume_of(grid_faces(@layout, walls.faces(solid)))
 }
 

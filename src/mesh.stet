@@ -89,17 +89,20 @@ pub spec fn is_closed(triangles: [Triangle]) -> Bool {
   every edge: Edge { surplus(triangles, edge) == 0 }
 }
 
+// What a triangle's shell stands for.
+pub type Role =
+  | void    // It encloses an opening.
+  | pillar  // It encloses rock that's left standing in one.
+  // It faces against the voids, and no voxel says why. Its faces are a pillar's where it's inside
+  // the voids, and a void's elsewhere. In filling a grid, it's a pillar.
+  | pillar_or_void
+  | scrap  // It's a speck or a flat sliver, and only counts toward the grid's size.
+
 pub type Mesh {
   pub readonly triangles: List<Triangle>,
-  pub readonly in_pillar: List<Bool>,  // Whether each triangle is part of a pillar.
-  // Whether its pillar is a prior file's that has no voxel on the grid, and so may really be a
-  // void.
-  pub readonly in_doubt: List<Bool>,
-  // Whether it's part of a speck or a flat sliver, which only counts toward the grid's size.
-  pub readonly in_scrap: List<Bool>,
+  pub readonly roles: List<Role>,  // There's one for each triangle.
 }
-  claim not @triangles.is_empty(), @in_pillar.size == @triangles.size
-  claim @in_doubt.size == @triangles.size, @in_scrap.size == @triangles.size
+  claim not @triangles.is_empty(), @roles.size == @triangles.size
   claim is_closed(@triangles)
 
 // At a twisted edge, triangles do meet, but they disagree about which side is out.
@@ -116,25 +119,14 @@ pub fn Mesh.new(take triangles: List<Triangle>) -> Mesh {
   }
 
   for edge, _ in unmatched { fail Defect.twisted(edge) }
-  unmarked = List.filled(triangles.size, false)
-  Mesh { in_pillar: unmarked, in_doubt: unmarked, in_scrap: unmarked, triangles }
+  Mesh { roles: List.filled(triangles.size, Role.void), triangles }
 }
 
 // The places in `triangles` have to make up whole shells.
-pub fn Mesh.mark_pillars(edit self, places: [Int], in_doubt: Bool = false) {
+pub fn Mesh.mark(edit self, places: [Int], role: Role) {
   claim @triangles == old @triangles
 
-  for at in places {
-    @in_pillar[at] = true
-    @in_doubt[at] = in_doubt
-  }
-}
-
-// The places in `triangles` have to make up whole shells.
-pub fn Mesh.mark_scraps(edit self, places: [Int]) {
-  claim @triangles == old @triangles
-
-  for at in places { @in_scrap[at] = true }
+  for at in places { @roles[at] = role }
 }
 
 type Unmatched = Map<Edge, Int>

@@ -36,12 +36,15 @@ pub fn classify(layout: Layout, design: Mesh, scans: [Mesh], priors: [Mesh] = []
 pub fn is_inside(solid: Mesh, center: Point) -> Bool {
   var shells = 0, pillars = 0
   for at, triangle in solid.triangles {
-    if solid.in_scrap[at] { continue }
     turn = side_in_plan(triangle.a, triangle.b, center)
     is_in_line = side_in_plan(triangle.b, triangle.c, center) == turn
       and side_in_plan(triangle.c, triangle.a, center) == turn
     if not is_in_line or side_of_plane(triangle, center) != -turn { continue }
-    if solid.in_pillar[at] { pillars += turn } else { shells += turn }
+    match solid.roles[at] {
+      :void => shells += turn
+      :pillar | :pillar_or_void => pillars += turn
+      :scrap => {}
+    }
   }
 
   shells.abs() > pillars.abs()

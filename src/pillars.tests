@@ -2,7 +2,7 @@
 import server/scenarios { CommandResult, run_command, write_file }
 import ./grids { FileKind, expect_walls_of_whole, settled_as }
 import ./lattice { CenteredBlock, LargeBlock, Lean, placed, surface_of }
-import ./mesh { Triangle }
+import ./mesh { Role, Triangle }
 import ./shapes {
   Degrees, as_obj, block, box, closed, cube, inside_out, inside_out_if, point, tilted_by,
 }
@@ -89,7 +89,7 @@ test "the volume of solids and pillars that touch or overlap counts each cell on
 ) {
   file = blocks.flat_map(it => it.triangles()) + pillars.flat_map(it => inside_out(it.triangles()))
   var solid = closed(placed(file, leans))
-  solid.mark_pillars(List.filled_by(36, at => 36 + at), in_doubt: true)
+  solid.mark(List.filled_by(36, at => 36 + at), :pillar_or_void)
   whole = surface_of(cell => {
     (voids, taken) = (blocks.count(it => it.has(cell)), pillars.count(it => it.has(cell)))
     voids > taken or (voids == 0 and taken > 0)
@@ -170,7 +170,8 @@ test "a pillar is one just when it crosses no gap over 2 mm, and doesn't stick o
   file = if is_inside_out { inside_out(blocks) + pillar } else { blocks + inside_out(pillar) }
   kind: FileKind = if is_prior { :near_prior } else { :design }
   if not sticks_out and gaps.all(gap => gap <= 2) {
-    expect settled_as(kind, file, 100).in_pillar == List.filled(48, false) + List.filled(12, true)
+    expect settled_as(kind, file, 100).roles
+      == List.filled(48, Role.void) + List.filled(12, Role.pillar)
   } else if wide > 100 and tall > 100 {
     expect settled_as(kind, file, 100) fails Crossed { .. }
   }
@@ -179,8 +180,8 @@ test "a pillar is one just when it crosses no gap over 2 mm, and doesn't stick o
 test "a pillar through stepped lifts is one at any tilt" (angles: [Degrees; 2], is_prior: Bool) {
   lifts = box(point(0, 0, 0), point(900, 900, 500)) + box(point(90, 70, 500), point(800, 990, 999))
   file = tilted_by(lifts + inside_out(box(point(150, 150, 200), point(750, 750, 800))), angles)
-  expect settled_as(if is_prior { :near_prior } else { :design }, file, 10).in_pillar
-    == List.filled(24, false) + List.filled(12, true)
+  expect settled_as(if is_prior { :near_prior } else { :design }, file, 10).roles
+    == List.filled(24, Role.void) + List.filled(12, Role.pillar)
 }
 
 test "a lift that's inside out and just fills a crack is turned, and isn't a pillar" {

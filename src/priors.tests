@@ -125,7 +125,7 @@ test "a prior file's overlapping solids leave it the surface of the whole, with 
 ) {
   file = blocks.flat_map(block => block.triangles()) + inside_out(pillar.triangles())
   var prior = closed(placed(file, leans))
-  prior.mark_pillars(List.filled_by(12, at => 36 + at))
+  prior.mark(List.filled_by(12, at => 36 + at), :pillar)
   surface =
     surface_of(cell => blocks.count(it => it.has(cell)) > if pillar.has(cell) { 1 } else { 0 })
   if surface.is_empty() { return }

@@ -2,7 +2,7 @@
 // away from the others', which is only right for a pillar.
 import ./hollows { Sorted }
 import ./layout { Layout, TooWide, VoxelSize, is_in_reach }
-import ./mesh { Mesh, Point, Triangle }
+import ./mesh { Mesh, Point, Role, Triangle }
 import ./orient
 import ./parts { Part, Shell, landmark, select }
 import ./to_grid { grid_coordinates }
@@ -48,11 +48,11 @@ fn settled_on(take solid: Mesh, layout: Layout, is_prior: Bool) -> Mesh {
   sorted = hollows.sorted(solid.triangles, shells, layout)
   Opposed { pillars, strays, unseen } = opposed_shells(solid.triangles, shells, sorted, layout)
   var mended = if strays.is_empty() { solid } else { with_turned(solid, strays) }
-  mended.mark_scraps(sorted.scraps.flat_map(at => shells[at].places))
-  mended.mark_pillars(pillars)
+  mended.mark(sorted.scraps.flat_map(at => shells[at].places), :scrap)
+  mended.mark(pillars, :pillar)
 
   // A grid holds all of a design or a scan, so their unseen shells are small, and not in doubt.
-  mended.mark_pillars(unseen, in_doubt: is_prior)
+  mended.mark(unseen, if is_prior { :pillar_or_void } else { :pillar })
   mended
 }
 
@@ -121,8 +121,8 @@ fn overlaps_with(
   layout: Layout,
 ) -> List<Overlap> {
   var grid = Grid.open(layout.x.count, layout.y.count, layout.z.count, layout.voxel)
-  (corners, unmarked) = (grid_coordinates(layout, solid), List.filled(solid.size, false))
-  grid.add_design(corners, unmarked, unmarked)
+  corners = grid_coordinates(layout, solid)
+  grid.add_design(corners, List.filled(solid.size, Role.void))
   var overlaps = List<Overlap>(), doubtful = List<Int>()
   for at, shell in shells {
     overlap = grid.compare(grid_coordinates(layout, select(triangles, shell.places)))

@@ -35,7 +35,7 @@ test "a prior file's shells go by the stope's grid alone" {
 
   // The rib is a pillar on one grid, is a void on another, and is both on the last.
   pillared = settled_prior(given, grid_around(cube(4)))
-  expect pillared.triangles == drive + rib and pillared.in_pillar.count(it => it) == rib.size
+  expect pillared.triangles == drive + rib and pillared.roles.count(it => it == :pillar) == rib.size
   expect settled_prior(given, grid_around(box(point(0, 4, 0), point(4, 8, 4))))
     == closed(drive + inside_out(rib))
   expect settled_prior(given, grid_around(cube(5))) fails Crossed { .. }

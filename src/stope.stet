@@ -40,12 +40,12 @@ pub fn Stope.open(design: Mesh, scans: [Mesh], voxel: VoxelSize) -> Stope {
 
   layout = Layout.around([design] + scans, voxel) else fail TooWide {}
   var grid = Grid.open(layout.x.count, layout.y.count, layout.z.count, voxel)
-  grid.add_design(grid_coordinates(layout, design.triangles), design.in_pillar, design.in_scrap)
+  grid.add_design(grid_coordinates(layout, design.triangles), design.roles)
   for at, scan in scans {
     // The scans are fed in order, so C's calls line up with them.
     invariant were_fed(layout, scans[..at])
 
-    grid.add_scan(grid_coordinates(layout, scan.triangles), scan.in_pillar, scan.in_scrap)
+    grid.add_scan(grid_coordinates(layout, scan.triangles), scan.roles)
   }
 
   Stope { layout, grid, faces: walls.faces(design) }
@@ -60,8 +60,7 @@ pub fn Stope.take_out(edit self, prior: Mesh) {
   claim if succeeds {
     Voxels.take_out.calls.size == 1
       and is_solid_of(Voxels.take_out.calls[0].args.solid, @layout, prior.triangles)
-      and Voxels.take_out.calls[0].args.in_pillar == prior.in_pillar
-      and Voxels.take_out.calls[0].args.in_scrap == prior.in_scrap
+      and Voxels.take_out.calls[0].args.roles == prior.roles
       and Voxels.take_out never failed
   }
 
@@ -74,7 +73,7 @@ pub fn Stope.take_out(edit self, prior: Mesh) {
   }
 
   if @uncut is none { @uncut = @count() }
-  @grid.take_out(grid_coordinates(@layout, prior.triangles), prior.in_pillar, prior.in_scrap)
+  @grid.take_out(grid_coordinates(@layout, prior.triangles), prior.roles)
   faces = walls.faces(prior)
   if not faces.is_empty() { @priors.push(grid_faces(@layout, faces)) }
 }
@@ -82,15 +81,13 @@ pub fn Stope.take_out(edit self, prior: Mesh) {
 spec fn was_fed_design(layout: Layout, design: Mesh) -> Bool {
   Voxels.add_design.calls.size == 1
     and is_solid_of(Voxels.add_design.calls[0].args.solid, layout, design.triangles)
-    and Voxels.add_design.calls[0].args.in_pillar == design.in_pillar
-    and Voxels.add_design.calls[0].args.in_scrap == design.in_scrap
+    and Voxels.add_design.calls[0].args.roles == design.roles
 }
 
 spec fn were_fed(layout: Layout, scans: [Mesh]) -> Bool {
   Voxels.add_scan.calls.size == scans.size and every at, scan in scans {
     is_solid_of(Voxels.add_scan.calls[at].args.solid, layout, scan.triangles)
-      and Voxels.add_scan.calls[at].args.in_pillar == scan.in_pillar
-      and Voxels.add_scan.calls[at].args.in_scrap == scan.in_scrap
+      and Voxels.add_scan.calls[at].args.roles == scan.roles
   }
 }
 

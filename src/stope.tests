@@ -71,7 +71,7 @@ fn in_void(lumps: Lumps) -> Mesh {
   var solid = closed(lumps.triangles(1) + shapes.around_origin(5))
   for first in [0, 4] {
     if mesh.sixfold_volume(solid.triangles[first..first + 4]) < 0 {
-      solid.mark_pillars([first, first + 1, first + 2, first + 3])
+      solid.mark([first, first + 1, first + 2, first + 3], :pillar)
     }
   }
 
@@ -129,7 +129,7 @@ test "C takes out the voxels that the model does, however often a row is crossed
   var prior = closed((leading + drawn).flat_map(solid => solid))
   for at, round in rounds {
     if round.is_pillar {
-      prior.mark_pillars(List.filled_by(12, face => 12 * (at + 3) + face))
+      prior.mark(List.filled_by(12, face => 12 * (at + 3) + face), :pillar)
     }
   }
 
@@ -254,11 +254,7 @@ test "feeding an open grid any of its scans again changes no answer" (
   var stope = Stope.open(planned, scanned, 1)
   before = answers(stope)
   for at in repeats {
-    stope.grid.add_scan(
-      grid_coordinates(stope.layout, scanned[at].triangles),
-      scanned[at].in_pillar,
-      scanned[at].in_scrap,
-    )
+    stope.grid.add_scan(grid_coordinates(stope.layout, scanned[at].triangles), scanned[at].roles)
     expect answers(stope) == before
   }
 }

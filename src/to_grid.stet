@@ -44,7 +44,6 @@ pub fn grid_faces(layout: Layout, faces: [Face]) -> Faces {
     walls: faces.map(face => u8(Int(face.wall))),
     opposite_walls: faces.map(face => u8(Int(walls.opposite(face.wall)))),
     sheets: faces.map(face => face.sheet),
-    in_pillar: faces.map(face => face.in_pillar),
-    in_doubt: faces.map(face => face.in_doubt),
+    roles: faces.map(face => face.role),
   }
 }

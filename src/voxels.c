@@ -14,29 +14,36 @@ static StetOutcome voxels_Grid_open(int64_t columns, int64_t rows, int64_t layer
 
 static void voxels_free_Grid(Grid *self) { grid_close((VoxelGrid *)self); }
 
-static GridMesh to_mesh(I32Slice solid, BoolList in_pillar, BoolList in_scrap) {
-  return (GridMesh){solid.data, in_pillar.data, in_scrap.data, in_pillar.size};
+_Static_assert(sizeof(Role) == sizeof(ShellRole) && (int)Role_void == ROLE_VOID &&
+                   (int)Role_pillar == ROLE_PILLAR &&
+                   (int)Role_pillar_or_void == ROLE_PILLAR_OR_VOID && (int)Role_scrap == ROLE_SCRAP,
+               "mesh.stet and role.h have the same roles");
+
+static const ShellRole *to_roles(RoleList roles) { return (const ShellRole *)roles.data; }
+
+static GridMesh to_mesh(I32Slice solid, RoleList roles) {
+  return (GridMesh){solid.data, to_roles(roles), roles.size};
 }
 
 static GridMesh unmarked(I32Slice solid) {
   return (GridMesh){.corners = solid.data, .triangle_count = solid.size / 9};
 }
 
-static StetOutcome voxels_Grid_add_design(Grid *self, I32Slice solid, BoolList in_pillar,
-                                          BoolList in_scrap, StetOutcome ok(void)) {
-  bool is_filled = grid_fill((VoxelGrid *)self, GRID_DESIGN, to_mesh(solid, in_pillar, in_scrap));
+static StetOutcome voxels_Grid_add_design(Grid *self, I32Slice solid, RoleList roles,
+                                          StetOutcome ok(void)) {
+  bool is_filled = grid_fill((VoxelGrid *)self, GRID_DESIGN, to_mesh(solid, roles));
   return is_filled ? ok() : fail_with_OutOfMemory((OutOfMemory){0});
 }
 
-static StetOutcome voxels_Grid_add_scan(Grid *self, I32Slice solid, BoolList in_pillar,
-                                        BoolList in_scrap, StetOutcome ok(void)) {
-  bool is_filled = grid_fill((VoxelGrid *)self, GRID_SCAN, to_mesh(solid, in_pillar, in_scrap));
+static StetOutcome voxels_Grid_add_scan(Grid *self, I32Slice solid, RoleList roles,
+                                        StetOutcome ok(void)) {
+  bool is_filled = grid_fill((VoxelGrid *)self, GRID_SCAN, to_mesh(solid, roles));
   return is_filled ? ok() : fail_with_OutOfMemory((OutOfMemory){0});
 }
 
-static StetOutcome voxels_Grid_take_out(Grid *self, I32Slice solid, BoolList in_pillar,
-                                        BoolList in_scrap, StetOutcome ok(void)) {
-  bool is_taken = grid_take_out((VoxelGrid *)self, to_mesh(solid, in_pillar, in_scrap));
+static StetOutcome voxels_Grid_take_out(Grid *self, I32Slice solid, RoleList roles,
+                                        StetOutcome ok(void)) {
+  bool is_taken = grid_take_out((VoxelGrid *)self, to_mesh(solid, roles));
   return is_taken ? ok() : fail_with_OutOfMemory((OutOfMemory){0});
 }
 
@@ -98,8 +105,7 @@ static DesignFaces from_faces(Faces faces) {
       .walls = faces.walls.data,
       .opposite_walls = faces.opposite_walls.data,
       .sheets = faces.sheets.data,
-      .in_pillar = faces.in_pillar.data,
-      .in_doubt = faces.in_doubt.data,
+      .roles = to_roles(faces.roles),
       .count = faces.walls.size,
   };
 }

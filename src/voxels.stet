@@ -2,6 +2,7 @@
 //
 // C knows nothing of the mine's coordinates. Its grid has a corner at zero.
 import ./layout { VoxelCount }
+import ./mesh { Role }
 
 pub foreign type Grid
 
@@ -25,42 +26,39 @@ pub data WallPatches { overbreak: Patch, underbreak: Patch }
 pub data Patch { voxels: Int, depth_micrometers: Int, column: Int, row: Int, layer: Int }
   where voxels >= 0, depth_micrometers >= 0
 
-// A design's faces, or a prior file's. `corners` is like a solid that faces outward, and the rest
+// A mesh's faces, without its scraps. `corners` is like a solid that faces outward, and the rest
 // have an item for each.
 pub data Faces {
   corners: List<i32>,
   walls: List<u8>,
   opposite_walls: List<u8>,  // The wall that each would be on if it were turned over.
   sheets: List<u32>,
-  in_pillar: List<Bool>,
-  in_doubt: List<Bool>,
+  roles: List<Role>,
 }
   where not walls.is_empty(),
     corners.size == 9 * walls.size,
     opposite_walls.size == walls.size,
     sheets.size == walls.size,
-    in_pillar.size == walls.size,
-    in_doubt.size == walls.size
+    roles.size == walls.size
 
 // A solid is nine numbers for each triangle of a closed mesh: the x, y and z of its three corners,
 // in millimeters, all within reach of the grid. Adding one marks each voxel whose center is inside
-// it. `in_pillar` says for each triangle whether it's part of a pillar, and `in_scrap`
-// whether it's to be passed over.
+// it. `roles` has an item for each triangle.
 //
 // C doesn't read `shape` or `totals`, which are for checking its answers. `shape` is what the grid
 // was opened with, and `totals` is what `count` returned.
 pub port Voxels {
   Grid.open(columns: Int, rows: Int, layers: Int, voxel_size: Int) -> Grid fails OutOfMemory
 
-  Grid.add_design(edit self, solid: [i32], in_pillar: [Bool], in_scrap: [Bool]) fails OutOfMemory
-    require solid.size == 9 * in_pillar.size, in_scrap.size == in_pillar.size
+  Grid.add_design(edit self, solid: [i32], roles: [Role]) fails OutOfMemory
+    require solid.size == 9 * roles.size
 
-  Grid.add_scan(edit self, solid: [i32], in_pillar: [Bool], in_scrap: [Bool]) fails OutOfMemory
-    require solid.size == 9 * in_pillar.size, in_scrap.size == in_pillar.size
+  Grid.add_scan(edit self, solid: [i32], roles: [Role]) fails OutOfMemory
+    require solid.size == 9 * roles.size
 
   // Takes the solid's voxels out of the design, and out of the scans that have been added so far.
-  Grid.take_out(edit self, solid: [i32], in_pillar: [Bool], in_scrap: [Bool]) fails OutOfMemory
-    require solid.size == 9 * in_pillar.size, in_scrap.size == in_pillar.size
+  Grid.take_out(edit self, solid: [i32], roles: [Role]) fails OutOfMemory
+    require solid.size == 9 * roles.size
 
   Grid.compare(self, solid: [i32]) readonly -> Overlap fails OutOfMemory
 

@@ -143,11 +143,11 @@ Filler is Voxels {
     count_layers,
     count_walls
 
-  fn take_out(self, edit grid: Grid, solid: [i32], in_pillar: [Bool], in_scrap: [Bool]) {
+  fn take_out(self, edit grid: Grid, solid: [i32], roles: [Role]) {
     if @is_design {
-      Voxels.add_design(edit grid, solid, in_pillar, in_scrap)
+      Voxels.add_design(edit grid, solid, roles)
     } else {
-      Voxels.add_scan(edit grid, solid, in_pillar, in_scrap)
+      Voxels.add_scan(edit grid, solid, roles)
     }
   }
 }

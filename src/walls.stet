@@ -1,6 +1,6 @@
-// Says which wall each face of a design belongs to.
+// Says which wall each face of a solid belongs to, whether it's a design or any other mesh.
 import graph { UnionFind }
-import ./mesh { Edge, Mesh, Triangle, normal_of }
+import ./mesh { Edge, Mesh, Role, Triangle, normal_of }
 
 // A wall is named for the side of the stope that it's on. A voxel that two walls have an equal
 // claim to goes to the one that's listed first.
@@ -34,26 +34,20 @@ pub table opposite(wall: Wall) -> Wall {
 }
 
 // The triangle faces out of its solid. Some or all of it may be buried in another.
-pub data Face { triangle: Triangle, wall: Wall, sheet: u32, in_pillar: Bool, in_doubt: Bool }
+pub data Face { triangle: Triangle, wall: Wall, sheet: u32, role: Role }
 
-// The design has to be within reach of a grid, which keeps these products in range. A triangle with
+// The solid has to be within reach of a grid, which keeps these products in range. A triangle with
 // no area faces nowhere, so it's left out, as scraps are.
-pub fn faces(design: Mesh) -> List<Face> {
-  is_inside_out = mesh.sixfold_volume(voids_of(design)) < 0
-  sheets = sheets_of(design.triangles)
+pub fn faces(solid: Mesh) -> List<Face> {
+  is_inside_out = mesh.sixfold_volume(voids_of(solid)) < 0
+  sheets = sheets_of(solid.triangles)
   var found = List<Face>()
-  for at, given in design.triangles {
-    if design.in_scrap[at] { continue }
+  for at, given in solid.triangles {
+    if solid.roles[at] == :scrap { continue }
     triangle = if is_inside_out { given.flipped() } else { given }
     normal = normal_of(triangle)
     wall = facing(normal.x, normal.y, normal.z) else continue
-    found.push(Face {
-      triangle,
-      wall,
-      sheet: u32(sheets[at]),
-      in_pillar: design.in_pillar[at],
-      in_doubt: design.in_doubt[at],
-    })
+    found.push(Face { triangle, wall, sheet: u32(sheets[at]), role: solid.roles[at] })
   }
 
   found
@@ -82,11 +76,11 @@ fn sheets_of(triangles: [Triangle]) -> List<Size> {
   joined.labels(triangles.size)
 }
 
-// Pillars that overlap can add up to more than the design that they're in, and so can scraps.
-fn voids_of(design: Mesh) -> List<Triangle> {
+// Pillars that overlap can add up to more than the voids that they're in, and so can scraps.
+fn voids_of(solid: Mesh) -> List<Triangle> {
   var kept = List<Triangle>()
-  for at, triangle in design.triangles {
-    if not design.in_pillar[at] and not design.in_scrap[at] { kept.push(triangle) }
+  for at, triangle in solid.triangles {
+    if solid.roles[at] == :void { kept.push(triangle) }
   }
 
   kept
