@@ -1,6 +1,5 @@
 #include "design.h"
 
-#include <assert.h>
 #include <stdlib.h>
 
 #include "trim.h"
@@ -9,25 +8,6 @@ struct Design {
   FaceTree *walls;
   FaceTree *cracks;  // NULL if there are none.
 };
-
-static Face read_face(DesignFaces given, size_t index) {
-  Face face = {
-      .sheet = given.sheets[index],
-      .wall = given.walls[index],
-      .opposite_wall = given.opposite_walls[index],
-      .role = (uint8_t)given.roles[index],
-  };
-  bool has_area = face_set_corners(&face, given.corners + 9 * index);
-  assert(has_area);
-  return face;
-}
-
-FaceTree *design_read_faces(DesignFaces given) {
-  Face *faces = calloc(given.count, sizeof *faces);
-  if (!faces) return NULL;
-  for (size_t i = 0; i < given.count; i++) faces[i] = read_face(given, i);
-  return face_tree_open(faces, given.count);
-}
 
 // Replaces the design's faces with those of the whole. Returns false if there isn't enough memory.
 static bool join_solids(Design *design) {
@@ -48,10 +28,10 @@ static bool join_solids(Design *design) {
   return design->walls && design->cracks;
 }
 
-Design *design_open(DesignFaces given) {
+Design *design_open(GivenFaces given) {
   Design *design = calloc(1, sizeof *design);
   if (!design) return NULL;
-  design->walls = design_read_faces(given);
+  design->walls = face_tree_read(given);
   if (design->walls && join_solids(design)) return design;
   design_close(design);
   return NULL;

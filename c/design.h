@@ -2,8 +2,6 @@
 #ifndef DESIGN_H
 #define DESIGN_H
 
-#include <stddef.h>
-
 #include "face_tree.h"
 
 typedef struct Design Design;
@@ -13,21 +11,8 @@ typedef struct {
   int64_t micrometers;  // The distance from the point.
 } NearestWall;
 
-// The faces of a design's solids. `corners` has nine numbers for each, and the other lists have one.
-// There must be a face, and each must have some area, and run counterclockwise as seen from outside.
-typedef struct {
-  const int32_t *corners;
-  const uint8_t *walls, *opposite_walls;
-  const uint32_t *sheets;
-  const ShellRole *roles;
-  size_t count;
-} DesignFaces;
-
-// Returns the faces as they're drawn, or NULL if there isn't enough memory.
-FaceTree *design_read_faces(DesignFaces given);
-
 // Returns NULL if there isn't enough memory.
-Design *design_open(DesignFaces given);
+Design *design_open(GivenFaces given);
 
 void design_close(Design *design);
 

@@ -1,4 +1,4 @@
-// A design's faces, and the arithmetic on them. Lengths are in millimeters.
+// The faces of a design, a scan or a prior file, and the arithmetic on them. Lengths are in millimeters.
 #ifndef FACE_H
 #define FACE_H
 
@@ -14,7 +14,7 @@ typedef struct {
 
 typedef struct {
   Vector corners[3];  // They enclose some area, and run counterclockwise as seen from outside.
-  Vector normal;      // It points out of the design, and its length is 1.
+  Vector normal;      // It points out of the solid, and its length is 1.
   double sort_key;    // The tree of faces uses this while it's being built.
   uint32_t sheet;     // A face is only trimmed where it meets another sheet.
   uint8_t wall, opposite_wall;

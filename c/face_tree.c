@@ -73,6 +73,25 @@ FaceTree *face_tree_open(Face *faces, size_t face_count) {
   return tree;
 }
 
+static Face read_face(GivenFaces given, size_t index) {
+  Face face = {
+      .sheet = given.sheets[index],
+      .wall = given.walls[index],
+      .opposite_wall = given.opposite_walls[index],
+      .role = (uint8_t)given.roles[index],
+  };
+  bool has_area = face_set_corners(&face, given.corners + 9 * index);
+  assert(has_area);
+  return face;
+}
+
+FaceTree *face_tree_read(GivenFaces given) {
+  Face *faces = calloc(given.count, sizeof *faces);
+  if (!faces) return NULL;
+  for (size_t i = 0; i < given.count; i++) faces[i] = read_face(given, i);
+  return face_tree_open(faces, given.count);
+}
+
 void face_tree_close(FaceTree *tree) {
   free(tree->faces);
   free(tree->boxes);

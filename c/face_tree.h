@@ -1,4 +1,4 @@
-// Finds the face of a design that's nearest to a point. Lengths are in millimeters.
+// Finds the face of a mesh that's nearest to a point. Lengths are in millimeters.
 #ifndef FACE_TREE_H
 #define FACE_TREE_H
 
@@ -13,9 +13,22 @@ typedef struct {
   int64_t micrometers;  // The distance from the point.
 } NearestFace;
 
+// The faces of a closed mesh. `corners` has nine numbers for each, and the other lists have one.
+// There must be a face, and each must have some area, and run counterclockwise as seen from outside.
+typedef struct {
+  const int32_t *corners;
+  const uint8_t *walls, *opposite_walls;
+  const uint32_t *sheets;
+  const ShellRole *roles;
+  size_t count;
+} GivenFaces;
+
 // Takes over `faces`, which has to come from malloc, and reorders it. There must be a face. Returns
 // NULL, having freed them, if there isn't enough memory.
 FaceTree *face_tree_open(Face *faces, size_t face_count);
+
+// Returns NULL if there isn't enough memory.
+FaceTree *face_tree_read(GivenFaces given);
 
 void face_tree_close(FaceTree *tree);
 
@@ -28,9 +41,9 @@ typedef void VisitFace(void *state, const Face *face);
 // Visits every face that touches the box, and some others nearby.
 void face_tree_visit(const FaceTree *tree, Box box, VisitFace *visit, void *state);
 
-// Distances are compared to the micrometer. Off an edge of the design, two faces are equally near,
+// Distances are compared to the micrometer. Off an edge of the solid, two faces are equally near,
 // and the one that the point is more squarely in front of wins. If that's a tie too, the lower wall
-// wins, so the order of the faces never matters. For a point that `is_inside` the design, a face's
+// wins, so the order of the faces never matters. For a point that `is_inside` the solid, a face's
 // front is its inner side.
 //
 // The result has no face if there's none within `reach`, which may be INFINITY.

@@ -2,12 +2,13 @@
 
 #include <stdlib.h>
 
+#include "trim.h"
+
 static bool keep_near(Prior *prior, const Face *faces, size_t count) {
   for (size_t i = 0; i < count; i++) {
-    if (!boxes_touch(box_around(&faces[i], 1), prior->near)) continue;
-    if (!face_list_push(&prior->faces, &faces[i])) return false;
+    if (boxes_touch(box_around(&faces[i], 1), prior->near)) face_list_push(&prior->faces, &faces[i]);
   }
-  return true;
+  return !prior->faces.is_out_of_memory;
 }
 
 static int shortest_axis(Box box) {
@@ -18,8 +19,8 @@ static int shortest_axis(Box box) {
 
 // The faces are trimmed because some may have no void beside them, as where two pillars overlap or
 // one is flush with a wall. The sides of a crack do have, so they're kept.
-bool prior_add(Prior *prior, DesignFaces solid) {
-  FaceTree *drawn = design_read_faces(solid);
+bool prior_add(Prior *prior, GivenFaces solid) {
+  FaceTree *drawn = face_tree_read(solid);
   if (!drawn) return false;
   size_t count;
   const Face *faces = face_tree_faces(drawn, &count);

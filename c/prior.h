@@ -2,8 +2,8 @@
 #ifndef PRIOR_H
 #define PRIOR_H
 
-#include "design.h"
-#include "trim.h"
+#include "face_list.h"
+#include "face_tree.h"
 
 // Starts with only `near` set. Its solids are added, and then it's finished, before it's asked.
 typedef struct {
@@ -14,7 +14,7 @@ typedef struct {
 
 // Each file is added by itself, since its pillars take nothing from another's. These two return false
 // if there isn't enough memory.
-bool prior_add(Prior *prior, DesignFaces solid);
+bool prior_add(Prior *prior, GivenFaces solid);
 bool prior_finish(Prior *prior);
 
 void prior_close(Prior *prior);

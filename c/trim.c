@@ -8,9 +8,6 @@
 #include "polygon.h"
 #include "winding.h"
 
-// A piece that's narrower than this is an accident of the arithmetic.
-#define LEAST_WIDTH (10 * ON_PLANE)
-
 // How far to look in front of a strip. A ray from a whole millimeter could slip along faces' edges.
 #define STRIP_ROOM (STRIP_WIDTH - 0.01)
 
@@ -36,34 +33,7 @@ struct Trimmer {
   Trimmed *trimmed;
   Vector apex;  // A volume is the sum of the pyramids that have this apex, and a piece for a base.
   double volume;
-  bool is_out_of_memory;
 };
-
-bool face_list_push(FaceList *list, const Face *face) {
-  if (list->size == list->capacity) {
-    size_t capacity = list->capacity ? 2 * list->capacity : 64;
-    Face *items = realloc(list->items, capacity * sizeof *items);
-    if (!items) return false;
-    *list = (FaceList){items, list->size, capacity};
-  }
-  list->items[list->size++] = *face;
-  return true;
-}
-
-bool face_list_read(FaceList *list, const int32_t *corners, size_t count, Box near) {
-  for (size_t i = 0; i < count; i++) {
-    Face face = {0};
-    if (!face_set_corners(&face, corners + 9 * i) || !boxes_touch(box_around(&face, 1), near)) continue;
-    if (face_list_push(list, &face)) continue;
-    free(list->items);
-    return false;
-  }
-  return true;
-}
-
-static void push_face(Trimmer *trimmer, FaceList *list, const Face *face) {
-  if (!face_list_push(list, face)) trimmer->is_out_of_memory = true;
-}
 
 // Runs along an axis from a point.
 typedef struct {
@@ -109,19 +79,6 @@ static bool has_design_at(const Trimmer *trimmer, Vector point, double height) {
 // Returns 1 if there's design only behind a point on the face, -1 if only in front, and otherwise 0.
 static int outward_side(const Trimmer *trimmer, Vector point) {
   return has_design_at(trimmer, point, -ON_PLANE) - has_design_at(trimmer, point, ON_PLANE);
-}
-
-static void push_piece(Trimmer *trimmer, FaceList *list, const Polygon *piece, bool is_turned) {
-  for (int i = 2; i < piece->size; i++) {
-    Face part = *trimmer->face;
-    part.corners[0] = piece->corners[0];
-    part.corners[1] = piece->corners[i - 1];
-    part.corners[2] = piece->corners[i];
-    Polygon triangle = polygon_of(&part);
-    if (polygon_width(&triangle) < LEAST_WIDTH) continue;
-    if (is_turned) part = face_turned_over(part);
-    push_face(trimmer, list, &part);
-  }
 }
 
 static Plane plane_ahead(const Face *face, double height) {
@@ -276,7 +233,7 @@ static void sort_piece(Trimmer *trimmer, const Polygon *piece, size_t neighbor_c
   }
 
   // A join faces the wrong way where a pillar has taken away the solid behind it.
-  push_piece(trimmer, list, piece, side < 0);
+  face_list_push_piece(list, trimmer->face, piece, side < 0);
 }
 
 // Whether another face comes within `height` in front of a piece of `face`. A rim of the piece that's
@@ -358,7 +315,7 @@ static void add_if_neighbor(void *state, const Face *other) {
   Trimmer *trimmer = state;
   if (other->sheet == trimmer->face->sheet) return;
   Polygon whole = polygon_of(trimmer->face);
-  if (meets(trimmer->face, &whole, other, 0)) push_face(trimmer, &trimmer->neighbors, other);
+  if (meets(trimmer->face, &whole, other, 0)) face_list_push(&trimmer->neighbors, other);
 }
 
 static void start_face(Trimmer *trimmer, const Face *face) {
@@ -446,7 +403,7 @@ static void sort_length(Trimmer *trimmer, FaceTree *cracks, const Polygon *part)
   // It needs more room than a crack has, since the next solid's crack may be just ahead of a ledge.
   if (is_by_crack && (span > LONG_STRIP || !is_wide_at(trimmer, point, 1, STRIP_ROOM))) return;
   if (!crack || is_short) {
-    push_piece(trimmer, &trimmer->trimmed->walls, part, false);
+    face_list_push_piece(&trimmer->trimmed->walls, trimmer->face, part, false);
     return;
   }
   Polygon one = *part, other = *part;
@@ -460,11 +417,11 @@ static void sort_strip(Trimmer *trimmer, FaceTree *cracks, const Face *strip) {
   trimmer->face = strip;
   Polygon whole = polygon_of(strip);
   if (widens_crack(trimmer, cracks, polygon_inner_point(&whole))) {
-    push_face(trimmer, &trimmer->trimmed->cracks, strip);
+    face_list_push(&trimmer->trimmed->cracks, strip);
   } else if (!runs_by_crack(cracks, strip)) {
-    push_face(trimmer, &trimmer->trimmed->walls, strip);
+    face_list_push(&trimmer->trimmed->walls, strip);
   } else if (is_long_ledge(trimmer, strip)) {
-    push_face(trimmer, &trimmer->trimmed->cracks, strip);
+    face_list_push(&trimmer->trimmed->cracks, strip);
   } else {
     sort_length(trimmer, cracks, &whole);
   }
@@ -487,11 +444,16 @@ static bool sort_strips(Trimmer *trimmer) {
     if (cracks) {
       sort_strip(trimmer, cracks, strip);
     } else {
-      push_face(trimmer, &trimmed->walls, strip);
+      face_list_push(&trimmed->walls, strip);
     }
   }
   if (cracks) face_tree_close(cracks);
   return true;
+}
+
+static bool is_out_of_memory(const Trimmer *trimmer) {
+  return trimmer->neighbors.is_out_of_memory || trimmer->strips.is_out_of_memory ||
+         trimmer->trimmed->walls.is_out_of_memory || trimmer->trimmed->cracks.is_out_of_memory;
 }
 
 bool trim_faces(const FaceTree *design, TrimOptions options, Trimmed *trimmed) {
@@ -508,10 +470,10 @@ bool trim_faces(const FaceTree *design, TrimOptions options, Trimmed *trimmed) {
   if (!kinds) return false;
   Trimmer trimmer = {.design = design, .visit = sort_piece, .options = options, .trimmed = trimmed};
   for (size_t i = 0; i < count; i++) survey_face(&trimmer, &faces[i], &kinds[faces[i].sheet]);
-  for (size_t i = 0; i < count && !trimmer.is_out_of_memory; i++) {
+  for (size_t i = 0; i < count && !is_out_of_memory(&trimmer); i++) {
     SheetKind kind = kinds[faces[i].sheet];
     if (kind == SHEET_EXPOSED) {
-      push_face(&trimmer, &trimmed->walls, &faces[i]);
+      face_list_push(&trimmed->walls, &faces[i]);
       continue;
     }
     trimmed->is_changed = true;
@@ -519,7 +481,7 @@ bool trim_faces(const FaceTree *design, TrimOptions options, Trimmed *trimmed) {
     start_face(&trimmer, &faces[i]);
     Polygon whole = polygon_of(&faces[i]);
     if (options.may_keep_buried && is_all_backed(&trimmer, &whole)) {
-      push_face(&trimmer, &trimmed->walls, &faces[i]);
+      face_list_push(&trimmed->walls, &faces[i]);
     } else {
       trim_piece(&trimmer, &whole, trimmer.neighbors.size);
     }
@@ -529,7 +491,7 @@ bool trim_faces(const FaceTree *design, TrimOptions options, Trimmed *trimmed) {
   free(kinds);
   free(trimmer.strips.items);
   free(trimmer.neighbors.items);
-  return is_sorted && !trimmer.is_out_of_memory;
+  return is_sorted && !is_out_of_memory(&trimmer);
 }
 
 static void add_pyramid(Trimmer *trimmer, const Polygon *piece, size_t neighbor_count) {
@@ -550,12 +512,12 @@ bool trim_volume(const FaceTree *design, double *volume) {
   size_t count;
   const Face *faces = face_tree_faces(design, &count);
   Trimmer trimmer = {.design = design, .visit = add_pyramid, .apex = faces[0].corners[0]};
-  for (size_t i = 0; i < count && !trimmer.is_out_of_memory; i++) {
+  for (size_t i = 0; i < count && !trimmer.neighbors.is_out_of_memory; i++) {
     start_face(&trimmer, &faces[i]);
     Polygon whole = polygon_of(&faces[i]);
     trim_piece(&trimmer, &whole, trimmer.neighbors.size);
   }
   free(trimmer.neighbors.items);
   *volume = trimmer.volume;
-  return !trimmer.is_out_of_memory;
+  return !trimmer.neighbors.is_out_of_memory;
 }

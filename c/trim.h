@@ -2,6 +2,7 @@
 #ifndef TRIM_H
 #define TRIM_H
 
+#include "face_list.h"
 #include "face_tree.h"
 
 // Rounding to millimeters can part two solids by 2 mm. The rest allows for their faces' tilt.
@@ -9,18 +10,6 @@
 
 // Where cracks turn, meet or end, they leave strips of face that are narrower than this.
 #define STRIP_WIDTH 5.0
-
-typedef struct {
-  Face *items;
-  size_t size, capacity;
-} FaceList;
-
-// Returns false if there isn't enough memory.
-bool face_list_push(FaceList *list, const Face *face);
-
-// Adds each triangle that has some area and touches `near`. Returns false, having freed the list, if
-// there isn't enough memory.
-bool face_list_read(FaceList *list, const int32_t *corners, size_t count, Box near);
 
 // Whether a point that's outside a design is in one of its cracks. This needs no trimming, and only
 // the faces near the point.

@@ -1,6 +1,7 @@
 // The glue between voxels.stet and the C module. A Grid handle is a VoxelGrid.
 // files: c
-// cc: -Ic c/voxel_grid.c c/design.c c/face_tree.c c/polygon.c c/prior.c c/touch.c c/trim.c -lm
+// cc: -Ic c/voxel_grid.c c/design.c c/face_list.c c/face_tree.c c/polygon.c c/prior.c
+// cc: c/touch.c c/trim.c -lm
 #include "stet.h"
 #include "touch.h"
 #include "trim.h"
@@ -99,8 +100,8 @@ static Patch to_patch(GridPatch patch) {
   };
 }
 
-static DesignFaces from_faces(Faces faces) {
-  return (DesignFaces){
+static GivenFaces from_faces(Faces faces) {
+  return (GivenFaces){
       .corners = faces.corners.data,
       .walls = faces.walls.data,
       .opposite_walls = faces.opposite_walls.data,
@@ -111,7 +112,7 @@ static DesignFaces from_faces(Faces faces) {
 }
 
 static StetOutcome voxels_volume_of(Faces faces, StetOutcome ok(double result)) {
-  FaceTree *drawn = design_read_faces(from_faces(faces));
+  FaceTree *drawn = face_tree_read(from_faces(faces));
   double volume;
   bool is_measured = drawn && trim_volume(drawn, &volume);
   if (drawn) face_tree_close(drawn);
