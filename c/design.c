@@ -2,6 +2,7 @@
 
 #include <stdlib.h>
 
+#include "crack.h"
 #include "trim.h"
 
 struct Design {
@@ -57,7 +58,7 @@ typedef struct {
 
 static void try_at_mouth(void *state, const Face *face) {
   Mouth *mouth = state;
-  if (length(minus(face_nearest_point(face, mouth->on_wall), mouth->on_wall)) > MOUTH_REACH) return;
+  if (face_distance(face, mouth->on_wall) > MOUTH_REACH) return;
   int64_t height = to_micrometers((mouth->is_inside ? -1 : 1) * face_height(face, mouth->point));
   if (height > mouth->distance) height = mouth->distance;
   if (height > mouth->height || (height == mouth->height && face->wall < mouth->wall)) {

@@ -68,6 +68,15 @@ static inline Vector face_span(const Face *face) {
   return cross(minus(corners[1], corners[0]), minus(corners[2], corners[0]));
 }
 
+static inline Vector face_longest_side(const Face *face) {
+  Vector longest = {0};
+  for (int i = 0; i < 3; i++) {
+    Vector side = minus(face->corners[(i + 1) % 3], face->corners[i]);
+    if (dot(side, side) > dot(longest, longest)) longest = side;
+  }
+  return longest;
+}
+
 // Gives a face its corners, from their x, y and z, and its normal. Returns false if it has no area.
 static inline bool face_set_corners(Face *face, const int32_t *numbers) {
   for (int i = 0; i < 9; i++) face->corners[i / 3].at[i % 3] = numbers[i];

@@ -54,6 +54,10 @@ NearestFace face_tree_nearest(FaceTree *tree, Vector point, bool is_inside, doub
 // Returns the point of a face that's nearest to `point`.
 Vector face_nearest_point(const Face *face, Vector point);
 
+static inline double face_distance(const Face *face, Vector point) {
+  return length(minus(face_nearest_point(face, point), point));
+}
+
 int64_t to_micrometers(double millimeters);
 
 #endif

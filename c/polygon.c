@@ -37,6 +37,20 @@ void polygon_clip(Polygon *polygon, Plane plane) {
   polygon->size = size;
 }
 
+bool comes_within(const Face *face, const Polygon *piece, const Face *other, double height,
+                  double inset) {
+  Polygon rest = polygon_of(other);
+  polygon_clip(&rest, plane_of(face));
+  polygon_clip(&rest, plane_reversed(plane_ahead(face, height)));
+  for (int i = 0; i < piece->size && rest.size > 0; i++) {
+    Vector side = minus(piece->corners[(i + 1) % piece->size], piece->corners[i]);
+    if (length(side) < 0.01) continue;  // It's too short for its direction to be trusted.
+    Vector inward = unit(cross(face->normal, side));
+    polygon_clip(&rest, (Plane){plus(piece->corners[i], times(inward, inset)), inward});
+  }
+  return rest.size > 0;
+}
+
 Vector polygon_inner_point(const Polygon *polygon) {
   Vector sum = {0};
   double total = 0;

@@ -20,6 +20,10 @@ typedef struct {
 
 static inline Plane plane_of(const Face *face) { return (Plane){face->corners[0], face->normal}; }
 
+static inline Plane plane_ahead(const Face *face, double height) {
+  return (Plane){plus(face->corners[0], times(face->normal, height)), face->normal};
+}
+
 static inline Plane plane_reversed(Plane plane) {
   return (Plane){plane.point, times(plane.normal, -1)};
 }
@@ -35,6 +39,11 @@ bool polygon_straddles(const Polygon *polygon, Plane plane);
 
 // Keeps what's on the plane or in front of it, which may be nothing. It gains a corner at most.
 void polygon_clip(Polygon *polygon, Plane plane);
+
+// Whether another face comes within `height` in front of a piece of `face`. A rim of the piece that's
+// `inset` wide doesn't count.
+bool comes_within(const Face *face, const Polygon *piece, const Face *other, double height,
+                  double inset);
 
 // Returns a point inside, which is off center so as not to line up with anything that's symmetrical.
 Vector polygon_inner_point(const Polygon *polygon);

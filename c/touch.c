@@ -3,7 +3,8 @@
 
 #include <stdlib.h>
 
-#include "trim.h"
+#include "crack.h"
+#include "face_list.h"
 
 typedef struct {
   Vector span;  // Its largest face's, which says which way it lies.
@@ -14,6 +15,12 @@ typedef struct {
   Face other;
   Piece *pieces;  // Each face's `sheet` is its piece's place in this.
 } Touches;
+
+// Whether the other face has a point on this one, or up to `height` straight in front of it.
+static bool faces_within(const Face *face, const Face *other, double height) {
+  Polygon whole = polygon_of(face);
+  return comes_within(face, &whole, other, height, 0);
+}
 
 static void note_touch(void *state, const Face *face) {
   Touches *touches = state;

@@ -5,7 +5,7 @@
 #include <stdlib.h>
 #include <string.h>
 
-#include "polygon.h"
+#include "crack.h"
 #include "winding.h"
 
 // How far to look in front of a strip. A ray from a whole millimeter could slip along faces' edges.
@@ -81,53 +81,6 @@ static int outward_side(const Trimmer *trimmer, Vector point) {
   return has_design_at(trimmer, point, -ON_PLANE) - has_design_at(trimmer, point, ON_PLANE);
 }
 
-static Plane plane_ahead(const Face *face, double height) {
-  return (Plane){plus(face->corners[0], times(face->normal, height)), face->normal};
-}
-
-static Vector longest_side(const Face *face) {
-  Vector longest = {0};
-  for (int i = 0; i < 3; i++) {
-    Vector side = minus(face->corners[(i + 1) % 3], face->corners[i]);
-    if (dot(side, side) > dot(longest, longest)) longest = side;
-  }
-  return longest;
-}
-
-// The most that rounding its corners can have tilted a face, in radians.
-static double rounding_tilt(const Face *face) {
-  return CRACK_WIDTH * length(longest_side(face)) / length(face_span(face));
-}
-
-// Whether two faces look at each other across a gap, and are parallel but for rounding or half a
-// degree. Those at a wider angle make a notch, which is a wall right into its corner.
-static bool may_crack(const Face *face, const Face *other) {
-  if (dot(face->normal, other->normal) >= 0) return false;
-  bool has_gap = false;
-  for (int i = 0; i < 3; i++) has_gap |= face_height(face, other->corners[i]) > ON_PLANE;
-  return has_gap && length(cross(face->normal, other->normal)) <=
-                        0.01 + rounding_tilt(face) + rounding_tilt(other);
-}
-
-enum { CRACK_BOUNDS = 5 };
-
-// The part of `face` that makes a crack with `other` is in front of all of these planes. The first is
-// the other's own.
-static Plane crack_bound(const Face *face, const Face *other, int bound) {
-  if (bound == 0) return plane_of(other);
-  if (bound == 1) return plane_reversed(plane_ahead(other, CRACK_WIDTH));
-  Vector from = other->corners[bound - 2], to = other->corners[(bound - 1) % 3];
-  return (Plane){from, unit(cross(minus(to, from), face->normal))};
-}
-
-static bool is_in_crack(const Face *face, Vector point, const Face *other) {
-  if (!may_crack(face, other)) return false;
-  for (int bound = 0; bound < CRACK_BOUNDS; bound++) {
-    if (plane_height(crack_bound(face, other, bound), point) <= 0) return false;
-  }
-  return true;
-}
-
 // Whether the surface at a point is wider than a strip, however it's divided. Along each of four
 // lines, it has to go on one way or the other, give or take a crack's width, with `room` in front.
 static bool is_wide_at(const Trimmer *trimmer, Vector point, int side, double room) {
@@ -147,45 +100,6 @@ static bool is_wide_at(const Trimmer *trimmer, Vector point, int side, double ro
   return true;
 }
 
-static double distance_to(const Face *face, Vector point) {
-  return length(minus(face_nearest_point(face, point), point));
-}
-
-static bool is_beside(const Face *face, Vector point) {
-  return distance_to(face, point) <= STRIP_WIDTH;
-}
-
-// Every face that's beside the point touches this box.
-static Box box_by(Vector point) { return box_grown((Box){point, point}, STRIP_WIDTH); }
-
-// A search for two faces that have a point between them. Where cracks cross, it's just off both.
-typedef struct {
-  const FaceTree *design;
-  Vector point;
-  const Face *first;  // NULL while that one is being looked for.
-  bool is_found;
-} CrackSearch;
-
-static void try_crack_side(void *state, const Face *face) {
-  CrackSearch *search = state;
-  double height = face_height(face, search->point);
-  if (search->is_found || height < -ON_PLANE || !is_beside(face, search->point)) return;
-  if (search->first) {
-    double width = height + face_height(search->first, search->point);
-    search->is_found = width <= CRACK_WIDTH && may_crack(search->first, face);
-    return;
-  }
-  search->first = face;
-  face_tree_visit(search->design, box_by(search->point), try_crack_side, search);
-  search->first = NULL;
-}
-
-bool faces_crack_at(const FaceTree *design, Vector point) {
-  CrackSearch search = {.design = design, .point = point};
-  face_tree_visit(design, box_by(point), try_crack_side, &search);
-  return search.is_found;
-}
-
 // What other sheets do within a strip's width of a point on the face that's being trimmed.
 typedef struct {
   Vector point, ahead;
@@ -200,7 +114,7 @@ static void note_surrounding(void *state, const Face *face) {
   double near = face_height(face, around->point), far = face_height(face, around->ahead);
   if (near * far >= 0) return;
   Vector way = times(minus(around->ahead, around->point), near / (near - far));
-  around->is_across |= distance_to(face, plus(around->point, way)) < ON_PLANE;
+  around->is_across |= face_distance(face, plus(around->point, way)) < ON_PLANE;
 }
 
 static Surroundings look_around(const Trimmer *trimmer, Vector point, int side) {
@@ -223,7 +137,7 @@ static void sort_piece(Trimmer *trimmer, const Polygon *piece, size_t neighbor_c
 
   FaceList *list = &trimmer->trimmed->walls, *cracks = &trimmer->trimmed->cracks;
   for (size_t i = 0; i < neighbor_count && side > 0; i++) {
-    if (is_in_crack(trimmer->face, point, &trimmer->neighbors.items[i])) list = cracks;
+    if (is_crack_side(trimmer->face, point, &trimmer->neighbors.items[i])) list = cracks;
   }
   if (list != cracks && polygon_width(piece) < STRIP_WIDTH) {
     // Three solids can leave a thin shaft between them, no two of whose sides are parallel.
@@ -234,27 +148,6 @@ static void sort_piece(Trimmer *trimmer, const Polygon *piece, size_t neighbor_c
 
   // A join faces the wrong way where a pillar has taken away the solid behind it.
   face_list_push_piece(list, trimmer->face, piece, side < 0);
-}
-
-// Whether another face comes within `height` in front of a piece of `face`. A rim of the piece that's
-// `inset` wide doesn't count.
-static bool comes_within(const Face *face, const Polygon *piece, const Face *other, double height,
-                         double inset) {
-  Polygon rest = polygon_of(other);
-  polygon_clip(&rest, plane_of(face));
-  polygon_clip(&rest, plane_reversed(plane_ahead(face, height)));
-  for (int i = 0; i < piece->size && rest.size > 0; i++) {
-    Vector side = minus(piece->corners[(i + 1) % piece->size], piece->corners[i]);
-    if (length(side) < 0.01) continue;  // It's too short for its direction to be trusted.
-    Vector inward = unit(cross(face->normal, side));
-    polygon_clip(&rest, (Plane){plus(piece->corners[i], times(inward, inset)), inward});
-  }
-  return rest.size > 0;
-}
-
-bool faces_within(const Face *face, const Face *other, double height) {
-  Polygon whole = polygon_of(face);
-  return comes_within(face, &whole, other, height, 0);
 }
 
 // Whether another face touches or crosses a piece of `face`, or makes a crack with it.
@@ -376,7 +269,7 @@ static bool widens_crack(const Trimmer *trimmer, FaceTree *cracks, Vector point)
 
 // A ledge is what another solid has left of a face, so it's beside that solid from end to end.
 static bool is_long_ledge(const Trimmer *trimmer, const Face *strip) {
-  bool is_ledge = length(longest_side(strip)) > LONG_STRIP;
+  bool is_ledge = length(face_longest_side(strip)) > LONG_STRIP;
   for (int i = 0; i < 3 && is_ledge; i++) {
     is_ledge = look_around(trimmer, strip->corners[i], 1).is_beside;
   }
@@ -386,7 +279,7 @@ static bool is_long_ledge(const Trimmer *trimmer, const Face *strip) {
 // A wide wall's narrow triangle may still end as a ledge in a crack. So it's halved until each length
 // of it is all beside a crack or all clear, and a length is only dropped if the wall is narrow there.
 static void sort_length(Trimmer *trimmer, FaceTree *cracks, const Polygon *part) {
-  Vector point = polygon_inner_point(part), along = unit(longest_side(trimmer->face));
+  Vector point = polygon_inner_point(part), along = unit(face_longest_side(trimmer->face));
   double radius = 0, span = 0;
   for (int i = 0; i < part->size; i++) {
     radius = fmax(radius, length(minus(part->corners[i], point)));

@@ -5,19 +5,6 @@
 #include "face_list.h"
 #include "face_tree.h"
 
-// Rounding to millimeters can part two solids by 2 mm. The rest allows for their faces' tilt.
-#define CRACK_WIDTH 2.01
-
-// Where cracks turn, meet or end, they leave strips of face that are narrower than this.
-#define STRIP_WIDTH 5.0
-
-// Whether a point that's outside a design is in one of its cracks. This needs no trimming, and only
-// the faces near the point.
-bool faces_crack_at(const FaceTree *design, Vector point);
-
-// Whether the other face has a point on this one, or up to `height` straight in front of it.
-bool faces_within(const Face *face, const Face *other, double height);
-
 typedef struct {
   FaceList walls;   // The faces, and the parts of faces, that have design on one side only.
   FaceList cracks;  // The sides of cracks, which aren't among the walls.

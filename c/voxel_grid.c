@@ -7,7 +7,8 @@
 #include <assert.h>
 #include <stdlib.h>
 
-#include "trim.h"
+#include "crack.h"
+#include "face_list.h"
 #include "winding.h"
 
 VoxelGrid *grid_open(int64_t columns, int64_t rows, int64_t layers, int64_t voxel_size) {
@@ -298,7 +299,7 @@ static void note_overhang(void *state, int64_t word, uint64_t voxels) {
   for (int bit = 0; bit < 64 && outside >> bit && !overhang->sticks_out; bit++) {
     if (!(outside >> bit & 1)) continue;
     Vector center = center_at(grid, first + bit, row % grid->rows, row / grid->rows);
-    overhang->sticks_out = !overhang->design || !faces_crack_at(overhang->design, center);
+    overhang->sticks_out = !overhang->design || !is_in_crack(overhang->design, center);
   }
 }
 

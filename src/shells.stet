@@ -6,7 +6,7 @@ import ./mesh { Mesh, Point, Role, Triangle }
 import ./orient
 import ./parts { Part, Shell, landmark, select }
 import ./to_grid { grid_coordinates }
-import ./voxels { Grid, Overlap }
+import ./voxels { Grid, Overlap, Voxels }
 
 // This shell may be a pillar that sticks out, or a void that's inside out. Nothing says which.
 pub data Crossed { corner: Point }
@@ -110,8 +110,6 @@ fn opposed_shells(
   found
 }
 
-const crack_width = 2.0
-
 // Compares each shell with a solid that faces outward. A voxel in one of the solid's cracks counts
 // as inside it, unless the shell may be a lift that just fills that crack.
 fn overlaps_with(
@@ -123,6 +121,7 @@ fn overlaps_with(
   var grid = Grid.open(layout.x.count, layout.y.count, layout.z.count, layout.voxel)
   corners = grid_coordinates(layout, solid)
   grid.add_design(corners, List.filled(solid.size, Role.void))
+  crack_width = Voxels.widest_crack()
   var overlaps = List<Overlap>(), doubtful = List<Int>()
   for at, shell in shells {
     overlap = grid.compare(grid_coordinates(layout, select(triangles, shell.places)))

@@ -1,8 +1,9 @@
 // The glue between voxels.stet and the C module. A Grid handle is a VoxelGrid.
 // files: c
-// cc: -Ic c/voxel_grid.c c/design.c c/face_list.c c/face_tree.c c/polygon.c c/prior.c
-// cc: c/touch.c c/trim.c -lm
+// cc: -Ic c/voxel_grid.c c/crack.c c/design.c c/face_list.c c/face_tree.c c/polygon.c
+// cc: c/prior.c c/touch.c c/trim.c -lm
 #include "stet.h"
+#include "crack.h"
 #include "touch.h"
 #include "trim.h"
 #include "voxel_grid.h"
@@ -110,6 +111,8 @@ static GivenFaces from_faces(Faces faces) {
       .count = faces.walls.size,
   };
 }
+
+static double voxels_widest_crack(void) { return WIDEST_CRACK; }
 
 static StetOutcome voxels_volume_of(Faces faces, StetOutcome ok(double result)) {
   FaceTree *drawn = face_tree_read(from_faces(faces));

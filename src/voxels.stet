@@ -69,6 +69,9 @@ pub port Voxels {
     require shells.size == 9 * sizes.sum(size => Int(size))
     guarded claim if succeeds { result.size == sizes.size }
 
+  // The widest gap between two solids that C takes for a crack, in millimeters.
+  widest_crack() readonly -> F64
+
   // The cubic millimeters that the faces enclose, less their pillars. Each is counted once.
   volume_of(faces: Faces) readonly -> F64 fails OutOfMemory
 

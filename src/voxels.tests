@@ -37,7 +37,15 @@ type Fault =
 type Spoiler { fault: Fault? }
 
 Spoiler is Voxels {
-  forward open, add_design, add_scan, take_out, compare, find_overhangs, volume_of, find_touches
+  forward open,
+    add_design,
+    add_scan,
+    take_out,
+    compare,
+    find_overhangs,
+    widest_crack,
+    volume_of,
+    find_touches
 
   fn count(self, grid: Grid, shape: Shape) -> Counts {
     var counts = Voxels.count(grid, shape)
@@ -137,6 +145,7 @@ Filler is Voxels {
     add_scan,
     compare,
     find_overhangs,
+    widest_crack,
     volume_of,
     find_touches,
     count,
