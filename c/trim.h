@@ -20,7 +20,4 @@ typedef struct {
 // Returns false if there isn't enough memory. Either way, the caller frees the lists' items.
 bool trim_faces(const FaceTree *design, TrimOptions options, Trimmed *trimmed);
 
-// Finds the volume of that one solid. Returns false if there isn't enough memory.
-bool trim_volume(const FaceTree *design, double *volume);
-
 #endif

@@ -1,11 +1,11 @@
 // The glue between voxels.stet and the C module. A Grid handle is a VoxelGrid.
 // files: c
-// cc: -Ic c/voxel_grid.c c/crack.c c/design.c c/face_list.c c/face_tree.c c/polygon.c
-// cc: c/prior.c c/touch.c c/trim.c -lm
+// cc: -Ic c/voxel_grid.c c/crack.c c/cutter.c c/design.c c/face_list.c c/face_tree.c
+// cc: c/polygon.c c/prior.c c/probe.c c/touch.c c/trim.c c/volume.c -lm
 #include "stet.h"
 #include "crack.h"
 #include "touch.h"
-#include "trim.h"
+#include "volume.h"
 #include "voxel_grid.h"
 
 static StetOutcome voxels_Grid_open(int64_t columns, int64_t rows, int64_t layers,
@@ -117,7 +117,7 @@ static double voxels_widest_crack(void) { return WIDEST_CRACK; }
 static StetOutcome voxels_volume_of(Faces faces, StetOutcome ok(double result)) {
   FaceTree *drawn = face_tree_read(from_faces(faces));
   double volume;
-  bool is_measured = drawn && trim_volume(drawn, &volume);
+  bool is_measured = drawn && volume_find(drawn, &volume);
   if (drawn) face_tree_close(drawn);
   return is_measured ? ok(volume) : fail_with_OutOfMemory((OutOfMemory){0});
 }
