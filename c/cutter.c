@@ -11,7 +11,7 @@ static bool meets(const Face *face, const Polygon *piece, const Face *other, dou
 }
 
 // Moves the neighbors that meet a piece to the front of the first `count`, and says how many do.
-static size_t narrow_neighbors(Cutter *cutter, const Polygon *piece, size_t count) {
+static size_t gather_neighbors(Cutter *cutter, const Polygon *piece, size_t count) {
   Face *neighbors = cutter->neighbors.items;
   size_t kept = 0;
   for (size_t i = 0; i < count; i++) {
@@ -41,7 +41,7 @@ static bool find_cut(const Cutter *cutter, const Polygon *piece, size_t count, P
 // Only the first `count` neighbors can meet the piece.
 static void cut_piece(Cutter *cutter, const Polygon *piece, size_t count, VisitPiece *visit,
                       void *state) {
-  count = narrow_neighbors(cutter, piece, count);
+  count = gather_neighbors(cutter, piece, count);
   Polygon one = *piece, other = *piece;
   Plane cut;
   if (piece->size > PIECE_MAX_SIZE) {
@@ -70,7 +70,8 @@ static void add_if_neighbor(void *state, const Face *other) {
 void cutter_start(Cutter *cutter, const Face *face) {
   cutter->face = face;
   cutter->neighbors.size = 0;
-  face_tree_visit(cutter->faces, box_grown(box_around(face, 1), CRACK_WIDTH), add_if_neighbor, cutter);
+  Box near = box_grown(box_around(face, 1), CRACK_WIDTH);
+  face_tree_visit(cutter->faces, near, add_if_neighbor, cutter);
 }
 
 void cutter_cut(Cutter *cutter, VisitPiece *visit, void *state) {

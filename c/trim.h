@@ -1,4 +1,4 @@
-// Trims the faces of a design's solids down to the surface of the one solid that they make together.
+// Trims the faces of a mesh's shells down to the surface of the one solid that they make together.
 #ifndef TRIM_H
 #define TRIM_H
 
@@ -6,7 +6,7 @@
 #include "face_tree.h"
 
 typedef struct {
-  FaceList walls;   // The faces, and the parts of faces, that have design on one side only.
+  FaceList walls;   // The faces, and the parts of faces, that have solid on one side only.
   FaceList cracks;  // The sides of cracks, which aren't among the walls.
   bool is_changed;  // If it's false, the faces that were given are the walls, so use those.
 } Trimmed;
@@ -18,6 +18,6 @@ typedef struct {
 } TrimOptions;
 
 // Returns false if there isn't enough memory. Either way, the caller frees the lists' items.
-bool trim_faces(const FaceTree *design, TrimOptions options, Trimmed *trimmed);
+bool trim_faces(const FaceTree *solid, TrimOptions options, Trimmed *trimmed);
 
 #endif

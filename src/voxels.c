@@ -1,7 +1,7 @@
 // The glue between voxels.stet and the C module. A Grid handle is a VoxelGrid.
 // files: c
 // cc: -Ic c/voxel_grid.c c/crack.c c/cutter.c c/design.c c/face_list.c c/face_tree.c
-// cc: c/polygon.c c/prior.c c/probe.c c/touch.c c/trim.c c/volume.c -lm
+// cc: c/polygon.c c/prior.c c/probe.c c/strip.c c/touch.c c/trim.c c/volume.c -lm
 #include "stet.h"
 #include "crack.h"
 #include "touch.h"
