@@ -1,4 +1,4 @@
-// The faces of a design, a scan or a prior file, and the arithmetic on them. Lengths are in millimeters.
+// A mesh's faces, and the arithmetic on them. Lengths are in millimeters.
 #ifndef FACE_H
 #define FACE_H
 
@@ -16,7 +16,11 @@ typedef struct {
   Vector corners[3];  // They enclose some area, and run counterclockwise as seen from outside.
   Vector normal;      // It points out of the solid, and its length is 1.
   double sort_key;    // The tree of faces uses this while it's being built.
-  uint32_t sheet;     // A face is only trimmed where it meets another sheet.
+  // No face needs both of these, and a second number would make every face 8 bytes larger.
+  union {
+    uint32_t sheet;         // A face is only cut where it meets another sheet.
+    uint32_t thin_surface;  // Which of those that `touch_find` was given it's in.
+  };
   uint8_t wall, opposite_wall;
   uint8_t role;  // A ShellRole, in less room.
 } Face;

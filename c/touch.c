@@ -1,4 +1,4 @@
-// The pieces are usually few, so they go in the tree, and the solid's triangles are looked up in it.
+// The thin surfaces are usually few, so they go in the tree, and the solid's triangles are looked up.
 #include "touch.h"
 
 #include <stdlib.h>
@@ -6,14 +6,20 @@
 #include "crack.h"
 #include "face_list.h"
 
+// A crack only counts on a thin surface's two broad sides, and not at its rim. Otherwise a sliver that
+// stops just short of the walls would be a lift. So a face counts if the cosine of its angle to the
+// largest is at least this. That's about 25 degrees, which is far from a rim's 90, and allows for
+// rounding and for warp.
+#define BROAD_SIDE_COSINE 0.9
+
 typedef struct {
   Vector span;  // Its largest face's, which says which way it lies.
   bool is_touched, has_crack_ahead, has_crack_behind;
-} Piece;
+} ThinSurface;
 
 typedef struct {
   Face other;
-  Piece *pieces;  // Each face's `sheet` is its piece's place in this.
+  ThinSurface *surfaces;
 } Touches;
 
 // Whether the other face has a point on this one, or up to `height` straight in front of it.
@@ -24,39 +30,41 @@ static bool faces_within(const Face *face, const Face *other, double height) {
 
 static void note_touch(void *state, const Face *face) {
   Touches *touches = state;
-  Piece *piece = &touches->pieces[face->sheet];
-  piece->is_touched = piece->is_touched || faces_within(face, &touches->other, 0);
-  double facing = dot(face->normal, unit(piece->span));
-  if (piece->is_touched || fabs(facing) < 0.9) return;
+  ThinSurface *surface = &touches->surfaces[face->thin_surface];
+  surface->is_touched = surface->is_touched || faces_within(face, &touches->other, 0);
+  double facing = dot(face->normal, unit(surface->span));
+  if (surface->is_touched || fabs(facing) < BROAD_SIDE_COSINE) return;
 
   // Nothing says which way a sliver's faces should face.
   Face turned = face_turned_over(*face);
-  piece->has_crack_ahead |= faces_within(facing > 0 ? face : &turned, &touches->other, CRACK_WIDTH);
-  piece->has_crack_behind |= faces_within(facing > 0 ? &turned : face, &touches->other, CRACK_WIDTH);
+  const Face *front = facing > 0 ? face : &turned, *back = facing > 0 ? &turned : face;
+  surface->has_crack_ahead |= faces_within(front, &touches->other, CRACK_WIDTH);
+  surface->has_crack_behind |= faces_within(back, &touches->other, CRACK_WIDTH);
 }
 
-static bool read_pieces(const int32_t *corners, const uint32_t *sizes, size_t count, Piece *pieces,
-                        FaceList *faces) {
-  for (size_t piece = 0; piece < count; corners += 9 * (size_t)sizes[piece++]) {
+static bool read_surfaces(const int32_t *corners, const uint32_t *sizes, size_t count,
+                          ThinSurface *surfaces, FaceList *faces) {
+  for (size_t surface = 0; surface < count; corners += 9 * (size_t)sizes[surface++]) {
     size_t first = faces->size;
-    if (!face_list_read(faces, corners, sizes[piece], box_grown((Box){0}, INFINITY))) return false;
+    if (!face_list_read(faces, corners, sizes[surface], box_grown((Box){0}, INFINITY))) return false;
     for (size_t i = first; i < faces->size; i++) {
-      faces->items[i].sheet = (uint32_t)piece;
+      faces->items[i].thin_surface = (uint32_t)surface;
       Vector span = face_span(&faces->items[i]);
-      if (length(span) > length(pieces[piece].span)) pieces[piece].span = span;
+      if (length(span) > length(surfaces[surface].span)) surfaces[surface].span = span;
     }
   }
   return true;
 }
 
-bool touch_find(const int32_t *pieces, const uint32_t *sizes, size_t piece_count,
+bool touch_find(const int32_t *surfaces, const uint32_t *sizes, size_t surface_count,
                 const int32_t *solid, size_t solid_size, bool *is_touched) {
-  Touches touches = {.pieces = calloc(piece_count, sizeof *touches.pieces)};
+  Touches touches = {.surfaces = calloc(surface_count, sizeof *touches.surfaces)};
   FaceList faces = {0};
-  bool is_read = touches.pieces && read_pieces(pieces, sizes, piece_count, touches.pieces, &faces);
+  bool is_read =
+      touches.surfaces && read_surfaces(surfaces, sizes, surface_count, touches.surfaces, &faces);
   FaceTree *tree = is_read && faces.size > 0 ? face_tree_open(faces.items, faces.size) : NULL;
   if (!tree) {
-    free(touches.pieces);
+    free(touches.surfaces);
     return is_read && faces.size == 0;
   }
 
@@ -65,11 +73,11 @@ bool touch_find(const int32_t *pieces, const uint32_t *sizes, size_t piece_count
     Box near = box_grown(box_around(&touches.other, 1), CRACK_WIDTH);
     face_tree_visit(tree, near, note_touch, &touches);
   }
-  for (size_t i = 0; i < piece_count; i++) {
-    Piece piece = touches.pieces[i];
-    is_touched[i] = piece.is_touched || (piece.has_crack_ahead && piece.has_crack_behind);
+  for (size_t i = 0; i < surface_count; i++) {
+    ThinSurface surface = touches.surfaces[i];
+    is_touched[i] = surface.is_touched || (surface.has_crack_ahead && surface.has_crack_behind);
   }
   face_tree_close(tree);
-  free(touches.pieces);
+  free(touches.surfaces);
   return true;
 }

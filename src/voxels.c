@@ -122,12 +122,12 @@ static StetOutcome voxels_volume_of(Faces faces, StetOutcome ok(double result)) 
   return is_measured ? ok(volume) : fail_with_OutOfMemory((OutOfMemory){0});
 }
 
-static StetOutcome voxels_find_touches(I32Slice solid, I32Slice pieces, U32Slice sizes,
+static StetOutcome voxels_find_touches(I32Slice solid, I32Slice surfaces, U32Slice sizes,
                                        StetOutcome ok(BoolList result)) {
   BoolList result = {0};
   for (size_t i = 0; i < sizes.size; i++) stet_push(&result, false);
   bool is_found =
-      touch_find(pieces.data, sizes.data, sizes.size, solid.data, solid.size / 9, result.data);
+      touch_find(surfaces.data, sizes.data, sizes.size, solid.data, solid.size / 9, result.data);
   return is_found ? ok(result) : fail_with_OutOfMemory((OutOfMemory){0});
 }
 

@@ -75,10 +75,10 @@ pub port Voxels {
   // The cubic millimeters that the faces enclose, less their pillars. Each is counted once.
   volume_of(faces: Faces) readonly -> F64 fails OutOfMemory
 
-  // Says of each thin piece whether it touches or crosses the solid's surface, or has only a crack
-  // between it and that surface on both of its sides. `sizes` counts each one's triangles.
-  find_touches(solid: [i32], pieces: [i32], sizes: [u32]) readonly -> List<Bool> fails OutOfMemory
-    require not sizes.is_empty(), pieces.size == 9 * sizes.sum(size => Int(size))
+  // Says of each thin surface whether it touches or crosses the solid's faces, or has only a crack
+  // between it and those faces on both of its sides. `sizes` counts each one's triangles.
+  find_touches(solid: [i32], surfaces: [i32], sizes: [u32]) readonly -> List<Bool> fails OutOfMemory
+    require not sizes.is_empty(), surfaces.size == 9 * sizes.sum(size => Int(size))
     guarded claim if succeeds { result.size == sizes.size }
 
   Grid.count(self, shape: Shape) readonly -> Counts
