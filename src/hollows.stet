@@ -29,24 +29,24 @@ pub fn sorted(triangles: [Triangle], shells: [Shell], layout: Layout) -> Sorted 
 
   // A two-sided surface may have fallen into a shell for each face, so they're put together again.
   var hollow = Surface(), thin = List<Surface>()
-  for piece in parts.pieces_of(triangles, shells, empty.keys()) {
-    if survey.is_flat(piece) or survey.is_made_of_plates(piece) {
-      thin.push(piece)
+  for surface in parts.joined_at_corners(triangles, shells, empty.keys()) {
+    if survey.is_flat(surface) or survey.is_made_of_plates(surface) {
+      thin.push(surface)
     } else {
-      hollow.extend(piece)
+      hollow.extend(surface)
     }
   }
 
   var thin_lifts = Surface(), scraps = Surface()
   touches = find_touches(survey.triangles_of(real), thin.map(it => survey.triangles_of(it)), layout)
-  for at, piece in thin {
+  for at, surface in thin {
     // Shells that only enclose nothing because they cancel have nothing to add to a solid.
-    if touches[at] and piece.all(it => is_thin_shell(shells[it], layout.voxel)) {
-      thin_lifts.extend(piece)
-    } else if survey.is_flat(piece) {
-      scraps.extend(piece)
+    if touches[at] and surface.all(it => is_thin_shell(shells[it], layout.voxel)) {
+      thin_lifts.extend(surface)
+    } else if survey.is_flat(surface) {
+      scraps.extend(surface)
     } else {
-      hollow.extend(piece)
+      hollow.extend(surface)
     }
   }
 
@@ -57,14 +57,14 @@ pub fn sorted(triangles: [Triangle], shells: [Shell], layout: Layout) -> Sorted 
   Sorted { real, thin_lifts, scraps }
 }
 
-// Says of each thin piece whether it touches the solid's surface. One that has only a crack on each
+// Says of each thin surface whether it touches the solid's faces. One that has only a crack on each
 // side counts too, or it would leave a wider gap.
-pub fn find_touches(solid: [Triangle], pieces: [List<Triangle>], layout: Layout) -> List<Bool> {
-  if pieces.is_empty() { return [] }
+pub fn find_touches(solid: [Triangle], surfaces: [List<Triangle>], layout: Layout) -> List<Bool> {
+  if surfaces.is_empty() { return [] }
   Voxels.find_touches(
     grid_coordinates(layout, solid),
-    grid_coordinates(layout, pieces.flat_map(piece => piece)),
-    pieces.map(piece => u32(piece.size)),
+    grid_coordinates(layout, surfaces.flat_map(surface => surface)),
+    surfaces.map(surface => u32(surface.size)),
   )
 }
 
@@ -110,15 +110,15 @@ fn Survey.empty_shells(self) -> Set<Int> {
   empty
 }
 
-// Lists all that might be meant as one surface, with the parts before the whole that they're in.
+// Lists all that might be meant as one surface, with each before any larger one that it's in.
 // A thin shell isn't one by itself, since the join between two lifts is such a shell if their
 // triangles are mixed.
 fn Survey.surfaces(self) -> List<Surface> {
   var surfaces = Set<Surface>()
   for at in @thick { _ = surfaces.add([at]) }
-  for piece in parts.pieces_of(@triangles, @shells, parts.all_of(@shells)) {
-    clusters = parts.clusters_of(@triangles, @shells, piece)
-    surfaces.extend(clusters.flat_map(it => parts.runs_of(@shells, it)) + clusters + [piece])
+  for whole in parts.joined_at_corners(@triangles, @shells, parts.all_of(@shells)) {
+    by_edges = parts.joined_at_edges(@triangles, @shells, whole)
+    surfaces.extend(by_edges.flat_map(it => parts.runs_of(@shells, it)) + by_edges + [whole])
   }
 
   surfaces.keys()

@@ -1,13 +1,26 @@
-// Divides a closed mesh into its shells, and says which of them are joined.
+// Divides a closed mesh into groups of triangles. There are four kinds:
+// - A shell is closed by itself. Each triangle is in one, and shells are what's turned or marked.
+// - A surface is any set of shells that's judged as one, such as those that are joined at their
+//   corners, or at their edges. A two-sided surface may fall into a shell for each face.
+// - A run is a surface whose shells are joined at their edges, and were written in one go.
+// - A sheet stops at any edge that more than two triangles have, so it needn't be closed. Unlike a
+//   shell, it doesn't depend on the triangles' order. C cuts faces where two sheets meet.
 import graph { UnionFind }
 import ./mesh { Edge, Point, Triangle, normal_of, offset }
 
 // Some of a mesh's triangles, by their places in its list.
-pub type Part = List<Int>
+pub type Places = List<Int>
 
 // `sixfold_room` is more than the volume's size if part of the shell is inside out, and cancels the
 // rest. The shell encloses at least that much.
-pub data Shell { places: Part, sixfold_volume: i128, sixfold_room: F64, area: F64, bounds: Bounds }
+pub data Shell {
+  places: Places,
+  sixfold_volume: i128,
+  sixfold_room: F64,
+  area: F64,
+  bounds: Bounds,
+}
+
 pub data Bounds { low: Point, high: Point }
 
 // Some of a mesh's shells, by their places in the list of those.
@@ -28,8 +41,8 @@ pub fn largest(shells: [Shell], surface: [Int]) -> read Shell {
 
 pub fn all_of<T>(items: [T]) -> List<Int> { List.filled_by(items.size, at => at) }
 
-pub fn select(triangles: [Triangle], part: [Int]) -> List<Triangle> {
-  part.map(at => triangles[at])
+pub fn select(triangles: [Triangle], places: [Int]) -> List<Triangle> {
+  places.map(at => triangles[at])
 }
 
 // Picks a corner to name in a refusal, which is the same however the triangles are ordered.
@@ -112,24 +125,24 @@ fn room_by_moment(shell: [Triangle], bounds: Bounds) -> F64 {
   if moment == 0.0 { 0.0 } else { moment / offset(bounds.low, bounds.high).length() }
 }
 
-// Divides a surface into the pieces that are joined by their corners.
-pub fn pieces_of(triangles: [Triangle], shells: [Shell], surface: [Int]) -> List<Surface> {
+// Divides a surface into the smaller ones that have no corner in common.
+pub fn joined_at_corners(triangles: [Triangle], shells: [Shell], surface: [Int]) -> List<Surface> {
   joined_by(shells, surface, place => triangles[place].corners())
 }
 
-// Divides a surface into the clusters that are joined by their edges.
-pub fn clusters_of(triangles: [Triangle], shells: [Shell], surface: [Int]) -> List<Surface> {
+// Divides a surface into the smaller ones that have no edge in common.
+pub fn joined_at_edges(triangles: [Triangle], shells: [Shell], surface: [Int]) -> List<Surface> {
   joined_by(shells, surface, place => {
     [a, b, c] = triangles[place].sides()
     [a.undirected(), b.undirected(), c.undirected()]
   })
 }
 
-// Divides a cluster wherever all that's been written of it so far is closed, which leaves the runs
-// that were written one after another. Its shells have to be in order.
-pub fn runs_of(shells: [Shell], cluster: [Int]) -> List<Surface> {
+// Divides a surface wherever all that's been written of it so far is closed. Its shells have to be
+// joined at their edges, and in order.
+pub fn runs_of(shells: [Shell], surface: [Int]) -> List<Surface> {
   var runs = List<Surface>(), end = -1
-  for at in cluster {
+  for at in surface {
     places = shells[at].places
     if places[0] > end { runs.push([]) }
     runs[runs.size - 1].push(at)
@@ -161,4 +174,27 @@ fn groups_of(joined: UnionFind, size: Int) -> List<List<Int>> {
   for at, label in joined.labels(size) { groups.get_or_insert(label, []).push(at) }
 
   groups.values()
+}
+
+// How many triangles have an edge, and the first and last of them.
+data Owners { count: Int, first: Int, last: Int }
+
+// Numbers each triangle's sheet. A sheet is never in two solids, in whatever order they were
+// written.
+pub fn sheets_of(triangles: [Triangle]) -> List<Size> {
+  var edges = Map<Edge, Owners>()
+  for at, triangle in triangles {
+    if triangle.has_merged_corners() { continue }
+    for side in triangle.sides() {
+      edit owners = edges.get_or_insert(side.undirected(), Owners { count: 0, first: at, last: at })
+      owners = Owners { ..owners, count: owners.count + 1, last: at }
+    }
+  }
+
+  var joined = UnionFind.new()
+  for _, owners in edges {
+    if owners.count == 2 { _ = joined.union(owners.first, owners.last) }
+  }
+
+  joined.labels(triangles.size)
 }

@@ -4,7 +4,7 @@ import ./hollows { Sorted }
 import ./layout { Layout, TooWide, VoxelSize, is_in_reach }
 import ./mesh { Mesh, Point, Role, Triangle }
 import ./orient
-import ./parts { Part, Shell, landmark, select }
+import ./parts { Places, Shell, landmark, select }
 import ./to_grid { grid_coordinates }
 import ./voxels { Grid, Overlap, Voxels }
 
@@ -67,7 +67,7 @@ fn with_turned(solid: Mesh, shells: [Int]) -> Mesh {
 
 // The shells that face against the largest. Pillars are inside the others, and strays are outside.
 // The unseen hold none of the grid's voxels, or are thin lifts of a pillar.
-data Opposed { pillars: Part = [], strays: Part = [], unseen: Part = [] }
+data Opposed { pillars: Places = [], strays: Places = [], unseen: Places = [] }
 
 fn opposed_shells(
   triangles: [Triangle],
@@ -77,7 +77,7 @@ fn opposed_shells(
 ) -> Opposed {
   largest = parts.largest(shells, sorted.real)
   opposed = sorted.real.map(at => shells[at]).filter(shell => shell.faces_against(largest))
-  var found = Opposed {}, crossed = Part()
+  var found = Opposed {}, crossed = Places()
   if not opposed.is_empty() {
     others = (sorted.real + sorted.thin_lifts)
       .filter(at => not shells[at].faces_against(largest))
@@ -103,8 +103,8 @@ fn opposed_shells(
   pillars = select(triangles, found.pillars + found.unseen)
   lifts = thin.map(shell => select(triangles, shell.places))
   for at, touches in hollows.find_touches(pillars, lifts, layout) {
-    edit part = if touches { found.unseen } else { found.strays }
-    part.extend(thin[at].places)
+    edit places = if touches { found.unseen } else { found.strays }
+    places.extend(thin[at].places)
   }
 
   found

@@ -1,6 +1,6 @@
 // Says which wall each face of a solid belongs to, whether it's a design or any other mesh.
-import graph { UnionFind }
-import ./mesh { Edge, Mesh, Role, Triangle, normal_of }
+import ./mesh { Mesh, Role, Triangle, normal_of }
+import ./parts
 
 // A wall is named for the side of the stope that it's on. A voxel that two walls have an equal
 // claim to goes to the one that's listed first.
@@ -40,7 +40,7 @@ pub data Face { triangle: Triangle, wall: Wall, sheet: u32, role: Role }
 // no area faces nowhere, so it's left out, as scraps are.
 pub fn faces(solid: Mesh) -> List<Face> {
   is_inside_out = mesh.sixfold_volume(voids_of(solid)) < 0
-  sheets = sheets_of(solid.triangles)
+  sheets = parts.sheets_of(solid.triangles)
   var found = List<Face>()
   for at, given in solid.triangles {
     if solid.roles[at] == :scrap { continue }
@@ -51,29 +51,6 @@ pub fn faces(solid: Mesh) -> List<Face> {
   }
 
   found
-}
-
-// How many triangles have an edge, and the first and last of them.
-data Owners { count: Int, first: Int, last: Int }
-
-// Numbers each triangle's sheet, which is all that it reaches across edges that only two triangles
-// have. So a sheet is never in two solids, whatever order they were written in.
-fn sheets_of(triangles: [Triangle]) -> List<Size> {
-  var edges = Map<Edge, Owners>()
-  for at, triangle in triangles {
-    if triangle.has_merged_corners() { continue }
-    for side in triangle.sides() {
-      edit owners = edges.get_or_insert(side.undirected(), Owners { count: 0, first: at, last: at })
-      owners = Owners { ..owners, count: owners.count + 1, last: at }
-    }
-  }
-
-  var joined = UnionFind.new()
-  for _, owners in edges {
-    if owners.count == 2 { _ = joined.union(owners.first, owners.last) }
-  }
-
-  joined.labels(triangles.size)
 }
 
 // Pillars that overlap can add up to more than the voids that they're in, and so can scraps.
