@@ -14,23 +14,24 @@ pub data Hollow { corner: Point }
 fn least_thickness(voxel: VoxelSize) -> F64 { min(2.0, F64(voxel) / 50.0) }
 
 // Rounding can make a pillar that fills its void stick out by this many millimeters.
-const overhang = 2
+const pillar_slack = 2
 
 // A mesh's shells. The thin lifts and the scraps enclose nothing, but don't get it refused. Thin
 // lifts touch a real shell, and are part of its solid. Scraps are passed over.
-pub data Sorted { real: Surface, thin_lifts: Surface, scraps: Surface }
+pub data ShellKinds { real: Surface, thin_lifts: Surface, scraps: Surface }
 
-// Rounding to millimeters can flatten a scan's specks and slivers, so those are let through.
-pub fn sorted(triangles: [Triangle], shells: [Shell], layout: Layout) -> Sorted {
-  survey = Survey.new(triangles, shells, layout)
-  empty = survey.empty_shells()
+// Fails if a surface encloses nothing. But rounding to millimeters can flatten a scan's specks and
+// slivers, so those are let through.
+pub fn classify(triangles: [Triangle], shells: [Shell], layout: Layout) -> ShellKinds {
+  search = HollowSearch.new(triangles, shells, layout)
+  empty = search.empty_shells()
   real = parts.all_of(shells).filter(at => not empty.has(at))
   if real.is_empty() { fail Hollow { corner: landmark(triangles) } }
 
   // A two-sided surface may have fallen into a shell for each face, so they're put together again.
   var hollow = Surface(), thin = List<Surface>()
   for surface in parts.joined_at_corners(triangles, shells, empty.keys()) {
-    if survey.is_flat(surface) or survey.is_made_of_plates(surface) {
+    if search.is_flat(surface) or search.is_made_of_plates(surface) {
       thin.push(surface)
     } else {
       hollow.extend(surface)
@@ -38,12 +39,12 @@ pub fn sorted(triangles: [Triangle], shells: [Shell], layout: Layout) -> Sorted 
   }
 
   var thin_lifts = Surface(), scraps = Surface()
-  touches = find_touches(survey.triangles_of(real), thin.map(it => survey.triangles_of(it)), layout)
+  touches = find_touches(search.triangles_of(real), thin.map(it => search.triangles_of(it)), layout)
   for at, surface in thin {
     // Shells that only enclose nothing because they cancel have nothing to add to a solid.
     if touches[at] and surface.all(it => is_thin_shell(shells[it], layout.voxel)) {
       thin_lifts.extend(surface)
-    } else if survey.is_flat(surface) {
+    } else if search.is_flat(surface) {
       scraps.extend(surface)
     } else {
       hollow.extend(surface)
@@ -51,10 +52,10 @@ pub fn sorted(triangles: [Triangle], shells: [Shell], layout: Layout) -> Sorted 
   }
 
   if not hollow.is_empty() {
-    fail Hollow { corner: landmark(survey.triangles_of(hollow)) }
+    fail Hollow { corner: landmark(search.triangles_of(hollow)) }
   }
 
-  Sorted { real, thin_lifts, scraps }
+  ShellKinds { real, thin_lifts, scraps }
 }
 
 // Says of each thin surface whether it touches the solid's faces. One that has only a crack on each
@@ -68,18 +69,19 @@ pub fn find_touches(solid: [Triangle], surfaces: [List<Triangle>], layout: Layou
   )
 }
 
-type Survey {
+// A mesh that's being searched for surfaces that enclose nothing.
+type HollowSearch {
   triangles: [Triangle],
   shells: [Shell],
   layout: Layout,
   thick: Surface,  // The shells that may be pillars, in the order of their `position`.
 }
 
-fn Survey.new(triangles: [Triangle], shells: [Shell], layout: Layout) -> Survey {
+fn HollowSearch.new(triangles: [Triangle], shells: [Shell], layout: Layout) -> HollowSearch {
   thick = parts.all_of(shells)
     .filter(at => not is_thin_shell(shells[at], layout.voxel))
     .sorted_by(at => position(shells[at].bounds.low))
-  Survey { triangles, shells, layout, thick }
+  HollowSearch { triangles, shells, layout, thick }
 }
 
 // Few shells are level with each other along this diagonal.
@@ -94,26 +96,39 @@ fn is_thin_shell(shell: Shell, voxel: VoxelSize) -> Bool {
 }
 
 // Finds each shell that's part of a surface that encloses nothing.
-fn Survey.empty_shells(self) -> Set<Int> {
+fn HollowSearch.empty_shells(self) -> Set<Int> {
   var empty = Set<Int>()
   for surface in @surfaces() {
     if surface.all(at => empty.has(at)) { continue }
-
-    // A surface's back has its bounds, and is quicker to try by itself than with all its pillars.
-    (pillars, bounds) = (@pillars_of(surface), @bounds_of(surface))
-    backs = pillars.filter(at => @shells[at].bounds == bounds)
-    var tries: List<Surface> = [surface]
-    for added in backs.map(at => copy [at][..]) + [pillars] { tries.push_unique(surface + added) }
-    empty.extend(tries.first_where(it => @encloses_nothing(it)) else [])
+    empty.extend(@hollow_from(surface) else [])
   }
 
   empty
 }
 
+// Returns the surface, with any shells that it takes to leave nothing enclosed.
+fn HollowSearch.hollow_from(self, surface: Surface) -> Surface? {
+  // It may be a speck or a sliver, or have both sides of a two-sided surface in it.
+  if @encloses_nothing(surface) { return surface }
+
+  // It may be one side of a two-sided surface. The other then looks like a pillar with its bounds,
+  // and is quicker to try by itself than with all the pillars.
+  (pillars, bounds) = (@pillars_of(surface), @bounds_of(surface))
+  backs = pillars.filter(at => @shells[at].bounds == bounds)
+  for back in backs {
+    both_sides = (copy surface) + [back]
+    if @encloses_nothing(both_sides) { return both_sides }
+  }
+
+  // It may be a void that its pillars fill.
+  was_tried = pillars.is_empty() or (pillars.size == 1 and backs.size == 1)
+  if not was_tried and @encloses_nothing(surface + pillars) { surface + pillars } else { none }
+}
+
 // Lists all that might be meant as one surface, with each before any larger one that it's in.
 // A thin shell isn't one by itself, since the join between two lifts is such a shell if their
 // triangles are mixed.
-fn Survey.surfaces(self) -> List<Surface> {
+fn HollowSearch.surfaces(self) -> List<Surface> {
   var surfaces = Set<Surface>()
   for at in @thick { _ = surfaces.add([at]) }
   for whole in parts.joined_at_corners(@triangles, @shells, parts.all_of(@shells)) {
@@ -125,22 +140,22 @@ fn Survey.surfaces(self) -> List<Surface> {
 }
 
 // Lists the other shells within a surface's bounds that face against it. They may not be inside it.
-fn Survey.pillars_of(self, surface: Surface) -> Surface {
+fn HollowSearch.pillars_of(self, surface: Surface) -> Surface {
   (lead, bounds) = (parts.largest(@shells, surface), @bounds_of(surface))
-  first = @thick.partition_point(at => {
-    position(@shells[at].bounds.low) < position(bounds.low) - 3 * overhang
-  })
 
+  // A position is the sum of three coordinates, and a pillar may stick out along each of them.
+  least = position(bounds.low) - 3 * pillar_slack
+  first = @thick.partition_point(at => position(@shells[at].bounds.low) < least)
   end = @thick.partition_point(at => position(@shells[at].bounds.low) <= position(bounds.high))
   own = Set.of(surface)
   @thick[first..end].filter(at => {
     @shells[at].faces_against(lead)
-      and bounds.holds(@shells[at].bounds, overhang)
+      and bounds.holds(@shells[at].bounds, pillar_slack)
       and not own.has(at)
   })
 }
 
-fn Survey.encloses_nothing(self, surface: Surface) -> Bool {
+fn HollowSearch.encloses_nothing(self, surface: Surface) -> Bool {
   area = surface.sum(at => @shells[at].area)
   gross = surface.sum(at => @shells[at].sixfold_room)
   if is_thin(gross, area, @layout.voxel) { return true }
@@ -149,7 +164,7 @@ fn Survey.encloses_nothing(self, surface: Surface) -> Bool {
   lead = parts.largest(@shells, surface)
   net = lead.sixfold_volume.sign() * surface.sum(at => @shells[at].sixfold_volume)
   voids = surface.filter(at => not @shells[at].faces_against(lead))
-  is_nested = @bounds_of(voids).holds(@bounds_of(surface), overhang)
+  is_nested = @bounds_of(voids).holds(@bounds_of(surface), pillar_slack)
   if not is_thin(F64(if is_nested { net } else { net.abs() }), area, @layout.voxel) { return false }
 
   // Measuring a large surface is slow, and there's no need if it's just a front and a back.
@@ -157,14 +172,14 @@ fn Survey.encloses_nothing(self, surface: Surface) -> Bool {
     or is_thin(6.0 * @volume_of(surface), area, @layout.voxel)
 }
 
-fn Survey.have_same_corners(self, one: Int, other: Int) -> Bool {
+fn HollowSearch.have_same_corners(self, one: Int, other: Int) -> Bool {
   @shells[one].bounds == @shells[other].bounds
     and Set.of(corners_of(@triangles_of([one]))) == Set.of(corners_of(@triangles_of([other])))
 }
 
 // A shell that faces against the largest is a pillar where it's inside the others, and is a void
 // elsewhere.
-fn Survey.volume_of(self, surface: Surface) -> F64 {
+fn HollowSearch.volume_of(self, surface: Surface) -> F64 {
   lead = parts.largest(@shells, surface)
   is_opposed = surface.flat_map(at => {
     List.filled(@shells[at].places.size, @shells[at].faces_against(lead))
@@ -176,7 +191,7 @@ fn Survey.volume_of(self, surface: Surface) -> F64 {
 }
 
 // Whether every corner is less than half a voxel from the plane of the largest triangle.
-fn Survey.is_flat(self, surface: Surface) -> Bool {
+fn HollowSearch.is_flat(self, surface: Surface) -> Bool {
   triangles = @triangles_of(surface)
   base = triangles.max_by(triangle => (normal_of(triangle).length(), triangle.rank()))
     else panic("a surface has a triangle")
@@ -190,16 +205,16 @@ fn Survey.is_flat(self, surface: Surface) -> Bool {
 
 // Thin lifts and panels that meet aren't flat together. Unlike the faces of a two-sided surface,
 // each is more than a quad and its back, and they're drawn a millimeter or more thick.
-fn Survey.is_made_of_plates(self, surface: Surface) -> Bool {
+fn HollowSearch.is_made_of_plates(self, surface: Surface) -> Bool {
   gross = surface.sum(at => @shells[at].sixfold_room)
   thickness(gross, surface.sum(at => @shells[at].area)) >= 0.5
     and surface.all(at => { @shells[at].places.size > 4 and @is_flat([at]) })
 }
 
-fn Survey.bounds_of(self, surface: [Int]) -> Bounds {
+fn HollowSearch.bounds_of(self, surface: [Int]) -> Bounds {
   Bounds.around(surface.flat_map(at => [@shells[at].bounds.low, @shells[at].bounds.high]))
 }
 
-fn Survey.triangles_of(self, surface: [Int]) -> List<Triangle> {
+fn HollowSearch.triangles_of(self, surface: [Int]) -> List<Triangle> {
   surface.flat_map(at => select(@triangles, @shells[at].places))
 }

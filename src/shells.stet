@@ -1,6 +1,6 @@
 // Settles what's meant by a shell that faces against the largest one in its mesh. C takes its rock
 // away from the others', which is only right for a pillar.
-import ./hollows { Sorted }
+import ./hollows { ShellKinds }
 import ./layout { Layout, TooWide, VoxelSize, is_in_reach }
 import ./mesh { Mesh, Point, Role, Triangle }
 import ./orient
@@ -24,7 +24,9 @@ pub fn settled(take solid: Mesh, voxel: VoxelSize) -> Mesh {
   }
 
   layout = Layout.around([solid], voxel) else fail TooWide {}
-  settled_on(solid, layout, is_prior: false)
+
+  // This grid holds the whole mesh, so a shell with no voxel is small, and can pass for a pillar.
+  settled_on(solid, layout, undecided: :pillar)
 }
 
 // Settles a prior file by the voxels of its stope's grid, which it may run off or miss.
@@ -36,50 +38,51 @@ pub fn settled_prior(take solid: Mesh, layout: Layout) -> Mesh {
   }
 
   if not layout.has_in_reach(solid) { fail TooFar {} }
-  settled_on(solid, layout, is_prior: true)
+  settled_on(solid, layout, undecided: :pillar_or_void)
 }
 
-fn settled_on(take solid: Mesh, layout: Layout, is_prior: Bool) -> Mesh {
+// `undecided` is the role of a shell that faces against the largest, and that no voxel settles.
+fn settled_on(take solid: Mesh, layout: Layout, undecided: Role) -> Mesh {
   claim if succeeds {
     orient.is_same_surface(result.triangles, old solid.triangles)
   }
 
   shells = parts.shells_of(solid.triangles)
-  sorted = hollows.sorted(solid.triangles, shells, layout)
-  Opposed { pillars, strays, unseen } = opposed_shells(solid.triangles, shells, sorted, layout)
-  var mended = if strays.is_empty() { solid } else { with_turned(solid, strays) }
-  mended.mark(sorted.scraps.flat_map(at => shells[at].places), :scrap)
+  kinds = hollows.classify(solid.triangles, shells, layout)
+  Opposed { pillars, strays, unseen } = opposed_shells(solid.triangles, shells, kinds, layout)
+  lifts = opposed_lifts(solid.triangles, shells, kinds, pillars + unseen, layout)
+  turned = strays + lifts.strays
+  var mended = if turned.is_empty() { solid } else { with_turned(solid, turned) }
+  mended.mark(kinds.scraps.flat_map(at => shells[at].places), :scrap)
   mended.mark(pillars, :pillar)
-
-  // A grid holds all of a design or a scan, so their unseen shells are small, and not in doubt.
-  mended.mark(unseen, if is_prior { :pillar_or_void } else { :pillar })
+  mended.mark(unseen + lifts.of_pillars, undecided)
   mended
 }
 
-fn with_turned(solid: Mesh, shells: [Int]) -> Mesh {
+fn with_turned(solid: Mesh, places: Places) -> Mesh {
   claim orient.is_same_surface(result.triangles, solid.triangles)
 
   var turned = copy solid.triangles
-  for at in shells { turned[at] = solid.triangles[at].flipped() }
+  for at in places { turned[at] = solid.triangles[at].flipped() }
 
   Mesh.new(turned) catch _ { panic("a shell is closed whichever way it faces") }
 }
 
-// The shells that face against the largest. Pillars are inside the others, and strays are outside.
-// The unseen hold none of the grid's voxels, or are thin lifts of a pillar.
+// The real shells that face against the largest, by what the grid's voxels say of them. Pillars are
+// inside the others, strays are outside, and the unseen hold no voxel.
 data Opposed { pillars: Places = [], strays: Places = [], unseen: Places = [] }
 
 fn opposed_shells(
   triangles: [Triangle],
   shells: [Shell],
-  sorted: Sorted,
+  kinds: ShellKinds,
   layout: Layout,
 ) -> Opposed {
-  largest = parts.largest(shells, sorted.real)
-  opposed = sorted.real.map(at => shells[at]).filter(shell => shell.faces_against(largest))
+  largest = parts.largest(shells, kinds.real)
+  opposed = kinds.real.map(at => shells[at]).filter(shell => shell.faces_against(largest))
   var found = Opposed {}, crossed = Places()
   if not opposed.is_empty() {
-    others = (sorted.real + sorted.thin_lifts)
+    others = (kinds.real + kinds.thin_lifts)
       .filter(at => not shells[at].faces_against(largest))
       .flat_map(at => select(triangles, shells[at].places))
       .map(it => if largest.sixfold_volume > 0 { it } else { it.flipped() })
@@ -98,12 +101,26 @@ fn opposed_shells(
     fail Crossed { corner: landmark(select(triangles, crossed)) }
   }
 
-  // A thin lift seldom holds a voxel, so it goes by whether it touches a pillar.
-  thin = sorted.thin_lifts.map(at => shells[at]).filter(shell => shell.faces_against(largest))
-  pillars = select(triangles, found.pillars + found.unseen)
+  found
+}
+
+// The thin lifts that face against the largest shell.
+data OpposedLifts { of_pillars: Places = [], strays: Places = [] }
+
+// A thin lift seldom holds a voxel, so it goes by whether it touches a pillar.
+fn opposed_lifts(
+  triangles: [Triangle],
+  shells: [Shell],
+  kinds: ShellKinds,
+  pillars: Places,
+  layout: Layout,
+) -> OpposedLifts {
+  largest = parts.largest(shells, kinds.real)
+  thin = kinds.thin_lifts.map(at => shells[at]).filter(shell => shell.faces_against(largest))
   lifts = thin.map(shell => select(triangles, shell.places))
-  for at, touches in hollows.find_touches(pillars, lifts, layout) {
-    edit places = if touches { found.unseen } else { found.strays }
+  var found = OpposedLifts {}
+  for at, touches in hollows.find_touches(select(triangles, pillars), lifts, layout) {
+    edit places = if touches { found.of_pillars } else { found.strays }
     places.extend(thin[at].places)
   }
 
