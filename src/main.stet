@@ -14,6 +14,7 @@ import ./layout { Layout, VoxelSize, is_in_reach }
 import ./levels { Banding }
 import ./mesh { Mesh, Meters }
 import ./orient
+import ./refusals { Fault, Refusal }
 import ./report { Report }
 import ./shells
 import ./stope { Stope }
@@ -52,7 +53,6 @@ fn Options.densities(self) -> Densities? {
   Densities { ore, waste: @waste_density else ore }
 }
 
-data Refusal { reason: Text }
 data MeshFile { name: Text, format: Format }
 data PriorFile { path: Path, file: MeshFile }
 
@@ -82,10 +82,6 @@ fn unconverted_files(prefix: Str, names: [Text]) -> List<Text> {
   })
 }
 
-fn unreadable(names: Str, kind: Str) -> Refusal {
-  Refusal { reason: "{names}: a {kind} in this format can't be read. Convert it to OBJ or STL" }
-}
-
 // Lists the folder's, and then those that the command line gives to every stope.
 fn prior_files(folder: Path, names: [Text], given: [cli.File]) -> List<PriorFile> {
   claim if succeeds {
@@ -100,15 +96,12 @@ fn prior_files(folder: Path, names: [Text], given: [cli.File]) -> List<PriorFile
   var priors =
     files_named("prior", names).map(file => PriorFile { path: "{folder}/{file.name}", file })
   for file in given {
-    format = Format.of_file(file.text()) else fail unreadable(file.text(), "prior file")
+    format = Format.of_file(file.text()) else fail Refusal.unconverted_priors([file.text()])
     priors.push(PriorFile { path: file.path(), file: MeshFile { name: file.text(), format } })
   }
 
   priors
 }
-
-const too_wide = "its grid would be over 2 km across. Are the meshes in meters, on one mine grid?"
-const too_fine = "its grid doesn't fit in memory. Try a larger --voxel"
 
 // `grid` is the stope's, and is only given for a prior file.
 fn read_mesh(path: Path, file: MeshFile, voxel: VoxelSize, grid: Layout? = none) -> Mesh {
@@ -125,22 +118,18 @@ fn read_mesh(path: Path, file: MeshFile, voxel: VoxelSize, grid: Layout? = none)
       none => shells.settled(solid, voxel)
     }
   } catch e {
-    reason = match e {
-      io.Error(error) => "{error.reason}"
-      formats.Malformed(malformed) => malformed.message()
-      mesh.Defect(defect) => defect_message(defect)
-      shells.Crossed(crossed) => "a shell is partly inside others that face the opposite way. "
-        + "It has a corner at {point_text(crossed.corner)}"
-      hollows.Hollow(surface) =>
-        "a surface in it encloses nothing, as when each face is written twice. "
-          + "It has a corner at {point_text(surface.corner)}"
-      shells.TooFar(_) =>
-        "it reaches over 10 km beyond the stope's grid. Is it in meters, on the same mine grid?"
-      layout.TooWide(_) => fail Refusal { reason: too_wide }
-      voxels.OutOfMemory(_) => fail Refusal { reason: too_fine }
+    fault: Fault = match e {
+      io.Error(error) => :unreadable(error)
+      formats.Malformed(malformed) => :malformed(malformed)
+      mesh.Defect(defect) => :not_closed(defect)
+      shells.Crossed(crossed) => :crossed(crossed.corner)
+      hollows.Hollow(surface) => :hollow(surface.corner)
+      shells.TooFar(_) => :too_far
+      layout.TooWide(_) => fail Refusal.too_wide
+      voxels.OutOfMemory(_) => fail Refusal.too_fine
     }
 
-    fail Refusal { reason: "{file.name}: {reason}" }
+    fail Refusal.bad_file(file.name, fault)
   }
 }
 
@@ -158,19 +147,6 @@ fn read_meshes(folder: Path, files: [MeshFile], voxel: VoxelSize) -> List<Mesh> 
 
   meshes
 }
-
-fn defect_message(defect: mesh.Defect) -> Text {
-  match defect {
-    :empty => "it has no triangles"
-    :hole(edge) => "it isn't closed, along the edge {edge_text(edge)}"
-    :twisted(edge) =>
-      "its triangles disagree about which side is out, along the edge {edge_text(edge)}"
-  }
-}
-
-fn edge_text(edge: mesh.Edge) -> Text { "{point_text(edge.from)} to {point_text(edge.to)}" }
-
-fn point_text(point: mesh.Point) -> Text { display.position(point.x, point.y, point.z) }
 
 fn measure(design: Mesh, scans: [Mesh], priors: [PriorFile], options: Options) -> Report {
   claim before Stope.open(planned, scanned, voxel) {
@@ -197,15 +173,13 @@ fn measure(design: Mesh, scans: [Mesh], priors: [PriorFile], options: Options) -
 
     Report.of(opened, banding)
   } catch e {
-    reason = match e {
+    match e {
       Refusal(refusal) => fail refusal
-      layout.TooWide(_) => too_wide
-      voxels.OutOfMemory(_) => too_fine
-      report.EmptyDesign(_) => "its design holds no voxel's center. Try a smaller --voxel"
-      report.FilledDesign(_) => "its prior void fills its design"
+      layout.TooWide(_) => fail Refusal.too_wide
+      voxels.OutOfMemory(_) => fail Refusal.too_fine
+      report.EmptyDesign(_) => fail Refusal.empty_design
+      report.FilledDesign(_) => fail Refusal.filled_design
     }
-
-    fail Refusal { reason }
   }
 }
 
@@ -232,17 +206,14 @@ fn report_on(folder: cli.File, options: Options) -> Text {
   }
 
   path = folder.path()
-  names = io.list_names(path) catch e { fail Refusal { reason: "{e.reason}" } }
+  names = io.list_names(path) catch e { fail Refusal.unlisted(e) }
   (designs, scans) = (files_named("design", names), files_named("scan", names))
-  for (prefix, kind) in [("scan", "scan"), ("prior", "prior file")] {
-    unread = unconverted_files(prefix, names)
-    if not unread.is_empty() { fail unreadable(unread.join(", "), kind) }
-  }
-
-  [design] = designs
-    else fail Refusal { reason: "it needs one design*.obj or design*.stl, and has {designs.size}" }
-
-  if scans.is_empty() { fail Refusal { reason: "it has no scan*.obj or scan*.stl" } }
+  (unread_scans, unread_priors) =
+    (unconverted_files("scan", names), unconverted_files("prior", names))
+  if not unread_scans.is_empty() { fail Refusal.unconverted_scans(unread_scans) }
+  if not unread_priors.is_empty() { fail Refusal.unconverted_priors(unread_priors) }
+  [design] = designs else fail Refusal.design_count(designs.size)
+  if scans.is_empty() { fail Refusal.no_scan }
   priors = prior_files(path, names, options.priors)
   planned = read_mesh("{path}/{design.name}", design, options.voxel)
   figures = measure(planned, read_meshes(path, scans, options.voxel), priors, options)
@@ -260,7 +231,7 @@ fn main() -> u8 {
   var exit_code: u8 = 0, separator = ""
   for folder in options.stopes {
     text = report_on(folder, options) catch refusal {
-      message = system.unquoted_line("{folder.text()}: {refusal.reason}")
+      message = system.unquoted_line("{folder.text()}: {refusal.message()}")
       exit_code = io.report(1, "stope-solid: {message}")
       continue
     }
