@@ -14,7 +14,8 @@
 7. Shells that share only corners get the same report, or the same refusal, in any order.
 8. A wall has design on one side only. However a design is cut into solids, it has the walls and spots
    of the whole. A crack of up to 2 mm at a join draws no underbreak, and causes no thick spot,
-   however finely the design's faces are divided.
+   however finely the design's faces are divided. A wider gap has walls, even if it's only a warped join
+   that leaves it. README.md's limits say where this rule falls short, as for a pillar in an overlap.
 9. A prior void never adds overbreak or underbreak. For inside both, overbreak and underbreak, the
    count plus what's already open is exactly the count with no prior files.
 10. A total in tonnes is the nearest to its volume times its density, and a half goes up. Its rows add
@@ -49,9 +50,9 @@
 - Off a corner of the design, a voxel goes to the wall that it's more squarely in front of. A tie goes
   to the back, then the floor, and then clockwise from north.
 - A wall with no overbreak or underbreak isn't listed.
-- A spot's thickness is from the design to its voxel's center, plus half a voxel, and a half millimeter
-  goes up. On the `prior void` wall it's from that void. If the voxel's size is odd, a spot's position
-  is rounded down by half a millimeter.
+- A spot's thickness is from its wall, which may be the prior void, to its voxel's center, plus half a
+  voxel. A half millimeter goes up. If the voxel's size is odd, a spot's position is rounded down by
+  half a millimeter.
 - Of equally thick spots on one wall, the lowest is given, then the most southerly, and then the most
   westerly. In a tie between walls, `prior void` is listed last.
 - The distance to a prior void is to what's left of it once its pillars are taken away, and is
@@ -68,10 +69,9 @@
 
 ### Shells and pillars
 
-- Triangles that face against most of their shell are turned to agree with it. If it's half and half,
-  the lowest triangle decides.
+- Triangles that face against most of their shell are turned to agree with it, except at a join whose
+  lifts share their corners. If it's half and half, the lowest triangle decides.
 - Where a file's shells overlap, the rock counts once, and so it does where its pillars overlap.
-- A single shell that runs through itself isn't trimmed, so its buried faces may count as walls.
 - A shell that faces against the file's largest is a pillar if it's inside the shells that don't, and
   is turned to agree if it's outside them. If it has voxels both inside and outside, the file is
   refused. Of equally large shells, one that faces outward counts as the largest.
@@ -84,11 +84,13 @@
 
 ### Surfaces that enclose nothing
 
-- In its average thickness, a surface's area includes its pillars', and rock that's in two pillars is
-  taken away once.
-- A speck or a flat sliver is a thin lift, and part of the solid, if it has a point in common with a real
-  shell's surface, or has only a crack between it and that surface on both of its sides. If it faces
-  against the file's largest real shell, it's part of any pillar that it touches, and otherwise it's
-  turned. Thin lifts and panels may meet at an angle, so long as each is flat and has more than four
-  triangles, and they average at least half a millimeter thick. A flat slab that's written both ways is
-  passed over even if it touches.
+- A surface's average thickness is twice its volume, less its pillars, over its area. That area includes
+  its pillars', and rock that's in two pillars is taken away once.
+- A surface is flat if every corner is less than half a voxel from the plane of its largest triangle.
+  Slivers that share a corner are one surface.
+- A speck or a flat sliver is a thin lift, and part of the solid, if it has a point in common with a
+  real shell's surface, or has only a crack between it and that surface on both of its sides. If it
+  faces against the file's largest real shell, it's part of any pillar that it touches, and otherwise
+  it's turned. Thin lifts and panels may meet at an angle, so long as each is flat and has more than
+  four triangles, and they average at least half a millimeter thick. A flat slab that's written both
+  ways is passed over even if it touches.

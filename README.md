@@ -1,10 +1,14 @@
 # Voxel Stope Solid
 
-Compares each scanned stope with its design, and reports overbreak (rock broken outside the design)
-and underbreak (rock left inside it) by level and by wall, with the thickest spots.
+This command is for the surveyors of an underground mine. It compares the scan of each blasted stope
+with its design. It reports overbreak, which is rock that was broken outside the design, and underbreak,
+which is rock that was left inside it. Both are given by level and by wall, with the thickest spots.
 
-Build it with `stet build`, which needs a C compiler. That writes tmp/main, and beside it the folder
-main.foreign, which has to stay with it.
+## Measuring a stope
+
+Build the program with `stet build`, which needs a C compiler. That writes tmp/main, and beside it the
+folder main.foreign, which has to stay with it. Then give it a folder for each stope. The examples here
+all run from the top of this project.
 
     $ tmp/main example
     Stope example: design.obj against scan.obj
@@ -32,41 +36,15 @@ main.foreign, which has to stay with it.
     overbreak, east         1.758  5004.450  12011.850    950.050
     underbreak, west        0.809  4999.450  12007.750    944.050
 
-## Running it
+The program lays a grid of voxels over the design and the scans, and a voxel is inside a solid if its
+center is. So a smaller voxel follows the meshes more closely. Volumes are exact for the voxels, in
+cubic meters too, while percentages, spots and tonnes are rounded. Breakage counts against the nearest
+face of the design. The walls are named by the compass, along with the back and the floor.
 
-Name a folder for each stope. It holds one `design*.obj` or `design*.stl`, and one or more
-`scan*.obj` or `scan*.stl`. Several scans add up to one void. A `scan*` that ends in .ply, .dxf, .dwg,
-.dtm or .00t stops its stope, unless a converted .obj or .stl of the same name is beside it. Letter
-case doesn't matter. The folder may hold prior files too (see below). Any other file is ignored, and
-the report's first line lists those that were used.
+The program exits with 1 if a stope couldn't be measured, after it has reported the others. It exits
+with 2 for a wrong command line, and with 3 if its output was lost.
 
-Each file is a closed, one-sided triangle mesh in meters, with x east, y north and z up. STL may be
-text or binary, but binary STL keeps only seven digits, so it's refused if any coordinate is more than
-100,000 m from zero. Use OBJ or text STL for UTM.
-
-A file may hold several shells. One that faces the other way, inside the rest, is a pillar, and
-pillars may overlap. Shells that share only corners may be written in any order. Those that share an
-edge are only sure to be told apart if they're written one after another. Otherwise the file may be
-refused, or they may be taken as one shell. A part that's inside out then cancels any rock that it
-overlaps, and where two such parts overlap, as pillars may, the rock counts as inside.
-
-Pillars have two limits:
-- Each pillar takes away one shell, so it doesn't hold where two of the file's other shells overlap
-  around it. Draw those shells so that they only touch, or as one, or write the pillar once for each.
-- The largest shell says which way is out. If a pillar is larger than each of the lifts around it, the
-  lifts are taken to face the wrong way, and the file is refused. Join the lifts into one shell, or cut
-  the pillar into pieces that are each smaller than the largest lift.
-
-A design may be drawn as lifts or panels that touch or overlap. Its walls are those of the one solid
-that they make together, even if rounding has left a crack of up to 2 mm at a join, and however finely
-their faces are divided. Only a voxel within about a centimeter of a crack may get a neighboring wall,
-or a depth that's a few millimeters out.
-
-A pillar may run through such a crack, in any file. One that crosses a wider gap, or sticks out, gets
-the file refused if it has a voxel's center there. Rounding a tilted join can add up to 2 mm to any gap
-that was drawn, so draw lifts to touch.
-
-    tmp/main --voxel 50 --level-height 7.5 --datum 940 example
+### Options
 
 | Option | Meaning | Default |
 |-|-|-|
@@ -77,72 +55,69 @@ that was drawn, so draw lifts to touch.
 | `--density T` | The ore's density in t/m3, for every stope. It adds tonnes to the report | none |
 | `--waste-density T` | The waste's density in t/m3. It needs `--density` | the ore's |
 
-A voxel is inside a solid if its center is, so a smaller voxel follows the meshes more closely.
-Volumes are exact for the voxels, in cubic meters too. Percentages, spots and tonnes are rounded.
-Breakage counts against the nearest face of the design, and walls are named by the compass, along with
-the back and the floor. NOTES.md has the fine points.
+This example uses smaller voxels, and levels that are 7.5 m high with a floor at 940 m.
 
-A grid may be 2 km across, and takes two bits a voxel. A 28,000 m3 stope with a million-triangle scan
-takes about 4 seconds at 100 mm. The time grows with the number of voxels of breakage, and with the
-design's detail: a million-triangle design takes about half a minute, or more if it's in lifts. A
-crack between two fans of hundreds of triangles is slow: 500 on each side take about 12 seconds, and
-1,000 take minutes.
+    $ tmp/main --voxel 50 --level-height 7.5 --datum 940 example
+    ...
+    Level               Overbreak m3  Underbreak m3
+    947.500 to 955.000    107.221875      34.172000
+    940.000 to 947.500     78.608125      51.678000
+    total                 185.830000      85.850000
+    ...
 
-It exits with 1 if a stope couldn't be measured, after reporting the others, with 2 for a wrong
-command line, and with 3 if its output was lost.
+### A stope's files
 
-## Two-sided surfaces, specks and slivers
+A stope's folder holds one `design*.obj` or `design*.stl`, and one or more `scan*.obj` or `scan*.stl`.
+Several scans add up to one void. A `scan*` that ends in .ply, .dxf, .dwg, .dtm or .00t stops its
+stope, unless a converted .obj or .stl of the same name is beside it. Letter case doesn't matter. The
+folder may also hold prior files, which the next section describes. Any other file is ignored, and the
+report's first line lists those that were used.
 
-Some exporters write each face both ways. Such a surface is closed even with a hole, but it holds no
-rock, so it has to be refused. A surface **encloses nothing** if its average thickness is under 2 mm,
-and also under a fiftieth of a voxel. That's twice its volume, less its pillars, over its area.
+Each file is a closed, one-sided triangle mesh in meters, with x east, y north and z up. STL may be text
+or binary. A file may hold several shells, each of which is closed by itself.
 
-- Such a surface gets its file refused, even if it's one part of a file and touches a good shell.
-- But a speck or a flat sliver beside a real shell is passed over, whichever way it faces and wherever
-  it is. It's no wall, and holds and takes away no voxel, though the grid is still laid around it. Flat
-  means that every corner is less than half a voxel from the plane of the largest triangle.
-- One that touches a real shell's surface is a thin lift, and counts as part of that solid. So does one
-  with only a crack on each side. Thin lifts and panels may meet at an angle.
+- A design may be drawn as lifts or panels that touch or overlap. Its walls are those of the one solid
+  that they make together, even if rounding has left a crack of up to 2 mm at a join.
+- A shell that's inside the others, and faces the other way, is a pillar. Pillars may overlap, and may
+  run through a crack.
+- Some exporters write each face both ways. Such a surface is closed even with a hole, but it encloses
+  nothing, so its file is refused.
+- A speck or a flat sliver that's clear of the real shells is passed over.
 
-These rules have limits:
-- A sliver that touches is a wall wherever it sticks out. Move it clear, or delete it.
-- A two-sided part that shares an edge with a good shell is only sure to be refused if they're written
-  one after another. If their triangles are mixed, it looks like a join, and may be left out.
-- A two-sided quad whose back has the other diagonal is a solid if a corner is more than about 12 mm out
-  of its plane. A surface that's that rough all over may be measured as nearly empty.
-- What's thin and what's flat both go by the voxel. At `--voxel 20`, a 1 mm plate is a real shell.
-- Slivers that share a corner are one surface. Unless they're thin lifts and panels, each drawn as a
-  solid, they're refused if they aren't flat together.
-- A million triangles whose shells nearly cancel can take a minute or two to refuse.
+[Limits](#limits) lists the files that may be refused or misread, and NOTES.md has the exact rules.
 
 ## Drives and voids that were already open
 
 A scanner sees every opening that joins the stope. To leave those out, put their as-builts in the
-stope's folder as `prior*.obj` or `prior*.stl`, or give a level's to every stope:
+stope's folder as `prior*.obj` or `prior*.stl`, or give a level's to every stope with `--prior`.
 
-    tmp/main --prior levels/940.obj --prior levels/965.obj 940-12 940-13
+    $ tmp/main --prior example/drive-940.obj example
+    Stope example: design.obj against scan.obj, less example/drive-940.obj
+    ...
+    Already open   Voxels       Volume mm3  Volume m3
+    inside both   316,400  316,400,000,000    316.400
+    overbreak       3,406    3,406,000,000      3.406
+    underbreak          0                0      0.000
+    total         319,806  319,806,000,000    319.806
+    ...
+    Wall        Overbreak m3  Underbreak m3
+    east             173.706          0.000
+    west               0.000         88.400
+    prior void        11.208          0.000
+    total            184.914         88.400
+    ...
 
-Together they make the stope's prior void. They follow the rules for scans, and one that's missing or
-refused stops each stope that it's given for. They don't change the grid. They may miss it, or reach up
-to 10 km beyond it along each axis, but no further.
+Together these files make the stope's prior void. They follow the rules for scans, and one that's
+missing or refused stops each stope that it's given for. They don't change the grid, and may run off it
+or miss it.
 
-A voxel whose center is in the prior void is outside both, whether or not the scanner saw it. Levels,
-walls, spots and "Of design" go by what's left, and a stope is refused if none of its design is. The
-report's first line names the prior files, and a table says how much was taken out of each class:
-
-    Already open  Voxels       Volume mm3  Volume m3
-    inside both      800  100,000,000,000    100.000
-    overbreak          0                0      0.000
-    underbreak     1,120  140,000,000,000    140.000
-    total          1,920  240,000,000,000    240.000
+A voxel whose center is in the prior void is outside both, whether or not the scanner saw it. The table
+"Already open" says how much was taken out of each class. Levels, walls, spots and "Of design" go by
+what's left, and a stope is refused if none of its design is.
 
 Drives slough too. Overbreak that's more than 2 mm nearer to the prior void than to the design goes to
 the wall `prior void`, and its thickness is measured from that void, even from a part that's off the
-grid. All other breakage goes by the design as drawn. Only distance decides, so **a wall that fails
-more than halfway to a drive shares its overbreak with it,** and its own spot stops at about halfway.
-
-An as-built that's 5 km long, of 200,000 triangles, adds 1 to 5 seconds at 100 mm. It can add a minute
-or more if tens of thousands of its triangles each run its whole length.
+grid. All other breakage goes by the design as drawn.
 
 ## Tonnes
 
@@ -159,18 +134,119 @@ three decimal places.
     945.000 to 950.000        85.599         38.352          231           131
     940.000 to 945.000        39.933         32.288          108           110
     total                    188.320         88.400          508           301
+    ...
 
 Tonnes are the volume times the density, to the nearest whole tonne, and a half goes up. But the rows
 always add up to their total, so **where the nearest tonnes wouldn't, the rows that are nearest to a
 half are rounded the other way.** Above, 169.53 t is given as 169, and 130.40 t as 131. A total is
 always the nearest, and no figure is as much as a tonne out.
 
+## Limits
+
+Many of these give a wrong figure with no warning, so it's worth checking a new source of files against
+them.
+
+### Files
+
+- **Files are picked by name alone.** A `scan2.las` or `scan2.e57` is passed over, so its rock is
+  underbreak, and so is a scan in a subfolder. A `design_v2.dxf` is passed over for an older
+  `design.obj`, and `priority_zone.obj` is taken as a prior void. Convert, move or rename such files,
+  and check the list on the report's first line.
+- **A link that leads out of the stope's folder gets the stope refused,** with "access is denied" and
+  some advice that's meant for a programmer. Copy the file in, or give an as-built by `--prior`, which
+  follows links.
+- **STL may not keep enough digits for UTM.** Binary STL keeps seven, so it's refused if any coordinate
+  is more than 100,000 m from zero. Text STL is only safe if it keeps its digits. A northing that's
+  written as `7.012345e+06` isn't refused, and can put a wall half a meter out. Export OBJ or text STL,
+  and see that it has three decimal places.
+
+### Lifts, joins and cracks
+
+- **A gap of more than 2 mm has walls.** Rounding a tilted join can add up to 2 mm to any gap that was
+  drawn, so draw lifts to touch.
+- **A warped join can leave a wall between two lifts,** if each cuts it along a different diagonal. One
+  corner that's 20 mm low is enough. Make the join flat, give both lifts the same triangles there, or
+  overlap them.
+- **A face that's the wrong way round at a join gets the file refused,** if the lifts share their
+  corners there. Elsewhere it would be mended. Turn the face over, near the edge that the refusal
+  names.
+- **Figures aren't exact within about a centimeter of a crack.** A voxel there may get a neighboring
+  wall, or a depth that's a few millimeters out. Draw the design as one shell if that matters.
+- **A crack between two scans can give a thick spot.** A layer of voxels whose centers are in it is
+  underbreak, as thick as it's far from a wall. Let the scans overlap.
+
+### Pillars
+
+- **A pillar that sticks out, or crosses a gap of more than 2 mm, gets the file refused** if it has a
+  voxel's center there. Rounding usually does that to a pillar that runs from floor to back in a tilted
+  design. Cut the pillar out of the design in your planning tool, and export one shell.
+- **A pillar that stops just short of a wall leaves a skin that counts as a wall,** and rounding can
+  leave one where a tilted pillar was drawn flush. That moves breakage between walls, and makes spots
+  thinner. Cut the pillar out of the design, or if neither is tilted, draw it exactly flush.
+- **A pillar is lost where two shells overlap around it,** since it takes away only one of them. Draw
+  those shells so that they only touch, or as one, or write the pillar once for each.
+- **A pillar that's larger than each of the lifts around it is misread,** since the largest shell says
+  which way is out. A design or a scan is then refused. A prior file isn't always, and its slough may go
+  to the design's walls. Join the lifts into one shell, or cut the pillar into pieces that are each
+  smaller than the largest lift.
+- **A pillar that faces outward is taken as part of the void,** so if it was left standing, it's
+  underbreak. Turn it to face inward.
+- **In a prior file, a crosscut that's inside out can be taken for a pillar,** if all of it that's on
+  the grid is inside a drive. That part of the drive then counts as overbreak. Turn the crosscut to
+  face outward, or put it in a file of its own.
+
+### Shells that share an edge or cross themselves
+
+- **Shells that share an edge are only sure to be told apart if they're written one after another.** If
+  their triangles are mixed, the file may be refused, or they may be taken as one shell. A part that's
+  inside out then cancels any rock that it overlaps, and where two such parts overlap, as pillars may,
+  the rock counts as inside. A two-sided part looks like a join, and may be left out. Export each solid
+  as an object of its own, and don't sort the triangles.
+- **A shell that runs through itself isn't mended.** Where a scan's walls cross, the part that's inside
+  out counts as broken. A design's buried faces may count as walls. Repair the mesh before you export
+  it.
+
+### Two-sided surfaces and slivers
+
+- **A two-sided surface that's rough all over may be measured as nearly empty.** A quad whose back has
+  the other diagonal is a solid if a corner is more than about 12 mm out of its plane. Export one side
+  only, and suspect this if a stope is nearly all underbreak.
+- **A sliver that touches a real shell is a wall wherever it sticks out.** Move it clear, or delete it.
+- **Slivers that share a corner are refused if they aren't flat together,** unless they're thin lifts
+  and panels that are each drawn as a solid. Delete them, near the corner that the refusal names.
+- **What's thin and what's flat both go by the voxel.** At `--voxel 20`, a 1 mm plate is a real shell.
+  Delete slivers before you measure with voxels that fine.
+
+### Prior voids
+
+- **A wall that fails more than halfway to a drive shares its overbreak with it,** since only distance
+  decides. A 4 m slab is given as 2 m on its wall and 2 m on `prior void`. Read those two rows together.
+- **A prior file may reach up to 10 km beyond the grid along each axis,** and is refused past that. Clip
+  a longer one.
+
+### Size and time
+
+A 28,000 m3 stope with a million-triangle scan takes about 4 seconds at 100 mm. An as-built that's 5 km
+long, of 200,000 triangles, adds 1 to 5 seconds.
+
+- **A grid may be 2 km across, and takes two bits a voxel.** The time grows with the number of voxels of
+  breakage. Use a larger `--voxel` if a stope is slow or doesn't fit, and split one that's wider.
+- **A detailed design is slow.** A million triangles take about half a minute, or more if they're in
+  lifts. Simplify the design.
+- **Long, thin triangles are slow.** A leaning design of 4,000 that each run its whole height takes a
+  minute and a half. An as-built can add a minute or more if tens of thousands run its whole length.
+  Draw the outline with fewer points, or divide the triangles along their length.
+- **A crack between two fans of triangles is slow.** With 500 on each side it takes about 12 seconds,
+  and with 1,000 it takes minutes. Draw the design as one shell.
+- **A million triangles whose shells nearly cancel can take a minute or two to refuse.** Export one side
+  only.
+
 ## How sure it is
 
 The grid is kept by the C module in c/, which uses only C's standard library and runs in a sandbox.
 Nothing is proved about the C.
 
-**Proved**
+### Proved
 
 The proofs are about what C is given, and what's done with its answers. They don't cover reading the
 command line, finding and parsing the files, or printing the report, which are only tested.
@@ -205,7 +281,10 @@ command line, finding and parsing the files, or printing the report, which are o
   the total, those are the ones given. Which rows are rounded the other way if not is only tested, and
   so is giving each column the right volumes and density.
 
-**Checked on every run,** which stops with exit code 101 instead of printing a report that fails
+### Checked on every run
+
+If one of these fails, the program stops with exit code 101, and doesn't print that report.
+
 - The four counts from C aren't negative, and add up to the grid's size.
 - C gives figures for just as many layers as the grid has, and for all eleven walls. None is negative.
 - A prior void adds nothing to inside both, overbreak or underbreak.
@@ -217,26 +296,29 @@ wall. Given the checks, it's proved that a report's levels and walls add up to i
 proved that for inside both, overbreak and underbreak, the count plus what's already open is C's count
 from before the prior void was taken out.
 
-**Only tested**
-- Which class, layer and wall each voxel gets, and which is the deepest. C is compared with a slow
-  model on generated solids, in grids of up to 268 voxels along any one side. Single spots are tried
-  out to the two millionth voxel. A million-triangle scan's volumes, levels and spots are compared
-  with its meshes' own.
-- That a design has the walls and spots of the whole, however it's cut. Generated boxes, pillars and
-  slanted cuts are compared with the model, which is given the whole's surface. Where there are
-  cracks, depths are held to 3 mm of the whole's, and a voxel that's nearly tied may go either way.
+### Only tested
+
+- Tests check which class, layer and wall each voxel gets, and which is the deepest. C is compared with
+  a slow model on generated solids, in grids of up to 268 voxels along any one side. Single spots are
+  tried out to the two millionth voxel. A million-triangle scan's volumes, levels and spots are
+  compared with its meshes' own.
+- They check that a design has the walls and spots of the whole, however it's cut. Generated boxes,
+  pillars and slanted cuts are compared with the model, which is given the whole's surface. Where there
+  are cracks, depths are held to 3 mm of the whole's, and a voxel that's nearly tied may go either way.
   Cracked raises with triangles down to 2 mm wide are compared exactly with the whole, on voxels whose
   centers are over 12 mm from the crack.
-- Which surfaces enclose nothing. Generated two-sided surfaces are refused at any tilt, alone or among
-  good shells, and voids that their pillars nearly fill are tried on both sides of the limits. Generated
-  specks and slivers leave the report as it was, and generated pillars cross cracks and wider gaps.
-- Which voxels a prior void takes out, which overbreak goes to it, and that a repeated or reordered
-  prior file changes nothing. Generated solids, pillars and reversed shells are compared with the
-  model, on the grid and up to 10 km off it. A 5 km drive of 200,000 triangles is compared with the
+- They check which surfaces enclose nothing. Generated two-sided surfaces are refused at any tilt,
+  alone or among good shells, and voids that their pillars nearly fill are tried on both sides of the
+  limits. Generated specks and slivers leave the report as it was, and generated pillars cross cracks
+  and wider gaps.
+- They check which voxels a prior void takes out, which overbreak goes to it, and that a repeated or
+  reordered prior file changes nothing. Generated solids, pillars and reversed shells are compared with
+  the model, on the grid and up to 10 km off it. A 5 km drive of 200,000 triangles is compared with the
   same drive drawn as one box.
-- That a repeated scan changes none of C's answers. It's tried on generated solids up to 400 voxels
-  long, on a grid that has already been counted, hundreds of times over, and on the large scan.
-- Reading the command line and the files, naming walls, and refusing a grid that doesn't fit in
-  memory.
-- That a density changes no count, volume or spot. Generated stopes are printed with and without one.
-- Printing the report. The tests read its tables back, and add them up.
+- They check that a repeated scan changes none of C's answers. It's tried on generated solids up to 400
+  voxels long, on a grid that has already been counted, hundreds of times over, and on the large scan.
+- They cover reading the command line and the files, naming walls, and refusing a grid that doesn't fit
+  in memory.
+- They check that a density changes no count, volume or spot. Generated stopes are printed with and
+  without one.
+- They read the printed report's tables back, and add them up. A script runs this page's examples.
